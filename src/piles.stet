@@ -1,0 +1,19 @@
+// What a driver records about a pile.
+
+// A name, a location or a species. Other machines print it, so it has no control characters.
+pub type Line = Text where is_line(it), "has to be one line of text, with no space at either end"
+
+pub type CubicMeters = Decimal(3)
+pub type Volume = CubicMeters where it >= 0, "can't be negative"
+
+pub data Pile { location: Line, species: Line, volume: Volume }
+
+fn is_line(text: Str) -> Bool {
+  not text.is_empty()
+    and not text.starts_with(" ")
+    and not text.ends_with(" ")
+    and not text.chars.any(char => char.is_unsafe_to_print())
+}
+
+expect is_line("Björkvägen km 4") and is_line("x")
+expect not is_line(each("", " ", " a", "a ", "a\nb", "a\tb", "\u{1b}[2J"))
