@@ -17,3 +17,14 @@ fn is_line(text: Str) -> Bool {
 
 expect is_line("Björkvägen km 4") and is_line("x")
 expect not is_line(each("", " ", " a", "a ", "a\nb", "a\tb", "\u{1b}[2J"))
+
+// New values for some of a pile's fields.
+pub data Patch { location: Line? = none, species: Line? = none, volume: Volume? = none }
+
+pub fn Pile.patched(self, patch: Patch) -> Pile {
+  Pile {
+    location: patch.location else @location,
+    species: patch.species else @species,
+    volume: patch.volume else @volume,
+  }
+}

@@ -1,0 +1,51 @@
+// One machine's copy of the piles, as a plain value.
+import ./changes { Change }
+import ./fleet { Fleet }
+import ./piles { Line }
+import ./version_vector { Vector }
+import ./versions { Version }
+
+pub type Replica {
+  pub readonly fleet: Fleet,
+  pub readonly machine: Size,
+  // All the edits that this replica has made or received, even those that were since replaced.
+  pub readonly seen: Vector,
+  pub readonly piles: Map<Line, List<Version>>,
+}
+  claim @machine < @fleet.names.size and @seen.counts.size == @fleet.names.size
+  claim every _, held in @piles {
+    every version in held {
+      version.author < @fleet.names.size and @seen.covers(version.vector)
+    }
+  }
+
+pub fn Replica.new(take fleet: Fleet, machine: Size) -> Replica {
+  require machine < fleet.names.size
+
+  seen = Vector.zero(fleet.names.size)
+  Replica { fleet, machine, seen, piles: Map() }
+}
+
+// Returns no versions if the replica has no record of the pile.
+pub fn Replica.versions_of(self, name: Str) -> [Version] {
+  if @piles.get(name) is some(held) { held } else { [] }
+}
+
+// Makes the change as this machine's next edit.
+pub fn Replica.apply(edit self, name: Line, change: Change) {
+  claim if fails { identical(self, old self) }
+  claim every other: Line {
+    other == name or @piles.get(other) == (old @piles).get(other)
+  }
+
+  // The new version descends from all that it replaces, and no replica can have seen it yet.
+  claim if succeeds {
+    @versions_of(name) is [written]
+      and written.vector == (old @seen).advanced(@machine)
+      and every replaced in (old self).versions_of(name) { written.descends_from(replaced) }
+  }
+
+  content = change.applied_to(@versions_of(name))
+  @seen = @seen.advanced(@machine)
+  @piles[name] = [Version { author: @machine, vector: @seen, content }]
+}
