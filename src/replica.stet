@@ -1,4 +1,5 @@
 // One machine's copy of the piles, as a plain value.
+import bytes { Bytes }
 import ./changes { Change }
 import ./fleet { Fleet }
 import ./piles { Line }
@@ -18,6 +19,8 @@ pub type Replica {
       version.author < @fleet.names.size and @seen.covers(version.vector)
     }
   }
+
+pub Replica is Bytes { is_saved = true }
 
 pub fn Replica.new(take fleet: Fleet, machine: Size) -> Replica {
   require machine < fleet.names.size

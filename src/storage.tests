@@ -1,0 +1,60 @@
+import system { FakeDisk }
+import ./changes { Refusal }
+import ./fleet { Fleet }
+import ./piles { Pile }
+
+with Fs, Disk, FileInfo, FileControl = FakeDisk.new()
+
+const pine = Pile { location: "km 4", species: "pine", volume: 50.125 }
+
+fn sample() -> Replica {
+  var replica = Replica.new(Fleet.parse("a,b"), 1)
+  replica.apply("kept", :add(pine))
+  replica.apply("gone", :add(pine))
+  replica.apply("gone", :delete)
+  replica
+}
+
+test "a replica reads back as it was saved" {
+  create("d", sample())
+  expect load("d") == sample()
+  expect create("d", sample()) fails Unusable { problem: :already_exists, .. }
+}
+
+test "a refused change leaves the replica as it was" {
+  create("d", sample())
+  expect update("d", (edit replica) => replica.apply("gone", :delete)) fails Refusal.missing
+  expect load("d") == sample()
+}
+
+test "a directory with no replica is left alone" {
+  io.make_folders("d")
+  expect update("d", (edit replica) => replica.apply("p", :add(pine))) fails Unusable {
+    problem: :no_replica,
+    ..,
+  }
+
+  expect io.list_names("d").is_empty()
+}
+
+test "every flipped bit and every truncation is noticed" {
+  file = encode(sample())
+  for at in 0..file.size {
+    expect decode(file[..at]) fails Problem.damaged
+    for bit in 0..8 {
+      var flipped = copy file
+      flipped[at] ^= u8(1 << bit)
+      expect decode(flipped) fails Problem.damaged
+    }
+  }
+}
+
+test "a file of zeros is damaged" {
+  expect decode(List.filled(each(4, 5, 4096), u8(0))) fails Problem.damaged
+}
+
+test "an intact file that isn't a replica is told from a damaged one" {
+  var file = bytes.encode("something newer")
+  file.put_le32(crc.crc32c(0, file))
+  expect decode(file) fails Problem.unknown_format
+}
