@@ -4,7 +4,7 @@ import ./changes { Change }
 import ./fleet { Fleet }
 import ./piles { Line }
 import ./version_vector { Vector }
-import ./versions { Version }
+import ./versions { Version, merge }
 
 pub type Replica {
   pub readonly fleet: Fleet,
@@ -51,4 +51,23 @@ pub fn Replica.apply(edit self, name: Line, change: Change) {
   content = change.applied_to(@versions_of(name))
   @seen = @seen.advanced(@machine)
   @piles[name] = [Version { author: @machine, vector: @seen, content }]
+}
+
+// Why two replicas can't be synced.
+pub type Mismatch = other_fleet | same_machine
+
+pub fn Replica.mismatch(self, other: Replica) -> Mismatch? {
+  if @fleet != other.fleet { return :other_fleet }
+  if @machine == other.machine { return :same_machine }
+  none
+}
+
+// Takes in all that `other` has seen. This is one direction of a sync, and is safe by itself.
+pub fn Replica.receive(edit self, other: Replica) {
+  claim if fails { identical(self, old self) }
+
+  if @mismatch(other) is some(mismatch) { fail mismatch }
+
+  @seen = @seen.joined(other.seen)
+  for name, theirs in other.piles { @piles[name] = merge(@versions_of(name), theirs) }
 }

@@ -37,3 +37,28 @@ test "a pile that's unknown or deleted can't be edited or deleted" {
   change = each(Change.delete, Change.update(Patch { volume: 1 }))
   expect a.apply(each("gone", "unknown"), change) fails Refusal.missing
 }
+
+// Returns the replicas a, b and c, which all have the pile p.
+fn fleet_with_pile() -> (Replica, Replica, Replica) {
+  var a = new_replica(0), b = new_replica(1), c = new_replica(2)
+  a.apply("p", :add(pine))
+  b.receive(a)
+  c.receive(a)
+  (a, b, c)
+}
+
+test "a conflict blocks every ordinary change" {
+  var (a, b, _) = fleet_with_pile()
+  a.apply("p", :update(Patch { volume: 40 }))
+  b.apply("p", :delete)
+  a.receive(b)
+  expect a.contents("p") == [:pile(Pile { ..pine, volume: 40 }), :deleted]
+  expect a.apply("p", each(Change.delete, Change.update(Patch {}))) fails Refusal.in_conflict
+  expect a.apply("p", :add(pine)) fails Refusal.exists
+}
+
+test "only another machine of the same fleet is received" {
+  var a = new_replica(0)
+  expect a.receive(new_replica(0)) fails Mismatch.same_machine
+  expect a.receive(Replica.new(Fleet.parse("a,b,d"), 1)) fails Mismatch.other_fleet
+}

@@ -1,0 +1,139 @@
+// Compares a fleet of replicas with a slow model that's written from the spec. The model has no
+// vectors and forgets nothing: it keeps every edit, and which edits of its pile came before it.
+import random
+import ./changes { Change }
+import ./fleet { Fleet }
+import ./piles { CubicMeters, Patch, Pile }
+import ./replica { Replica }
+import ./versions { Content, is_conflict }
+
+const machines = 3
+type Machine = Int where 0 <= it < machines
+type PileName = p | q
+
+type Step =
+  | add(Machine, PileName)
+  | update(Machine, PileName)
+  | delete(Machine, PileName)
+  | send(from: Machine, to: Machine)  // One direction only, like a sync that was cut off.
+
+// An edit's id is its position in `Model.edits`.
+data Edit { author: Int, name: PileName, content: Content, ancestors: Set<Int> }
+
+data Model { edits: List<Edit>, received: List<Set<Int>> }
+
+// Returns the edits of the pile that the machine has, and that none of its others came after.
+fn Model.latest(self, machine: Int, name: PileName) -> List<Edit> {
+  ids = @received[machine].filter(id => @edits[id].name == name).keys()
+  ids.filter(id => not ids.any(other => @edits[other].ancestors.has(id))).map(id => @edits[id])
+}
+
+fn Model.write(edit self, machine: Int, name: PileName, take content: Content) {
+  ancestors = @received[machine].filter(id => @edits[id].name == name)
+  @received[machine].add(@edits.size)
+  @edits.push(Edit { author: machine, name, content, ancestors })
+}
+
+data World { replicas: List<Replica>, model: Model }
+
+fn World.new() -> World {
+  World {
+    replicas: List.filled_by(machines, machine => Replica.new(Fleet.parse("a,b,c"), machine)),
+    model: Model { edits: [], received: List.filled(machines, Set<Int>()) },
+  }
+}
+
+// Makes the change in both, and checks that the replica refuses it exactly when it should.
+fn World.change(
+  edit self,
+  machine: Int,
+  name: PileName,
+  change: Change,
+  content: Content,
+  is_allowed: Bool,
+) {
+  var was_accepted = true
+  @replicas[machine].apply(name.name, change) catch _ { was_accepted = false }
+  expect was_accepted == is_allowed
+  if is_allowed { @model.write(machine, name, content) }
+}
+
+fn World.step(edit self, step: Step) {
+  // The volume tells each edit from every other.
+  pile = Pile { location: "km 4", species: "pine", volume: CubicMeters.units(@model.edits.size) }
+  match step {
+    :add(machine, name) => {
+      is_free = @model.latest(machine, name).all(latest => latest.content is :deleted)
+      @change(machine, name, :add(pile), :pile(pile), is_free)
+    }
+    :update(machine, name) => {
+      change = Change.update(Patch { volume: pile.volume })
+      @change(machine, name, change, :pile(pile), @is_settled(machine, name))
+    }
+    :delete(machine, name) => @change(machine, name, :delete, :deleted, @is_settled(machine, name))
+    :send(from, to) => if from != to {
+      sender = copy @replicas[from]
+      @replicas[to].receive(sender)
+      @model.received[to] = @model.received[to].union(@model.received[from])
+    }
+  }
+
+  for machine in 0..machines {
+    for name in PileName.all { @compare(machine, name) }
+  }
+}
+
+fn World.is_settled(self, machine: Int, name: PileName) -> Bool {
+  @model.latest(machine, name) is [only] and only.content is :pile(_)
+}
+
+fn World.compare(self, machine: Int, name: PileName) {
+  latest = @model.latest(machine, name).sorted_by(each_edit => each_edit.author)
+  held = @replicas[machine].versions_of(name.name).sorted_by(version => version.author)
+  expect held.map(version => (Int(version.author), version.content))
+    == latest.map(each_edit => (each_edit.author, each_edit.content))
+
+  is_live = latest.any(each_edit => each_edit.content is :pile(_))
+  expect is_conflict(held) == (is_live and latest.size > 1)
+}
+
+// Passes everything around the fleet, after which all of the replicas have to agree.
+fn World.expect_to_converge(edit self) {
+  for _ in 0..2 {
+    for from in 0..machines {
+      for to in 0..machines { @step(:send(from, to)) }
+    }
+  }
+
+  for replica in @replicas {
+    for name in PileName.all {
+      expect Set.of(replica.versions_of(name.name)) == Set.of(@replicas[0].versions_of(name.name))
+    }
+  }
+}
+
+test "replicas agree with the model" (steps: List<Step>) {
+  var world = World()
+  for step in steps { world.step(step) }
+  world.expect_to_converge()
+}
+
+fn random_step(edit rng: random.Rng) -> Step {
+  machine = rng.below(machines)
+  name = PileName.all[rng.below(PileName.all.size)]
+  match rng.below(7) {
+    0 => :add(machine, name)
+    1 => :update(machine, name)
+    2 => :delete(machine, name)
+    else => :send(rng.below(machines), machine)
+  }
+}
+
+// Generated lists are mostly too short for a name to be deleted and used again several times.
+test "replicas agree with the model over long runs" {
+  for seed in 0..200 {
+    var world = World(), rng = random.new(u64(seed))
+    for _ in 0..120 { world.step(random_step(edit rng)) }
+    world.expect_to_converge()
+  }
+}
