@@ -7,7 +7,7 @@ import system
 import ./changes { Change, Refusal }
 import ./fleet { Fleet, InvalidFleet, MachineName }
 import ./piles { Line, Patch, Pile, Volume }
-import ./replica { Replica }
+import ./replica { Mismatch, Replica }
 import ./report
 import ./storage { Unusable }
 
@@ -19,6 +19,8 @@ type Command =
   | add(pile: Line, NewPile)          // record a new pile
   | update(pile: Line, NewValues)     // change some of a pile's fields
   | delete(pile: Line)                // delete a pile
+  | sync(other_dir: cli.File)         // exchange changes with another machine's replica
+  | conflicts                         // print the piles that have a conflict
   | list                              // print the piles
 
 data Init {
@@ -67,6 +69,11 @@ fn run(directory: Path, command: Command) -> Text {
       change_pile(directory, name, :delete)
       "deleted {name}\n"
     }
+    :sync(other) => {
+      (ours, theirs) = storage.sync(directory, other.path())
+      report.sync_summary(ours, theirs)
+    }
+    :conflicts => report.conflict_list(storage.load(directory))
     :list => report.pile_list(storage.load(directory))
   }
 }
@@ -97,6 +104,7 @@ fn main() -> u8 {
   output = run(options.directory.path(), options.command) catch e {
     return match e {
       Refused(refused) => report_error(exit_refused, "{refused.pile}: {refused.refusal.message}")
+      Mismatch(mismatch) => report_error(exit_refused, "can't sync: {report.reason(mismatch)}")
       Misuse(misuse) => report_error(exit_misuse, misuse.message)
       Unusable(it) => report_error(exit_file_failure, "{it.directory}: {it.problem.message}")
       io.Error(error) => report_error(exit_file_failure, error.unquoted())

@@ -71,7 +71,7 @@ test "a damaged file is reported, and isn't written over" with scenarios {
     var file = read_file_bytes("a/replica") else panic("a has a replica")
     file[file.size / 2] ^= 1
     write_file("a/replica", file)
-    for command in ["a list", "a delete p"] {
+    for command in ["a list", "a delete p", "a sync b", "b sync a"] {
       expect run_command(command) == failure(3, "a: the replica's file is damaged")
     }
 
@@ -98,15 +98,72 @@ test "whatever fails, a new replica is whole or absent" with scenarios {
   with_fleet(() => check_all_or_nothing("new/d init d --fleet d", reads: ["new/d list"]))
 }
 
+// Leaves p edited on a and deleted on b, and each of them with a pile that the other lacks.
+fn diverge() {
+  _ = ok("a sync b")
+  _ = ok("a edit p --volume 40")
+  _ = ok("a add r --location km7 --species fir --volume 3")
+  _ = ok("b delete p")
+  _ = ok("b add s --location km8 --species elm --volume 4")
+}
+
+test "a sync goes both ways, and shows an edit against a deletion on both sides" with scenarios {
+  with_fleet(() => {
+    diverge()
+    expect ok("a sync b") == "synced with b: 1 conflict\n"
+    expect ok("a list") == """
+      PILE  STATE     VERSION  VOLUME  SPECIES  LOCATION
+      p     conflict  a:2          40  pine     km4
+      p     conflict  b:1           -  -        (deleted)
+      r     ok        a:3           3  fir      km7
+      s     ok        b:2           4  elm      km8
+
+      """
+    expect ok("b list") == ok("a list")
+    expect ok("b conflicts").lines() == ok("a list").lines()[..3]
+    expect run_command("b edit p --volume 1")
+      == failure(1, "p: it has a conflict, which has to be resolved first")
+  })
+}
+
+test "a sync with the wrong directory is refused" with scenarios {
+  with_fleet(() => {
+    _ = ok("twin init a --fleet a,b,c")
+    _ = ok("stranger init b --fleet a,b")
+    for other in ["a", "./a/", "twin"] {
+      expect run_command("a sync {other}")
+        == failure(1, "can't sync: both replicas belong to the same machine")
+    }
+
+    expect run_command("a sync stranger")
+      == failure(1, "can't sync: the replicas belong to different fleets")
+    expect run_command("a sync nowhere") == failure(3, "nowhere: there's no replica here")
+    expect ok("twin list") == "" and ok("stranger list") == ""
+  })
+}
+
+test "whatever fails, each side of a sync is old or new, and a rerun finishes" with scenarios {
+  side = each("a", "b")
+  with_fleet(() => {
+    diverge()
+    check_all_or_nothing("a sync b", reads: ["{side} list"])
+  })
+}
+
 table Concurrent | arguments: Str {
   add            | "a add q --location km9 --species oak --volume 7"
   update         | "a edit p --volume 40"
   delete         | "a delete p"
   list           | "a list"
+  sync           | "a sync b"
+  sync_back      | "b sync a"
+  sync_third     | "c sync a"
 }
 
 test "two commands at once act as if one ran after the other" with scenarios {
   first = each(Concurrent.all)
   second = each(Concurrent.all)
-  with_fleet(() => check_concurrent(first.arguments, second.arguments, reads: ["a list"]))
+  with_fleet(() => check_concurrent(first.arguments, second.arguments, reads: [
+    "a list", "b list", "c list",
+  ]))
 }

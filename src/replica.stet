@@ -29,6 +29,8 @@ pub fn Replica.new(take fleet: Fleet, machine: Size) -> Replica {
   Replica { fleet, machine, seen, piles: Map() }
 }
 
+pub fn Replica.machine_name(self) -> Str { @fleet.names[@machine] }
+
 // Returns no versions if the replica has no record of the pile.
 pub fn Replica.versions_of(self, name: Str) -> [Version] {
   if @piles.get(name) is some(held) { held } else { [] }

@@ -1,12 +1,28 @@
 // The text that the commands print.
 import unicode
 import ./fleet { Fleet }
-import ./replica { Replica }
+import ./replica { Mismatch, Replica }
 import ./versions { Version, is_conflict, is_deleted }
 
 // Lists each pile that isn't deleted, with a row for each of its versions.
 pub fn pile_list(replica: Replica) -> Text {
   pile_table(replica, names_where(replica, held => not is_deleted(held)))
+}
+
+pub fn conflict_list(replica: Replica) -> Text {
+  pile_table(replica, names_where(replica, is_conflict))
+}
+
+pub fn sync_summary(ours: Replica, theirs: Replica) -> Text {
+  conflicts = ours.piles.count((_, held) => is_conflict(held)).with_noun("conflict", "conflicts")
+  "synced with {theirs.machine_name()}: {conflicts}\n"
+}
+
+pub fn reason(mismatch: Mismatch) -> Text {
+  match mismatch {
+    :other_fleet => "the replicas belong to different fleets"
+    :same_machine => "both replicas belong to the same machine"
+  }
 }
 
 fn names_where(replica: Replica, is_wanted: fn([Version]) -> Bool) -> List<Text> {

@@ -50,13 +50,34 @@ fn save(directory: Path, replica: Replica) {
   io.save("{directory}/replica", encode(replica))
 }
 
-// The lock lasts until the result is dropped.
-fn lock(directory: Path) -> io.File {
+// Opens the file to lock. A lock on it lasts until it's dropped.
+fn open_lock(directory: Path) -> io.File {
   // A mistyped directory shouldn't get a lock file.
   if not io.exists("{directory}/replica") { fail unusable(directory, :no_replica) }
-  file = io.open_to_write("{directory}/lock", durable: false)
-  file.lock()
-  file
+  io.open_to_write("{directory}/lock", durable: false)
+}
+
+// Never waits for one lock while it holds the other, since the other machine may be starting the
+// same sync from its end.
+fn lock_both(here: Path, there: Path) -> (io.File, io.File) {
+  ours = open_lock(here)
+  theirs = open_lock(there)
+  while not try_lock_both(ours, theirs) and not try_lock_both(theirs, ours) {
+    // One replica under two names would keep itself out forever.
+    if load(here).mismatch(load(there)) is some(mismatch) { fail mismatch }
+  }
+
+  (ours, theirs)
+}
+
+fn try_lock_both(awaited: io.File, tried: io.File) -> Bool {
+  awaited.lock()
+  tried.lock(wait: 0s) catch io.Error { reason: :busy, .. } {
+    awaited.unlock()
+    return false
+  }
+
+  true
 }
 
 pub fn create(directory: Path, replica: Replica) {
@@ -70,8 +91,28 @@ pub fn create(directory: Path, replica: Replica) {
 pub fn update<E>(directory: Path, change: fn(edit Replica) fails E) {
   claim if succeeds { save returned _ }
 
-  _lock = lock(directory)
+  lock = open_lock(directory)
+  lock.lock()
   var replica = load(directory)
   change(edit replica)
   save(directory, replica)
+}
+
+// Gives each replica all that the other has seen, and returns both as they end up. Each save is
+// complete in itself, so a sync that's cut off needs no repair, and can just be run again.
+//
+// A replica only ever receives what's already on the other's disk. Otherwise a power cut could make
+// a machine forget an edit that it had passed on, and give the same number to its next one.
+pub fn sync(here: Path, there: Path) -> (Replica, Replica) {
+  _locks = lock_both(here, there)
+  var ours = load(here), theirs = load(there)
+
+  // The last run there may have been killed after it renamed the file, but before that was durable.
+  io.sync(there)
+
+  ours.receive(theirs)
+  save(here, ours)
+  theirs.receive(ours)
+  save(there, theirs)
+  (ours, theirs)
 }

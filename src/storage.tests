@@ -58,3 +58,20 @@ test "an intact file that isn't a replica is told from a damaged one" {
   file.put_le32(crc.crc32c(0, file))
   expect decode(file) fails Problem.unknown_format
 }
+
+test "a sync never passes on an edit that a power cut could take from its author" {
+  create("a", Replica.new(Fleet.parse("a,b"), 0))
+  create("b", Replica.new(Fleet.parse("a,b"), 1))
+  update("b", (edit replica) => replica.apply("first", :add(pine)))
+
+  // This is what an edit leaves if it's killed just after its rename.
+  var edited = load("b")
+  edited.apply("second", :add(pine))
+  io.save("b/new", encode(edited))
+  io.rename("b/new", "b/replica", durable: false)
+
+  Disk.power_loss_after = each(0..25)
+  _ = (if each(true, false) { sync("a", "b") } else { sync("b", "a") }) catch _ {}
+  Disk.restart(each(0..10))
+  expect load("b").seen.covers(load("a").seen)
+}
