@@ -2,18 +2,29 @@
 import ./piles { Patch, Pile }
 import ./versions { Content, Version, is_conflict, is_deleted }
 
-pub type Change = add(Pile) | update(Patch) | delete
+pub type Change = add(Pile) | update(Patch) | delete | resolve(Resolution)
 
-pub table Refusal | message: Str {
-  exists          | "there's already a pile with that name"
-  missing         | "there's no such pile"
-  in_conflict     | "it has a conflict, which has to be resolved first"
+// It names every version, since a sync may have brought another one since the driver looked.
+pub data Resolution { kept: Version, dropped: List<Version>, patch: Patch = Patch {} }
+
+pub table Refusal   | message: Str {
+  exists            | "there's already a pile with that name"
+  missing           | "there's no such pile"
+  in_conflict       | "it has a conflict, which has to be resolved first"
+  no_conflict       | "it has no conflict"
+  unknown_version   | "--keep and --drop have to name versions that it has now"
+  undecided_version | "each of its versions has to be either kept or dropped"
+  patched_deletion  | "a deletion can't be given new values"
 }
 
 // Returns what a pile that has the versions `current` holds after the change.
 pub fn Change.applied_to(self, current: [Version]) -> Content {
-  // A conflict is never written over by accident.
-  claim if is_conflict(current) { fails }
+  // A conflict ends only by a resolution that names each of its versions.
+  claim if succeeds and is_conflict(current) {
+    self is :resolve(resolution) and every version in current {
+      version == resolution.kept or resolution.dropped.has(version)
+    }
+  }
 
   match self {
     :add(pile) => {
@@ -25,6 +36,7 @@ pub fn Change.applied_to(self, current: [Version]) -> Content {
       _ = only_pile(current)
       :deleted
     }
+    :resolve(resolution) => resolution.applied_to(current)
   }
 }
 
@@ -32,4 +44,17 @@ fn only_pile(current: [Version]) -> Pile {
   if is_conflict(current) { fail Refusal.in_conflict }
   [Version { content: :pile(pile), .. }] = current else fail Refusal.missing
   pile
+}
+
+fn Resolution.applied_to(self, current: [Version]) -> Content {
+  if not is_conflict(current) { fail Refusal.no_conflict }
+  if not current.has(@kept) { fail Refusal.unknown_version }
+  for version in current {
+    if (version == @kept) == @dropped.has(version) { fail Refusal.undecided_version }
+  }
+
+  match @kept.content {
+    :pile(pile) => :pile(pile.patched(@patch))
+    :deleted => if @patch.is_empty() { :deleted } else { fail Refusal.patched_deletion }
+  }
 }

@@ -4,12 +4,13 @@
 import cli
 import io
 import system
-import ./changes { Change, Refusal }
+import ./changes { Change, Refusal, Resolution }
 import ./fleet { Fleet, InvalidFleet, MachineName }
 import ./piles { Line, Patch, Pile, Volume }
 import ./replica { Mismatch, Replica }
 import ./report
 import ./storage { Unusable }
+import ./versions { Version }
 
 // Keeps one machine's replica of the fleet's log piles, in the directory DIR.
 data Options { directory: cli.File, command: Command }
@@ -21,6 +22,7 @@ type Command =
   | delete(pile: Line)                // delete a pile
   | sync(other_dir: cli.File)         // exchange changes with another machine's replica
   | conflicts                         // print the piles that have a conflict
+  | resolve(pile: Line, Choice)       // settle a conflict
   | list                              // print the piles
 
 data Init {
@@ -39,9 +41,18 @@ data NewValues {
   volume: Volume?,  // in cubic meters
 }
 
+data Choice {
+  keep: Text,        // the version to keep, such as crane:7
+  drop: List<Text>,  // a version to discard. Give one for each of the others
+  location: Line?,   // in place of the kept version's
+  species: Line?,    // in place of the kept version's
+  volume: Volume?,   // in place of the kept version's
+}
+
 Options is cli.Cli { directory as "DIR", command as "COMMAND" }
 Command is cli.Cli { update as "edit" }
 Init is cli.Cli { fleet as "--fleet NAMES" }
+Choice is cli.Cli { keep as "--keep VERSION", drop as "--drop VERSION" }
 
 // A command line that's well formed, but makes no sense.
 data Misuse { message: Text }
@@ -53,21 +64,25 @@ fn run(directory: Path, command: Command) -> Text {
   match command {
     :init(machine, options) => init(directory, machine, options)
     :add(name, NewPile { location, species, volume }) => {
-      change_pile(directory, name, :add(Pile { location, species, volume }))
+      change_pile(directory, name, _ => :add(Pile { location, species, volume }))
       "added {name}\n"
     }
     :update(name, NewValues { location, species, volume }) => {
       patch = Patch { location, species, volume }
-      if patch == Patch {} {
+      if patch.is_empty() {
         fail Misuse { message: "give --location, --species or --volume" }
       }
 
-      change_pile(directory, name, :update(patch))
+      change_pile(directory, name, _ => :update(patch))
       "edited {name}\n"
     }
     :delete(name) => {
-      change_pile(directory, name, :delete)
+      change_pile(directory, name, _ => :delete)
       "deleted {name}\n"
+    }
+    :resolve(name, choice) => {
+      change_pile(directory, name, replica => :resolve(resolution(replica, name, choice)))
+      "resolved {name}\n"
     }
     :sync(other) => {
       (ours, theirs) = storage.sync(directory, other.path())
@@ -85,10 +100,26 @@ fn init(directory: Path, name: MachineName, options: Init) -> Text {
   "made a replica for {name}\n"
 }
 
-fn change_pile(directory: Path, name: Line, change: Change) {
+fn change_pile(directory: Path, name: Line, choose: fn(Replica) -> Change fails Refusal) {
   storage.update(directory, (edit replica) => {
-    replica.apply(name, change) catch refusal { fail Refused { pile: name, refusal } }
-  })
+    change = choose(replica)
+    replica.apply(name, change)
+  }) catch Refusal(refusal) {
+    fail Refused { pile: name, refusal }
+  }
+}
+
+fn resolution(replica: Replica, name: Str, choice: Choice) -> Resolution {
+  Resolution {
+    kept: labeled_version(replica, name, choice.keep),
+    dropped: choice.drop.map(label => labeled_version(replica, name, label)),
+    patch: Patch { location: choice.location, species: choice.species, volume: choice.volume },
+  }
+}
+
+fn labeled_version(replica: Replica, name: Str, label: Str) -> Version {
+  replica.versions_of(name).first_where(version => replica.label(version) == label)
+    else fail Refusal.unknown_version
 }
 
 const exit_refused: u8 = 1

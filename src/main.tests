@@ -126,6 +126,53 @@ test "a sync goes both ways, and shows an edit against a deletion on both sides"
   })
 }
 
+test "a conflict is resolved for either side, or with new values" with scenarios {
+  (choice, row) = each(
+    ("--keep a:2 --drop b:1", "p ok b:3 40 pine km4"),
+    ("--keep a:2 --drop b:1 --volume 9 --location km5", "p ok b:3 9 pine km5"),
+    ("--keep b:1 --drop a:2", "r ok a:3 3 fir km7"),
+  )
+  with_fleet(() => {
+    diverge()
+    _ = ok("a sync b")
+    expect ok("b resolve p {choice}") == "resolved p\n"
+    expect ok("a sync b") == "synced with b: 0 conflicts\n"
+    expect ok("a list").lines()[1].words().list().join(" ") == row
+    expect ok("a conflicts") == ""
+  })
+}
+
+test "a resolution can't discard a version that it doesn't name" with scenarios {
+  with_fleet(() => {
+    _ = ok("a sync c")
+    diverge()
+    _ = ok("a sync b")
+
+    // The driver of a has seen two versions, and then a third arrives.
+    _ = ok("c edit p --species larch")
+    _ = ok("c sync a")
+    for choice in ["--keep a:2 --drop b:1", "--keep a:2 --drop a:2 --drop b:1 --drop c:1"] {
+      expect run_command("a resolve p {choice}")
+        == failure(1, "p: each of its versions has to be either kept or dropped")
+    }
+
+    expect run_command("a resolve p --keep a:1 --drop b:1 --drop c:1")
+      == failure(1, "p: --keep and --drop have to name versions that it has now")
+    expect run_command("a resolve p --keep b:1 --drop a:2 --drop c:1 --volume 1")
+      == failure(1, "p: a deletion can't be given new values")
+    expect run_command("a resolve r --keep a:3") == failure(1, "r: it has no conflict")
+    expect ok("a resolve p --keep c:1 --drop a:2 --drop b:1") == "resolved p\n"
+  })
+}
+
+test "whatever fails, a conflict is resolved or still whole" with scenarios {
+  with_fleet(() => {
+    diverge()
+    _ = ok("a sync b")
+    check_all_or_nothing("a resolve p --keep a:2 --drop b:1", reads: ["a list"])
+  })
+}
+
 test "a sync with the wrong directory is refused" with scenarios {
   with_fleet(() => {
     _ = ok("twin init a --fleet a,b,c")

@@ -1,7 +1,7 @@
 // Compares a fleet of replicas with a slow model that's written from the spec. The model has no
 // vectors and forgets nothing: it keeps every edit, and which edits of its pile came before it.
 import random
-import ./changes { Change }
+import ./changes { Change, Resolution }
 import ./fleet { Fleet }
 import ./piles { CubicMeters, Patch, Pile }
 import ./replica { Replica }
@@ -15,6 +15,7 @@ type Step =
   | add(Machine, PileName)
   | update(Machine, PileName)
   | delete(Machine, PileName)
+  | resolve(Machine, PileName, choice: u8)
   | send(from: Machine, to: Machine)  // One direction only, like a sync that was cut off.
 
 // An edit's id is its position in `Model.edits`.
@@ -26,6 +27,11 @@ data Model { edits: List<Edit>, received: List<Set<Int>> }
 fn Model.latest(self, machine: Int, name: PileName) -> List<Edit> {
   ids = @received[machine].filter(id => @edits[id].name == name).keys()
   ids.filter(id => not ids.any(other => @edits[other].ancestors.has(id))).map(id => @edits[id])
+}
+
+fn Model.has_conflict(self, machine: Int, name: PileName) -> Bool {
+  latest = @latest(machine, name)
+  latest.size > 1 and latest.any(each_edit => each_edit.content is :pile(_))
 }
 
 fn Model.write(edit self, machine: Int, name: PileName, take content: Content) {
@@ -71,6 +77,7 @@ fn World.step(edit self, step: Step) {
       @change(machine, name, change, :pile(pile), @is_settled(machine, name))
     }
     :delete(machine, name) => @change(machine, name, :delete, :deleted, @is_settled(machine, name))
+    :resolve(machine, name, choice) => @resolve(machine, name, choice)
     :send(from, to) => if from != to {
       sender = copy @replicas[from]
       @replicas[to].receive(sender)
@@ -83,6 +90,15 @@ fn World.step(edit self, step: Step) {
   }
 }
 
+fn World.resolve(edit self, machine: Int, name: PileName, choice: Int) {
+  held = @replicas[machine].versions_of(name.name).sorted_by(version => version.author)
+  if held.is_empty() { return }
+
+  kept = held[choice % held.size]
+  change = Change.resolve(Resolution { kept, dropped: held.filter(version => version != kept) })
+  @change(machine, name, change, kept.content, @model.has_conflict(machine, name))
+}
+
 fn World.is_settled(self, machine: Int, name: PileName) -> Bool {
   @model.latest(machine, name) is [only] and only.content is :pile(_)
 }
@@ -92,9 +108,7 @@ fn World.compare(self, machine: Int, name: PileName) {
   held = @replicas[machine].versions_of(name.name).sorted_by(version => version.author)
   expect held.map(version => (Int(version.author), version.content))
     == latest.map(each_edit => (each_edit.author, each_edit.content))
-
-  is_live = latest.any(each_edit => each_edit.content is :pile(_))
-  expect is_conflict(held) == (is_live and latest.size > 1)
+  expect is_conflict(held) == @model.has_conflict(machine, name)
 }
 
 // Passes everything around the fleet, after which all of the replicas have to agree.
@@ -121,10 +135,11 @@ test "replicas agree with the model" (steps: List<Step>) {
 fn random_step(edit rng: random.Rng) -> Step {
   machine = rng.below(machines)
   name = PileName.all[rng.below(PileName.all.size)]
-  match rng.below(7) {
+  match rng.below(8) {
     0 => :add(machine, name)
     1 => :update(machine, name)
     2 => :delete(machine, name)
+    3 => :resolve(machine, name, u8(rng.below(6)))
     else => :send(rng.below(machines), machine)
   }
 }

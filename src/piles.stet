@@ -21,6 +21,8 @@ expect not is_line(each("", " ", " a", "a ", "a\nb", "a\tb", "\u{1b}[2J"))
 // New values for some of a pile's fields.
 pub data Patch { location: Line? = none, species: Line? = none, volume: Volume? = none }
 
+pub fn Patch.is_empty(self) -> Bool { self == Patch {} }
+
 pub fn Pile.patched(self, patch: Patch) -> Pile {
   Pile {
     location: patch.location else @location,

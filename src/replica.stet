@@ -36,6 +36,11 @@ pub fn Replica.versions_of(self, name: Str) -> [Version] {
   if @piles.get(name) is some(held) { held } else { [] }
 }
 
+// Names a version by its machine and that machine's count of edits, as in "crane:7".
+pub fn Replica.label(self, version: Version) -> Text {
+  "{@fleet.names[version.author]}:{version.vector.counts[version.author]}"
+}
+
 // Makes the change as this machine's next edit.
 pub fn Replica.apply(edit self, name: Line, change: Change) {
   claim if fails { identical(self, old self) }

@@ -1,6 +1,5 @@
 // The text that the commands print.
 import unicode
-import ./fleet { Fleet }
 import ./replica { Mismatch, Replica }
 import ./versions { Version, is_conflict, is_deleted }
 
@@ -42,7 +41,7 @@ fn pile_table(replica: Replica, names: [Text]) -> Text {
   for name in names {
     held = replica.versions_of(name)
     for version in held.sorted_by(each_version => each_version.author) {
-      rows.push([name, state(held), label(replica.fleet, version)] + content_cells(version))
+      rows.push([name, state(held), replica.label(version)] + content_cells(version))
     }
   }
 
@@ -58,9 +57,4 @@ fn content_cells(version: Version) -> List<Text> {
     :pile(pile) => [pile.volume.text().without_trailing_zeros(), pile.species, pile.location]
     :deleted => ["-", "-", "(deleted)"]
   }
-}
-
-// Names a version by its machine and that machine's count of edits, as in "crane:7".
-fn label(fleet: Fleet, version: Version) -> Text {
-  "{fleet.names[version.author]}:{version.vector.counts[version.author]}"
 }
