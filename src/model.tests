@@ -5,7 +5,7 @@ import ./changes { Change, Resolution }
 import ./fleet { Fleet }
 import ./piles { CubicMeters, Patch, Pile }
 import ./replica { Replica }
-import ./versions { Content, is_conflict }
+import ./versions { Content, is_conflict, is_deleted }
 
 const machines = 3
 type Machine = Int where 0 <= it < machines
@@ -21,12 +21,23 @@ type Step =
 // An edit's id is its position in `Model.edits`.
 data Edit { author: Int, name: PileName, content: Content, ancestors: Set<Int> }
 
-data Model { edits: List<Edit>, received: List<Set<Int>> }
+// `witnesses[machine][id]` has the machines that `machine` has heard have that edit.
+data Model { edits: List<Edit>, received: List<Set<Int>>, witnesses: List<Map<Int, Set<Int>>> }
 
-// Returns the edits of the pile that the machine has, and that none of its others came after.
-fn Model.latest(self, machine: Int, name: PileName) -> List<Edit> {
+// Returns the ids of the pile's edits that the machine has, and that none of its others came after.
+fn Model.latest_ids(self, machine: Int, name: PileName) -> List<Int> {
   ids = @received[machine].filter(id => @edits[id].name == name).keys()
-  ids.filter(id => not ids.any(other => @edits[other].ancestors.has(id))).map(id => @edits[id])
+  ids.filter(id => not ids.any(other => @edits[other].ancestors.has(id)))
+}
+
+fn Model.latest(self, machine: Int, name: PileName) -> List<Edit> {
+  @latest_ids(machine, name).map(id => @edits[id])
+}
+
+fn Model.needs_record(self, machine: Int, name: PileName) -> Bool {
+  @latest_ids(machine, name).any(id => {
+    @edits[id].content is :pile(_) or @witnesses[machine][id].size < machines
+  })
 }
 
 fn Model.has_conflict(self, machine: Int, name: PileName) -> Bool {
@@ -37,7 +48,15 @@ fn Model.has_conflict(self, machine: Int, name: PileName) -> Bool {
 fn Model.write(edit self, machine: Int, name: PileName, take content: Content) {
   ancestors = @received[machine].filter(id => @edits[id].name == name)
   @received[machine].add(@edits.size)
+  @witnesses[machine][@edits.size] = Set.of([machine])
   @edits.push(Edit { author: machine, name, content, ancestors })
+}
+
+fn Model.send(edit self, from: Int, to: Int) {
+  @received[to] = @received[to].union(@received[from])
+  for id, heard_of in copy @witnesses[from] {
+    @witnesses[to].get_or_insert(id, Set.of([to])).add_all(heard_of)
+  }
 }
 
 data World { replicas: List<Replica>, model: Model }
@@ -45,7 +64,11 @@ data World { replicas: List<Replica>, model: Model }
 fn World.new() -> World {
   World {
     replicas: List.filled_by(machines, machine => Replica.new(Fleet.parse("a,b,c"), machine)),
-    model: Model { edits: [], received: List.filled(machines, Set<Int>()) },
+    model: Model {
+      edits: [],
+      received: List.filled(machines, Set<Int>()),
+      witnesses: List.filled(machines, Map<Int, Set<Int>>()),
+    },
   }
 }
 
@@ -81,7 +104,7 @@ fn World.step(edit self, step: Step) {
     :send(from, to) => if from != to {
       sender = copy @replicas[from]
       @replicas[to].receive(sender)
-      @model.received[to] = @model.received[to].union(@model.received[from])
+      @model.send(from, to)
     }
   }
 
@@ -104,6 +127,9 @@ fn World.is_settled(self, machine: Int, name: PileName) -> Bool {
 }
 
 fn World.compare(self, machine: Int, name: PileName) {
+  expect @replicas[machine].piles.has(name.name) == @model.needs_record(machine, name)
+  if not @model.needs_record(machine, name) { return }
+
   latest = @model.latest(machine, name).sorted_by(each_edit => each_edit.author)
   held = @replicas[machine].versions_of(name.name).sorted_by(version => version.author)
   expect held.map(version => (Int(version.author), version.content))
@@ -111,7 +137,8 @@ fn World.compare(self, machine: Int, name: PileName) {
   expect is_conflict(held) == @model.has_conflict(machine, name)
 }
 
-// Passes everything around the fleet, after which all of the replicas have to agree.
+// Passes everything around the fleet, after which all of the replicas have to agree, and no
+// marker may be left outside a conflict.
 fn World.expect_to_converge(edit self) {
   for _ in 0..2 {
     for from in 0..machines {
@@ -120,6 +147,7 @@ fn World.expect_to_converge(edit self) {
   }
 
   for replica in @replicas {
+    expect not replica.piles.any((_, held) => is_deleted(held))
     for name in PileName.all {
       expect Set.of(replica.versions_of(name.name)) == Set.of(@replicas[0].versions_of(name.name))
     }

@@ -4,19 +4,25 @@ import ./changes { Change }
 import ./fleet { Fleet }
 import ./piles { Line }
 import ./version_vector { Vector }
-import ./versions { Version, merge }
+import ./versions { Version, is_deleted, merge }
 
 pub type Replica {
   pub readonly fleet: Fleet,
   pub readonly machine: Size,
-  // All the edits that this replica has made or received, even those that were since replaced.
-  pub readonly seen: Vector,
+  // For each machine, the edits that it's known to have made or received, even if they were since
+  // replaced. This machine's own entry is exact, and the others may be out of date.
+  pub readonly seen_by: List<Vector>,
   pub readonly piles: Map<Line, List<Version>>,
 }
-  claim @machine < @fleet.names.size and @seen.counts.size == @fleet.names.size
+  claim @machine < @fleet.names.size and @seen_by.size == @fleet.names.size
+  claim every seen in @seen_by { seen.counts.size == @fleet.names.size }
+
+  // News that a machine has seen a marker always comes with all that it had edited by then. So a
+  // marker can't go while an edit that conflicts with it is still on its way.
+  claim every seen in @seen_by { @seen_by[@machine].covers(seen) }
   claim every _, held in @piles {
     every version in held {
-      version.author < @fleet.names.size and @seen.covers(version.vector)
+      version.author < @fleet.names.size and @seen_by[@machine].covers(version.vector)
     }
   }
 
@@ -25,9 +31,11 @@ pub Replica is Bytes { is_saved = true }
 pub fn Replica.new(take fleet: Fleet, machine: Size) -> Replica {
   require machine < fleet.names.size
 
-  seen = Vector.zero(fleet.names.size)
-  Replica { fleet, machine, seen, piles: Map() }
+  seen_by = List.filled(fleet.names.size, Vector.zero(fleet.names.size))
+  Replica { fleet, machine, seen_by, piles: Map() }
 }
+
+pub fn Replica.seen(self) -> read Vector { @seen_by[@machine] }
 
 pub fn Replica.machine_name(self) -> Str { @fleet.names[@machine] }
 
@@ -49,15 +57,34 @@ pub fn Replica.apply(edit self, name: Line, change: Change) {
   }
 
   // The new version descends from all that it replaces, and no replica can have seen it yet.
+  claim if succeeds { @seen() == (old self).seen().advanced(@machine) }
   claim if succeeds {
-    @versions_of(name) is [written]
-      and written.vector == (old @seen).advanced(@machine)
-      and every replaced in (old self).versions_of(name) { written.descends_from(replaced) }
+    match @versions_of(name) {
+      [written] => written.vector == @seen()
+        and every replaced in (old self).versions_of(name) { written.descends_from(replaced) }
+      [] => @fleet.names.size == 1
+      else => false
+    }
   }
 
   content = change.applied_to(@versions_of(name))
-  @seen = @seen.advanced(@machine)
-  @piles[name] = [Version { author: @machine, vector: @seen, content }]
+  vector = @seen().advanced(@machine)
+  @seen_by[@machine] = vector
+  @piles[name] = [Version { author: @machine, vector, content }]
+
+  // A machine that's alone in its fleet has nobody to wait for.
+  if can_forget(@piles[name], @seen_by) { @piles.swap_remove(name) }
+}
+
+// Returns true if the pile is deleted, and every machine is known to have seen that.
+fn can_forget(held: [Version], seen_by: [Vector]) -> Bool {
+  is_deleted(held) and held.all(marker => seen_by.all(seen => seen.covers(marker.vector)))
+}
+
+// A replica only loses its record of a pile by `can_forget`. So if it has seen a version of a pile
+// that it has no record of, then that version was deleted, or is a marker that's no longer needed.
+fn Replica.has_forgotten(self, name: Str, version: Version) -> Bool {
+  not @piles.has(name) and @seen().covers(version.vector)
 }
 
 // Why two replicas can't be synced.
@@ -75,6 +102,27 @@ pub fn Replica.receive(edit self, other: Replica) {
 
   if @mismatch(other) is some(mismatch) { fail mismatch }
 
-  @seen = @seen.joined(other.seen)
-  for name, theirs in other.piles { @piles[name] = merge(@versions_of(name), theirs) }
+  seen_by = @merged_seen_by(other)
+  var piles = Map<Line, List<Version>>()
+  for name in @piles.keys() + other.piles.keys().filter(theirs => not @piles.has(theirs)) {
+    held = @merged_versions(other, name)
+    if not can_forget(held, seen_by) { piles[name] = held }
+  }
+
+  self = Replica { ..self, seen_by, piles }
+}
+
+fn Replica.merged_seen_by(self, other: Replica) -> List<Vector> {
+  List.filled_by(@seen_by.size, machine => {
+    @seen_by[machine].joined(
+      if machine == @machine { other.seen() } else { other.seen_by[machine] }
+    )
+  })
+}
+
+fn Replica.merged_versions(self, other: Replica, name: Str) -> List<Version> {
+  merge(
+    @versions_of(name).filter(version => not other.has_forgotten(name, version)),
+    other.versions_of(name).filter(version => not @has_forgotten(name, version)),
+  )
 }

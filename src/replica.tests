@@ -62,3 +62,62 @@ test "only another machine of the same fleet is received" {
   expect a.receive(new_replica(0)) fails Mismatch.same_machine
   expect a.receive(Replica.new(Fleet.parse("a,b,d"), 1)) fails Mismatch.other_fleet
 }
+
+test "a marker waits for an absent machine, and goes once that one is known to have seen it" {
+  var (a, b, c) = fleet_with_pile()
+  a.apply("p", :delete)
+  b.receive(a)
+  a.receive(b)
+  expect a.contents("p") == [:deleted] and b.contents("p") == [:deleted]
+
+  // c returns with its old copy, which doesn't bring the pile back.
+  b.receive(c)
+  expect b.contents("p") == [:deleted]
+
+  // c is the last to see the marker, and the news reaches a by way of b.
+  c.receive(b)
+  b.receive(c)
+  expect c.piles.is_empty() and b.piles.is_empty()
+  b.receive(a)
+  expect b.piles.is_empty() and a.contents("p") == [:deleted]
+  a.receive(b)
+  expect a.piles.is_empty()
+}
+
+test "a marker that's part of a conflict stays, though everyone has seen it" {
+  var (a, b, c) = fleet_with_pile()
+  a.apply("p", :delete)
+  c.apply("p", :update(Patch { volume: 40 }))
+  b.receive(a)
+  c.receive(b)
+  a.receive(c)
+  expect a.contents("p") == [:deleted, :pile(Pile { ..pine, volume: 40 })]
+}
+
+test "a new pile with a forgotten name replaces the marker that others still hold" {
+  var (a, b, c) = fleet_with_pile()
+  a.apply("p", :delete)
+  b.receive(a)
+  c.receive(b)
+  c.apply("p", :add(pine))
+  a.receive(c)
+  expect a.contents("p") == [:pile(pine)]
+}
+
+test "an old backup doesn't bring a pile back, even after its marker has gone" {
+  var (a, b, c) = fleet_with_pile()
+  var backup = copy b
+  a.apply("p", :delete)
+  b.receive(a)
+  c.receive(b)
+  c.receive(backup)
+  backup.receive(c)
+  expect c.piles.is_empty() and backup.piles.is_empty()
+}
+
+test "a machine that's alone keeps no markers" {
+  var only = Replica.new(Fleet.parse("only"), 0)
+  only.apply("p", :add(pine))
+  only.apply("p", :delete)
+  expect only.piles.is_empty()
+}

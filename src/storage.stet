@@ -114,5 +114,9 @@ pub fn sync(here: Path, there: Path) -> (Replica, Replica) {
   save(here, ours)
   theirs.receive(ours)
   save(there, theirs)
+
+  // Only now is it true that the other machine has our deletions, so their markers may go.
+  ours.receive(theirs)
+  save(here, ours)
   (ours, theirs)
 }

@@ -73,5 +73,19 @@ test "a sync never passes on an edit that a power cut could take from its author
   Disk.power_loss_after = each(0..25)
   _ = (if each(true, false) { sync("a", "b") } else { sync("b", "a") }) catch _ {}
   Disk.restart(each(0..10))
-  expect load("b").seen.covers(load("a").seen)
+  expect load("b").seen().covers(load("a").seen())
+}
+
+test "a sync that's cut off never records that the other side has what it lacks" {
+  create("a", Replica.new(Fleet.parse("a,b"), 0))
+  create("b", sample())
+
+  Disk.power_loss_after = each(0..25)
+  _ = (if each(true, false) { sync("a", "b") } else { sync("b", "a") }) catch _ {}
+  Disk.restart(each(0..10))
+  expect load("a").seen().covers(load("b").seen_by[0])
+  expect load("b").piles.has("gone") or load("a").seen() == sample().seen()
+
+  _ = sync("a", "b")
+  expect load("a").piles.keys() == ["kept"] and load("b").piles.keys() == ["kept"]
 }
