@@ -20,10 +20,12 @@ type Command =
   | add(pile: Line, NewPile)          // record a new pile
   | update(pile: Line, NewValues)     // change some of a pile's fields
   | delete(pile: Line)                // delete a pile
+  | list                              // print the piles
+  | show(pile: Line)                  // print a pile's versions, with their version vectors
   | sync(other_dir: cli.File)         // exchange changes with another machine's replica
   | conflicts                         // print the piles that have a conflict
   | resolve(pile: Line, Choice)       // settle a conflict
-  | list                              // print the piles
+  | status                            // print what each machine is known to have seen
 
 data Init {
   fleet: Text,  // every machine's name, with commas between them
@@ -80,16 +82,22 @@ fn run(directory: Path, command: Command) -> Text {
       change_pile(directory, name, _ => :delete)
       "deleted {name}\n"
     }
-    :resolve(name, choice) => {
-      change_pile(directory, name, replica => :resolve(resolution(replica, name, choice)))
-      "resolved {name}\n"
+    :list => report.pile_list(storage.load(directory))
+    :show(name) => {
+      replica = storage.load(directory)
+      if not replica.piles.has(name) { fail Refused { pile: name, refusal: :missing } }
+      report.pile_details(replica, name)
     }
     :sync(other) => {
       (ours, theirs) = storage.sync(directory, other.path())
       report.sync_summary(ours, theirs)
     }
     :conflicts => report.conflict_list(storage.load(directory))
-    :list => report.pile_list(storage.load(directory))
+    :resolve(name, choice) => {
+      change_pile(directory, name, replica => :resolve(resolution(replica, name, choice)))
+      "resolved {name}\n"
+    }
+    :status => report.status(storage.load(directory))
   }
 }
 

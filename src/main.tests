@@ -173,6 +173,47 @@ test "whatever fails, a conflict is resolved or still whole" with scenarios {
   })
 }
 
+test "show gives the vector of each version" with scenarios {
+  with_fleet(() => {
+    diverge()
+    _ = ok("a sync b")
+    expect ok("b show p") == """
+      PILE  STATE     VERSION  VOLUME  SPECIES  LOCATION
+      p     conflict  a:2          40  pine     km4
+      p     conflict  b:1           -  -        (deleted)
+
+      a:2 has the vector a=2 b=0 c=0
+      b:1 has the vector a=1 b=1 c=0
+
+      """
+    expect run_command("b show x") == failure(1, "x: there's no such pile")
+  })
+}
+
+test "status shows a marker until the absent machine has been back" with scenarios {
+  with_fleet(() => {
+    _ = ok("a sync c")
+    _ = ok("a delete p")
+    _ = ok("a sync b")
+    expect ok("a status") == """
+      replica of a: 0 piles, 0 conflicts
+      a is known to have seen a=2 b=0 c=0
+      b is known to have seen a=2 b=0 c=0
+      c is known to have seen a=1 b=0 c=0
+      the marker for p is waiting for c
+
+      """
+    expect ok("b show p").contains("p     deleted  a:2")
+    expect ok("c list").contains("pine")
+
+    _ = ok("c sync b")
+    _ = ok("b sync a")
+    for machine in ["a", "b", "c"] {
+      expect ok("{machine} list") == "" and not ok("{machine} status").contains("marker")
+    }
+  })
+}
+
 test "a sync with the wrong directory is refused" with scenarios {
   with_fleet(() => {
     _ = ok("twin init a --fleet a,b,c")

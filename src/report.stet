@@ -1,6 +1,7 @@
 // The text that the commands print.
 import unicode
 import ./replica { Mismatch, Replica }
+import ./version_vector { Vector }
 import ./versions { Version, is_conflict, is_deleted }
 
 // Lists each pile that isn't deleted, with a row for each of its versions.
@@ -12,9 +13,54 @@ pub fn conflict_list(replica: Replica) -> Text {
   pile_table(replica, names_where(replica, is_conflict))
 }
 
+// Prints every version of the pile, markers too, with its version vector.
+pub fn pile_details(replica: Replica, name: Str) -> Text {
+  var text = pile_table(replica, [name]) + "\n"
+  for version in by_author(replica.versions_of(name)) {
+    text.add("{replica.label(version)} has the vector {vector_text(replica, version.vector)}\n")
+  }
+
+  text
+}
+
+// Says what each machine is known to have seen, and whom each deletion's marker is waiting for.
+pub fn status(replica: Replica) -> Text {
+  live = replica.piles.count((_, held) => not is_deleted(held)).with_noun("pile", "piles")
+  var text = "replica of {replica.machine_name()}: {live}, {conflict_count(replica)}\n"
+  for machine, seen in replica.seen_by {
+    text.add("{replica.fleet.names[machine]} is known to have seen {vector_text(replica, seen)}\n")
+  }
+
+  for name in names_where(replica, is_deleted) {
+    awaited = machines_unaware_of(replica, replica.versions_of(name)).join(", ")
+    text.add("the marker for {name} is waiting for {awaited}\n")
+  }
+
+  text
+}
+
+fn machines_unaware_of(replica: Replica, markers: [Version]) -> List<Text> {
+  var names = List<Text>()
+  for machine, seen in replica.seen_by {
+    if markers.any(marker => not seen.covers(marker.vector)) {
+      names.push(replica.fleet.names[machine])
+    }
+  }
+
+  names
+}
+
+fn vector_text(replica: Replica, vector: Vector) -> Text {
+  names = replica.fleet.names
+  List.filled_by(names.size, machine => "{names[machine]}={vector.counts[machine]}").join(" ")
+}
+
+fn conflict_count(replica: Replica) -> Text {
+  replica.piles.count((_, held) => is_conflict(held)).with_noun("conflict", "conflicts")
+}
+
 pub fn sync_summary(ours: Replica, theirs: Replica) -> Text {
-  conflicts = ours.piles.count((_, held) => is_conflict(held)).with_noun("conflict", "conflicts")
-  "synced with {theirs.machine_name()}: {conflicts}\n"
+  "synced with {theirs.machine_name()}: {conflict_count(ours)}\n"
 }
 
 pub fn reason(mismatch: Mismatch) -> Text {
@@ -40,13 +86,16 @@ fn pile_table(replica: Replica, names: [Text]) -> Text {
   var rows: List<List<Text>> = [["PILE", "STATE", "VERSION", "VOLUME", "SPECIES", "LOCATION"]]
   for name in names {
     held = replica.versions_of(name)
-    for version in held.sorted_by(each_version => each_version.author) {
+    for version in by_author(held) {
       rows.push([name, state(held), replica.label(version)] + content_cells(version))
     }
   }
 
   unicode.format_table(rows, [:left, :left, :left, :right])
 }
+
+// Replicas hold a conflict's versions in the order that they arrived, but all print them alike.
+fn by_author(held: [Version]) -> List<Version> { held.sorted_by(version => version.author) }
 
 fn state(held: [Version]) -> Text {
   if is_conflict(held) { "conflict" } else if is_deleted(held) { "deleted" } else { "ok" }
