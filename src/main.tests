@@ -214,6 +214,29 @@ test "status shows a marker until the absent machine has been back" with scenari
   })
 }
 
+test "a replica that was lost is made again, and catches up by a sync" with scenarios {
+  with_fleet(() => {
+    _ = ok("a sync b")
+    _ = ok("new init a --fleet a,b,c")
+    _ = ok("new sync b")
+    _ = ok("new edit p --volume 40")
+    _ = ok("b sync new")
+    expect ok("b list").contains("p     ok     a:2          40")
+  })
+}
+
+test "a replica that's made again and edited before it catches up is refused" with scenarios {
+  with_fleet(() => {
+    _ = ok("a sync b")
+    _ = ok("new init a --fleet a,b,c")
+    _ = ok("new add q --location km9 --species oak --volume 7")
+    before = (ok("new list"), ok("b list"))
+    reason = "they disagree about the edits of a, whose replica was restored, copied or made again"
+    expect run_command("new sync b") == failure(1, "can't sync: {reason}")
+    expect (ok("new list"), ok("b list")) == before
+  })
+}
+
 test "a sync with the wrong directory is refused" with scenarios {
   with_fleet(() => {
     _ = ok("twin init a --fleet a,b,c")

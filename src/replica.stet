@@ -2,6 +2,7 @@
 import bytes { Bytes }
 import ./changes { Change }
 import ./fleet { Fleet }
+import ./history { History }
 import ./piles { Line }
 import ./version_vector { Vector }
 import ./versions { Version, is_deleted, merge }
@@ -13,8 +14,10 @@ pub type Replica {
   // replaced. This machine's own entry is exact, and the others may be out of date.
   pub readonly seen_by: List<Vector>,
   pub readonly piles: Map<Line, List<Version>>,
+  history: History,
 }
   claim @machine < @fleet.names.size and @seen_by.size == @fleet.names.size
+  claim @history.by_machine.size == @fleet.names.size
   claim every seen in @seen_by { seen.counts.size == @fleet.names.size }
 
   // News that a machine has seen a marker always comes with all that it had edited by then. So a
@@ -31,8 +34,9 @@ pub Replica is Bytes { is_saved = true }
 pub fn Replica.new(take fleet: Fleet, machine: Size) -> Replica {
   require machine < fleet.names.size
 
-  seen_by = List.filled(fleet.names.size, Vector.zero(fleet.names.size))
-  Replica { fleet, machine, seen_by, piles: Map() }
+  machines = fleet.names.size
+  seen_by = List.filled(machines, Vector.zero(machines))
+  Replica { fleet, machine, seen_by, piles: Map(), history: History(machines) }
 }
 
 pub fn Replica.seen(self) -> read Vector { @seen_by[@machine] }
@@ -68,9 +72,10 @@ pub fn Replica.apply(edit self, name: Line, change: Change) {
   }
 
   content = change.applied_to(@versions_of(name))
-  vector = @seen().advanced(@machine)
-  @seen_by[@machine] = vector
-  @piles[name] = [Version { author: @machine, vector, content }]
+  version = Version { author: @machine, vector: @seen().advanced(@machine), content }
+  @seen_by[@machine] = version.vector
+  @history.record(name, version)
+  @piles[name] = [version]
 
   // A machine that's alone in its fleet has nobody to wait for.
   if can_forget(@piles[name], @seen_by) { @piles.swap_remove(name) }
@@ -88,12 +93,12 @@ fn Replica.has_forgotten(self, name: Str, version: Version) -> Bool {
 }
 
 // Why two replicas can't be synced.
-pub type Mismatch = other_fleet | same_machine
+pub type Mismatch = other_fleet | same_machine | forked(machine_name: Text)
 
 pub fn Replica.mismatch(self, other: Replica) -> Mismatch? {
   if @fleet != other.fleet { return :other_fleet }
   if @machine == other.machine { return :same_machine }
-  none
+  :forked(@fleet.names[try @history.forked_machine(other.history)])
 }
 
 // Takes in all that `other` has seen. This is one direction of a sync, and is safe by itself.
@@ -109,7 +114,7 @@ pub fn Replica.receive(edit self, other: Replica) {
     if not can_forget(held, seen_by) { piles[name] = held }
   }
 
-  self = Replica { ..self, seen_by, piles }
+  self = Replica { ..self, seen_by, piles, history: @history.joined(other.history) }
 }
 
 fn Replica.merged_seen_by(self, other: Replica) -> List<Vector> {

@@ -121,3 +121,16 @@ test "a machine that's alone keeps no markers" {
   only.apply("p", :delete)
   expect only.piles.is_empty()
 }
+
+test "an edit that reuses a number is refused, even by way of another machine" {
+  var (a, b, c) = fleet_with_pile()
+  var restored = copy a
+  a.apply("p", :update(Patch { volume: 40 }))
+  b.receive(a)
+
+  restored.apply("p", :update(Patch { volume: 30 }))
+  for extra in 0..each(0, 2) { restored.apply("q{extra}", :add(pine)) }
+  c.receive(restored)
+  expect b.receive(each(restored, c)) fails Mismatch.forked("a")
+  expect c.receive(b) fails Mismatch.forked("a")
+}

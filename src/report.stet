@@ -67,6 +67,8 @@ pub fn reason(mismatch: Mismatch) -> Text {
   match mismatch {
     :other_fleet => "the replicas belong to different fleets"
     :same_machine => "both replicas belong to the same machine"
+    :forked(machine) => "they disagree about the edits of {machine}, whose replica was restored, "
+      + "copied or made again"
   }
 }
 

@@ -1,4 +1,5 @@
 // The versions of one pile, and which of them survive when two replicas meet.
+import bytes { Bytes }
 import ./piles { Pile }
 import ./version_vector { Vector }
 
@@ -10,6 +11,7 @@ pub type Content = pile(Pile) | deleted
 // Counts for each pile would start again once its marker had gone, and a new pile of the same name
 // would then look older than a marker that another machine still holds.
 pub data Version { author: Size, vector: Vector, content: Content }
+pub Version is Bytes
 
 pub fn Version.descends_from(self, other: Version) -> Bool { @vector.is_after(other.vector) }
 
