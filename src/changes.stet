@@ -26,6 +26,11 @@ pub fn Change.applied_to(self, current: [Version]) -> Content {
     }
   }
 
+  // Nothing is deleted unless the driver asks for that.
+  claim if succeeds and result is :deleted {
+    self is :delete or (self is :resolve(resolution) and resolution.kept.content is :deleted)
+  }
+
   match self {
     :add(pile) => {
       if not is_deleted(current) { fail Refusal.exists }

@@ -63,6 +63,11 @@ data Refused { pile: Text, refusal: Refusal }
 
 // Carries out the command, and returns what to print.
 fn run(directory: Path, command: Command) -> Text {
+  // A change is confirmed only once it has been saved.
+  claim if succeeds and command is :add(_, _) | :update(_, _) | :delete(_) | :resolve(_, _) {
+    storage.update returned _
+  }
+
   match command {
     :init(machine, options) => init(directory, machine, options)
     :add(name, NewPile { location, species, volume }) => {

@@ -78,6 +78,10 @@ pub fn Replica.apply(edit self, name: Line, change: Change) {
   @piles[name] = [version]
 
   // A machine that's alone in its fleet has nobody to wait for.
+  prove if @fleet.names.size > 1 {
+    not @seen_by[if @machine == 0 { 1 } else { 0 }].covers(@seen())
+  }
+
   if can_forget(@piles[name], @seen_by) { @piles.swap_remove(name) }
 }
 
@@ -103,18 +107,110 @@ pub fn Replica.mismatch(self, other: Replica) -> Mismatch? {
 
 // Takes in all that `other` has seen. This is one direction of a sync, and is safe by itself.
 pub fn Replica.receive(edit self, other: Replica) {
+  claim fails == ((old self).mismatch(other) is not none)
   claim if fails { identical(self, old self) }
+
+  // Exactly the current versions are kept, so none is lost and no old one comes back.
+  claim if succeeds {
+    every name: Line { is_merged(@piles, name, old self, other, @seen_by) }
+  }
+
+  // Two drivers who changed a pile independently both keep their work, unless both deleted it.
+  claim every name, held in old @piles {
+    if succeeds
+        and held is [ours]
+        and other.versions_of(name) is [theirs]
+        and not ours.vector.covers(theirs.vector)
+        and not theirs.vector.covers(ours.vector)
+        and (ours.content is :pile(_) or theirs.content is :pile(_)) {
+      @versions_of(name).has(ours) and @versions_of(name).has(theirs)
+    }
+  }
+
+  // A pile that's gone from here stays gone, unless it has an edit that's new to this replica.
+  claim every name, held in @piles {
+    every version in held {
+      (old @piles).has(name) or not (old self).seen().covers(version.vector)
+    }
+  }
+
+  // Another machine is only known to have seen an edit if one of the two already knew that.
+  claim if succeeds {
+    @seen() == (old self).seen().joined(other.seen()) and every machine, seen in @seen_by {
+      machine == @machine or seen == (old @seen_by)[machine].joined(other.seen_by[machine])
+    }
+  }
 
   if @mismatch(other) is some(mismatch) { fail mismatch }
 
   seen_by = @merged_seen_by(other)
+  piles = @merged_piles(other, seen_by)
+  prove every name, held in piles {
+    every version in held { seen_by[@machine].covers(version.vector) }
+  } by {
+    prove @versions_of(name).has(version) or other.versions_of(name).has(version)
+    prove @seen().covers(version.vector) or other.seen().covers(version.vector)
+    prove seen_by[@machine].covers(@seen()) and seen_by[@machine].covers(other.seen())
+  }
+
+  self = Replica { ..self, seen_by, piles, history: @history.joined(other.history) }
+}
+
+// One of the two replicas holds this version of the pile, and neither has moved past it.
+spec fn is_current(version: Version, name: Str, first: Replica, second: Replica) -> Bool {
+  (first.versions_of(name).has(version) or second.versions_of(name).has(version))
+    and not has_moved_past(first, name, version)
+    and not has_moved_past(second, name, version)
+}
+
+// The replica holds a later version, or has seen this one and since dropped the pile as deleted.
+spec fn has_moved_past(replica: Replica, name: Str, version: Version) -> Bool {
+  if replica.piles.get(name) is some(held) {
+    any later in held { later.vector.is_after(version.vector) }
+  } else {
+    replica.seen_by[replica.machine].covers(version.vector)
+  }
+}
+
+// No machine will ever need this marker again.
+spec fn is_spent(version: Version, seen_by: [Vector]) -> Bool {
+  version.content is :deleted and every seen in seen_by { seen.covers(version.vector) }
+}
+
+// `piles` has just the pile's current versions, or no record of it if they're all spent markers.
+spec fn is_merged(
+  piles: Map<Line, List<Version>>,
+  name: Str,
+  first: Replica,
+  second: Replica,
+  seen_by: [Vector],
+) -> Bool {
+  if piles.get(name) is some(held) {
+    (every version: Version {
+      held.has(version) == is_current(version, name, first, second)
+    }) and any version in held { not is_spent(version, seen_by) }
+  } else {
+    every version: Version {
+      if is_current(version, name, first, second) { is_spent(version, seen_by) }
+    }
+  }
+}
+
+fn Replica.merged_piles(self, other: Replica, seen_by: [Vector]) -> Map<Line, List<Version>> {
+  claim every name: Line { is_merged(result, name, self, other, seen_by) }
+
   var piles = Map<Line, List<Version>>()
-  for name in @piles.keys() + other.piles.keys().filter(theirs => not @piles.has(theirs)) {
+  names = @piles.keys() + other.piles.keys().filter(name => not @piles.has(name))
+  for at, name in names {
+    invariant every done: Line {
+      if piles.has(done) or names[..at].has(done) { is_merged(piles, done, self, other, seen_by) }
+    }
+
     held = @merged_versions(other, name)
     if not can_forget(held, seen_by) { piles[name] = held }
   }
 
-  self = Replica { ..self, seen_by, piles, history: @history.joined(other.history) }
+  piles
 }
 
 fn Replica.merged_seen_by(self, other: Replica) -> List<Vector> {
@@ -126,8 +222,10 @@ fn Replica.merged_seen_by(self, other: Replica) -> List<Vector> {
 }
 
 fn Replica.merged_versions(self, other: Replica, name: Str) -> List<Version> {
-  merge(
-    @versions_of(name).filter(version => not other.has_forgotten(name, version)),
-    other.versions_of(name).filter(version => not @has_forgotten(name, version)),
-  )
+  claim every version: Version {
+    result.has(version) == is_current(version, name, self, other)
+  }
+
+  merge(@versions_of(name), other.versions_of(name))
+    .filter(version => not @has_forgotten(name, version) and not other.has_forgotten(name, version))
 }

@@ -16,7 +16,14 @@ pub fn Vector.covers(self, other: Vector) -> Bool {
 }
 
 // Returns true if this vector counts every edit that `other` does, and at least one more.
-pub fn Vector.is_after(self, other: Vector) -> Bool { @covers(other) and not other.covers(self) }
+pub fn Vector.is_after(self, other: Vector) -> Bool {
+  claim result
+    == (@counts.size == other.counts.size
+      and (every machine, count in @counts { count >= other.counts[machine] })
+      and any machine, count in @counts { count > other.counts[machine] })
+
+  @covers(other) and not other.covers(self)
+}
 
 // Returns the vector that counts the edits of both, and no others.
 pub fn Vector.joined(self, other: Vector) -> Vector {
