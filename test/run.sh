@@ -1,12 +1,33 @@
 #!/bin/sh
-# Tries the built program, $PROGRAM, on real files. It runs in an empty folder.
+# Takes the built program, $PROGRAM, through a conflict on real files. It runs in an empty folder.
 set -eu
 
 "$PROGRAM" crane init crane --fleet crane,truck
+"$PROGRAM" truck init truck --fleet crane,truck
 "$PROGRAM" crane add R12 --location "Mill road km 4" --species pine --volume 50
-"$PROGRAM" crane edit R12 --volume 42.5
+"$PROGRAM" crane sync truck
+
+"$PROGRAM" crane edit R12 --volume 62.5
+"$PROGRAM" truck delete R12
+"$PROGRAM" truck sync crane
+"$PROGRAM" truck conflicts > out
+diff - out <<END
+PILE  STATE     VERSION  VOLUME  SPECIES  LOCATION
+R12   conflict  crane:2    62.5  pine     Mill road km 4
+R12   conflict  truck:1       -  -        (deleted)
+END
+
+"$PROGRAM" truck resolve R12 --keep crane:2 --drop truck:1 --volume 12.5
+"$PROGRAM" truck sync crane
 "$PROGRAM" crane list > out
 diff - out <<END
 PILE  STATE  VERSION  VOLUME  SPECIES  LOCATION
-R12   ok     crane:2    42.5  pine     Mill road km 4
+R12   ok     truck:2    12.5  pine     Mill road km 4
 END
+
+# One replica under two names mustn't wait for its own lock.
+ln -s crane alias
+code=0
+"$PROGRAM" crane sync alias 2> err || code=$?
+[ "$code" = 1 ]
+grep -q 'the same machine' err

@@ -1,0 +1,50 @@
+// Runs each command of the built program on replicas far larger than a fleet would have.
+import error
+import exec
+import /src/fleet { Fleet }
+import /src/piles { Patch, Pile }
+import /src/replica { Replica }
+import /src/storage
+
+const machines = 20
+const pile_count = 100_000
+
+// One machine edits a tenth of the piles, and another deletes those and another tenth.
+fn make_replicas() {
+  fleet = Fleet.parse(List.filled_by(machines, machine => "m{machine.zero_pad(2)}").join(","))
+  var first = Replica.new(fleet, 0), second = Replica.new(fleet, 1)
+  for pile in 0..pile_count {
+    first.apply("p{pile}", :add(Pile {
+      location: "Mill road km {pile}",
+      species: "pine",
+      volume: 50,
+    }))
+  }
+
+  second.receive(first)
+  for pile in 0..pile_count / 10 { first.apply("p{pile}", :update(Patch { volume: 40 })) }
+  for pile in 0..pile_count / 5 { second.apply("p{pile}", :delete) }
+  storage.create("first", first)
+  storage.create("second", second)
+}
+
+fn check(command: Command, expected_lines: Int) {
+  lines = exec.output(command, timeout: 60s).lines().size
+  if lines != expected_lines {
+    fail error.other("expected {expected_lines} lines, not {lines}")
+  }
+}
+
+fn main() {
+  program = Env.get("PROGRAM") else fail error.other("PROGRAM isn't set")
+  make_replicas()
+  check("{program} first sync second", 1)
+  check("{program} second conflicts", 1 + 20_000)
+  check("{program} second list", 1 + 20_000 + 80_000)
+  check("{program} first status", 1 + machines + 10_000)
+  check("{program} first show p0", 6)
+  check("{program} first resolve p0 --keep m00:100001 --drop m01:1", 1)
+  check("{program} first edit p0 --volume 1", 1)
+  check("{program} first delete p0", 1)
+  check("{program} first add p0 --location km4 --species fir --volume 2", 1)
+}
