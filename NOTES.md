@@ -18,3 +18,20 @@
 5. A sync that's cut off at any point harms neither replica, and running it again finishes it.
 6. Machines that have seen the same edits show the same piles, in whatever order they synced.
 7. A damaged file is reported. It's never shown as piles, passed on or written over.
+
+## Other rules
+- A pile is known by the name that its driver gives it, exactly as it's spelled. If two machines add
+  the same name independently, that's a conflict.
+- A deleted pile's name can be used again at once.
+- Independent edits conflict even if they change different fields.
+- A pile that has a conflict can't be edited or deleted until it's resolved.
+- A resolution is an edit like any other, so two independent ones can conflict in turn.
+- An edit counts even if it repeats the pile's values.
+- A marker that's part of a conflict stays until that's resolved, even if everyone has seen it.
+- A version's vector counts each machine's edits of all piles, and not just of that one.
+- A name, a location or a species is one line, with no space at either end. A machine's name is one
+  word, with no comma. A volume is zero or more, with up to three decimal places.
+- Replicas sync only if their fleets have the same names, and they belong to different machines.
+- A command waits for as long as another one is changing its replica.
+- If a restored backup edits a pile whose marker has already gone, the edit is kept and the pile
+  returns with no conflict, since no deletion is left to show.
