@@ -7,16 +7,19 @@ import ./piles { CubicMeters, Patch, Pile }
 import ./replica { Replica }
 import ./versions { Content, is_conflict, is_deleted }
 
-const machines = 3
-type Machine = Int where 0 <= it < machines
+const max_machines = 5
+type FleetSize = Int where 1 <= it <= max_machines
+type Machine = Int where 0 <= it < max_machines  // In a smaller fleet, it wraps around.
 type PileName = p | q
 
-type Step =
-  | add(Machine, PileName)
-  | update(Machine, PileName)
-  | delete(Machine, PileName)
-  | resolve(Machine, PileName, choice: u8)
-  | send(from: Machine, to: Machine)  // One direction only, like a sync that was cut off.
+data Step { machine: Machine, action: Action }
+
+type Action =
+  | add(PileName)
+  | update(PileName)
+  | delete(PileName)
+  | resolve(PileName, choice: u8)
+  | receive(from: Machine)  // One direction only, like a sync that was cut off.
 
 // An edit's id is its position in `Model.edits`.
 data Edit { author: Int, name: PileName, content: Content, ancestors: Set<Int> }
@@ -36,7 +39,7 @@ fn Model.latest(self, machine: Int, name: PileName) -> List<Edit> {
 
 fn Model.needs_record(self, machine: Int, name: PileName) -> Bool {
   @latest_ids(machine, name).any(id => {
-    @edits[id].content is :pile(_) or @witnesses[machine][id].size < machines
+    @edits[id].content is :pile(_) or @witnesses[machine][id].size < @received.size
   })
 }
 
@@ -61,9 +64,10 @@ fn Model.send(edit self, from: Int, to: Int) {
 
 data World { replicas: List<Replica>, model: Model }
 
-fn World.new() -> World {
+fn World.new(machines: FleetSize) -> World {
+  fleet = Fleet.parse(List.filled_by(machines, machine => "m{machine}").join(","))
   World {
-    replicas: List.filled_by(machines, machine => Replica.new(Fleet.parse("a,b,c"), machine)),
+    replicas: List.filled_by(machines, machine => Replica.new(fleet, machine)),
     model: Model {
       edits: [],
       received: List.filled(machines, Set<Int>()),
@@ -90,27 +94,30 @@ fn World.change(
 fn World.step(edit self, step: Step) {
   // The volume tells each edit from every other.
   pile = Pile { location: "km 4", species: "pine", volume: CubicMeters.units(@model.edits.size) }
-  match step {
-    :add(machine, name) => {
+  machine = step.machine % @replicas.size
+  match step.action {
+    :add(name) => {
       is_free = @model.latest(machine, name).all(latest => latest.content is :deleted)
       @change(machine, name, :add(pile), :pile(pile), is_free)
     }
-    :update(machine, name) => {
+    :update(name) => {
       change = Change.update(Patch { volume: pile.volume })
       @change(machine, name, change, :pile(pile), @is_settled(machine, name))
     }
-    :delete(machine, name) => @change(machine, name, :delete, :deleted, @is_settled(machine, name))
-    :resolve(machine, name, choice) => @resolve(machine, name, choice)
-    :send(from, to) => if from != to {
-      sender = copy @replicas[from]
-      @replicas[to].receive(sender)
-      @model.send(from, to)
-    }
+    :delete(name) => @change(machine, name, :delete, :deleted, @is_settled(machine, name))
+    :resolve(name, choice) => @resolve(machine, name, choice)
+    :receive(from) => @send(from % @replicas.size, machine)
   }
 
-  for machine in 0..machines {
-    for name in PileName.all { @compare(machine, name) }
-  }
+  for name in PileName.all { @compare(machine, name) }
+}
+
+fn World.send(edit self, from: Int, to: Int) {
+  if from == to { return }
+
+  sender = copy @replicas[from]
+  @replicas[to].receive(sender)
+  @model.send(from, to)
 }
 
 fn World.resolve(edit self, machine: Int, name: PileName, choice: Int) {
@@ -141,8 +148,8 @@ fn World.compare(self, machine: Int, name: PileName) {
 // marker may be left outside a conflict.
 fn World.expect_to_converge(edit self) {
   for _ in 0..2 {
-    for from in 0..machines {
-      for to in 0..machines { @step(:send(from, to)) }
+    for from in 0..@replicas.size {
+      for machine in 0..@replicas.size { @step(Step { machine, action: :receive(from) }) }
     }
   }
 
@@ -154,29 +161,34 @@ fn World.expect_to_converge(edit self) {
   }
 }
 
-test "replicas agree with the model" (steps: List<Step>) {
-  var world = World()
+test "replicas agree with the model" (machines: FleetSize, steps: List<Step>) {
+  var world = World(machines)
   for step in steps { world.step(step) }
   world.expect_to_converge()
 }
 
-fn random_step(edit rng: random.Rng) -> Step {
+fn random_step(edit rng: random.Rng, machines: FleetSize) -> Step {
   machine = rng.below(machines)
   name = PileName.all[rng.below(PileName.all.size)]
-  match rng.below(8) {
-    0 => :add(machine, name)
-    1 => :update(machine, name)
-    2 => :delete(machine, name)
-    3 => :resolve(machine, name, u8(rng.below(6)))
-    else => :send(rng.below(machines), machine)
+
+  // A larger fleet needs more syncs for each edit, or its markers would seldom go.
+  action: Action = match rng.below(4 + (machines - 1) * (machines - 1)) {
+    0 => :add(name)
+    1 => :update(name)
+    2 => :delete(name)
+    3 => :resolve(name, u8(rng.below(6)))
+    else => :receive(rng.below(machines))
   }
+
+  Step { machine, action }
 }
 
 // Generated lists are mostly too short for a name to be deleted and used again several times.
 test "replicas agree with the model over long runs" {
+  machines = each(1..=max_machines)
   for seed in 0..200 {
-    var world = World(), rng = random.new(u64(seed))
-    for _ in 0..120 { world.step(random_step(edit rng)) }
+    var world = World(machines), rng = random.new(u64(seed))
+    for _ in 0..40 * machines { world.step(random_step(edit rng, machines)) }
     world.expect_to_converge()
   }
 }
