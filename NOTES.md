@@ -33,5 +33,7 @@
   word, with no comma. A volume is zero or more, with up to three decimal places.
 - Replicas sync only if their fleets have the same names, and they belong to different machines.
 - A command waits for as long as another one is changing its replica.
-- If a restored backup edits a pile whose marker has already gone, the edit is kept and the pile
-  returns with no conflict, since no deletion is left to show.
+- Rules 2, 4 and 6 rely on what a machine was known to have seen, which a restore can undo. If a
+  replica that's restored or made again is used before it has caught up, a marker can go too soon.
+  An edit against that deletion is still kept. It shows as a conflict wherever a remaining copy of
+  the marker reaches it, and as an ordinary pile until then, or for good if there's none.

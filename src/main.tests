@@ -225,6 +225,26 @@ test "a replica that was lost is made again, and catches up by a sync" with scen
   })
 }
 
+test "a conflict outlasts a replica that's made again" with scenarios {
+  with_fleet(() => {
+    _ = ok("a sync b")
+    _ = ok("a delete p")
+    _ = ok("a sync c")
+    _ = ok("b edit p --volume 40")
+    expect ok("b sync c") == "synced with c: 1 conflict\n"
+    conflict = ok("c conflicts")
+
+    // The new b has seen the marker and has no edit against it, so a drops it.
+    _ = ok("new init b --fleet a,b,c")
+    _ = ok("new sync a")
+    expect not ok("a status").contains("marker")
+
+    _ = ok(each("a sync c", "c sync a"))
+    _ = ok("new sync c")
+    for machine in ["a", "new", "c"] { expect ok("{machine} conflicts") == conflict }
+  })
+}
+
 test "a replica that's made again and edited before it catches up is refused" with scenarios {
   with_fleet(() => {
     _ = ok("a sync b")

@@ -90,10 +90,14 @@ fn can_forget(held: [Version], seen_by: [Vector]) -> Bool {
   is_deleted(held) and held.all(marker => seen_by.all(seen => seen.covers(marker.vector)))
 }
 
-// A replica only loses its record of a pile by `can_forget`. So if it has seen a version of a pile
-// that it has no record of, then that version was deleted, or is a marker that's no longer needed.
-fn Replica.has_forgotten(self, name: Str, version: Version) -> Bool {
-  not @piles.has(name) and @seen().covers(version.vector)
+// If a replica has seen a pile's values and no longer holds them, they were replaced or deleted.
+//
+// That isn't so of a marker, which may have gone by `can_forget`. If it turns up again, it goes for
+// the same reason, unless it's part of a conflict that a restored replica had lost sight of.
+fn Replica.has_discarded(self, name: Str, version: Version) -> Bool {
+  version.content is :pile(_)
+    and @seen().covers(version.vector)
+    and not @versions_of(name).has(version)
 }
 
 // Why two replicas can't be synced.
@@ -120,17 +124,19 @@ pub fn Replica.receive(edit self, other: Replica) {
     if succeeds
         and held is [ours]
         and other.versions_of(name) is [theirs]
-        and not ours.vector.covers(theirs.vector)
-        and not theirs.vector.covers(ours.vector)
+        and not (old self).seen().covers(theirs.vector)
+        and not other.seen().covers(ours.vector)
         and (ours.content is :pile(_) or theirs.content is :pile(_)) {
       @versions_of(name).has(ours) and @versions_of(name).has(theirs)
     }
   }
 
-  // A pile that's gone from here stays gone, unless it has an edit that's new to this replica.
+  // Values that were deleted or replaced here never come back, whatever the other side holds.
   claim every name, held in @piles {
     every version in held {
-      (old @piles).has(name) or not (old self).seen().covers(version.vector)
+      if version.content is :pile(_) and (old self).seen().covers(version.vector) {
+        (old self).versions_of(name).has(version)
+      }
     }
   }
 
@@ -163,13 +169,13 @@ spec fn is_current(version: Version, name: Str, first: Replica, second: Replica)
     and not has_moved_past(second, name, version)
 }
 
-// The replica holds a later version, or has seen this one and since dropped the pile as deleted.
+// The replica holds a later version, or has seen these values and no longer holds them.
 spec fn has_moved_past(replica: Replica, name: Str, version: Version) -> Bool {
-  if replica.piles.get(name) is some(held) {
-    any later in held { later.vector.is_after(version.vector) }
-  } else {
-    replica.seen_by[replica.machine].covers(version.vector)
-  }
+  held = replica.versions_of(name)
+  (any later in held { later.vector.is_after(version.vector) })
+    or (version.content is :pile(_)
+      and replica.seen_by[replica.machine].covers(version.vector)
+      and not held.has(version))
 }
 
 // No machine will ever need this marker again.
@@ -227,5 +233,5 @@ fn Replica.merged_versions(self, other: Replica, name: Str) -> List<Version> {
   }
 
   merge(@versions_of(name), other.versions_of(name))
-    .filter(version => not @has_forgotten(name, version) and not other.has_forgotten(name, version))
+    .filter(version => not @has_discarded(name, version) and not other.has_discarded(name, version))
 }

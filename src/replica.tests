@@ -115,6 +115,25 @@ test "an old backup doesn't bring a pile back, even after its marker has gone" {
   expect c.piles.is_empty() and backup.piles.is_empty()
 }
 
+test "an old backup doesn't bring a pile back beside a new one of the same name" {
+  var (a, b, c) = fleet_with_pile()
+  var backup = copy b
+  a.apply("p", :delete)
+  b.receive(a)
+  c.receive(b)
+  a.receive(c)
+
+  // This pile doesn't descend from the deleted one, since its machine has lost all record of that.
+  var made_again = new_replica(2)
+  oak = Pile { ..pine, species: "oak" }
+  made_again.apply("p", :add(oak))
+  a.receive(made_again)
+
+  a.receive(backup)
+  backup.receive(a)
+  expect a.contents("p") == [:pile(oak)] and backup.contents("p") == [:pile(oak)]
+}
+
 test "a machine that's alone keeps no markers" {
   var only = Replica.new(Fleet.parse("only"), 0)
   only.apply("p", :add(pine))

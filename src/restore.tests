@@ -1,0 +1,184 @@
+// Drawn runs in which replicas are restored from backups or made again at any moment, and drivers
+// go on editing without waiting to catch up. What the fleet knows of a machine is then wrong, so
+// these check for the harm that must still never happen. They use no vectors and no checksums.
+import random
+import ./changes { Change, Resolution }
+import ./fleet { Fleet }
+import ./piles { CubicMeters, Patch, Pile }
+import ./replica { Mismatch, Replica }
+import ./versions { Version, is_conflict, is_deleted }
+
+const max_machines = 4
+type FleetSize = Int where 2 <= it <= max_machines
+type Machine = Int where 0 <= it < max_machines  // In a smaller fleet, it wraps around.
+type PileName = p | q
+
+data Step { machine: Machine, action: Action }
+
+type Action =
+  | change(PileName, choice: u8)
+  | receive(from: Machine)
+  | back_up
+  | restore(choice: u8)  // A machine's first backup is empty, like a replica that's made again.
+
+// An edit's id is its position in `World.edits`. `earlier` has all that its author had received.
+data Edit { name: PileName, version: Version, earlier: Set<Int> }
+
+// A replica, and the ids of the edits that have reached it.
+data Directory { replica: Replica, received: Set<Int> }
+
+data World { edits: List<Edit>, directories: List<Directory>, backups: List<List<Directory>> }
+
+fn World.new(machines: FleetSize) -> World {
+  fleet = Fleet.parse(List.filled_by(machines, machine => "m{machine}").join(","))
+  directories = List.filled_by(machines, machine => {
+    Directory { replica: Replica.new(fleet, machine), received: Set() }
+  })
+
+  World { edits: [], directories, backups: directories.map(empty => List.filled(1, empty)) }
+}
+
+fn World.step(edit self, step: Step) {
+  machine = step.machine % @directories.size
+  match step.action {
+    :change(name, choice) => @change(machine, name, choice)
+    :receive(from) => @send(from % @directories.size, machine)
+    :back_up => @backups[machine].push(@directories[machine])
+    :restore(choice) => {
+      @directories[machine] = @backups[machine][Int(choice) % @backups[machine].size]
+    }
+  }
+
+  for name in PileName.all { @check(@directories[machine], name) }
+}
+
+// Makes one of the changes that the pile's state allows.
+fn World.change(edit self, machine: Int, name: PileName, choice: Int) {
+  edit directory = @directories[machine]
+  held = copy directory.replica.versions_of(name.name)
+
+  // With only two volumes, a restored machine sometimes repeats an edit exactly.
+  volume = CubicMeters.units(choice % 2)
+  change: Change = if is_conflict(held) {
+    kept = held[choice % held.size]
+    :resolve(Resolution { kept, dropped: held.filter(version => version != kept) })
+  } else if is_deleted(held) {
+    :add(Pile { location: "km 4", species: "pine", volume })
+  } else if choice % 4 < 2 {
+    :delete
+  } else {
+    :update(Patch { volume })
+  }
+
+  directory.replica.apply(name.name, change)
+  version = directory.replica.versions_of(name.name)[0]
+  made = Edit { name, version, earlier: directory.received }
+  @edits.push_unique(made)
+  directory.received.add(@edits.find(made) else panic("it was just added"))
+}
+
+// A sync is refused exactly when it would mix two lives of one machine.
+fn World.send(edit self, from: Int, to: Int) {
+  if from == to { return }
+
+  sender = copy @directories[from]
+  before = copy @directories[to]
+  received = before.received.union(sender.received)
+  if @has_fork(before.received, sender.received) {
+    expect @directories[to].replica.receive(sender.replica) fails Mismatch.forked(_)
+    expect @directories[to] == before
+    return
+  }
+
+  @directories[to].replica.receive(sender.replica)
+  @directories[to].received = received
+
+  // A sync never settles a conflict: unless the pile is deleted, each side's latest versions stay.
+  for name in PileName.all {
+    held = @directories[to].replica.versions_of(name.name)
+    shown = before.replica.versions_of(name.name) + sender.replica.versions_of(name.name)
+    lost = @latest(received, name).filter(version => shown.has(version) and not held.has(version))
+    expect is_deleted(held) or lost.is_empty()
+  }
+}
+
+// Returns true if each side has an edit that the other lacks, and one machine made both.
+fn World.has_fork(self, ours: Set<Int>, theirs: Set<Int>) -> Bool {
+  @authors(ours.difference(theirs)).has_any(@authors(theirs.difference(ours)))
+}
+
+fn World.authors(self, ids: Set<Int>) -> Set<Size> {
+  Set.of(ids.keys().map(id => @edits[id].version.author))
+}
+
+// Returns the versions of the pile that no other edit among `received` came after.
+fn World.latest(self, received: Set<Int>, name: PileName) -> List<Version> {
+  ids = received.keys().filter(id => @edits[id].name == name)
+  ids
+    .filter(id => not ids.any(other => @edits[other].earlier.has(id)))
+    .map(id => @edits[id].version)
+}
+
+fn without_markers(versions: [Version]) -> Set<Version> {
+  Set.of(versions.filter(version => version.content is :pile(_)))
+}
+
+// No edit that has reached a replica is lost, and none that was replaced or deleted comes back.
+fn World.check(self, directory: Directory, name: PileName) {
+  expect without_markers(directory.replica.versions_of(name.name))
+    == without_markers(@latest(directory.received, name))
+}
+
+// Syncs until nothing changes. Machines that have the same edits then have to hold the same piles.
+fn World.expect_to_converge(edit self) {
+  loop {
+    before = copy @directories
+    for from in 0..before.size {
+      for machine in 0..before.size { @step(Step { machine, action: :receive(from) }) }
+    }
+
+    if @directories == before { break }
+  }
+
+  for ours in @directories {
+    for theirs in @directories.filter(other => other.received == ours.received) {
+      for name in PileName.all {
+        expect Set.of(ours.replica.versions_of(name.name))
+          == Set.of(theirs.replica.versions_of(name.name))
+      }
+    }
+
+    if @directories.all(other => other.received == ours.received) {
+      expect not ours.replica.piles.any((_, held) => is_deleted(held))
+    }
+  }
+}
+
+test "restores lose no edit and bring no pile back" (machines: FleetSize, steps: List<Step>) {
+  var world = World(machines)
+  for step in steps { world.step(step) }
+  world.expect_to_converge()
+}
+
+fn random_step(edit rng: random.Rng, machines: FleetSize) -> Step {
+  choice = u8(rng.below(12))
+  action: Action = match rng.below(4 + 4 * machines) {
+    0 => :back_up
+    1 => :restore(choice)
+    2 => :change(:q, choice)
+    3 | 4 => :change(:p, choice)
+    else => :receive(rng.below(machines))
+  }
+
+  Step { machine: rng.below(machines), action }
+}
+
+// Generated lists are mostly too short for a marker to go before a restore.
+test "restores lose no edit and bring no pile back, over long runs" {
+  machines = each(2..=max_machines)
+  for seed in 0..1000 {
+    var world = World(machines), rng = random.new(u64(seed))
+    for _ in 0..30 * machines { world.step(random_step(edit rng, machines)) }
+    world.expect_to_converge()
+  }
+}
