@@ -46,10 +46,13 @@ command line, and 3 for trouble with a file. After a 3 or a kill, the change is 
 - Keep it on a disk with a journal. On FAT or exFAT, a power cut during a save can lose the file.
 - To carry changes on a memory stick, list the stick in the fleet and give it its own replica.
   Don't sync with a copy of a machine's directory, which the fleet would take for that machine.
-- If a replica is lost or damaged, restore a backup or `init` an empty directory. **Before you edit,**
-  sync with a machine that has its latest edits. Otherwise it numbers a new edit like an old one,
-  and syncs that would mix the two are refused. Then `list` its piles, start it again, along with
-  any replica that took its new edits, and enter those again.
+- If a replica is lost or damaged, restore its latest backup or `init` an empty directory. **Before
+  anything else,** sync it with the machine that it last finished a sync with, and with any that it
+  began one with since. If you don't know which, or that one was lost too, sync with them all.
+- If you edit before that, the replica may number a new edit like an old one, and syncs that would
+  mix the two are refused. Then `list` its piles, start it again, along with any replica that took
+  its new edits, and enter those again. An edit against a deletion may also fail to show as a
+  conflict (NOTES.md).
 - Each change rewrites one checksummed file. With 20 machines and 100,000 piles that's 13 MB, and
   an edit took 0.15 s and a sync 0.8 s. The file also keeps about 5 bytes for every edit ever made.
 

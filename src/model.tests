@@ -20,6 +20,10 @@ type Action =
   | delete(PileName)
   | resolve(PileName, choice: u8)
   | receive(from: Machine)  // One direction only, like a sync that was cut off.
+  | sync(other: Machine)
+  | back_up
+  | restore
+  | make_again
 
 // An edit's id is its position in `Model.edits`.
 data Edit { author: Int, name: PileName, content: Content, ancestors: Set<Int> }
@@ -62,12 +66,24 @@ fn Model.send(edit self, from: Int, to: Int) {
   }
 }
 
-data World { replicas: List<Replica>, model: Model }
+// A replica as it once was, and the model of it then.
+data Backup { replica: Replica, received: Set<Int> = Set(), witnesses: Map<Int, Set<Int>> = Map() }
+
+data World {
+  replicas: List<Replica>,
+  model: Model,
+  backups: List<Backup>,
+  // For each machine, the one that it last finished a sync with, and those it has met since.
+  partners: List<Set<Int>>,
+}
 
 fn World.new(machines: FleetSize) -> World {
   fleet = Fleet.parse(List.filled_by(machines, machine => "m{machine}").join(","))
+  replicas = List.filled_by(machines, machine => Replica.new(fleet, machine))
   World {
-    replicas: List.filled_by(machines, machine => Replica.new(fleet, machine)),
+    replicas,
+    backups: replicas.map(replica => Backup { replica }),
+    partners: List.filled(machines, Set<Int>()),
     model: Model {
       edits: [],
       received: List.filled(machines, Set<Int>()),
@@ -107,6 +123,19 @@ fn World.step(edit self, step: Step) {
     :delete(name) => @change(machine, name, :delete, :deleted, @is_settled(machine, name))
     :resolve(name, choice) => @resolve(machine, name, choice)
     :receive(from) => @send(from % @replicas.size, machine)
+    :sync(other) => @sync(machine, other % @replicas.size)
+    :back_up => {
+      @backups[machine] = Backup {
+        replica: @replicas[machine],
+        received: @model.received[machine],
+        witnesses: @model.witnesses[machine],
+      }
+    }
+    :restore => @restore(machine)
+    :make_again => {
+      @backups[machine] = Backup { replica: Replica.new(@replicas[machine].fleet, machine) }
+      @restore(machine)
+    }
   }
 
   for name in PileName.all { @compare(machine, name) }
@@ -118,6 +147,28 @@ fn World.send(edit self, from: Int, to: Int) {
   sender = copy @replicas[from]
   @replicas[to].receive(sender)
   @model.send(from, to)
+  @partners[from].add(to)
+  @partners[to].add(from)
+}
+
+fn World.sync(edit self, here: Int, there: Int) {
+  if here == there { return }
+
+  @send(there, here)
+  @send(here, there)
+  @send(there, here)
+  @partners[here] = Set.of([there])
+  @partners[there] = Set.of([here])
+  for name in PileName.all { @compare(there, name) }
+}
+
+// Restores the backup and catches up as README.md says to, after which every rule has to hold.
+fn World.restore(edit self, machine: Int) {
+  backup = @backups[machine]
+  @replicas[machine] = backup.replica
+  @model.received[machine] = backup.received
+  @model.witnesses[machine] = backup.witnesses
+  for partner in @partners[machine].keys() { @sync(machine, partner) }
 }
 
 fn World.resolve(edit self, machine: Int, name: PileName, choice: Int) {
@@ -172,11 +223,13 @@ fn random_step(edit rng: random.Rng, machines: FleetSize) -> Step {
   name = PileName.all[rng.below(PileName.all.size)]
 
   // A larger fleet needs more syncs for each edit, or its markers would seldom go.
-  action: Action = match rng.below(4 + (machines - 1) * (machines - 1)) {
+  action: Action = match rng.below(6 + (machines - 1) * (machines - 1)) {
     0 => :add(name)
     1 => :update(name)
     2 => :delete(name)
     3 => :resolve(name, u8(rng.below(6)))
+    4 => [Action.back_up, :restore, :make_again][rng.below(3)]
+    5 => :sync(rng.below(machines))
     else => :receive(rng.below(machines))
   }
 
