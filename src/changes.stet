@@ -17,8 +17,47 @@ pub table Refusal   | message: Str {
   patched_deletion  | "a deletion can't be given new values"
 }
 
+// The driver may make this change to a pile that has the versions `current`.
+pub spec fn Change.is_allowed(self, current: [Version]) -> Bool {
+  is_there = any version in current { version.content is :pile(_) }
+  match self {
+    :add(_) => not is_there
+    :update(_) | :delete => is_there and current.size == 1
+    :resolve(resolution) => is_there and current.size > 1 and resolution.settles(current)
+  }
+}
+
+// It keeps one of the versions, drops all of the others, and gives a deletion no values.
+spec fn Resolution.settles(self, current: [Version]) -> Bool {
+  current.has(@kept)
+    and not @dropped.has(@kept)
+    and (every version in current { version == @kept or @dropped.has(version) })
+    and (@kept.content is :pile(_) or @patch == Patch {})
+}
+
+// `content` is what the driver wants of a pile that has the versions `current`.
+pub spec fn Change.asks_for(self, content: Content, current: [Version]) -> Bool {
+  match self {
+    :add(pile) => content is :pile(added) and added == pile
+    :update(patch) => current is [only] and is_patched(content, only.content, patch)
+    :delete => content is :deleted
+    :resolve(resolution) => is_patched(content, resolution.kept.content, resolution.patch)
+  }
+}
+
+spec fn is_patched(content: Content, original: Content, patch: Patch) -> Bool {
+  :pile(was) = original else return content is :deleted
+  content is :pile(now)
+    and now.location == (patch.location else was.location)
+    and now.species == (patch.species else was.species)
+    and now.volume == (patch.volume else was.volume)
+}
+
 // Returns what a pile that has the versions `current` holds after the change.
 pub fn Change.applied_to(self, current: [Version]) -> Content {
+  claim succeeds == @is_allowed(current)
+  claim if succeeds { @asks_for(result, current) }
+
   // A conflict ends only by a resolution that names each of its versions.
   claim if succeeds and is_conflict(current) {
     self is :resolve(resolution) and every version in current {

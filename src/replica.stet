@@ -5,7 +5,7 @@ import ./fleet { Fleet }
 import ./history { History }
 import ./piles { Line }
 import ./version_vector { Vector }
-import ./versions { Version, is_deleted, merge }
+import ./versions { Version, is_conflict, is_deleted, merge }
 
 pub type Replica {
   pub readonly fleet: Fleet,
@@ -27,6 +27,11 @@ pub type Replica {
     every version in held {
       version.author < @fleet.names.size and @seen_by[@machine].covers(version.vector)
     }
+  }
+
+  // A replica stays with its machine, and never loses count of an edit.
+  claim every method {
+    @fleet == old @fleet and @machine == old @machine and @seen().covers((old self).seen())
   }
 
 pub Replica is Bytes { is_saved = true }
@@ -55,20 +60,40 @@ pub fn Replica.label(self, version: Version) -> Text {
 
 // Makes the change as this machine's next edit.
 pub fn Replica.apply(edit self, name: Line, change: Change) {
+  claim succeeds == change.is_allowed((old self).versions_of(name))
   claim if fails { identical(self, old self) }
   claim every other: Line {
     other == name or @piles.get(other) == (old @piles).get(other)
   }
 
-  // The new version descends from all that it replaces, and no replica can have seen it yet.
+  // It counts as one edit, and tells this replica nothing about the other machines.
   claim if succeeds { @seen() == (old self).seen().advanced(@machine) }
+  claim every machine, seen in @seen_by { machine == @machine or seen == (old @seen_by)[machine] }
+
+  // The new version is this machine's, holds what was asked for, and descends from all it replaces.
   claim if succeeds {
+    current = (old self).versions_of(name)
     match @versions_of(name) {
-      [written] => written.vector == @seen()
-        and every replaced in (old self).versions_of(name) { written.descends_from(replaced) }
-      [] => @fleet.names.size == 1
+      [written] => written.author == @machine
+        and change.asks_for(written.content, current)
+        and written.vector == @seen()
+        and every replaced in current { written.descends_from(replaced) }
+      [] => @fleet.names.size == 1 and change.asks_for(:deleted, current)
       else => false
     }
+  }
+
+  // A conflict ends only by a resolution that names each of its versions.
+  claim if is_conflict((old self).versions_of(name)) {
+    every version in (old self).versions_of(name) {
+      @versions_of(name).has(version)
+        or (change is :resolve(choice) and (version == choice.kept or choice.dropped.has(version)))
+    }
+  }
+
+  // Nothing is deleted unless the driver asks for that.
+  claim if succeeds and is_deleted(@versions_of(name)) {
+    change is :delete or (change is :resolve(choice) and choice.kept.content is :deleted)
   }
 
   content = change.applied_to(@versions_of(name))

@@ -34,6 +34,8 @@ fn is_replaced(version: Version, others: [Version]) -> Bool {
 
 // A pile is deleted if it has only markers, so two independent deletions agree.
 pub fn is_deleted(versions: [Version]) -> Bool {
+  claim result == not versions.any(version => version.content is :pile(_))
+
   versions.all(version => version.content is :deleted)
 }
 
