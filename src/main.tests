@@ -1,4 +1,5 @@
 // These tests run the real main on a simulated machine, where each replica is a directory.
+import codec
 import server/scenarios {
   CommandResult, check_all_or_nothing, check_concurrent, read_file_bytes, run_command,
   start_command, write_file,
@@ -77,6 +78,26 @@ test "a damaged file is reported, and isn't written over" with scenarios {
 
     expect run_command("a init a --fleet a,b,c").exit_code == 3
     expect read_file_bytes("a/replica") == file
+  })
+}
+
+// The first release wrote this. Machines in the forest still have such files.
+const first_release_file =
+  "hXoVbbeuyw/Y7PZkQXCiA3xTi2cs9cFvooNvR05zU6IZNJ5EcGluZUNrbTSBeuJDAwAAAMC7"
+    + "0IF64kMCAQABQXGhA3xTi2cs9cC70IF64kMEAAAAAIGzLGPqBNTP0q9KyxMm/s+dNF3Pyyvq"
+    + "AbWAnwFAgWqXY0FhQWJBY6MBeuJDBAEAQwQBAEMAAADuLWeS"
+
+test "a replica that the first release saved still reads and syncs" with scenarios {
+  with_fleet(() => {
+    write_file("a/replica", codec.from_base64(first_release_file) else panic("it's base64"))
+    _ = ok("a sync b")
+    expect ok("b list") == """
+      PILE  STATE     VERSION  VOLUME  SPECIES  LOCATION
+      p     conflict  a:3        40.5  pine     km4
+      p     conflict  b:1           -  -        (deleted)
+
+      """
+    expect ok("a status").ends_with("the marker for q is waiting for c\n")
   })
 }
 

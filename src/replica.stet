@@ -2,7 +2,7 @@
 import bytes { Bytes }
 import ./changes { Change }
 import ./fleet { Fleet }
-import ./history { History }
+import ./history { History, checksum }
 import ./piles { Line }
 import ./version_vector { Vector }
 import ./versions { Version, is_conflict, is_deleted, merge }
@@ -14,7 +14,7 @@ pub type Replica {
   // replaced. This machine's own entry is exact, and the others may be out of date.
   pub readonly seen_by: List<Vector>,
   pub readonly piles: Map<Line, List<Version>>,
-  history: History,
+  pub readonly history: History,
 }
   claim @machine < @fleet.names.size and @seen_by.size == @fleet.names.size
   claim @history.by_machine.size == @fleet.names.size
@@ -28,6 +28,13 @@ pub type Replica {
       version.author < @fleet.names.size and @seen_by[@machine].covers(version.vector)
     }
   }
+
+  // There's one checksum for each edit that the replica has seen.
+  claim every machine, checksums in @history.by_machine {
+    checksums.size == @seen_by[@machine].counts[machine]
+  }
+
+  claim every method { @history.extends(old @history) }
 
   // A replica stays with its machine, and never loses count of an edit.
   claim every method {
@@ -77,6 +84,7 @@ pub fn Replica.apply(edit self, name: Line, change: Change) {
       [written] => written.author == @machine
         and change.asks_for(written.content, current)
         and written.vector == @seen()
+        and @history.by_machine[@machine].last() == checksum(name, written)
         and every replaced in current { written.descends_from(replaced) }
       [] => @fleet.names.size == 1 and change.asks_for(:deleted, current)
       else => false
@@ -129,6 +137,12 @@ fn Replica.has_discarded(self, name: Str, version: Version) -> Bool {
 pub type Mismatch = other_fleet | same_machine | forked(machine_name: Text)
 
 pub fn Replica.mismatch(self, other: Replica) -> Mismatch? {
+  // Two machines of one fleet sync exactly when the edits that both count have the same checksums.
+  claim (result is none)
+    == (@fleet == other.fleet
+      and @machine != other.machine
+      and every machine in 0..@fleet.names.size { @history.agrees_with(other.history, machine) })
+
   if @fleet != other.fleet { return :other_fleet }
   if @machine == other.machine { return :same_machine }
   :forked(@fleet.names[try @history.forked_machine(other.history)])
@@ -138,6 +152,7 @@ pub fn Replica.mismatch(self, other: Replica) -> Mismatch? {
 pub fn Replica.receive(edit self, other: Replica) {
   claim fails == ((old self).mismatch(other) is not none)
   claim if fails { identical(self, old self) }
+  claim if succeeds { @history.extends(other.history) }
 
   // Exactly the current versions are kept, so none is lost and no old one comes back.
   claim if succeeds {
