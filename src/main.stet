@@ -61,11 +61,64 @@ data Misuse { message: Text }
 
 data Refused { pile: Text, refusal: Refusal }
 
+// Nothing else writes a file, so the claims on these three cover every save.
+claim never uses files except [files.read, storage.create, storage.update, storage.sync]
+
+// A file is only replaced after it has been read, by the same machine's replica, and one that has
+// seen every edit that it had. That holds at each save, and so wherever a command is cut off.
+claim before storage.save(directory, replica) {
+  any storage.load(from) returned loaded {
+    from == directory
+      and replica.fleet == loaded.fleet
+      and replica.machine == loaded.machine
+      and replica.seen().covers(loaded.seen())
+  }
+}
+
+// The command asks for this change to the pile `name`.
+spec fn Command.means(self, name: Str, change: Change, replica: Replica) -> Bool {
+  match self {
+    :add(pile, NewPile { location, species, volume }) => pile == name
+      and change is :add(added)
+      and added == Pile { location, species, volume }
+    :update(pile, NewValues { location, species, volume }) => pile == name
+      and change is :update(patch)
+      and patch == Patch { location, species, volume }
+    :delete(pile) => pile == name and change is :delete
+    :resolve(pile, choice) =>
+      pile == name and change is :resolve(chosen) and choice.means(chosen, replica)
+    else => false
+  }
+}
+
+spec fn Choice.means(self, chosen: Resolution, replica: Replica) -> Bool {
+  chosen.patch == Patch { location: @location, species: @species, volume: @volume }
+    and replica.label(chosen.kept) == @keep
+    and every version in chosen.dropped { @drop.has(replica.label(version)) }
+}
+
 // Carries out the command, and returns what to print.
 fn run(directory: Path, command: Command) -> Text {
-  // A change is confirmed only once it has been saved.
+  // A change is made once, as the command gave it, to the replica that was read from the directory.
+  claim Replica.apply.calls.size <= 1
+  claim before Replica.apply(replica, name, change) {
+    command.means(name, change, replica)
+      and last storage.load(directory) returned loaded
+      and identical(loaded, replica)
+  }
+
+  // It's confirmed only once the changed replica has been saved there.
   claim if succeeds and command is :add(_, _) | :update(_, _) | :delete(_) | :resolve(_, _) {
-    storage.update returned _
+    any Replica.apply(changed, _, _) returned _ {
+      last storage.save(to, saved) returned _ and to == directory and identical(saved, changed)
+    }
+  }
+
+  claim if succeeds and command is :sync(other) { storage.sync(directory, other.path()) returned _ }
+  claim if succeeds and command is :init(name, _) {
+    any storage.create(to, made) returned _ {
+      to == directory and made.machine_name() == name and made.piles.is_empty()
+    }
   }
 
   match command {
@@ -123,9 +176,18 @@ fn change_pile(directory: Path, name: Line, choose: fn(Replica) -> Change fails 
 }
 
 fn resolution(replica: Replica, name: Str, choice: Choice) -> Resolution {
+  claim if succeeds { choice.means(result, replica) }
+
+  var dropped = List<Version>()
+  for label in choice.drop {
+    invariant every version in dropped { choice.drop.has(replica.label(version)) }
+
+    dropped.push(labeled_version(replica, name, label))
+  }
+
   Resolution {
     kept: labeled_version(replica, name, choice.keep),
-    dropped: choice.drop.map(label => labeled_version(replica, name, label)),
+    dropped,
     patch: Patch { location: choice.location, species: choice.species, volume: choice.volume },
   }
 }

@@ -22,22 +22,49 @@ fn unusable(directory: Path, problem: Problem) -> Unusable {
   Unusable { directory: directory.display(), problem }
 }
 
+fn replica_path(directory: Path) -> Path { "{directory}/replica" }
+
 const checksum_size = 4
 
+// The file ends with the checksum of all that comes before.
+spec fn is_intact(file: [u8]) -> Bool {
+  end = file.size - checksum_size
+  end > 0 and file.le32(end) == crc.crc32c(0, file[..end])
+}
+
+spec fn holds(file: [u8], replica: Replica) -> Bool {
+  is_intact(file) and bytes.spells(file[..file.size - checksum_size], replica)
+}
+
 fn encode(replica: Replica) -> List<u8> {
+  claim holds(result, replica)
+
   var file = bytes.encode(replica)
   file.put_le32(crc.crc32c(0, file))
   file
 }
 
 fn decode(file: [u8]) -> Replica {
+  claim (fails Problem.damaged) == not is_intact(file)
+  claim every saved: Replica {
+    if holds(file, saved) { succeeds and result == saved }
+  }
+
   end = file.size - checksum_size
   if end <= 0 or file.le32(end) != crc.crc32c(0, file[..end]) { fail Problem.damaged }
   bytes.try_decode<Replica>(file[..end]) else fail Problem.unknown_format
 }
 
 pub fn load(directory: Path) -> Replica {
-  file = io.read("{directory}/replica") catch io.Error { reason: :missing, .. } {
+  claim never uses files except [files.read]
+  claim if succeeds {
+    any io.read(path, _) returned file {
+      path == replica_path(directory)
+        and any decode(read) returned replica { read == file and identical(replica, result) }
+    }
+  }
+
+  file = io.read(replica_path(directory)) catch io.Error { reason: :missing, .. } {
     fail unusable(directory, :no_replica)
   }
 
@@ -45,15 +72,25 @@ pub fn load(directory: Path) -> Replica {
 }
 
 fn save(directory: Path, replica: Replica) {
-  claim if succeeds { io.save(_, _, durable: true) returned _ }
+  claim never uses files except [io.save]
+  claim if succeeds { io.save returned _ }
+  claim before io.save(path, file, durable) {
+    path == replica_path(directory) and holds(file, replica) and durable
+  }
 
-  io.save("{directory}/replica", encode(replica))
+  io.save(replica_path(directory), encode(replica))
+}
+
+spec fn is_saved(directory: Path, replica: Replica) -> Bool {
+  any save(to, saved) returned _ { to == directory and identical(saved, replica) }
 }
 
 // Opens the file to lock. A lock on it lasts until it's dropped.
 fn open_lock(directory: Path) -> io.File {
+  claim never uses files except [files.read, io.open_to_write]
+
   // A mistyped directory shouldn't get a lock file.
-  if not io.exists("{directory}/replica") { fail unusable(directory, :no_replica) }
+  if not io.exists(replica_path(directory)) { fail unusable(directory, :no_replica) }
   io.open_to_write("{directory}/lock", durable: false)
 }
 
@@ -81,15 +118,23 @@ fn try_lock_both(awaited: io.File, tried: io.File) -> Bool {
 }
 
 pub fn create(directory: Path, replica: Replica) {
+  claim never uses files except [io.make_folders, io.save_new]
+  claim if succeeds { io.save_new returned _ }
+  claim before io.save_new(path, file, _) {
+    path == replica_path(directory) and holds(file, replica)
+  }
+
   io.make_folders(directory)
-  io.save_new("{directory}/replica", encode(replica)) catch io.Error { reason: :exists, .. } {
+  io.save_new(replica_path(directory), encode(replica)) catch io.Error { reason: :exists, .. } {
     fail unusable(directory, :already_exists)
   }
 }
 
 // Changes the replica while other runs wait. The change is on the disk when this returns.
 pub fn update<E>(directory: Path, change: fn(edit Replica) fails E) {
-  claim if succeeds { save returned _ }
+  claim never uses files except [open_lock, io.File.lock, load, save]
+  claim if succeeds { save(directory) returned _ }
+  claim save.calls.size <= 1
 
   lock = open_lock(directory)
   lock.lock()
@@ -104,6 +149,21 @@ pub fn update<E>(directory: Path, change: fn(edit Replica) fails E) {
 // A replica only ever receives what's already on the other's disk. Otherwise a power cut could make
 // a machine forget an edit that it had passed on, and give the same number to its next one.
 pub fn sync(here: Path, there: Path) -> (Replica, Replica) {
+  claim never uses files except [open_lock, io.File.lock, io.File.unlock, io.sync, load, save]
+
+  // A sync that succeeds has saved both replicas, and they've seen the same edits.
+  claim if succeeds { is_saved(here, result.0) and is_saved(there, result.1) }
+  claim if succeeds { result.0.seen() == result.1.seen() }
+
+  // Only what's durable is passed on.
+  claim before Replica.receive(_, sender) {
+    is_saved(here, sender)
+      or is_saved(there, sender)
+      or (io.sync(there) returned _
+        and last load(there) returned loaded
+        and identical(loaded, sender))
+  }
+
   _locks = lock_both(here, there)
   var ours = load(here), theirs = load(there)
 
