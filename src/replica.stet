@@ -203,7 +203,7 @@ pub fn Replica.receive(edit self, other: Replica) {
 }
 
 // One of the two replicas holds this version of the pile, and neither has moved past it.
-spec fn is_current(version: Version, name: Str, first: Replica, second: Replica) -> Bool {
+pub spec fn is_current(version: Version, name: Str, first: Replica, second: Replica) -> Bool {
   (first.versions_of(name).has(version) or second.versions_of(name).has(version))
     and not has_moved_past(first, name, version)
     and not has_moved_past(second, name, version)
@@ -219,12 +219,12 @@ spec fn has_moved_past(replica: Replica, name: Str, version: Version) -> Bool {
 }
 
 // No machine will ever need this marker again.
-spec fn is_spent(version: Version, seen_by: [Vector]) -> Bool {
+pub spec fn is_spent(version: Version, seen_by: [Vector]) -> Bool {
   version.content is :deleted and every seen in seen_by { seen.covers(version.vector) }
 }
 
 // `piles` has just the pile's current versions, or no record of it if they're all spent markers.
-spec fn is_merged(
+pub spec fn is_merged(
   piles: Map<Line, List<Version>>,
   name: Str,
   first: Replica,
