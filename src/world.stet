@@ -3,13 +3,13 @@
 // A World has one real Replica for each machine, in a fleet of any size. It starts empty, and only
 // changes by the real `apply` and `receive`, so its claims hold after any series of those. A sync
 // is three receives, and one that's cut off is fewer. No replica is ever restored or made again.
-part proofs/counts
+part proofs/counts, proofs/held
 
 import ./changes { Change }
 import ./fleet { Fleet }
 import ./piles { Line }
-import ./replica { Replica }
-import ./versions { Version }
+import ./replica { Replica, is_current, is_merged, is_spent }
+import ./versions { Version, is_conflict, is_deleted }
 
 pub type World {
   pub readonly replicas: List<Replica>,
@@ -27,6 +27,7 @@ pub type World {
 
   claim every replica in @replicas { orders(replica, @written) }
   claim has_distinct_vectors(@written)
+  claim every replica in @replicas { holds_latest(replica, @pile, @written) }
 
 pub fn World.new(fleet: Fleet, take pile: Line) -> World {
   replicas = List.filled_by(fleet.names.size, machine => Replica.new(fleet, machine))
@@ -37,10 +38,29 @@ pub fn World.new(fleet: Fleet, take pile: Line) -> World {
 pub fn World.change(edit self, machine: Size, name: Line, change: Change) {
   require machine < @replicas.size
 
+  claim if succeeds and name == @pile {
+    @written.last() is some(made)
+      and @written == old @written + [made]
+      and change.asks_for(made.content, (old self).held_by(machine))
+      and made.vector == @replicas[machine].seen()
+  } else {
+    @written == old @written
+  }
+
   var replica = copy @replicas[machine]
   replica.apply(name, change)
   version = written_by(replica, name)
   proof change_keeps_counts(@replicas, @written, machine, replica, version)
+  proof if name == @pile {
+    change_holds_latest(replica, @pile, @written, version)
+    prove every other in @replicas {
+      other.machine == machine or holds_latest(other, @pile, @written + [version])
+    } by {
+      if other.machine != machine { unseen_changes_nothing(other, @pile, @written, version) }
+    }
+  } else {
+    other_pile_changes_nothing(replica, @replicas[machine], @pile, @written)
+  }
 
   if name == @pile { @written.push(version) }
   @replicas[machine] = replica
@@ -56,16 +76,105 @@ fn written_by(replica: Replica, name: Str) -> Version {
 pub fn World.send(edit self, from: Size, to: Size) {
   require from < @replicas.size and to < @replicas.size and from != to
 
-  claim succeeds
+  // It's never refused.
+  claim succeeds and @replicas[to].seen().covers(@replicas[from].seen())
 
   var replica = copy @replicas[to]
   proof never_forked(@replicas, from, to)
   replica.receive(@replicas[from])
   proof send_keeps_counts(@replicas, @written, from, to, replica)
+  proof merge_holds_latest(replica, @replicas[to], @replicas[from], @pile, @written)
 
   @replicas[to] = replica
 }
 
+pub fn World.held_by(self, machine: Size) -> [Version] {
+  require machine < @replicas.size
+
+  @replicas[machine].versions_of(@pile)
+}
+
 spec fn has_seen(replica: Replica, version: Version) -> Bool {
   replica.seen_by[replica.machine].covers(version.vector)
+}
+
+// The replica has seen this version of the pile, and none whose author had seen it too.
+spec fn is_latest(version: Version, replica: Replica, written: [Version]) -> Bool {
+  written.has(version) and has_seen(replica, version) and every other in written {
+    not (has_seen(replica, other) and other.vector.is_after(version.vector))
+  }
+}
+
+// Rule 2. Two changes that a machine has seen, and that nobody has built on as far as it knows, are
+// both there as a conflict, unless both are deletions.
+pub proof fn independent_changes_conflict(
+  world: World,
+  machine: Size,
+  first: Version,
+  second: Version,
+) {
+  require machine < world.replicas.size
+  require is_latest(first, world.replicas[machine], world.written) and first.content is :pile(_)
+  require is_latest(second, world.replicas[machine], world.written)
+
+  claim world.held_by(machine).has(first) and world.held_by(machine).has(second)
+  claim first == second or is_conflict(world.held_by(machine))
+
+  latest_is_held(world.replicas[machine], world.pile, world.written, first)
+  latest_is_held(world.replicas[machine], world.pile, world.written, second)
+}
+
+// Rule 3. A machine that has seen a deletion, or any other change, holds nothing that came before
+// it. A replica never loses count of an edit, so that stays true after the marker has gone.
+pub proof fn nothing_comes_back(world: World, machine: Size, change: Version) {
+  require machine < world.replicas.size
+  require world.written.has(change) and has_seen(world.replicas[machine], change)
+
+  claim every version in world.held_by(machine) {
+    world.written.has(version) and not change.vector.is_after(version.vector)
+  }
+}
+
+// Rule 4. A machine has only dropped a pile if every machine really has seen what it dropped, and
+// no edit that conflicts with that exists anywhere.
+pub proof fn marker_stays(world: World, machine: Size, dropped: Version) {
+  require machine < world.replicas.size and world.held_by(machine).is_empty()
+  require world.written.has(dropped) and has_seen(world.replicas[machine], dropped)
+
+  claim every replica in world.replicas { has_seen(replica, dropped) } by {
+    prove is_right_about(world.replicas[machine], replica)
+  }
+
+  claim every version in world.written {
+    has_seen(world.replicas[machine], version) or version.vector.is_after(dropped.vector)
+  }
+
+  prove every seen in world.replicas[machine].seen_by { seen.covers(dropped.vector) }
+}
+
+// Rule 4 again. A deleted pile only has a record while some machine isn't known to have seen it.
+pub proof fn marker_goes(world: World, machine: Size) {
+  require machine < world.replicas.size and is_deleted(world.held_by(machine))
+  require every marker in world.held_by(machine) {
+    every seen in world.replicas[machine].seen_by { seen.covers(marker.vector) }
+  }
+
+  claim not world.replicas[machine].piles.has(world.pile)
+}
+
+// Rule 6. If two machines have seen the same edits of a pile, it's deleted on both, or else both
+// hold the same versions.
+pub proof fn same_edits_same_pile(world: World, first: Size, second: Size) {
+  require first < world.replicas.size and second < world.replicas.size
+  require every version in world.written {
+    has_seen(world.replicas[first], version) == has_seen(world.replicas[second], version)
+  }
+
+  claim is_deleted(world.held_by(first)) == is_deleted(world.held_by(second))
+  claim is_deleted(world.held_by(first)) or every version: Version {
+    world.held_by(first).has(version) == world.held_by(second).has(version)
+  }
+
+  held_is_shared(world.replicas[first], world.replicas[second], world.pile, world.written)
+  held_is_shared(world.replicas[second], world.replicas[first], world.pile, world.written)
 }
