@@ -179,11 +179,7 @@ fn resolution(replica: Replica, name: Str, choice: Choice) -> Resolution {
   claim if succeeds { choice.means(result, replica) }
 
   var dropped = List<Version>()
-  for label in choice.drop {
-    invariant every version in dropped { choice.drop.has(replica.label(version)) }
-
-    dropped.push(labeled_version(replica, name, label))
-  }
+  for label in choice.drop { dropped.push(labeled_version(replica, name, label)) }
 
   Resolution {
     kept: labeled_version(replica, name, choice.keep),

@@ -121,7 +121,6 @@ pub proof fn independent_changes_conflict(
   claim first == second or is_conflict(world.held_by(machine))
 
   latest_is_held(world.replicas[machine], world.pile, world.written, first)
-  latest_is_held(world.replicas[machine], world.pile, world.written, second)
 }
 
 // Rule 3. A machine that has seen a deletion, or any other change, holds nothing that came before

@@ -79,9 +79,6 @@ proof fn never_forked(replicas: [Replica], from: Size, to: Size) {
 
   claim every machine in 0..replicas.size {
     replicas[to].history.agrees_with(replicas[from].history, machine)
-  } by {
-    prove is_right_about(replicas[to], replicas[machine])
-    prove is_right_about(replicas[from], replicas[machine])
   }
 }
 
@@ -106,18 +103,14 @@ proof fn change_keeps_counts(
     if other.machine != machine {
       is_right_about(now, other) and is_right_about(other, now) and is_still_to_come(other, made)
     }
-  } by {
-    prove is_right_about(replicas[machine], other) and is_right_about(other, replicas[machine])
   }
 
   claim orders(now, written) and orders(now, written + [made])
   claim has_distinct_vectors(written + [made])
 
   prove every version in written { not version.vector.covers(made.vector) } by {
-    prove orders(replicas[machine], written)
     spec author = replicas[version.author]
     prove has_seen(author, version) and is_right_about(author, replicas[machine])
-    prove version.vector.counts[machine] < made.vector.counts[machine]
   }
 }
 

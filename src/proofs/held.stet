@@ -77,8 +77,6 @@ proof fn change_holds_latest(now: Replica, pile: Str, written: [Version], made: 
   }
 
   claim holds_latest(now, pile, written + [made])
-
-  prove (written + [made]).has(made)
 }
 
 proof fn unseen_changes_nothing(replica: Replica, pile: Str, written: [Version], made: Version) {
@@ -92,11 +90,6 @@ proof fn other_pile_changes_nothing(now: Replica, was: Replica, pile: Str, writt
   require now.piles.get(pile) == was.piles.get(pile)
 
   claim holds_latest(now, pile, written)
-
-  prove every version in written { has_seen(now, version) == has_seen(was, version) }
-  prove every version in written {
-    is_spent(version, now.seen_by) == is_spent(version, was.seen_by)
-  }
 }
 
 // `now` is what the two make together. It doesn't matter which of them received the other.
