@@ -202,6 +202,8 @@ fn report_error(exit_code: u8, message: Str) -> u8 {
 }
 
 fn main() -> u8 {
+  claim if result == 0 { run never failed }
+
   options = cli.read<Options>("piles") catch e { return cli.report(e) }
   output = run(options.directory.path(), options.command) catch e {
     return match e {
