@@ -7,6 +7,9 @@
 - **What if a machine leaves the fleet for good?** The fleet is fixed when its replicas are made,
   and there's no way to change it. Deletion markers then wait for that machine forever. That costs
   space, and loses nothing.
+- **May a replica be restored from a backup, or made again?** The spec doesn't say. We allow it, and
+  README.md says how to catch up first. Nothing enforces that, since a replica can't tell that it
+  was restored. Rules 2, 4 and 6 rely on it: see the last line of this file.
 
 ## Rules that must always hold
 1. An edit that the command has confirmed is never lost, whenever the machine is killed or loses
@@ -33,7 +36,6 @@
   word, with no comma. A volume is zero or more, with up to three decimal places.
 - Replicas sync only if their fleets have the same names, and they belong to different machines.
 - A command waits for as long as another one is changing its replica.
-- Rules 2, 4 and 6 rely on what a machine was known to have seen, which a restore can undo. If a
-  replica that's restored or made again is used before it has caught up, a marker can go too soon.
-  An edit against that deletion is still kept. It shows as a conflict wherever a remaining copy of
-  the marker reaches it, and as an ordinary pile until then, or for good if there's none.
+- If a restored replica is used before it has caught up, a marker can go too soon. An edit against
+  that deletion is still kept. It shows as a conflict wherever a remaining copy of the marker
+  reaches it. Until then it's an ordinary pile, and editing it there replaces the deletion too.

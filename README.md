@@ -57,26 +57,54 @@ command line, and 3 for trouble with a file. After a 3 or a kill, the change is 
   an edit took 0.15 s and a sync 0.8 s. The file also keeps about 5 bytes for every edit ever made.
 
 ## What's proved
-These are about one step on replicas in memory, whatever they hold.
-- A sync merges in every version that either side holds, unless one side holds a later version or
-  has seen it and since dropped the pile. It lets in no other version.
-- It then drops a pile exactly when all that's left is markers that every machine is known to have
-  seen. What it knows of a third machine is just what the two sides knew.
-- If each side holds one version of a pile, they were made independently and they aren't both
-  deletions, then both are kept.
-- A pile that a replica has dropped can only return by an edit that this replica has never seen.
+**For a whole fleet** of any size, after any series of edits and of whole or cut-off syncs
+(src/world.stet). This is of replicas in memory, none of which is ever restored or made again.
+- A machine holds each edit that has reached it, until a change that builds on it does. Independent
+  changes are all there as a conflict, unless they're all deletions.
+- A machine that has seen a deletion never again holds a version from before it.
+- A marker only goes once every machine really has seen it, and no conflicting edit is still on its
+  way. A deleted pile's record goes as soon as every machine is known to have seen its markers.
+- If two machines have seen the same edits of a pile, both have it as deleted, or both hold the same
+  versions.
+- No sync is refused.
+
+**For one step,** whatever the replicas hold, and so after a restore too.
+- A change is accepted exactly when the pile's state allows it. It writes one version, by this
+  machine, with the values that were asked for. That descends from every version that it replaces,
+  and other piles are left alone.
 - A driver can only end a conflict by a resolution that names all of its versions, and only deletes
   a pile by `delete`, or by keeping a deletion.
-- An edit descends from every version that it replaces, and leaves other piles alone. A refused
-  edit or sync changes no replica.
+- A sync keeps every version that either side holds, unless a side holds a later one, or has seen
+  those values and no longer holds them. It lets in no other version.
+- It then drops a pile exactly when all that's left is markers that every machine is known to have
+  seen. What it knows of a third machine is just what the two sides knew.
+- A replica has one checksum for each edit that it has seen, and never changes one. Two machines of
+  a fleet are refused a sync exactly when they have different checksums for the same edit number.
+- A replica that refuses a change, or another replica, stays as it was.
 
-It's also proved that `add`, `edit`, `delete` and `resolve` only succeed after a durable save has.
+**For what's saved.** This stops at the calls to Stet's file library, which is trusted to make a
+save atomic and durable. It says nothing of other commands that run meanwhile.
+- `add`, `edit`, `delete` and `resolve` make the change that was given, once, to the replica that
+  they read. They only confirm it after a durable save of the changed replica to the same file.
+- `init` only succeeds once it has saved an empty replica for that machine, as a new file.
+- `sync` only succeeds once it has saved both replicas, and they've seen the same edits. It only
+  passes on a replica that it has saved, or has read from a directory that it then flushed.
+- A replica's file is only replaced after it has been read with a good checksum, and then by the
+  same machine's replica, which has seen every edit that the old one had.
+- The bytes that are saved read back as the same replica.
 
 ## What's only tested
-- That those steps add up over a whole fleet: replicas converge, and a marker never goes while a
-  conflicting edit is on its way. Random runs of three machines are compared with a slow model.
-- That the right values are stored, read back and printed, and that fair changes are accepted.
-- Kills, power cuts and failing disks, which are simulated at each file operation, and commands that
-  run at the same time. A script also kills the real program while three machines edit and sync.
-- That damaged files and reused edit numbers are noticed. Both are checked at run time, by CRC-32C,
-  which catches accidents and not forgery.
+- Restores in a fleet. Drawn runs of one to five machines that catch up as described above agree
+  with a slow model. Runs of two to four that don't catch up still lose no edit that a replica has
+  received, bring back no deleted values, and are refused exactly when a number was reused.
+- That a version is never held twice, which would look like a conflict.
+- Reading the command line, the file's name, the names of versions such as `crane:2`, the reason
+  that's given for a refusal, and all that's printed.
+- Kills, power cuts and failing disks, which are simulated at each file operation, and the locks
+  that let commands run at the same time. Two scripts also kill the real program as it adds, edits,
+  deletes and resolves, and in syncs that make a conflict or drop a marker.
+
+## What's checked at run time
+Damaged files and reused edit numbers are noticed by CRC-32C, which catches accidents and not
+forgery. The comparisons are proved. That damage, or a different edit, changes the checksum is only
+tested.
