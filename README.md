@@ -88,7 +88,7 @@ save atomic and durable. It says nothing of other commands that run meanwhile.
   they read. They only confirm it after a durable save of the changed replica to the same file.
 - `init` only succeeds once it has saved an empty replica for that machine, as a new file.
 - `sync` only succeeds once it has saved both replicas, and they've seen the same edits. It only
-  passes on a replica that it has saved, or has read from a directory that it then flushed.
+  passes on a replica that it has saved, or has read from a directory that it has flushed.
 - A replica's file is only replaced after it has been read with a good checksum, and then by the
   same machine's replica, which has seen every edit that the old one had.
 - The bytes that are saved read back as the same replica.
