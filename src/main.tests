@@ -1,9 +1,10 @@
 // These tests run the real main on a simulated machine, where each replica is a directory.
 import codec
 import server/scenarios {
-  CommandResult, check_all_or_nothing, check_concurrent, read_file_bytes, run_command,
+  CommandResult, check_all_or_nothing, check_concurrent, main_host, read_file_bytes, run_command,
   start_command, write_file,
 }
+import sim
 
 // Runs a command that has to succeed, and returns what it prints.
 fn ok(arguments: Str) -> Text {
@@ -318,4 +319,34 @@ test "two commands at once act as if one ran after the other" with scenarios {
   with_fleet(() => check_concurrent(first.arguments, second.arguments, reads: [
     "a list", "b list", "c list",
   ]))
+}
+
+// No command makes this many file operations.
+const max_operations = 120
+
+// Runs a command, and calls `meanwhile` just before its file operation number `operation`, or else
+// when it has ended.
+fn run_paused(arguments: Str, operation: Int, meanwhile: concurrent fn()) -> CommandResult {
+  (outcome, pause) =
+    sim.pause_at_file_operation(operation, 1m, () => run_command(arguments), _ => meanwhile())
+  if operation == max_operations { expect pause is none }
+  if pause is none { meanwhile() }
+  outcome
+}
+
+// Makes two directories trade names, as when one memory stick is mounted in place of another.
+fn swap_directories(first: Path, second: Path) {
+  main_host().run_function(() => {
+    io.rename(first, "aside")
+    io.rename(second, first)
+    io.rename("aside", second)
+  })
+}
+
+test "a sync doesn't write over a replica that takes the other one's place" with scenarios {
+  with_fleet(() => {
+    _ = ok("c add q --location km9 --species oak --volume 7")
+    _ = run_paused("a sync b", each(1..=max_operations), () => swap_directories("b", "c"))
+    expect ok("b status").starts_with("replica of c:") and ok("b list").contains("oak")
+  })
 }
