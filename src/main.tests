@@ -322,13 +322,13 @@ test "two commands at once act as if one ran after the other" with scenarios {
 }
 
 // No command makes this many file operations.
-const max_operations = 120
+const max_operations = 40
 
 // Runs a command, and calls `meanwhile` just before its file operation number `operation`, or else
 // when it has ended.
 fn run_paused(arguments: Str, operation: Int, meanwhile: concurrent fn()) -> CommandResult {
   (outcome, pause) =
-    sim.pause_at_file_operation(operation, 1m, () => run_command(arguments), _ => meanwhile())
+    sim.pause_at_file_operation(operation, 5s, () => run_command(arguments), _ => meanwhile())
   if operation == max_operations { expect pause is none }
   if pause is none { meanwhile() }
   outcome
@@ -348,5 +348,60 @@ test "a sync doesn't write over a replica that takes the other one's place" with
     _ = ok("c add q --location km9 --species oak --volume 7")
     _ = run_paused("a sync b", each(1..=max_operations), () => swap_directories("b", "c"))
     expect ok("b status").starts_with("replica of c:") and ok("b list").contains("oak")
+  })
+}
+
+// `leaves` is the fleet's piles and their volumes, apart from those that other commands add.
+table Writer | arguments: Str                                    | leaves: Str {
+  add        | "a add q --location km9 --species oak --volume 7" | "p=50 q=7"
+  update     | "a edit p --volume 40"                            | "p=40"
+  delete     | "a delete p"                                      | ""
+  sync       | "a sync b"                                        | "p=50"
+}
+
+// What someone who takes no lock may do to the directories while a command runs.
+type Disturbance = swap_ours | swap_theirs | swap_both
+
+fn Disturbance.make(self) {
+  match self {
+    :swap_ours => swap_directories("a", "c")
+    :swap_theirs => swap_directories("b", "c")
+    :swap_both => swap_directories("a", "b")
+  }
+}
+
+fn add_named(directory: Str, name: Str) {
+  _ = ok("{directory} add {name} --location km1 --species fir --volume 1")
+}
+
+fn volumes(directory: Str) -> Text {
+  rows = ok("{directory} list").lines()[1..].map(line => line.words().list())
+  rows.map(cells => "{cells[0]}={cells[3]}").join(" ")
+}
+
+test "whatever is done to the directories meanwhile, no confirmed edit is lost" with scenarios {
+  writer = each(Writer.all)
+  disturbance = each(Disturbance.all)
+  rival = each("a", "b")
+  operation = each(1..=max_operations)
+  with_fleet(() => {
+    for other in ["b", "c"] { _ = ok("a sync {other}") }
+    for machine in ["a", "b", "c"] { add_named(machine, machine) }
+    outcome = run_paused(writer.arguments, operation, () => {
+      disturbance.make()
+      add_named(rival, "new")
+    })
+
+    // If the two trade names just as a sync opens them, it finds one replica under both.
+    is_one_replica = writer is :sync
+      and disturbance is :swap_both
+      and outcome == failure(1, "can't sync: both replicas belong to the same machine")
+    expect outcome.exit_code == 0 or is_one_replica
+
+    // A sync is refused if a machine's replica is there twice, or has reused a number.
+    for command in ["a sync b", "b sync c", "c sync a"] { _ = ok(command) }
+    for directory in ["a", "b", "c"] {
+      expect volumes(directory) == "a=1 b=1 c=1 new=1 {writer.leaves}".trim()
+    }
   })
 }
