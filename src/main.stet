@@ -61,14 +61,21 @@ data Misuse { message: Text }
 
 data Refused { pile: Text, refusal: Refusal }
 
-// Nothing else writes a file, so the claims on these three cover every save.
-claim never uses files except [files.read, storage.create, storage.update, storage.sync]
+// Nothing else writes a file, so the claims on the last three cover every save.
+claim never uses files except [
+  files.read,
+  storage.open,
+  storage.create,
+  storage.update,
+  storage.sync,
+]
 
-// A file is only replaced after it has been read, by the same machine's replica, and one that has
-// seen every edit that it had. That holds at each save, and so wherever a command is cut off.
+// A file is only replaced after it has been read from the same open directory, by the same
+// machine's replica, and one that has seen every edit that it had. That holds at each save, and so
+// wherever a command is cut off.
 claim before storage.save(directory, replica) {
   any storage.load(from) returned loaded {
-    from == directory
+    identical(from, directory)
       and replica.fleet == loaded.fleet
       and replica.machine == loaded.machine
       and replica.seen().covers(loaded.seen())
@@ -97,24 +104,36 @@ spec fn Choice.means(self, chosen: Resolution, replica: Replica) -> Bool {
     and every version in chosen.dropped { @drop.has(replica.label(version)) }
 }
 
+spec fn was_opened(path: Path, directory: io.Folder) -> Bool {
+  any storage.open(opened) returned folder { opened == path and identical(folder, directory) }
+}
+
 // Carries out the command, and returns what to print.
 fn run(directory: Path, command: Command) -> Text {
   // A change is made once, as the command gave it, to the replica that was read from the directory.
   claim Replica.apply.calls.size <= 1
   claim before Replica.apply(replica, name, change) {
     command.means(name, change, replica)
-      and last storage.load(directory) returned loaded
+      and last storage.load(from) returned loaded
+      and was_opened(directory, from)
       and identical(loaded, replica)
   }
 
   // It's confirmed only once the changed replica has been saved there.
   claim if succeeds and command is :add(_, _) | :update(_, _) | :delete(_) | :resolve(_, _) {
     any Replica.apply(changed, _, _) returned _ {
-      last storage.save(to, saved) returned _ and to == directory and identical(saved, changed)
+      last storage.save(to, saved) returned _
+        and was_opened(directory, to)
+        and identical(saved, changed)
     }
   }
 
-  claim if succeeds and command is :sync(other) { storage.sync(directory, other.path()) returned _ }
+  claim if succeeds and command is :sync(other) {
+    any storage.sync(here, there) returned _ {
+      was_opened(directory, here) and was_opened(other.path(), there)
+    }
+  }
+
   claim if succeeds and command is :init(name, _) {
     any storage.create(to, made) returned _ {
       to == directory and made.machine_name() == name and made.piles.is_empty()
@@ -140,22 +159,22 @@ fn run(directory: Path, command: Command) -> Text {
       change_pile(directory, name, _ => :delete)
       "deleted {name}\n"
     }
-    :list => report.pile_list(storage.load(directory))
+    :list => report.pile_list(read_replica(directory))
     :show(name) => {
-      replica = storage.load(directory)
+      replica = read_replica(directory)
       if not replica.piles.has(name) { fail Refused { pile: name, refusal: :missing } }
       report.pile_details(replica, name)
     }
     :sync(other) => {
-      (ours, theirs) = storage.sync(directory, other.path())
+      (ours, theirs) = storage.sync(storage.open(directory), storage.open(other.path()))
       report.sync_summary(ours, theirs)
     }
-    :conflicts => report.conflict_list(storage.load(directory))
+    :conflicts => report.conflict_list(read_replica(directory))
     :resolve(name, choice) => {
       change_pile(directory, name, replica => :resolve(resolution(replica, name, choice)))
       "resolved {name}\n"
     }
-    :status => report.status(storage.load(directory))
+    :status => report.status(read_replica(directory))
   }
 }
 
@@ -166,8 +185,10 @@ fn init(directory: Path, name: MachineName, options: Init) -> Text {
   "made a replica for {name}\n"
 }
 
+fn read_replica(directory: Path) -> Replica { storage.load(storage.open(directory)) }
+
 fn change_pile(directory: Path, name: Line, choose: fn(Replica) -> Change fails Refusal) {
-  storage.update(directory, (edit replica) => {
+  storage.update(storage.open(directory), (edit replica) => {
     change = choose(replica)
     replica.apply(name, change)
   }) catch Refusal(refusal) {

@@ -4,9 +4,12 @@
 // it into place, so a crash leaves the old state or the new one, and readers need no lock.
 // `lock` is empty, and whoever changes the replica locks it. It's a file because a lock on the
 // directory wouldn't keep out another machine that has mounted it.
+//
+// A command opens each directory once, and reaches its files only through that handle. By the time
+// that it saves, the path may lead to another replica, as when a memory stick has been changed.
 import bytes
 import crc
-import io
+import io { Folder }
 import ./replica { Replica }
 
 pub table Problem | message: Str {
@@ -18,11 +21,11 @@ pub table Problem | message: Str {
 
 pub data Unusable { directory: Text, problem: Problem }
 
-fn unusable(directory: Path, problem: Problem) -> Unusable {
-  Unusable { directory: directory.display(), problem }
+fn unusable(directory: Folder, problem: Problem) -> Unusable {
+  Unusable { directory: directory.name, problem }
 }
 
-fn replica_path(directory: Path) -> Path { "{directory}/replica" }
+const replica_file = "replica"
 
 const checksum_size = 4
 
@@ -55,48 +58,59 @@ fn decode(file: [u8]) -> Replica {
   bytes.try_decode<Replica>(file[..end]) else fail Problem.unknown_format
 }
 
-pub fn load(directory: Path) -> Replica {
+// Opens a directory that has a replica, so that a mistyped one doesn't get a lock file.
+pub fn open(path: Path) -> Folder {
+  claim never uses files except [files.read, Folder.open_to_edit]
+  claim if succeeds {
+    any Folder.open_to_edit(opened) returned folder { opened == path and identical(folder, result) }
+  }
+
+  directory = Folder.open_to_edit(path) catch io.Error { reason: :missing | :not_folder, .. } {
+    fail Unusable { directory: path.display(), problem: :no_replica }
+  }
+
+  if not directory.exists(replica_file) { fail unusable(directory, :no_replica) }
+  directory
+}
+
+pub fn load(directory: Folder) -> Replica {
   claim never uses files except [files.read]
   claim if succeeds {
-    any io.read(path, _) returned file {
-      path == replica_path(directory)
+    any Folder.read(from, name, _) returned file {
+      identical(from, directory)
+        and name == replica_file
         and any decode(read) returned replica { read == file and identical(replica, result) }
     }
   }
 
-  file = io.read(replica_path(directory)) catch io.Error { reason: :missing, .. } {
-    fail unusable(directory, :no_replica)
-  }
-
+  file = directory.read(replica_file)
   decode(file) catch problem { fail unusable(directory, problem) }
 }
 
-fn save(directory: Path, replica: Replica) {
-  claim never uses files except [io.save]
-  claim if succeeds { io.save returned _ }
-  claim before io.save(path, file, durable) {
-    path == replica_path(directory) and holds(file, replica) and durable
+fn save(directory: Folder, replica: Replica) {
+  claim never uses files except [Folder.save]
+  claim if succeeds { Folder.save returned _ }
+  claim before Folder.save(to, name, file, _, durable) {
+    identical(to, directory) and name == replica_file and holds(file, replica) and durable
   }
 
-  io.save(replica_path(directory), encode(replica))
+  directory.save(replica_file, encode(replica))
 }
 
-spec fn is_saved(directory: Path, replica: Replica) -> Bool {
-  any save(to, saved) returned _ { to == directory and identical(saved, replica) }
+spec fn is_saved(directory: Folder, replica: Replica) -> Bool {
+  any save(to, saved) returned _ { identical(to, directory) and identical(saved, replica) }
 }
 
 // Opens the file to lock. A lock on it lasts until it's dropped.
-fn open_lock(directory: Path) -> io.File {
-  claim never uses files except [files.read, io.open_to_write]
+fn open_lock(directory: Folder) -> io.File {
+  claim never uses files except [Folder.open_to_write]
 
-  // A mistyped directory shouldn't get a lock file.
-  if not io.exists(replica_path(directory)) { fail unusable(directory, :no_replica) }
-  io.open_to_write("{directory}/lock", durable: false)
+  directory.open_to_write("lock", durable: false)
 }
 
 // Never waits for one lock while it holds the other, since the other machine may be starting the
 // same sync from its end.
-fn lock_both(here: Path, there: Path) -> (io.File, io.File) {
+fn lock_both(here: Folder, there: Folder) -> (io.File, io.File) {
   ours = open_lock(here)
   theirs = open_lock(there)
   while not try_lock_both(ours, theirs) and not try_lock_both(theirs, ours) {
@@ -120,20 +134,23 @@ fn try_lock_both(awaited: io.File, tried: io.File) -> Bool {
 pub fn create(directory: Path, replica: Replica) {
   claim never uses files except [io.make_folders, io.save_new]
   claim if succeeds { io.save_new returned _ }
-  claim before io.save_new(path, file, _) {
-    path == replica_path(directory) and holds(file, replica)
-  }
+  claim before io.save_new(path, file, _) { path == new_file(directory) and holds(file, replica) }
 
   io.make_folders(directory)
-  io.save_new(replica_path(directory), encode(replica)) catch io.Error { reason: :exists, .. } {
-    fail unusable(directory, :already_exists)
+  io.save_new(new_file(directory), encode(replica)) catch io.Error { reason: :exists, .. } {
+    fail Unusable { directory: directory.display(), problem: :already_exists }
   }
 }
 
+fn new_file(directory: Path) -> Path { "{directory}/{replica_file}" }
+
 // Changes the replica while other runs wait. The change is on the disk when this returns.
-pub fn update<E>(directory: Path, change: fn(edit Replica) fails E) {
+pub fn update<E>(directory: Folder, change: fn(edit Replica) fails E) {
   claim never uses files except [open_lock, io.File.lock, load, save]
-  claim if succeeds { save(directory) returned _ }
+  claim if succeeds {
+    any save(to, _) returned _ { identical(to, directory) }
+  }
+
   claim save.calls.size <= 1
 
   lock = open_lock(directory)
@@ -148,8 +165,8 @@ pub fn update<E>(directory: Path, change: fn(edit Replica) fails E) {
 //
 // A replica only ever receives what's already on the other's disk. Otherwise a power cut could make
 // a machine forget an edit that it had passed on, and give the same number to its next one.
-pub fn sync(here: Path, there: Path) -> (Replica, Replica) {
-  claim never uses files except [open_lock, io.File.lock, io.File.unlock, io.sync, load, save]
+pub fn sync(here: Folder, there: Folder) -> (Replica, Replica) {
+  claim never uses files except [open_lock, io.File.lock, io.File.unlock, Folder.sync, load, save]
 
   // A sync that succeeds has saved both replicas, and they've seen the same edits.
   claim if succeeds { is_saved(here, result.0) and is_saved(there, result.1) }
@@ -159,8 +176,9 @@ pub fn sync(here: Path, there: Path) -> (Replica, Replica) {
   claim before Replica.receive(_, sender) {
     is_saved(here, sender)
       or is_saved(there, sender)
-      or (io.sync(there) returned _
-        and last load(there) returned loaded
+      or ((any Folder.sync(flushed, name) returned _ { identical(flushed, there) and name == "" })
+        and last load(from) returned loaded
+        and identical(from, there)
         and identical(loaded, sender))
   }
 
@@ -168,7 +186,7 @@ pub fn sync(here: Path, there: Path) -> (Replica, Replica) {
   var ours = load(here), theirs = load(there)
 
   // The last run there may have been killed after it renamed the file, but before that was durable.
-  io.sync(there)
+  there.sync()
 
   ours.receive(theirs)
   save(here, ours)

@@ -17,23 +17,19 @@ fn sample() -> Replica {
 
 test "a replica reads back as it was saved" {
   create("d", sample())
-  expect load("d") == sample()
+  expect load(open("d")) == sample()
   expect create("d", sample()) fails Unusable { problem: :already_exists, .. }
 }
 
 test "a refused change leaves the replica as it was" {
   create("d", sample())
-  expect update("d", (edit replica) => replica.apply("gone", :delete)) fails Refusal.missing
-  expect load("d") == sample()
+  expect update(open("d"), (edit replica) => replica.apply("gone", :delete)) fails Refusal.missing
+  expect load(open("d")) == sample()
 }
 
 test "a directory with no replica is left alone" {
   io.make_folders("d")
-  expect update("d", (edit replica) => replica.apply("p", :add(pine))) fails Unusable {
-    problem: :no_replica,
-    ..,
-  }
-
+  expect open("d") fails Unusable { problem: :no_replica, .. }
   expect io.list_names("d").is_empty()
 }
 
@@ -59,21 +55,26 @@ test "an intact file that isn't a replica is told from a damaged one" {
   expect decode(file) fails Problem.unknown_format
 }
 
+// Syncs a and b from either end, on a disk that may fail.
+fn try_sync(is_from_a: Bool) {
+  _ = (if is_from_a { sync(open("a"), open("b")) } else { sync(open("b"), open("a")) }) catch _ {}
+}
+
 test "a sync never passes on an edit that a power cut could take from its author" {
   create("a", Replica.new(Fleet.parse("a,b"), 0))
   create("b", Replica.new(Fleet.parse("a,b"), 1))
-  update("b", (edit replica) => replica.apply("first", :add(pine)))
+  update(open("b"), (edit replica) => replica.apply("first", :add(pine)))
 
   // This is what an edit leaves if it's killed just after its rename.
-  var edited = load("b")
+  var edited = load(open("b"))
   edited.apply("second", :add(pine))
   io.save("b/new", encode(edited))
   io.rename("b/new", "b/replica", durable: false)
 
   Disk.power_loss_after = each(0..25)
-  _ = (if each(true, false) { sync("a", "b") } else { sync("b", "a") }) catch _ {}
+  try_sync(each(true, false))
   Disk.restart(each(0..10))
-  expect load("b").seen().covers(load("a").seen())
+  expect load(open("b")).seen().covers(load(open("a")).seen())
 }
 
 test "a sync that's cut off never records that the other side has what it lacks" {
@@ -81,11 +82,11 @@ test "a sync that's cut off never records that the other side has what it lacks"
   create("b", sample())
 
   Disk.power_loss_after = each(0..25)
-  _ = (if each(true, false) { sync("a", "b") } else { sync("b", "a") }) catch _ {}
+  try_sync(each(true, false))
   Disk.restart(each(0..10))
-  expect load("a").seen().covers(load("b").seen_by[0])
-  expect load("b").piles.has("gone") or load("a").seen() == sample().seen()
+  expect load(open("a")).seen().covers(load(open("b")).seen_by[0])
+  expect load(open("b")).piles.has("gone") or load(open("a")).seen() == sample().seen()
 
-  _ = sync("a", "b")
-  expect load("a").piles.keys() == ["kept"] and load("b").piles.keys() == ["kept"]
+  _ = sync(open("a"), open("b"))
+  expect load(open("a")).piles.keys() == ["kept"] and load(open("b")).piles.keys() == ["kept"]
 }
