@@ -1,8 +1,8 @@
 // These tests run the real main on a simulated machine, where each replica is a directory.
 import codec
 import server/scenarios {
-  CommandResult, check_all_or_nothing, check_concurrent, main_host, read_file_bytes, run_command,
-  start_command, write_file,
+  CommandResult, check_all_or_nothing, check_concurrent, main_host, read_file_bytes, remove_file,
+  run_command, start_command, write_file,
 }
 import sim
 
@@ -403,5 +403,16 @@ test "whatever is done to the directories meanwhile, no confirmed edit is lost" 
     for directory in ["a", "b", "c"] {
       expect volumes(directory) == "a=1 b=1 c=1 new=1 {writer.leaves}".trim()
     }
+  })
+}
+
+test "an edit isn't lost if a driver takes the lock file for a stale one" with scenarios {
+  with_fleet(() => {
+    outcome = run_paused("a edit p --volume 40", each(1..=max_operations), () => {
+      remove_file("a/lock")
+      add_named("a", "new")
+    })
+
+    expect outcome.exit_code == 0 and volumes("a") == "new=1 p=40"
   })
 }
