@@ -360,13 +360,17 @@ table Writer | arguments: Str                                    | leaves: Str {
 }
 
 // What someone who takes no lock may do to the directories while a command runs.
-type Disturbance = swap_ours | swap_theirs | swap_both
+type Disturbance = swap_ours | swap_theirs | swap_both | remove_locks | replace_locks
 
 fn Disturbance.make(self) {
   match self {
     :swap_ours => swap_directories("a", "c")
     :swap_theirs => swap_directories("b", "c")
     :swap_both => swap_directories("a", "b")
+    :remove_locks => for directory in ["a", "b"] { remove_file("{directory}/lock") }
+    :replace_locks => main_host().run_function(() => {
+      for directory in ["a", "b"] { io.save("./{directory}/lock", "") }
+    })
   }
 }
 
