@@ -322,7 +322,7 @@ test "two commands at once act as if one ran after the other" with scenarios {
 }
 
 // No command makes this many file operations.
-const max_operations = 40
+const max_operations = 50
 
 // Runs a command, and calls `meanwhile` just before its file operation number `operation`, or else
 // when it has ended.
@@ -418,5 +418,19 @@ test "an edit isn't lost if a driver takes the lock file for a stale one" with s
     })
 
     expect outcome.exit_code == 0 and volumes("a") == "new=1 p=40"
+  })
+}
+
+// That's the only lock that reaches across a network mount, and all that the first release takes.
+test "a writer waits for someone who holds only the lock file" with scenarios {
+  (command, locked) = each(("a delete p", "a"), ("a sync b", "a"), ("a sync b", "b"))
+  with_fleet(() => {
+    held = main_host().run_function(() => io.lock("./{locked}/lock"))
+    process = start_command(command)
+    scenarios.wait(5s)
+    expect process.exit_code() is none
+
+    _ = take held
+    expect process.wait_for_exit(1m) == 0
   })
 }

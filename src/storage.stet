@@ -2,8 +2,7 @@
 //
 // `replica` holds the whole state, followed by its checksum. A change writes a new file and renames
 // it into place, so a crash leaves the old state or the new one, and readers need no lock.
-// `lock` is empty, and whoever changes the replica locks it. It's a file because a lock on the
-// directory wouldn't keep out another machine that has mounted it.
+// `lock` is empty, and whoever changes the replica locks both it and the directory.
 //
 // A command opens each directory once, and reaches its files only through that handle. By the time
 // that it saves, the path may lead to another replica, as when a memory stick has been changed.
@@ -101,34 +100,35 @@ spec fn is_saved(directory: Folder, replica: Replica) -> Bool {
   any save(to, saved) returned _ { identical(to, directory) and identical(saved, replica) }
 }
 
-// Opens the file to lock. A lock on it lasts until it's dropped.
-fn open_lock(directory: Folder) -> io.File {
-  claim never uses files except [Folder.open_to_write]
+// Keeps other writers out of a directory until it's dropped. Neither lock is enough alone: one on
+// the directory doesn't keep out another machine that has mounted it, and a file can be removed.
+type Locks { on_directory: io.Lock, on_file: io.File }
 
-  directory.open_to_write("lock", durable: false)
+fn lock(directory: Folder, wait: Duration = forever) -> Locks {
+  claim never uses files except [Folder.lock, Folder.open_to_write, io.File.lock]
+
+  on_directory = directory.lock(wait)
+  on_file = directory.open_to_write("lock", durable: false)
+  on_file.lock(wait)
+  Locks { on_directory, on_file }
 }
 
-// Never waits for one lock while it holds the other, since the other machine may be starting the
-// same sync from its end.
-fn lock_both(here: Folder, there: Folder) -> (io.File, io.File) {
-  ours = open_lock(here)
-  theirs = open_lock(there)
-  while not try_lock_both(ours, theirs) and not try_lock_both(theirs, ours) {
+// Never waits for one directory while it holds the other, since the other machine may be starting
+// the same sync from its end.
+fn lock_both(here: Folder, there: Folder) -> (Locks, Locks) {
+  loop {
+    if try_lock_both(here, there) is some(both) { return both }
+    if try_lock_both(there, here) is some(both) { return both }
+
     // One replica under two names would keep itself out forever.
     if load(here).mismatch(load(there)) is some(mismatch) { fail mismatch }
   }
-
-  (ours, theirs)
 }
 
-fn try_lock_both(awaited: io.File, tried: io.File) -> Bool {
-  awaited.lock()
-  tried.lock(wait: 0s) catch io.Error { reason: :busy, .. } {
-    awaited.unlock()
-    return false
-  }
-
-  true
+fn try_lock_both(awaited: Folder, tried: Folder) -> (Locks, Locks)? {
+  first = lock(awaited)
+  second = lock(tried, wait: 0s) catch io.Error { reason: :busy, .. } { return none }
+  (first, second)
 }
 
 pub fn create(directory: Path, replica: Replica) {
@@ -146,15 +146,14 @@ fn new_file(directory: Path) -> Path { "{directory}/{replica_file}" }
 
 // Changes the replica while other runs wait. The change is on the disk when this returns.
 pub fn update<E>(directory: Folder, change: fn(edit Replica) fails E) {
-  claim never uses files except [open_lock, io.File.lock, load, save]
+  claim never uses files except [lock, load, save]
   claim if succeeds {
     any save(to, _) returned _ { identical(to, directory) }
   }
 
   claim save.calls.size <= 1
 
-  lock = open_lock(directory)
-  lock.lock()
+  _locks = lock(directory)
   var replica = load(directory)
   change(edit replica)
   save(directory, replica)
@@ -166,7 +165,7 @@ pub fn update<E>(directory: Folder, change: fn(edit Replica) fails E) {
 // A replica only ever receives what's already on the other's disk. Otherwise a power cut could make
 // a machine forget an edit that it had passed on, and give the same number to its next one.
 pub fn sync(here: Folder, there: Folder) -> (Replica, Replica) {
-  claim never uses files except [open_lock, io.File.lock, io.File.unlock, Folder.sync, load, save]
+  claim never uses files except [lock, Folder.sync, load, save]
 
   // A sync that succeeds has saved both replicas, and they've seen the same edits.
   claim if succeeds { is_saved(here, result.0) and is_saved(there, result.1) }
