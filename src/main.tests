@@ -1,5 +1,6 @@
 // These tests run the real main on a simulated machine, where each replica is a directory.
 import codec
+import file_details
 import server/scenarios {
   CommandResult, check_all_or_nothing, check_concurrent, main_host, read_file_bytes, remove_file,
   run_command, start_command, write_file,
@@ -432,5 +433,21 @@ test "a writer waits for someone who holds only the lock file" with scenarios {
 
     _ = take held
     expect process.wait_for_exit(1m) == 0
+  })
+}
+
+// Makes two names for one file, as `cp -l` does, or a tool that merges files with equal contents.
+fn link(kept: Path, replaced: Path) {
+  main_host().run_function(() => {
+    io.remove(replaced)
+    file_details.make_hard_link(kept, replaced)
+  })
+}
+
+test "two replicas that share a lock file still sync" with scenarios {
+  with_fleet(() => {
+    link("a/lock", "b/lock")
+    expect start_command("a sync b").wait_for_exit(2s) == 0
+    expect volumes("b") == "p=50"
   })
 }
