@@ -451,3 +451,16 @@ test "two replicas that share a lock file still sync" with scenarios {
     expect volumes("b") == "p=50"
   })
 }
+
+test "a sync never waits for itself, whichever two of its files are one" with scenarios {
+  kept = each("lock", "replica")
+  replaced = each("lock", "replica")
+  command = each("a sync b", "b sync a")
+  with_fleet(() => {
+    link("a/{kept}", "b/{replaced}")
+
+    // Otherwise b's file is now a's replica, which is refused, or empty, which is damaged.
+    expected = if replaced == "lock" { 0 } else if kept == "replica" { 1 } else { 3 }
+    expect start_command(command).wait_for_exit(2s) == expected
+  })
+}
