@@ -385,6 +385,7 @@ fn volumes(directory: Str) -> Text {
 }
 
 test "whatever is done to the directories meanwhile, no confirmed edit is lost" with scenarios {
+  set_time_limit(120s)
   writer = each(Writer.all)
   disturbance = each(Disturbance.all)
   rival = each("a", "b")

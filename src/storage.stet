@@ -104,12 +104,14 @@ spec fn is_saved(directory: Folder, replica: Replica) -> Bool {
 // the directory doesn't keep out another machine that has mounted it, and a file can be removed.
 type Locks { on_directory: io.Lock, on_file: io.File }
 
-fn lock(directory: Folder, wait: Duration = forever) -> Locks {
-  claim never uses files except [Folder.lock, Folder.open_to_write, io.File.lock]
+// `held` is what the caller has already. Two directories' lock files may be hard links to one file.
+fn lock(directory: Folder, wait: Duration = forever, held: read Locks? = none) -> Locks {
+  claim never uses files except [files.read, Folder.lock, Folder.open_to_write, io.File.lock]
 
   on_directory = directory.lock(wait)
   on_file = directory.open_to_write("lock", durable: false)
-  on_file.lock(wait)
+  is_held = held is some(locks) and locks.on_file.stat().is_same_file(on_file.stat())
+  if not is_held { on_file.lock(wait) }
   Locks { on_directory, on_file }
 }
 
@@ -127,7 +129,7 @@ fn lock_both(here: Folder, there: Folder) -> (Locks, Locks) {
 
 fn try_lock_both(awaited: Folder, tried: Folder) -> (Locks, Locks)? {
   first = lock(awaited)
-  second = lock(tried, wait: 0s) catch io.Error { reason: :busy, .. } { return none }
+  second = lock(tried, wait: 0s, held: first) catch io.Error { reason: :busy, .. } { return none }
   (first, second)
 }
 
