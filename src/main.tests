@@ -69,6 +69,12 @@ test "a bad value is refused" with scenarios {
   })
 }
 
+test "a name that's pasted with a no-break space doesn't make a second pile" with scenarios {
+  with_fleet(() => {
+    expect run_command("a add 'p\u{a0}' --location km4 --species pine --volume 50").exit_code == 2
+  })
+}
+
 test "a damaged file is reported, and isn't written over" with scenarios {
   with_fleet(() => {
     var file = read_file_bytes("a/replica") else panic("a has a replica")
