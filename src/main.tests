@@ -75,6 +75,43 @@ test "a name that's pasted with a no-break space doesn't make a second pile" wit
   })
 }
 
+// Unicode has no whitespace above U+3000.
+fn spaces() -> List<Char> {
+  List
+    .filled_by(0x3001, code => Char.of(u32(code)))
+    .filter_map(char => char)
+    .filter(char => char.is_space())
+}
+
+test "no text that a driver enters has any kind of space at an end" with scenarios {
+  space = each(spaces())
+  text = each("'{space}x'", "'x{space}'", "'{space}'")
+  with_fleet(() => {
+    for command in [
+      "a add {text} --location km9 --species oak --volume 7",
+      "a add q --location {text} --species oak --volume 7",
+      "a add q --location km9 --species {text} --volume 7",
+      "a edit p --location {text}",
+      "a edit p --species {text}",
+      "a resolve p --keep a:1 --location {text}",
+      "a resolve p --keep a:1 --species {text}",
+    ] {
+      expect run_command(command).exit_code == 2
+    }
+  })
+}
+
+test "no machine's name has any kind of space in it" with scenarios {
+  space = each(spaces())
+  with_fleet(() => {
+    expect run_command("new init a --fleet 'a,b,c{space}d'").exit_code == 2
+
+    // Around a comma it's left out, so this is the same fleet as the others'.
+    _ = ok("new init a --fleet 'a,{space}b{space},c'")
+    _ = ok("new sync b")
+  })
+}
+
 test "a damaged file is reported, and isn't written over" with scenarios {
   with_fleet(() => {
     var file = read_file_bytes("a/replica") else panic("a has a replica")
