@@ -1,4 +1,5 @@
 // The machines that keep replicas. Everywhere else, a machine is its position in the fleet.
+import unicode
 import ./piles { Line }
 
 pub type MachineName = Line
@@ -15,9 +16,15 @@ pub table InvalidFleet | message: Str {
 
 // Reads names with commas between them, in any order.
 pub fn Fleet.parse(text: Str) -> Fleet {
-  names = text.split(',').map(name => MachineName.of(name.trim()) else fail InvalidFleet.bad_name)
+  names = text.split(',').map(name => parse_name(name) else fail InvalidFleet.bad_name)
   if Set.of(names).size < names.size { fail InvalidFleet.repeated_name }
   Fleet { names: names.sorted() }
+}
+
+// This knows every kind of space. MachineName can't, since saved fleets have to stay readable.
+fn parse_name(text: Str) -> MachineName? {
+  name = unicode.trim(text)
+  if name.chars.any(char => char.is_space()) { none } else { MachineName.of(name) }
 }
 
 expect Fleet.parse("truck, crane,saw").names == ["crane", "saw", "truck"]

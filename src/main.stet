@@ -6,7 +6,7 @@ import io
 import system
 import ./changes { Change, Refusal, Resolution }
 import ./fleet { Fleet, InvalidFleet, MachineName }
-import ./piles { Line, Patch, Pile, Volume }
+import ./piles { Line, TrimmedLine, Patch, Pile, Volume }
 import ./replica { Mismatch, Replica }
 import ./report
 import ./storage { Unusable }
@@ -17,7 +17,7 @@ data Options { directory: cli.File, command: Command }
 
 type Command =
   | init(machine: MachineName, Init)  // make an empty replica for this machine
-  | add(pile: Line, NewPile)          // record a new pile
+  | add(pile: TrimmedLine, NewPile)   // record a new pile
   | update(pile: Line, NewValues)     // change some of a pile's fields
   | delete(pile: Line)                // delete a pile
   | list                              // print the piles
@@ -32,23 +32,23 @@ data Init {
 }
 
 data NewPile {
-  location: Line,
-  species: Line,
+  location: TrimmedLine,
+  species: TrimmedLine,
   volume: Volume,  // in cubic meters
 }
 
 data NewValues {
-  location: Line?,
-  species: Line?,
+  location: TrimmedLine?,
+  species: TrimmedLine?,
   volume: Volume?,  // in cubic meters
 }
 
 data Choice {
-  keep: Text,        // the version to keep, such as crane:7
-  drop: List<Text>,  // a version to discard. Give one for each of the others
-  location: Line?,   // in place of the kept version's
-  species: Line?,    // in place of the kept version's
-  volume: Volume?,   // in place of the kept version's
+  keep: Text,              // the version to keep, such as crane:7
+  drop: List<Text>,        // a version to discard. Give one for each of the others
+  location: TrimmedLine?,  // in place of the kept version's
+  species: TrimmedLine?,   // in place of the kept version's
+  volume: Volume?,         // in place of the kept version's
 }
 
 Options is cli.Cli { directory as "DIR", command as "COMMAND" }

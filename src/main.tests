@@ -112,6 +112,20 @@ test "no machine's name has any kind of space in it" with scenarios {
   })
 }
 
+test "a pile that was saved with such a name can still be synced and deleted" with scenarios {
+  with_fleet(() => {
+    main_host().run_function(() => {
+      pile = Pile { location: "\u{a0}", species: "pine", volume: 50 }
+      storage.update(storage.open("a"), (edit replica) => replica.apply("p\u{a0}", :add(pile)))
+    })
+
+    _ = ok("a sync b")
+    _ = ok("b edit 'p\u{a0}' --volume 40")
+    _ = ok("b delete 'p\u{a0}'")
+    expect volumes("b") == "p=50"
+  })
+}
+
 test "a damaged file is reported, and isn't written over" with scenarios {
   with_fleet(() => {
     var file = read_file_bytes("a/replica") else panic("a has a replica")

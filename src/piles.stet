@@ -1,7 +1,12 @@
 // What a driver records about a pile.
+import unicode
 
 // A name, a location or a species. Other machines print it, so it has no control characters.
 pub type Line = Text where is_line(it), "has to be one line of text, with no space at either end"
+
+// A Line that a driver enters. Line itself can't be this strict, since replicas that were saved
+// with a no-break space at the end of one have to stay readable.
+pub type TrimmedLine = Line where unicode.trim(it) == it, "can't have a space at either end"
 
 pub type CubicMeters = Decimal(3)
 pub type Volume = CubicMeters where it >= 0, "can't be negative"
