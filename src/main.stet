@@ -6,7 +6,7 @@ import io
 import system
 import ./changes { Change, Refusal, Resolution }
 import ./fleet { Fleet, InvalidFleet, MachineName }
-import ./piles { Line, TrimmedLine, Patch, Pile, Volume }
+import ./piles { Line, Patch, Pile, TrimmedLine, Volume }
 import ./replica { Mismatch, Replica }
 import ./report
 import ./storage { Unusable }

@@ -25,7 +25,6 @@ fn unusable(directory: Folder, problem: Problem) -> Unusable {
 }
 
 const replica_file = "replica"
-
 const checksum_size = 4
 
 // The file ends with the checksum of all that comes before.
@@ -136,15 +135,17 @@ fn try_lock_both(awaited: Folder, tried: Folder) -> (Locks, Locks)? {
 pub fn create(directory: Path, replica: Replica) {
   claim never uses files except [io.make_folders, io.save_new]
   claim if succeeds { io.save_new returned _ }
-  claim before io.save_new(path, file, _) { path == new_file(directory) and holds(file, replica) }
+  claim before io.save_new(path, file, _) {
+    path == replica_path(directory) and holds(file, replica)
+  }
 
   io.make_folders(directory)
-  io.save_new(new_file(directory), encode(replica)) catch io.Error { reason: :exists, .. } {
+  io.save_new(replica_path(directory), encode(replica)) catch io.Error { reason: :exists, .. } {
     fail Unusable { directory: directory.display(), problem: :already_exists }
   }
 }
 
-fn new_file(directory: Path) -> Path { "{directory}/{replica_file}" }
+fn replica_path(directory: Path) -> Path { "{directory}/{replica_file}" }
 
 // Changes the replica while other runs wait. The change is on the disk when this returns.
 pub fn update<E>(directory: Folder, change: fn(edit Replica) fails E) {
