@@ -44,23 +44,27 @@ command line, and 3 for trouble with a file. After a 3 or a kill, the change is 
 
 ## Looking after a replica
 - Keep it on a disk with a journal. On FAT or exFAT, a power cut during a save can lose the file.
-- To carry changes on a memory stick, list the stick in the fleet and give it its own replica.
+- To carry changes on a memory stick, list the stick in the fleet and give it its own replica. Most
+  sticks come with FAT or exFAT, so format it first.
   Don't sync with a copy of a machine's directory, which the fleet would take for that machine.
 - If a replica is lost or damaged, restore its latest backup or `init` an empty directory. **Before
   anything else,** sync it with the machine that it last finished a sync with, and with any that it
   began one with since. If you don't know which, or that one was lost too, sync with them all.
-- If you edit before that, the replica may number a new edit like an old one, and syncs that would
-  mix the two are refused. Then `list` its piles, start it again, along with any replica that took
-  its new edits, and enter those again. An edit against a deletion may also fail to show as a
-  conflict (NOTES.md).
+  Then take a new backup, and never go back to an earlier one.
+- If you edit before that, an edit against a deletion may fail to show as a conflict (NOTES.md). The
+  replica may also number a new edit like an old one. The rest of the fleet then refuses to sync
+  with it, and with every replica that took its new edits. To recover, do this for **each** of them:
+  1. Move its directory aside, and keep it, since it may have edits that no other replica has.
+  2. `init` an empty directory. Once they all have one, sync it with every other machine.
+  3. Compare `list` of the old directory and the new. Enter the lost changes again, deletions too.
 - Each change rewrites one checksummed file. With 20 machines and 100,000 piles that's 13 MB, and
   an edit took 0.15 s and a sync 0.8 s. The file also keeps about 5 bytes for every edit ever made.
 
 ## What's proved
 **For a whole fleet** of any size, after any series of edits and of whole or cut-off syncs
 (src/world.stet). This is of replicas in memory, none of which is ever restored or made again.
-- A machine holds each edit that has reached it, until a change that builds on it does. Independent
-  changes are all there as a conflict, unless they're all deletions.
+- A machine keeps each edit that has reached it, until it gets a later change whose driver had that
+  edit. Independent changes are all kept as a conflict, unless they're all deletions.
 - A machine that has seen a deletion never again holds a version from before it.
 - A marker only goes once every machine really has seen it, and no conflicting edit is still on its
   way. A deleted pile's record goes as soon as every machine is known to have seen its markers.
@@ -83,14 +87,15 @@ command line, and 3 for trouble with a file. After a 3 or a kill, the change is 
 - A replica that refuses a change, or another replica, stays as it was.
 
 **For what's saved.** This stops at the calls to Stet's file library, which is trusted to make a
-save atomic and durable. It says nothing of other commands that run meanwhile.
+save atomic and durable, and to keep to a directory that's open even if it's moved. It says nothing
+of other commands that run meanwhile.
 - `add`, `edit`, `delete` and `resolve` make the change that was given, once, to the replica that
-  they read. They only confirm it after a durable save of the changed replica to the same file.
+  they read. They only confirm it after a durable save of the changed replica to the same directory.
 - `init` only succeeds once it has saved an empty replica for that machine, as a new file.
 - `sync` only succeeds once it has saved both replicas, and they've seen the same edits. It only
   passes on a replica that it has saved, or has read from a directory that it has flushed.
-- A replica's file is only replaced after it has been read with a good checksum, and then by the
-  same machine's replica, which has seen every edit that the old one had.
+- A replica's file is only replaced after it has been read from the same open directory, with a good
+  checksum. The new one is the same machine's, and has seen every edit that the old one had.
 - The bytes that are saved read back as the same replica.
 
 ## What's only tested
@@ -98,11 +103,13 @@ save atomic and durable. It says nothing of other commands that run meanwhile.
   with a slow model. Runs of two to four that don't catch up still lose no edit that a replica has
   received, bring back no deleted values, and are refused exactly when a number was reused.
 - That a version is never held twice, which would look like a conflict.
-- Reading the command line, the file's name, the names of versions such as `crane:2`, the reason
-  that's given for a refusal, and all that's printed.
+- Reading the command line and acting on it, the list of the fleet, the file's name, the names of
+  versions such as `crane:2`, the reason that's given for a refusal, and all that's printed.
 - Kills, power cuts and failing disks, which are simulated at each file operation, and the locks
   that let commands run at the same time. Two scripts also kill the real program as it adds, edits,
   deletes and resolves, and in syncs that make a conflict or drop a marker.
+- That no edit is lost if directories trade names, or lock files are removed, while a command runs.
+  Locks have never been tried across a real network mount.
 
 ## What's checked at run time
 Damaged files and reused edit numbers are noticed by CRC-32C, which catches accidents and not
