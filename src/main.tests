@@ -522,3 +522,48 @@ test "a sync never waits for itself, whichever two of its files are one" with sc
     expect start_command(command).wait_for_exit(2s) == expected
   })
 }
+
+fn copy_replica(from: Str, to: Str) {
+  write_file("{to}/replica", read_file_bytes("{from}/replica") else panic("it has a replica"))
+}
+
+// Starts with R12 on the crane and the truck, and a copy of the truck's directory in `backup`.
+fn with_backup(fleet: Str, scene: fn()) {
+  scenarios.run(main, autostart: false, () => {
+    for machine in fleet.split(',') { _ = ok("{machine} init {machine} --fleet {fleet}") }
+    _ = ok("crane add R12 --location km4 --species pine --volume 50")
+    _ = ok("crane sync truck")
+    copy_replica("truck", "backup")
+    scene()
+  })
+}
+
+// Deletes R12, and has the truck edit it after a restore has made it forget that.
+fn edit_deleted_pile(told: [Text] = ["truck"]) {
+  _ = ok("crane delete R12")
+  for machine in told { _ = ok("crane sync {machine}") }
+  copy_replica("backup", "truck")
+  _ = ok("truck edit R12 --volume 40")
+}
+
+fn warning(pile: Str, machine: Str) -> Text {
+  "piles: warning: {pile} may have been deleted: it was changed on {machine}, "
+    + "whose replica was restored, copied or made again\n"
+}
+
+fn synced(other: Str, stderr: Str) -> CommandResult {
+  CommandResult { stdout: "synced with {other}: 0 conflicts\n", stderr }
+}
+
+test "a sync from either side warns once of a deleted pile that's back" with scenarios {
+  (here, there) = each(("truck", "crane"), ("crane", "truck"))
+  with_backup("crane,truck", () => {
+    edit_deleted_pile()
+    expect run_command("{here} sync {there}") == synced(there, warning("R12", "truck"))
+    for machine in [here, there] {
+      expect ok("{machine} list").lines()[1..] == ["R12   ok     truck:1      40  pine     km4"]
+    }
+
+    expect run_command("{here} sync {there}") == synced(there, "")
+  })
+}
