@@ -6,6 +6,7 @@ import server/scenarios {
   run_command, start_command, write_file,
 }
 import sim
+import ./restore { each_drawn_sync }
 
 // Runs a command that has to succeed, and returns what it prints.
 fn ok(arguments: Str) -> Text {
@@ -565,5 +566,39 @@ test "a sync from either side warns once of a deleted pile that's back" with sce
     }
 
     expect run_command("{here} sync {there}") == synced(there, "")
+  })
+}
+
+// Puts the replicas in the directories `here` and `there`, and syncs them.
+fn run_sync(ours: Replica, theirs: Replica) -> CommandResult {
+  main_host().run_function(() => {
+    for directory in ["here", "there"] { io.remove("./{directory}/replica") }
+    storage.create("here", ours)
+    storage.create("there", theirs)
+  })
+
+  run_command("here sync there")
+}
+
+test "whatever was restored, no deleted pile is back without a conflict or a warning"
+    with scenarios {
+  scenarios.run(main, autostart: false, () => {
+    var conflicts = 0, warnings = 0
+    each_drawn_sync(300, (world, from, to) => {
+      for (pile, machine) in world.revived(from, to) {
+        for (here, there) in [(from, to), (to, from)] {
+          outcome = run_sync(world.replica(here), world.replica(there))
+          expect outcome.exit_code == 0
+          if ok("here show {pile}").contains("conflict") {
+            conflicts += 1
+          } else {
+            expect outcome.stderr.contains(warning(pile, machine))
+            warnings += 1
+          }
+        }
+      }
+    })
+
+    expect conflicts > 0 and warnings > 0
   })
 }

@@ -27,7 +27,7 @@ data Edit { name: PileName, version: Version, earlier: Set<Int> }
 // A replica, and the ids of the edits that have reached it.
 data Directory { replica: Replica, received: Set<Int> }
 
-data World { edits: List<Edit>, directories: List<Directory>, backups: List<List<Directory>> }
+pub data World { edits: List<Edit>, directories: List<Directory>, backups: List<List<Directory>> }
 
 fn World.new(machines: FleetSize) -> World {
   fleet = Fleet.parse(List.filled_by(machines, machine => "m{machine}").join(","))
@@ -111,12 +111,50 @@ fn World.authors(self, ids: Set<Int>) -> Set<Size> {
   Set.of(ids.keys().map(id => @edits[id].version.author))
 }
 
-// Returns the versions of the pile that no other edit among `received` came after.
-fn World.latest(self, received: Set<Int>, name: PileName) -> List<Version> {
+// Returns the pile's edits that no other edit among `received` came after.
+fn World.latest_ids(self, received: Set<Int>, name: PileName) -> List<Int> {
   ids = received.keys().filter(id => @edits[id].name == name)
-  ids
-    .filter(id => not ids.any(other => @edits[other].earlier.has(id)))
-    .map(id => @edits[id].version)
+  ids.filter(id => not ids.any(other => @edits[other].earlier.has(id)))
+}
+
+fn World.latest(self, received: Set<Int>, name: PileName) -> List<Version> {
+  @latest_ids(received, name).map(id => @edits[id].version)
+}
+
+pub fn World.replica(self, machine: Int) -> read Replica { @directories[machine].replica }
+
+// Returns the edits whose values the pile has once the two machines have synced.
+fn World.values_after_sync(self, here: Int, there: Int, name: PileName) -> List<Edit> {
+  @latest_ids(@directories[here].received.union(@directories[there].received), name)
+    .map(id => @edits[id])
+    .filter(made => made.version.content is :pile(_))
+}
+
+fn Edit.pile_and_machine(self) -> (Text, Text) { (@name.name, "m{@version.author}") }
+
+// Returns each pile that `to` has as deleted, and that `from` would put back by an edit that was
+// made without knowing of that, with the edit's machine.
+pub fn World.revived(self, from: Int, to: Int) -> List<(Text, Text)> {
+  var revived = List<(Text, Text)>()
+  for name in PileName.all {
+    if not is_deleted(@latest(@directories[to].received, name)) { continue }
+
+    // A machine that still has markers has the pile as deleted by those, and the edit may know of
+    // just one. Once they've gone, the edit has to know of every deletion.
+    deletions = Set.of(@latest_ids(@directories[to].received, name))
+    has_marker = @replica(to).piles.has(name.name)
+    for made in @values_after_sync(from, to, name) {
+      knew = if has_marker {
+        made.earlier.has_any(deletions)
+      } else {
+        made.earlier.has_all(deletions)
+      }
+
+      if not knew { revived.push(made.pile_and_machine()) }
+    }
+  }
+
+  revived
 }
 
 fn without_markers(versions: [Version]) -> Set<Version> {
@@ -180,5 +218,26 @@ test "restores lose no edit and bring no pile back, over long runs" {
     var world = World(machines), rng = random.new(u64(seed))
     for _ in 0..30 * machines { world.step(random_step(edit rng, machines)) }
     world.expect_to_converge()
+  }
+}
+
+// Draws runs, and calls `check` whenever two machines meet that won't be refused a sync.
+pub fn each_drawn_sync(runs: Int, check: fn(World, Int, Int)) {
+  for seed in 0..runs {
+    machines = 2 + seed % (max_machines - 1)
+    var world = World(machines), rng = random.new(u64(seed))
+    for _ in 0..30 * machines {
+      step = random_step(edit rng, machines)
+      if step.action is :receive(from)
+          and from != step.machine
+          and not world.has_fork(
+            world.directories[from].received,
+            world.directories[step.machine].received,
+          ) {
+        check(world, from, step.machine)
+      }
+
+      world.step(step)
+    }
   }
 }
