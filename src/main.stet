@@ -7,7 +7,7 @@ import system
 import ./changes { Change, Refusal, Resolution }
 import ./fleet { Fleet, InvalidFleet, MachineName }
 import ./piles { Line, Patch, Pile, TrimmedLine, Volume }
-import ./replica { Mismatch, Replica }
+import ./replica { Mismatch, Replica, Warning }
 import ./report
 import ./storage { Unusable }
 import ./versions { Version }
@@ -166,7 +166,8 @@ fn run(directory: Path, command: Command) -> Text {
       report.pile_details(replica, name)
     }
     :sync(other) => {
-      (ours, theirs) = storage.sync(storage.open(directory), storage.open(other.path()))
+      (ours, theirs) =
+        storage.sync(storage.open(directory), storage.open(other.path()), print_warnings)
       report.sync_summary(ours, theirs)
     }
     :conflicts => report.conflict_list(read_replica(directory))
@@ -212,6 +213,13 @@ fn resolution(replica: Replica, name: Str, choice: Choice) -> Resolution {
 fn labeled_version(replica: Replica, name: Str, label: Str) -> Version {
   replica.versions_of(name).first_where(version => replica.label(version) == label)
     else fail Refusal.unknown_version
+}
+
+// This doesn't use the log, as `report_error` does, since that would cut a long name short.
+fn print_warnings(warnings: [Warning]) {
+  for warning in warnings {
+    io.print_error("piles: warning: {report.warning_text(warning)}")
+  }
 }
 
 const exit_refused: u8 = 1

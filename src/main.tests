@@ -320,8 +320,12 @@ test "a conflict outlasts a replica that's made again" with scenarios {
     _ = ok("new sync a")
     expect not ok("a status").contains("marker")
 
-    _ = ok(each("a sync c", "c sync a"))
-    _ = ok("new sync c")
+    // Neither a nor the new b has a record of p, so each is warned as well.
+    for command in [each("a sync c", "c sync a"), "new sync c"] {
+      outcome = run_command(command)
+      expect (outcome.exit_code, outcome.stderr) == (0, warning("p", "b"))
+    }
+
     for machine in ["a", "new", "c"] { expect ok("{machine} conflicts") == conflict }
   })
 }
@@ -566,6 +570,89 @@ test "a sync from either side warns once of a deleted pile that's back" with sce
     }
 
     expect run_command("{here} sync {there}") == synced(there, "")
+  })
+}
+
+test "a deletion that was synced to a copy of the directory draws the warning" with scenarios {
+  with_backup("crane,truck", () => {
+    _ = ok("crane delete R12")
+    _ = ok("crane sync backup")
+    _ = ok("truck edit R12 --volume 40")
+    expect run_command("truck sync crane") == synced("crane", warning("R12", "truck"))
+  })
+}
+
+test "a restored replica that catches up first draws no warning" with scenarios {
+  with_backup("crane,truck", () => {
+    _ = ok("crane delete R12")
+    _ = ok("crane sync truck")
+    copy_replica("backup", "truck")
+    _ = ok("truck sync crane")
+    add_named("truck", "R12")
+    _ = ok("truck sync crane")
+    for machine in ["crane", "truck"] {
+      expect ok("{machine} list").contains("R12   ok     truck:1")
+    }
+  })
+}
+
+test "a pile that really is new draws the warning too, with its whole name" with scenarios {
+  name = each("A7", "A\"å\"".repeat(1000))
+  with_backup("crane,truck", () => {
+    edit_deleted_pile()
+    add_named("truck", "'{name}'")
+    expect run_command("truck sync crane")
+      == synced("crane", warning(name, "truck") + warning("R12", "truck"))
+  })
+}
+
+test "a restored replica's edit of a pile that's still there is just a conflict" with scenarios {
+  with_backup("crane,truck", () => {
+    _ = ok("crane edit R12 --volume 60")
+    _ = ok("crane sync truck")
+    copy_replica("backup", "truck")
+    _ = ok("truck edit R12 --volume 40")
+    expect ok("truck sync crane") == "synced with crane: 1 conflict\n"
+  })
+}
+
+test "a restored replica's edit against a marker is just a conflict" with scenarios {
+  with_backup("crane,saw,truck", () => {
+    edit_deleted_pile()
+    expect ok("truck sync crane") == "synced with crane: 1 conflict\n"
+  })
+}
+
+test "a warning names the machine that made the edit, and not one that passed it on"
+    with scenarios {
+  with_backup("crane,saw,truck", () => {
+    edit_deleted_pile(told: ["truck", "saw"])
+    expect run_command("saw sync truck") == synced("truck", warning("R12", "truck"))
+    expect run_command("crane sync saw") == synced("saw", warning("R12", "truck"))
+  })
+}
+
+test "a refused sync warns of nothing" with scenarios {
+  with_backup("crane,truck", () => {
+    add_named("truck", "A7")
+    edit_deleted_pile()
+    reason =
+      "they disagree about the edits of truck, whose replica was restored, copied or made again"
+    expect run_command(each("truck sync crane", "crane sync truck"))
+      == failure(1, "can't sync: {reason}")
+  })
+}
+
+test "wherever a sync is killed, it has warned before it changed either replica" with scenarios {
+  command = each("truck sync crane", "crane sync truck")
+  with_backup("crane,truck", () => {
+    edit_deleted_pile()
+    before = (read_file_bytes("crane/replica"), read_file_bytes("truck/replica"))
+    outcome = run_paused(command, each(1..=max_operations), () => scenarios.kill())
+    if outcome.stderr != warning("R12", "truck") {
+      expect (read_file_bytes("crane/replica"), read_file_bytes("truck/replica")) == before
+      expect run_command(command).stderr == warning("R12", "truck")
+    }
   })
 }
 

@@ -275,3 +275,33 @@ fn Replica.merged_versions(self, other: Replica, name: Str) -> List<Version> {
   merge(@versions_of(name), other.versions_of(name))
     .filter(version => not @has_discarded(name, version) and not other.has_discarded(name, version))
 }
+
+// A deleted pile that a sync may be putting back, and the machine that changed it.
+pub data Warning { pile: Text, machine_name: Text }
+pub Warning is Ordered
+
+// Returns what a sync of the two replicas has to warn of, by pile and then by machine.
+pub fn sync_warnings(first: Replica, second: Replica) -> List<Warning> {
+  if first.mismatch(second) is some(mismatch) { fail mismatch }
+
+  Set.of(first.warnings_from(second) + second.warnings_from(first)).keys().sorted()
+}
+
+// A marker only goes once every machine is known to have seen it. So an edit that missed it has
+// also missed something that its machine was known to have seen, which is all that's left to go by.
+fn Replica.warnings_from(self, other: Replica) -> List<Warning> {
+  var warnings = List<Warning>()
+  for name, held in other.piles {
+    if @piles.has(name) { continue }
+
+    for version in held {
+      if version.content is :pile(_)
+          and not version.vector.covers(@seen_by[version.author])
+          and @merged_versions(other, name).has(version) {
+        warnings.push(Warning { pile: name, machine_name: @fleet.names[version.author] })
+      }
+    }
+  }
+
+  warnings
+}

@@ -1,6 +1,6 @@
 // The text that the commands print.
 import unicode
-import ./replica { Mismatch, Replica }
+import ./replica { Mismatch, Replica, Warning }
 import ./version_vector { Vector }
 import ./versions { Version, is_conflict, is_deleted }
 
@@ -61,6 +61,11 @@ fn conflict_count(replica: Replica) -> Text {
 
 pub fn sync_summary(ours: Replica, theirs: Replica) -> Text {
   "synced with {theirs.machine_name()}: {conflict_count(ours)}\n"
+}
+
+pub fn warning_text(warning: Warning) -> Text {
+  "{warning.pile} may have been deleted: it was changed on {warning.machine_name}, "
+    + "whose replica was restored, copied or made again"
 }
 
 pub fn reason(mismatch: Mismatch) -> Text {

@@ -9,7 +9,7 @@
 import bytes
 import crc
 import io { Folder }
-import ./replica { Replica }
+import ./replica { Replica, Warning, sync_warnings }
 
 pub table Problem | message: Str {
   no_replica      | "there's no replica here"
@@ -167,7 +167,10 @@ pub fn update<E>(directory: Folder, change: fn(edit Replica) fails E) {
 //
 // A replica only ever receives what's already on the other's disk. Otherwise a power cut could make
 // a machine forget an edit that it had passed on, and give the same number to its next one.
-pub fn sync(here: Folder, there: Folder) -> (Replica, Replica) {
+//
+// It calls `warn` before it saves anything, since a replica that has the pile no longer draws the
+// warning, and a sync that was cut off would have swallowed it.
+pub fn sync(here: Folder, there: Folder, warn: fn([Warning])) -> (Replica, Replica) {
   claim never uses files except [lock, Folder.sync, load, save]
 
   // A sync that succeeds has saved both replicas, and they've seen the same edits.
@@ -190,6 +193,7 @@ pub fn sync(here: Folder, there: Folder) -> (Replica, Replica) {
   // The last run there may have been killed after it renamed the file, but before that was durable.
   there.sync()
 
+  warn(sync_warnings(ours, theirs))
   ours.receive(theirs)
   save(here, ours)
   theirs.receive(ours)

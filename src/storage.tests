@@ -55,9 +55,14 @@ test "an intact file that isn't a replica is told from a damaged one" {
   expect decode(file) fails Problem.unknown_format
 }
 
+// Nothing is restored in these tests, so there's never a warning.
+fn sync_paths(here: Path, there: Path) {
+  _ = sync(open(here), open(there), warnings => { expect warnings.is_empty() })
+}
+
 // Syncs a and b from either end, on a disk that may fail.
 fn try_sync(is_from_a: Bool) {
-  _ = (if is_from_a { sync(open("a"), open("b")) } else { sync(open("b"), open("a")) }) catch _ {}
+  (if is_from_a { sync_paths("a", "b") } else { sync_paths("b", "a") }) catch _ {}
 }
 
 test "a sync never passes on an edit that a power cut could take from its author" {
@@ -87,6 +92,6 @@ test "a sync that's cut off never records that the other side has what it lacks"
   expect load(open("a")).seen().covers(load(open("b")).seen_by[0])
   expect load(open("b")).piles.has("gone") or load(open("a")).seen() == sample().seen()
 
-  _ = sync(open("a"), open("b"))
+  sync_paths("a", "b")
   expect load(open("a")).piles.keys() == ["kept"] and load(open("b")).piles.keys() == ["kept"]
 }
