@@ -632,6 +632,21 @@ test "a warning names the machine that made the edit, and not one that passed it
   })
 }
 
+test "warnings are in order of pile and then of machine" with scenarios {
+  command = each("a sync c", "c sync a")
+  with_fleet(() => {
+    for machine in ["b", "c"] { copy_replica(machine, "{machine}-copy") }
+    for other in ["b-copy", "c-copy"] { _ = ok("a sync {other}") }
+
+    // Now a believes that b and c have seen p. Each adds q without it, and c holds its own version
+    // first.
+    for name in ["q", "Z"] { add_named("c", name) }
+    add_named("b", "q")
+    _ = ok("c sync b")
+    expect run_command(command).stderr == warning("Z", "c") + warning("q", "b") + warning("q", "c")
+  })
+}
+
 test "a refused sync warns of nothing" with scenarios {
   with_backup("crane,truck", () => {
     add_named("truck", "A7")

@@ -5,7 +5,7 @@ import random
 import ./changes { Change, Resolution }
 import ./fleet { Fleet }
 import ./piles { CubicMeters, Patch, Pile }
-import ./replica { Mismatch, Replica }
+import ./replica { Mismatch, Replica, sync_warnings }
 import ./versions { Version, is_conflict, is_deleted }
 
 const max_machines = 4
@@ -24,15 +24,23 @@ type Action =
 // An edit's id is its position in `World.edits`. `earlier` has all that its author had received.
 data Edit { name: PileName, version: Version, earlier: Set<Int> }
 
-// A replica, and the ids of the edits that have reached it.
-data Directory { replica: Replica, received: Set<Int> }
+// A replica, the ids of the edits that have reached it, and those it has heard each machine has.
+data Directory { replica: Replica, received: Set<Int>, heard: List<Set<Int>> }
+
+fn Directory.known_to(self, machine: Int) -> read Set<Int> {
+  if machine == @replica.machine { @received } else { @heard[machine] }
+}
 
 pub data World { edits: List<Edit>, directories: List<Directory>, backups: List<List<Directory>> }
 
 fn World.new(machines: FleetSize) -> World {
   fleet = Fleet.parse(List.filled_by(machines, machine => "m{machine}").join(","))
   directories = List.filled_by(machines, machine => {
-    Directory { replica: Replica.new(fleet, machine), received: Set() }
+    Directory {
+      replica: Replica.new(fleet, machine),
+      received: Set(),
+      heard: List.filled(machines, Set<Int>()),
+    }
   })
 
   World { edits: [], directories, backups: directories.map(empty => List.filled(1, empty)) }
@@ -90,8 +98,13 @@ fn World.send(edit self, from: Int, to: Int) {
     return
   }
 
+  expect sync_warnings(before.replica, sender.replica)
+      .map(given => (given.pile, given.machine_name))
+    == @warnings(from, to)
+
   @directories[to].replica.receive(sender.replica)
   @directories[to].received = received
+  for machine, edit heard in @directories[to].heard { heard.add_all(sender.known_to(machine)) }
 
   // A sync never settles a conflict: unless the pile is deleted, each side's latest versions stay.
   for name in PileName.all {
@@ -155,6 +168,23 @@ pub fn World.revived(self, from: Int, to: Int) -> List<(Text, Text)> {
   }
 
   revived
+}
+
+// Returns each pile and machine that a sync of the two has to warn of, in order.
+pub fn World.warnings(self, here: Int, there: Int) -> List<(Text, Text)> {
+  var warnings = List<(Text, Text)>()
+  for name in PileName.all {
+    for made in @values_after_sync(here, there, name) {
+      is_suspect = [here, there].any(side => {
+        not @replica(side).piles.has(name.name)
+          and not made.earlier.has_all(@directories[side].known_to(made.version.author))
+      })
+
+      if is_suspect { warnings.push_unique(made.pile_and_machine()) }
+    }
+  }
+
+  warnings.sorted()
 }
 
 fn without_markers(versions: [Version]) -> Set<Version> {
