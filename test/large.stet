@@ -26,12 +26,28 @@ fn make_replicas() {
   for pile in 0..pile_count / 5 { second.apply("p{pile}", :delete) }
   storage.create("first", first)
   storage.create("second", second)
+
+  // A third has synced with an empty copy of the first, so all of the first's piles draw a warning.
+  var third = Replica.new(fleet, 2), copied = Replica.new(fleet, 0)
+  third.apply("q", :add(Pile { location: "km 4", species: "oak", volume: 7 }))
+  copied.receive(third)
+  third.receive(copied)
+  storage.create("third", third)
+  storage.create("unaware", first)
 }
 
 fn check(command: Command, expected_lines: Int) {
   lines = exec.output(command, timeout: 60s).lines().size
   if lines != expected_lines {
     fail error.other("expected {expected_lines} lines, not {lines}")
+  }
+}
+
+fn check_warnings(command: Command, expected: Int) {
+  outcome = exec.run(command, timeout: 60s)
+  warnings = outcome.error.utf8_lossy().count("piles: warning: ")
+  if outcome.code() != 0 or warnings != expected {
+    fail error.other("exit code {outcome.code()}, with {warnings} of {expected} warnings")
   }
 }
 
@@ -47,4 +63,5 @@ fn main() {
   check("{program} first edit p0 --volume 1", 1)
   check("{program} first delete p0", 1)
   check("{program} first add p0 --location km4 --species fir --volume 2", 1)
+  check_warnings("{program} third sync unaware", pile_count)
 }
