@@ -7,7 +7,7 @@ import system
 import ./changes { Change, Refusal, Resolution }
 import ./fleet { Fleet, InvalidFleet, MachineName }
 import ./piles { Line, Patch, Pile, TrimmedLine, Volume }
-import ./replica { Mismatch, Replica, Warning }
+import ./replica { Mismatch, Replica, Warning, sync_warnings }
 import ./report
 import ./storage { Unusable }
 import ./versions { Version }
@@ -108,6 +108,10 @@ spec fn was_opened(path: Path, directory: io.Folder) -> Bool {
   any storage.open(opened) returned folder { opened == path and identical(folder, directory) }
 }
 
+spec fn was_loaded(path: Path, replica: Replica) -> Bool {
+  any storage.load(from) returned loaded { was_opened(path, from) and identical(loaded, replica) }
+}
+
 // Carries out the command, and returns what to print.
 fn run(directory: Path, command: Command) -> Text {
   // A change is made once, as the command gave it, to the replica that was read from the directory.
@@ -131,6 +135,17 @@ fn run(directory: Path, command: Command) -> Text {
   claim if succeeds and command is :sync(other) {
     any storage.sync(here, there) returned _ {
       was_opened(directory, here) and was_opened(other.path(), there)
+    }
+  }
+
+  // A sync saves nothing until it has printed the warnings for the two replicas that it read.
+  claim before storage.save(_, _) {
+    if command is :sync(other) {
+      any sync_warnings(ours, theirs) returned warnings {
+        was_loaded(directory, ours)
+          and was_loaded(other.path(), theirs)
+          and any print_warnings(printed) returned _ { printed == warnings }
+      }
     }
   }
 

@@ -277,11 +277,30 @@ fn Replica.merged_versions(self, other: Replica, name: Str) -> List<Version> {
 }
 
 // A deleted pile that a sync may be putting back, and the machine that changed it.
-pub data Warning { pile: Text, machine_name: Text }
+pub data Warning { pile: Line, machine_name: Text }
 pub Warning is Ordered
+
+// `sender` brings `replica` a pile of which it has no record, with values that the machine wrote
+// without having seen all that `replica` knows it to have seen.
+pub spec fn Warning.is_due(self, replica: Replica, sender: Replica) -> Bool {
+  not replica.piles.has(@pile) and any version in sender.versions_of(@pile) {
+    version.content is :pile(_)
+      and is_current(version, @pile, replica, sender)
+      and version.author < replica.fleet.names.size
+      and replica.fleet.names[version.author] == @machine_name
+      and not version.vector.covers(replica.seen_by[version.author])
+  }
+}
 
 // Returns what a sync of the two replicas has to warn of, by pile and then by machine.
 pub fn sync_warnings(first: Replica, second: Replica) -> List<Warning> {
+  claim fails == (first.mismatch(second) is not none)
+  claim if succeeds {
+    every warning: Warning {
+      result.has(warning) == (warning.is_due(first, second) or warning.is_due(second, first))
+    }
+  }
+
   if first.mismatch(second) is some(mismatch) { fail mismatch }
 
   Set.of(first.warnings_from(second) + second.warnings_from(first)).keys().sorted()
@@ -290,18 +309,48 @@ pub fn sync_warnings(first: Replica, second: Replica) -> List<Warning> {
 // A marker only goes once every machine is known to have seen it. So an edit that missed it has
 // also missed something that its machine was known to have seen, which is all that's left to go by.
 fn Replica.warnings_from(self, other: Replica) -> List<Warning> {
+  proved require @fleet == other.fleet
+
+  claim every warning: Warning { result.has(warning) == warning.is_due(self, other) }
+
   var warnings = List<Warning>()
   for name, held in other.piles {
+    invariant every warning: Warning {
+      warnings.has(warning) == (not _rest.has(warning.pile) and warning.is_due(self, other))
+    }
+
     if @piles.has(name) { continue }
 
-    for version in held {
-      if version.content is :pile(_)
-          and not version.vector.covers(@seen_by[version.author])
-          and @merged_versions(other, name).has(version) {
-        warnings.push(Warning { pile: name, machine_name: @fleet.names[version.author] })
-      }
-    }
+    suspects = held.filter(version => {
+      version.content is :pile(_)
+        and not version.vector.covers(@seen_by[version.author])
+        and @merged_versions(other, name).has(version)
+    })
+
+    warnings += suspects.map(version => Warning {
+      pile: name,
+      machine_name: @fleet.names[version.author],
+    })
   }
 
   warnings
+}
+
+// Rule 8. Once a replica has dropped a marker, values that were written without knowing of it can't
+// put the pile back without a warning. That holds whatever was restored.
+pub proof fn missed_deletion_is_warned_of(
+  replica: Replica,
+  sender: Replica,
+  name: Line,
+  marker: Version,
+  values: Version,
+) {
+  require replica.fleet == sender.fleet
+  require is_spent(marker, replica.seen_by) and not replica.piles.has(name)
+  require values.content is :pile(_) and is_current(values, name, replica, sender)
+
+  claim values.vector.covers(marker.vector)
+    or Warning { pile: name, machine_name: replica.fleet.names[values.author] }.is_due(
+      replica, sender,
+    )
 }

@@ -8,7 +8,7 @@ part proofs/counts, proofs/held
 import ./changes { Change }
 import ./fleet { Fleet }
 import ./piles { Line }
-import ./replica { Replica, is_current, is_merged, is_spent }
+import ./replica { Replica, Warning, is_current, is_merged, is_spent }
 import ./versions { Version, is_conflict, is_deleted }
 
 pub type World {
@@ -176,4 +176,11 @@ pub proof fn same_edits_same_pile(world: World, first: Size, second: Size) {
 
   held_is_shared(world.replicas[first], world.replicas[second], world.pile, world.written)
   held_is_shared(world.replicas[second], world.replicas[first], world.pile, world.written)
+}
+
+// Rule 9. With no replica restored, copied or made again, no sync has anything to warn of.
+pub proof fn never_warns(world: World, from: Size, to: Size, warning: Warning) {
+  require from < world.replicas.size and to < world.replicas.size and warning.pile == world.pile
+
+  claim not warning.is_due(world.replicas[to], world.replicas[from])
 }
