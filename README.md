@@ -39,8 +39,27 @@ To settle it, keep one version, with new values if you like, and drop each of th
 `show` gives a pile's version vectors. `status` gives what each machine is known to have seen, and
 whom each deletion's marker is waiting for.
 
+Names that only look alike are different piles, and never conflict. That goes for `R12` and `r12`,
+and for names that differ in an invisible character, or in how an `å` is encoded.
+
+A fleet is known only by its machines' names. If two crews both have `crane,truck`, a sync between
+them can merge their piles for good. So choose names that no other crew has, such as registration
+numbers.
+
 A change is confirmed when its command exits with 0. It exits with 1 if it's refused, 2 for a wrong
 command line, and 3 for trouble with a file. After a 3 or a kill, the change is whole or absent.
+
+## If a sync warns
+A replica that was restored, copied or made again can edit a pile whose deletion it has missed. If
+the marker has gone, the sync keeps that edit, so the pile is back. It exits with 0 as usual, but
+first prints this on standard error:
+
+    piles: warning: R12 may have been deleted: it was changed on truck, whose replica was restored, copied or made again
+
+**Check the pile, and delete it again if it's gone.** If it has a conflict, resolve that first.
+- A pile that really is new can draw the warning, since without the marker the two look the same.
+- Later syncs needn't repeat it, and it isn't saved. So act on it even if the sync was then cut off,
+  and don't let a script throw standard error away.
 
 ## Looking after a replica
 - Keep it on a disk with a journal. On FAT or exFAT, a power cut during a save can lose the file.
@@ -51,7 +70,7 @@ command line, and 3 for trouble with a file. After a 3 or a kill, the change is 
   anything else,** sync it with the machine that it last finished a sync with, and with any that it
   began one with since. If you don't know which, or that one was lost too, sync with them all.
   Then take a new backup, and never go back to an earlier one.
-- If you edit before that, an edit against a deletion may fail to show as a conflict (NOTES.md). The
+- If you edit before that, an edit against a deletion may give only a warning, and no conflict. The
   replica may also number a new edit like an old one. The rest of the fleet then refuses to sync
   with it, and with every replica that took its new edits. To recover, do this for **each** of them:
   1. Move its directory aside, and keep it, since it may have edits that no other replica has.
@@ -70,7 +89,7 @@ command line, and 3 for trouble with a file. After a 3 or a kill, the change is 
   way. A deleted pile's record goes as soon as every machine is known to have seen its markers.
 - If two machines have seen the same edits of a pile, both have it as deleted, or both hold the same
   versions.
-- No sync is refused.
+- No sync is refused, and none has anything to warn of.
 
 **For one step,** whatever the replicas hold, and so after a restore too.
 - A change is accepted exactly when the pile's state allows it. It writes one version, by this
@@ -85,6 +104,11 @@ command line, and 3 for trouble with a file. After a 3 or a kill, the change is 
 - A replica has one checksum for each edit that it has seen, and never changes one. Two machines of
   a fleet are refused a sync exactly when they have different checksums for the same edit number.
 - A replica that refuses a change, or another replica, stays as it was.
+- A sync's warnings name exactly the piles that it brings to a replica with no record of them, with
+  values whose machine hadn't seen all that this replica knew it to have. Each names that machine.
+  Working them out fails exactly when the sync is refused.
+- If a replica has no record of a pile, and knows every machine to have seen a deletion, values
+  that were written without knowing of that deletion only reach it with a warning.
 
 **For what's saved.** This stops at the calls to Stet's file library, which is trusted to make a
 save atomic and durable, and to keep to a directory that's open even if it's moved. It says nothing
@@ -94,6 +118,8 @@ of other commands that run meanwhile.
 - `init` only succeeds once it has saved an empty replica for that machine, as a new file.
 - `sync` only succeeds once it has saved both replicas, and they've seen the same edits. It only
   passes on a replica that it has saved, or has read from a directory that it has flushed.
+- `sync` saves nothing until it has handed the warnings for the two replicas that it read to the
+  function that prints them.
 - A replica's file is only replaced after it has been read from the same open directory, with a good
   checksum. The new one is the same machine's, and has seen every edit that the old one had.
 - The bytes that are saved read back as the same replica.
@@ -102,6 +128,9 @@ of other commands that run meanwhile.
 - Restores in a fleet. Drawn runs of one to five machines that catch up as described above agree
   with a slow model. Runs of two to four that don't catch up still lose no edit that a replica has
   received, bring back no deleted values, and are refused exactly when a number was reused.
+- That in such runs a deleted pile only comes back with a conflict or a warning, unless the edit's
+  driver knew of the deletion. NOTES.md has a question about piles that were deleted twice.
+- The warnings' words and order, and that each is printed once.
 - That a version is never held twice, which would look like a conflict.
 - Reading the command line and acting on it, the list of the fleet, the file's name, the names of
   versions such as `crane:2`, the reason that's given for a refusal, and all that's printed.

@@ -647,6 +647,19 @@ test "warnings are in order of pile and then of machine" with scenarios {
   })
 }
 
+// This is the first open question in NOTES.md.
+test "an edit that replaces the only marker left draws no warning" with scenarios {
+  with_backup("crane,saw,truck", () => {
+    edit_deleted_pile(told: ["truck", "saw"])
+    _ = ok("truck delete R12")
+    copy_replica("truck", "copy")
+    _ = ok("crane sync copy")
+    add_named("truck", "R12")
+    expect run_command("truck sync crane") == synced("crane", "")
+    expect volumes("crane") == "R12=1"
+  })
+}
+
 test "a refused sync warns of nothing" with scenarios {
   with_backup("crane,truck", () => {
     add_named("truck", "A7")
