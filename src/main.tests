@@ -647,7 +647,7 @@ test "warnings are in order of pile and then of machine" with scenarios {
   })
 }
 
-// This is the first open question in NOTES.md.
+// Knowing of one of two deletions is enough.
 test "an edit that replaces the only marker left draws no warning" with scenarios {
   with_backup("crane,saw,truck", () => {
     edit_deleted_pile(told: ["truck", "saw"])

@@ -31,3 +31,15 @@ code=0
 "$PROGRAM" crane sync alias 2> err || code=$?
 [ "$code" = 1 ]
 grep -q 'the same machine' err
+
+# A sync goes through even if its warning can't be written.
+cp -R truck backup
+"$PROGRAM" crane delete R12
+"$PROGRAM" crane sync truck
+"$PROGRAM" backup edit R12 --volume 40
+for copy in open closed full; do cp -R crane $copy; done
+"$PROGRAM" open sync backup 2> err
+grep -q 'warning: R12' err
+"$PROGRAM" closed sync backup 2>&-
+"$PROGRAM" full sync backup 2> /dev/full
+for copy in closed full; do "$PROGRAM" $copy list | grep -q '^R12  *ok  *truck:3  *40 '; done
