@@ -1,0 +1,39 @@
+// Wood that's stacked on a pile or hauled from it, and what that adds up to.
+import ./piles { CubicMeters, Pile, Volume }
+import ./version_vector { Vector }
+
+pub type LoadVolume = CubicMeters where it > 0, "has to be above zero"
+pub type Movement = stacked(LoadVolume) | hauled(LoadVolume)
+
+// `number` is the load's place among its machine's edits.
+pub data Load { machine: Size, number: Size, movement: Movement }
+
+// An `add`, `edit` or `resolve` that gave a pile values. Its vector tells it from every other one.
+pub data Entry { author: Size, vector: Vector, pile: Pile }
+
+// An entry, and the loads that count on it.
+pub data Tally { entry: Entry, loads: List<Load> }
+
+// Thousandths of a cubic meter. Unlike CubicMeters, it has room for the sum of any list of loads.
+pub type Liters = i128
+
+fn Movement.liters(self) -> Liters {
+  match self {
+    :stacked(volume) => volume.units
+    :hauled(volume) => -volume.units
+  }
+}
+
+pub fn Tally.liters(self) -> Liters {
+  @entry.pile.volume.units + @loads.sum(load => load.movement.liters())
+}
+
+// Returns none if the sum is below zero, or is too large for an entry.
+pub fn Tally.volume(self) -> Volume? { Volume.of(CubicMeters.units(try Int.of(@liters()))) }
+
+// Writes the amount in cubic meters, as in "-0.5".
+pub fn volume_text(liters: Liters) -> Text {
+  sign = if liters < 0 { "-" } else { "" }
+  size = liters.abs()
+  "{sign}{size / 1000}.{Int(size % 1000).zero_pad(3)}".without_trailing_zeros()
+}
