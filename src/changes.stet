@@ -1,8 +1,11 @@
 // What a driver can do to a pile, and when it's refused.
+import ./loads { Load, Movement, Tally }
 import ./piles { Patch, Pile }
-import ./versions { Content, Version, is_conflict, is_deleted }
+import ./versions {
+  Content, Loading, Version, is_conflict, is_counted, is_deleted, net_liters, tally_of,
+}
 
-pub type Change = add(Pile) | update(Patch) | delete | resolve(Resolution)
+pub type Change = add(Pile) | update(Patch) | delete | resolve(Resolution) | load(Movement)
 
 // It names every version, since a sync may have brought another one since the driver looked.
 pub data Resolution { kept: Version, dropped: List<Version>, patch: Patch = Patch {} }
@@ -15,42 +18,60 @@ pub table Refusal   | message: Str {
   unknown_version   | "--keep and --drop have to name versions that it has now"
   undecided_version | "each of its versions has to be either kept or dropped"
   patched_deletion  | "a deletion can't be given new values"
+  volume_needed     | "its volume is below zero or too large to carry over, so give --volume"
 }
 
 // The driver may make this change to a pile that has the versions `current`.
 pub spec fn Change.is_allowed(self, current: [Version]) -> Bool {
-  is_there = any version in current { version.content is :pile(_) }
+  is_there = any version in current { version.content is not :deleted }
   match self {
     :add(_) => not is_there
-    :update(_) | :delete => is_there and current.size == 1
+    :update(patch) => is_there and current.size == 1 and can_patch(current, patch)
+    :delete | :load(_) => is_there and current.size == 1
     :resolve(resolution) => is_there and current.size > 1 and resolution.settles(current)
   }
 }
 
-// It keeps one of the versions, drops all of the others, and gives a deletion no values.
+// It keeps one of the versions, and drops all of the others.
 spec fn Resolution.settles(self, current: [Version]) -> Bool {
   current.has(@kept)
     and not @dropped.has(@kept)
     and (every version in current { version == @kept or @dropped.has(version) })
-    and (@kept.content is :pile(_) or @patch == Patch {})
+    and can_patch([@kept], @patch)
+}
+
+// A deletion is given no values, and a sum is only carried over if it could have been entered.
+spec fn can_patch(parts: [Version], patch: Patch) -> Bool {
+  first = parts.first() else return false
+  entry = first.entry() else return patch == Patch {}
+  patch.volume is not none or 0 <= entry.pile.volume.units + net_liters(parts) <= Int.max_value()
 }
 
 // `content` is what the driver wants of a pile that has the versions `current`.
 pub spec fn Change.asks_for(self, content: Content, current: [Version]) -> Bool {
   match self {
     :add(pile) => content is :pile(added) and added == pile
-    :update(patch) => current is [only] and is_patched(content, only.content, patch)
+    :update(patch) => is_patched(content, current, patch)
     :delete => content is :deleted
-    :resolve(resolution) => is_patched(content, resolution.kept.content, resolution.patch)
+    :resolve(resolution) => is_patched(content, [resolution.kept], resolution.patch)
+    :load(movement) => content is :loaded(loading)
+      and loading.movement == movement
+      and (every version in current { version.entry() == loading.entry })
+      and every load: Load { loading.earlier.has(load) == is_counted(load, current) }
   }
 }
 
-spec fn is_patched(content: Content, original: Content, patch: Patch) -> Bool {
-  :pile(was) = original else return content is :deleted
+spec fn is_patched(content: Content, parts: [Version], patch: Patch) -> Bool {
+  first = parts.first() else return false
+  entry = first.entry() else return content is :deleted
   content is :pile(now)
-    and now.location == (patch.location else was.location)
-    and now.species == (patch.species else was.species)
-    and now.volume == (patch.volume else was.volume)
+    and now.location == (patch.location else entry.pile.location)
+    and now.species == (patch.species else entry.pile.species)
+    and if patch.volume is some(volume) {
+      now.volume == volume
+    } else {
+      now.volume.units == entry.pile.volume.units + net_liters(parts)
+    }
 }
 
 // Returns what a pile that has the versions `current` holds after the change.
@@ -75,19 +96,31 @@ pub fn Change.applied_to(self, current: [Version]) -> Content {
       if not is_deleted(current) { fail Refusal.exists }
       :pile(pile)
     }
-    :update(patch) => :pile(only_pile(current).patched(patch))
+    :update(patch) => :pile(patched(only_tally(current), patch))
     :delete => {
-      _ = only_pile(current)
+      _ = only_tally(current)
       :deleted
     }
     :resolve(resolution) => resolution.applied_to(current)
+    :load(movement) => {
+      tally = only_tally(current)
+      :loaded(Loading { entry: tally.entry, earlier: tally.loads, movement })
+    }
   }
 }
 
-fn only_pile(current: [Version]) -> Pile {
+fn only_tally(current: [Version]) -> Tally {
   if is_conflict(current) { fail Refusal.in_conflict }
-  [Version { content: :pile(pile), .. }] = current else fail Refusal.missing
-  pile
+  tally_of(current) else fail Refusal.missing
+}
+
+// Returns the values of a new entry that takes the tally's place.
+fn patched(tally: Tally, patch: Patch) -> Pile {
+  Pile {
+    location: patch.location else tally.entry.pile.location,
+    species: patch.species else tally.entry.pile.species,
+    volume: patch.volume else tally.volume() else fail Refusal.volume_needed,
+  }
 }
 
 fn Resolution.applied_to(self, current: [Version]) -> Content {
@@ -97,8 +130,7 @@ fn Resolution.applied_to(self, current: [Version]) -> Content {
     if (version == @kept) == @dropped.has(version) { fail Refusal.undecided_version }
   }
 
-  match @kept.content {
-    :pile(pile) => :pile(pile.patched(@patch))
-    :deleted => if @patch.is_empty() { :deleted } else { fail Refusal.patched_deletion }
-  }
+  if tally_of([@kept]) is some(tally) { return :pile(patched(tally, @patch)) }
+  if not @patch.is_empty() { fail Refusal.patched_deletion }
+  :deleted
 }

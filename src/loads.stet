@@ -17,6 +17,13 @@ pub data Tally { entry: Entry, loads: List<Load> }
 // Thousandths of a cubic meter. Unlike CubicMeters, it has room for the sum of any list of loads.
 pub type Liters = i128
 
+pub spec fn Movement.exact_liters(self) -> Int {
+  match self {
+    :stacked(volume) => volume.units
+    :hauled(volume) => -volume.units
+  }
+}
+
 fn Movement.liters(self) -> Liters {
   match self {
     :stacked(volume) => volume.units
@@ -25,6 +32,9 @@ fn Movement.liters(self) -> Liters {
 }
 
 pub fn Tally.liters(self) -> Liters {
+  claim never panics
+  claim result == @entry.pile.volume.units + @loads.sum(load => load.movement.exact_liters())
+
   @entry.pile.volume.units + @loads.sum(load => load.movement.liters())
 }
 

@@ -6,6 +6,7 @@ import io
 import system
 import ./changes { Change, Refusal, Resolution }
 import ./fleet { Fleet, InvalidFleet, MachineName }
+import ./loads { LoadVolume }
 import ./piles { Line, Patch, Pile, TrimmedLine, Volume }
 import ./replica { Mismatch, Replica, Warning, sync_warnings }
 import ./report
@@ -19,6 +20,8 @@ type Command =
   | init(machine: MachineName, Init)  // make an empty replica for this machine
   | add(pile: TrimmedLine, NewPile)   // record a new pile
   | update(pile: Line, NewValues)     // change some of a pile's fields
+  | stack(pile: Line, NewLoad)        // record a load that was stacked on a pile
+  | haul(pile: Line, NewLoad)         // record a load that was hauled from a pile
   | delete(pile: Line)                // delete a pile
   | list                              // print the piles
   | show(pile: Line)                  // print a pile's versions, with their version vectors
@@ -41,6 +44,10 @@ data NewValues {
   location: TrimmedLine?,
   species: TrimmedLine?,
   volume: Volume?,  // in cubic meters
+}
+
+data NewLoad {
+  volume: LoadVolume,  // in cubic meters
 }
 
 data Choice {
@@ -91,6 +98,8 @@ spec fn Command.means(self, name: Str, change: Change, replica: Replica) -> Bool
     :update(pile, NewValues { location, species, volume }) => pile == name
       and change is :update(patch)
       and patch == Patch { location, species, volume }
+    :stack(pile, load) => pile == name and change == :load(:stacked(load.volume))
+    :haul(pile, load) => pile == name and change == :load(:hauled(load.volume))
     :delete(pile) => pile == name and change is :delete
     :resolve(pile, choice) =>
       pile == name and change is :resolve(chosen) and choice.means(chosen, replica)
@@ -124,7 +133,13 @@ fn run(directory: Path, command: Command) -> Text {
   }
 
   // It's confirmed only once the changed replica has been saved there.
-  claim if succeeds and command is :add(_, _) | :update(_, _) | :delete(_) | :resolve(_, _) {
+  claim if succeeds
+      and command is :add(_, _)
+        | :update(_, _)
+        | :stack(_, _)
+        | :haul(_, _)
+        | :delete(_)
+        | :resolve(_, _) {
     any Replica.apply(changed, _, _) returned _ {
       last storage.save(to, saved) returned _
         and was_opened(directory, to)
@@ -159,7 +174,6 @@ fn run(directory: Path, command: Command) -> Text {
     :init(machine, options) => init(directory, machine, options)
     :add(name, NewPile { location, species, volume }) => {
       change_pile(directory, name, _ => :add(Pile { location, species, volume }))
-      "added {name}\n"
     }
     :update(name, NewValues { location, species, volume }) => {
       patch = Patch { location, species, volume }
@@ -168,12 +182,10 @@ fn run(directory: Path, command: Command) -> Text {
       }
 
       change_pile(directory, name, _ => :update(patch))
-      "edited {name}\n"
     }
-    :delete(name) => {
-      change_pile(directory, name, _ => :delete)
-      "deleted {name}\n"
-    }
+    :stack(name, load) => change_pile(directory, name, _ => :load(:stacked(load.volume)))
+    :haul(name, load) => change_pile(directory, name, _ => :load(:hauled(load.volume)))
+    :delete(name) => change_pile(directory, name, _ => :delete)
     :list => report.pile_list(read_replica(directory))
     :show(name) => {
       replica = read_replica(directory)
@@ -188,7 +200,6 @@ fn run(directory: Path, command: Command) -> Text {
     :conflicts => report.conflict_list(read_replica(directory))
     :resolve(name, choice) => {
       change_pile(directory, name, replica => :resolve(resolution(replica, name, choice)))
-      "resolved {name}\n"
     }
     :status => report.status(read_replica(directory))
   }
@@ -203,13 +214,18 @@ fn init(directory: Path, name: MachineName, options: Init) -> Text {
 
 fn read_replica(directory: Path) -> Replica { storage.load(storage.open(directory)) }
 
-fn change_pile(directory: Path, name: Line, choose: fn(Replica) -> Change fails Refusal) {
+// Returns what to print, once the change is saved.
+fn change_pile(directory: Path, name: Line, choose: fn(Replica) -> Change fails Refusal) -> Text {
+  var confirmation = ""
   storage.update(storage.open(directory), (edit replica) => {
     change = choose(replica)
     replica.apply(name, change)
+    confirmation = report.confirmation(name, change, replica.versions_of(name))
   }) catch Refusal(refusal) {
     fail Refused { pile: name, refusal }
   }
+
+  confirmation
 }
 
 fn resolution(replica: Replica, name: Str, choice: Choice) -> Resolution {

@@ -717,3 +717,108 @@ test "whatever was restored, no deleted pile is back without a conflict or a war
     expect conflicts > 0 and warnings > 0
   })
 }
+
+// Starts with 100 m³ in R12, unless another volume is given, on each of three machines.
+fn with_pile(scene: fn(), volume: Str = "100") {
+  scenarios.run(main, autostart: false, () => {
+    for name in ["fwd", "saw", "truck"] { _ = ok("{name} init {name} --fleet fwd,saw,truck") }
+    run_all(["fwd add R12 --location km4 --species pine --volume {volume}"])
+    run_all(["fwd sync saw", "fwd sync truck"])
+    scene()
+  })
+}
+
+fn run_all(commands: [Text]) {
+  for command in commands { _ = ok(command) }
+}
+
+// Returns the rows that `list` prints, without the pile's name and the padding.
+fn rows(directory: Str) -> List<Text> {
+  ok("{directory} list").lines()[1..].map(line => line.words().list()[1..].join(" "))
+}
+
+const volume_needed =
+  failure(1, "R12: its volume is below zero or too large to carry over, so give --volume")
+
+test "a load is its machine's next edit, and says what the pile has now" with scenarios {
+  with_pile(() => {
+    expect ok("fwd stack R12 --volume 18") == "stacked 18 on R12, now 118\n"
+    expect ok("fwd haul R12 --volume 40.50") == "hauled 40.5 from R12, now 77.5\n"
+    expect ok("fwd sync saw") == "synced with saw: 0 conflicts\n"
+    expect rows("saw") == ["ok fwd:3 77.5 pine km4"]
+  })
+}
+
+test "a load needs a volume above zero, and a pile that's there and has no conflict"
+    with scenarios {
+  verb = each("stack", "haul")
+  with_pile(() => {
+    for option in ["", "--volume 0", "--volume=-1", "--volume 0.0001", "--volume 1e16"] {
+      expect run_command("fwd {verb} R12 {option}").exit_code == 2
+    }
+
+    run_all(["saw edit R12 --volume 90", "fwd delete R12", "saw sync truck", "truck delete R12"])
+    for pile in ["R12", "R13"] {
+      expect run_command("truck {verb} {pile} --volume 1")
+        == failure(1, "{pile}: there's no such pile")
+    }
+
+    _ = ok("saw sync fwd")
+    expect run_command("fwd {verb} R12 --volume 1")
+      == failure(1, "R12: it has a conflict, which has to be resolved first")
+  })
+}
+
+test "a pile stays when it's empty or overdrawn" with scenarios {
+  (command, after) = each(
+    ("fwd edit R12 --volume 7", "ok fwd:4 7 pine km4"),
+    ("fwd haul R12 --volume 1", "overdrawn fwd:4 -1.5 pine km4"),
+    ("fwd delete R12", ""),
+  )
+  with_pile(() => {
+    expect ok("fwd haul R12 --volume 100") == "hauled 100 from R12, now 0\n"
+    expect rows("fwd") == ["ok fwd:2 0 pine km4"]
+    expect ok("fwd haul R12 --volume 0.5") == "hauled 0.5 from R12, now -0.5\n"
+    expect rows("fwd") == ["overdrawn fwd:3 -0.5 pine km4"]
+    expect ok("fwd status").starts_with("replica of fwd: 1 pile, 0 conflicts\n")
+    expect run_command("fwd add R12 --location x --species y --volume 1").exit_code == 1
+    expect run_command("fwd edit R12 --species spruce") == volume_needed
+
+    _ = ok(command)
+    if after.is_empty() { expect ok("fwd list") == "" } else { expect rows("fwd") == [after] }
+  })
+}
+
+test "a load conflicts with a deletion, and with a load on a new pile of that name" with scenarios {
+  is_added_again = each(false, true)
+  with_pile(() => {
+    _ = ok("fwd delete R12")
+    expect run_command("fwd stack R12 --volume 5") == failure(1, "R12: there's no such pile")
+    if is_added_again {
+      run_all(["fwd add R12 --location km4 --species pine --volume 30", "fwd stack R12 --volume 5"])
+    }
+
+    _ = ok("truck haul R12 --volume 40")
+    expect ok("truck sync fwd") == "synced with fwd: 1 conflict\n"
+    first = if is_added_again {
+      "conflict fwd:4 35 pine km4"
+    } else {
+      "conflict fwd:2 - - (deleted)"
+    }
+
+    for machine in ["fwd", "truck"] {
+      expect rows(machine) == [first, "conflict truck:1 60 pine km4"]
+    }
+  })
+}
+
+test "a load that missed a deletion whose marker has gone draws the warning" with scenarios {
+  with_pile(() => {
+    copy_replica("truck", "backup")
+    run_all(["fwd delete R12", "fwd sync truck", "fwd sync saw"])
+    copy_replica("backup", "truck")
+    _ = ok("truck haul R12 --volume 40")
+    expect run_command("truck sync fwd") == synced("fwd", warning("R12", "truck"))
+    for machine in ["fwd", "truck"] { expect rows(machine) == ["ok truck:1 60 pine km4"] }
+  })
+}

@@ -27,11 +27,3 @@ expect not is_line(each("", " ", " a", "a ", "a\nb", "a\tb", "\u{1b}[2J"))
 pub data Patch { location: Line? = none, species: Line? = none, volume: Volume? = none }
 
 pub fn Patch.is_empty(self) -> Bool { self == Patch {} }
-
-pub fn Pile.patched(self, patch: Patch) -> Pile {
-  Pile {
-    location: patch.location else @location,
-    species: patch.species else @species,
-    volume: patch.volume else @volume,
-  }
-}

@@ -128,7 +128,7 @@ fn can_forget(held: [Version], seen_by: [Vector]) -> Bool {
 // That isn't so of a marker, which may have gone by `can_forget`. If it turns up again, it goes for
 // the same reason, unless it's part of a conflict that a restored replica had lost sight of.
 fn Replica.has_discarded(self, name: Str, version: Version) -> Bool {
-  version.content is :pile(_)
+  version.content is not :deleted
     and @seen().covers(version.vector)
     and not @versions_of(name).has(version)
 }
@@ -166,7 +166,7 @@ pub fn Replica.receive(edit self, other: Replica) {
         and other.versions_of(name) is [theirs]
         and not (old self).seen().covers(theirs.vector)
         and not other.seen().covers(ours.vector)
-        and (ours.content is :pile(_) or theirs.content is :pile(_)) {
+        and (ours.content is not :deleted or theirs.content is not :deleted) {
       @versions_of(name).has(ours) and @versions_of(name).has(theirs)
     }
   }
@@ -174,7 +174,7 @@ pub fn Replica.receive(edit self, other: Replica) {
   // Values that were deleted or replaced here never come back, whatever the other side holds.
   claim every name, held in @piles {
     every version in held {
-      if version.content is :pile(_) and (old self).seen().covers(version.vector) {
+      if version.content is not :deleted and (old self).seen().covers(version.vector) {
         (old self).versions_of(name).has(version)
       }
     }
@@ -213,7 +213,7 @@ pub spec fn is_current(version: Version, name: Str, first: Replica, second: Repl
 spec fn has_moved_past(replica: Replica, name: Str, version: Version) -> Bool {
   held = replica.versions_of(name)
   (any later in held { later.vector.is_after(version.vector) })
-    or (version.content is :pile(_)
+    or (version.content is not :deleted
       and replica.seen_by[replica.machine].covers(version.vector)
       and not held.has(version))
 }
@@ -284,7 +284,7 @@ pub Warning is Ordered
 // without having seen all that `replica` knows it to have seen.
 pub spec fn Warning.is_due(self, replica: Replica, sender: Replica) -> Bool {
   not replica.piles.has(@pile) and any version in sender.versions_of(@pile) {
-    version.content is :pile(_)
+    version.content is not :deleted
       and is_current(version, @pile, replica, sender)
       and version.author < replica.fleet.names.size
       and replica.fleet.names[version.author] == @machine_name
@@ -322,7 +322,7 @@ fn Replica.warnings_from(self, other: Replica) -> List<Warning> {
     if @piles.has(name) { continue }
 
     suspects = held.filter(version => {
-      version.content is :pile(_)
+      version.content is not :deleted
         and not version.vector.covers(@seen_by[version.author])
         and @merged_versions(other, name).has(version)
     })
@@ -347,7 +347,7 @@ pub proof fn missed_deletion_is_warned_of(
 ) {
   require replica.fleet == sender.fleet
   require is_spent(marker, replica.seen_by) and not replica.piles.has(name)
-  require values.content is :pile(_) and is_current(values, name, replica, sender)
+  require values.content is not :deleted and is_current(values, name, replica, sender)
 
   claim values.vector.covers(marker.vector)
     or Warning { pile: name, machine_name: replica.fleet.names[values.author] }.is_due(

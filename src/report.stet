@@ -1,8 +1,32 @@
 // The text that the commands print.
 import unicode
+import ./changes { Change }
+import ./loads { Movement, volume_text }
 import ./replica { Mismatch, Replica, Warning }
 import ./version_vector { Vector }
-import ./versions { Version, is_conflict, is_deleted }
+import ./versions { Version, is_conflict, is_deleted, tally_of }
+
+// Confirms a change, after which the pile has the versions `held`.
+pub fn confirmation(name: Str, change: Change, held: [Version]) -> Text {
+  match change {
+    :add(_) => "added {name}\n"
+    :update(_) => "edited {name}\n"
+    :delete => "deleted {name}\n"
+    :resolve(_) => "resolved {name}\n"
+    :load(movement) => {
+      tally = tally_of(held) else panic("a load leaves a pile with values")
+      direction = if movement is :stacked(_) { "on" } else { "from" }
+      "{movement_text(movement)} {direction} {name}, now {volume_text(tally.liters())}\n"
+    }
+  }
+}
+
+fn movement_text(movement: Movement) -> Text {
+  match movement {
+    :stacked(volume) => "stacked {volume_text(volume.units)}"
+    :hauled(volume) => "hauled {volume_text(volume.units)}"
+  }
+}
 
 // Lists each pile that isn't deleted, with a row for each of its versions.
 pub fn pile_list(replica: Replica) -> Text {
@@ -105,12 +129,12 @@ fn pile_table(replica: Replica, names: [Text]) -> Text {
 fn by_author(held: [Version]) -> List<Version> { held.sorted_by(version => version.author) }
 
 fn state(held: [Version]) -> Text {
-  if is_conflict(held) { "conflict" } else if is_deleted(held) { "deleted" } else { "ok" }
+  if is_conflict(held) { return "conflict" }
+  tally = tally_of(held) else return "deleted"
+  if tally.liters() < 0 { "overdrawn" } else { "ok" }
 }
 
 fn content_cells(version: Version) -> List<Text> {
-  match version.content {
-    :pile(pile) => [pile.volume.text().without_trailing_zeros(), pile.species, pile.location]
-    :deleted => ["-", "-", "(deleted)"]
-  }
+  tally = tally_of([version]) else return ["-", "-", "(deleted)"]
+  [volume_text(tally.liters()), tally.entry.pile.species, tally.entry.pile.location]
 }

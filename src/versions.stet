@@ -1,9 +1,14 @@
 // The versions of one pile, and which of them survive when two replicas meet.
 import bytes { Bytes }
+import ./loads { Entry, Load, Movement, Tally }
 import ./piles { Pile }
 import ./version_vector { Vector }
 
-pub type Content = pile(Pile) | deleted
+pub type Content = pile(Pile) | deleted | loaded(Loading)
+
+// A load, with the entry that it was made on and the loads that counted there until then. So it can
+// replace the versions that it descends from, like any other edit, and none of their wood is lost.
+pub data Loading { entry: Entry, earlier: List<Load>, movement: Movement }
 
 // One edit of a pile. A version whose content is `deleted` is a deletion's marker.
 //
@@ -34,13 +39,58 @@ fn is_replaced(version: Version, others: [Version]) -> Bool {
 
 // A pile is deleted if it has only markers, so two independent deletions agree.
 pub fn is_deleted(versions: [Version]) -> Bool {
-  claim result == not versions.any(version => version.content is :pile(_))
+  claim result == not versions.any(version => version.content is not :deleted)
 
   versions.all(version => version.content is :deleted)
 }
 
 pub fn is_conflict(versions: [Version]) -> Bool {
-  claim result == (versions.size >= 2 and versions.any(version => version.content is :pile(_)))
+  claim result == (versions.size >= 2 and versions.any(version => version.content is not :deleted))
 
   versions.size > 1 and not is_deleted(versions)
+}
+
+// Returns the entry that this version is, or that it's a load on. A marker has none.
+pub fn Version.entry(self) -> Entry? {
+  match @content {
+    :pile(pile) => Entry { author: @author, vector: @vector, pile }
+    :deleted => none
+    :loaded(loading) => loading.entry
+  }
+}
+
+// Returns this version's own load, after those that it knew of.
+fn Version.loads(self) -> List<Load> {
+  :loaded(loading) = @content else return []
+  loading.earlier
+    + [Load { machine: @author, number: @vector.counts[@author], movement: loading.movement }]
+}
+
+// Returns the entry of these versions, and each of their loads once, by machine and then by number.
+pub fn tally_of(parts: [Version]) -> Tally? {
+  entry = try (try parts.first()).entry()
+  loads = Set.of(parts.flat_map(part => part.loads())).keys()
+  Tally { entry, loads: loads.sorted_by(load => (load.machine, load.number)) }
+}
+
+// One of the versions is this load, or knew of it on its own entry.
+pub spec fn is_counted(load: Load, parts: [Version]) -> Bool {
+  any part in parts { loads_of(part).has(load) }
+}
+
+spec fn loads_of(version: Version) -> [Load] {
+  :loaded(loading) = version.content else return []
+  number = version.vector.counts.get(version.author) else return []
+  loading.earlier + [Load { machine: version.author, number, movement: loading.movement }]
+}
+
+// What the versions' loads add up to. One that several of them knew of only counts once.
+pub spec fn net_liters(parts: [Version]) -> Int {
+  without_repeats(parts.flat_map(part => loads_of(part))).sum(load => load.movement.exact_liters())
+}
+
+spec fn without_repeats(loads: [Load]) -> [Load] {
+  last = loads.last() else return []
+  before = without_repeats(loads[..loads.size - 1])
+  if before.has(last) { before } else { before + [last] }
 }

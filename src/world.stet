@@ -114,7 +114,7 @@ pub proof fn independent_changes_conflict(
   second: Version,
 ) {
   require machine < world.replicas.size
-  require is_latest(first, world.replicas[machine], world.written) and first.content is :pile(_)
+  require is_latest(first, world.replicas[machine], world.written) and first.content is not :deleted
   require is_latest(second, world.replicas[machine], world.written)
 
   claim world.held_by(machine).has(first) and world.held_by(machine).has(second)
