@@ -2,13 +2,18 @@
 import ./loads { Load, Movement, Tally }
 import ./piles { Patch, Pile }
 import ./versions {
-  Content, Loading, Version, is_conflict, is_counted, is_deleted, net_liters, tally_of,
+  Branch, Content, Loading, Version, are_loads_on_one_entry, is_conflict, is_counted, is_deleted,
+  is_split, net_liters, tally_of,
 }
 
 pub type Change = add(Pile) | update(Patch) | delete | resolve(Resolution) | load(Movement)
 
 // It names every version, since a sync may have brought another one since the driver looked.
-pub data Resolution { kept: Version, dropped: List<Version>, patch: Patch = Patch {} }
+pub data Resolution { kept: Branch, dropped: List<Branch>, patch: Patch = Patch {} }
+
+pub spec fn Resolution.drops(self, version: Version) -> Bool {
+  any branch in @dropped { branch.has(version) }
+}
 
 pub table Refusal   | message: Str {
   exists            | "there's already a pile with that name"
@@ -26,18 +31,21 @@ pub spec fn Change.is_allowed(self, current: [Version]) -> Bool {
   is_there = any version in current { version.content is not :deleted }
   match self {
     :add(_) => not is_there
-    :update(patch) => is_there and current.size == 1 and can_patch(current, patch)
-    :delete | :load(_) => is_there and current.size == 1
-    :resolve(resolution) => is_there and current.size > 1 and resolution.settles(current)
+    :update(patch) => is_there and not is_split(current) and can_patch(current, patch)
+    :delete | :load(_) => is_there and not is_split(current)
+    :resolve(resolution) => is_there and is_split(current) and resolution.settles(current)
   }
 }
 
-// It keeps one of the versions, and drops all of the others.
+// It keeps the whole of one branch, and drops all of the other versions.
 spec fn Resolution.settles(self, current: [Version]) -> Bool {
-  current.has(@kept)
-    and not @dropped.has(@kept)
-    and (every version in current { version == @kept or @dropped.has(version) })
-    and can_patch([@kept], @patch)
+  first = @kept.first() else return false
+  (every part in @kept { current.has(part) })
+    and (every version in current {
+      @kept.has(version) == (version == first or are_loads_on_one_entry(version, first))
+        and @kept.has(version) != @drops(version)
+    })
+    and can_patch(@kept, @patch)
 }
 
 // A deletion is given no values, and a sum is only carried over if it could have been entered.
@@ -53,7 +61,7 @@ pub spec fn Change.asks_for(self, content: Content, current: [Version]) -> Bool 
     :add(pile) => content is :pile(added) and added == pile
     :update(patch) => is_patched(content, current, patch)
     :delete => content is :deleted
-    :resolve(resolution) => is_patched(content, [resolution.kept], resolution.patch)
+    :resolve(resolution) => is_patched(content, resolution.kept, resolution.patch)
     :load(movement) => content is :loaded(loading)
       and loading.movement == movement
       and (every version in current { version.entry() == loading.entry })
@@ -81,14 +89,13 @@ pub fn Change.applied_to(self, current: [Version]) -> Content {
 
   // A conflict ends only by a resolution that names each of its versions.
   claim if succeeds and is_conflict(current) {
-    self is :resolve(resolution) and every version in current {
-      version == resolution.kept or resolution.dropped.has(version)
-    }
+    self is :resolve(resolution)
+      and every version in current { resolution.kept.has(version) or resolution.drops(version) }
   }
 
   // Nothing is deleted unless the driver asks for that.
   claim if succeeds and result is :deleted {
-    self is :delete or (self is :resolve(resolution) and resolution.kept.content is :deleted)
+    self is :delete or (self is :resolve(resolution) and is_deleted(resolution.kept))
   }
 
   match self {
@@ -125,12 +132,19 @@ fn patched(tally: Tally, patch: Patch) -> Pile {
 
 fn Resolution.applied_to(self, current: [Version]) -> Content {
   if not is_conflict(current) { fail Refusal.no_conflict }
-  if not current.has(@kept) { fail Refusal.unknown_version }
+  if not is_whole_branch(@kept, current) { fail Refusal.unknown_version }
   for version in current {
-    if (version == @kept) == @dropped.has(version) { fail Refusal.undecided_version }
+    is_dropped = @dropped.any(branch => branch.has(version))
+    if @kept.has(version) == is_dropped { fail Refusal.undecided_version }
   }
 
-  if tally_of([@kept]) is some(tally) { return :pile(patched(tally, @patch)) }
+  if tally_of(@kept) is some(tally) { return :pile(patched(tally, @patch)) }
   if not @patch.is_empty() { fail Refusal.patched_deletion }
   :deleted
+}
+
+fn is_whole_branch(parts: [Version], current: [Version]) -> Bool {
+  first = parts.first() else return false
+  parts.all(part => current.has(part))
+    and current.all(version => parts.has(version) == version.shares_branch_with(first))
 }

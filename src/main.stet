@@ -11,7 +11,7 @@ import ./piles { Line, Patch, Pile, TrimmedLine, Volume }
 import ./replica { Mismatch, Replica, Warning, sync_warnings }
 import ./report
 import ./storage { Unusable }
-import ./versions { Version }
+import ./versions { Branch, branches }
 
 // Keeps one machine's replica of the fleet's log piles, in the directory DIR.
 data Options { directory: cli.File, command: Command }
@@ -51,7 +51,7 @@ data NewLoad {
 }
 
 data Choice {
-  keep: Text,              // the version to keep, such as crane:7
+  keep: Text,              // the version to keep, such as crane:7 or fwd:2,truck:1
   drop: List<Text>,        // a version to discard. Give one for each of the others
   location: TrimmedLine?,  // in place of the kept version's
   species: TrimmedLine?,   // in place of the kept version's
@@ -109,8 +109,8 @@ spec fn Command.means(self, name: Str, change: Change, replica: Replica) -> Bool
 
 spec fn Choice.means(self, chosen: Resolution, replica: Replica) -> Bool {
   chosen.patch == Patch { location: @location, species: @species, volume: @volume }
-    and replica.label(chosen.kept) == @keep
-    and every version in chosen.dropped { @drop.has(replica.label(version)) }
+    and replica.branch_name(chosen.kept) == @keep
+    and every branch in chosen.dropped { @drop.has(replica.branch_name(branch)) }
 }
 
 spec fn was_opened(path: Path, directory: io.Folder) -> Bool {
@@ -231,18 +231,18 @@ fn change_pile(directory: Path, name: Line, choose: fn(Replica) -> Change fails 
 fn resolution(replica: Replica, name: Str, choice: Choice) -> Resolution {
   claim if succeeds { choice.means(result, replica) }
 
-  var dropped = List<Version>()
-  for label in choice.drop { dropped.push(labeled_version(replica, name, label)) }
+  var dropped = List<Branch>()
+  for label in choice.drop { dropped.push(labeled_branch(replica, name, label)) }
 
   Resolution {
-    kept: labeled_version(replica, name, choice.keep),
+    kept: labeled_branch(replica, name, choice.keep),
     dropped,
     patch: Patch { location: choice.location, species: choice.species, volume: choice.volume },
   }
 }
 
-fn labeled_version(replica: Replica, name: Str, label: Str) -> Version {
-  replica.versions_of(name).first_where(version => replica.label(version) == label)
+fn labeled_branch(replica: Replica, name: Str, label: Str) -> Branch {
+  branches(replica.versions_of(name)).first_where(branch => replica.branch_name(branch) == label)
     else fail Refusal.unknown_version
 }
 

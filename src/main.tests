@@ -822,3 +822,96 @@ test "a load that missed a deletion whose marker has gone draws the warning" wit
     for machine in ["fwd", "truck"] { expect rows(machine) == ["ok truck:1 60 pine km4"] }
   })
 }
+
+fn stack_and_haul() {
+  expect ok("fwd stack R12 --volume 18") == "stacked 18 on R12, now 118\n"
+  expect ok("truck haul R12 --volume 40") == "hauled 40 from R12, now 60\n"
+}
+
+test "a load that reaches a machine by two routes counts once" with scenarios {
+  with_pile(() => {
+    stack_and_haul()
+    expect ok("truck sync fwd") == "synced with fwd: 0 conflicts\n"
+    run_all(["saw sync fwd", "saw sync truck"])
+    expect ok("truck haul R12 --volume 40") == "hauled 40 from R12, now 38\n"
+    expect ok("saw haul R12 --volume 0.5") == "hauled 0.5 from R12, now 77.5\n"
+    for _ in 0..2 {
+      run_all(["truck sync fwd", "saw sync fwd", "fwd sync truck"])
+      for machine in ["fwd", "saw", "truck"] {
+        expect rows(machine) == ["ok saw:1,truck:2 37.5 pine km4"]
+      }
+    }
+  })
+}
+
+test "two hauls can overdraw a pile, which isn't a conflict" with scenarios {
+  with_pile(() => {
+    run_all(["saw haul R12 --volume 60", "truck haul R12 --volume 60"])
+    expect ok("saw sync truck") == "synced with truck: 0 conflicts\n"
+    for machine in ["saw", "truck"] {
+      expect rows(machine) == ["overdrawn saw:1,truck:1 -20 pine km4"]
+      expect ok("{machine} conflicts") == ""
+    }
+
+    expect run_command("truck resolve R12 --keep saw:1,truck:1 --volume 1")
+      == failure(1, "R12: it has no conflict")
+    expect run_command("truck edit R12 --species spruce") == volume_needed
+    expect run_command("truck haul R12 --volume 0").exit_code == 2
+    expect ok("truck stack R12 --volume 25") == "stacked 25 on R12, now 5\n"
+    _ = ok("truck edit R12 --species spruce")
+    expect rows("truck") == ["ok truck:3 5 spruce km4"]
+    expect ok("truck show R12").lines()[2..] == ["", "truck:3 has the vector fwd=1 saw=1 truck=3"]
+  })
+}
+
+test "loads conflict with an edit as one version, which goes by its whole name" with scenarios {
+  (choice, row) = each(
+    ("--keep fwd:2,truck:1 --drop saw:1", "ok saw:2 78 pine km4"),
+    ("--keep saw:1 --drop fwd:2,truck:1", "ok saw:2 90 pine km4"),
+  )
+  with_pile(() => {
+    stack_and_haul()
+    run_all(["saw edit R12 --volume 90", "saw sync fwd"])
+    expect rows("saw") == ["conflict fwd:2 118 pine km4", "conflict saw:1 90 pine km4"]
+    _ = ok("saw sync truck")
+    expect rows("saw") == ["conflict fwd:2,truck:1 78 pine km4", "conflict saw:1 90 pine km4"]
+
+    expect run_command("saw haul R12 --volume 1").exit_code == 1
+    for partial in [
+      "--keep saw:1 --drop fwd:2",
+      "--keep saw:1 --drop fwd:2 --drop truck:1",
+      "--keep fwd:2 --drop saw:1 --drop truck:1",
+      "--keep truck:1,fwd:2 --drop saw:1",
+    ] {
+      expect run_command("saw resolve R12 {partial}")
+        == failure(1, "R12: --keep and --drop have to name versions that it has now")
+    }
+
+    _ = ok("saw resolve R12 {choice}")
+    expect rows("saw") == [row]
+  })
+}
+
+test "loads on two entries conflict, even if the entries' values are equal" with scenarios {
+  with_pile(() => {
+    run_all(["fwd edit R12 --volume 100", "fwd stack R12 --volume 18", "saw haul R12 --volume 101"])
+    _ = ok("saw sync fwd")
+    expect rows("saw") == ["conflict fwd:3 118 pine km4", "conflict saw:1 -1 pine km4"]
+    expect run_command("saw resolve R12 --keep saw:1 --drop fwd:3") == volume_needed
+    _ = ok("saw resolve R12 --keep saw:1 --drop fwd:3 --volume 0")
+    expect rows("saw") == ["ok saw:2 0 pine km4"]
+  })
+}
+
+test "a sum above the largest volume syncs, but isn't carried over" with scenarios {
+  with_pile(volume: "9223372036854775.807", scene: () => {
+    run_all(["fwd stack R12 --volume 1", "truck stack R12 --volume 1", "truck sync fwd"])
+    for machine in ["fwd", "truck"] {
+      expect rows(machine) == ["ok fwd:2,truck:1 9223372036854777.807 pine km4"]
+    }
+
+    expect run_command("fwd edit R12 --species spruce") == volume_needed
+    _ = ok("fwd edit R12 --species spruce --volume 100")
+    expect rows("fwd") == ["ok fwd:3 100 spruce km4"]
+  })
+}

@@ -176,7 +176,8 @@ fn World.resolve(edit self, machine: Int, name: PileName, choice: Int) {
   if held.is_empty() { return }
 
   kept = held[choice % held.size]
-  change = Change.resolve(Resolution { kept, dropped: held.filter(version => version != kept) })
+  change =
+    Change.resolve(Resolution { kept: [kept], dropped: [held.filter(version => version != kept)] })
   @change(machine, name, change, kept.content, @model.has_conflict(machine, name))
 }
 

@@ -65,6 +65,11 @@ pub fn Replica.label(self, version: Version) -> Text {
   "{@fleet.names[version.author]}:{version.vector.counts[version.author]}"
 }
 
+// Names a branch by its parts, as in "fwd:2,truck:1".
+pub fn Replica.branch_name(self, parts: [Version]) -> Text {
+  parts.map(part => @label(part)).join(",")
+}
+
 // Makes the change as this machine's next edit.
 pub fn Replica.apply(edit self, name: Line, change: Change) {
   claim succeeds == change.is_allowed((old self).versions_of(name))
@@ -95,13 +100,13 @@ pub fn Replica.apply(edit self, name: Line, change: Change) {
   claim if is_conflict((old self).versions_of(name)) {
     every version in (old self).versions_of(name) {
       @versions_of(name).has(version)
-        or (change is :resolve(choice) and (version == choice.kept or choice.dropped.has(version)))
+        or (change is :resolve(choice) and (choice.kept.has(version) or choice.drops(version)))
     }
   }
 
   // Nothing is deleted unless the driver asks for that.
   claim if succeeds and is_deleted(@versions_of(name)) {
-    change is :delete or (change is :resolve(choice) and choice.kept.content is :deleted)
+    change is :delete or (change is :resolve(choice) and is_deleted(choice.kept))
   }
 
   content = change.applied_to(@versions_of(name))

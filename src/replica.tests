@@ -1,4 +1,4 @@
-import ./changes { Refusal }
+import ./changes { Refusal, Resolution }
 import ./piles { Patch, Pile }
 import ./versions { Content }
 
@@ -152,4 +152,17 @@ test "an edit that reuses a number is refused, even by way of another machine" {
   c.receive(restored)
   expect b.receive(each(restored, c)) fails Mismatch.forked("a")
   expect c.receive(b) fails Mismatch.forked("a")
+}
+
+test "a resolution can't keep only some of the loads that add up" {
+  var (a, b, c) = fleet_with_pile()
+  a.apply("p", :load(:stacked(18)))
+  b.apply("p", :load(:hauled(40)))
+  c.apply("p", :delete)
+  a.receive(b)
+  a.receive(c)
+
+  held = copy a.versions_of("p")
+  choice = Resolution { kept: held[..1], dropped: [held[1..]] }
+  expect a.apply("p", :resolve(choice)) fails Refusal.unknown_version
 }

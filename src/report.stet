@@ -4,7 +4,7 @@ import ./changes { Change }
 import ./loads { Movement, volume_text }
 import ./replica { Mismatch, Replica, Warning }
 import ./version_vector { Vector }
-import ./versions { Version, is_conflict, is_deleted, tally_of }
+import ./versions { Version, branches, is_conflict, is_deleted, tally_of }
 
 // Confirms a change, after which the pile has the versions `held`.
 pub fn confirmation(name: Str, change: Change, held: [Version]) -> Text {
@@ -28,7 +28,7 @@ fn movement_text(movement: Movement) -> Text {
   }
 }
 
-// Lists each pile that isn't deleted, with a row for each of its versions.
+// Lists each pile that isn't deleted, with a row for each of its branches.
 pub fn pile_list(replica: Replica) -> Text {
   pile_table(replica, names_where(replica, held => not is_deleted(held)))
 }
@@ -40,8 +40,10 @@ pub fn conflict_list(replica: Replica) -> Text {
 // Prints every version of the pile, markers too, with its version vector.
 pub fn pile_details(replica: Replica, name: Str) -> Text {
   var text = pile_table(replica, [name]) + "\n"
-  for version in by_author(replica.versions_of(name)) {
-    text.add("{replica.label(version)} has the vector {vector_text(replica, version.vector)}\n")
+  for branch in branches(replica.versions_of(name)) {
+    for part in branch {
+      text.add("{replica.label(part)} has the vector {vector_text(replica, part.vector)}\n")
+    }
   }
 
   text
@@ -117,16 +119,13 @@ fn pile_table(replica: Replica, names: [Text]) -> Text {
   var rows: List<List<Text>> = [["PILE", "STATE", "VERSION", "VOLUME", "SPECIES", "LOCATION"]]
   for name in names {
     held = replica.versions_of(name)
-    for version in by_author(held) {
-      rows.push([name, state(held), replica.label(version)] + content_cells(version))
+    for branch in branches(held) {
+      rows.push([name, state(held), replica.branch_name(branch)] + content_cells(branch))
     }
   }
 
   unicode.format_table(rows, [:left, :left, :left, :right])
 }
-
-// Replicas hold a conflict's versions in the order that they arrived, but all print them alike.
-fn by_author(held: [Version]) -> List<Version> { held.sorted_by(version => version.author) }
 
 fn state(held: [Version]) -> Text {
   if is_conflict(held) { return "conflict" }
@@ -134,7 +133,7 @@ fn state(held: [Version]) -> Text {
   if tally.liters() < 0 { "overdrawn" } else { "ok" }
 }
 
-fn content_cells(version: Version) -> List<Text> {
-  tally = tally_of([version]) else return ["-", "-", "(deleted)"]
+fn content_cells(branch: [Version]) -> List<Text> {
+  tally = tally_of(branch) else return ["-", "-", "(deleted)"]
   [volume_text(tally.liters()), tally.entry.pile.species, tally.entry.pile.location]
 }

@@ -69,7 +69,7 @@ fn World.change(edit self, machine: Int, name: PileName, choice: Int) {
   volume = CubicMeters.units(choice % 2)
   change: Change = if is_conflict(held) {
     kept = held[choice % held.size]
-    :resolve(Resolution { kept, dropped: held.filter(version => version != kept) })
+    :resolve(Resolution { kept: [kept], dropped: [held.filter(version => version != kept)] })
   } else if is_deleted(held) {
     :add(Pile { location: "km 4", species: "pine", volume })
   } else if choice % 4 < 2 {

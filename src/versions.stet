@@ -45,9 +45,53 @@ pub fn is_deleted(versions: [Version]) -> Bool {
 }
 
 pub fn is_conflict(versions: [Version]) -> Bool {
-  claim result == (versions.size >= 2 and versions.any(version => version.content is not :deleted))
+  claim result == (versions.any(version => version.content is not :deleted) and is_split(versions))
 
-  versions.size > 1 and not is_deleted(versions)
+  versions.size > 1
+    and not is_deleted(versions)
+    and not versions.all(version => version.adds_up_with(versions[0]))
+}
+
+// There are several versions, and they aren't all loads on one entry.
+pub spec fn is_split(versions: [Version]) -> Bool {
+  versions.size >= 2 and any first in versions {
+    any second in versions { not are_loads_on_one_entry(first, second) }
+  }
+}
+
+pub spec fn are_loads_on_one_entry(first: Version, second: Version) -> Bool {
+  first.content is :loaded(ours)
+    and second.content is :loaded(theirs)
+    and ours.entry == theirs.entry
+}
+
+// This is the only exception to the rule that independent changes conflict.
+fn Version.adds_up_with(self, other: Version) -> Bool {
+  @content is :loaded(ours) and other.content is :loaded(theirs) and ours.entry == theirs.entry
+}
+
+// What a driver sees as one version: an entry, a marker, or all of the latest loads on one entry.
+pub type Branch = List<Version>
+
+pub fn Version.shares_branch_with(self, other: Version) -> Bool {
+  claim result == (self == other or are_loads_on_one_entry(self, other))
+
+  self == other or @adds_up_with(other)
+}
+
+// Replicas hold versions in the order that they arrived. All of them get the same branches from
+// this, in order of their first machine, and each with its parts in order of machine.
+pub fn branches(held: [Version]) -> List<Branch> {
+  var found = List<Branch>()
+  for version in take held.sorted_by(version => version.author) {
+    if found.find_where(branch => branch[0].shares_branch_with(version)) is some(at) {
+      found[at].push(version)
+    } else {
+      found.push([version])
+    }
+  }
+
+  found
 }
 
 // Returns the entry that this version is, or that it's a load on. A marker has none.
