@@ -18,17 +18,17 @@ data Options { directory: cli.File, command: Command }
 
 type Command =
   | init(machine: MachineName, Init)  // make an empty replica for this machine
-  | add(pile: TrimmedLine, NewPile)   // record a new pile
-  | update(pile: Line, NewValues)     // change some of a pile's fields
-  | stack(pile: Line, NewLoad)        // record a load that was stacked on a pile
-  | haul(pile: Line, NewLoad)         // record a load that was hauled from a pile
-  | delete(pile: Line)                // delete a pile
-  | list                              // print the piles
-  | show(pile: Line)                  // print a pile's versions, with their version vectors
-  | sync(other_dir: cli.File)         // exchange changes with another machine's replica
-  | conflicts                         // print the piles that have a conflict
-  | resolve(pile: Line, Choice)       // settle a conflict
-  | status                            // print what each machine is known to have seen
+  | add(pile: TrimmedLine, NewPile)  // record a new pile
+  | update(pile: Line, NewValues)  // change some of a pile's fields
+  | stack(pile: Line, NewLoad)  // record a load that was stacked on a pile
+  | haul(pile: Line, NewLoad)  // record a load that was hauled from a pile
+  | delete(pile: Line)  // delete a pile
+  | list  // print the piles
+  | show(pile: Line)  // print a pile's versions, with their version vectors and loads
+  | sync(other_dir: cli.File)  // exchange changes with another machine's replica
+  | conflicts  // print the piles that have a conflict
+  | resolve(pile: Line, Choice)  // settle a conflict
+  | status  // print what each machine is known to have seen
 
 data Init {
   fleet: Text,  // every machine's name, with commas between them

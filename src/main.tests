@@ -839,6 +839,8 @@ test "a load that reaches a machine by two routes counts once" with scenarios {
       run_all(["truck sync fwd", "saw sync fwd", "fwd sync truck"])
       for machine in ["fwd", "saw", "truck"] {
         expect rows(machine) == ["ok saw:1,truck:2 37.5 pine km4"]
+        expect ok("{machine} show R12").lines().last_items(4)
+          == ["fwd:2 stacked 18", "saw:1 hauled 0.5", "truck:1 hauled 40", "truck:2 hauled 40"]
       }
     }
   })
@@ -913,5 +915,61 @@ test "a sum above the largest volume syncs, but isn't carried over" with scenari
     expect run_command("fwd edit R12 --species spruce") == volume_needed
     _ = ok("fwd edit R12 --species spruce --volume 100")
     expect rows("fwd") == ["ok fwd:3 100 spruce km4"]
+  })
+}
+
+test "show gives a vector for each latest load, and then the entry and the loads" with scenarios {
+  with_pile(() => {
+    stack_and_haul()
+    expect ok("truck sync fwd") == "synced with fwd: 0 conflicts\n"
+    for machine in ["fwd", "truck"] {
+      expect ok("{machine} show R12") == """
+        PILE  STATE  VERSION        VOLUME  SPECIES  LOCATION
+        R12   ok     fwd:2,truck:1      78  pine     km4
+
+        fwd:2 has the vector fwd=2 saw=0 truck=0
+        truck:1 has the vector fwd=1 saw=0 truck=1
+        fwd:1 set the volume to 100
+        fwd:2 stacked 18
+        truck:1 hauled 40
+
+        """
+    }
+  })
+}
+
+test "a late load conflicts with an edit, without the loads that only the edit knew of"
+    with scenarios {
+  with_pile(() => {
+    stack_and_haul()
+    run_all(["saw sync fwd", "saw edit R12 --location km5"])
+    expect rows("saw") == ["ok saw:1 118 pine km5"]
+    run_all(["truck sync fwd", "saw sync fwd"])
+    for machine in ["saw", "fwd"] {
+      expect ok("{machine} show R12") == """
+        PILE  STATE     VERSION  VOLUME  SPECIES  LOCATION
+        R12   conflict  saw:1       118  pine     km5
+        R12   conflict  truck:1      60  pine     km4
+
+        saw:1 has the vector fwd=2 saw=1 truck=0
+        truck:1 has the vector fwd=1 saw=0 truck=1
+        fwd:1 set the volume to 100
+        truck:1 hauled 40
+
+        """
+    }
+  })
+}
+
+test "show takes each version in turn, and orders a machine's loads by number" with scenarios {
+  with_pile(() => {
+    for _ in 0..9 { _ = ok("fwd stack R12 --volume 1") }
+    run_all(["saw delete R12", "truck haul R12 --volume 40", "truck sync saw", "truck sync fwd"])
+    expect ok("truck show R12").lines().last_items(4) == [
+      "fwd:9 stacked 1",
+      "fwd:10 stacked 1",
+      "truck:1 hauled 40",
+      "saw:1 has the vector fwd=1 saw=1 truck=0",
+    ]
   })
 }

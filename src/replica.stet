@@ -62,7 +62,11 @@ pub fn Replica.versions_of(self, name: Str) -> [Version] {
 
 // Names a version by its machine and that machine's count of edits, as in "crane:7".
 pub fn Replica.label(self, version: Version) -> Text {
-  "{@fleet.names[version.author]}:{version.vector.counts[version.author]}"
+  @edit_label(version.author, version.vector.counts[version.author])
+}
+
+pub fn Replica.edit_label(self, machine: Size, number: Size) -> Text {
+  "{@fleet.names[machine]}:{number}"
 }
 
 // Names a branch by its parts, as in "fwd:2,truck:1".

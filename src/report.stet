@@ -1,7 +1,7 @@
 // The text that the commands print.
 import unicode
 import ./changes { Change }
-import ./loads { Movement, volume_text }
+import ./loads { Movement, Tally, volume_text }
 import ./replica { Mismatch, Replica, Warning }
 import ./version_vector { Vector }
 import ./versions { Version, branches, is_conflict, is_deleted, tally_of }
@@ -37,13 +37,28 @@ pub fn conflict_list(replica: Replica) -> Text {
   pile_table(replica, names_where(replica, is_conflict))
 }
 
-// Prints every version of the pile, markers too, with its version vector.
+// Prints every version of the pile, markers too, with its version vector and its loads.
 pub fn pile_details(replica: Replica, name: Str) -> Text {
   var text = pile_table(replica, [name]) + "\n"
   for branch in branches(replica.versions_of(name)) {
     for part in branch {
       text.add("{replica.label(part)} has the vector {vector_text(replica, part.vector)}\n")
     }
+
+    if tally_of(branch) is some(tally) and not tally.loads.is_empty() {
+      text.add(tally_lines(replica, tally))
+    }
+  }
+
+  text
+}
+
+fn tally_lines(replica: Replica, tally: Tally) -> Text {
+  entry = tally.entry
+  label = replica.edit_label(entry.author, entry.vector.counts[entry.author])
+  var text = "{label} set the volume to {volume_text(entry.pile.volume.units)}\n"
+  for load in tally.loads {
+    text.add("{replica.edit_label(load.machine, load.number)} {movement_text(load.movement)}\n")
   }
 
   text
