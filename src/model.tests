@@ -3,9 +3,10 @@
 import random
 import ./changes { Change, Resolution }
 import ./fleet { Fleet }
+import ./loads { Movement }
 import ./piles { CubicMeters, Patch, Pile }
 import ./replica { Replica }
-import ./versions { Content, is_conflict, is_deleted }
+import ./versions { branches, is_conflict, is_deleted, tally_of }
 
 const max_machines = 5
 type FleetSize = Int where 1 <= it <= max_machines
@@ -17,6 +18,8 @@ data Step { machine: Machine, action: Action }
 type Action =
   | add(PileName)
   | update(PileName)
+  | carry_over(PileName)  // An edit that gives no volume.
+  | load(PileName, is_haul: Bool)
   | delete(PileName)
   | resolve(PileName, choice: u8)
   | receive(from: Machine)  // One direction only, like a sync that was cut off.
@@ -26,7 +29,12 @@ type Action =
   | make_again
 
 // An edit's id is its position in `Model.edits`.
-data Edit { author: Int, name: PileName, content: Content, ancestors: Set<Int> }
+data Edit { author: Int, label: Text, name: PileName, effect: Effect, ancestors: Set<Int> }
+
+type Effect = entry(Pile) | deletion | load(entry_id: Int, liters: Int)
+
+// One version as a driver sees it. A deletion has no entry and no volume.
+data Row { name: Text, entry: Text? = none, liters: i128? = none, loads: List<Text> = [] }
 
 // `witnesses[machine][id]` has the machines that `machine` has heard have that edit.
 data Model { edits: List<Edit>, received: List<Set<Int>>, witnesses: List<Map<Int, Set<Int>>> }
@@ -43,20 +51,67 @@ fn Model.latest(self, machine: Int, name: PileName) -> List<Edit> {
 
 fn Model.needs_record(self, machine: Int, name: PileName) -> Bool {
   @latest_ids(machine, name).any(id => {
-    @edits[id].content is :pile(_) or @witnesses[machine][id].size < @received.size
+    @edits[id].effect is not :deletion or @witnesses[machine][id].size < @received.size
   })
 }
 
-fn Model.has_conflict(self, machine: Int, name: PileName) -> Bool {
-  latest = @latest(machine, name)
-  latest.size > 1 and latest.any(each_edit => each_edit.content is :pile(_))
+fn Model.entry_id(self, id: Int) -> Int? {
+  match @edits[id].effect {
+    :entry(_) => id
+    :deletion => none
+    :load(entry_id, _) => entry_id
+  }
 }
 
-fn Model.write(edit self, machine: Int, name: PileName, take content: Content) {
+// Returns the ids of each version's latest edits, by machine. Loads on one entry form one version.
+fn Model.versions(self, machine: Int, name: PileName) -> List<List<Int>> {
+  @latest_ids(machine, name)
+    .sorted_by(id => @edits[id].author)
+    .group_by(id => if @edits[id].effect is :load(entry_id, _) { entry_id } else { -1 - id })
+    .values()
+}
+
+// The volume counts the latest loads, and the loads on that entry that they knew of.
+fn Model.row(self, latest: [Int]) -> Row {
+  name = latest.map(id => @edits[id].label).join(",")
+  entry_id = @entry_id(latest[0]) else return Row { name }
+  :entry(pile) = @edits[entry_id].effect else panic("a load is made on an entry")
+
+  var liters = pile.volume.units, counted = List<Int>()
+  for id, made in @edits {
+    is_known = latest.any(other => other == id or @edits[other].ancestors.has(id))
+    if is_known and made.effect is :load(on, amount) and on == entry_id {
+      liters += amount
+      counted.push(id)
+    }
+  }
+
+  loads = counted.sorted_by(id => @edits[id].author).map(id => @edits[id].label)
+  Row { name, entry: @edits[entry_id].label, liters, loads }
+}
+
+// Returns what keeping this version writes, or none if its volume can't be carried over.
+fn Model.carried(self, latest: [Int]) -> Effect? {
+  if latest.is_empty() { return none }
+  liters = @row(latest).liters else return :deletion
+  if liters < 0 { return none }
+  :entry(Pile { location: "km 4", species: "pine", volume: CubicMeters.units(Int(liters)) })
+}
+
+fn Model.has_values(self, machine: Int, name: PileName) -> Bool {
+  @latest(machine, name).any(each_edit => each_edit.effect is not :deletion)
+}
+
+fn Model.has_conflict(self, machine: Int, name: PileName) -> Bool {
+  @has_values(machine, name) and @versions(machine, name).size > 1
+}
+
+fn Model.write(edit self, machine: Int, name: PileName, take effect: Effect) {
   ancestors = @received[machine].filter(id => @edits[id].name == name)
+  number = 1 + @received[machine].count(id => @edits[id].author == machine)
   @received[machine].add(@edits.size)
   @witnesses[machine][@edits.size] = Set.of([machine])
-  @edits.push(Edit { author: machine, name, content, ancestors })
+  @edits.push(Edit { author: machine, label: "m{machine}:{number}", name, effect, ancestors })
 }
 
 fn Model.send(edit self, from: Int, to: Int) {
@@ -98,13 +153,13 @@ fn World.change(
   machine: Int,
   name: PileName,
   change: Change,
-  content: Content,
+  effect: Effect,
   is_allowed: Bool,
 ) {
   var was_accepted = true
   @replicas[machine].apply(name.name, change) catch _ { was_accepted = false }
   expect was_accepted == is_allowed
-  if is_allowed { @model.write(machine, name, content) }
+  if is_allowed { @model.write(machine, name, effect) }
 }
 
 fn World.step(edit self, step: Step) {
@@ -113,14 +168,20 @@ fn World.step(edit self, step: Step) {
   machine = step.machine % @replicas.size
   match step.action {
     :add(name) => {
-      is_free = @model.latest(machine, name).all(latest => latest.content is :deleted)
-      @change(machine, name, :add(pile), :pile(pile), is_free)
+      is_free = @model.latest(machine, name).all(latest => latest.effect is :deletion)
+      @change(machine, name, :add(pile), :entry(pile), is_free)
     }
     :update(name) => {
       change = Change.update(Patch { volume: pile.volume })
-      @change(machine, name, change, :pile(pile), @is_settled(machine, name))
+      @change(machine, name, change, :entry(pile), @is_settled(machine, name))
     }
-    :delete(name) => @change(machine, name, :delete, :deleted, @is_settled(machine, name))
+    :carry_over(name) => {
+      carried = @model.carried(@model.versions(machine, name).first() else [])
+      is_allowed = @is_settled(machine, name) and carried is not none
+      @change(machine, name, :update(Patch { species: "pine" }), carried else :deletion, is_allowed)
+    }
+    :load(name, is_haul) => @load(machine, name, is_haul)
+    :delete(name) => @change(machine, name, :delete, :deletion, @is_settled(machine, name))
     :resolve(name, choice) => @resolve(machine, name, choice)
     :receive(from) => @send(from % @replicas.size, machine)
     :sync(other) => @sync(machine, other % @replicas.size)
@@ -171,29 +232,60 @@ fn World.restore(edit self, machine: Int) {
   for partner in @partners[machine].keys() { @sync(machine, partner) }
 }
 
-fn World.resolve(edit self, machine: Int, name: PileName, choice: Int) {
-  held = @replicas[machine].versions_of(name.name).sorted_by(version => version.author)
-  if held.is_empty() { return }
+fn World.load(edit self, machine: Int, name: PileName, is_haul: Bool) {
+  liters = @model.edits.size + 1
+  volume = CubicMeters.units(liters)
+  movement: Movement = if is_haul { :hauled(volume) } else { :stacked(volume) }
+  entry_id = @model.latest_ids(machine, name).filter_map(id => @model.entry_id(id)).first()
+  effect = Effect.load(entry_id else -1, if is_haul { -liters } else { liters })
+  @change(machine, name, :load(movement), effect, @is_settled(machine, name))
+}
 
-  kept = held[choice % held.size]
-  change =
-    Change.resolve(Resolution { kept: [kept], dropped: [held.filter(version => version != kept)] })
-  @change(machine, name, change, kept.content, @model.has_conflict(machine, name))
+fn World.resolve(edit self, machine: Int, name: PileName, choice: Int) {
+  var dropped = branches(@replicas[machine].versions_of(name.name))
+  if dropped.is_empty() { return }
+
+  at = choice % dropped.size
+  kept = dropped.remove(at)
+  carried = @model.carried(@model.versions(machine, name)[at])
+  is_allowed = @model.has_conflict(machine, name) and carried is not none
+  @change(machine, name, :resolve(Resolution { kept, dropped }), carried else :deletion, is_allowed)
 }
 
 fn World.is_settled(self, machine: Int, name: PileName) -> Bool {
-  @model.latest(machine, name) is [only] and only.content is :pile(_)
+  @model.has_values(machine, name) and @model.versions(machine, name).size == 1
+}
+
+fn rows(replica: Replica, name: PileName) -> List<Row> {
+  branches(replica.versions_of(name.name)).map(branch => {
+    tally = tally_of(branch) else return Row { name: replica.branch_name(branch) }
+    entry = tally.entry
+    Row {
+      name: replica.branch_name(branch),
+      entry: replica.edit_label(entry.author, entry.vector.counts[entry.author]),
+      liters: tally.liters(),
+      loads: tally.loads.map(load => replica.edit_label(load.machine, load.number)),
+    }
+  })
+}
+
+// Returns the values that a latest edit gives the pile, or that it's a load on.
+fn Model.values(self, id: Int) -> Pile? {
+  :entry(pile) = @edits[try @entry_id(id)].effect else return none
+  pile
 }
 
 fn World.compare(self, machine: Int, name: PileName) {
   expect @replicas[machine].piles.has(name.name) == @model.needs_record(machine, name)
   if not @model.needs_record(machine, name) { return }
 
-  latest = @model.latest(machine, name).sorted_by(each_edit => each_edit.author)
+  latest = @model.latest_ids(machine, name).sorted_by(id => @model.edits[id].author)
   held = @replicas[machine].versions_of(name.name).sorted_by(version => version.author)
-  expect held.map(version => (Int(version.author), version.content))
-    == latest.map(each_edit => (each_edit.author, each_edit.content))
+  expect held.map(version => (Int(version.author), version.entry()?.pile))
+    == latest.map(id => (@model.edits[id].author, @model.values(id)))
   expect is_conflict(held) == @model.has_conflict(machine, name)
+  expect rows(@replicas[machine], name)
+    == @model.versions(machine, name).map(ids => @model.row(ids))
 }
 
 // Passes everything around the fleet, after which all of the replicas have to agree, and no
@@ -243,6 +335,26 @@ test "replicas agree with the model over long runs" {
   for seed in 0..200 {
     var world = World(machines), rng = random.new(u64(seed))
     for _ in 0..40 * machines { world.step(random_step(edit rng, machines)) }
+    world.expect_to_converge()
+  }
+}
+
+// Here half of the steps are loads or carry them over, so that many of them meet on one entry.
+test "loads add up as in the model over long runs" {
+  machines = each(1..=max_machines)
+  for seed in 0..100 {
+    var world = World(machines), rng = random.new(u64(seed))
+    for _ in 0..40 * machines {
+      world.step(random_step(edit rng, machines))
+      action: Action = if rng.below(8) == 0 {
+        :carry_over(:p)
+      } else {
+        :load(:p, rng.below(3) == 0)
+      }
+
+      world.step(Step { machine: rng.below(machines), action })
+    }
+
     world.expect_to_converge()
   }
 }
