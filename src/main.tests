@@ -697,9 +697,13 @@ fn run_sync(ours: Replica, theirs: Replica) -> CommandResult {
 
 test "whatever was restored, no deleted pile is back without a conflict or a warning"
     with scenarios {
+  set_time_limit(120s)
+
+  // It takes more runs for a load to miss a marker that has gone.
+  (runs, has_loads) = each((300, false), (1500, true))
   scenarios.run(main, autostart: false, () => {
-    var conflicts = 0, warnings = 0
-    each_drawn_sync(300, (world, from, to) => {
+    var conflicts = 0, warnings = 0, warned_loads = 0
+    each_drawn_sync(runs, has_loads, (world, from, to) => {
       for (pile, machine) in world.revived(from, to) {
         for (here, there) in [(from, to), (to, from)] {
           outcome = run_sync(world.replica(here), world.replica(there))
@@ -709,12 +713,14 @@ test "whatever was restored, no deleted pile is back without a conflict or a war
           } else {
             expect outcome.stderr.contains(warning(pile, machine))
             warnings += 1
+            if ok("here show {pile}").contains("set the volume") { warned_loads += 1 }
           }
         }
       }
     })
 
     expect conflicts > 0 and warnings > 0
+    expect (warned_loads > 0) == has_loads
   })
 }
 
@@ -971,5 +977,30 @@ test "show takes each version in turn, and orders a machine's loads by number" w
       "truck:1 hauled 40",
       "saw:1 has the vector fwd=1 saw=1 truck=0",
     ]
+  })
+}
+
+test "a load that puts a deleted pile back doesn't bring the loads that it missed" with scenarios {
+  with_pile(() => {
+    copy_replica("truck", "backup")
+    run_all(["fwd stack R12 --volume 18", "fwd delete R12", "fwd sync truck", "fwd sync saw"])
+    copy_replica("backup", "truck")
+    _ = ok("truck haul R12 --volume 40")
+    expect run_command("truck sync fwd") == synced("fwd", warning("R12", "truck"))
+    expect ok("fwd stack R12 --volume 5") == "stacked 5 on R12, now 65\n"
+  })
+}
+
+// The exact repeat is the open question in NOTES.md.
+test "a load that reuses a number is refused, unless it's an exact repeat" with scenarios {
+  (load, exit_code) =
+    each(("haul R12 --volume 40", 0), ("haul R12 --volume 41", 1), ("stack R12 --volume 40", 1))
+  with_pile(() => {
+    copy_replica("truck", "backup")
+    run_all(["truck haul R12 --volume 40", "truck sync fwd"])
+    copy_replica("backup", "truck")
+    _ = ok("truck {load}")
+    expect run_command("truck sync fwd").exit_code == exit_code
+    expect rows("fwd") == ["ok truck:1 60 pine km4"]
   })
 }

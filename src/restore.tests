@@ -4,9 +4,10 @@
 import random
 import ./changes { Change, Resolution }
 import ./fleet { Fleet }
+import ./loads { Movement }
 import ./piles { CubicMeters, Patch, Pile }
 import ./replica { Mismatch, Replica, sync_warnings }
-import ./versions { Version, is_conflict, is_deleted }
+import ./versions { Version, branches, is_conflict, is_deleted, tally_of }
 
 const max_machines = 4
 type FleetSize = Int where 2 <= it <= max_machines
@@ -17,12 +18,14 @@ data Step { machine: Machine, action: Action }
 
 type Action =
   | change(PileName, choice: u8)
+  | load(PileName, is_haul: Bool)
   | receive(from: Machine)
   | back_up
   | restore(choice: u8)  // A machine's first backup is empty, like a replica that's made again.
 
 // An edit's id is its position in `World.edits`. `earlier` has all that its author had received.
-data Edit { name: PileName, version: Version, earlier: Set<Int> }
+// A load has the entry that it was made on, and the loads that counted there until then.
+data Edit { name: PileName, version: Version, earlier: Set<Int>, on: Int?, counted: Set<Int> }
 
 // A replica, the ids of the edits that have reached it, and those it has heard each machine has.
 data Directory { replica: Replica, received: Set<Int>, heard: List<Set<Int>> }
@@ -50,6 +53,7 @@ fn World.step(edit self, step: Step) {
   machine = step.machine % @directories.size
   match step.action {
     :change(name, choice) => @change(machine, name, choice)
+    :load(name, is_haul) => @load(machine, name, if is_haul { :hauled(1) } else { :stacked(1) })
     :receive(from) => @send(from % @directories.size, machine)
     :back_up => @backups[machine].push(@directories[machine])
     :restore(choice) => {
@@ -62,14 +66,19 @@ fn World.step(edit self, step: Step) {
 
 // Makes one of the changes that the pile's state allows.
 fn World.change(edit self, machine: Int, name: PileName, choice: Int) {
-  edit directory = @directories[machine]
-  held = copy directory.replica.versions_of(name.name)
+  held = @replica(machine).versions_of(name.name)
 
   // With only two volumes, a restored machine sometimes repeats an edit exactly.
   volume = CubicMeters.units(choice % 2)
   change: Change = if is_conflict(held) {
-    kept = held[choice % held.size]
-    :resolve(Resolution { kept: [kept], dropped: [held.filter(version => version != kept)] })
+    var dropped = branches(held)
+    kept = dropped.remove(choice % dropped.size)
+    is_overdrawn = tally_of(kept) is some(tally) and tally.liters() < 0
+    :resolve(Resolution {
+      kept,
+      dropped,
+      patch: if is_overdrawn { Patch { volume } } else { Patch {} },
+    })
   } else if is_deleted(held) {
     :add(Pile { location: "km 4", species: "pine", volume })
   } else if choice % 4 < 2 {
@@ -78,9 +87,37 @@ fn World.change(edit self, machine: Int, name: PileName, choice: Int) {
     :update(Patch { volume })
   }
 
+  @write(machine, name, change, none, Set())
+}
+
+fn World.load(edit self, machine: Int, name: PileName, movement: Movement) {
+  held = @replica(machine).versions_of(name.name)
+  if is_conflict(held) or is_deleted(held) { return }
+
+  latest =
+    @latest_ids(@directories[machine].received, name).filter(id => held.has(@edits[id].version))
+  @write(machine, name, :load(movement), @edits[latest[0]].on else latest[0], @counted(latest))
+}
+
+// Returns the loads among these edits, and those that their drivers saw in the pile's volume.
+fn World.counted(self, ids: [Int]) -> Set<Int> {
+  Set.of(
+    ids.filter(id => @edits[id].on is not none) + ids.flat_map(id => @edits[id].counted.keys())
+  )
+}
+
+fn World.write(
+  edit self,
+  machine: Int,
+  name: PileName,
+  change: Change,
+  on: Int?,
+  take counted: Set<Int>,
+) {
+  edit directory = @directories[machine]
   directory.replica.apply(name.name, change)
   version = directory.replica.versions_of(name.name)[0]
-  made = Edit { name, version, earlier: directory.received }
+  made = Edit { name, version, earlier: directory.received, on, counted }
   @edits.push_unique(made)
   directory.received.add(@edits.find(made) else panic("it was just added"))
 }
@@ -140,7 +177,7 @@ pub fn World.replica(self, machine: Int) -> read Replica { @directories[machine]
 fn World.values_after_sync(self, here: Int, there: Int, name: PileName) -> List<Edit> {
   @latest_ids(@directories[here].received.union(@directories[there].received), name)
     .map(id => @edits[id])
-    .filter(made => made.version.content is :pile(_))
+    .filter(made => made.version.content is not :deleted)
 }
 
 fn Edit.pile_and_machine(self) -> (Text, Text) { (@name.name, "m{@version.author}") }
@@ -188,13 +225,41 @@ pub fn World.warnings(self, here: Int, there: Int) -> List<(Text, Text)> {
 }
 
 fn without_markers(versions: [Version]) -> Set<Version> {
-  Set.of(versions.filter(version => version.content is :pile(_)))
+  Set.of(versions.filter(version => version.content is not :deleted))
 }
 
 // No edit that has reached a replica is lost, and none that was replaced or deleted comes back.
 fn World.check(self, directory: Directory, name: PileName) {
   expect without_markers(directory.replica.versions_of(name.name))
     == without_markers(@latest(directory.received, name))
+
+  @check_loads(directory, name)
+}
+
+// A load only counts on its own entry, once, and does so until a change that knew of it replaces
+// it.
+fn World.check_loads(self, directory: Directory, name: PileName) {
+  ids = directory.received.keys().filter(id => @edits[id].name == name)
+  var counted = Set<Int>()
+  for branch in branches(directory.replica.versions_of(name.name)) {
+    tally = tally_of(branch) else continue
+    expected = @counted(ids.filter(id => branch.has(@edits[id].version)))
+    expect tally.loads.size == expected.size
+    for id in expected {
+      expect @edits[@edits[id].on else panic("it's a load")].version.entry() == tally.entry
+      expect tally.loads.any(load => {
+        directory.replica.edit_label(load.machine, load.number)
+          == directory.replica.label(@edits[id].version)
+      })
+    }
+
+    counted.add_all(expected)
+  }
+
+  replacements = ids.filter(id => @edits[id].on is none)
+  for load in ids.filter(id => @edits[id].on is not none) {
+    expect counted.has(load) or replacements.any(id => @edits[id].earlier.has(load))
+  }
 }
 
 // Syncs until nothing changes. Machines that have the same edits then have to hold the same piles.
@@ -251,11 +316,47 @@ test "restores lose no edit and bring no pile back, over long runs" {
   }
 }
 
+fn random_load(edit rng: random.Rng, machines: FleetSize) -> Step {
+  Step { machine: rng.below(machines), action: :load(:p, rng.below(2) == 0) }
+}
+
+test "restores lose no load and count none twice, over long runs" {
+  machines = each(2..=max_machines)
+  for seed in 0..500 {
+    var world = World(machines), rng = random.new(u64(seed))
+    for _ in 0..30 * machines {
+      world.step(random_step(edit rng, machines))
+      if rng.below(4) == 0 { world.step(random_load(edit rng, machines)) }
+    }
+
+    world.expect_to_converge()
+  }
+}
+
+// Puts a pile in every backup, since a load can't miss a deletion unless there's a pile to make it
+// on.
+fn World.start_with_pile(edit self) {
+  @change(0, :p, 0)
+  for machine in 0..@directories.size {
+    @send(0, machine)
+    @backups[machine] = [@directories[machine]]
+  }
+}
+
+// Loads on top of the other steps would fork most restored machines before a marker could go.
+fn World.load_in_place_of_edit(self, step: Step) -> Step {
+  :change(name, choice) = step.action else return step
+  held = @replica(step.machine).versions_of(name.name)
+  if is_conflict(held) or is_deleted(held) or choice % 4 < 2 { return step }
+  Step { ..step, action: :load(name, choice % 2 == 0) }
+}
+
 // Draws runs, and calls `check` whenever two machines meet that won't be refused a sync.
-pub fn each_drawn_sync(runs: Int, check: fn(World, Int, Int)) {
+pub fn each_drawn_sync(runs: Int, has_loads: Bool, check: fn(World, Int, Int)) {
   for seed in 0..runs {
     machines = 2 + seed % (max_machines - 1)
     var world = World(machines), rng = random.new(u64(seed))
+    if has_loads { world.start_with_pile() }
     for _ in 0..30 * machines {
       step = random_step(edit rng, machines)
       if step.action is :receive(from)
@@ -267,7 +368,7 @@ pub fn each_drawn_sync(runs: Int, check: fn(World, Int, Int)) {
         check(world, from, step.machine)
       }
 
-      world.step(step)
+      world.step(if has_loads { world.load_in_place_of_edit(step) } else { step })
     }
   }
 }
