@@ -170,8 +170,13 @@ test "a reader that goes away ends the tool with 141" with scenarios {
 }
 
 test "whatever fails, a change is whole or absent, and lasts once it's confirmed" with scenarios {
-  command =
-    each("a add q --location km9 --species oak --volume 7", "a edit p --volume 40", "a delete p")
+  command = each(
+    "a add q --location km9 --species oak --volume 7",
+    "a edit p --volume 40",
+    "a delete p",
+    "a stack p --volume 18",
+    "a haul p --volume 60",
+  )
   with_fleet(() => check_all_or_nothing(command, reads: ["a list"]))
 }
 
@@ -370,6 +375,7 @@ table Concurrent | arguments: Str {
   add            | "a add q --location km9 --species oak --volume 7"
   update         | "a edit p --volume 40"
   delete         | "a delete p"
+  load           | "a haul p --volume 30"
   list           | "a list"
   sync           | "a sync b"
   sync_back      | "b sync a"
@@ -1002,5 +1008,22 @@ test "a load that reuses a number is refused, unless it's an exact repeat" with 
     _ = ok("truck {load}")
     expect run_command("truck sync fwd").exit_code == exit_code
     expect rows("fwd") == ["ok truck:1 60 pine km4"]
+  })
+}
+
+test "whatever fails in a sync, each load counts once when it's run again" with scenarios {
+  side = each("fwd", "truck")
+  with_pile(() => {
+    stack_and_haul()
+    check_all_or_nothing("truck sync fwd", reads: ["{side} show R12"])
+  })
+}
+
+test "a pile that the first release saved takes loads" with scenarios {
+  with_fleet(() => {
+    write_file("a/replica", codec.from_base64(first_release_file) else panic("it's base64"))
+    run_all(["a resolve p --keep a:3 --drop b:1", "a sync c"])
+    run_all(["a stack p --volume 18", "c haul p --volume 40", "a sync c"])
+    expect rows("c") == ["ok a:6,c:1 18.5 pine km4"]
   })
 }

@@ -1,7 +1,7 @@
 #!/bin/sh
-# Three drivers add, edit and delete piles and sync with each other at the same time, while their
-# commands are killed after a few milliseconds. Every change that was confirmed, and every conflict,
-# has to end up on every machine.
+# Three drivers add, edit and delete piles, stack on one pile and sync with each other at the same
+# time, while their commands are killed after a few milliseconds. Every change that was confirmed,
+# and every conflict, has to end up on every machine, and every load has to count once.
 set -eu
 
 # Runs a command that may be killed, and succeeds if it wasn't. Any other failure is recorded.
@@ -33,6 +33,14 @@ change_or_kill() {
   echo "$pile $wanted" >> "expected.$machine"
 }
 
+# Stacks one load, as README.md says to: if it isn't confirmed, it's repeated unless `show` has it.
+stack_or_kill() {
+  run_or_kill "$limit" "$1" stack shared --volume 1 && return
+  if [ "$("$PROGRAM" "$1" show shared | grep -c "^$1:.* stacked")" -lt "$round" ]; then
+    "$PROGRAM" "$1" stack shared --volume 1 > /dev/null
+  fi
+}
+
 drive() {
   round=0
   for _ in 1 2 3 4 5 6 7 8; do
@@ -45,6 +53,7 @@ drive() {
         1) change_or_kill "$1" ok:2, edit "old-$1$round" --volume 2 ;;
         2) change_or_kill "$1" "" delete "old-$1$round" ;;
       esac
+      stack_or_kill "$1"
       run_or_kill "$limit" "$1" sync "$2" || true
     done
   done
@@ -56,6 +65,7 @@ for machine in a b c; do
     "$PROGRAM" a add "old-$machine$round" --location km4 --species pine --volume 1 > /dev/null
   done
 done
+"$PROGRAM" a add shared --location km4 --species pine --volume 0
 "$PROGRAM" a sync b
 "$PROGRAM" a sync c
 
@@ -66,6 +76,7 @@ done
 "$PROGRAM" c edit old-b3 --volume 5
 echo "old-a3 conflict:3,conflict:-," > expected.conflicts
 echo "old-b3 conflict:4,conflict:5," >> expected.conflicts
+echo "shared ok:$((3 * 64))," > expected.loads
 
 drive a b &
 drive b c &
@@ -83,7 +94,7 @@ for pile in $(cat confirmed.a confirmed.b confirmed.c); do
   grep -q "^$pile  *ok " list.a || { echo "$pile was confirmed, and then lost"; exit 1; }
 done
 cat expected.* > expected
-[ "$(wc -l < expected)" -eq $((3 * 43 + 2)) ] || { echo "a driver stopped early"; exit 1; }
+[ "$(wc -l < expected)" -eq $((3 * 43 + 3)) ] || { echo "a driver stopped early"; exit 1; }
 while read -r pile wanted; do
   found=$(state_of "$pile" < list.a)
   [ "$found" = "$wanted" ] || { echo "$pile is '$found', and should be '$wanted'"; exit 1; }

@@ -2,12 +2,13 @@
 import error
 import exec
 import /src/fleet { Fleet }
-import /src/piles { Patch, Pile }
+import /src/piles { CubicMeters, Patch, Pile }
 import /src/replica { Replica }
 import /src/storage
 
 const machines = 20
 const pile_count = 100_000
+const load_count = 20_000
 
 // One machine edits a tenth of the piles, and another deletes those and another tenth.
 fn make_replicas() {
@@ -34,6 +35,35 @@ fn make_replicas() {
   third.receive(copied)
   storage.create("third", third)
   storage.create("unaware", first)
+}
+
+// Every machine makes its share of the loads on one pile, and then one more that knows of them all.
+// The first has also stacked on each of many other piles.
+fn make_loaded_replicas() {
+  fleet = Fleet.parse(List.filled_by(machines, machine => "m{machine.zero_pad(2)}").join(","))
+  pile = Pile { location: "km 4", species: "pine", volume: 50 }
+  largest = CubicMeters.units(Int.max_value())
+  var first = Replica.new(fleet, 0)
+  first.apply("busy", :add(pile))
+
+  var others = List.filled_by(machines - 1, other => Replica.new(fleet, other + 1))
+  for loads in [load_count / machines, 1] {
+    for edit other in others {
+      other.receive(first)
+      for _ in 0..loads { other.apply("busy", :load(:stacked(largest))) }
+    }
+
+    for _ in 0..loads { first.apply("busy", :load(:stacked(largest))) }
+    for other in others { first.receive(other) }
+  }
+
+  for number in 0..pile_count {
+    first.apply("p{number}", :add(pile))
+    first.apply("p{number}", :load(:stacked(18)))
+  }
+
+  storage.create("loaded", first)
+  storage.create("behind", others[0])
 }
 
 fn check(command: Command, expected_lines: Int) {
@@ -64,4 +94,12 @@ fn main() {
   check("{program} first delete p0", 1)
   check("{program} first add p0 --location km4 --species fir --volume 2", 1)
   check_warnings("{program} third sync unaware", pile_count)
+
+  make_loaded_replicas()
+  check("{program} behind sync loaded", 1)
+  check("{program} behind list", 1 + 1 + pile_count)
+  check("{program} behind show busy", 3 + machines + 1 + load_count + machines)
+  check("{program} behind haul busy --volume 40", 1)
+  check("{program} behind stack p0 --volume 1", 1)
+  check("{program} behind edit p0 --species fir", 1)
 }
