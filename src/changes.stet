@@ -111,7 +111,7 @@ pub fn Change.applied_to(self, current: [Version]) -> Content {
     :resolve(resolution) => resolution.applied_to(current)
     :load(movement) => {
       tally = only_tally(current)
-      :loaded(Loading { entry: tally.entry, earlier: tally.loads, movement })
+      :loaded(Frozen.of(Loading { entry: tally.entry, earlier: tally.loads, movement }))
     }
   }
 }

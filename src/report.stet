@@ -135,20 +135,21 @@ fn pile_table(replica: Replica, names: [Text]) -> Text {
   for name in names {
     held = replica.versions_of(name)
     for branch in branches(held) {
-      rows.push([name, state(held), replica.branch_name(branch)] + content_cells(branch))
+      tally = tally_of(branch)
+      rows.push([name, state(held, tally), replica.branch_name(branch)] + content_cells(tally))
     }
   }
 
   unicode.format_table(rows, [:left, :left, :left, :right])
 }
 
-fn state(held: [Version]) -> Text {
+fn state(held: [Version], values: Tally?) -> Text {
   if is_conflict(held) { return "conflict" }
-  tally = tally_of(held) else return "deleted"
+  tally = values else return "deleted"
   if tally.liters() < 0 { "overdrawn" } else { "ok" }
 }
 
-fn content_cells(branch: [Version]) -> List<Text> {
-  tally = tally_of(branch) else return ["-", "-", "(deleted)"]
+fn content_cells(values: Tally?) -> List<Text> {
+  tally = values else return ["-", "-", "(deleted)"]
   [volume_text(tally.liters()), tally.entry.pile.species, tally.entry.pile.location]
 }

@@ -4,7 +4,9 @@ import ./loads { Entry, Load, Movement, Tally }
 import ./piles { Pile }
 import ./version_vector { Vector }
 
-pub type Content = pile(Pile) | deleted | loaded(Loading)
+// A Loading is behind a pointer, so that it doesn't make every version larger and every sync
+// slower.
+pub type Content = pile(Pile) | deleted | loaded(Frozen<Loading>)
 
 // A load, with the entry that it was made on and the loads that counted there until then. So it can
 // replace the versions that it descends from, like any other edit, and none of their wood is lost.
