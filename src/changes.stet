@@ -2,7 +2,7 @@
 import ./loads { Load, Movement, Tally }
 import ./piles { Patch, Pile }
 import ./versions {
-  Branch, Content, Loading, Version, are_loads_on_one_entry, is_conflict, is_counted, is_deleted,
+  Branch, Content, Loading, Version, are_in_one_branch, is_conflict, is_counted, is_deleted,
   is_split, net_liters, tally_of,
 }
 
@@ -42,7 +42,7 @@ spec fn Resolution.settles(self, current: [Version]) -> Bool {
   first = @kept.first() else return false
   (every part in @kept { current.has(part) })
     and (every version in current {
-      @kept.has(version) == (version == first or are_loads_on_one_entry(version, first))
+      @kept.has(version) == are_in_one_branch(version, first)
         and @kept.has(version) != @drops(version)
     })
     and can_patch(@kept, @patch)

@@ -75,17 +75,44 @@ fn Version.adds_up_with(self, other: Version) -> Bool {
 // What a driver sees as one version: an entry, a marker, or all of the latest loads on one entry.
 pub type Branch = List<Version>
 
+pub spec fn are_in_one_branch(first: Version, second: Version) -> Bool {
+  first == second or are_loads_on_one_entry(first, second)
+}
+
 pub fn Version.shares_branch_with(self, other: Version) -> Bool {
-  claim result == (self == other or are_loads_on_one_entry(self, other))
+  claim result == are_in_one_branch(self, other)
 
   self == other or @adds_up_with(other)
+}
+
+// Each version is in a branch, with just the versions that it adds up with, and no branch is
+// repeated.
+spec fn are_branches(found: [Branch], held: [Version]) -> Bool {
+  (every branch in found { branch.size > 0 and held.has(branch[0]) })
+    and (every branch in found {
+      every version: Version {
+        branch.has(version) == (held.has(version) and are_in_one_branch(version, branch[0]))
+      }
+    })
+    and (every version in held {
+      any branch in found { branch.has(version) }
+    })
+    and every at in 0..found.size {
+      every before in 0..at { not are_in_one_branch(found[at][0], found[before][0]) }
+    }
 }
 
 // Replicas hold versions in the order that they arrived. All of them get the same branches from
 // this, in order of their first machine, and each with its parts in order of machine.
 pub fn branches(held: [Version]) -> List<Branch> {
+  claim are_branches(result, held)
+
   var found = List<Branch>()
-  for version in take held.sorted_by(version => version.author) {
+  sorted = held.sorted_by(version => version.author)
+  spec in_order = sorted
+  for done, version in take sorted {
+    invariant are_branches(found, in_order[..done])
+
     if found.find_where(branch => branch[0].shares_branch_with(version)) is some(at) {
       found[at].push(version)
     } else {
@@ -107,6 +134,8 @@ pub fn Version.entry(self) -> Entry? {
 
 // Returns this version's own load, after those that it knew of.
 fn Version.loads(self) -> List<Load> {
+  claim result == loads_of(self)
+
   :loaded(loading) = @content else return []
   loading.earlier
     + [Load { machine: @author, number: @vector.counts[@author], movement: loading.movement }]
@@ -114,9 +143,23 @@ fn Version.loads(self) -> List<Load> {
 
 // Returns the entry of these versions, and each of their loads once, by machine and then by number.
 pub fn tally_of(parts: [Version]) -> Tally? {
+  claim result?.entry == if parts.first() is some(first) { first.entry() } else { none }
+  claim if result is some(tally) {
+    (every load: Load { tally.loads.has(load) == is_counted(load, parts) })
+      and tally.loads.all_distinct(load => load)
+      and tally.loads.sum(load => load.movement.exact_liters()) == net_liters(parts)
+  }
+
   entry = try (try parts.first()).entry()
-  loads = Set.of(parts.flat_map(part => part.loads())).keys()
-  Tally { entry, loads: loads.sorted_by(load => (load.machine, load.number)) }
+  all = parts.flat_map(part => part.loads())
+  prove every load: Load { all.has(load) == is_counted(load, parts) }
+  var loads = Set.of(all).keys()
+  spec unsorted = loads
+  loads.sort_by(load => (load.machine, load.number))
+  proof permutation_distinct(loads, unsorted, load => load)
+  prove every load: Load { loads.has(load) == is_counted(load, parts) }
+  proof adds_up_to_net(loads, parts)
+  Tally { entry, loads }
 }
 
 // One of the versions is this load, or knew of it on its own entry.
@@ -124,7 +167,7 @@ pub spec fn is_counted(load: Load, parts: [Version]) -> Bool {
   any part in parts { loads_of(part).has(load) }
 }
 
-spec fn loads_of(version: Version) -> [Load] {
+pub spec fn loads_of(version: Version) -> [Load] {
   :loaded(loading) = version.content else return []
   number = version.vector.counts.get(version.author) else return []
   loading.earlier + [Load { machine: version.author, number, movement: loading.movement }]
@@ -136,7 +179,45 @@ pub spec fn net_liters(parts: [Version]) -> Int {
 }
 
 spec fn without_repeats(loads: [Load]) -> [Load] {
+  claim every load: Load { result.has(load) == loads.has(load) }
+  claim result.all_distinct(load => load)
+
   last = loads.last() else return []
   before = without_repeats(loads[..loads.size - 1])
   if before.has(last) { before } else { before + [last] }
+}
+
+// Any list that has each counted load once gives the same sum, whatever its order.
+proof fn adds_up_to_net(loads: [Load], parts: [Version]) {
+  require loads.all_distinct(load => load)
+  require every load: Load { loads.has(load) == is_counted(load, parts) }
+
+  claim loads.sum(load => load.movement.exact_liters()) == net_liters(parts)
+
+  spec counted = without_repeats(parts.flat_map(part => loads_of(part)))
+  prove every load: Load { counted.has(load) == loads.has(load) }
+  prove every load in loads + counted { loads.count_of(load) == counted.count_of(load) } by {
+    occurs_once(loads, load)
+    occurs_once(counted, load)
+  }
+
+  permutation_sum(loads, counted, load => load.movement.exact_liters())
+}
+
+proof fn occurs_once(loads: [Load], load: Load) {
+  require loads.all_distinct(each => each)
+
+  claim loads.count_of(load) == if loads.has(load) { 1 } else { 0 }
+}
+
+// Rule 6. The order in which a branch's parts arrived doesn't affect its volume.
+pub proof fn same_parts_same_volume(first: [Version], second: [Version]) {
+  require every version: Version { first.has(version) == second.has(version) }
+
+  claim net_liters(first) == net_liters(second)
+
+  spec counted = without_repeats(first.flat_map(part => loads_of(part)))
+  prove every load: Load { counted.has(load) == is_counted(load, first) }
+  prove every load: Load { is_counted(load, second) == is_counted(load, first) }
+  adds_up_to_net(counted, second)
 }

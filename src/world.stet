@@ -9,7 +9,7 @@ import ./changes { Change }
 import ./fleet { Fleet }
 import ./piles { Line }
 import ./replica { Replica, Warning, is_current, is_merged, is_spent }
-import ./versions { Version, is_conflict, is_deleted }
+import ./versions { Version, are_loads_on_one_entry, is_conflict, is_deleted }
 
 pub type World {
   pub readonly replicas: List<Replica>,
@@ -106,7 +106,7 @@ spec fn is_latest(version: Version, replica: Replica, written: [Version]) -> Boo
 }
 
 // Rule 2. Two changes that a machine has seen, and that nobody has built on as far as it knows, are
-// both there as a conflict, unless both are deletions.
+// both there as a conflict, unless both are deletions, or both are loads on one entry.
 pub proof fn independent_changes_conflict(
   world: World,
   machine: Size,
@@ -118,7 +118,9 @@ pub proof fn independent_changes_conflict(
   require is_latest(second, world.replicas[machine], world.written)
 
   claim world.held_by(machine).has(first) and world.held_by(machine).has(second)
-  claim first == second or is_conflict(world.held_by(machine))
+  claim first == second
+    or are_loads_on_one_entry(first, second)
+    or is_conflict(world.held_by(machine))
 
   latest_is_held(world.replicas[machine], world.pile, world.written, first)
 }
