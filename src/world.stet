@@ -3,13 +3,14 @@
 // A World has one real Replica for each machine, in a fleet of any size. It starts empty, and only
 // changes by the real `apply` and `receive`, so its claims hold after any series of those. A sync
 // is three receives, and one that's cut off is fewer. No replica is ever restored or made again.
-part proofs/counts, proofs/held
+part proofs/counts, proofs/held, proofs/counted
 
 import ./changes { Change }
 import ./fleet { Fleet }
+import ./loads { Load }
 import ./piles { Line }
 import ./replica { Replica, Warning, is_current, is_merged, is_spent }
-import ./versions { Version, are_loads_on_one_entry, is_conflict, is_deleted }
+import ./versions { Version, are_loads_on_one_entry, is_conflict, is_counted, is_deleted, loads_of }
 
 pub type World {
   pub readonly replicas: List<Replica>,
@@ -28,6 +29,8 @@ pub type World {
   claim every replica in @replicas { orders(replica, @written) }
   claim has_distinct_vectors(@written)
   claim every replica in @replicas { holds_latest(replica, @pile, @written) }
+  claim has_distinct_numbers(@written)
+  claim every version in @written { carries_its_loads(version, @written) }
 
 pub fn World.new(fleet: Fleet, take pile: Line) -> World {
   replicas = List.filled_by(fleet.names.size, machine => Replica.new(fleet, machine))
@@ -53,6 +56,8 @@ pub fn World.change(edit self, machine: Size, name: Line, change: Change) {
   proof change_keeps_counts(@replicas, @written, machine, replica, version)
   proof if name == @pile {
     change_holds_latest(replica, @pile, @written, version)
+    change_keeps_numbers(@replicas[machine], @written, version)
+    change_carries_loads(@replicas[machine], @pile, @written, version)
     prove every other in @replicas {
       other.machine == machine or holds_latest(other, @pile, @written + [version])
     } by {
@@ -185,4 +190,75 @@ pub proof fn never_warns(world: World, from: Size, to: Size, warning: Warning) {
   require from < world.replicas.size and to < world.replicas.size and warning.pile == world.pile
 
   claim not warning.is_due(world.replicas[to], world.replicas[from])
+}
+
+// `version` is the edit that recorded this load.
+spec fn records(version: Version, load: Load) -> Bool {
+  version.content is :loaded(loading)
+    and load.machine == version.author
+    and version.vector.counts.get(version.author) == load.number
+    and load.movement == loading.movement
+}
+
+// Rules 11 and 12. A load that has reached a machine counts there, on the entry that it was made
+// on, until the machine gets an entry or a deletion whose driver had that load.
+pub proof fn load_counts_until_replaced(world: World, machine: Size, made: Version, load: Load) {
+  require machine < world.replicas.size
+  require world.written.has(made)
+    and records(made, load)
+    and has_seen(world.replicas[machine], made)
+  require every other in world.written {
+    other.content is :loaded(_)
+      or not (has_seen(world.replicas[machine], other) and other.vector.is_after(made.vector))
+  }
+
+  claim any latest in world.held_by(machine) {
+    are_loads_on_one_entry(latest, made) and loads_of(latest).has(load)
+  }
+
+  spec replica = world.replicas[machine]
+  prove is_accounted_for(made, replica, world.pile, world.written)
+  prove replica.piles.has(world.pile)
+  if world.held_by(machine).first_where(held => held.vector.covers(made.vector)) is some(latest) {
+    prove world.written.has(latest) and has_seen(replica, latest)
+    prove latest.content is :loaded(_)
+    prove carries_its_loads(latest, world.written)
+    prove are_loads_on_one_entry(latest, made)
+  }
+}
+
+// Rules 11 and 12. Whatever counts in a version is a load that a driver made on its entry. It isn't
+// in that entry's volume as well, and the version knows of no entry or deletion that replaced it.
+pub proof fn only_its_own_loads_count(world: World, machine: Size, latest: Version, load: Load) {
+  require machine < world.replicas.size
+  require world.held_by(machine).has(latest) and loads_of(latest).has(load)
+
+  claim any made in world.written {
+    records(made, load)
+      and are_loads_on_one_entry(made, latest)
+      and latest.vector.covers(made.vector)
+      and every other in world.written {
+        other.content is :loaded(_)
+          or not (latest.vector.covers(other.vector) and other.vector.covers(made.vector))
+      }
+  }
+
+  prove world.written.has(latest) and carries_its_loads(latest, world.written)
+  prove any made in world.written { is_source_of(made, load, latest) }
+
+  if world.written.first_where(made => is_source_of(made, load, latest)) is some(made) {
+    prove carries_its_loads(made, world.written)
+    prove every other in world.written {
+      other.content is :loaded(_)
+        or not (latest.vector.covers(other.vector) and other.vector.covers(made.vector))
+    }
+  }
+}
+
+// Rule 11. Two loads are never taken for one, even if they have the same volume.
+pub proof fn loads_stay_apart(world: World, first: Version, second: Version, load: Load) {
+  require world.written.has(first) and world.written.has(second)
+  require records(first, load) and records(second, load)
+
+  claim first == second
 }

@@ -107,6 +107,7 @@ proof fn change_keeps_counts(
 
   claim orders(now, written) and orders(now, written + [made])
   claim has_distinct_vectors(written + [made])
+  claim every version in written { not version.vector.covers(made.vector) }
 
   prove every version in written { not version.vector.covers(made.vector) } by {
     spec author = replicas[version.author]
