@@ -151,13 +151,8 @@ pub fn tally_of(parts: [Version]) -> Tally? {
   }
 
   entry = try (try parts.first()).entry()
-  all = parts.flat_map(part => part.loads())
-  prove every load: Load { all.has(load) == is_counted(load, parts) }
-  var loads = Set.of(all).keys()
-  spec unsorted = loads
+  var loads = Set.of(parts.flat_map(part => part.loads())).keys()
   loads.sort_by(load => (load.machine, load.number))
-  proof permutation_distinct(loads, unsorted, load => load)
-  prove every load: Load { loads.has(load) == is_counted(load, parts) }
   proof adds_up_to_net(loads, parts)
   Tally { entry, loads }
 }
@@ -195,7 +190,8 @@ proof fn adds_up_to_net(loads: [Load], parts: [Version]) {
   claim loads.sum(load => load.movement.exact_liters()) == net_liters(parts)
 
   spec counted = without_repeats(parts.flat_map(part => loads_of(part)))
-  prove every load: Load { counted.has(load) == loads.has(load) }
+
+  // Each load is in both lists once, so one is a reordering of the other.
   prove every load in loads + counted { loads.count_of(load) == counted.count_of(load) } by {
     occurs_once(loads, load)
     occurs_once(counted, load)

@@ -244,7 +244,6 @@ pub proof fn only_its_own_loads_count(world: World, machine: Size, latest: Versi
   }
 
   prove world.written.has(latest) and carries_its_loads(latest, world.written)
-  prove any made in world.written { is_source_of(made, load, latest) }
 
   if world.written.first_where(made => is_source_of(made, load, latest)) is some(made) {
     prove carries_its_loads(made, world.written)

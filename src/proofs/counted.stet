@@ -16,8 +16,6 @@ proof fn change_keeps_numbers(was: Replica, written: [Version], made: Version) {
   require is_next_edit(made, was)
 
   claim has_distinct_numbers(written + [made])
-
-  prove every version in written { version.author != was.machine or has_seen(was, version) }
 }
 
 spec fn is_next_edit(made: Version, was: Replica) -> Bool {

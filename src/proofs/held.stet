@@ -238,5 +238,13 @@ proof fn merge_holds_latest(
     prove every other in now.versions_of(pile) { not other.vector.is_after(version.vector) } by {
       prove is_current(other, pile, was, sender)
     }
+
+    // Without these two steps, the prover only finds this by its longer search.
+    prove written.has(version) and has_seen(now, version) and now.piles.has(pile)
+    prove every other in written {
+      if has_seen(now, other) { not other.vector.is_after(version.vector) }
+    } by {
+      prove is_accounted_for(other, now, pile, written)
+    }
   }
 }
