@@ -18,17 +18,17 @@ data Options { directory: cli.File, command: Command }
 
 type Command =
   | init(machine: MachineName, Init)  // make an empty replica for this machine
-  | add(pile: TrimmedLine, NewPile)  // record a new pile
-  | update(pile: Line, NewValues)  // change some of a pile's fields
-  | stack(pile: Line, NewLoad)  // record a load that was stacked on a pile
-  | haul(pile: Line, NewLoad)  // record a load that was hauled from a pile
-  | delete(pile: Line)  // delete a pile
-  | list  // print the piles
-  | show(pile: Line)  // print a pile's versions, with their version vectors and loads
-  | sync(other_dir: cli.File)  // exchange changes with another machine's replica
-  | conflicts  // print the piles that have a conflict
-  | resolve(pile: Line, Choice)  // settle a conflict
-  | status  // print what each machine is known to have seen
+  | add(pile: TrimmedLine, NewPile)   // record a new pile
+  | update(pile: Line, NewValues)     // change some of a pile's fields
+  | stack(pile: Line, NewLoad)        // record a load that was stacked on a pile
+  | haul(pile: Line, NewLoad)         // record a load that was hauled from a pile
+  | delete(pile: Line)                // delete a pile
+  | list                              // print the piles
+  | show(pile: Line)                  // print a pile's versions, with their vectors and loads
+  | sync(other_dir: cli.File)         // exchange changes with another machine's replica
+  | conflicts                         // print the piles that have a conflict
+  | resolve(pile: Line, Choice)       // settle a conflict
+  | status                            // print what each machine is known to have seen
 
 data Init {
   fleet: Text,  // every machine's name, with commas between them
@@ -89,6 +89,10 @@ claim before storage.save(directory, replica) {
   }
 }
 
+spec fn Command.changes_pile(self) -> Bool {
+  self is :add(_, _) | :update(_, _) | :stack(_, _) | :haul(_, _) | :delete(_) | :resolve(_, _)
+}
+
 // The command asks for this change to the pile `name`.
 spec fn Command.means(self, name: Str, change: Change, replica: Replica) -> Bool {
   match self {
@@ -133,13 +137,7 @@ fn run(directory: Path, command: Command) -> Text {
   }
 
   // It's confirmed only once the changed replica has been saved there.
-  claim if succeeds
-      and command is :add(_, _)
-        | :update(_, _)
-        | :stack(_, _)
-        | :haul(_, _)
-        | :delete(_)
-        | :resolve(_, _) {
+  claim if succeeds and command.changes_pile() {
     any Replica.apply(changed, _, _) returned _ {
       last storage.save(to, saved) returned _
         and was_opened(directory, to)

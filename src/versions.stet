@@ -12,7 +12,8 @@ pub type Content = pile(Pile) | deleted | loaded(Frozen<Loading>)
 // replace the versions that it descends from, like any other edit, and none of their wood is lost.
 pub data Loading { entry: Entry, earlier: List<Load>, movement: Movement }
 
-// One edit of a pile. A version whose content is `deleted` is a deletion's marker.
+// One edit of a pile. A version whose content is `deleted` is a deletion's marker. What a driver
+// calls a version is a Branch, which may have several of these.
 //
 // `vector` counts all the edits that the author's machine had seen, of any pile, with this one.
 // Counts for each pile would start again once its marker had gone, and a new pile of the same name
