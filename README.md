@@ -1,13 +1,14 @@
 # piles
 
 Keeps a forestry machine's copy, or replica, of the fleet's roadside log piles in a directory, and
-syncs it with other machines' directories. Independent changes to one pile stay visible as a
-conflict, and deleted piles stay deleted.
+syncs it with other machines' directories. Loads that are stacked and hauled add up across machines.
+Other independent changes to one pile stay visible as a conflict, and deleted piles stay deleted.
 
 Build it with `stet build -o tmp/piles`, and put that on your PATH.
 
 ## Using it
-Give each machine a replica, with the same list of the fleet. Volumes are in cubic meters.
+Give each machine a replica, with the same list of the fleet. Volumes are in cubic meters, with
+up to three decimal places. The largest that can be entered is 9223372036854775.807.
 
     piles crane init crane --fleet crane,truck
     piles truck init truck --fleet crane,truck
@@ -49,6 +50,55 @@ numbers.
 A change is confirmed when its command exits with 0. It exits with 1 if it's refused, 2 for a wrong
 command line, and 3 for trouble with a file. After a 3 or a kill, the change is whole or absent.
 
+## A day with loads
+In the fleet `fwd,saw,truck`, every machine has R12 with 100 m³. Out of signal, the forwarder stacks
+on it and the truck hauls from it. Then they meet:
+
+    piles fwd stack R12 --volume 18      prints  stacked 18 on R12, now 118
+    piles truck haul R12 --volume 40     prints  hauled 40 from R12, now 60
+    piles truck sync fwd                 prints  synced with fwd: 0 conflicts
+    piles truck show R12
+
+Both now have this. The version is named for its latest loads.
+
+    PILE  STATE  VERSION        VOLUME  SPECIES  LOCATION
+    R12   ok     fwd:2,truck:1      78  pine     km4
+
+    fwd:2 has the vector fwd=2 saw=0 truck=0
+    truck:1 has the vector fwd=1 saw=0 truck=1
+    fwd:1 set the volume to 100
+    fwd:2 stacked 18
+    truck:1 hauled 40
+
+- **If a load wasn't confirmed, check `show` before you repeat it.** It may have been saved, and
+  would then count twice. Do that before you sync, since another driver's edit may take it in.
+- No haul is refused for its size. A pile that's below zero is listed as `overdrawn`.
+- An `edit` or a `resolve` starts afresh, with no loads, and carries the sum over unless you give
+  `--volume`. You have to give it if the sum is below zero, or above the largest volume.
+
+### Settling a conflict with a late load
+A load conflicts with an edit or a deletion that didn't know of it. Say the saw had synced with the
+forwarder, and changed the location, before the truck's haul reached it. `show` then prints:
+
+    PILE  STATE     VERSION  VOLUME  SPECIES  LOCATION
+    R12   conflict  saw:1       118  pine     km5
+    R12   conflict  truck:1      60  pine     km4
+
+    saw:1 has the vector fwd=2 saw=1 truck=0
+    truck:1 has the vector fwd=1 saw=0 truck=1
+    fwd:1 set the volume to 100
+    truck:1 hauled 40
+
+Neither volume is right, and the version that you drop takes its loads with it. So keep the edit,
+and give the volume with the late loads in it, which here is 118 less 40:
+
+    piles saw resolve R12 --keep saw:1 --drop truck:1 --volume 78
+
+A load is late if its number is above its machine's count in the edit's vector, as `truck:1` is
+above `truck=0`. The edit already knew of any others that are listed. If the edit's volume was
+measured after the late loads were made, leave them out too. `--keep` and `--drop` need a version's
+whole name, such as `fwd:2,truck:1`.
+
 ## If a sync warns
 A replica that was restored, copied or made again can edit a pile whose deletion it has missed. If
 the marker has gone, the sync keeps that edit, so the pile is back. It exits with 0 as usual, but
@@ -76,14 +126,23 @@ first prints this on standard error:
   1. Move its directory aside, and keep it, since it may have edits that no other replica has.
   2. `init` an empty directory. Once they all have one, sync it with every other machine.
   3. Compare `list` of the old directory and the new. Enter the lost changes again, deletions too.
+     Compare `show` to find the lost loads, and enter each of them on one machine only.
+- If a restored replica's first load exactly repeats the one that it made next before the restore,
+  the two count as one. That's another reason to sync before anything else.
+- A release from before loads refuses a replica that holds one, so update every machine first.
 - Each change rewrites one checksummed file. With 20 machines and 100,000 piles that's 13 MB, and
   an edit took 0.15 s and a sync 0.8 s. The file also keeps about 5 bytes for every edit ever made.
+  It keeps a pile's loads until the pile's next edit, at about 15 bytes each for each latest load.
 
 ## What's proved
 **For a whole fleet** of any size, after any series of edits and of whole or cut-off syncs
 (src/world.stet). This is of replicas in memory, none of which is ever restored or made again.
 - A machine keeps each edit that has reached it, until it gets a later change whose driver had that
-  edit. Independent changes are all kept as a conflict, unless they're all deletions.
+  edit. Independent changes are all kept. They're a conflict, unless they're all deletions, or all
+  loads on one entry, which is the `add`, `edit` or `resolve` that last gave the pile its values.
+- A load that has reached a machine counts there, on the entry that it was made on, until that
+  machine gets an entry or a deletion whose driver had the load. A version counts nothing but loads
+  that were made on its entry, and two loads are never taken for one.
 - A machine that has seen a deletion never again holds a version from before it.
 - A marker only goes once every machine really has seen it, and no conflicting edit is still on its
   way. A deleted pile's record goes as soon as every machine is known to have seen its markers.
@@ -95,10 +154,16 @@ first prints this on standard error:
 - A change is accepted exactly when the pile's state allows it. It writes one version, by this
   machine, with the values that were asked for. That descends from every version that it replaces,
   and other piles are left alone.
+- A version is an entry, a deletion, or all of the latest loads on one entry. Its volume is exactly
+  its entry's, plus what was stacked, less what was hauled. Each load counts once, however many of
+  the latest knew of it, and in whatever order those arrived.
+- An edit or a resolution that gives no volume carries that sum over, and is refused if the sum is
+  below zero or above the largest volume. No load is refused for its size.
 - A driver can only end a conflict by a resolution that names all of its versions, and only deletes
   a pile by `delete`, or by keeping a deletion.
 - A sync keeps every version that either side holds, unless a side holds a later one, or has seen
-  those values and no longer holds them. It lets in no other version.
+  those values and no longer holds them. It lets in no other version. Here, and for warnings, each
+  latest load is taken as a version by itself.
 - It then drops a pile exactly when all that's left is markers that every machine is known to have
   seen. What it knows of a third machine is just what the two sides knew.
 - A replica has one checksum for each edit that it has seen, and never changes one. Two machines of
@@ -113,8 +178,9 @@ first prints this on standard error:
 **For what's saved.** This stops at the calls to Stet's file library, which is trusted to make a
 save atomic and durable, and to keep to a directory that's open even if it's moved. It says nothing
 of other commands that run meanwhile.
-- `add`, `edit`, `delete` and `resolve` make the change that was given, once, to the replica that
-  they read. They only confirm it after a durable save of the changed replica to the same directory.
+- `add`, `edit`, `stack`, `haul`, `delete` and `resolve` make the change that was given, once, to
+  the replica that they read. They only confirm it after a durable save of the changed replica to
+  the same directory.
 - `init` only succeeds once it has saved an empty replica for that machine, as a new file.
 - `sync` only succeeds once it has saved both replicas, and they've seen the same edits. It only
   passes on a replica that it has saved, or has read from a directory that it has flushed.
@@ -127,16 +193,19 @@ of other commands that run meanwhile.
 ## What's only tested
 - Restores in a fleet. Drawn runs of one to five machines that catch up as described above agree
   with a slow model. Runs of two to four that don't catch up still lose no edit that a replica has
-  received, bring back no deleted values, and are refused exactly when a number was reused.
+  received, count no load twice, bring back no deleted values, and are refused exactly when a number
+  was reused for a different edit.
 - That in such runs a deleted pile only comes back with a conflict or a warning, unless the edit's
-  driver knew of the deletion. NOTES.md has a question about piles that were deleted twice.
-- The warnings' words and order, and that each is printed once.
+  driver knew of the deletion. If there were two, knowing of one is enough.
+- The warnings' words and order, that each is printed once, and that a sync goes through if they
+  can't be written.
+- The order of versions and loads, the state `overdrawn`, and writing a sum in decimal.
 - That a version is never held twice, which would look like a conflict.
 - Reading the command line and acting on it, the list of the fleet, the file's name, the names of
   versions such as `crane:2`, the reason that's given for a refusal, and all that's printed.
 - Kills, power cuts and failing disks, which are simulated at each file operation, and the locks
   that let commands run at the same time. Two scripts also kill the real program as it adds, edits,
-  deletes and resolves, and in syncs that make a conflict or drop a marker.
+  stacks, deletes and resolves, and in syncs that make a conflict or drop a marker.
 - That no edit is lost if directories trade names, or lock files are removed, while a command runs.
   Locks have never been tried across a real network mount.
 
