@@ -1,11 +1,10 @@
 # Notes
 
 ## Open questions about the spec
-- **If a restored replica repeats a load exactly, is that one load or two?** We say one, as for any
-  edit. Say the truck hauls 40, syncs, and is restored to just before that haul. If it hauls 40 from
-  the same pile before it does anything else, nothing tells the two apart, and they count once.
-  That's right if the driver was entering the lost load again. If it was a second trip, rule 11 is
-  broken. The alternative is to give each load a random tag, and refuse the sync in both cases.
+- **Should a rename end a conflict between two adds?** We say no. Say fwd adds R21 and renames it to
+  R12, while the truck, which never had that pile, adds an R21 of its own. Two adds of one name count
+  as one pile, so by rule 2 that's a conflict, and a driver who wants both has to add one again. The
+  alternative is to take them for two piles, which would count the wood twice if they're one.
 
 ## Rules that must always hold
 1. An edit that the command has confirmed is never lost, whenever the machine is killed or loses
@@ -27,15 +26,21 @@
     through even if its warning can't be written.
 11. Every confirmed load that has reached a machine counts exactly once there, however syncs are
     ordered, repeated or cut off, until an entry or deletion made knowing of it replaces it.
+    This has one limit. If a restored replica's first edit exactly repeats the load that it lost,
+    the two are one load, even if it was a second trip. Loads have no random tag.
 12. A load is never silently applied to another entry, or lost to a change that didn't know of it.
 13. Sums are exact, however large, and no sum makes a sync fail.
+14. A kill or a cut-off sync never leaves half of a rename, and a refused rename changes nothing.
+15. A rename changes no location, species or volume. It's the same pile, so all of these rules
+    follow it to its new name.
 
 ## Other rules
 - A pile is known by the name that its driver gives it, exactly as it's spelled. If two machines add
   the same name independently, that's a conflict. Names that only look alike are different piles.
-- A deleted pile's name can be used again at once.
-- An *entry* is an `add`, `edit` or `resolve` that gives a pile values. It starts with no loads. A
-  *load* is a `stack` or a `haul` of more than zero, on the entry that its replica then holds.
+- A deleted pile's name can be used again at once, and so can a renamed pile's old one.
+- An *entry* is an `add`, `edit`, `rename` or `resolve` that gives a pile values. It starts with no
+  loads. A *load* is a `stack` or a `haul` of more than zero, on the entry that its replica then
+  holds.
 - A load is its machine's next edit, and the rules for kills, markers, restores and the warning hold
   for it too. It's refused if the pile is missing or deleted, but never for its size.
 - Two independent deletions agree. Two independent entries conflict, even if their values are equal,
@@ -50,8 +55,18 @@
 - A pile that's below zero is `overdrawn`, unless it's `conflict`, and is otherwise like one that's
   `ok`. A pile at zero is `ok`.
 - Without `--volume`, an `edit` or a `resolve` carries the sum over. It's refused if `--volume`
-  wouldn't accept that sum.
-- A pile that has a conflict can't be edited, deleted or given a load until it's resolved.
+  wouldn't accept that sum. The same goes for every `rename`.
+- A pile that has a conflict can't be edited, renamed, deleted or given a load until it's resolved.
+- A rename is refused if the pile is missing or deleted, or if the new name is in use, even by that
+  pile. If both names are at fault, the message gives the old one.
+- A rename is one edit. Like any entry, it conflicts with an independent edit, load, deletion or
+  rename of that pile, and not with a change to a new pile that has taken the old name.
+- If a pile's versions have different names, it goes by that of the one that was renamed most often,
+  or of those, by the first name in order. Its other names are free. A marker or a warning gives the
+  name that the pile goes by.
+- A resolution gives the pile the kept version's name, unless another pile has that name.
+- If a sync leaves several piles with one name, they're listed and counted as one conflict.
+  Resolving it deletes all but the kept version's pile, with one edit for each pile.
 - A resolution is an edit like any other, so two independent ones can conflict in turn.
 - An edit counts even if it repeats the pile's values.
 - A marker that's part of a conflict stays until that's resolved, even if everyone has seen it.
@@ -81,4 +96,4 @@
   version's loads, it goes by each of the latest.
 - There's one warning for each such pile and machine, in order of pile and then of machine,
   whichever side starts the sync.
-- A replica's file that holds a load can't be read by a release from before loads, which says so.
+- A release from before renames can't read any file that this one has saved, and says so.
