@@ -14,8 +14,8 @@ pub fn History.new(machines: Size) -> History {
 }
 
 // Stands for an edit: its pile, its author, all that the author had seen, and what it wrote.
-pub fn checksum(name: Str, version: Version) -> u32 {
-  crc.crc32c(crc.crc32c(0, name), bytes.encode(version))
+pub fn checksum(key: Str, version: Version) -> u32 {
+  crc.crc32c(crc.crc32c(0, key), bytes.encode(version))
 }
 
 // This history has all of `earlier`'s checksums, each under the same machine and number.
@@ -32,14 +32,14 @@ pub spec fn History.agrees_with(self, other: History, machine: Int) -> Bool {
   every at in 0..min(ours.size, theirs.size) { ours[at] == theirs[at] }
 }
 
-pub fn History.record(edit self, name: Str, version: Version) {
+pub fn History.record(edit self, key: Str, version: Version) {
   claim @by_machine.size == old @by_machine.size
   claim every machine, was in old @by_machine {
     @by_machine[machine]
-      == if machine == version.author { was + [checksum(name, version)] } else { was }
+      == if machine == version.author { was + [checksum(key, version)] } else { was }
   }
 
-  @by_machine[version.author].push(checksum(name, version))
+  @by_machine[version.author].push(checksum(key, version))
 }
 
 // Returns the first machine whose edits differ, as far as both histories go.

@@ -13,6 +13,7 @@ pub type Replica {
   // For each machine, the edits that it's known to have made or received, even if they were since
   // replaced. This machine's own entry is exact, and the others may be out of date.
   pub readonly seen_by: List<Vector>,
+  // Each pile's versions, by a key that it keeps for life. That's the name that it was added under.
   pub readonly piles: Map<Line, List<Version>>,
   pub readonly history: History,
 }
@@ -56,8 +57,8 @@ pub fn Replica.seen(self) -> read Vector { @seen_by[@machine] }
 pub fn Replica.machine_name(self) -> Str { @fleet.names[@machine] }
 
 // Returns no versions if the replica has no record of the pile.
-pub fn Replica.versions_of(self, name: Str) -> [Version] {
-  if @piles.get(name) is some(held) { held } else { [] }
+pub fn Replica.versions_of(self, key: Str) -> [Version] {
+  if @piles.get(key) is some(held) { held } else { [] }
 }
 
 // Names a version by its machine and that machine's count of edits, as in "crane:7".
@@ -75,12 +76,10 @@ pub fn Replica.branch_name(self, parts: [Version]) -> Text {
 }
 
 // Makes the change as this machine's next edit.
-pub fn Replica.apply(edit self, name: Line, change: Change) {
-  claim succeeds == change.is_allowed((old self).versions_of(name))
+pub fn Replica.apply(edit self, key: Line, change: Change) {
+  claim succeeds == change.is_allowed((old self).versions_of(key))
   claim if fails { identical(self, old self) }
-  claim every other: Line {
-    other == name or @piles.get(other) == (old @piles).get(other)
-  }
+  claim every other: Line { other == key or @piles.get(other) == (old @piles).get(other) }
 
   // It counts as one edit, and tells this replica nothing about the other machines.
   claim if succeeds { @seen() == (old self).seen().advanced(@machine) }
@@ -88,12 +87,12 @@ pub fn Replica.apply(edit self, name: Line, change: Change) {
 
   // The new version is this machine's, holds what was asked for, and descends from all it replaces.
   claim if succeeds {
-    current = (old self).versions_of(name)
-    match @versions_of(name) {
+    current = (old self).versions_of(key)
+    match @versions_of(key) {
       [written] => written.author == @machine
         and change.asks_for(written.content, current)
         and written.vector == @seen()
-        and @history.by_machine[@machine].last() == checksum(name, written)
+        and @history.by_machine[@machine].last() == checksum(key, written)
         and every replaced in current { written.descends_from(replaced) }
       [] => @fleet.names.size == 1 and change.asks_for(:deleted, current)
       else => false
@@ -101,30 +100,30 @@ pub fn Replica.apply(edit self, name: Line, change: Change) {
   }
 
   // A conflict ends only by a resolution that names each of its versions.
-  claim if is_conflict((old self).versions_of(name)) {
-    every version in (old self).versions_of(name) {
-      @versions_of(name).has(version)
+  claim if is_conflict((old self).versions_of(key)) {
+    every version in (old self).versions_of(key) {
+      @versions_of(key).has(version)
         or (change is :resolve(choice) and (choice.kept.has(version) or choice.drops(version)))
     }
   }
 
   // Nothing is deleted unless the driver asks for that.
-  claim if succeeds and is_deleted(@versions_of(name)) {
+  claim if succeeds and is_deleted(@versions_of(key)) {
     change is :delete or (change is :resolve(choice) and is_deleted(choice.kept))
   }
 
-  content = change.applied_to(@versions_of(name))
+  content = change.applied_to(@versions_of(key))
   version = Version { author: @machine, vector: @seen().advanced(@machine), content }
   @seen_by[@machine] = version.vector
-  @history.record(name, version)
-  @piles[name] = [version]
+  @history.record(key, version)
+  @piles[key] = [version]
 
   // A machine that's alone in its fleet has nobody to wait for.
   prove if @fleet.names.size > 1 {
     not @seen_by[if @machine == 0 { 1 } else { 0 }].covers(@seen())
   }
 
-  if can_forget(@piles[name], @seen_by) { @piles.swap_remove(name) }
+  if can_forget(@piles[key], @seen_by) { @piles.swap_remove(key) }
 }
 
 // Returns true if the pile is deleted, and every machine is known to have seen that.
@@ -136,10 +135,10 @@ fn can_forget(held: [Version], seen_by: [Vector]) -> Bool {
 //
 // That isn't so of a marker, which may have gone by `can_forget`. If it turns up again, it goes for
 // the same reason, unless it's part of a conflict that a restored replica had lost sight of.
-fn Replica.has_discarded(self, name: Str, version: Version) -> Bool {
+fn Replica.has_discarded(self, key: Str, version: Version) -> Bool {
   version.content is not :deleted
     and @seen().covers(version.vector)
-    and not @versions_of(name).has(version)
+    and not @versions_of(key).has(version)
 }
 
 // Why two replicas can't be synced.
@@ -165,26 +164,26 @@ pub fn Replica.receive(edit self, other: Replica) {
 
   // Exactly the current versions are kept, so none is lost and no old one comes back.
   claim if succeeds {
-    every name: Line { is_merged(@piles, name, old self, other, @seen_by) }
+    every key: Line { is_merged(@piles, key, old self, other, @seen_by) }
   }
 
   // Two drivers who changed a pile independently both keep their work, unless both deleted it.
-  claim every name, held in old @piles {
+  claim every key, held in old @piles {
     if succeeds
         and held is [ours]
-        and other.versions_of(name) is [theirs]
+        and other.versions_of(key) is [theirs]
         and not (old self).seen().covers(theirs.vector)
         and not other.seen().covers(ours.vector)
         and (ours.content is not :deleted or theirs.content is not :deleted) {
-      @versions_of(name).has(ours) and @versions_of(name).has(theirs)
+      @versions_of(key).has(ours) and @versions_of(key).has(theirs)
     }
   }
 
   // Values that were deleted or replaced here never come back, whatever the other side holds.
-  claim every name, held in @piles {
+  claim every key, held in @piles {
     every version in held {
       if version.content is not :deleted and (old self).seen().covers(version.vector) {
-        (old self).versions_of(name).has(version)
+        (old self).versions_of(key).has(version)
       }
     }
   }
@@ -200,10 +199,10 @@ pub fn Replica.receive(edit self, other: Replica) {
 
   seen_by = @merged_seen_by(other)
   piles = @merged_piles(other, seen_by)
-  prove every name, held in piles {
+  prove every key, held in piles {
     every version in held { seen_by[@machine].covers(version.vector) }
   } by {
-    prove @versions_of(name).has(version) or other.versions_of(name).has(version)
+    prove @versions_of(key).has(version) or other.versions_of(key).has(version)
     prove @seen().covers(version.vector) or other.seen().covers(version.vector)
     prove seen_by[@machine].covers(@seen()) and seen_by[@machine].covers(other.seen())
   }
@@ -212,15 +211,15 @@ pub fn Replica.receive(edit self, other: Replica) {
 }
 
 // One of the two replicas holds this version of the pile, and neither has moved past it.
-pub spec fn is_current(version: Version, name: Str, first: Replica, second: Replica) -> Bool {
-  (first.versions_of(name).has(version) or second.versions_of(name).has(version))
-    and not has_moved_past(first, name, version)
-    and not has_moved_past(second, name, version)
+pub spec fn is_current(version: Version, key: Str, first: Replica, second: Replica) -> Bool {
+  (first.versions_of(key).has(version) or second.versions_of(key).has(version))
+    and not has_moved_past(first, key, version)
+    and not has_moved_past(second, key, version)
 }
 
 // The replica holds a later version, or has seen these values and no longer holds them.
-spec fn has_moved_past(replica: Replica, name: Str, version: Version) -> Bool {
-  held = replica.versions_of(name)
+spec fn has_moved_past(replica: Replica, key: Str, version: Version) -> Bool {
+  held = replica.versions_of(key)
   (any later in held { later.vector.is_after(version.vector) })
     or (version.content is not :deleted
       and replica.seen_by[replica.machine].covers(version.vector)
@@ -235,34 +234,33 @@ pub spec fn is_spent(version: Version, seen_by: [Vector]) -> Bool {
 // `piles` has just the pile's current versions, or no record of it if they're all spent markers.
 pub spec fn is_merged(
   piles: Map<Line, List<Version>>,
-  name: Str,
+  key: Str,
   first: Replica,
   second: Replica,
   seen_by: [Vector],
 ) -> Bool {
-  if piles.get(name) is some(held) {
-    (every version: Version {
-      held.has(version) == is_current(version, name, first, second)
-    }) and any version in held { not is_spent(version, seen_by) }
+  if piles.get(key) is some(held) {
+    (every version: Version { held.has(version) == is_current(version, key, first, second) })
+      and any version in held { not is_spent(version, seen_by) }
   } else {
     every version: Version {
-      if is_current(version, name, first, second) { is_spent(version, seen_by) }
+      if is_current(version, key, first, second) { is_spent(version, seen_by) }
     }
   }
 }
 
 fn Replica.merged_piles(self, other: Replica, seen_by: [Vector]) -> Map<Line, List<Version>> {
-  claim every name: Line { is_merged(result, name, self, other, seen_by) }
+  claim every key: Line { is_merged(result, key, self, other, seen_by) }
 
   var piles = Map<Line, List<Version>>()
-  names = @piles.keys() + other.piles.keys().filter(name => not @piles.has(name))
-  for at, name in names {
+  keys = @piles.keys() + other.piles.keys().filter(key => not @piles.has(key))
+  for at, key in keys {
     invariant every done: Line {
-      if piles.has(done) or names[..at].has(done) { is_merged(piles, done, self, other, seen_by) }
+      if piles.has(done) or keys[..at].has(done) { is_merged(piles, done, self, other, seen_by) }
     }
 
-    held = @merged_versions(other, name)
-    if not can_forget(held, seen_by) { piles[name] = held }
+    held = @merged_versions(other, key)
+    if not can_forget(held, seen_by) { piles[key] = held }
   }
 
   piles
@@ -276,13 +274,11 @@ fn Replica.merged_seen_by(self, other: Replica) -> List<Vector> {
   })
 }
 
-fn Replica.merged_versions(self, other: Replica, name: Str) -> List<Version> {
-  claim every version: Version {
-    result.has(version) == is_current(version, name, self, other)
-  }
+fn Replica.merged_versions(self, other: Replica, key: Str) -> List<Version> {
+  claim every version: Version { result.has(version) == is_current(version, key, self, other) }
 
-  merge(@versions_of(name), other.versions_of(name))
-    .filter(version => not @has_discarded(name, version) and not other.has_discarded(name, version))
+  merge(@versions_of(key), other.versions_of(key))
+    .filter(version => not @has_discarded(key, version) and not other.has_discarded(key, version))
 }
 
 // A deleted pile that a sync may be putting back, and the machine that changed it.
@@ -323,21 +319,21 @@ fn Replica.warnings_from(self, other: Replica) -> List<Warning> {
   claim every warning: Warning { result.has(warning) == warning.is_due(self, other) }
 
   var warnings = List<Warning>()
-  for name, held in other.piles {
+  for key, held in other.piles {
     invariant every warning: Warning {
       warnings.has(warning) == (not _rest.has(warning.pile) and warning.is_due(self, other))
     }
 
-    if @piles.has(name) { continue }
+    if @piles.has(key) { continue }
 
     suspects = held.filter(version => {
       version.content is not :deleted
         and not version.vector.covers(@seen_by[version.author])
-        and @merged_versions(other, name).has(version)
+        and @merged_versions(other, key).has(version)
     })
 
     warnings += suspects.map(version => Warning {
-      pile: name,
+      pile: key,
       machine_name: @fleet.names[version.author],
     })
   }
@@ -350,16 +346,16 @@ fn Replica.warnings_from(self, other: Replica) -> List<Warning> {
 pub proof fn missed_deletion_is_warned_of(
   replica: Replica,
   sender: Replica,
-  name: Line,
+  key: Line,
   marker: Version,
   values: Version,
 ) {
   require replica.fleet == sender.fleet
-  require is_spent(marker, replica.seen_by) and not replica.piles.has(name)
-  require values.content is not :deleted and is_current(values, name, replica, sender)
+  require is_spent(marker, replica.seen_by) and not replica.piles.has(key)
+  require values.content is not :deleted and is_current(values, key, replica, sender)
 
   claim values.vector.covers(marker.vector)
-    or Warning { pile: name, machine_name: replica.fleet.names[values.author] }.is_due(
+    or Warning { pile: key, machine_name: replica.fleet.names[values.author] }.is_due(
       replica, sender,
     )
 }

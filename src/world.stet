@@ -14,7 +14,7 @@ import ./versions { Version, are_loads_on_one_entry, is_conflict, is_counted, is
 
 pub type World {
   pub readonly replicas: List<Replica>,
-  // The pile that the claims follow. It can have any name, so they hold of every pile.
+  // The pile that the claims follow. It can have any key, so they hold of every pile.
   pub readonly pile: Line,
   // Every version of that pile that a driver has ever written, markers too.
   pub readonly written: List<Version>,
@@ -38,10 +38,10 @@ pub fn World.new(fleet: Fleet, take pile: Line) -> World {
 }
 
 // A driver changes any pile.
-pub fn World.change(edit self, machine: Size, name: Line, change: Change) {
+pub fn World.change(edit self, machine: Size, key: Line, change: Change) {
   require machine < @replicas.size
 
-  claim if succeeds and name == @pile {
+  claim if succeeds and key == @pile {
     @written.last() is some(made)
       and @written == old @written + [made]
       and change.asks_for(made.content, (old self).held_by(machine))
@@ -51,10 +51,10 @@ pub fn World.change(edit self, machine: Size, name: Line, change: Change) {
   }
 
   var replica = copy @replicas[machine]
-  replica.apply(name, change)
-  version = written_by(replica, name)
+  replica.apply(key, change)
+  version = written_by(replica, key)
   proof change_keeps_counts(@replicas, @written, machine, replica, version)
-  proof if name == @pile {
+  proof if key == @pile {
     change_holds_latest(replica, @pile, @written, version)
     change_keeps_numbers(@replicas[machine], @written, version)
     change_carries_loads(@replicas[machine], @pile, @written, version)
@@ -67,13 +67,13 @@ pub fn World.change(edit self, machine: Size, name: Line, change: Change) {
     other_pile_changes_nothing(replica, @replicas[machine], @pile, @written)
   }
 
-  if name == @pile { @written.push(version) }
+  if key == @pile { @written.push(version) }
   @replicas[machine] = replica
 }
 
 // Returns the version that was just written. A machine that's alone drops a marker at once.
-fn written_by(replica: Replica, name: Str) -> Version {
-  replica.versions_of(name).first()
+fn written_by(replica: Replica, key: Str) -> Version {
+  replica.versions_of(key).first()
     else Version { author: replica.machine, vector: replica.seen(), content: :deleted }
 }
 
