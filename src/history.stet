@@ -2,9 +2,10 @@
 //
 // That happens if its replica is restored from a backup, made again or copied, and is then edited.
 // Version vectors would take the new edit for the one that they already count, and drop it.
-import bytes
+import bytes { Bytes }
 import crc
-import ./versions { Version }
+import ./version_vector { Vector }
+import ./versions { Content, Version }
 
 // A checksum for each edit that a replica has seen, by machine and then in order.
 pub data History { by_machine: List<List<u32>> }
@@ -13,9 +14,24 @@ pub fn History.new(machines: Size) -> History {
   History { by_machine: List.filled(machines, List<u32>()) }
 }
 
+// A version as it was encoded before there were renames. An edit has to keep its checksum, or a
+// restored replica that repeated it with this release would be refused.
+data Unnamed { author: Size, vector: Vector, content: Content }
+Unnamed is Bytes
+
 // Stands for an edit: its pile, its author, all that the author had seen, and what it wrote.
 pub fn checksum(key: Str, version: Version) -> u32 {
-  crc.crc32c(crc.crc32c(0, key), bytes.encode(version))
+  encoded = if version.naming is none {
+    bytes.encode(Unnamed {
+      author: version.author,
+      vector: version.vector,
+      content: version.content,
+    })
+  } else {
+    bytes.encode(version)
+  }
+
+  crc.crc32c(crc.crc32c(0, key), encoded)
 }
 
 // This history has all of `earlier`'s checksums, each under the same machine and number.

@@ -129,8 +129,9 @@ spec fn was_loaded(path: Path, replica: Replica) -> Bool {
 fn run(directory: Path, command: Command) -> Text {
   // A change is made once, as the command gave it, to the replica that was read from the directory.
   claim Replica.apply.calls.size <= 1
-  claim before Replica.apply(replica, name, change) {
-    command.means(name, change, replica)
+  claim before Replica.apply(replica, key, change, name) {
+    command.means(key, change, replica)
+      and name is none
       and last storage.load(from) returned loaded
       and was_opened(directory, from)
       and identical(loaded, replica)
@@ -138,7 +139,7 @@ fn run(directory: Path, command: Command) -> Text {
 
   // It's confirmed only once the changed replica has been saved there.
   claim if succeeds and command.changes_pile() {
-    any Replica.apply(changed, _, _) returned _ {
+    any Replica.apply(changed, _, _, _) returned _ {
       last storage.save(to, saved) returned _
         and was_opened(directory, to)
         and identical(saved, changed)

@@ -997,7 +997,7 @@ test "a load that puts a deleted pile back doesn't bring the loads that it misse
   })
 }
 
-// The exact repeat is the open question in NOTES.md.
+// The exact repeat is the limit of rule 11 in NOTES.md.
 test "a load that reuses a number is refused, unless it's an exact repeat" with scenarios {
   (load, exit_code) =
     each(("haul R12 --volume 40", 0), ("haul R12 --volume 41", 1), ("stack R12 --volume 40", 1))
@@ -1025,5 +1025,22 @@ test "a pile that the first release saved takes loads" with scenarios {
     run_all(["a resolve p --keep a:3 --drop b:1", "a sync c"])
     run_all(["a stack p --volume 18", "c haul p --volume 40", "a sync c"])
     expect rows("c") == ["ok a:6,c:1 18.5 pine km4"]
+  })
+}
+
+// The last release before renames wrote this for fwd, once the truck had hauled 40 from R12.
+const file_with_load =
+  "hXoVbbeuyw/Y7PZiQ1IxMqEDfFOLZyz1wcclg1AdDivqoIOLZ2+iLPWBeuJDAQAAg29HTnNTohqghgFE"
+    + "cGluZUNrbTQAwRE/GUCcYIF64kMBAAECAIGzLGPqAaXKvcpA6gGxnJ+EgWqXY0Nmd2RDc2F3RXRydWNr"
+    + "owF64kMBAAFDAQAAQwEAAQOGNSQ="
+
+test "a load that an earlier release saved syncs, and an exact repeat of it is still one load"
+    with scenarios {
+  is_repeated = each(false, true)
+  with_pile(() => {
+    write_file("fwd/replica", codec.from_base64(file_with_load) else panic("it's base64"))
+    if is_repeated { _ = ok("truck haul R12 --volume 40") }
+    expect ok("truck sync fwd") == "synced with fwd: 0 conflicts\n"
+    expect rows("truck") == ["ok truck:1 60 pine km4"]
   })
 }

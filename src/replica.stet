@@ -5,7 +5,7 @@ import ./fleet { Fleet }
 import ./history { History, checksum }
 import ./piles { Line }
 import ./version_vector { Vector }
-import ./versions { Version, is_conflict, is_deleted, merge }
+import ./versions { Version, is_conflict, is_deleted, merge, next_naming, pile_name }
 
 pub type Replica {
   pub readonly fleet: Fleet,
@@ -61,6 +61,8 @@ pub fn Replica.versions_of(self, key: Str) -> [Version] {
   if @piles.get(key) is some(held) { held } else { [] }
 }
 
+pub fn Replica.name_of(self, key: Line) -> Line { pile_name(key, @versions_of(key)) }
+
 // Names a version by its machine and that machine's count of edits, as in "crane:7".
 pub fn Replica.label(self, version: Version) -> Text {
   @edit_label(version.author, version.vector.counts[version.author])
@@ -75,8 +77,8 @@ pub fn Replica.branch_name(self, parts: [Version]) -> Text {
   parts.map(part => @label(part)).join(",")
 }
 
-// Makes the change as this machine's next edit.
-pub fn Replica.apply(edit self, key: Line, change: Change) {
+// Makes the change as this machine's next edit. The pile keeps its name unless `name` is given.
+pub fn Replica.apply(edit self, key: Line, change: Change, name: Line? = none) {
   claim succeeds == change.is_allowed((old self).versions_of(key))
   claim if fails { identical(self, old self) }
   claim every other: Line { other == key or @piles.get(other) == (old @piles).get(other) }
@@ -91,6 +93,7 @@ pub fn Replica.apply(edit self, key: Line, change: Change) {
     match @versions_of(key) {
       [written] => written.author == @machine
         and change.asks_for(written.content, current)
+        and written.name(key) == (name else (old self).name_of(key))
         and written.vector == @seen()
         and @history.by_machine[@machine].last() == checksum(key, written)
         and every replaced in current { written.descends_from(replaced) }
@@ -113,7 +116,8 @@ pub fn Replica.apply(edit self, key: Line, change: Change) {
   }
 
   content = change.applied_to(@versions_of(key))
-  version = Version { author: @machine, vector: @seen().advanced(@machine), content }
+  naming = next_naming(key, @versions_of(key), name)
+  version = Version { author: @machine, vector: @seen().advanced(@machine), content, naming }
   @seen_by[@machine] = version.vector
   @history.record(key, version)
   @piles[key] = [version]

@@ -166,3 +166,40 @@ test "a resolution can't keep only some of the loads that add up" {
   choice = Resolution { kept: held[..1], dropped: [held[1..]] }
   expect a.apply("p", :resolve(choice)) fails Refusal.unknown_version
 }
+
+test "a pile keeps a new name through loads, edits and its deletion" {
+  var (a, b, _) = fleet_with_pile()
+  a.apply("p", :update(Patch {}), name: "q")
+  b.receive(a)
+  for change in [Change.load(:hauled(5)), :update(Patch { volume: 40 }), :delete] {
+    b.apply("p", change)
+    expect b.name_of("p") == "q"
+  }
+}
+
+test "a conflict goes by the most renamed version's name, and then by the first in order" {
+  var (a, b, c) = fleet_with_pile()
+  a.apply("p", :update(Patch {}), name: "y")
+  b.apply("p", :update(Patch {}), name: "x")
+  c.apply("p", :load(:hauled(5)))
+  c.receive(a)
+  expect c.name_of("p") == "y"
+
+  c.receive(b)
+  expect c.name_of("p") == "x"
+
+  a.apply("p", :update(Patch {}), name: "z")
+  c.receive(a)
+  expect c.name_of("p") == "z"
+}
+
+test "a rename that reuses a number is refused, unless it gives the same name" {
+  var (a, b, _) = fleet_with_pile()
+  var restored = copy a
+  a.apply("p", :update(Patch {}), name: "q")
+  b.receive(a)
+
+  name: Line = each("p", "q", "r")
+  restored.apply("p", :update(Patch {}), name)
+  expect (b.mismatch(restored) is none) == (name == "q")
+}

@@ -1,7 +1,7 @@
 // The versions of one pile, and which of them survive when two replicas meet.
 import bytes { Bytes }
 import ./loads { Entry, Load, Movement, Tally }
-import ./piles { Pile }
+import ./piles { Line, Pile }
 import ./version_vector { Vector }
 
 // A Loading is behind a pointer, so that it doesn't make every version larger and every sync
@@ -18,8 +18,42 @@ pub data Loading { entry: Entry, earlier: List<Load>, movement: Movement }
 // `vector` counts all the edits that the author's machine had seen, of any pile, with this one.
 // Counts for each pile would start again once its marker had gone, and a new pile of the same name
 // would then look older than a marker that another machine still holds.
-pub data Version { author: Size, vector: Vector, content: Content }
+pub data Version {
+  author: Size,
+  vector: Vector,
+  content: Content,
+  naming: Frozen<Naming>? = none,  // Without one, the pile's name is its key.
+}
+
 pub Version is Bytes
+
+// What a version calls its pile, and how many times that had changed.
+pub data Naming { name: Line, renames: Size }
+
+pub fn Version.name(self, key: Line) -> read Line {
+  if @naming is some(naming) { naming.name } else { key }
+}
+
+// In a conflict, a pile goes by the name of its most renamed version, since a name that it has left
+// may be another pile's by now.
+fn leading_naming(held: [Version]) -> Frozen<Naming>? {
+  held.filter_map(version => version.naming).min_by(naming => (-naming.renames, naming.name[..]))
+}
+
+// Returns the name that the pile goes by.
+pub fn pile_name(key: Line, held: [Version]) -> Line {
+  if leading_naming(held) is some(naming) { naming.name } else { key }
+}
+
+// Returns the naming of a version that replaces `held`, and calls the pile `name` if that's given.
+pub fn next_naming(key: Line, held: [Version], name: Line?) -> Frozen<Naming>? {
+  leading = leading_naming(held)
+  if name is some(given) and given != pile_name(key, held) {
+    return Frozen.of(Naming { name: given, renames: (leading?.renames else 0) + 1 })
+  }
+
+  leading
+}
 
 pub fn Version.descends_from(self, other: Version) -> Bool { @vector.is_after(other.vector) }
 
