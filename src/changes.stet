@@ -24,6 +24,7 @@ pub table Refusal   | message: Str {
   undecided_version | "each of its versions has to be either kept or dropped"
   patched_deletion  | "a deletion can't be given new values"
   volume_needed     | "its volume is below zero or too large to carry over, so give --volume"
+  edit_needed       | "its volume is below zero or too large to carry over, so edit the volume first"
 }
 
 // The driver may make this change to a pile that has the versions `current`.

@@ -7,6 +7,7 @@ import system
 import ./changes { Change, Refusal, Resolution }
 import ./fleet { Fleet, InvalidFleet, MachineName }
 import ./loads { LoadVolume }
+import ./names
 import ./piles { Line, Patch, Pile, TrimmedLine, Volume }
 import ./replica { Mismatch, Replica, Warning, sync_warnings }
 import ./report
@@ -18,17 +19,18 @@ data Options { directory: cli.File, command: Command }
 
 type Command =
   | init(machine: MachineName, Init)  // make an empty replica for this machine
-  | add(pile: TrimmedLine, NewPile)   // record a new pile
-  | update(pile: Line, NewValues)     // change some of a pile's fields
-  | stack(pile: Line, NewLoad)        // record a load that was stacked on a pile
-  | haul(pile: Line, NewLoad)         // record a load that was hauled from a pile
-  | delete(pile: Line)                // delete a pile
-  | list                              // print the piles
-  | show(pile: Line)                  // print a pile's versions, with their vectors and loads
-  | sync(other_dir: cli.File)         // exchange changes with another machine's replica
-  | conflicts                         // print the piles that have a conflict
-  | resolve(pile: Line, Choice)       // settle a conflict
-  | status                            // print what each machine is known to have seen
+  | add(pile: TrimmedLine, NewPile)  // record a new pile
+  | update(pile: Line, NewValues)  // change some of a pile's fields
+  | rename(pile: Line, new_name: TrimmedLine)  // give a pile another name
+  | stack(pile: Line, NewLoad)  // record a load that was stacked on a pile
+  | haul(pile: Line, NewLoad)  // record a load that was hauled from a pile
+  | delete(pile: Line)  // delete a pile
+  | list  // print the piles
+  | show(pile: Line)  // print a pile's versions, with their vectors and loads
+  | sync(other_dir: cli.File)  // exchange changes with another machine's replica
+  | conflicts  // print the piles that have a conflict
+  | resolve(pile: Line, Choice)  // settle a conflict
+  | status  // print what each machine is known to have seen
 
 data Init {
   fleet: Text,  // every machine's name, with commas between them
@@ -125,25 +127,36 @@ spec fn was_loaded(path: Path, replica: Replica) -> Bool {
   any storage.load(from) returned loaded { was_opened(path, from) and identical(loaded, replica) }
 }
 
+spec fn was_just_loaded(path: Path, replica: Replica) -> Bool {
+  last storage.load(from) returned loaded and was_opened(path, from) and identical(loaded, replica)
+}
+
+spec fn was_just_saved(path: Path, replica: Replica) -> Bool {
+  last storage.save(to, saved) returned _ and was_opened(path, to) and identical(saved, replica)
+}
+
 // Carries out the command, and returns what to print.
 fn run(directory: Path, command: Command) -> Text {
   // A change is made once, as the command gave it, to the replica that was read from the directory.
-  claim Replica.apply.calls.size <= 1
-  claim before Replica.apply(replica, key, change, name) {
-    command.means(key, change, replica)
-      and name is none
-      and last storage.load(from) returned loaded
-      and was_opened(directory, from)
-      and identical(loaded, replica)
+  claim names.apply.calls.size + names.rename.calls.size <= 1
+  claim before names.apply(replica, name, change) {
+    command.means(name, change, replica) and was_just_loaded(directory, replica)
+  }
+
+  claim before names.rename(replica, name, new_name) {
+    command is :rename(pile, wanted)
+      and pile == name
+      and wanted == new_name
+      and was_just_loaded(directory, replica)
   }
 
   // It's confirmed only once the changed replica has been saved there.
   claim if succeeds and command.changes_pile() {
-    any Replica.apply(changed, _, _, _) returned _ {
-      last storage.save(to, saved) returned _
-        and was_opened(directory, to)
-        and identical(saved, changed)
-    }
+    any names.apply(changed, _, _) returned _ { was_just_saved(directory, changed) }
+  }
+
+  claim if succeeds and command is :rename(_, _) {
+    any names.rename(changed, _, _) returned _ { was_just_saved(directory, changed) }
   }
 
   claim if succeeds and command is :sync(other) {
@@ -182,14 +195,16 @@ fn run(directory: Path, command: Command) -> Text {
 
       change_pile(directory, name, _ => :update(patch))
     }
+    :rename(name, new_name) => rename_pile(directory, name, new_name)
     :stack(name, load) => change_pile(directory, name, _ => :load(:stacked(load.volume)))
     :haul(name, load) => change_pile(directory, name, _ => :load(:hauled(load.volume)))
     :delete(name) => change_pile(directory, name, _ => :delete)
     :list => report.pile_list(read_replica(directory))
     :show(name) => {
       replica = read_replica(directory)
-      if not replica.piles.has(name) { fail Refused { pile: name, refusal: :missing } }
-      report.pile_details(replica, name)
+      keys = names.shown_keys(replica, name)
+      if keys.is_empty() { fail Refused { pile: name, refusal: :missing } }
+      report.pile_details(replica, keys)
     }
     :sync(other) => {
       (ours, theirs) =
@@ -218,13 +233,23 @@ fn change_pile(directory: Path, name: Line, choose: fn(Replica) -> Change fails 
   var confirmation = ""
   storage.update(storage.open(directory), (edit replica) => {
     change = choose(replica)
-    replica.apply(name, change)
-    confirmation = report.confirmation(name, change, replica.versions_of(name))
+    key = names.apply(edit replica, name, change)
+    confirmation = report.confirmation(name, change, replica.versions_of(key))
   }) catch Refusal(refusal) {
     fail Refused { pile: name, refusal }
   }
 
   confirmation
+}
+
+fn rename_pile(directory: Path, name: Line, new_name: Line) -> Text {
+  storage.update(storage.open(directory), (edit replica) => {
+    names.rename(edit replica, name, new_name)
+  }) catch Refusal(refusal) {
+    fail Refused { pile: if refusal is :exists { new_name } else { name }, refusal }
+  }
+
+  "renamed {name} to {new_name}\n"
 }
 
 fn resolution(replica: Replica, name: Str, choice: Choice) -> Resolution {
@@ -241,7 +266,8 @@ fn resolution(replica: Replica, name: Str, choice: Choice) -> Resolution {
 }
 
 fn labeled_branch(replica: Replica, name: Str, label: Str) -> Branch {
-  branches(replica.versions_of(name)).first_where(branch => replica.branch_name(branch) == label)
+  branches(names.versions_of(replica, names.shown_keys(replica, name)))
+      .first_where(branch => replica.branch_name(branch) == label)
     else fail Refusal.unknown_version
 }
 

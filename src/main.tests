@@ -92,6 +92,7 @@ test "no text that a driver enters has any kind of space at an end" with scenari
       "a add {text} --location km9 --species oak --volume 7",
       "a add q --location {text} --species oak --volume 7",
       "a add q --location km9 --species {text} --volume 7",
+      "a rename p {text}",
       "a edit p --location {text}",
       "a edit p --species {text}",
       "a resolve p --keep a:1 --location {text}",
@@ -730,11 +731,11 @@ test "whatever was restored, no deleted pile is back without a conflict or a war
   })
 }
 
-// Starts with 100 m³ in R12, unless another volume is given, on each of three machines.
-fn with_pile(scene: fn(), volume: Str = "100") {
+// Starts with 100 m³ in R12, unless another volume or name is given, on each of three machines.
+fn with_pile(scene: fn(), volume: Str = "100", name: Str = "R12") {
   scenarios.run(main, autostart: false, () => {
-    for name in ["fwd", "saw", "truck"] { _ = ok("{name} init {name} --fleet fwd,saw,truck") }
-    run_all(["fwd add R12 --location km4 --species pine --volume {volume}"])
+    for own in ["fwd", "saw", "truck"] { _ = ok("{own} init {own} --fleet fwd,saw,truck") }
+    run_all(["fwd add {name} --location km4 --species pine --volume {volume}"])
     run_all(["fwd sync saw", "fwd sync truck"])
     scene()
   })
@@ -1042,5 +1043,133 @@ test "a load that an earlier release saved syncs, and an exact repeat of it is s
     if is_repeated { _ = ok("truck haul R12 --volume 40") }
     expect ok("truck sync fwd") == "synced with fwd: 0 conflicts\n"
     expect rows("truck") == ["ok truck:1 60 pine km4"]
+  })
+}
+
+// Starts with 100 m³ in R21 on each of three machines.
+fn with_typo(scene: fn()) { with_pile(scene, name: "R21") }
+
+// Returns the rows that `list` prints, without the versions and the padding.
+fn listed(directory: Str) -> List<Text> {
+  ok("{directory} list").lines()[1..].map(line => {
+    cells = line.words().list()
+    (cells[..2] + cells[3..]).join(" ")
+  })
+}
+
+fn expect_sync(here: Str, there: Str, conflicts: Str) {
+  expect ok("{here} sync {there}") == "synced with {there}: {conflicts}\n"
+  expect ok("{here} list") == ok("{there} list")
+}
+
+test "a renamed pile has its new name on every machine that syncs" with scenarios {
+  with_typo(() => {
+    expect ok("fwd rename R21 R12") == "renamed R21 to R12\n"
+    expect listed("fwd") == ["R12 ok 100 pine km4"]
+    expect run_command("fwd haul R21 --volume 5") == failure(1, "R21: there's no such pile")
+    expect run_command("fwd show R21") == failure(1, "R21: there's no such pile")
+    expect_sync("fwd", "saw", "0 conflicts")
+    expect_sync("saw", "truck", "0 conflicts")
+    for machine in ["fwd", "saw", "truck"] { expect listed(machine) == ["R12 ok 100 pine km4"] }
+  })
+}
+
+test "a rename starts a new entry, and carries the sum over" with scenarios {
+  with_typo(() => {
+    run_all(["fwd stack R21 --volume 18", "truck haul R21 --volume 40", "fwd sync truck"])
+    _ = ok("truck rename R21 R12")
+    expect listed("truck") == ["R12 ok 78 pine km4"]
+    expect ok("truck show R12").lines()[2..] == ["", "truck:2 has the vector fwd=2 saw=0 truck=2"]
+    expect ok("truck haul R12 --volume 8") == "hauled 8 from R12, now 70\n"
+    expect_sync("truck", "fwd", "0 conflicts")
+    expect listed("fwd") == ["R12 ok 70 pine km4"]
+  })
+}
+
+test "a refused rename gives the name that's at fault, and changes nothing" with scenarios {
+  with_typo(() => {
+    _ = ok("fwd add R12 --location km5 --species spruce --volume 30")
+    before = read_file_bytes("fwd/replica")
+    for name in ["R12", "R21"] {
+      expect run_command("fwd rename R21 {name}")
+        == failure(1, "{name}: there's already a pile with that name")
+    }
+
+    for name in ["R10", "R12"] {
+      expect run_command("fwd rename R9 {name}") == failure(1, "R9: there's no such pile")
+    }
+
+    for name in ["' R13'", "''", ""] { expect run_command("fwd rename R21 {name}").exit_code == 2 }
+    expect read_file_bytes("fwd/replica") == before
+
+    _ = ok("fwd delete R12")
+    expect run_command("fwd rename R12 R13") == failure(1, "R12: there's no such pile")
+    _ = ok("fwd rename R21 R12")
+    expect listed("fwd") == ["R12 ok 100 pine km4"]
+    expect ok("fwd show R12").lines()[2..] == ["", "fwd:4 has the vector fwd=4 saw=0 truck=0"]
+  })
+}
+
+test "a pile whose sum can't be carried over needs an edit before a rename" with scenarios {
+  (load, row) = each(
+    ("haul R21 --volume 120", "R21 overdrawn -20 pine km4"),
+    ("stack R21 --volume 9223372036854775.807", "R21 ok 9223372036854875.807 pine km4"),
+  )
+  with_typo(() => {
+    _ = ok("truck {load}")
+    reason = "its volume is below zero or too large to carry over, so edit the volume first"
+    expect run_command("truck rename R21 R12") == failure(1, "R21: {reason}")
+    expect listed("truck") == [row]
+    run_all(["truck edit R21 --volume 0", "truck rename R21 R12"])
+    expect listed("truck") == ["R12 ok 0 pine km4"]
+  })
+}
+
+fn swap_names() {
+  run_all(["fwd add R12 --location km5 --species spruce --volume 30", "fwd sync saw"])
+  run_all(["fwd rename R12 X", "fwd rename R21 R12", "fwd rename X R21"])
+}
+
+test "two piles trade names" with scenarios {
+  with_typo(() => {
+    swap_names()
+    expect_sync("fwd", "saw", "0 conflicts")
+    expect listed("saw") == ["R12 ok 100 pine km4", "R21 ok 30 spruce km5"]
+  })
+}
+
+fn rename_and_add() {
+  run_all(["fwd rename R21 R12", "fwd add R21 --location km9 --species birch --volume 7"])
+}
+
+test "a renamed pile's old name can be used again at once" with scenarios {
+  with_typo(() => {
+    rename_and_add()
+    _ = ok("truck add R30 --location km1 --species pine --volume 5")
+    expect_sync("fwd", "truck", "0 conflicts")
+    expect listed("truck") == ["R12 ok 100 pine km4", "R21 ok 7 birch km9", "R30 ok 5 pine km1"]
+  })
+}
+
+test "a conflict has to be resolved before a rename" with scenarios {
+  with_typo(() => {
+    run_all(["saw edit R21 --volume 90", "truck edit R21 --volume 80", "saw sync truck"])
+    for machine in ["saw", "truck"] {
+      expect run_command("{machine} rename R21 R12")
+        == failure(1, "R21: it has a conflict, which has to be resolved first")
+    }
+
+    run_all(["truck resolve R21 --keep saw:1 --drop truck:1", "truck rename R21 R12"])
+    expect listed("truck") == ["R12 ok 90 pine km4"]
+  })
+}
+
+test "a renamed pile's marker has its new name, and goes like any other" with scenarios {
+  with_typo(() => {
+    run_all(["fwd rename R21 R12", "fwd delete R12", "fwd sync saw"])
+    expect ok("saw status").lines()[4..] == ["the marker for R12 is waiting for truck"]
+    expect ok("saw show R12").contains("R12   deleted  fwd:3")
+    _ = ok("truck sync saw")
+    expect ok("truck list") == "" and not ok("truck status").contains("marker")
   })
 }

@@ -2,9 +2,11 @@
 import unicode
 import ./changes { Change }
 import ./loads { Movement, Tally, volume_text }
+import ./names
+import ./piles { Line }
 import ./replica { Mismatch, Replica, Warning }
 import ./version_vector { Vector }
-import ./versions { Version, branches, is_conflict, is_deleted, tally_of }
+import ./versions { Branch, Version, branches, is_conflict, is_deleted, pile_name, tally_of }
 
 // Confirms a change, after which the pile has the versions `held`.
 pub fn confirmation(name: Str, change: Change, held: [Version]) -> Text {
@@ -30,17 +32,22 @@ fn movement_text(movement: Movement) -> Text {
 
 // Lists each pile that isn't deleted, with a row for each of its branches.
 pub fn pile_list(replica: Replica) -> Text {
-  pile_table(replica, names_where(replica, held => not is_deleted(held)))
+  pile_table(replica, piles_where(replica, pile => not is_deleted(pile.held)))
 }
 
 pub fn conflict_list(replica: Replica) -> Text {
-  pile_table(replica, names_where(replica, is_conflict))
+  wanted = names.in_conflict(replica)
+  pile_table(
+    replica,
+    piles_where(replica, pile => wanted.has(pile.name) and not is_deleted(pile.held)),
+  )
 }
 
-// Prints every version of the pile, markers too, with its version vector and its loads.
-pub fn pile_details(replica: Replica, name: Str) -> Text {
-  var text = pile_table(replica, [name]) + "\n"
-  for branch in branches(replica.versions_of(name)) {
+// Prints every version of the piles, markers too, with its version vector and its loads.
+pub fn pile_details(replica: Replica, keys: [Line]) -> Text {
+  piles = piles_where(replica, pile => keys.has(pile.key))
+  var text = pile_table(replica, piles) + "\n"
+  for (_, branch) in branches_of(piles) {
     for part in branch {
       text.add("{replica.label(part)} has the vector {vector_text(replica, part.vector)}\n")
     }
@@ -66,38 +73,38 @@ fn tally_lines(replica: Replica, tally: Tally) -> Text {
 
 // Says what each machine is known to have seen, and whom each deletion's marker is waiting for.
 pub fn status(replica: Replica) -> Text {
-  live = replica.piles.count((_, held) => not is_deleted(held)).with_noun("pile", "piles")
+  live = names.in_use(replica).size.with_noun("pile", "piles")
   var text = "replica of {replica.machine_name()}: {live}, {conflict_count(replica)}\n"
   for machine, seen in replica.seen_by {
     text.add("{replica.fleet.names[machine]} is known to have seen {vector_text(replica, seen)}\n")
   }
 
-  for name in names_where(replica, is_deleted) {
-    awaited = machines_unaware_of(replica, replica.versions_of(name)).join(", ")
-    text.add("the marker for {name} is waiting for {awaited}\n")
+  for pile in piles_where(replica, pile => is_deleted(pile.held)) {
+    awaited = machines_unaware_of(replica, pile.held).join(", ")
+    text.add("the marker for {pile.name} is waiting for {awaited}\n")
   }
 
   text
 }
 
 fn machines_unaware_of(replica: Replica, markers: [Version]) -> List<Text> {
-  var names = List<Text>()
+  var unaware = List<Text>()
   for machine, seen in replica.seen_by {
     if markers.any(marker => not seen.covers(marker.vector)) {
-      names.push(replica.fleet.names[machine])
+      unaware.push(replica.fleet.names[machine])
     }
   }
 
-  names
+  unaware
 }
 
 fn vector_text(replica: Replica, vector: Vector) -> Text {
-  names = replica.fleet.names
-  List.filled_by(names.size, machine => "{names[machine]}={vector.counts[machine]}").join(" ")
+  fleet = replica.fleet.names
+  List.filled_by(fleet.size, machine => "{fleet[machine]}={vector.counts[machine]}").join(" ")
 }
 
 fn conflict_count(replica: Replica) -> Text {
-  replica.piles.count((_, held) => is_conflict(held)).with_noun("conflict", "conflicts")
+  names.in_conflict(replica).size.with_noun("conflict", "conflicts")
 }
 
 pub fn sync_summary(ours: Replica, theirs: Replica) -> Text {
@@ -118,33 +125,53 @@ pub fn reason(mismatch: Mismatch) -> Text {
   }
 }
 
-fn names_where(replica: Replica, is_wanted: fn([Version]) -> Bool) -> List<Text> {
-  var names = List<Text>()
-  for name, held in replica.piles {
-    if is_wanted(held) { names.push(name) }
+data Listed { name: Str, key: read Line, held: [Version] }
+
+// Returns the wanted piles, by name and then by key.
+fn piles_where(replica: Replica, is_wanted: fn(Listed) -> Bool) -> List<Listed> {
+  var piles = List<Listed>()
+  for key, held in replica.piles {
+    pile = Listed { name: pile_name(key, held), key, held }
+    if is_wanted(pile) { piles.push(pile) }
   }
 
-  names.sort()
-  names
+  piles.sort_by(pile => (pile.name, pile.key[..]))
+  piles
 }
 
-fn pile_table(replica: Replica, names: [Text]) -> Text {
-  if names.is_empty() { return "" }
+fn by_name(piles: [Listed]) -> List<[Listed]> { piles.chunks_by(pile => pile.name) }
+
+// Returns the branches of the piles that have one name, in order of their first machine.
+fn branches_of(namesakes: [Listed]) -> List<(Listed, Branch)> {
+  var found = List<(Listed, Branch)>()
+  for pile in namesakes {
+    for branch in take branches(pile.held) { found.push((pile, branch)) }
+  }
+
+  found.sort_by(((_, branch)) => branch[0].author)
+  found
+}
+
+fn pile_table(replica: Replica, piles: [Listed]) -> Text {
+  if piles.is_empty() { return "" }
 
   var rows: List<List<Text>> = [["PILE", "STATE", "VERSION", "VOLUME", "SPECIES", "LOCATION"]]
-  for name in names {
-    held = replica.versions_of(name)
-    for branch in branches(held) {
+  for namesakes in by_name(piles) {
+    for (pile, branch) in branches_of(namesakes) {
       tally = tally_of(branch)
-      rows.push([name, state(held, tally), replica.branch_name(branch)] + content_cells(tally))
+      cells: List<Text> = [pile.name, state(namesakes, tally), replica.branch_name(branch)]
+      rows.push(cells + content_cells(tally))
     }
   }
 
   unicode.format_table(rows, [:left, :left, :left, :right])
 }
 
-fn state(held: [Version], values: Tally?) -> Text {
-  if is_conflict(held) { return "conflict" }
+fn state(namesakes: [Listed], values: Tally?) -> Text {
+  if namesakes.count(pile => not is_deleted(pile.held)) > 1 or is_conflict(namesakes[0].held) {
+    return "conflict"
+  }
+
   tally = values else return "deleted"
   if tally.liters() < 0 { "overdrawn" } else { "ok" }
 }

@@ -34,25 +34,27 @@ pub fn Version.name(self, key: Line) -> read Line {
   if @naming is some(naming) { naming.name } else { key }
 }
 
+fn Version.renames(self) -> Size { @naming?.renames else 0 }
+
 // In a conflict, a pile goes by the name of its most renamed version, since a name that it has left
 // may be another pile's by now.
-fn leading_naming(held: [Version]) -> Frozen<Naming>? {
-  held.filter_map(version => version.naming).min_by(naming => (-naming.renames, naming.name[..]))
+fn leading(key: Line, held: [Version]) -> read Version? {
+  held.min_by(version => (-version.renames(), version.name(key)[..]))
 }
 
 // Returns the name that the pile goes by.
-pub fn pile_name(key: Line, held: [Version]) -> Line {
-  if leading_naming(held) is some(naming) { naming.name } else { key }
+pub fn pile_name(key: Line, held: [Version]) -> read Line {
+  if leading(key, held) is some(version) { version.name(key) } else { key }
 }
 
 // Returns the naming of a version that replaces `held`, and calls the pile `name` if that's given.
 pub fn next_naming(key: Line, held: [Version], name: Line?) -> Frozen<Naming>? {
-  leading = leading_naming(held)
+  naming = if leading(key, held) is some(version) { version.naming } else { none }
   if name is some(given) and given != pile_name(key, held) {
-    return Frozen.of(Naming { name: given, renames: (leading?.renames else 0) + 1 })
+    return Frozen.of(Naming { name: given, renames: (naming?.renames else 0) + 1 })
   }
 
-  leading
+  naming
 }
 
 pub fn Version.descends_from(self, other: Version) -> Bool { @vector.is_after(other.vector) }
