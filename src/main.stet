@@ -234,7 +234,7 @@ fn change_pile(directory: Path, name: Line, choose: fn(Replica) -> Change fails 
   storage.update(storage.open(directory), (edit replica) => {
     change = choose(replica)
     key = names.apply(edit replica, name, change)
-    confirmation = report.confirmation(name, change, replica.versions_of(key))
+    confirmation = report.confirmation(name, change, key, replica.versions_of(key))
   }) catch Refusal(refusal) {
     fail Refused { pile: name, refusal }
   }

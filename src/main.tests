@@ -1173,3 +1173,75 @@ test "a renamed pile's marker has its new name, and goes like any other" with sc
     expect ok("truck list") == "" and not ok("truck status").contains("marker")
   })
 }
+
+test "a rename conflicts with any independent change to the pile" with scenarios {
+  (change, row, kept) = each(
+    ("haul R21 --volume 40", "60 pine km4 (named R21)", "R21 ok 60 pine km4"),
+    ("edit R21 --location km5", "100 pine km5 (named R21)", "R21 ok 100 pine km5"),
+    ("rename R21 R13", "100 pine km4 (named R13)", "R13 ok 100 pine km4"),
+    ("rename R21 R12", "100 pine km4", "R12 ok 100 pine km4"),
+    ("delete R21", "- - (deleted)", ""),
+  )
+  keeps_rename = each(true, false)
+  with_typo(() => {
+    run_all(["fwd rename R21 R12", "truck {change}"])
+    expect_sync("truck", "fwd", "1 conflict")
+    expect listed("fwd") == ["R12 conflict 100 pine km4", "R12 conflict {row}"]
+    expect ok("fwd conflicts") == ok("fwd list") and ok("fwd show R12").starts_with(ok("fwd list"))
+    for command in ["haul R12 --volume 1", "rename R12 R14", "delete R12"] {
+      expect run_command("fwd {command}")
+        == failure(1, "R12: it has a conflict, which has to be resolved first")
+    }
+
+    choice = if keeps_rename { "fwd:2 --drop truck:1" } else { "truck:1 --drop fwd:2" }
+    left = if keeps_rename { "R12 ok 100 pine km4" } else { kept }
+    name = left.words().first() else "R12"
+    expect ok("fwd resolve R12 --keep {choice}")
+      == if name == "R12" { "resolved R12\n" } else { "resolved R12, now named {name}\n" }
+    expect_sync("fwd", "saw", "0 conflicts")
+    if left.is_empty() { expect ok("saw list") == "" } else { expect listed("saw") == [left] }
+  })
+}
+
+test "a late load goes to its own pile, and not to the one that has its name now" with scenarios {
+  is_swapped = each(false, true)
+  with_typo(() => {
+    if is_swapped { swap_names() } else { rename_and_add() }
+    other = if is_swapped { "R21 ok 30 spruce km5" } else { "R21 ok 7 birch km9" }
+    _ = ok("truck haul R21 --volume 40")
+    expect_sync("truck", "fwd", "1 conflict")
+    expect listed("fwd")
+      == ["R12 conflict 100 pine km4", "R12 conflict 60 pine km4 (named R21)", other]
+
+    // The kept version's name is in use, so the pile stays R12.
+    rename = if is_swapped { "fwd:4" } else { "fwd:2" }
+    expect ok("fwd resolve R12 --keep truck:1 --drop {rename}") == "resolved R12\n"
+    expect listed("fwd") == ["R12 ok 60 pine km4", other]
+  })
+}
+
+test "a deletion still meets a rename after the old name was used and freed again" with scenarios {
+  with_typo(() => {
+    rename_and_add()
+    run_all(["fwd delete R21", "truck delete R21"])
+    expect_sync("truck", "fwd", "1 conflict")
+    expect listed("fwd") == ["R12 conflict 100 pine km4", "R12 conflict - - (deleted)"]
+  })
+}
+
+test "two deletions of one pile agree, whatever it was called" with scenarios {
+  with_typo(() => {
+    run_all(["fwd rename R21 R12", "fwd delete R12", "truck delete R21"])
+    expect_sync("truck", "fwd", "0 conflicts")
+    expect ok("fwd list") == ""
+  })
+}
+
+// This is the open question in NOTES.md.
+test "two independent adds of one name conflict, even if one was renamed since" with scenarios {
+  with_fleet(() => {
+    run_all(["a rename p q", "b add p --location km9 --species oak --volume 7"])
+    expect_sync("a", "b", "1 conflict")
+    expect listed("a") == ["q conflict 50 pine km4", "q conflict 7 oak km9 (named p)"]
+  })
+}

@@ -62,8 +62,15 @@ pub fn apply(edit replica: Replica, name: Line, change: Change) -> Line {
     else => fail if change is :add(_) { Refusal.exists } else { Refusal.in_conflict }
   }
 
-  replica.apply(key, change, name)
+  replica.apply(key, change, name_after(replica, key, name, change))
   key
+}
+
+// A resolution gives the pile its kept version's name, unless that's another pile's by now.
+fn name_after(replica: Replica, key: Line, name: Line, change: Change) -> Line {
+  :resolve(resolution) = change else return name
+  kept = resolution.kept.first() else return name
+  if live_keys(replica, kept.name(key)).is_empty() { kept.name(key) } else { name }
 }
 
 // Returns the key for a new pile. That's its name, so that it replaces a marker of that name and

@@ -8,13 +8,14 @@ import ./replica { Mismatch, Replica, Warning }
 import ./version_vector { Vector }
 import ./versions { Branch, Version, branches, is_conflict, is_deleted, pile_name, tally_of }
 
-// Confirms a change, after which the pile has the versions `held`.
-pub fn confirmation(name: Str, change: Change, held: [Version]) -> Text {
+// Confirms a change to the pile `name`, which now has the versions `held` under `key`.
+pub fn confirmation(name: Str, change: Change, key: Line, held: [Version]) -> Text {
   match change {
     :add(_) => "added {name}\n"
     :update(_) => "edited {name}\n"
     :delete => "deleted {name}\n"
-    :resolve(_) => "resolved {name}\n"
+    :resolve(_) if is_deleted(held) or pile_name(key, held) == name => "resolved {name}\n"
+    :resolve(_) => "resolved {name}, now named {pile_name(key, held)}\n"
     :load(movement) => {
       tally = tally_of(held) else panic("a load leaves a pile with values")
       direction = if movement is :stacked(_) { "on" } else { "from" }
@@ -160,7 +161,7 @@ fn pile_table(replica: Replica, piles: [Listed]) -> Text {
     for (pile, branch) in branches_of(namesakes) {
       tally = tally_of(branch)
       cells: List<Text> = [pile.name, state(namesakes, tally), replica.branch_name(branch)]
-      rows.push(cells + content_cells(tally))
+      rows.push(cells + content_cells(tally, name_note(pile, branch)))
     }
   }
 
@@ -176,7 +177,13 @@ fn state(namesakes: [Listed], values: Tally?) -> Text {
   if tally.liters() < 0 { "overdrawn" } else { "ok" }
 }
 
-fn content_cells(values: Tally?) -> List<Text> {
+// In a conflict, a version may have another name than the one that its pile goes by.
+fn name_note(pile: Listed, branch: Branch) -> Text {
+  own_name = branch[0].name(pile.key)
+  if own_name == pile.name { "" } else { " (named {own_name})" }
+}
+
+fn content_cells(values: Tally?, note: Str) -> List<Text> {
   tally = values else return ["-", "-", "(deleted)"]
-  [volume_text(tally.liters()), tally.entry.pile.species, tally.entry.pile.location]
+  [volume_text(tally.liters()), tally.entry.pile.species, "{tally.entry.pile.location}{note}"]
 }
