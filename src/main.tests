@@ -1245,3 +1245,80 @@ test "two independent adds of one name conflict, even if one was renamed since" 
     expect listed("a") == ["q conflict 50 pine km4", "q conflict 7 oak km9 (named p)"]
   })
 }
+
+// Leaves two different piles called R12 on fwd and the truck.
+fn share_a_name() {
+  run_all(["fwd rename R21 R12", "truck add R12 --location km5 --species spruce --volume 30"])
+  expect_sync("truck", "fwd", "1 conflict")
+}
+
+test "two piles that got one name independently are one conflict" with scenarios {
+  (choice, row) = each(
+    ("--keep fwd:2 --drop truck:1", "R12 ok 100 pine km4"),
+    ("--keep truck:1 --drop fwd:2 --volume 9", "R12 ok 9 spruce km5"),
+  )
+  with_typo(() => {
+    share_a_name()
+    expect listed("fwd") == ["R12 conflict 100 pine km4", "R12 conflict 30 spruce km5"]
+    expect ok("fwd conflicts") == ok("fwd list") and ok("fwd show R12").starts_with(ok("fwd list"))
+    expect ok("fwd status").starts_with("replica of fwd: 1 pile, 1 conflict\n")
+    for command in ["haul R12 --volume 1", "edit R12 --volume 1", "rename R12 R14", "delete R12"] {
+      expect run_command("fwd {command}")
+        == failure(1, "R12: it has a conflict, which has to be resolved first")
+    }
+
+    expect run_command("fwd add R12 --location x --species y --volume 1")
+      == failure(1, "R12: there's already a pile with that name")
+    expect run_command("fwd resolve R12 --keep fwd:2")
+      == failure(1, "R12: each of its versions has to be either kept or dropped")
+
+    expect ok("fwd resolve R12 {choice}") == "resolved R12\n"
+    for other in ["saw", "truck"] { expect_sync("fwd", other, "0 conflicts") }
+    expect listed("fwd") == [row] and not ok("fwd status").contains("marker")
+  })
+}
+
+test "two drivers who each keep a different pile of one name lose neither" with scenarios {
+  with_typo(() => {
+    share_a_name()
+    _ = ok("fwd resolve R12 --keep fwd:2 --drop truck:1")
+    _ = ok("truck resolve R12 --keep truck:1 --drop fwd:2")
+    expect_sync("truck", "fwd", "1 conflict")
+    expect rows("fwd") == [
+      "conflict fwd:3 100 pine km4",
+      "conflict fwd:4 - - (deleted)",
+      "conflict truck:2 30 spruce km5",
+      "conflict truck:3 - - (deleted)",
+    ]
+
+    _ = ok("fwd resolve R12 --keep truck:2 --drop fwd:3 --drop fwd:4 --drop truck:3")
+    expect listed("fwd") == ["R12 ok 30 spruce km5"]
+  })
+}
+
+test "an edit of a deleted pile isn't hidden by the pile that took its name" with scenarios {
+  with_typo(() => {
+    run_all(["fwd add R12 --location km5 --species spruce --volume 30", "fwd sync saw"])
+    run_all(["fwd delete R12", "fwd rename R21 R12", "saw haul R12 --volume 5"])
+    expect_sync("saw", "fwd", "1 conflict")
+    expect rows("saw") == [
+      "conflict fwd:3 - - (deleted)",
+      "conflict fwd:4 100 pine km4",
+      "conflict saw:1 25 spruce km5",
+    ]
+    _ = ok("saw resolve R12 --keep fwd:4 --drop fwd:3 --drop saw:1")
+    expect listed("saw") == ["R12 ok 100 pine km4"]
+  })
+}
+
+test "two independent adds of a renamed pile's old name conflict" with scenarios {
+  with_typo(() => {
+    rename_and_add()
+    _ = ok("fwd delete R21")
+    _ = ok("fwd sync truck")
+    for machine in ["fwd", "truck"] { add_named(machine, "R21") }
+    expect_sync("truck", "fwd", "1 conflict")
+    expect listed("fwd")
+      == ["R12 ok 100 pine km4", "R21 conflict 1 fir km1", "R21 conflict 1 fir km1"]
+  })
+}

@@ -56,14 +56,32 @@ pub fn in_conflict(replica: Replica) -> Set<Str> {
 
 // Makes the change to the pile that has this name, and returns its key.
 pub fn apply(edit replica: Replica, name: Line, change: Change) -> Line {
-  key = match live_keys(replica, name) {
-    [] => new_key(replica, name)
-    [only] => only
-    else => fail if change is :add(_) { Refusal.exists } else { Refusal.in_conflict }
-  }
+  keys = live_keys(replica, name)
+  if keys.size > 1 { return keep_one(edit replica, name, keys, change) }
 
+  key = keys.first() else new_key(replica, name)
   replica.apply(key, change, name_after(replica, key, name, change))
   key
+}
+
+// Piles that share a name are one conflict. Its resolution keeps one of them, and deletes the rest.
+fn keep_one(edit replica: Replica, name: Line, keys: [Line], change: Change) -> Line {
+  if change is :add(_) { fail Refusal.exists }
+  :resolve(resolution) = change else fail Refusal.in_conflict
+
+  // This refuses a resolution that doesn't name every version of them all.
+  _ = change.applied_to(versions_of(replica, keys))
+  kept = keys.first_where(key => replica.versions_of(key).has(resolution.kept[0]))
+    else panic("a resolution keeps one of the versions")
+
+  // The kept pile needs an edit too, or two drivers who kept different ones would lose both.
+  share = if is_conflict(replica.versions_of(kept)) { change } else { :update(resolution.patch) }
+  replica.apply(kept, share, name_after(replica, kept, name, change))
+  for key in keys {
+    if key != kept { replica.apply(key, :discard) }
+  }
+
+  kept
 }
 
 // A resolution gives the pile its kept version's name, unless that's another pile's by now.

@@ -103,7 +103,7 @@ pub fn Replica.apply(edit self, key: Line, change: Change, name: Line? = none) {
   }
 
   // A conflict ends only by a resolution that names each of its versions.
-  claim if is_conflict((old self).versions_of(key)) {
+  claim if is_conflict((old self).versions_of(key)) and change is not :discard {
     every version in (old self).versions_of(key) {
       @versions_of(key).has(version)
         or (change is :resolve(choice) and (choice.kept.has(version) or choice.drops(version)))
@@ -112,7 +112,7 @@ pub fn Replica.apply(edit self, key: Line, change: Change, name: Line? = none) {
 
   // Nothing is deleted unless the driver asks for that.
   claim if succeeds and is_deleted(@versions_of(key)) {
-    change is :delete or (change is :resolve(choice) and is_deleted(choice.kept))
+    change is :delete | :discard or (change is :resolve(choice) and is_deleted(choice.kept))
   }
 
   content = change.applied_to(@versions_of(key))

@@ -13,7 +13,7 @@ pub fn confirmation(name: Str, change: Change, key: Line, held: [Version]) -> Te
   match change {
     :add(_) => "added {name}\n"
     :update(_) => "edited {name}\n"
-    :delete => "deleted {name}\n"
+    :delete | :discard => "deleted {name}\n"
     :resolve(_) if is_deleted(held) or pile_name(key, held) == name => "resolved {name}\n"
     :resolve(_) => "resolved {name}, now named {pile_name(key, held)}\n"
     :load(movement) => {
@@ -142,14 +142,14 @@ fn piles_where(replica: Replica, is_wanted: fn(Listed) -> Bool) -> List<Listed> 
 
 fn by_name(piles: [Listed]) -> List<[Listed]> { piles.chunks_by(pile => pile.name) }
 
-// Returns the branches of the piles that have one name, in order of their first machine.
+// Returns the branches of the piles that have one name, in order of their first edit's label.
 fn branches_of(namesakes: [Listed]) -> List<(Listed, Branch)> {
   var found = List<(Listed, Branch)>()
   for pile in namesakes {
     for branch in take branches(pile.held) { found.push((pile, branch)) }
   }
 
-  found.sort_by(((_, branch)) => branch[0].author)
+  found.sort_by(((_, branch)) => (branch[0].author, branch[0].vector.counts[branch[0].author]))
   found
 }
 
