@@ -1322,3 +1322,29 @@ test "two independent adds of a renamed pile's old name conflict" with scenarios
       == ["R12 ok 100 pine km4", "R21 conflict 1 fir km1", "R21 conflict 1 fir km1"]
   })
 }
+
+test "a rename that missed a deletion whose marker has gone draws the warning, by the new name"
+    with scenarios {
+  with_backup("crane,truck", () => {
+    edit_deleted_pile()
+    add_named("truck", "S1")
+    _ = ok("truck rename R12 Z9")
+    expect run_command("truck sync crane")
+      == synced("crane", warning("S1", "truck") + warning("Z9", "truck"))
+    expect volumes("crane") == "S1=1 Z9=40"
+  })
+}
+
+test "a warning doesn't give a name that the deletion had replaced" with scenarios {
+  with_typo(() => {
+    copy_replica("truck", "truck-backup")
+    run_all(["fwd rename R21 R12", "fwd sync saw"])
+    copy_replica("saw", "saw-backup")
+    run_all(["fwd delete R12", "fwd sync truck", "fwd sync saw"])
+    for machine in ["saw", "truck"] { copy_replica("{machine}-backup", machine) }
+    _ = ok("truck haul R21 --volume 40")
+    expect_sync("truck", "saw", "1 conflict")
+    expect run_command("truck sync fwd") == synced("fwd", warning("R21", "truck"))
+    expect listed("fwd") == ["R21 ok 60 pine km4"]
+  })
+}

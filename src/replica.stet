@@ -285,16 +285,18 @@ fn Replica.merged_versions(self, other: Replica, key: Str) -> List<Version> {
     .filter(version => not @has_discarded(key, version) and not other.has_discarded(key, version))
 }
 
-// A deleted pile that a sync may be putting back, and the machine that changed it.
-pub data Warning { pile: Line, machine_name: Text }
+// A deleted pile that a sync may be putting back, and the machine that changed it. `name` is what
+// the pile goes by after the sync.
+pub data Warning { name: Line, machine_name: Text, key: Line }
 pub Warning is Ordered
 
 // `sender` brings `replica` a pile of which it has no record, with values that the machine wrote
 // without having seen all that `replica` knows it to have seen.
 pub spec fn Warning.is_due(self, replica: Replica, sender: Replica) -> Bool {
-  not replica.piles.has(@pile) and any version in sender.versions_of(@pile) {
+  not replica.piles.has(@key) and any version in sender.versions_of(@key) {
     version.content is not :deleted
-      and is_current(version, @pile, replica, sender)
+      and is_current(version, @key, replica, sender)
+      and @name == pile_name(@key, replica.merged_versions(sender, @key))
       and version.author < replica.fleet.names.size
       and replica.fleet.names[version.author] == @machine_name
       and not version.vector.covers(replica.seen_by[version.author])
@@ -325,7 +327,7 @@ fn Replica.warnings_from(self, other: Replica) -> List<Warning> {
   var warnings = List<Warning>()
   for key, held in other.piles {
     invariant every warning: Warning {
-      warnings.has(warning) == (not _rest.has(warning.pile) and warning.is_due(self, other))
+      warnings.has(warning) == (not _rest.has(warning.key) and warning.is_due(self, other))
     }
 
     if @piles.has(key) { continue }
@@ -337,8 +339,9 @@ fn Replica.warnings_from(self, other: Replica) -> List<Warning> {
     })
 
     warnings += suspects.map(version => Warning {
-      pile: key,
+      name: pile_name(key, @merged_versions(other, key)),
       machine_name: @fleet.names[version.author],
+      key,
     })
   }
 
@@ -359,7 +362,9 @@ pub proof fn missed_deletion_is_warned_of(
   require values.content is not :deleted and is_current(values, key, replica, sender)
 
   claim values.vector.covers(marker.vector)
-    or Warning { pile: key, machine_name: replica.fleet.names[values.author] }.is_due(
-      replica, sender,
-    )
+    or Warning {
+      name: pile_name(key, replica.merged_versions(sender, key)),
+      machine_name: replica.fleet.names[values.author],
+      key,
+    }.is_due(replica, sender)
 }

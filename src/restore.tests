@@ -136,7 +136,7 @@ fn World.send(edit self, from: Int, to: Int) {
   }
 
   expect sync_warnings(before.replica, sender.replica)
-      .map(given => ("{given.pile}", given.machine_name))
+      .map(given => ("{given.name}", given.machine_name))
     == @warnings(from, to)
 
   @directories[to].replica.receive(sender.replica)

@@ -187,7 +187,7 @@ pub proof fn same_edits_same_pile(world: World, first: Size, second: Size) {
 
 // Rule 9. With no replica restored, copied or made again, no sync has anything to warn of.
 pub proof fn never_warns(world: World, from: Size, to: Size, warning: Warning) {
-  require from < world.replicas.size and to < world.replicas.size and warning.pile == world.pile
+  require from < world.replicas.size and to < world.replicas.size and warning.key == world.pile
 
   claim not warning.is_due(world.replicas[to], world.replicas[from])
 }
