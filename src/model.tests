@@ -4,14 +4,21 @@ import random
 import ./changes { Change, Resolution }
 import ./fleet { Fleet }
 import ./loads { Movement }
-import ./piles { CubicMeters, Patch, Pile }
+import ./names
+import ./piles { CubicMeters, Line, Patch, Pile }
 import ./replica { Replica }
 import ./versions { branches, is_conflict, is_deleted, tally_of }
 
 const max_machines = 5
 type FleetSize = Int where 1 <= it <= max_machines
 type Machine = Int where 0 <= it < max_machines  // In a smaller fleet, it wraps around.
-type PileName = p | q
+type PileName = p | q | r
+
+// Adds of one name are one pile, unless the driver knew that pile by another name. A later pile
+// is known by the label of its add, which is free again if a restore loses that edit.
+type PileId = first(PileName) | later(label: Text)
+
+data Called { name: PileName, renames: Int = 0 }
 
 data Step { machine: Machine, action: Action }
 
@@ -20,6 +27,7 @@ type Action =
   | update(PileName)
   | carry_over(PileName)  // An edit that gives no volume.
   | load(PileName, is_haul: Bool)
+  | rename(PileName, to: PileName)
   | delete(PileName)
   | resolve(PileName, choice: u8)
   | receive(from: Machine)  // One direction only, like a sync that was cut off.
@@ -29,7 +37,14 @@ type Action =
   | make_again
 
 // An edit's id is its position in `Model.edits`.
-data Edit { author: Int, label: Text, name: PileName, effect: Effect, ancestors: Set<Int> }
+data Edit {
+  author: Int,
+  label: Text,
+  pile: PileId,
+  called: Called,
+  effect: Effect,
+  ancestors: Set<Int>,
+}
 
 type Effect = entry(Pile) | deletion | load(entry_id: Int, liters: Int)
 
@@ -40,17 +55,17 @@ data Row { name: Text, entry: Text? = none, liters: i128? = none, loads: List<Te
 data Model { edits: List<Edit>, received: List<Set<Int>>, witnesses: List<Map<Int, Set<Int>>> }
 
 // Returns the ids of the pile's edits that the machine has, and that none of its others came after.
-fn Model.latest_ids(self, machine: Int, name: PileName) -> List<Int> {
-  ids = @received[machine].filter(id => @edits[id].name == name).keys()
+fn Model.latest_ids(self, machine: Int, pile: PileId) -> List<Int> {
+  ids = @received[machine].filter(id => @edits[id].pile == pile).keys()
   ids.filter(id => not ids.any(other => @edits[other].ancestors.has(id)))
 }
 
-fn Model.latest(self, machine: Int, name: PileName) -> List<Edit> {
-  @latest_ids(machine, name).map(id => @edits[id])
+fn Model.latest(self, machine: Int, pile: PileId) -> List<Edit> {
+  @latest_ids(machine, pile).map(id => @edits[id])
 }
 
-fn Model.needs_record(self, machine: Int, name: PileName) -> Bool {
-  @latest_ids(machine, name).any(id => {
+fn Model.needs_record(self, machine: Int, pile: PileId) -> Bool {
+  @latest_ids(machine, pile).any(id => {
     @edits[id].effect is not :deletion or @witnesses[machine][id].size < @received.size
   })
 }
@@ -64,8 +79,8 @@ fn Model.entry_id(self, id: Int) -> Int? {
 }
 
 // Returns the ids of each version's latest edits, by machine. Loads on one entry form one version.
-fn Model.versions(self, machine: Int, name: PileName) -> List<List<Int>> {
-  @latest_ids(machine, name)
+fn Model.versions(self, machine: Int, pile: PileId) -> List<List<Int>> {
+  @latest_ids(machine, pile)
     .sorted_by(id => @edits[id].author)
     .group_by(id => if @edits[id].effect is :load(entry_id, _) { entry_id } else { -1 - id })
     .values()
@@ -75,9 +90,9 @@ fn Model.versions(self, machine: Int, name: PileName) -> List<List<Int>> {
 fn Model.row(self, latest: [Int]) -> Row {
   name = latest.map(id => @edits[id].label).join(",")
   entry_id = @entry_id(latest[0]) else return Row { name }
-  :entry(pile) = @edits[entry_id].effect else panic("a load is made on an entry")
+  :entry(values) = @edits[entry_id].effect else panic("a load is made on an entry")
 
-  var liters = pile.volume.units, counted = List<Int>()
+  var liters = values.volume.units, counted = List<Int>()
   for id, made in @edits {
     is_known = latest.any(other => other == id or @edits[other].ancestors.has(id))
     if is_known and made.effect is :load(on, amount) and on == entry_id {
@@ -98,20 +113,52 @@ fn Model.carried(self, latest: [Int]) -> Effect? {
   :entry(Pile { location: "km 4", species: "pine", volume: CubicMeters.units(Int(liters)) })
 }
 
-fn Model.has_values(self, machine: Int, name: PileName) -> Bool {
-  @latest(machine, name).any(each_edit => each_edit.effect is not :deletion)
+fn Model.has_values(self, machine: Int, pile: PileId) -> Bool {
+  @latest(machine, pile).any(each_edit => each_edit.effect is not :deletion)
 }
 
-fn Model.has_conflict(self, machine: Int, name: PileName) -> Bool {
-  @has_values(machine, name) and @versions(machine, name).size > 1
+fn Model.has_conflict(self, machine: Int, pile: PileId) -> Bool {
+  @has_values(machine, pile) and @versions(machine, pile).size > 1
 }
 
-fn Model.write(edit self, machine: Int, name: PileName, take effect: Effect) {
-  ancestors = @received[machine].filter(id => @edits[id].name == name)
-  number = 1 + @received[machine].count(id => @edits[id].author == machine)
+// Returns none if the machine has no record of the pile.
+fn Model.called(self, machine: Int, pile: PileId) -> Called? {
+  if not @needs_record(machine, pile) { return none }
+  @latest_ids(machine, pile)
+    .map(id => @edits[id].called)
+    .min_by(called => (-called.renames, called.name.name))
+}
+
+fn Model.piles(self) -> List<PileId> { Set.of(@edits.map(made => made.pile)).keys() }
+
+// Returns the piles that the machine lists under this name.
+fn Model.listed(self, machine: Int, name: PileName) -> List<PileId> {
+  @piles().filter(pile => @called(machine, pile)?.name == name and @has_values(machine, pile))
+}
+
+fn Model.listed_versions(self, machine: Int, name: PileName) -> List<List<Int>> {
+  @listed(machine, name).flat_map(pile => @versions(machine, pile))
+}
+
+fn Model.next_label(self, machine: Int) -> Text {
+  "m{machine}:{1 + @received[machine].count(id => @edits[id].author == machine)}"
+}
+
+// Returns the pile that the driver means, or the one that an add would make.
+fn Model.meant(self, machine: Int, name: PileName) -> PileId {
+  if @listed(machine, name).first() is some(pile) { return pile }
+  is_renamed = @called(machine, :first(name)) is some(called) and called.name != name
+  if is_renamed { :later(@next_label(machine)) } else { :first(name) }
+}
+
+fn Model.write(edit self, machine: Int, pile: PileId, name: PileName, take effect: Effect) {
+  was = @called(machine, pile) else Called { name, renames: if pile is :later(_) { 1 } else { 0 } }
+  called = if was.name == name { was } else { Called { name, renames: was.renames + 1 } }
+  ancestors = @received[machine].filter(id => @edits[id].pile == pile)
+  label = @next_label(machine)
   @received[machine].add(@edits.size)
   @witnesses[machine][@edits.size] = Set.of([machine])
-  @edits.push(Edit { author: machine, label: "m{machine}:{number}", name, effect, ancestors })
+  @edits.push(Edit { author: machine, label, pile, called, effect, ancestors })
 }
 
 fn Model.send(edit self, from: Int, to: Int) {
@@ -127,6 +174,7 @@ data Backup { replica: Replica, received: Set<Int> = Set(), witnesses: Map<Int, 
 data World {
   replicas: List<Replica>,
   model: Model,
+  keys: Map<PileId, Line> = Map(),  // Where the replicas file each of the model's piles.
   backups: List<Backup>,
   // For each machine, the one that it last finished a sync with, and those it has met since.
   partners: List<Set<Int>>,
@@ -156,10 +204,36 @@ fn World.change(
   effect: Effect,
   is_allowed: Bool,
 ) {
-  var was_accepted = true
-  @replicas[machine].apply(name.name, change) catch _ { was_accepted = false }
-  expect was_accepted == is_allowed
-  if is_allowed { @model.write(machine, name, effect) }
+  key = @attempt(machine, name, change)
+  expect (key is not none) == is_allowed
+
+  pile = @model.meant(machine, name)
+  expect @keys.get_or_insert(pile, key else return) == key
+  @model.write(machine, pile, name, effect)
+}
+
+// Returns the changed pile's key, or none if the change is refused.
+fn World.attempt(edit self, machine: Int, name: PileName, change: Change) -> Line? {
+  before = copy @replicas[machine]
+  names.apply(edit @replicas[machine], name.name, change) catch _ {
+    expect @replicas[machine] == before
+    return none
+  }
+}
+
+fn World.rename(edit self, machine: Int, name: PileName, to: PileName) {
+  carried = @model.carried(@model.listed_versions(machine, name).first() else [])
+  is_allowed =
+    @is_settled(machine, name) and carried is not none and @model.listed(machine, to).is_empty()
+
+  before = copy @replicas[machine]
+  names.rename(edit @replicas[machine], name.name, to.name) catch _ {
+    expect not is_allowed and @replicas[machine] == before
+    return
+  }
+
+  expect is_allowed
+  @model.write(machine, @model.meant(machine, name), to, carried else :deletion)
 }
 
 fn World.step(edit self, step: Step) {
@@ -168,7 +242,7 @@ fn World.step(edit self, step: Step) {
   machine = step.machine % @replicas.size
   match step.action {
     :add(name) => {
-      is_free = @model.latest(machine, name).all(latest => latest.effect is :deletion)
+      is_free = @model.listed(machine, name).is_empty()
       @change(machine, name, :add(pile), :entry(pile), is_free)
     }
     :update(name) => {
@@ -176,11 +250,12 @@ fn World.step(edit self, step: Step) {
       @change(machine, name, change, :entry(pile), @is_settled(machine, name))
     }
     :carry_over(name) => {
-      carried = @model.carried(@model.versions(machine, name).first() else [])
+      carried = @model.carried(@model.listed_versions(machine, name).first() else [])
       is_allowed = @is_settled(machine, name) and carried is not none
       @change(machine, name, :update(Patch { species: "pine" }), carried else :deletion, is_allowed)
     }
     :load(name, is_haul) => @load(machine, name, is_haul)
+    :rename(name, to) => @rename(machine, name, to)
     :delete(name) => @change(machine, name, :delete, :deletion, @is_settled(machine, name))
     :resolve(name, choice) => @resolve(machine, name, choice)
     :receive(from) => @send(from % @replicas.size, machine)
@@ -199,7 +274,7 @@ fn World.step(edit self, step: Step) {
     }
   }
 
-  for name in PileName.all { @compare(machine, name) }
+  @compare(machine)
 }
 
 fn World.send(edit self, from: Int, to: Int) {
@@ -220,7 +295,7 @@ fn World.sync(edit self, here: Int, there: Int) {
   @send(there, here)
   @partners[here] = Set.of([there])
   @partners[there] = Set.of([here])
-  for name in PileName.all { @compare(there, name) }
+  @compare(there)
 }
 
 // Restores the backup and catches up as README.md says to, after which every rule has to hold.
@@ -236,28 +311,48 @@ fn World.load(edit self, machine: Int, name: PileName, is_haul: Bool) {
   liters = @model.edits.size + 1
   volume = CubicMeters.units(liters)
   movement: Movement = if is_haul { :hauled(volume) } else { :stacked(volume) }
-  entry_id = @model.latest_ids(machine, name).filter_map(id => @model.entry_id(id)).first()
+  entry_id =
+    @model.listed_versions(machine, name).filter_map(ids => @model.entry_id(ids[0])).first()
   effect = Effect.load(entry_id else -1, if is_haul { -liters } else { liters })
   @change(machine, name, :load(movement), effect, @is_settled(machine, name))
 }
 
 fn World.resolve(edit self, machine: Int, name: PileName, choice: Int) {
-  var dropped = branches(@replicas[machine].versions_of(name.name))
+  keys = names.shown_keys(@replicas[machine], name.name)
+  var dropped = branches(names.versions_of(@replicas[machine], keys))
   if dropped.is_empty() { return }
 
-  at = choice % dropped.size
-  kept = dropped.remove(at)
-  carried = @model.carried(@model.versions(machine, name)[at])
-  is_allowed = @model.has_conflict(machine, name) and carried is not none
-  @change(machine, name, :resolve(Resolution { kept, dropped }), carried else :deletion, is_allowed)
+  kept = dropped.remove(choice % dropped.size)
+  label = @replicas[machine].branch_name(kept)
+  versions = @model.listed_versions(machine, name)
+  ids = versions.first_where(version => @model.row(version).name == label) else []
+  carried = @model.carried(ids)
+  is_accepted = @attempt(machine, name, :resolve(Resolution { kept, dropped })) is not none
+  expect is_accepted == (versions.size > 1 and carried is not none)
+  if not is_accepted { return }
+
+  made = @model.edits[ids[0]]
+  others = @model.listed(machine, name).filter(pile => pile != made.pile)
+  is_free = @model.listed(machine, made.called.name).is_empty()
+  @model.write(
+    machine,
+    made.pile,
+    if is_free { made.called.name } else { name },
+    carried else :deletion,
+  )
+
+  // The deletions may be numbered in any order.
+  for pile in others.sorted_by(other => keys.find(@keys[other]) else panic("it was shown")) {
+    @model.write(machine, pile, name, :deletion)
+  }
 }
 
 fn World.is_settled(self, machine: Int, name: PileName) -> Bool {
-  @model.has_values(machine, name) and @model.versions(machine, name).size == 1
+  @model.listed_versions(machine, name).size == 1
 }
 
-fn rows(replica: Replica, name: PileName) -> List<Row> {
-  branches(replica.versions_of(name.name)).map(branch => {
+fn rows(replica: Replica, key: Str) -> List<Row> {
+  branches(replica.versions_of(key)).map(branch => {
     tally = tally_of(branch) else return Row { name: replica.branch_name(branch) }
     entry = tally.entry
     Row {
@@ -275,17 +370,34 @@ fn Model.values(self, id: Int) -> Pile? {
   pile
 }
 
-fn World.compare(self, machine: Int, name: PileName) {
-  expect @replicas[machine].piles.has(name.name) == @model.needs_record(machine, name)
-  if not @model.needs_record(machine, name) { return }
+fn World.compare(self, machine: Int) {
+  expect @replicas[machine].piles.all((key, _) => @keys.values().count(own => own == key) == 1)
 
-  latest = @model.latest_ids(machine, name).sorted_by(id => @model.edits[id].author)
-  held = @replicas[machine].versions_of(name.name).sorted_by(version => version.author)
+  var versions = Map<Str, Int>()
+  for pile, key in @keys {
+    expect @replicas[machine].piles.has(key) == @model.needs_record(machine, pile)
+    called = @model.called(machine, pile) else continue
+    expect @replicas[machine].name_of(key) == called.name.name
+    @compare_pile(machine, pile, key)
+    if @model.has_values(machine, pile) {
+      versions.get_or_insert(called.name.name, 0) += @model.versions(machine, pile).size
+    }
+  }
+
+  expect names.in_use(@replicas[machine]) == Set.of(versions.keys())
+  expect names.in_conflict(@replicas[machine])
+    == Set.of(versions.keys().filter(name => versions[name] > 1))
+}
+
+fn World.compare_pile(self, machine: Int, pile: PileId, key: Line) {
+  latest = @model.latest_ids(machine, pile).sorted_by(id => @model.edits[id].author)
+  held = @replicas[machine].versions_of(key).sorted_by(version => version.author)
   expect held.map(version => (Int(version.author), version.entry()?.pile))
     == latest.map(id => (@model.edits[id].author, @model.values(id)))
-  expect is_conflict(held) == @model.has_conflict(machine, name)
-  expect rows(@replicas[machine], name)
-    == @model.versions(machine, name).map(ids => @model.row(ids))
+  expect held.map(version => "{version.name(key)}")
+    == latest.map(id => "{@model.edits[id].called.name}")
+  expect is_conflict(held) == @model.has_conflict(machine, pile)
+  expect rows(@replicas[machine], key) == @model.versions(machine, pile).map(ids => @model.row(ids))
 }
 
 // Passes everything around the fleet, after which all of the replicas have to agree, and no
@@ -299,8 +411,8 @@ fn World.expect_to_converge(edit self) {
 
   for replica in @replicas {
     expect not replica.piles.any((_, held) => is_deleted(held))
-    for name in PileName.all {
-      expect Set.of(replica.versions_of(name.name)) == Set.of(@replicas[0].versions_of(name.name))
+    for _, key in @keys {
+      expect Set.of(replica.versions_of(key)) == Set.of(@replicas[0].versions_of(key))
     }
   }
 }
@@ -313,7 +425,7 @@ test "replicas agree with the model" (machines: FleetSize, steps: List<Step>) {
 
 fn random_step(edit rng: random.Rng, machines: FleetSize) -> Step {
   machine = rng.below(machines)
-  name = PileName.all[rng.below(PileName.all.size)]
+  name = [PileName.p, :q][rng.below(2)]
 
   // A larger fleet needs more syncs for each edit, or its markers would seldom go.
   action: Action = match rng.below(6 + (machines - 1) * (machines - 1)) {
@@ -357,4 +469,34 @@ test "loads add up as in the model over long runs" {
 
     world.expect_to_converge()
   }
+}
+
+fn random_rename(edit rng: random.Rng, machines: FleetSize) -> Step {
+  name = PileName.all[rng.below(PileName.all.size)]
+  action: Action = match rng.below(6) {
+    0 => :add(name)
+    1 => :load(name, rng.below(3) == 0)
+    2 | 3 => :resolve(name, u8(rng.below(6)))
+    else => :rename(name, PileName.all[rng.below(PileName.all.size)])
+  }
+
+  Step { machine: rng.below(machines), action }
+}
+
+test "renames agree with the model over long runs" {
+  machines = each(1..=max_machines)
+  var shared_names = 0, later_piles = 0
+  for seed in 0..60 {
+    var world = World(machines), rng = random.new(u64(seed))
+    for _ in 0..30 * machines {
+      world.step(random_step(edit rng, machines))
+      world.step(random_rename(edit rng, machines))
+      shared_names += PileName.all.count(name => world.model.listed(0, name).size > 1)
+    }
+
+    later_piles += world.model.piles().count(pile => pile is :later(_))
+    world.expect_to_converge()
+  }
+
+  expect later_piles > 0 and (shared_names > 0) == (machines > 1)
 }
