@@ -174,6 +174,7 @@ test "whatever fails, a change is whole or absent, and lasts once it's confirmed
   command = each(
     "a add q --location km9 --species oak --volume 7",
     "a edit p --volume 40",
+    "a rename p q",
     "a delete p",
     "a stack p --volume 18",
     "a haul p --volume 60",
@@ -375,6 +376,7 @@ test "whatever fails, each side of a sync is old or new, and a rerun finishes" w
 table Concurrent | arguments: Str {
   add            | "a add q --location km9 --species oak --volume 7"
   update         | "a edit p --volume 40"
+  rename         | "a rename p q"
   delete         | "a delete p"
   load           | "a haul p --volume 30"
   list           | "a list"
@@ -384,6 +386,7 @@ table Concurrent | arguments: Str {
 }
 
 test "two commands at once act as if one ran after the other" with scenarios {
+  set_time_limit(120s)
   first = each(Concurrent.all)
   second = each(Concurrent.all)
   with_fleet(() => check_concurrent(first.arguments, second.arguments, reads: [
@@ -1346,5 +1349,28 @@ test "a warning doesn't give a name that the deletion had replaced" with scenari
     expect_sync("truck", "saw", "1 conflict")
     expect run_command("truck sync fwd") == synced("fwd", warning("R21", "truck"))
     expect listed("fwd") == ["R21 ok 60 pine km4"]
+  })
+}
+
+test "whatever fails in a sync, no side has half of a rename" with scenarios {
+  (command, side) = (each("fwd sync saw", "saw sync fwd"), each("fwd", "saw"))
+  with_typo(() => {
+    swap_names()
+    check_all_or_nothing(command, reads: ["{side} list"])
+  })
+}
+
+test "whatever fails, two piles with one name are resolved or both still there" with scenarios {
+  with_typo(() => {
+    share_a_name()
+    check_all_or_nothing("fwd resolve R12 --keep fwd:2 --drop truck:1", reads: ["fwd list"])
+  })
+}
+
+test "a pile that an earlier release saved can be renamed" with scenarios {
+  with_pile(() => {
+    write_file("fwd/replica", codec.from_base64(file_with_load) else panic("it's base64"))
+    run_all(["fwd rename R12 R21", "fwd sync saw"])
+    expect listed("saw") == ["R21 ok 60 pine km4"]
   })
 }

@@ -5,7 +5,7 @@ import random
 import ./changes { Change, Resolution }
 import ./fleet { Fleet }
 import ./loads { Movement }
-import ./piles { CubicMeters, Patch, Pile }
+import ./piles { CubicMeters, Line, Patch, Pile }
 import ./replica { Mismatch, Replica, sync_warnings }
 import ./versions { Version, branches, is_conflict, is_deleted, tally_of }
 
@@ -19,6 +19,7 @@ data Step { machine: Machine, action: Action }
 type Action =
   | change(PileName, choice: u8)
   | load(PileName, is_haul: Bool)
+  | rename(PileName, choice: u8)  // These tests go on knowing the pile by its first name.
   | receive(from: Machine)
   | back_up
   | restore(choice: u8)  // A machine's first backup is empty, like a replica that's made again.
@@ -54,6 +55,7 @@ fn World.step(edit self, step: Step) {
   match step.action {
     :change(name, choice) => @change(machine, name, choice)
     :load(name, is_haul) => @load(machine, name, if is_haul { :hauled(1) } else { :stacked(1) })
+    :rename(name, choice) => @rename(machine, name, "x{choice % 2}")
     :receive(from) => @send(from % @directories.size, machine)
     :back_up => @backups[machine].push(@directories[machine])
     :restore(choice) => {
@@ -99,6 +101,13 @@ fn World.load(edit self, machine: Int, name: PileName, movement: Movement) {
   @write(machine, name, :load(movement), @edits[latest[0]].on else latest[0], @counted(latest))
 }
 
+fn World.rename(edit self, machine: Int, name: PileName, new_name: Line) {
+  held = @replica(machine).versions_of(name.name)
+  if is_conflict(held) or tally_of(held)?.volume() is none { return }
+
+  @write(machine, name, :update(Patch {}), none, Set(), new_name)
+}
+
 // Returns the loads among these edits, and those that their drivers saw in the pile's volume.
 fn World.counted(self, ids: [Int]) -> Set<Int> {
   Set.of(
@@ -113,9 +122,10 @@ fn World.write(
   change: Change,
   on: Int?,
   take counted: Set<Int>,
+  new_name: Line? = none,
 ) {
   edit directory = @directories[machine]
-  directory.replica.apply(name.name, change)
+  directory.replica.apply(name.name, change, new_name)
   version = directory.replica.versions_of(name.name)[0]
   made = Edit { name, version, earlier: directory.received, on, counted }
   @edits.push_unique(made)
@@ -135,11 +145,13 @@ fn World.send(edit self, from: Int, to: Int) {
     return
   }
 
-  expect sync_warnings(before.replica, sender.replica)
-      .map(given => ("{given.name}", given.machine_name))
-    == @warnings(from, to)
+  warnings = sync_warnings(before.replica, sender.replica)
+  expect warnings.map(given => ("{given.key}", given.machine_name)).sorted() == @warnings(from, to)
+  expect warnings.map(given => (given.name, given.machine_name)).is_sorted()
 
   @directories[to].replica.receive(sender.replica)
+  expect warnings.all(given => given.name == @replica(to).name_of(given.key))
+
   @directories[to].received = received
   for machine, edit heard in @directories[to].heard { heard.add_all(sender.known_to(machine)) }
 
@@ -327,6 +339,25 @@ test "restores lose no load and count none twice, over long runs" {
     for _ in 0..30 * machines {
       world.step(random_step(edit rng, machines))
       if rng.below(4) == 0 { world.step(random_load(edit rng, machines)) }
+    }
+
+    world.expect_to_converge()
+  }
+}
+
+test "restores lose no rename and bring no renamed pile back, over long runs" {
+  machines = each(2..=max_machines)
+  for seed in 0..500 {
+    var world = World(machines), rng = random.new(u64(seed))
+    for _ in 0..30 * machines {
+      world.step(random_step(edit rng, machines))
+      action: Action = match rng.below(12) {
+        0 => :load(:p, rng.below(2) == 0)
+        1 | 2 => :rename(:p, u8(rng.below(2)))
+        else => continue
+      }
+
+      world.step(Step { machine: rng.below(machines), action })
     }
 
     world.expect_to_converge()

@@ -1,6 +1,7 @@
 #!/bin/sh
-# Takes three machines through an edit, a deletion, a conflict and a marker's end. Each command is
-# killed later and later until it gets through, and what it leaves is compared with an unbroken run.
+# Takes three machines through an edit, a deletion, a conflict, a marker's end and a rename. Each
+# command is killed later and later until it gets through, and what it leaves is compared with an
+# unbroken run.
 set -eu
 
 fail() {
@@ -81,3 +82,9 @@ kill_throughout a sync c
 "$PROGRAM" a sync b
 look now
 if grep . now/*.list || grep marker now/*.status; then exit 1; fi
+
+"$PROGRAM" a add R21 --location km4 --species pine --volume 100
+"$PROGRAM" a sync b
+kill_throughout a rename R21 R12
+kill_throughout b sync a
+[ "$("$PROGRAM" b list | awk 'NR > 1 { print $1, $2, $4 }')" = "R12 ok 100" ]

@@ -66,6 +66,28 @@ fn make_loaded_replicas() {
   storage.create("behind", others[0])
 }
 
+// One machine renames every pile, while another adds piles under a tenth of the new names and hauls
+// from another tenth.
+fn make_renamed_replicas() {
+  fleet = Fleet.parse(List.filled_by(machines, machine => "m{machine.zero_pad(2)}").join(","))
+  pile = Pile { location: "km 4", species: "pine", volume: 50 }
+  var first = Replica.new(fleet, 0), second = Replica.new(fleet, 1)
+  for number in 0..pile_count { first.apply("p{number}", :add(pile)) }
+
+  second.receive(first)
+  for number in 0..pile_count {
+    first.apply("p{number}", :update(Patch {}), name: "r{number}")
+  }
+
+  for number in 0..pile_count / 10 {
+    second.apply("r{number}", :add(pile))
+    second.apply("p{pile_count / 10 + number}", :load(:hauled(5)))
+  }
+
+  storage.create("renamed", first)
+  storage.create("late", second)
+}
+
 fn check(command: Command, expected_lines: Int) {
   lines = exec.output(command, timeout: 60s).lines().size
   if lines != expected_lines {
@@ -102,4 +124,14 @@ fn main() {
   check("{program} behind haul busy --volume 40", 1)
   check("{program} behind stack p0 --volume 1", 1)
   check("{program} behind edit p0 --species fir", 1)
+
+  make_renamed_replicas()
+  check("{program} late sync renamed", 1)
+  check("{program} late conflicts", 1 + 40_000)
+  check("{program} late list", 1 + 40_000 + 80_000)
+  check("{program} late status", 1 + machines)
+  check("{program} late show r0", 6)
+  check("{program} late resolve r0 --keep m00:100001 --drop m01:1", 1)
+  check("{program} late rename r0 s0", 1)
+  check("{program} late add p0 --location km4 --species fir --volume 2", 1)
 }
