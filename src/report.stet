@@ -46,7 +46,9 @@ pub fn conflict_list(replica: Replica) -> Text {
 
 // Prints every version of the piles, markers too, with its version vector and its loads.
 pub fn pile_details(replica: Replica, keys: [Line]) -> Text {
-  piles = piles_where(replica, pile => keys.has(pile.key))
+  var piles = List<Listed>()
+  for key in keys { piles.push(Listed(key, replica.versions_of(key))) }
+
   var text = pile_table(replica, piles) + "\n"
   for (_, branch) in branches_of(piles) {
     for part in branch {
@@ -128,11 +130,15 @@ pub fn reason(mismatch: Mismatch) -> Text {
 
 data Listed { name: Str, key: read Line, held: [Version] }
 
+fn Listed.new(key: Line, held: [Version]) -> Listed {
+  Listed { name: pile_name(key, held), key, held }
+}
+
 // Returns the wanted piles, by name and then by key.
 fn piles_where(replica: Replica, is_wanted: fn(Listed) -> Bool) -> List<Listed> {
   var piles = List<Listed>()
   for key, held in replica.piles {
-    pile = Listed { name: pile_name(key, held), key, held }
+    pile = Listed(key, held)
     if is_wanted(pile) { piles.push(pile) }
   }
 
