@@ -285,18 +285,20 @@ fn Replica.merged_versions(self, other: Replica, key: Str) -> List<Version> {
     .filter(version => not @has_discarded(key, version) and not other.has_discarded(key, version))
 }
 
-// A deleted pile that a sync may be putting back, and the machine that changed it. `name` is what
-// the pile goes by after the sync.
-pub data Warning { name: Line, machine_name: Text, key: Line }
+// A deleted pile that a sync may be putting back, and the machine that changed it.
+pub data Suspect { machine_name: Text, key: Line }
+pub Suspect is Ordered
+
+// `name` is what the pile goes by after the sync.
+pub data Warning { name: Line, suspect: Suspect }
 pub Warning is Ordered
 
 // `sender` brings `replica` a pile of which it has no record, with values that the machine wrote
 // without having seen all that `replica` knows it to have seen.
-pub spec fn Warning.is_due(self, replica: Replica, sender: Replica) -> Bool {
+pub spec fn Suspect.is_due(self, replica: Replica, sender: Replica) -> Bool {
   not replica.piles.has(@key) and any version in sender.versions_of(@key) {
     version.content is not :deleted
       and is_current(version, @key, replica, sender)
-      and @name == pile_name(@key, replica.merged_versions(sender, @key))
       and version.author < replica.fleet.names.size
       and replica.fleet.names[version.author] == @machine_name
       and not version.vector.covers(replica.seen_by[version.author])
@@ -307,45 +309,48 @@ pub spec fn Warning.is_due(self, replica: Replica, sender: Replica) -> Bool {
 pub fn sync_warnings(first: Replica, second: Replica) -> List<Warning> {
   claim fails == (first.mismatch(second) is not none)
   claim if succeeds {
-    every warning: Warning {
-      result.has(warning) == (warning.is_due(first, second) or warning.is_due(second, first))
+    every suspect: Suspect {
+      (any warning in result { warning.suspect == suspect })
+        == (suspect.is_due(first, second) or suspect.is_due(second, first))
     }
   }
 
   if first.mismatch(second) is some(mismatch) { fail mismatch }
 
-  Set.of(first.warnings_from(second) + second.warnings_from(first)).keys().sorted()
+  suspects = Set.of(first.suspects_from(second) + second.suspects_from(first)).keys()
+  warnings = suspects.map(suspect => Warning {
+    name: pile_name(suspect.key, first.merged_versions(second, suspect.key)),
+    suspect,
+  })
+
+  warnings.sorted()
 }
 
 // A marker only goes once every machine is known to have seen it. So an edit that missed it has
 // also missed something that its machine was known to have seen, which is all that's left to go by.
-fn Replica.warnings_from(self, other: Replica) -> List<Warning> {
+fn Replica.suspects_from(self, other: Replica) -> List<Suspect> {
   proved require @fleet == other.fleet
 
-  claim every warning: Warning { result.has(warning) == warning.is_due(self, other) }
+  claim every suspect: Suspect { result.has(suspect) == suspect.is_due(self, other) }
 
-  var warnings = List<Warning>()
+  var suspects = List<Suspect>()
   for key, held in other.piles {
-    invariant every warning: Warning {
-      warnings.has(warning) == (not _rest.has(warning.key) and warning.is_due(self, other))
+    invariant every suspect: Suspect {
+      suspects.has(suspect) == (not _rest.has(suspect.key) and suspect.is_due(self, other))
     }
 
     if @piles.has(key) { continue }
 
-    suspects = held.filter(version => {
+    unaware = held.filter(version => {
       version.content is not :deleted
         and not version.vector.covers(@seen_by[version.author])
         and @merged_versions(other, key).has(version)
     })
 
-    warnings += suspects.map(version => Warning {
-      name: pile_name(key, @merged_versions(other, key)),
-      machine_name: @fleet.names[version.author],
-      key,
-    })
+    suspects += unaware.map(version => Suspect { machine_name: @fleet.names[version.author], key })
   }
 
-  warnings
+  suspects
 }
 
 // Rule 8. Once a replica has dropped a marker, values that were written without knowing of it can't
@@ -362,9 +367,5 @@ pub proof fn missed_deletion_is_warned_of(
   require values.content is not :deleted and is_current(values, key, replica, sender)
 
   claim values.vector.covers(marker.vector)
-    or Warning {
-      name: pile_name(key, replica.merged_versions(sender, key)),
-      machine_name: replica.fleet.names[values.author],
-      key,
-    }.is_due(replica, sender)
+    or Suspect { machine_name: replica.fleet.names[values.author], key }.is_due(replica, sender)
 }

@@ -115,7 +115,7 @@ pub fn sync_summary(ours: Replica, theirs: Replica) -> Text {
 }
 
 pub fn warning_text(warning: Warning) -> Text {
-  "{warning.name} may have been deleted: it was changed on {warning.machine_name}, "
+  "{warning.name} may have been deleted: it was changed on {warning.suspect.machine_name}, "
     + "whose replica was restored, copied or made again"
 }
 

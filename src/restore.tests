@@ -146,11 +146,12 @@ fn World.send(edit self, from: Int, to: Int) {
   }
 
   warnings = sync_warnings(before.replica, sender.replica)
-  expect warnings.map(given => ("{given.key}", given.machine_name)).sorted() == @warnings(from, to)
-  expect warnings.map(given => (given.name, given.machine_name)).is_sorted()
+  expect warnings.map(given => ("{given.suspect.key}", given.suspect.machine_name)).sorted()
+    == @warnings(from, to)
+  expect warnings.map(given => (given.name, given.suspect.machine_name)).is_sorted()
 
   @directories[to].replica.receive(sender.replica)
-  expect warnings.all(given => given.name == @replica(to).name_of(given.key))
+  expect warnings.all(given => given.name == @replica(to).name_of(given.suspect.key))
 
   @directories[to].received = received
   for machine, edit heard in @directories[to].heard { heard.add_all(sender.known_to(machine)) }

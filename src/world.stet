@@ -9,7 +9,7 @@ import ./changes { Change }
 import ./fleet { Fleet }
 import ./loads { Load }
 import ./piles { Line }
-import ./replica { Replica, Warning, is_current, is_merged, is_spent }
+import ./replica { Replica, Suspect, is_current, is_merged, is_spent }
 import ./versions { Version, are_loads_on_one_entry, is_conflict, is_counted, is_deleted, loads_of }
 
 pub type World {
@@ -37,8 +37,8 @@ pub fn World.new(fleet: Fleet, take pile: Line) -> World {
   World { replicas, pile, written: [] }
 }
 
-// A driver changes any pile.
-pub fn World.change(edit self, machine: Size, key: Line, change: Change) {
+// A driver changes any pile, and may give it a new name. A change by name is a series of these.
+pub fn World.change(edit self, machine: Size, key: Line, change: Change, name: Line? = none) {
   require machine < @replicas.size
 
   claim if succeeds and key == @pile {
@@ -51,7 +51,7 @@ pub fn World.change(edit self, machine: Size, key: Line, change: Change) {
   }
 
   var replica = copy @replicas[machine]
-  replica.apply(key, change)
+  replica.apply(key, change, name)
   version = written_by(replica, key)
   proof change_keeps_counts(@replicas, @written, machine, replica, version)
   proof if key == @pile {
@@ -186,10 +186,10 @@ pub proof fn same_edits_same_pile(world: World, first: Size, second: Size) {
 }
 
 // Rule 9. With no replica restored, copied or made again, no sync has anything to warn of.
-pub proof fn never_warns(world: World, from: Size, to: Size, warning: Warning) {
-  require from < world.replicas.size and to < world.replicas.size and warning.key == world.pile
+pub proof fn never_warns(world: World, from: Size, to: Size, suspect: Suspect) {
+  require from < world.replicas.size and to < world.replicas.size and suspect.key == world.pile
 
-  claim not warning.is_due(world.replicas[to], world.replicas[from])
+  claim not suspect.is_due(world.replicas[to], world.replicas[from])
 }
 
 // `version` is the edit that recorded this load.
