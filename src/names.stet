@@ -5,11 +5,36 @@
 import ./changes { Change, Refusal }
 import ./piles { Line, Patch }
 import ./replica { Replica }
-import ./versions { Version, is_conflict, is_deleted, pile_name }
+import ./versions { Version, is_conflict, is_deleted, net_liters, pile_name }
+
+// The pile with this key isn't deleted, and goes by this name.
+pub spec fn is_listed(replica: Replica, key: Line, name: Str) -> Bool {
+  not is_deleted(replica.versions_of(key)) and replica.name_of(key) == name
+}
+
+spec fn is_free(replica: Replica, name: Str) -> Bool {
+  every key: Line { not is_listed(replica, key, name) }
+}
+
+spec fn is_only_one(replica: Replica, key: Line, name: Str) -> Bool {
+  is_listed(replica, key, name)
+    and every other: Line { other == key or not is_listed(replica, other, name) }
+}
 
 fn keys_named(replica: Replica, name: Str) -> List<Line> {
+  claim every key: Line {
+    result.has(key) == (replica.piles.has(key) and replica.name_of(key) == name)
+  }
+
+  claim result.all_distinct(key => key)
+
   var keys = List<Line>()
   for key, held in replica.piles {
+    invariant keys.all_distinct(each => each) and every done: Line {
+      keys.has(done)
+        == (replica.piles.has(done) and not _rest.has(done) and replica.name_of(done) == name)
+    }
+
     if pile_name(key, held) == name { keys.push(key) }
   }
 
@@ -18,7 +43,17 @@ fn keys_named(replica: Replica, name: Str) -> List<Line> {
 
 // Returns the keys of the piles that have this name and aren't deleted.
 fn live_keys(replica: Replica, name: Str) -> List<Line> {
-  keys_named(replica, name).filter(key => not is_deleted(replica.versions_of(key)))
+  claim every key: Line { result.has(key) == is_listed(replica, key, name) }
+  claim result.all_distinct(key => key)
+  claim result.is_empty() == is_free(replica, name)
+  claim every key: Line {
+    is_only_one(replica, key, name) == (result.size == 1 and result[0] == key)
+  }
+
+  keys = keys_named(replica, name).filter(key => not is_deleted(replica.versions_of(key)))
+  prove if keys.size > 0 { is_listed(replica, keys[0], name) }
+  prove if keys.size > 1 { is_listed(replica, keys[1], name) and keys[0] != keys[1] }
+  keys
 }
 
 // Returns the keys of the piles that a driver means by this name. A marker is only meant if there's
@@ -29,6 +64,10 @@ pub fn shown_keys(replica: Replica, name: Str) -> List<Line> {
 }
 
 pub fn versions_of(replica: Replica, keys: [Line]) -> List<Version> {
+  claim every version: Version {
+    result.has(version) == any key in keys { replica.versions_of(key).has(version) }
+  }
+
   keys.flat_map(key => copy replica.versions_of(key))
 }
 
@@ -56,6 +95,53 @@ pub fn in_conflict(replica: Replica) -> Set<Str> {
 
 // Makes the change to the pile that has this name, and returns its key.
 pub fn apply(edit replica: Replica, name: Line, change: Change) -> Line {
+  proved require change is not :discard
+
+  claim if fails { identical(replica, old replica) }
+
+  // A free name only takes an add, and a pile with a name of its own takes what its state allows.
+  claim if is_free(old replica, name) {
+    succeeds == (change is :add(_))
+      and if succeeds {
+        is_deleted((old replica).versions_of(result))
+          and is_changed(replica, old replica, result, change)
+      }
+  }
+
+  claim every key: Line {
+    if is_only_one(old replica, key, name) {
+      succeeds == change.is_allowed((old replica).versions_of(key))
+        and if succeeds {
+          result == key and is_changed(replica, old replica, key, change)
+        }
+    }
+  }
+
+  // Piles that share a name only take a resolution that names every version of them all.
+  claim every key: Line {
+    if succeeds and is_listed(old replica, key, name) and not is_only_one(old replica, key, name) {
+      is_settled(replica, old replica, key, result, change)
+    }
+  }
+
+  // A new pile is filed under its name, unless a renamed pile is. So two adds of a name meet.
+  claim if succeeds and is_free(old replica, name) and (old replica).name_of(name) == name {
+    result == name
+  }
+
+  // No pile with another name is touched.
+  claim if succeeds {
+    is_free(old replica, name) or is_listed(old replica, result, name)
+  }
+
+  claim every key: Line {
+    if succeeds and key != result and not is_listed(old replica, key, name) {
+      replica.piles.get(key) == (old replica).piles.get(key)
+    }
+  }
+
+  claim if succeeds { is_well_named(replica, old replica, result, name, change) }
+
   keys = live_keys(replica, name)
   if keys.size > 1 { return keep_one(edit replica, name, keys, change) }
 
@@ -64,20 +150,83 @@ pub fn apply(edit replica: Replica, name: Line, change: Change) -> Line {
   key
 }
 
+// The pile has just what the change asked for, as one edit by this machine.
+spec fn is_changed(now: Replica, was: Replica, key: Line, change: Change) -> Bool {
+  now.seen() == was.seen().advanced(was.machine) and holds_result(now, was, key, change)
+}
+
+spec fn holds_result(now: Replica, was: Replica, key: Line, change: Change) -> Bool {
+  match now.versions_of(key) {
+    [written] => change.asks_for(written.content, was.versions_of(key))
+    [] => change.asks_for(:deleted, was.versions_of(key))
+    else => false
+  }
+}
+
+// The resolution names each version of the pile `key`. That now has what was kept, if it's the pile
+// `kept`, and is otherwise deleted.
+spec fn is_settled(now: Replica, was: Replica, key: Line, kept: Line, change: Change) -> Bool {
+  :resolve(choice) = change else return false
+  (every version in was.versions_of(key) { choice.kept.has(version) != choice.drops(version) })
+    and if key == kept {
+      (any version in choice.kept { was.versions_of(key).has(version) })
+        and holds_result(now, was, key, change)
+    } else {
+      is_deleted(now.versions_of(key))
+    }
+}
+
+// The pile keeps its name, unless a resolution gives it one that was free.
+spec fn is_well_named(now: Replica, was: Replica, key: Line, name: Str, change: Change) -> Bool {
+  every version in now.versions_of(key) {
+    version.name(key) == name or (change is :resolve(_) and is_free(was, version.name(key)))
+  }
+}
+
 // Piles that share a name are one conflict. Its resolution keeps one of them, and deletes the rest.
 fn keep_one(edit replica: Replica, name: Line, keys: [Line], change: Change) -> Line {
+  proved require keys.all_distinct(key => key)
+  proved require every key in keys { is_listed(replica, key, name) }
+
+  claim if fails { identical(replica, old replica) }
+  claim if succeeds {
+    keys.has(result) and is_well_named(replica, old replica, result, name, change)
+  }
+
+  claim every key in keys {
+    if succeeds { is_settled(replica, old replica, key, result, change) }
+  }
+
+  claim every key: Line {
+    keys.has(key) or replica.piles.get(key) == (old replica).piles.get(key)
+  }
+
   if change is :add(_) { fail Refusal.exists }
   :resolve(resolution) = change else fail Refusal.in_conflict
 
   // This refuses a resolution that doesn't name every version of them all.
-  _ = change.applied_to(versions_of(replica, keys))
+  content = change.applied_to(versions_of(replica, keys))
   kept = keys.first_where(key => replica.versions_of(key).has(resolution.kept[0]))
     else panic("a resolution keeps one of the versions")
 
   // The kept pile needs an edit too, or two drivers who kept different ones would lose both.
-  share = if is_conflict(replica.versions_of(kept)) { change } else { :update(resolution.patch) }
+  share = if content is :pile(pile) and not is_conflict(replica.versions_of(kept)) {
+    Change.update(Patch { location: pile.location, species: pile.species, volume: pile.volume })
+  } else {
+    change
+  }
+
   replica.apply(kept, share, name_after(replica, kept, name, change))
-  for key in keys {
+  spec settled = replica
+  for at, key in keys {
+    invariant every other: Line {
+      if other != kept and keys[..at].has(other) {
+        is_deleted(replica.versions_of(other))
+      } else {
+        replica.piles.get(other) == settled.piles.get(other)
+      }
+    }
+
     if key != kept { replica.apply(key, :discard) }
   }
 
@@ -86,6 +235,8 @@ fn keep_one(edit replica: Replica, name: Line, keys: [Line], change: Change) -> 
 
 // A resolution gives the pile its kept version's name, unless that's another pile's by now.
 fn name_after(replica: Replica, key: Line, name: Line, change: Change) -> Line {
+  claim result == name or (change is :resolve(_) and is_free(replica, result))
+
   :resolve(resolution) = change else return name
   kept = resolution.kept.first() else return name
   if live_keys(replica, kept.name(key)).is_empty() { kept.name(key) } else { name }
@@ -103,7 +254,40 @@ fn new_key(replica: Replica, name: Line) -> Line {
   key
 }
 
+// `now` is a new entry, with the location, the species and the whole sum that `was` had.
+spec fn has_same_values(now: [Version], was: [Version]) -> Bool {
+  now is [written] and written.content is :pile(values) and every version in was {
+    version.entry() is some(entry)
+      and values.location == entry.pile.location
+      and values.species == entry.pile.species
+      and values.volume.units == entry.pile.volume.units + net_liters(was)
+  }
+}
+
 pub fn rename(edit replica: Replica, name: Line, new_name: Line) {
+  claim if fails { identical(replica, old replica) }
+  claim succeeds
+    == (is_free(old replica, new_name) and any key: Line {
+      is_only_one(old replica, key, name)
+        and Change.update(Patch {}).is_allowed((old replica).versions_of(key))
+    })
+
+  // Rule 15. It's one edit of the same pile, which changes none of its values and no other pile.
+  claim if succeeds {
+    replica.seen() == (old replica).seen().advanced(replica.machine)
+  }
+
+  claim every key: Line {
+    if succeeds and is_listed(old replica, key, name) {
+      has_same_values(replica.versions_of(key), (old replica).versions_of(key))
+        and is_only_one(replica, key, new_name)
+    } else {
+      replica.piles.get(key) == (old replica).piles.get(key)
+    }
+  }
+
+  claim if succeeds { is_free(replica, name) }
+
   key = match live_keys(replica, name) {
     [] => fail Refusal.missing
     [only] if not is_conflict(replica.versions_of(only)) => only

@@ -44,6 +44,12 @@ fn leading(key: Line, held: [Version]) -> read Version? {
 
 // Returns the name that the pile goes by.
 pub fn pile_name(key: Line, held: [Version]) -> read Line {
+  claim if held.is_empty() {
+    result == key
+  } else {
+    any version in held { version.name(key) == result }
+  }
+
   if leading(key, held) is some(version) { version.name(key) } else { key }
 }
 
