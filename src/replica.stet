@@ -118,6 +118,12 @@ pub fn Replica.apply(edit self, key: Line, change: Change, name: Line? = none) {
   content = change.applied_to(@versions_of(key))
   naming = next_naming(key, @versions_of(key), name)
   version = Version { author: @machine, vector: @seen().advanced(@machine), content, naming }
+
+  // Without this step, the prover is slow to find that the other piles' versions are still counted.
+  prove every _, held in @piles {
+    every other in held { version.vector.covers(other.vector) }
+  }
+
   @seen_by[@machine] = version.vector
   @history.record(key, version)
   @piles[key] = [version]
