@@ -237,7 +237,7 @@ proof fn adds_up_to_net(loads: [Load], parts: [Version]) {
   // Each load is in both lists once, so one is a reordering of the other.
   prove every load in loads + counted { loads.count_of(load) == counted.count_of(load) } by {
     occurs_once(loads, load)
-    occurs_once(counted, load)
+    occurs_once(counted, load)  // The same goes for the other list.
   }
 
   permutation_sum(loads, counted, load => load.movement.exact_liters())

@@ -247,10 +247,6 @@ pub proof fn only_its_own_loads_count(world: World, machine: Size, latest: Versi
 
   if world.written.first_where(made => is_source_of(made, load, latest)) is some(made) {
     prove carries_its_loads(made, world.written)
-    prove every other in world.written {
-      other.content is :loaded(_)
-        or not (latest.vector.covers(other.vector) and other.vector.covers(made.vector))
-    }
   }
 }
 
