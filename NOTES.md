@@ -1,10 +1,11 @@
 # Notes
 
 ## Open questions about the spec
-- **Should a rename end a conflict between two adds?** We say no. Say fwd adds R21 and renames it to
-  R12, while the truck, which never had that pile, adds an R21 of its own. Two adds of one name count
-  as one pile, so by rule 2 that's a conflict, and a driver who wants both has to add one again. The
-  alternative is to take them for two piles, which would count the wood twice if they're one.
+- **Do two independent adds of one name still conflict once one is renamed?** We say yes. Say fwd
+  adds R21 and renames it to R12, while the truck, which never had that pile, adds an R21 of its
+  own. Two adds of one name count as one pile, so by rule 2 that's a conflict, and a driver who
+  wants both has to add one again. The alternative is to take them for two piles, which would count
+  the wood twice if they're one.
 
 ## Rules that must always hold
 1. An edit that the command has confirmed is never lost, whenever the machine is killed or loses
@@ -37,6 +38,8 @@
 ## Other rules
 - A pile is known by the name that its driver gives it, exactly as it's spelled. If two machines add
   the same name independently, that's a conflict. Names that only look alike are different piles.
+- Adds of a name that the machines knew a renamed pile to have left are separate piles, so they only
+  conflict for as long as they share a name.
 - A deleted pile's name can be used again at once, and so can a renamed pile's old one.
 - An *entry* is an `add`, `edit`, `rename` or `resolve` that gives a pile values. It starts with no
   loads. A *load* is a `stack` or a `haul` of more than zero, on the entry that its replica then

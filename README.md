@@ -99,6 +99,29 @@ above `truck=0`. The edit already knew of any others that are listed. If the edi
 measured after the late loads were made, leave them out too. `--keep` and `--drop` need a version's
 whole name, such as `fwd:2,truck:1`.
 
+## Renaming a pile
+    piles fwd rename R21 R12             prints  renamed R21 to R12
+
+It's the same pile, with the same location, species and volume, and other machines get the name when
+they sync. The old name is free at once. Like an `edit`, a rename starts afresh and carries the sum
+over, so if that's below zero or too large, `edit` the volume first. The new name can't be in use.
+
+A rename conflicts with a load, or any other change to the pile, that didn't know of it. If the
+truck had hauled 40 from R21 meanwhile, both versions are listed under the new name:
+
+    PILE  STATE     VERSION  VOLUME  SPECIES  LOCATION
+    R12   conflict  fwd:2       100  pine     km4
+    R12   conflict  truck:1      60  pine     km4 (named R21)
+
+Settle it like any late load:
+
+    piles fwd resolve R12 --keep fwd:2 --drop truck:1 --volume 60
+
+- The pile takes the name of the version that you keep, unless another pile has that name by now.
+- **A conflict's rows may be different piles,** as when another machine had added an R12 of its own,
+  or an R21 without knowing of yours. A resolution leaves only one. If you want both, note the
+  other's values before you drop it, and `add` it again under a free name.
+
 ## If a sync warns
 A replica that was restored, copied or made again can edit a pile whose deletion it has missed. If
 the marker has gone, the sync keeps that edit, so the pile is back. It exits with 0 as usual, but
@@ -129,7 +152,8 @@ first prints this on standard error:
      Compare `show` to find the lost loads, and enter each of them on one machine only.
 - If a restored replica's first load exactly repeats the one that it made next before the restore,
   the two count as one. That's another reason to sync before anything else.
-- A release from before loads refuses a replica that holds one, so update every machine first.
+- A release from before renames refuses any replica that this one has changed or synced with, even
+  if nothing was renamed. So update every machine first.
 - Each change rewrites one checksummed file. With 20 machines and 100,000 piles that's 13 MB, and
   an edit took 0.15 s and a sync 0.8 s. The file also keeps about 5 bytes for every edit ever made.
   It keeps a pile's loads until the pile's next edit, at about 15 bytes each for each latest load.
@@ -137,9 +161,11 @@ first prints this on standard error:
 ## What's proved
 **For a whole fleet** of any size, after any series of edits and of whole or cut-off syncs
 (src/world.stet). This is of replicas in memory, none of which is ever restored or made again.
+It follows a pile through any renames.
 - A machine keeps each edit that has reached it, until it gets a later change whose driver had that
   edit. Independent changes are all kept. They're a conflict, unless they're all deletions, or all
-  loads on one entry, which is the `add`, `edit` or `resolve` that last gave the pile its values.
+  loads on one entry, which is the `add`, `edit`, `rename` or `resolve` that last gave the pile its
+  values.
 - A load that has reached a machine counts there, on the entry that it was made on, until that
   machine gets an entry or a deletion whose driver had the load. A version counts nothing but loads
   that were made on its entry, and two loads are never taken for one.
@@ -151,16 +177,23 @@ first prints this on standard error:
 - No sync is refused, and none has anything to warn of.
 
 **For one step,** whatever the replicas hold, and so after a restore too.
-- A change is accepted exactly when the pile's state allows it. It writes one version, by this
-  machine, with the values that were asked for. That descends from every version that it replaces,
-  and other piles are left alone.
+- A change goes to the pile that has the name that was given, and is accepted exactly when that
+  pile's state allows it. It writes one version, by this machine, with the values that were asked
+  for. That descends from every version that it replaces, and piles with other names are left alone.
+- A rename is accepted exactly when one pile has the old name, it has no conflict, its sum can be
+  carried over and the new name is free. It's one edit, and changes no location, species or volume.
+  The old name is then free, and only that pile has the new one.
+- If piles share a name, they only accept a resolution that names all of their versions. It leaves
+  one of them with what was kept, and deletes the others. That such a resolution is accepted is only
+  tested.
+- No other change renames a pile, except that a resolution may give it a name that was free.
 - A version is an entry, a deletion, or all of the latest loads on one entry. Its volume is exactly
   its entry's, plus what was stacked, less what was hauled. Each load counts once, however many of
   the latest knew of it, and in whatever order those arrived.
 - An edit or a resolution that gives no volume carries that sum over, and is refused if the sum is
   below zero or above the largest volume. No load is refused for its size.
 - A driver can only end a conflict by a resolution that names all of its versions, and only deletes
-  a pile by `delete`, or by keeping a deletion.
+  a pile by `delete`, by keeping a deletion, or by keeping another pile of the same name.
 - A sync keeps every version that either side holds, unless a side holds a later one, or has seen
   those values and no longer holds them. It lets in no other version. Here, and for warnings, each
   latest load is taken as a version by itself.
@@ -169,18 +202,18 @@ first prints this on standard error:
 - A replica has one checksum for each edit that it has seen, and never changes one. Two machines of
   a fleet are refused a sync exactly when they have different checksums for the same edit number.
 - A replica that refuses a change, or another replica, stays as it was.
-- A sync's warnings name exactly the piles that it brings to a replica with no record of them, with
-  values whose machine hadn't seen all that this replica knew it to have. Each names that machine.
-  Working them out fails exactly when the sync is refused.
+- A sync warns of exactly the piles that it brings to a replica with no record of them, with
+  values whose machine hadn't seen all that this replica knew it to have. Each warning names that
+  machine. Working them out fails exactly when the sync is refused.
 - If a replica has no record of a pile, and knows every machine to have seen a deletion, values
   that were written without knowing of that deletion only reach it with a warning.
 
 **For what's saved.** This stops at the calls to Stet's file library, which is trusted to make a
 save atomic and durable, and to keep to a directory that's open even if it's moved. It says nothing
 of other commands that run meanwhile.
-- `add`, `edit`, `stack`, `haul`, `delete` and `resolve` make the change that was given, once, to
-  the replica that they read. They only confirm it after a durable save of the changed replica to
-  the same directory.
+- `add`, `edit`, `rename`, `stack`, `haul`, `delete` and `resolve` make the change that was given,
+  once, to the replica that they read. They only confirm it after a durable save of the changed
+  replica to the same directory.
 - `init` only succeeds once it has saved an empty replica for that machine, as a new file.
 - `sync` only succeeds once it has saved both replicas, and they've seen the same edits. It only
   passes on a replica that it has saved, or has read from a directory that it has flushed.
@@ -197,15 +230,20 @@ of other commands that run meanwhile.
   was reused for a different edit.
 - That in such runs a deleted pile only comes back with a conflict or a warning, unless the edit's
   driver knew of the deletion. If there were two, knowing of one is enough.
-- The warnings' words and order, that each is printed once, and that a sync goes through if they
-  can't be written.
+- The warnings' words and order, the name that each gives its pile, that each is printed once, and
+  that a sync goes through if they can't be written.
+- Which of its versions' names a pile in conflict goes by, which name a resolution gives it, and
+  that piles which share a name are listed and counted as one conflict.
+- That files from earlier releases still read and sync. That those releases refuse a newer file was
+  only tried by hand, with the last of them.
 - The order of versions and loads, the state `overdrawn`, and writing a sum in decimal.
 - That a version is never held twice, which would look like a conflict.
 - Reading the command line and acting on it, the list of the fleet, the file's name, the names of
   versions such as `crane:2`, the reason that's given for a refusal, and all that's printed.
 - Kills, power cuts and failing disks, which are simulated at each file operation, and the locks
   that let commands run at the same time. Two scripts also kill the real program as it adds, edits,
-  stacks, deletes and resolves, and in syncs that make a conflict or drop a marker.
+  renames, stacks, deletes and resolves, and in syncs that make a conflict, drop a marker or pass on
+  a rename.
 - That no edit is lost if directories trade names, or lock files are removed, while a command runs.
   Locks have never been tried across a real network mount.
 

@@ -8,7 +8,8 @@ pub type Movement = stacked(LoadVolume) | hauled(LoadVolume)
 // `number` is the load's place among its machine's edits.
 pub data Load { machine: Size, number: Size, movement: Movement }
 
-// An `add`, `edit` or `resolve` that gave a pile values. Its vector tells it from every other one.
+// An `add`, `edit`, `rename` or `resolve` that gave a pile values. Its vector tells it from every
+// other one.
 pub data Entry { author: Size, vector: Vector, pile: Pile }
 
 // An entry, and the loads that count on it.
