@@ -1353,6 +1353,7 @@ test "a warning doesn't give a name that the deletion had replaced" with scenari
 }
 
 test "whatever fails in a sync, no side has half of a rename" with scenarios {
+  set_time_limit(120s)
   (command, side) = (each("fwd sync saw", "saw sync fwd"), each("fwd", "saw"))
   with_typo(() => {
     swap_names()

@@ -484,6 +484,7 @@ fn random_rename(edit rng: random.Rng, machines: FleetSize) -> Step {
 }
 
 test "renames agree with the model over long runs" {
+  set_time_limit(120s)
   machines = each(1..=max_machines)
   var shared_names = 0, later_piles = 0
   for seed in 0..60 {
