@@ -161,7 +161,9 @@ first prints this on standard error:
 ## What's proved
 **For a whole fleet** of any size, after any series of edits and of whole or cut-off syncs
 (src/world.stet). This is of replicas in memory, none of which is ever restored or made again.
-It follows a pile through any renames.
+It follows one pile through any renames. Two adds of one name count as one pile, unless a machine
+knew that a pile had been renamed from that name. What happens then is only tested, and REVIEWS.md
+has two bugs in reusing such a name.
 - A machine keeps each edit that has reached it, until it gets a later change whose driver had that
   edit. Independent changes are all kept. They're a conflict, unless they're all deletions, or all
   loads on one entry, which is the `add`, `edit`, `rename` or `resolve` that last gave the pile its
@@ -171,7 +173,8 @@ It follows a pile through any renames.
   that were made on its entry, and two loads are never taken for one.
 - A machine that has seen a deletion never again holds a version from before it.
 - A marker only goes once every machine really has seen it, and no conflicting edit is still on its
-  way. A deleted pile's record goes as soon as every machine is known to have seen its markers.
+  way, unless a later `add` or `resolve` takes its place. A deleted pile's record goes as soon as
+  every machine is known to have seen its markers.
 - If two machines have seen the same edits of a pile, both have it as deleted, or both hold the same
   versions.
 - No sync is refused, and none has anything to warn of.
@@ -180,13 +183,14 @@ It follows a pile through any renames.
 - A change goes to the pile that has the name that was given, and is accepted exactly when that
   pile's state allows it. It writes one version, by this machine, with the values that were asked
   for. That descends from every version that it replaces, and piles with other names are left alone.
+  That an `add` also leaves other names' markers alone is only tested.
 - A rename is accepted exactly when one pile has the old name, it has no conflict, its sum can be
   carried over and the new name is free. It's one edit, and changes no location, species or volume.
   The old name is then free, and only that pile has the new one.
-- If piles share a name, they only accept a resolution that names all of their versions. It leaves
-  one of them with what was kept, and deletes the others. That such a resolution is accepted is only
-  tested.
 - No other change renames a pile, except that a resolution may give it a name that was free.
+- If piles share a name, they only accept a resolution that names all of their versions. It deletes
+  all but the pile that's kept, or all of them if it keeps a deletion. That such a resolution is
+  accepted is only tested.
 - A version is an entry, a deletion, or all of the latest loads on one entry. Its volume is exactly
   its entry's, plus what was stacked, less what was hauled. Each load counts once, however many of
   the latest knew of it, and in whatever order those arrived.
@@ -201,10 +205,10 @@ It follows a pile through any renames.
   seen. What it knows of a third machine is just what the two sides knew.
 - A replica has one checksum for each edit that it has seen, and never changes one. Two machines of
   a fleet are refused a sync exactly when they have different checksums for the same edit number.
-- A replica that refuses a change, or another replica, stays as it was.
-- A sync warns of exactly the piles that it brings to a replica with no record of them, with
-  values whose machine hadn't seen all that this replica knew it to have. Each warning names that
-  machine. Working them out fails exactly when the sync is refused.
+- A replica that refuses a change or a sync stays as it was.
+- A sync warns exactly when it brings a pile to a replica with no record of it, and the machine
+  that wrote its values lacked an edit that this replica knew it to have seen. The warning names
+  that machine. Looking for warnings never makes a sync fail that would otherwise go through.
 - If a replica has no record of a pile, and knows every machine to have seen a deletion, values
   that were written without knowing of that deletion only reach it with a warning.
 
