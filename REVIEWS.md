@@ -84,3 +84,68 @@ README.md or NOTES.md allows each of these. Each was seen, and could hurt a driv
   60. The last ticket accepted this.
 - **A rename accepts a name that only looks like one in use,** such as R12 with a zero-width space.
 - **Two crews with the same machine names can sync,** which merges their piles for good.
+
+## 2027-01-06, at a04cb99 (a second look at the same code)
+**No new bug was found.** The code hasn't changed, so the two above are still open.
+
+### What was tried
+All of it was on the built program, and was chosen from what the last review left out.
+- 600 random runs of two to five machines against a separate model that follows each real pile, and
+  checks every row's version, state, volume and name. They had renames onto old names, 11,000
+  resolutions, 7,600 syncs killed at a save, and 2,600 restores that caught up as README.md says.
+  No `add` reused a name, which keeps clear of the two bugs. 17 runs were ended early, at a
+  resolution of three or more piles, since the model didn't know the order of its deletions.
+- 700 random runs that upgrade midway from one of four earlier releases, back to the first, most of
+  them with restores. Without a rename, they print what the old release prints, except for warnings
+  that it didn't have yet.
+- About 3,000 errors and signals, injected in turn at the system calls of `init`, `haul`, `sync` and
+  a resolution of two piles. Each replica was left old or new, and a rerun finished the job.
+- README.md's recovery from a reused edit number, closed or broken standard streams, signals while
+  waiting for a lock, odd flags, and a directory name that isn't UTF-8.
+- Six loops at once that sync and stack around a ring of three machines: all 1,800 loads counted.
+  A fleet of 200 machines that all stack on the same 20 piles: a sync took 0.2 s.
+
+Real power cuts, FAT and network mounts still haven't been tried.
+
+### For the owner to decide
+Each was seen, and may be what you want. The fleet is `fwd,saw,truck`, and the first three begin with
+R21 (pine, 100) on every machine.
+- **A restore can swallow a whole run of loads, and not just the first.** Back the truck up, haul 10
+  three times, and sync with fwd. Restore it, haul 10 three more times, and sync. That leaves 70 and
+  not 40, with no warning or refusal. It follows from the ticket's "no random tag", but rule 11 in
+  NOTES.md says that the one limit is the *first* edit, and README.md the first load. A truck that
+  always takes a full load could meet this, so at least those words should change.
+- **Agreeing to a deletion can bring back a pile's old name, and tie a new pile to its conflict.**
+
+      piles fwd rename R21 R12
+      piles fwd sync saw
+      piles truck delete R21
+      piles truck sync fwd
+      piles fwd resolve R12 --keep truck:1 --drop fwd:2
+      piles saw haul R12 --volume 40
+      piles saw add R21 --location km9 --species birch --volume 7
+      piles saw sync fwd
+
+  The resolution prints only `resolved R12`, but names its marker R21. So the saw is now told that it
+  has no R12, and lists this. Keeping either the deletion or the haul deletes the birch, which was
+  added knowing of the rename. NOTES.md's rules for names allow each step.
+
+      PILE  STATE     VERSION  VOLUME  SPECIES  LOCATION
+      R21   conflict  fwd:3         -  -        (deleted)
+      R21   conflict  saw:1        60  pine     km4 (named R12)
+      R21   conflict  saw:2         7  birch    km9
+
+- **A new pile under a deleted name is taken for the old pile.** These are close to bug 2, so settle
+  them with it. In both, fwd deletes R21 and adds a new one, of birch.
+  - If the truck deletes the pine too, the birch conflicts with that deletion and takes no loads. A
+    driver who keeps the deletion, as both wanted, deletes the birch.
+  - If fwd renames the birch to R12 while the truck hauls from the pine, the haul is listed as a row
+    of R12, `(named R21)`, and no row shows the deletion. That looks like README.md's late load on a
+    renamed pile, whose advice would take the pine's haul off the birch.
+- **Recovering just as README.md says can give false warnings.** fwd adds three piles and syncs with
+  the saw, and the truck adds one. fwd's replica is made again, and is synced with them all, the
+  truck first. The sync with the saw warns that all three "may have been deleted", though nothing was
+  ever deleted, and nothing was edited after the `init`.
+
+One harmless slip: NOTES.md says that an earlier release can't read any file that this one has saved,
+but it does read a newly made, empty replica, and reads it correctly.
