@@ -1375,3 +1375,29 @@ test "a pile that an earlier release saved can be renamed" with scenarios {
     expect listed("saw") == ["R21 ok 60 pine km4"]
   })
 }
+
+fn add_birch(machine: Str, volume: Int) {
+  _ = ok("{machine} add R21 --location km9 --species birch --volume {volume}")
+}
+
+// Returns the rows that `list` prints, without the padding.
+fn whole_rows(directory: Str) -> List<Text> {
+  ok("{directory} list").lines()[1..].map(line => line.words().list().join(" "))
+}
+
+test "keeping a deletion leaves the pile the name that it was listed under" with scenarios {
+  with_typo(() => {
+    run_all(["fwd rename R21 R12", "fwd sync saw", "truck delete R21", "truck sync fwd"])
+    _ = ok("fwd resolve R12 --keep truck:1 --drop fwd:2")
+    expect ok("fwd status").lines()[4..] == ["the marker for R12 is waiting for saw, truck"]
+
+    _ = ok("saw haul R12 --volume 40")
+    add_birch("saw", 7)
+    expect_sync("saw", "fwd", "1 conflict")
+    expect whole_rows("saw") == [
+      "R12 conflict fwd:3 - - (deleted)",
+      "R12 conflict saw:1 60 pine km4",
+      "R21 ok saw:2 7 birch km9",
+    ]
+  })
+}
