@@ -333,11 +333,11 @@ fn World.resolve(edit self, machine: Int, name: PileName, choice: Int) {
 
   made = @model.edits[ids[0]]
   others = @model.listed(machine, name).filter(pile => pile != made.pile)
-  is_free = @model.listed(machine, made.called.name).is_empty()
+  takes_name = made.effect is not :deletion and @model.listed(machine, made.called.name).is_empty()
   @model.write(
     machine,
     made.pile,
-    if is_free { made.called.name } else { name },
+    if takes_name { made.called.name } else { name },
     carried else :deletion,
   )
 

@@ -176,10 +176,14 @@ spec fn is_settled(now: Replica, was: Replica, key: Line, kept: Line, change: Ch
     }
 }
 
-// The pile keeps its name, unless a resolution gives it one that was free.
+spec fn keeps_values(change: Change) -> Bool {
+  change is :resolve(choice) and not is_deleted(choice.kept)
+}
+
+// The pile keeps its name, unless a resolution keeps values and gives it a name that was free.
 spec fn is_well_named(now: Replica, was: Replica, key: Line, name: Str, change: Change) -> Bool {
   every version in now.versions_of(key) {
-    version.name(key) == name or (change is :resolve(_) and is_free(was, version.name(key)))
+    version.name(key) == name or (keeps_values(change) and is_free(was, version.name(key)))
   }
 }
 
@@ -235,7 +239,7 @@ fn keep_one(edit replica: Replica, name: Line, keys: [Line], change: Change) -> 
 
 // A resolution gives the pile its kept version's name, unless that's another pile's by now.
 fn name_after(replica: Replica, key: Line, name: Line, change: Change) -> Line {
-  claim result == name or (change is :resolve(_) and is_free(replica, result))
+  claim result == name or (keeps_values(change) and is_free(replica, result))
 
   :resolve(resolution) = change else return name
   kept = resolution.kept.first() else return name
