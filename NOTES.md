@@ -67,7 +67,8 @@
 - If a pile's versions have different names, it goes by that of the one that was renamed most often,
   or of those, by the first name in order. Its other names are free. A marker or a warning gives the
   name that the pile goes by.
-- A resolution gives the pile the kept version's name, unless another pile has that name.
+- A resolution gives the pile the kept version's name, unless another pile has that name. One that
+  keeps a deletion leaves the pile the name that it was listed under.
 - If a sync leaves several piles with one name, they're listed and counted as one conflict.
   Resolving it deletes all but the kept version's pile, with one edit for each pile.
 - A resolution is an edit like any other, so two independent ones can conflict in turn.

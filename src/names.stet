@@ -237,12 +237,13 @@ fn keep_one(edit replica: Replica, name: Line, keys: [Line], change: Change) -> 
   kept
 }
 
-// A resolution gives the pile its kept version's name, unless that's another pile's by now.
+// A resolution that keeps values gives the pile their name, unless that's another pile's by now.
 fn name_after(replica: Replica, key: Line, name: Line, change: Change) -> Line {
   claim result == name or (keeps_values(change) and is_free(replica, result))
 
   :resolve(resolution) = change else return name
   kept = resolution.kept.first() else return name
+  if kept.content is :deleted { return name }
   if live_keys(replica, kept.name(key)).is_empty() { kept.name(key) } else { name }
 }
 
