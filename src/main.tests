@@ -734,10 +734,16 @@ test "whatever was restored, no deleted pile is back without a conflict or a war
   })
 }
 
-// Starts with 100 m³ in R12, unless another volume or name is given, on each of three machines.
-fn with_pile(scene: fn(), volume: Str = "100", name: Str = "R12") {
+fn with_empty_fleet(scene: fn()) {
   scenarios.run(main, autostart: false, () => {
     for own in ["fwd", "saw", "truck"] { _ = ok("{own} init {own} --fleet fwd,saw,truck") }
+    scene()
+  })
+}
+
+// Starts with 100 m³ in R12, unless another volume or name is given, on each of three machines.
+fn with_pile(scene: fn(), volume: Str = "100", name: Str = "R12") {
+  with_empty_fleet(() => {
     run_all(["fwd add {name} --location km4 --species pine --volume {volume}"])
     run_all(["fwd sync saw", "fwd sync truck"])
     scene()
@@ -1399,5 +1405,147 @@ test "keeping a deletion leaves the pile the name that it was listed under" with
       "R12 conflict saw:1 60 pine km4",
       "R21 ok saw:2 7 birch km9",
     ]
+  })
+}
+
+test "a new pile isn't taken for the deleted one whose name it got" with scenarios {
+  with_typo(() => {
+    run_all(["fwd delete R21", "truck delete R21"])
+    add_birch("fwd", 7)
+    expect_sync("truck", "fwd", "0 conflicts")
+    expect whole_rows("truck") == ["R21 ok fwd:3 7 birch km9"]
+    expect ok("truck show R21").lines()[2..] == ["", "fwd:3 has the vector fwd=3 saw=0 truck=0"]
+    expect ok("truck status").lines()[4..] == ["the marker for R21 is waiting for saw"]
+    expect ok("truck haul R21 --volume 1") == "hauled 1 from R21, now 6\n"
+  })
+}
+
+test "a rename conflicts with its pile's deletion, and not with the pile that took its old name"
+    with scenarios {
+  is_agreed = each(false, true)
+  with_typo(() => {
+    run_all(["fwd rename R21 R12", "truck delete R21"])
+    add_birch("truck", 7)
+    if is_agreed { _ = ok("fwd delete R12") }
+    expect_sync("truck", "fwd", if is_agreed { "0 conflicts" } else { "1 conflict" })
+    all_rows: List<Text> = [
+      "R12 conflict fwd:2 100 pine km4",
+      "R12 conflict truck:1 - - (deleted)",
+      "R21 ok truck:2 7 birch km9",
+    ]
+    expect whole_rows("truck") == all_rows.last_items(if is_agreed { 1 } else { 3 })
+  })
+}
+
+// fwd replaces the pine with a birch, while the truck hauls from the pine.
+fn replace_and_haul() {
+  run_all(["fwd delete R21", "truck haul R21 --volume 40"])
+  add_birch("fwd", 7)
+}
+
+test "a late load on a deleted pile doesn't follow the new pile's rename" with scenarios {
+  with_typo(() => {
+    replace_and_haul()
+    _ = ok("fwd rename R21 R12")
+    expect_sync("truck", "fwd", "1 conflict")
+    expect whole_rows("truck") == [
+      "R12 ok fwd:4 7 birch km9",
+      "R21 conflict fwd:2 - - (deleted)",
+      "R21 conflict truck:1 60 pine km4",
+    ]
+  })
+}
+
+test "a late load, its pile's deletion and a new pile of that name are one conflict"
+    with scenarios {
+  with_typo(() => {
+    replace_and_haul()
+    expect_sync("truck", "fwd", "1 conflict")
+    expect whole_rows("truck") == [
+      "R21 conflict fwd:2 - - (deleted)",
+      "R21 conflict fwd:3 7 birch km9",
+      "R21 conflict truck:1 60 pine km4",
+    ]
+    _ = ok("truck resolve R21 --keep fwd:3 --drop fwd:2 --drop truck:1")
+    expect listed("truck") == ["R21 ok 7 birch km9"]
+  })
+}
+
+test "two adds of a name conflict with each other, and not with a pile that has left it"
+    with scenarios {
+  is_added_twice = each(true, false)
+  with_empty_fleet(() => {
+    run_all(["fwd add R21 --location km4 --species pine --volume 100", "fwd rename R21 R12"])
+    if is_added_twice { add_birch("fwd", 7) }
+    add_birch("truck", 8)
+    expect_sync("truck", "fwd", if is_added_twice { "1 conflict" } else { "0 conflicts" })
+    if is_added_twice {
+      expect whole_rows("truck") == [
+        "R12 ok fwd:2 100 pine km4",
+        "R21 conflict fwd:3 7 birch km9",
+        "R21 conflict truck:1 8 birch km9",
+      ]
+      _ = ok("truck resolve R21 --keep truck:1 --drop fwd:3")
+    }
+
+    expect listed("truck") == ["R12 ok 100 pine km4", "R21 ok 8 birch km9"]
+  })
+}
+
+// fwd and the truck each add R21, and the truck deletes its own.
+fn add_twice_and_delete() {
+  add_birch("fwd", 7)
+  add_birch("truck", 8)
+  _ = ok("truck delete R21")
+}
+
+test "a deletion conflicts with an independent add of a renamed pile's old name" with scenarios {
+  with_typo(() => {
+    run_all(["fwd rename R21 R12", "fwd sync saw", "fwd sync truck"])
+    add_twice_and_delete()
+    expect_sync("truck", "fwd", "1 conflict")
+    expect whole_rows("truck") == [
+      "R12 ok fwd:2 100 pine km4",
+      "R21 conflict fwd:3 7 birch km9",
+      "R21 conflict truck:2 - - (deleted)",
+    ]
+  })
+}
+
+fn sync_every_pair_twice() {
+  for _ in 0..2 {
+    run_all(["fwd sync saw", "fwd sync truck", "saw sync truck"])
+  }
+}
+
+test "a marker stays for as long as it conflicts with another pile" with scenarios {
+  keeps_birch = each(true, false)
+  with_empty_fleet(() => {
+    add_twice_and_delete()
+    sync_every_pair_twice()
+    for machine in ["fwd", "saw", "truck"] {
+      expect whole_rows(machine)
+        == ["R21 conflict fwd:1 7 birch km9", "R21 conflict truck:2 - - (deleted)"]
+    }
+
+    expect ok("saw conflicts") == ok("saw list") and ok("saw show R21").starts_with(ok("saw list"))
+    expect ok("saw status").starts_with("replica of saw: 1 pile, 1 conflict\n")
+    expect not ok("saw status").contains("marker")
+    for command in ["haul R21 --volume 1", "edit R21 --volume 1", "rename R21 R14", "delete R21"] {
+      expect run_command("saw {command}")
+        == failure(1, "R21: it has a conflict, which has to be resolved first")
+    }
+
+    choice = if keeps_birch { "fwd:1 --drop truck:2" } else { "truck:2 --drop fwd:1" }
+    expect ok("saw resolve R21 --keep {choice}") == "resolved R21\n"
+    sync_every_pair_twice()
+    for machine in ["fwd", "saw", "truck"] {
+      expect not ok("{machine} status").contains("marker")
+      if keeps_birch {
+        expect listed(machine) == ["R21 ok 7 birch km9"]
+      } else {
+        expect ok("{machine} list") == ""
+      }
+    }
   })
 }
