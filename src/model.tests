@@ -7,16 +7,17 @@ import ./loads { Movement }
 import ./names
 import ./piles { CubicMeters, Line, Patch, Pile }
 import ./replica { Replica }
-import ./versions { branches, is_conflict, is_deleted, tally_of }
+import ./report
+import ./versions { branches, is_conflict, tally_of }
 
 const max_machines = 5
 type FleetSize = Int where 1 <= it <= max_machines
 type Machine = Int where 0 <= it < max_machines  // In a smaller fleet, it wraps around.
 type PileName = p | q | r
 
-// Adds of one name are one pile, unless the driver knew that pile by another name. A later pile
-// is known by the label of its add, which is free again if a restore loses that edit.
-type PileId = first(PileName) | later(label: Text)
+// Each add makes a pile of its own. That's known by the add's label, which is free again if a
+// restore loses that edit.
+type PileId = Text
 
 data Called { name: PileName, renames: Int = 0 }
 
@@ -44,6 +45,7 @@ data Edit {
   called: Called,
   effect: Effect,
   ancestors: Set<Int>,
+  known: Set<PileId>,  // The piles that its driver knew of, deleted ones too.
 }
 
 type Effect = entry(Pile) | deletion | load(entry_id: Int, liters: Int)
@@ -65,9 +67,8 @@ fn Model.latest(self, machine: Int, pile: PileId) -> List<Edit> {
 }
 
 fn Model.needs_record(self, machine: Int, pile: PileId) -> Bool {
-  @latest_ids(machine, pile).any(id => {
-    @edits[id].effect is not :deletion or @witnesses[machine][id].size < @received.size
-  })
+  @latest_ids(machine, pile).any(id => @witnesses[machine][id].size < @received.size)
+    or (@called(machine, pile) is some(called) and @listed(machine, called.name).has(pile))
 }
 
 fn Model.entry_id(self, id: Int) -> Int? {
@@ -121,9 +122,8 @@ fn Model.has_conflict(self, machine: Int, pile: PileId) -> Bool {
   @has_values(machine, pile) and @versions(machine, pile).size > 1
 }
 
-// Returns none if the machine has no record of the pile.
+// Returns none if the machine has never heard of the pile.
 fn Model.called(self, machine: Int, pile: PileId) -> Called? {
-  if not @needs_record(machine, pile) { return none }
   @latest_ids(machine, pile)
     .map(id => @edits[id].called)
     .min_by(called => (-called.renames, called.name.name))
@@ -131,9 +131,22 @@ fn Model.called(self, machine: Int, pile: PileId) -> Called? {
 
 fn Model.piles(self) -> List<PileId> { Set.of(@edits.map(made => made.pile)).keys() }
 
-// Returns the piles that the machine lists under this name.
+// The machine has a change to `pile` that was made knowing of `other`.
+fn Model.knew_of(self, machine: Int, pile: PileId, other: PileId) -> Bool {
+  @received[machine].any(id => @edits[id].pile == pile and @edits[id].known.has(other))
+}
+
+// Returns the piles that the machine lists under this name. That depends only on the edits that it
+// has, and not on which markers it could have dropped.
 fn Model.listed(self, machine: Int, name: PileName) -> List<PileId> {
-  @piles().filter(pile => @called(machine, pile)?.name == name and @has_values(machine, pile))
+  named = @piles().filter(pile => @called(machine, pile)?.name == name)
+  live = named.filter(pile => @has_values(machine, pile))
+  named.filter(pile => {
+    live.has(pile)
+      or live.any(
+        other => not @knew_of(machine, pile, other) and not @knew_of(machine, other, pile)
+      )
+  })
 }
 
 fn Model.listed_versions(self, machine: Int, name: PileName) -> List<List<Int>> {
@@ -146,19 +159,18 @@ fn Model.next_label(self, machine: Int) -> Text {
 
 // Returns the pile that the driver means, or the one that an add would make.
 fn Model.meant(self, machine: Int, name: PileName) -> PileId {
-  if @listed(machine, name).first() is some(pile) { return pile }
-  is_renamed = @called(machine, :first(name)) is some(called) and called.name != name
-  if is_renamed { :later(@next_label(machine)) } else { :first(name) }
+  @listed(machine, name).first() else @next_label(machine)
 }
 
 fn Model.write(edit self, machine: Int, pile: PileId, name: PileName, take effect: Effect) {
-  was = @called(machine, pile) else Called { name, renames: if pile is :later(_) { 1 } else { 0 } }
+  was = @called(machine, pile) else Called { name }
   called = if was.name == name { was } else { Called { name, renames: was.renames + 1 } }
   ancestors = @received[machine].filter(id => @edits[id].pile == pile)
+  known = Set.of(@received[machine].keys().map(id => @edits[id].pile))
   label = @next_label(machine)
   @received[machine].add(@edits.size)
   @witnesses[machine][@edits.size] = Set.of([machine])
-  @edits.push(Edit { author: machine, label, pile, called, effect, ancestors })
+  @edits.push(Edit { author: machine, label, pile, called, effect, ancestors, known })
 }
 
 fn Model.send(edit self, from: Int, to: Int) {
@@ -373,23 +385,40 @@ fn Model.values(self, id: Int) -> Pile? {
 fn World.compare(self, machine: Int) {
   expect @replicas[machine].piles.all((key, _) => @keys.values().count(own => own == key) == 1)
 
-  var versions = Map<Str, Int>()
   for pile, key in @keys {
-    expect @replicas[machine].piles.has(key) == @model.needs_record(machine, pile)
-    called = @model.called(machine, pile) else continue
-    expect @replicas[machine].name_of(key) == called.name.name
-    @compare_pile(machine, pile, key)
-    if @model.has_values(machine, pile) {
-      versions.get_or_insert(called.name.name, 0) += @model.versions(machine, pile).size
+    is_needed = @model.needs_record(machine, pile)
+    expect @replicas[machine].piles.has(key) == is_needed
+    if is_needed { @compare_pile(machine, pile, key) }
+  }
+
+  var in_use = Set<Str>(), in_conflict = Set<Str>(), labels = List<Text>()
+  for name in PileName.all {
+    versions = @model.listed_versions(machine, name)
+    if versions.size > 0 { in_use.add(name.name) }
+    if versions.size > 1 { in_conflict.add(name.name) }
+    for ids in versions.sorted_by(each => (@model.edits[each[0]].author, each[0])) {
+      labels.push("{name.name} {versions.size > 1} {@model.row(ids).name}")
     }
   }
 
-  expect names.in_use(@replicas[machine]) == Set.of(versions.keys())
-  expect names.in_conflict(@replicas[machine])
-    == Set.of(versions.keys().filter(name => versions[name] > 1))
+  expect names.in_use(@replicas[machine]) == in_use
+  expect names.in_conflict(@replicas[machine]) == in_conflict
+  expect listed_labels(@replicas[machine]) == labels
+}
+
+// Returns the pile of each row that `list` prints, whether it's a conflict, and its version.
+fn listed_labels(replica: Replica) -> List<Text> {
+  report.pile_list(replica)
+    .lines()
+    .map(line => line.words().list())
+    .filter(cells => cells[0] != "PILE")
+    .map(cells => "{cells[0]} {cells[1] == "conflict"} {cells[2]}")
 }
 
 fn World.compare_pile(self, machine: Int, pile: PileId, key: Line) {
+  expect @model.called(machine, pile) is some(called)
+    and @replicas[machine].name_of(key) == called.name.name
+
   latest = @model.latest_ids(machine, pile).sorted_by(id => @model.edits[id].author)
   held = @replicas[machine].versions_of(key).sorted_by(version => version.author)
   expect held.map(version => (Int(version.author), version.entry()?.pile))
@@ -410,7 +439,8 @@ fn World.expect_to_converge(edit self) {
   }
 
   for replica in @replicas {
-    expect not replica.piles.any((_, held) => is_deleted(held))
+    listed = PileName.all.flat_map(name => @model.listed(replica.machine, name))
+    expect Set.of(replica.piles.keys()) == Set.of(listed.map(pile => @keys[pile]))
     for _, key in @keys {
       expect Set.of(replica.versions_of(key)) == Set.of(@replicas[0].versions_of(key))
     }
@@ -486,18 +516,18 @@ fn random_rename(edit rng: random.Rng, machines: FleetSize) -> Step {
 test "renames agree with the model over long runs" {
   set_time_limit(120s)
   machines = each(1..=max_machines)
-  var shared_names = 0, later_piles = 0
+  var shared_names = 0, listed_markers = 0
   for seed in 0..60 {
     var world = World(machines), rng = random.new(u64(seed))
     for _ in 0..30 * machines {
       world.step(random_step(edit rng, machines))
       world.step(random_rename(edit rng, machines))
       shared_names += PileName.all.count(name => world.model.listed(0, name).size > 1)
+      listed_markers += world.model.listed(0, :p).count(pile => not world.model.has_values(0, pile))
     }
 
-    later_piles += world.model.piles().count(pile => pile is :later(_))
     world.expect_to_converge()
   }
 
-  expect later_piles > 0 and (shared_names > 0) == (machines > 1)
+  expect (listed_markers > 0) == (machines > 1) and (shared_names > 0) == (machines > 1)
 }

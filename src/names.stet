@@ -99,15 +99,16 @@ pub fn apply(edit replica: Replica, name: Line, change: Change) -> Line {
 
   claim if fails { identical(replica, old replica) }
 
-  // A free name only takes an add, and a pile with a name of its own takes what its state allows.
+  // A free name only takes an add, which makes a pile of its own.
   claim if is_free(old replica, name) {
     succeeds == (change is :add(_))
       and if succeeds {
-        is_deleted((old replica).versions_of(result))
+        not (old replica).piles.has(result)
           and is_changed(replica, old replica, result, change)
       }
   }
 
+  // A pile with a name of its own takes what its state allows.
   claim every key: Line {
     if is_only_one(old replica, key, name) {
       succeeds == change.is_allowed((old replica).versions_of(key))
@@ -124,12 +125,7 @@ pub fn apply(edit replica: Replica, name: Line, change: Change) -> Line {
     }
   }
 
-  // A new pile is filed under its name, unless a renamed pile is. So two adds of a name meet.
-  claim if succeeds and is_free(old replica, name) and (old replica).name_of(name) == name {
-    result == name
-  }
-
-  // No pile with another name is touched.
+  // Nothing is touched that isn't listed under the name, so an add leaves every marker alone.
   claim if succeeds {
     is_free(old replica, name) or is_listed(old replica, result, name)
   }
