@@ -12,7 +12,7 @@ pub type Change =
   | delete
   | resolve(Resolution)
   | load(Movement)
-  | discard  // Deletes a pile, conflict and all, when a resolution keeps another of the same name.
+  | discard  // Leaves only a new marker, when a conflict between piles of one name is resolved.
 
 // It names every version, since a sync may have brought another one since the driver looked.
 pub data Resolution { kept: Branch, dropped: List<Branch>, patch: Patch = Patch {} }
@@ -41,7 +41,7 @@ pub spec fn Change.is_allowed(self, current: [Version]) -> Bool {
     :update(patch) => is_there and not is_split(current) and can_patch(current, patch)
     :delete | :load(_) => is_there and not is_split(current)
     :resolve(resolution) => is_there and is_split(current) and resolution.settles(current)
-    :discard => is_there
+    :discard => current.size > 0
   }
 }
 
@@ -122,7 +122,7 @@ pub fn Change.applied_to(self, current: [Version]) -> Content {
       :loaded(Frozen.of(Loading { entry: tally.entry, earlier: tally.loads, movement }))
     }
     :discard => {
-      if is_deleted(current) { fail Refusal.missing }
+      if current.is_empty() { fail Refusal.missing }
       :deleted
     }
   }

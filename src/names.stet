@@ -7,9 +7,10 @@ import ./piles { Line, Patch }
 import ./replica { Replica }
 import ./versions { Version, is_conflict, is_deleted, net_liters, pile_name }
 
-// The pile with this key isn't deleted, and goes by this name.
+// The pile with this key goes by this name. It's live, or else conflicts with one that is.
 pub spec fn is_listed(replica: Replica, key: Line, name: Str) -> Bool {
-  not is_deleted(replica.versions_of(key)) and replica.name_of(key) == name
+  (not is_deleted(replica.versions_of(key)) or replica.is_disputed(key))
+    and replica.name_of(key) == name
 }
 
 spec fn is_free(replica: Replica, name: Str) -> Bool {
@@ -41,8 +42,7 @@ fn keys_named(replica: Replica, name: Str) -> List<Line> {
   keys
 }
 
-// Returns the keys of the piles that have this name and aren't deleted.
-fn live_keys(replica: Replica, name: Str) -> List<Line> {
+fn listed_keys(replica: Replica, name: Str) -> List<Line> {
   claim every key: Line { result.has(key) == is_listed(replica, key, name) }
   claim result.all_distinct(key => key)
   claim result.is_empty() == is_free(replica, name)
@@ -50,16 +50,18 @@ fn live_keys(replica: Replica, name: Str) -> List<Line> {
     is_only_one(replica, key, name) == (result.size == 1 and result[0] == key)
   }
 
-  keys = keys_named(replica, name).filter(key => not is_deleted(replica.versions_of(key)))
+  disputed = replica.disputed_keys()
+  keys = keys_named(replica, name)
+    .filter(key => not is_deleted(replica.versions_of(key)) or disputed.has(key))
   prove if keys.size > 0 { is_listed(replica, keys[0], name) }
   prove if keys.size > 1 { is_listed(replica, keys[1], name) and keys[0] != keys[1] }
   keys
 }
 
-// Returns the keys of the piles that a driver means by this name. A marker is only meant if there's
-// nothing else.
+// Returns the keys of the piles that a driver means by this name. A marker that's in no conflict
+// is only meant if there's nothing else.
 pub fn shown_keys(replica: Replica, name: Str) -> List<Line> {
-  live = live_keys(replica, name)
+  live = listed_keys(replica, name)
   if live.is_empty() { keys_named(replica, name) } else { live }
 }
 
@@ -83,8 +85,9 @@ pub fn in_use(replica: Replica) -> Set<Str> {
 // Returns the names of the piles that have a conflict, or that share their name.
 pub fn in_conflict(replica: Replica) -> Set<Str> {
   var met = Set<Str>(), found = Set<Str>()
+  disputed = replica.disputed_keys()
   for key, held in replica.piles {
-    if is_deleted(held) { continue }
+    if is_deleted(held) and not disputed.has(key) { continue }
 
     name = pile_name(key, held)
     if not met.add(name) or is_conflict(held) { found.add(name) }
@@ -103,8 +106,7 @@ pub fn apply(edit replica: Replica, name: Line, change: Change) -> Line {
   claim if is_free(old replica, name) {
     succeeds == (change is :add(_))
       and if succeeds {
-        not (old replica).piles.has(result)
-          and is_changed(replica, old replica, result, change)
+        not (old replica).piles.has(result) and is_changed(replica, old replica, result, change)
       }
   }
 
@@ -138,7 +140,7 @@ pub fn apply(edit replica: Replica, name: Line, change: Change) -> Line {
 
   claim if succeeds { is_well_named(replica, old replica, result, name, change) }
 
-  keys = live_keys(replica, name)
+  keys = listed_keys(replica, name)
   if keys.size > 1 { return keep_one(edit replica, name, keys, change) }
 
   key = keys.first() else new_key(replica, name)
@@ -210,10 +212,12 @@ fn keep_one(edit replica: Replica, name: Line, keys: [Line], change: Change) -> 
     else panic("a resolution keeps one of the versions")
 
   // The kept pile needs an edit too, or two drivers who kept different ones would lose both.
-  share = if content is :pile(pile) and not is_conflict(replica.versions_of(kept)) {
-    Change.update(Patch { location: pile.location, species: pile.species, volume: pile.volume })
-  } else {
-    change
+  share: Change = match content {
+    :deleted => :discard
+    :pile(pile) if not is_conflict(replica.versions_of(kept)) => {
+      :update(Patch { location: pile.location, species: pile.species, volume: pile.volume })
+    }
+    else => change
   }
 
   replica.apply(kept, share, name_after(replica, kept, name, change))
@@ -240,7 +244,7 @@ fn name_after(replica: Replica, key: Line, name: Line, change: Change) -> Line {
   :resolve(resolution) = change else return name
   kept = resolution.kept.first() else return name
   if kept.content is :deleted { return name }
-  if live_keys(replica, kept.name(key)).is_empty() { kept.name(key) } else { name }
+  if listed_keys(replica, kept.name(key)).is_empty() { kept.name(key) } else { name }
 }
 
 // Returns the key for a new pile. That's its name, so that it replaces a marker of that name and
@@ -289,13 +293,13 @@ pub fn rename(edit replica: Replica, name: Line, new_name: Line) {
 
   claim if succeeds { is_free(replica, name) }
 
-  key = match live_keys(replica, name) {
+  key = match listed_keys(replica, name) {
     [] => fail Refusal.missing
     [only] if not is_conflict(replica.versions_of(only)) => only
     else => fail Refusal.in_conflict
   }
 
-  if not live_keys(replica, new_name).is_empty() { fail Refusal.exists }
+  if not listed_keys(replica, new_name).is_empty() { fail Refusal.exists }
 
   replica.apply(key, :update(Patch {}), new_name) catch :volume_needed { fail Refusal.edit_needed }
 }

@@ -3,6 +3,7 @@ import bytes { Bytes }
 import ./changes { Change }
 import ./fleet { Fleet }
 import ./history { History, checksum }
+import ./origins { EditId, Origin, earliest_edits, knew_of }
 import ./piles { Line }
 import ./version_vector { Vector }
 import ./versions { Version, is_conflict, is_deleted, merge, next_naming, pile_name }
@@ -17,6 +18,9 @@ pub type Replica {
   // unless a renamed pile had that key.
   pub readonly piles: Map<Line, List<Version>>,
   pub readonly history: History,
+  // Where each pile began, by its key. A pile has none while only earlier releases have changed it.
+  // This isn't kept in the versions, so that a change has the same checksum in every release.
+  pub readonly origins: Map<Line, Origin> = Map(),
 }
   claim @machine < @fleet.names.size and @seen_by.size == @fleet.names.size
   claim @history.by_machine.size == @fleet.names.size
@@ -64,6 +68,76 @@ pub fn Replica.versions_of(self, key: Str) -> [Version] {
 
 pub fn Replica.name_of(self, key: Line) -> Line { pile_name(key, @versions_of(key)) }
 
+fn Replica.origin_of(self, key: Str) -> [EditId] {
+  if @origins.get(key) is some(origin) { origin } else { [] }
+}
+
+// Returns true if no change to either pile was made knowing of the other. Two piles that are just
+// as an earlier release left them don't count, since it didn't list them as a conflict.
+fn Replica.are_strangers(self, first: Str, second: Str) -> Bool {
+  (@origins.has(first) or @origins.has(second))
+    and not knew_of(@versions_of(first), @versions_of(second), @origin_of(second))
+    and not knew_of(@versions_of(second), @versions_of(first), @origin_of(first))
+}
+
+// The pile `deleted` has only markers, and they conflict with the pile `live`.
+spec fn Replica.disputes(self, live: Line, deleted: Line) -> Bool {
+  @piles.has(deleted)
+    and is_deleted(@versions_of(deleted))
+    and not is_deleted(@versions_of(live))
+    and @name_of(live) == @name_of(deleted)
+    and @are_strangers(live, deleted)
+}
+
+// The pile is deleted, and conflicts with a live one of its name, which may be the same wood.
+pub spec fn Replica.is_disputed(self, key: Line) -> Bool {
+  any live, _ in @piles { @disputes(live, key) }
+}
+
+pub fn Replica.disputed_keys(self) -> Set<Line> {
+  claim every key: Line { result.has(key) == @is_disputed(key) }
+
+  deleted = @deleted_keys_by_name()
+  var found = Set<Line>()
+  for live, held in @piles {
+    invariant every key: Line {
+      found.has(key) == any done, _ in @piles { not _rest.has(done) and @disputes(done, key) }
+    }
+
+    if not is_deleted(held) and deleted.get(pile_name(live, held)) is some(namesakes) {
+      found.extend(namesakes.filter(key => @are_strangers(live, key)))
+    }
+  }
+
+  found
+}
+
+fn Replica.deleted_keys_by_name(self) -> Map<Line, List<Line>> {
+  claim every name: Line {
+    every key: Line {
+      (result.get(name) is some(keys) and keys.has(key))
+        == (@piles.has(key) and is_deleted(@versions_of(key)) and @name_of(key) == name)
+    }
+  }
+
+  var found = Map<Line, List<Line>>()
+  for key, held in @piles {
+    invariant every name: Line {
+      every done: Line {
+        (found.get(name) is some(keys) and keys.has(done))
+          == (@piles.has(done)
+            and not _rest.has(done)
+            and is_deleted(@versions_of(done))
+            and @name_of(done) == name)
+      }
+    }
+
+    if is_deleted(held) { found.get_or_insert(pile_name(key, held), []).push(key) }
+  }
+
+  found
+}
+
 // Names a version by its machine and that machine's count of edits, as in "crane:7".
 pub fn Replica.label(self, version: Version) -> Text {
   @edit_label(version.author, version.vector.counts[version.author])
@@ -83,6 +157,9 @@ pub fn Replica.apply(edit self, key: Line, change: Change, name: Line? = none) {
   claim succeeds == change.is_allowed((old self).versions_of(key))
   claim if fails { identical(self, old self) }
   claim every other: Line { other == key or @piles.get(other) == (old @piles).get(other) }
+  claim every other: Line {
+    other == key or @origins.get(other) == (old @origins).get(other)
+  }
 
   // It counts as one edit, and tells this replica nothing about the other machines.
   claim if succeeds { @seen() == (old self).seen().advanced(@machine) }
@@ -127,6 +204,14 @@ pub fn Replica.apply(edit self, key: Line, change: Change, name: Line? = none) {
 
   @seen_by[@machine] = version.vector
   @history.record(key, version)
+  if not @origins.has(key) {
+    @origins[key] = if @piles.get(key) is some(held) {
+      earliest_edits(held)
+    } else {
+      earliest_edits([version])
+    }
+  }
+
   @piles[key] = [version]
 
   // A machine that's alone in its fleet has nobody to wait for.
@@ -134,7 +219,10 @@ pub fn Replica.apply(edit self, key: Line, change: Change, name: Line? = none) {
     not @seen_by[if @machine == 0 { 1 } else { 0 }].covers(@seen())
   }
 
-  if can_forget(@piles[key], @seen_by) { @piles.swap_remove(key) }
+  if can_forget(@piles[key], @seen_by) {
+    @piles.swap_remove(key)
+    @origins.swap_remove(key)
+  }
 }
 
 // Returns true if the pile is deleted, and every machine is known to have seen that.
@@ -178,6 +266,16 @@ pub fn Replica.receive(edit self, other: Replica) {
     every key: Line { is_merged(@piles, key, old self, other, @seen_by) }
   }
 
+  // A pile's record goes exactly when it's only spent markers, which conflict with no other pile.
+  claim if succeeds {
+    whole = (old self).merged(other)
+    every key: Line { @piles.has(key) == whole.needs_record(key) }
+  }
+
+  claim if succeeds {
+    every key, _ in @piles { @needs_record(key) }
+  }
+
   // Two drivers who changed a pile independently both keep their work, unless both deleted it.
   claim every key, held in old @piles {
     if succeeds
@@ -208,8 +306,30 @@ pub fn Replica.receive(edit self, other: Replica) {
 
   if @mismatch(other) is some(mismatch) { fail mismatch }
 
+  var merged = @merged(other)
+  merged.drop_spent_markers()
+  self = merged
+}
+
+// Returns this replica with all that `other` has seen, before any marker is dropped.
+fn Replica.merged(self, other: Replica) -> Replica {
+  proved require @mismatch(other) is none
+
+  claim result.fleet == @fleet and result.machine == @machine
+  claim result.history.extends(@history) and result.history.extends(other.history)
+  claim every key: Line { is_merged(result.piles, key, self, other, result.seen_by) }
+  claim every key: Line {
+    every version: Version {
+      result.versions_of(key).has(version) == is_current(version, key, self, other)
+    }
+  }
+
+  claim result.seen() == @seen().joined(other.seen()) and every machine, seen in result.seen_by {
+    machine == @machine or seen == @seen_by[machine].joined(other.seen_by[machine])
+  }
+
   seen_by = @merged_seen_by(other)
-  piles = @merged_piles(other, seen_by)
+  piles = @merged_piles(other)
   prove every key, held in piles {
     every version in held { seen_by[@machine].covers(version.vector) }
   } by {
@@ -218,7 +338,27 @@ pub fn Replica.receive(edit self, other: Replica) {
     prove seen_by[@machine].covers(@seen()) and seen_by[@machine].covers(other.seen())
   }
 
-  self = Replica { ..self, seen_by, piles, history: @history.joined(other.history) }
+  history = @history.joined(other.history)
+  origins = @merged_origins(other)
+  Replica { fleet: @fleet, machine: @machine, seen_by, piles, history, origins }
+}
+
+pub spec fn Replica.needs_record(self, key: Line) -> Bool {
+  @is_disputed(key) or any version in @versions_of(key) { not is_spent(version, @seen_by) }
+}
+
+fn Replica.drop_spent_markers(edit self) {
+  claim @seen_by == old @seen_by and @history == old @history
+  claim every key: Line {
+    @piles.get(key) == if (old self).needs_record(key) { (old @piles).get(key) } else { none }
+  }
+
+  // That ends no conflict, and starts none.
+  claim every key: Line { @is_disputed(key) == (old self).is_disputed(key) }
+
+  disputed = @disputed_keys()
+  @piles.retain((key, held) => not can_forget(held, @seen_by) or disputed.has(key))
+  @origins.retain((key, _) => @piles.has(key))
 }
 
 // One of the two replicas holds this version of the pile, and neither has moved past it.
@@ -237,12 +377,12 @@ spec fn has_moved_past(replica: Replica, key: Str, version: Version) -> Bool {
       and not held.has(version))
 }
 
-// No machine will ever need this marker again.
+// Every machine is known to have seen this marker, so only a conflict still needs it.
 pub spec fn is_spent(version: Version, seen_by: [Vector]) -> Bool {
   version.content is :deleted and every seen in seen_by { seen.covers(version.vector) }
 }
 
-// `piles` has just the pile's current versions, or no record of it if they're all spent markers.
+// `piles` has just the pile's current versions. It may have no record if they're all spent markers.
 pub spec fn is_merged(
   piles: Map<Line, List<Version>>,
   key: Str,
@@ -252,7 +392,7 @@ pub spec fn is_merged(
 ) -> Bool {
   if piles.get(key) is some(held) {
     (every version: Version { held.has(version) == is_current(version, key, first, second) })
-      and any version in held { not is_spent(version, seen_by) }
+      and held.size > 0
   } else {
     every version: Version {
       if is_current(version, key, first, second) { is_spent(version, seen_by) }
@@ -260,21 +400,46 @@ pub spec fn is_merged(
   }
 }
 
-fn Replica.merged_piles(self, other: Replica, seen_by: [Vector]) -> Map<Line, List<Version>> {
-  claim every key: Line { is_merged(result, key, self, other, seen_by) }
+// `piles` has just the pile's current versions, and no record of it if there are none.
+spec fn has_current(
+  piles: Map<Line, List<Version>>,
+  key: Str,
+  first: Replica,
+  second: Replica,
+) -> Bool {
+  if piles.get(key) is some(held) {
+    held.size > 0
+      and every version: Version { held.has(version) == is_current(version, key, first, second) }
+  } else {
+    every version: Version { not is_current(version, key, first, second) }
+  }
+}
+
+fn Replica.merged_piles(self, other: Replica) -> Map<Line, List<Version>> {
+  claim every key: Line { has_current(result, key, self, other) }
 
   var piles = Map<Line, List<Version>>()
   keys = @piles.keys() + other.piles.keys().filter(key => not @piles.has(key))
   for at, key in keys {
     invariant every done: Line {
-      if piles.has(done) or keys[..at].has(done) { is_merged(piles, done, self, other, seen_by) }
+      if piles.has(done) or keys[..at].has(done) { has_current(piles, done, self, other) }
     }
 
     held = @merged_versions(other, key)
-    if not can_forget(held, seen_by) { piles[key] = held }
+    if not held.is_empty() { piles[key] = held }
   }
 
   piles
+}
+
+fn Replica.merged_origins(self, other: Replica) -> Map<Line, Origin> {
+  var origins = copy @origins
+  for key, origin in other.origins {
+    edit known = origins.get_or_insert(key, [])
+    for id in origin { known.push_unique(id) }
+  }
+
+  origins
 }
 
 fn Replica.merged_seen_by(self, other: Replica) -> List<Vector> {

@@ -31,23 +31,21 @@ fn movement_text(movement: Movement) -> Text {
   }
 }
 
-// Lists each pile that isn't deleted, with a row for each of its branches.
+// Lists each pile that's live or in a conflict, with a row for each of its branches.
 pub fn pile_list(replica: Replica) -> Text {
-  pile_table(replica, piles_where(replica, pile => not is_deleted(pile.held)))
+  pile_table(replica, piles_where(replica, pile => not pile.is_gone))
 }
 
 pub fn conflict_list(replica: Replica) -> Text {
   wanted = names.in_conflict(replica)
-  pile_table(
-    replica,
-    piles_where(replica, pile => wanted.has(pile.name) and not is_deleted(pile.held)),
-  )
+  pile_table(replica, piles_where(replica, pile => wanted.has(pile.name) and not pile.is_gone))
 }
 
 // Prints every version of the piles, markers too, with its version vector and its loads.
 pub fn pile_details(replica: Replica, keys: [Line]) -> Text {
   var piles = List<Listed>()
-  for key in keys { piles.push(Listed(key, replica.versions_of(key))) }
+  disputed = replica.disputed_keys()
+  for key in keys { piles.push(Listed(key, replica.versions_of(key), disputed)) }
 
   var text = pile_table(replica, piles) + "\n"
   for (_, branch) in branches_of(piles) {
@@ -82,7 +80,7 @@ pub fn status(replica: Replica) -> Text {
     text.add("{replica.fleet.names[machine]} is known to have seen {vector_text(replica, seen)}\n")
   }
 
-  for pile in piles_where(replica, pile => is_deleted(pile.held)) {
+  for pile in piles_where(replica, pile => pile.is_gone) {
     awaited = machines_unaware_of(replica, pile.held).join(", ")
     text.add("the marker for {pile.name} is waiting for {awaited}\n")
   }
@@ -128,17 +126,22 @@ pub fn reason(mismatch: Mismatch) -> Text {
   }
 }
 
-data Listed { name: Str, key: read Line, held: [Version] }
+// A pile is gone if it's deleted, and conflicts with no other.
+data Listed { name: Str, key: read Line, held: [Version], is_gone: Bool }
 
-fn Listed.new(key: Line, held: [Version]) -> Listed {
-  Listed { name: pile_name(key, held), key, held }
+fn Listed.new(key: Line, held: [Version], disputed: Set<Line>) -> Listed {
+  from key, held
+
+  is_gone = is_deleted(held) and not disputed.has(key)
+  Listed { name: pile_name(key, held), key, held, is_gone }
 }
 
 // Returns the wanted piles, by name and then by key.
 fn piles_where(replica: Replica, is_wanted: fn(Listed) -> Bool) -> List<Listed> {
   var piles = List<Listed>()
+  disputed = replica.disputed_keys()
   for key, held in replica.piles {
-    pile = Listed(key, held)
+    pile = Listed(key, held, disputed)
     if is_wanted(pile) { piles.push(pile) }
   }
 
@@ -175,7 +178,7 @@ fn pile_table(replica: Replica, piles: [Listed]) -> Text {
 }
 
 fn state(namesakes: [Listed], values: Tally?) -> Text {
-  if namesakes.count(pile => not is_deleted(pile.held)) > 1 or is_conflict(namesakes[0].held) {
+  if namesakes.count(pile => not pile.is_gone) > 1 or is_conflict(namesakes[0].held) {
     return "conflict"
   }
 
