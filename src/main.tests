@@ -660,11 +660,17 @@ test "warnings are in order of pile and then of machine" with scenarios {
 // Knowing of one of two deletions is enough.
 test "an edit that replaces the only marker left draws no warning" with scenarios {
   with_backup("crane,saw,truck", () => {
+    _ = ok("crane sync saw")
+    copy_replica("saw", "saw-backup")
     edit_deleted_pile(told: ["truck", "saw"])
     _ = ok("truck delete R12")
     copy_replica("truck", "copy")
     _ = ok("crane sync copy")
-    add_named("truck", "R12")
+
+    // Only a resolution replaces a marker.
+    copy_replica("saw-backup", "saw")
+    run_all(["saw edit R12 --volume 1", "truck sync saw"])
+    _ = ok("truck resolve R12 --keep saw:1 --drop truck:2")
     expect run_command("truck sync crane") == synced("crane", "")
     expect volumes("crane") == "R12=1"
   })
@@ -822,15 +828,9 @@ test "a load conflicts with a deletion, and with a load on a new pile of that na
 
     _ = ok("truck haul R12 --volume 40")
     expect ok("truck sync fwd") == "synced with fwd: 1 conflict\n"
-    first = if is_added_again {
-      "conflict fwd:4 35 pine km4"
-    } else {
-      "conflict fwd:2 - - (deleted)"
-    }
-
-    for machine in ["fwd", "truck"] {
-      expect rows(machine) == [first, "conflict truck:1 60 pine km4"]
-    }
+    var expected: List<Text> = ["conflict fwd:2 - - (deleted)", "conflict truck:1 60 pine km4"]
+    if is_added_again { expected.insert(1, "conflict fwd:4 35 pine km4") }
+    for machine in ["fwd", "truck"] { expect rows(machine) == expected }
   })
 }
 
@@ -1044,11 +1044,25 @@ const file_with_load =
     + "cGluZUNrbTQAwRE/GUCcYIF64kMBAAECAIGzLGPqAaXKvcpA6gGxnJ+EgWqXY0Nmd2RDc2F3RXRydWNr"
     + "owF64kMBAAFDAQAAQwEAAQOGNSQ="
 
+// Starts with `file_with_load` on fwd. The others have its pile, but not its load.
+fn with_earlier_load(scene: fn()) {
+  with_empty_fleet(() => {
+    // That release filed a pile under its name.
+    main_host().run_function(() => {
+      pile = Pile { location: "km4", species: "pine", volume: 100 }
+      storage.update(storage.open("fwd"), (edit replica) => replica.apply("R12", :add(pile)))
+    })
+
+    run_all(["fwd sync saw", "fwd sync truck"])
+    write_file("fwd/replica", codec.from_base64(file_with_load) else panic("it's base64"))
+    scene()
+  })
+}
+
 test "a load that an earlier release saved syncs, and an exact repeat of it is still one load"
     with scenarios {
   is_repeated = each(false, true)
-  with_pile(() => {
-    write_file("fwd/replica", codec.from_base64(file_with_load) else panic("it's base64"))
+  with_earlier_load(() => {
     if is_repeated { _ = ok("truck haul R12 --volume 40") }
     expect ok("truck sync fwd") == "synced with fwd: 0 conflicts\n"
     expect rows("truck") == ["ok truck:1 60 pine km4"]
@@ -1246,12 +1260,11 @@ test "two deletions of one pile agree, whatever it was called" with scenarios {
   })
 }
 
-// This is the open question in NOTES.md.
-test "two independent adds of one name conflict, even if one was renamed since" with scenarios {
+test "two independent adds of one name don't conflict once one is renamed" with scenarios {
   with_fleet(() => {
     run_all(["a rename p q", "b add p --location km9 --species oak --volume 7"])
-    expect_sync("a", "b", "1 conflict")
-    expect listed("a") == ["q conflict 50 pine km4", "q conflict 7 oak km9 (named p)"]
+    expect_sync("a", "b", "0 conflicts")
+    expect listed("a") == ["p ok 7 oak km9", "q ok 50 pine km4"]
   })
 }
 
@@ -1375,8 +1388,7 @@ test "whatever fails, two piles with one name are resolved or both still there" 
 }
 
 test "a pile that an earlier release saved can be renamed" with scenarios {
-  with_pile(() => {
-    write_file("fwd/replica", codec.from_base64(file_with_load) else panic("it's base64"))
+  with_earlier_load(() => {
     run_all(["fwd rename R12 R21", "fwd sync saw"])
     expect listed("saw") == ["R21 ok 60 pine km4"]
   })

@@ -143,7 +143,7 @@ pub fn apply(edit replica: Replica, name: Line, change: Change) -> Line {
   keys = listed_keys(replica, name)
   if keys.size > 1 { return keep_one(edit replica, name, keys, change) }
 
-  key = keys.first() else new_key(replica, name)
+  key = keys.first() else new_key(replica)
   replica.apply(key, change, name_after(replica, key, name, change))
   key
 }
@@ -247,11 +247,8 @@ fn name_after(replica: Replica, key: Line, name: Line, change: Change) -> Line {
   if listed_keys(replica, kept.name(key)).is_empty() { kept.name(key) } else { name }
 }
 
-// Returns the key for a new pile. That's its name, so that it replaces a marker of that name and
-// conflicts with an independent add, unless a renamed pile has it.
-fn new_key(replica: Replica, name: Line) -> Line {
-  if replica.name_of(name) == name { return name }
-
+// Returns a key that no other pile has ever had, whatever its name.
+fn new_key(replica: Replica) -> Line {
   // No other machine will choose this edit's label, and no driver can enter the space at its end.
   number = replica.seen().counts[replica.machine] + 1
   var key: Line = "{replica.edit_label(replica.machine, number)}\u{a0}"

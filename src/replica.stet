@@ -14,8 +14,8 @@ pub type Replica {
   // For each machine, the edits that it's known to have made or received, even if they were since
   // replaced. This machine's own entry is exact, and the others may be out of date.
   pub readonly seen_by: List<Vector>,
-  // Each pile's versions, by a key that it keeps for life. That's the name that it was added under,
-  // unless a renamed pile had that key.
+  // Each pile's versions, by a key that it keeps for life. That's made from its add's label,
+  // though earlier releases used the name that it was added under.
   pub readonly piles: Map<Line, List<Version>>,
   pub readonly history: History,
   // Where each pile began, by its key. A pile has none while only earlier releases have changed it.
