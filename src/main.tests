@@ -1561,3 +1561,72 @@ test "a marker stays for as long as it conflicts with another pile" with scenari
     }
   })
 }
+
+// The last release that took two adds of one name for one pile wrote this for fwd, once it had
+// added 100 m³ as R21.
+const file_with_typo =
+  "hXoVbbeuyw/Y7PZiQ1IyMaEEfFOLZ32SLPXBb6KDb0dOc1OiGqCGAURwaW5lQ2ttNIF64kMBAADgAACBsyxj6gGr"
+    + "gBPIQECBapdjQ2Z3ZENzYXdFdHJ1Y2ujAXriQwEAAEMAAABDAAAAeguQ1Q=="
+
+// Then fwd synced with both, renamed R21 to R12 and told the truck. Each added an R21 and an R30,
+// the truck deleted its R21, fwd renamed its R30 to R31, and they synced again.
+const file_with_reused_names =
+  "hXoVbbeuyw/Y7PZoQ1IyMaEEfFOLZ32SLPXBb6KDb0dOc1OiGqCGAURwaW5lQ2ttNIF64kMCAACC9yHfMAFDUjEy"
+    + "AEdmd2Q6M8KgoQR8U4tnfZIs9cFvooNvR05zU6IZWBtFYmlyY2hDa205gXriQwMAAIL3Id8wAUNSMjEAQ1IzMKIE"
+    + "fFOLZ32SLPXBb6KDb0dOc1OiGegDRWJpcmNoQ2ttOYF64kMFAACC9yHfMAFDUjMxAMFvooNvR05zU6IZ0AdFYmly"
+    + "Y2hDa205gXriQwIAA+ACSXRydWNrOjHCoKEEfFOLZ32SLPXAu9CBeuJDAgACgvch3zABQ1IyMQIAgbMsY+oFq4AT"
+    + "yGVsp5b0qtP/VL1qLzu6Fi1A6gNpPoKJ+ayBnmpDKeCBapdjQ2Z3ZENzYXdFdHJ1Y2ujAXriQwUAA0MBAABDBQAD"
+    + "Mm1sHA=="
+
+// Starts with an earlier release's file on fwd, which has passed it on to the others.
+fn with_earlier_file(file: Str, scene: fn()) {
+  with_empty_fleet(() => {
+    write_file("fwd/replica", codec.from_base64(file) else panic("it's base64"))
+    run_all(["fwd sync truck", "fwd sync saw"])
+    scene()
+  })
+}
+
+test "names that an earlier release reused list the same rows as they did there" with scenarios {
+  with_earlier_file(file_with_reused_names, () => {
+    for machine in ["fwd", "saw", "truck"] {
+      expect whole_rows(machine) == [
+        "R12 ok fwd:2 100 pine km4",
+        "R21 ok fwd:3 7 birch km9",
+        "R31 conflict fwd:5 1 birch km9",
+        "R31 conflict truck:3 2 birch km9 (named R30)",
+      ]
+    }
+  })
+}
+
+test "a new pile isn't taken for a deleted one that an earlier release added" with scenarios {
+  with_earlier_file(file_with_typo, () => {
+    run_all(["fwd delete R21", "truck delete R21"])
+    add_birch("fwd", 7)
+    expect_sync("truck", "fwd", "0 conflicts")
+    expect whole_rows("truck") == ["R21 ok fwd:3 7 birch km9"]
+  })
+}
+
+test "a pile that an earlier release added stays known, however it's changed" with scenarios {
+  change = each("edit", "haul")
+  (deleter, row) = each(("fwd", "R12 ok 1 fir km1"), ("truck", "R12 ok 50 pine km4"))
+  with_earlier_file(file_with_typo, () => {
+    run_all(["fwd {change} R21 --volume 50", "fwd rename R21 R12"])
+    add_named("truck", "R12")
+    _ = ok("{deleter} delete R12")
+    expect_sync("truck", "fwd", "0 conflicts")
+    expect listed("truck") == [row]
+  })
+}
+
+test "a deletion conflicts with an independent add by an earlier release" with scenarios {
+  deleter = each("fwd", "truck")
+  with_empty_fleet(() => {
+    write_file("fwd/replica", codec.from_base64(file_with_typo) else panic("it's base64"))
+    add_birch("truck", 8)
+    _ = ok("{deleter} delete R21")
+    expect_sync("truck", "fwd", "1 conflict")
+  })
+}
