@@ -1630,3 +1630,35 @@ test "a deletion conflicts with an independent add by an earlier release" with s
     expect_sync("truck", "fwd", "1 conflict")
   })
 }
+
+const volume_commands: List<Text> = [
+  "fwd add R21 --location km9 --species birch",
+  "fwd edit R21",
+  "fwd stack R21",
+  "fwd haul R21",
+  "fwd resolve R21 --keep fwd:1",
+]
+
+const too_large =
+  failure(2, "--volume: is too large, and can be at most 9223372036854775.807 (see --help)")
+
+const not_a_volume =
+  failure(2, "--volume has to be a number with at most 3 decimal places (see --help)")
+
+test "a volume that's too large is refused as that" with scenarios {
+  with_empty_fleet(() => {
+    for command in volume_commands {
+      for volume in ["9223372036854775.808", "999999999999999999999", "+1E16", "1e9999"] {
+        expect run_command("{command} --volume {volume}") == too_large
+      }
+
+      for volume in ["1.2345", "9223372036854775.8061", "99999999999999999999x", "inf", ".", "''"] {
+        expect run_command("{command} --volume {volume}") == not_a_volume
+      }
+
+      expect run_command("{command} --volume=-1e20") == run_command("{command} --volume=-1")
+    }
+
+    expect ok("{volume_commands[0]} --volume 9223372036854775.807") == "added R21\n"
+  })
+}
