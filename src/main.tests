@@ -1662,3 +1662,31 @@ test "a volume that's too large is refused as that" with scenarios {
     expect ok("{volume_commands[0]} --volume 9223372036854775.807") == "added R21\n"
   })
 }
+
+type Power = Int where 0 <= it <= 6
+
+// The volume is near the largest, times a power of ten, and is written with any exponent.
+test "a volume is only refused for what's wrong with it" (
+  offset: i8,
+  zeros: Power,
+  places: Power,
+  exponent: Power,
+) with scenarios {
+  largest = i128(Int.max_value())
+  digits = "{largest + offset}" + "0".repeat(zeros)
+  point = digits.size - places - exponent
+  volume = "0{digits[..point]}.{digits[point..]}e{exponent}"
+
+  millionths = (largest + offset) * Int(10).pow(zeros + 6 - places)
+  expected = if millionths > largest * 1000 {
+    too_large
+  } else if millionths % 1000 != 0 {
+    not_a_volume
+  } else {
+    CommandResult { stdout: "added R21\n" }
+  }
+
+  with_empty_fleet(() => {
+    expect run_command("{volume_commands[0]} --volume {volume}") == expected
+  })
+}
