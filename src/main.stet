@@ -5,10 +5,10 @@ import cli
 import io
 import system
 import ./changes { Change, Refusal, Resolution }
+import ./entered { EnteredLoad, EnteredVolume, load_volume_of, volume_of }
 import ./fleet { Fleet, InvalidFleet, MachineName }
-import ./loads { LoadVolume }
 import ./names
-import ./piles { Line, Patch, Pile, TrimmedLine, Volume }
+import ./piles { Line, Patch, Pile, TrimmedLine }
 import ./replica { Mismatch, Replica, Warning, sync_warnings }
 import ./report
 import ./storage { Unusable }
@@ -39,17 +39,17 @@ data Init {
 data NewPile {
   location: TrimmedLine,
   species: TrimmedLine,
-  volume: Volume,  // in cubic meters
+  volume: EnteredVolume,  // in cubic meters
 }
 
 data NewValues {
   location: TrimmedLine?,
   species: TrimmedLine?,
-  volume: Volume?,  // in cubic meters
+  volume: EnteredVolume?,  // in cubic meters
 }
 
 data NewLoad {
-  volume: LoadVolume,  // in cubic meters
+  volume: EnteredLoad,  // in cubic meters
 }
 
 data Choice {
@@ -57,13 +57,19 @@ data Choice {
   drop: List<Text>,        // a version to discard. Give one for each of the others
   location: TrimmedLine?,  // in place of the kept version's
   species: TrimmedLine?,   // in place of the kept version's
-  volume: Volume?,         // in place of the kept version's
+  volume: EnteredVolume?,  // in place of the kept version's
 }
 
 Options is cli.Cli { directory as "DIR", command as "COMMAND" }
 Command is cli.Cli { update as "edit" }
 Init is cli.Cli { fleet as "--fleet NAMES" }
-Choice is cli.Cli { keep as "--keep VERSION", drop as "--drop VERSION" }
+NewPile is cli.Cli { volume as "--volume N" }
+NewValues is cli.Cli { volume as "--volume N" }
+NewLoad is cli.Cli { volume as "--volume N" }
+
+Choice is cli.Cli {
+  keep as "--keep VERSION", drop as "--drop VERSION", volume as "--volume N"
+}
 
 // A command line that's well formed, but makes no sense.
 data Misuse { message: Text }
@@ -100,12 +106,12 @@ spec fn Command.means(self, name: Str, change: Change, replica: Replica) -> Bool
   match self {
     :add(pile, NewPile { location, species, volume }) => pile == name
       and change is :add(added)
-      and added == Pile { location, species, volume }
+      and added == Pile { location, species, volume: volume_of(volume) }
     :update(pile, NewValues { location, species, volume }) => pile == name
       and change is :update(patch)
-      and patch == Patch { location, species, volume }
-    :stack(pile, load) => pile == name and change == :load(:stacked(load.volume))
-    :haul(pile, load) => pile == name and change == :load(:hauled(load.volume))
+      and patch == Patch { location, species, volume: volume.map(volume_of) }
+    :stack(pile, load) => pile == name and change == :load(:stacked(load_volume_of(load.volume)))
+    :haul(pile, load) => pile == name and change == :load(:hauled(load_volume_of(load.volume)))
     :delete(pile) => pile == name and change is :delete
     :resolve(pile, choice) =>
       pile == name and change is :resolve(chosen) and choice.means(chosen, replica)
@@ -114,7 +120,7 @@ spec fn Command.means(self, name: Str, change: Change, replica: Replica) -> Bool
 }
 
 spec fn Choice.means(self, chosen: Resolution, replica: Replica) -> Bool {
-  chosen.patch == Patch { location: @location, species: @species, volume: @volume }
+  chosen.patch == Patch { location: @location, species: @species, volume: @volume.map(volume_of) }
     and replica.branch_name(chosen.kept) == @keep
     and every branch in chosen.dropped { @drop.has(replica.branch_name(branch)) }
 }
@@ -185,10 +191,10 @@ fn run(directory: Path, command: Command) -> Text {
   match command {
     :init(machine, options) => init(directory, machine, options)
     :add(name, NewPile { location, species, volume }) => {
-      change_pile(directory, name, _ => :add(Pile { location, species, volume }))
+      change_pile(directory, name, _ => :add(Pile { location, species, volume: volume_of(volume) }))
     }
     :update(name, NewValues { location, species, volume }) => {
-      patch = Patch { location, species, volume }
+      patch = Patch { location, species, volume: volume.map(volume_of) }
       if patch.is_empty() {
         fail Misuse { message: "give --location, --species or --volume" }
       }
@@ -196,8 +202,10 @@ fn run(directory: Path, command: Command) -> Text {
       change_pile(directory, name, _ => :update(patch))
     }
     :rename(name, new_name) => rename_pile(directory, name, new_name)
-    :stack(name, load) => change_pile(directory, name, _ => :load(:stacked(load.volume)))
-    :haul(name, load) => change_pile(directory, name, _ => :load(:hauled(load.volume)))
+    :stack(name, load) =>
+      change_pile(directory, name, _ => :load(:stacked(load_volume_of(load.volume))))
+    :haul(name, load) =>
+      change_pile(directory, name, _ => :load(:hauled(load_volume_of(load.volume))))
     :delete(name) => change_pile(directory, name, _ => :delete)
     :list => report.pile_list(read_replica(directory))
     :show(name) => {
@@ -261,7 +269,11 @@ fn resolution(replica: Replica, name: Str, choice: Choice) -> Resolution {
   Resolution {
     kept: labeled_branch(replica, name, choice.keep),
     dropped,
-    patch: Patch { location: choice.location, species: choice.species, volume: choice.volume },
+    patch: Patch {
+      location: choice.location,
+      species: choice.species,
+      volume: choice.volume.map(volume_of),
+    },
   }
 }
 
