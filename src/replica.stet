@@ -80,10 +80,14 @@ fn Replica.are_strangers(self, first: Str, second: Str) -> Bool {
     and not knew_of(@versions_of(second), @versions_of(first), @origin_of(first))
 }
 
+spec fn Replica.has_only_markers(self, key: Str) -> Bool {
+  held = @versions_of(key)
+  not held.is_empty() and is_deleted(held)
+}
+
 // The pile `deleted` has only markers, and they conflict with the pile `live`.
-spec fn Replica.disputes(self, live: Line, deleted: Line) -> Bool {
-  @piles.has(deleted)
-    and is_deleted(@versions_of(deleted))
+pub spec fn Replica.disputes(self, live: Line, deleted: Line) -> Bool {
+  @has_only_markers(deleted)
     and not is_deleted(@versions_of(live))
     and @name_of(live) == @name_of(deleted)
     and @are_strangers(live, deleted)
@@ -116,7 +120,7 @@ fn Replica.deleted_keys_by_name(self) -> Map<Line, List<Line>> {
   claim every name: Line {
     every key: Line {
       (result.get(name) is some(keys) and keys.has(key))
-        == (@piles.has(key) and is_deleted(@versions_of(key)) and @name_of(key) == name)
+        == (@has_only_markers(key) and @name_of(key) == name)
     }
   }
 
@@ -125,14 +129,13 @@ fn Replica.deleted_keys_by_name(self) -> Map<Line, List<Line>> {
     invariant every name: Line {
       every done: Line {
         (found.get(name) is some(keys) and keys.has(done))
-          == (@piles.has(done)
-            and not _rest.has(done)
-            and is_deleted(@versions_of(done))
-            and @name_of(done) == name)
+          == (not _rest.has(done) and @has_only_markers(done) and @name_of(done) == name)
       }
     }
 
-    if is_deleted(held) { found.get_or_insert(pile_name(key, held), []).push(key) }
+    if not held.is_empty() and is_deleted(held) {
+      found.get_or_insert(pile_name(key, held), []).push(key)
+    }
   }
 
   found
@@ -191,6 +194,11 @@ pub fn Replica.apply(edit self, key: Line, change: Change, name: Line? = none) {
   // Nothing is deleted unless the driver asks for that.
   claim if succeeds and is_deleted(@versions_of(key)) {
     change is :delete | :discard or (change is :resolve(choice) and is_deleted(choice.kept))
+  }
+
+  // It's made knowing of every pile here, so it leaves no deletion in conflict with this one.
+  claim every other: Line {
+    if succeeds { not @disputes(key, other) and not @disputes(other, key) }
   }
 
   content = change.applied_to(@versions_of(key))
@@ -359,6 +367,18 @@ fn Replica.drop_spent_markers(edit self) {
   disputed = @disputed_keys()
   @piles.retain((key, held) => not can_forget(held, @seen_by) or disputed.has(key))
   @origins.retain((key, _) => @piles.has(key))
+  prove every key, _ in @piles { @origins.get(key) == (old @origins).get(key) }
+  prove every live, _ in @piles {
+    every deleted, _ in @piles {
+      @disputes(live, deleted) == (old self).disputes(live, deleted)
+    }
+  }
+
+  prove every live: Line {
+    every deleted: Line {
+      @disputes(live, deleted) == (old self).disputes(live, deleted)
+    }
+  }
 }
 
 // One of the two replicas holds this version of the pile, and neither has moved past it.

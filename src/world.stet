@@ -18,6 +18,8 @@ pub type World {
   pub readonly pile: Line,
   // Every version of that pile that a driver has ever written, markers too.
   pub readonly written: List<Version>,
+  // The machines whose last sync left the pile deleted, and in conflict with another pile.
+  pub readonly disputed_on: Set<Size>,
 }
   claim is_fleet(@replicas)
 
@@ -29,12 +31,16 @@ pub type World {
   claim every replica in @replicas { orders(replica, @written) }
   claim has_distinct_vectors(@written)
   claim every replica in @replicas { holds_latest(replica, @pile, @written) }
+  claim every replica in @replicas {
+    @disputed_on.has(replica.machine) or not has_spent_record(replica, @pile)
+  }
+
   claim has_distinct_numbers(@written)
   claim every version in @written { carries_its_loads(version, @written) }
 
 pub fn World.new(fleet: Fleet, take pile: Line) -> World {
   replicas = List.filled_by(fleet.names.size, machine => Replica.new(fleet, machine))
-  World { replicas, pile, written: [] }
+  World { replicas, pile, written: [], disputed_on: Set() }
 }
 
 // A driver changes any pile, and may give it a new name. A change by name is a series of these.
@@ -90,6 +96,12 @@ pub fn World.send(edit self, from: Size, to: Size) {
   proof send_keeps_counts(@replicas, @written, from, to, replica)
   proof merge_holds_latest(replica, @replicas[to], @replicas[from], @pile, @written)
 
+  if replica.disputed_keys().has(@pile) {
+    @disputed_on.add(to)
+  } else {
+    @disputed_on.swap_remove(to)
+  }
+
   @replicas[to] = replica
 }
 
@@ -101,6 +113,12 @@ pub fn World.held_by(self, machine: Size) -> [Version] {
 
 spec fn has_seen(replica: Replica, version: Version) -> Bool {
   replica.seen_by[replica.machine].covers(version.vector)
+}
+
+// The replica still has a record of the pile, though every machine is known to have it as deleted.
+spec fn has_spent_record(replica: Replica, pile: Str) -> Bool {
+  replica.piles.get(pile) is some(held)
+    and every marker in held { is_spent(marker, replica.seen_by) }
 }
 
 // The replica has seen this version of the pile, and none whose author had seen it too.
@@ -158,14 +176,15 @@ pub proof fn marker_stays(world: World, machine: Size, dropped: Version) {
   prove every seen in world.replicas[machine].seen_by { seen.covers(dropped.vector) }
 }
 
-// Rule 4 again. A deleted pile only has a record while some machine isn't known to have seen it.
+// Rule 4 again. A deleted pile only has a record while some machine isn't known to have seen it, or
+// if the last sync left it in conflict with another pile.
 pub proof fn marker_goes(world: World, machine: Size) {
   require machine < world.replicas.size and is_deleted(world.held_by(machine))
   require every marker in world.held_by(machine) {
     every seen in world.replicas[machine].seen_by { seen.covers(marker.vector) }
   }
 
-  claim not world.replicas[machine].piles.has(world.pile)
+  claim world.disputed_on.has(machine) or not world.replicas[machine].piles.has(world.pile)
 }
 
 // Rule 6. If two machines have seen the same edits of a pile, it's deleted on both, or else both

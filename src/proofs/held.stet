@@ -4,8 +4,7 @@ part of world
 spec fn holds_latest(replica: Replica, pile: Str, written: [Version]) -> Bool {
   held = replica.versions_of(pile)
   (every version in held { is_latest(version, replica, written) })
-    and (not replica.piles.has(pile)
-      or any version in held { not is_spent(version, replica.seen_by) })
+    and (not replica.piles.has(pile) or held.size > 0)
     and every version in written {
       if has_seen(replica, version) { is_accounted_for(version, replica, pile, written) }
     }
@@ -106,30 +105,9 @@ spec fn is_union(
     and every version in written {
       has_seen(now, version) == (has_seen(first, version) or has_seen(second, version))
         and if is_spent(version, first.seen_by) or is_spent(version, second.seen_by) {
-          is_spent(version, now.seen_by)
+          is_spent(version, now.seen_by) and has_seen(first, version) and has_seen(second, version)
         }
     }
-}
-
-// This is why a marker may go: every machine had seen it before making any edit that's still to
-// come.
-proof fn buried_comes_first(
-  replica: Replica,
-  pile: Str,
-  written: [Version],
-  seen: Version,
-  other: Version,
-) {
-  require is_sound(replica, pile, written) and not replica.piles.has(pile)
-  require written.has(seen) and has_seen(replica, seen)
-  require written.has(other) and not is_spent(other, replica.seen_by)
-  require other.content is :deleted or not has_seen(replica, other)
-
-  claim other.vector.covers(seen.vector)
-
-  prove every known in replica.seen_by { known.covers(seen.vector) }
-  prove not has_seen(replica, other)
-  prove is_still_to_come(replica, other)
 }
 
 // What one side holds is kept, or the other side holds a later version that's kept.
@@ -173,9 +151,20 @@ proof fn dropped_is_accounted_for(
 
   claim is_accounted_for(version, now, pile, written)
 
-  if now.versions_of(pile).first_where(held => not is_spent(held, now.seen_by)) is some(needed) {
-    prove is_current(needed, pile, first, second)
-    buried_comes_first(first, pile, written, version, needed)
+  // The other side has seen the marker too, so if it has a record, that's no older.
+  prove is_buried(version, first, written)
+  prove has_seen(second, version)
+  prove is_accounted_for(version, second, pile, written)
+  prove if now.piles.has(pile) { is_current(now.versions_of(pile)[0], pile, first, second) }
+
+  if second.versions_of(pile).first_where(held => held.vector.covers(version.vector))
+      is some(later) {
+    prove is_latest(later, second, written)
+    prove if has_seen(first, later) { later.content is :deleted } by {
+      prove is_buried(later, first, written)
+    }
+
+    prove is_current(later, pile, first, second)
   }
 }
 
@@ -209,6 +198,7 @@ proof fn merge_holds_latest(
 ) {
   require is_sound(was, pile, written) and is_sound(sender, pile, written)
   require counts_both(now, was, sender) and is_merged(now.piles, pile, was, sender, now.seen_by)
+  require is_right_about(was, sender) and is_right_about(sender, was)
 
   claim holds_latest(now, pile, written)
 
@@ -219,6 +209,12 @@ proof fn merge_holds_latest(
   prove every version in written {
     if is_spent(version, was.seen_by) or is_spent(version, sender.seen_by) {
       is_spent(version, now.seen_by)
+    }
+  }
+
+  prove every version in written {
+    if is_spent(version, was.seen_by) or is_spent(version, sender.seen_by) {
+      has_seen(was, version) and has_seen(sender, version)
     }
   }
 
