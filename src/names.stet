@@ -82,11 +82,39 @@ pub fn in_use(replica: Replica) -> Set<Str> {
   found
 }
 
+spec fn are_namesakes(replica: Replica, first: Line, second: Line) -> Bool {
+  name = replica.name_of(first)
+  first != second and is_listed(replica, first, name) and is_listed(replica, second, name)
+}
+
 // Returns the names of the piles that have a conflict, or that share their name.
 pub fn in_conflict(replica: Replica) -> Set<Str> {
+  // Two piles that are listed under one name are always a conflict.
+  claim every first, _ in replica.piles {
+    every second, _ in replica.piles {
+      if are_namesakes(replica, first, second) { result.has(replica.name_of(first)) }
+    }
+  }
+
   var met = Set<Str>(), found = Set<Str>()
   disputed = replica.disputed_keys()
   for key, held in replica.piles {
+    invariant every done, _ in replica.piles {
+      if not _rest.has(done) and is_listed(replica, done, replica.name_of(done)) {
+        met.has(replica.name_of(done))
+      }
+    }
+
+    invariant every first, _ in replica.piles {
+      every second, _ in replica.piles {
+        if not _rest.has(first)
+            and not _rest.has(second)
+            and are_namesakes(replica, first, second) {
+          found.has(replica.name_of(first))
+        }
+      }
+    }
+
     if is_deleted(held) and not disputed.has(key) { continue }
 
     name = pile_name(key, held)

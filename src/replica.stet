@@ -6,7 +6,9 @@ import ./history { History, checksum }
 import ./origins { EditId, Origin, earliest_edits, knew_of }
 import ./piles { Line }
 import ./version_vector { Vector }
-import ./versions { Version, is_conflict, is_deleted, merge, next_naming, pile_name }
+import ./versions {
+  Version, is_conflict, is_deleted, merge, next_naming, pile_name, same_versions_same_name,
+}
 
 pub type Replica {
   pub readonly fleet: Fleet,
@@ -507,6 +509,13 @@ pub fn sync_warnings(first: Replica, second: Replica) -> List<Warning> {
     }
   }
 
+  claim if succeeds {
+    every warning in result {
+      key = warning.suspect.key
+      warning.name == pile_name(key, first.merged_versions(second, key))
+    }
+  }
+
   if first.mismatch(second) is some(mismatch) { fail mismatch }
 
   suspects = Set.of(first.suspects_from(second) + second.suspects_from(first)).keys()
@@ -560,4 +569,29 @@ pub proof fn missed_deletion_is_warned_of(
 
   claim values.vector.covers(marker.vector)
     or Suspect { machine_name: replica.fleet.names[values.author], key }.is_due(replica, sender)
+}
+
+// A warning names the right pile. Once either side has received the other, the pile that it's about
+// is live there, and goes by the name that the warning gave.
+pub proof fn warning_names_its_pile(
+  first: Replica,
+  second: Replica,
+  synced: Replica,
+  warning: Warning,
+) {
+  require first.mismatch(second) is none and sync_warnings(first, second).has(warning)
+  require is_merged(synced.piles, warning.suspect.key, first, second, synced.seen_by)
+    or is_merged(synced.piles, warning.suspect.key, second, first, synced.seen_by)
+
+  claim not is_deleted(synced.versions_of(warning.suspect.key))
+  claim if first.merged_versions(second, warning.suspect.key) returns _ {
+    synced.name_of(warning.suspect.key) == warning.name
+  }
+
+  spec key = warning.suspect.key
+  prove warning.suspect.is_due(first, second) or warning.suspect.is_due(second, first)
+  prove not is_deleted(synced.versions_of(key))
+  if synced.piles.get(key) is some(held) {
+    same_versions_same_name(key, held, first.merged_versions(second, key))
+  }
 }

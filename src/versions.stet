@@ -53,6 +53,19 @@ pub fn pile_name(key: Line, held: [Version]) -> read Line {
   if leading(key, held) is some(version) { version.name(key) } else { key }
 }
 
+// A pile's name doesn't depend on the order in which its versions arrived.
+pub proof fn same_versions_same_name(key: Line, first: List<Version>, second: List<Version>) {
+  require every version: Version { first.has(version) == second.has(version) }
+
+  claim pile_name(key, first) == pile_name(key, second)
+
+  if leading(key, first) is some(ours) and leading(key, second) is some(theirs) {
+    prove second.has(ours) and first.has(theirs)
+    prove ours.renames() == theirs.renames()
+    prove ours.name(key) <= theirs.name(key) and theirs.name(key) <= ours.name(key)
+  }
+}
+
 // Returns the naming of a version that replaces `held`, and calls the pile `name` if that's given.
 pub fn next_naming(key: Line, held: [Version], name: Line?) -> Frozen<Naming>? {
   naming = if leading(key, held) is some(version) { version.naming } else { none }
