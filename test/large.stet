@@ -2,13 +2,14 @@
 import error
 import exec
 import /src/fleet { Fleet }
-import /src/piles { CubicMeters, Patch, Pile }
+import /src/piles { CubicMeters, Line, Patch, Pile }
 import /src/replica { Replica }
 import /src/storage
 
 const machines = 20
 const pile_count = 100_000
 const load_count = 20_000
+const reuse_count = 20_000
 
 // One machine edits a tenth of the piles, and another deletes those and another tenth.
 fn make_replicas() {
@@ -88,6 +89,23 @@ fn make_renamed_replicas() {
   storage.create("late", second)
 }
 
+// One machine adds every pile, while another adds and deletes piles of those names, and then one
+// name over and over.
+fn make_reused_replicas() {
+  fleet = Fleet.parse(List.filled_by(machines, machine => "m{machine.zero_pad(2)}").join(","))
+  pile = Pile { location: "km 4", species: "pine", volume: 50 }
+  var first = Replica.new(fleet, 0), second = Replica.new(fleet, 1)
+  for number in 0..pile_count { first.apply("first {number}", :add(pile), name: "p{number}") }
+  for number in 0..pile_count {
+    name: Line = if number < pile_count - reuse_count { "p{number}" } else { "p0" }
+    second.apply("second {number}", :add(pile), name)
+    second.apply("second {number}", :delete)
+  }
+
+  storage.create("adder", first)
+  storage.create("deleter", second)
+}
+
 fn check(command: Command, expected_lines: Int) {
   lines = exec.output(command, timeout: 60s).lines().size
   if lines != expected_lines {
@@ -134,4 +152,14 @@ fn main() {
   check("{program} late resolve r0 --keep m00:100001 --drop m01:1", 1)
   check("{program} late rename r0 s0", 1)
   check("{program} late add p0 --location km4 --species fir --volume 2", 1)
+
+  make_reused_replicas()
+  check("{program} adder sync deleter", 1)
+  check("{program} adder conflicts", 1 + 2 * pile_count - reuse_count)
+  check("{program} adder list", 1 + 2 * pile_count)
+  check("{program} adder status", 1 + machines)
+  check("{program} adder show p0", 2 + 2 * (2 + reuse_count))
+  check("{program} adder resolve p1 --keep m00:2 --drop m01:4", 1)
+  check("{program} adder delete p1", 1)
+  check("{program} adder add p1 --location km4 --species fir --volume 2", 1)
 }
