@@ -1,11 +1,11 @@
 # Notes
 
 ## Open questions about the spec
-- **Do two independent adds of one name still conflict once one is renamed?** We say yes. Say fwd
-  adds R21 and renames it to R12, while the truck, which never had that pile, adds an R21 of its
-  own. Two adds of one name count as one pile, so by rule 2 that's a conflict, and a driver who
-  wants both has to add one again. The alternative is to take them for two piles, which would count
-  the wood twice if they're one.
+- **Who knew of a pile that an earlier release added?** Its files don't say which edit the add was.
+  We go by the pile's first versions that are still known, so a driver who only had an older one
+  counts as not knowing of it. That can show a deletion in a conflict that the rule wouldn't. Two
+  piles that only earlier releases have changed never get such a conflict, so that their rows stay
+  the same.
 
 ## Rules that must always hold
 1. An edit that the command has confirmed is never lost, whenever the machine is killed or loses
@@ -14,10 +14,11 @@
    visible as a conflict until someone resolves it. The only exception is loads on the same entry,
    which add up. If a restore or a copy let the marker go too soon, rule 8 applies.
 3. A deleted pile never comes back from an old copy, however long a machine was away.
-4. A deletion's marker stays until every machine is known to have seen it, and then it goes.
+4. A deletion's marker stays until every machine is known to have seen it, and for as long as it's
+   part of a conflict. Then it goes.
 5. A sync that's cut off at any point harms neither replica, and running it again finishes it.
-6. Machines that have seen the same edits and loads show the same piles and volumes, in whatever
-   order they synced.
+6. Machines that have seen the same edits and loads list the same rows, in whatever order they
+   synced, and whichever markers they have dropped.
 7. A damaged file is reported. It's never shown as piles, passed on or written over.
 8. No sync puts back a pile that a machine had as deleted, by an edit made without knowing of that
    deletion, unless it shows a conflict or gives the warning. The warning comes before either
@@ -34,12 +35,19 @@
 14. A kill or a cut-off sync never leaves half of a rename, and a refused rename changes nothing.
 15. A rename changes no location, species or volume. It's the same pile, so all of these rules
     follow it to its new name.
+16. A deletion, load, edit or rename never becomes a version of another pile than the one that it
+    was made on.
+17. Two live piles with one name are always listed as a conflict.
 
 ## Other rules
-- A pile is known by the name that its driver gives it, exactly as it's spelled. If two machines add
-  the same name independently, that's a conflict. Names that only look alike are different piles.
-- Adds of a name that the machines knew a renamed pile to have left are separate piles, so they only
-  conflict for as long as they share a name.
+- A pile is known by the name that its driver gives it, exactly as it's spelled. Names that only
+  look alike are different names.
+- Each `add` makes a pile of its own, and leaves any marker of that name alone. So `status` and
+  `show` can give several markers for one name. Different piles conflict only while they go by one
+  name.
+- A deleted pile conflicts with a live pile of its name exactly when no change to either, its `add`
+  included, was made knowing of the other pile, under any name. Like any marker in a conflict, its
+  markers are then rows of `list`, and not lines of `status`.
 - A deleted pile's name can be used again at once, and so can a renamed pile's old one.
 - An *entry* is an `add`, `edit`, `rename` or `resolve` that gives a pile values. It starts with no
   loads. A *load* is a `stack` or a `haul` of more than zero, on the entry that its replica then
@@ -70,14 +78,16 @@
 - A resolution gives the pile the kept version's name, unless another pile has that name. One that
   keeps a deletion leaves the pile the name that it was listed under.
 - If a sync leaves several piles with one name, they're listed and counted as one conflict.
-  Resolving it deletes all but the kept version's pile, with one edit for each pile.
+  Resolving it deletes all but the kept version's pile, with one edit for each pile, even one that
+  was already deleted.
 - A resolution is an edit like any other, so two independent ones can conflict in turn.
 - An edit counts even if it repeats the pile's values.
 - A marker that's part of a conflict stays until that's resolved, even if everyone has seen it.
 - A version's vector counts each machine's edits of all piles, and not just of that one.
 - A new name, location or species is one line, with no space of any kind at either end. One that's
   already saved with a no-break space there still works. A machine's name is one word, with no
-  comma. A volume that's entered is zero or more, with up to three decimal places.
+  comma. A volume that's entered is zero or more, with up to three decimal places. One that's too
+  large and also has too many places is refused as too large.
 - The fleet is fixed when its replicas are made, and markers wait for a machine that has left.
 - A fleet is known only by its machines' names. Replicas sync only if their fleets have the same
   names, and they belong to different machines.
@@ -100,4 +110,7 @@
   version's loads, it goes by each of the latest.
 - There's one warning for each such pile and machine, in order of pile and then of machine,
   whichever side starts the sync.
-- A release from before renames can't read any file that this one has saved, and says so.
+- An earlier release can't read any file that this one has saved, and says so. Adds that it took
+  for one pile stay one.
+- If a restored replica repeats an `add` that an earlier release had made, that's a different edit
+  with the same number, so the sync is refused.

@@ -117,10 +117,24 @@ Settle it like any late load:
 
     piles fwd resolve R12 --keep fwd:2 --drop truck:1 --volume 60
 
-- The pile takes the name of the version that you keep, unless another pile has that name by now.
-- **A conflict's rows may be different piles,** as when another machine had added an R12 of its own,
-  or an R21 without knowing of yours. A resolution leaves only one. If you want both, note the
-  other's values before you drop it, and `add` it again under a free name.
+The pile takes the name of the version that you keep, unless that's a deletion, or another pile has
+that name by now.
+
+## Using a name again
+Each `add` makes a pile of its own, and a change belongs only to the pile that it was made on.
+Different piles conflict only while they go by one name. Two live ones always do. A deleted pile
+conflicts with a live one if no change to either, even its `add`, was made knowing of the other.
+Here the forwarder and the truck each added R21, and the truck deleted its own:
+
+    PILE  STATE     VERSION  VOLUME  SPECIES  LOCATION
+    R21   conflict  fwd:1         7  birch    km9
+    R21   conflict  truck:2       -  -        (deleted)
+
+- **A conflict's rows may be different piles.** A resolution leaves only one, or none if it keeps a
+  deletion. If you want both, note the other's values before you drop it, and `add` it again under a
+  free name.
+- **If two drivers add the same wood, and one renames it before they sync, it's listed twice with no
+  conflict.** Nothing that's recorded can tell that they meant the same wood, so delete one.
 
 ## If a sync warns
 A replica that was restored, copied or made again can edit a pile whose deletion it has missed. If
@@ -152,18 +166,16 @@ first prints this on standard error:
      Compare `show` to find the lost loads, and enter each of them on one machine only.
 - If a restored replica's first load exactly repeats the one that it made next before the restore,
   the two count as one. That's another reason to sync before anything else.
-- A release from before renames refuses any replica that this one has changed or synced with, even
-  if nothing was renamed. So update every machine first.
-- Each change rewrites one checksummed file. With 20 machines and 100,000 piles that's 13 MB, and
-  an edit took 0.15 s and a sync 0.8 s. The file also keeps about 5 bytes for every edit ever made.
+- An earlier release refuses any replica that this one has changed or synced with. So update every
+  machine first. Adds of one name that an earlier release took for one pile stay one.
+- Each change rewrites one checksummed file. With 20 machines and 100,000 piles that's about 18 MB,
+  and an edit took 0.2 s and a sync 0.9 s. The file also keeps about 5 bytes for every edit ever made.
   It keeps a pile's loads until the pile's next edit, at about 15 bytes each for each latest load.
 
 ## What's proved
 **For a whole fleet** of any size, after any series of edits and of whole or cut-off syncs
 (src/world.stet). This is of replicas in memory, none of which is ever restored or made again.
-It follows one pile through any renames. Two adds of one name count as one pile, unless a machine
-knew that a pile had been renamed from that name. What happens then is only tested, and REVIEWS.md
-has two bugs in reusing such a name.
+It follows one pile through any renames.
 - A machine keeps each edit that has reached it, until it gets a later change whose driver had that
   edit. Independent changes are all kept. They're a conflict, unless they're all deletions, or all
   loads on one entry, which is the `add`, `edit`, `rename` or `resolve` that last gave the pile its
@@ -173,8 +185,9 @@ has two bugs in reusing such a name.
   that were made on its entry, and two loads are never taken for one.
 - A machine that has seen a deletion never again holds a version from before it.
 - A marker only goes once every machine really has seen it, and no conflicting edit is still on its
-  way, unless a later `add` or `resolve` takes its place. A deleted pile's record goes as soon as
-  every machine is known to have seen its markers.
+  way, unless a later change to that pile takes its place. A deleted pile's record goes as soon as
+  every machine is known to have seen its markers, unless the last sync left it in conflict with
+  another pile.
 - If two machines have seen the same edits of a pile, both have it as deleted, or both hold the same
   versions.
 - No sync is refused, and none has anything to warn of.
@@ -183,14 +196,17 @@ has two bugs in reusing such a name.
 - A change goes to the pile that has the name that was given, and is accepted exactly when that
   pile's state allows it. It writes one version, by this machine, with the values that were asked
   for. That descends from every version that it replaces, and piles with other names are left alone.
-  That an `add` also leaves other names' markers alone is only tested.
+- An `add` makes a pile of which the replica had no record, and leaves every marker alone.
+- Two live piles with one name are counted as a conflict, and so are a deleted and a live one that
+  were found not to know of each other.
 - A rename is accepted exactly when one pile has the old name, it has no conflict, its sum can be
   carried over and the new name is free. It's one edit, and changes no location, species or volume.
   The old name is then free, and only that pile has the new one.
-- No other change renames a pile, except that a resolution may give it a name that was free.
-- If piles share a name, they only accept a resolution that names all of their versions. It deletes
-  all but the pile that's kept, or all of them if it keeps a deletion. That such a resolution is
-  accepted is only tested.
+- No other change renames a pile, except that a resolution which keeps values may give it a name
+  that was free.
+- Piles that are listed under one name only accept a resolution that names all of their versions.
+  It deletes all but the pile that's kept, or all of them if it keeps a deletion. That such a
+  resolution is accepted is only tested.
 - A version is an entry, a deletion, or all of the latest loads on one entry. Its volume is exactly
   its entry's, plus what was stacked, less what was hauled. Each load counts once, however many of
   the latest knew of it, and in whatever order those arrived.
@@ -202,13 +218,15 @@ has two bugs in reusing such a name.
   those values and no longer holds them. It lets in no other version. Here, and for warnings, each
   latest load is taken as a version by itself.
 - It then drops a pile exactly when all that's left is markers that every machine is known to have
-  seen. What it knows of a third machine is just what the two sides knew.
+  seen, and that conflict with no other pile. Dropping it starts and ends no conflict. What a replica
+  knows of a third machine is just what the two sides knew.
 - A replica has one checksum for each edit that it has seen, and never changes one. Two machines of
   a fleet are refused a sync exactly when they have different checksums for the same edit number.
 - A replica that refuses a change or a sync stays as it was.
 - A sync warns exactly when it brings a pile to a replica with no record of it, and the machine
   that wrote its values lacked an edit that this replica knew it to have seen. The warning names
-  that machine. Looking for warnings never makes a sync fail that would otherwise go through.
+  that machine, and gives the name that the pile goes by once either side has received the other.
+  Looking for warnings never makes a sync fail that would otherwise go through.
 - If a replica has no record of a pile, and knows every machine to have seen a deletion, values
   that were written without knowing of that deletion only reach it with a warning.
 
@@ -234,10 +252,14 @@ of other commands that run meanwhile.
   was reused for a different edit.
 - That in such runs a deleted pile only comes back with a conflict or a warning, unless the edit's
   driver knew of the deletion. If there were two, knowing of one is enough.
-- The warnings' words and order, the name that each gives its pile, that each is printed once, and
-  that a sync goes through if they can't be written.
+- That adds on different machines are never taken for one pile, nor a new pile for one whose marker
+  has gone. Finding whether a change was made knowing of another pile, and that machines with the
+  same edits list the same rows, whichever markers they've dropped. All of these are compared with
+  the slow model, which forgets nothing.
+- The warnings' words and order, that each is printed once, and that a sync goes through if they
+  can't be written.
 - Which of its versions' names a pile in conflict goes by, which name a resolution gives it, and
-  that piles which share a name are listed and counted as one conflict.
+  that piles which share a name are printed as one conflict.
 - That files from earlier releases still read and sync. That those releases refuse a newer file was
   only tried by hand, with the last of them.
 - The order of versions and loads, the state `overdrawn`, and writing a sum in decimal.

@@ -1,4 +1,7 @@
 # Reviews
+Each review describes the commit that it names. The first one's two bugs have since been fixed, and
+so have these points: mending a typo, a deletion that misses an independent add, agreeing to a
+deletion, and a new pile under a deleted name.
 
 ## 2027-01-06, at 7fa2680 (after `rename`)
 ### What was tried

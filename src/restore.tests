@@ -66,7 +66,8 @@ fn World.step(edit self, step: Step) {
   for name in PileName.all { @check(@directories[machine], name) }
 }
 
-// Makes one of the changes that the pile's state allows.
+// Makes one of the changes that the pile's state allows. An add reuses the key, as it did in
+// earlier releases, whose edits a replica may still receive.
 fn World.change(edit self, machine: Int, name: PileName, choice: Int) {
   held = @replica(machine).versions_of(name.name)
 
