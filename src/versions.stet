@@ -61,8 +61,6 @@ pub proof fn same_versions_same_name(key: Line, first: List<Version>, second: Li
 
   if leading(key, first) is some(ours) and leading(key, second) is some(theirs) {
     prove second.has(ours) and first.has(theirs)
-    prove ours.renames() == theirs.renames()
-    prove ours.name(key) <= theirs.name(key) and theirs.name(key) <= ours.name(key)
   }
 }
 

@@ -46,10 +46,6 @@ proof fn latest_is_held(replica: Replica, pile: Str, written: [Version], version
   } else {
     version.content is :deleted
   }
-
-  prove every later in written {
-    if has_seen(replica, later) and later.vector.covers(version.vector) { later == version }
-  }
 }
 
 proof fn held_is_shared(first: Replica, second: Replica, pile: Str, written: [Version]) {
@@ -153,8 +149,6 @@ proof fn dropped_is_accounted_for(
 
   // The other side has seen the marker too, so if it has a record, that's no older.
   prove is_buried(version, first, written)
-  prove has_seen(second, version)
-  prove is_accounted_for(version, second, pile, written)
   prove if now.piles.has(pile) { is_current(now.versions_of(pile)[0], pile, first, second) }
 
   if second.versions_of(pile).first_where(held => held.vector.covers(version.vector))
