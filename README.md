@@ -168,9 +168,10 @@ first prints this on standard error:
   the two count as one. That's another reason to sync before anything else.
 - An earlier release refuses any replica that this one has changed or synced with. So update every
   machine first. Adds of one name that an earlier release took for one pile stay one.
-- Each change rewrites one checksummed file. With 20 machines and 100,000 piles that's about 18 MB,
-  and an edit took 0.2 s and a sync 0.9 s. The file also keeps about 5 bytes for every edit ever made.
-  It keeps a pile's loads until the pile's next edit, at about 15 bytes each for each latest load.
+- Each change rewrites one checksummed file. With 20 machines and 100,000 piles that's about 19 MB,
+  and an edit took 0.2 s and a sync 0.9 s. The file also keeps about 5 bytes for every edit ever
+  made. It keeps a pile's loads until the pile's next edit, at about 15 bytes each for each latest
+  load.
 
 ## What's proved
 **For a whole fleet** of any size, after any series of edits and of whole or cut-off syncs
@@ -218,8 +219,8 @@ It follows one pile through any renames.
   those values and no longer holds them. It lets in no other version. Here, and for warnings, each
   latest load is taken as a version by itself.
 - It then drops a pile exactly when all that's left is markers that every machine is known to have
-  seen, and that conflict with no other pile. Dropping it starts and ends no conflict. What a replica
-  knows of a third machine is just what the two sides knew.
+  seen, and that conflict with no other pile. Dropping it starts and ends no conflict. What a
+  replica knows of a third machine is just what the two sides knew.
 - A replica has one checksum for each edit that it has seen, and never changes one. Two machines of
   a fleet are refused a sync exactly when they have different checksums for the same edit number.
 - A replica that refuses a change or a sync stays as it was.
