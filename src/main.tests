@@ -1007,7 +1007,7 @@ test "a load that puts a deleted pile back doesn't bring the loads that it misse
   })
 }
 
-// The exact repeat is the limit of rule 11 in NOTES.md.
+// The exact repeat is the limit of rule 9 in NOTES.md.
 test "a load that reuses a number is refused, unless it's an exact repeat" with scenarios {
   (load, exit_code) =
     each(("haul R12 --volume 40", 0), ("haul R12 --volume 41", 1), ("stack R12 --volume 40", 1))

@@ -302,7 +302,7 @@ pub fn rename(edit replica: Replica, name: Line, new_name: Line) {
         and Change.update(Patch {}).is_allowed((old replica).versions_of(key))
     })
 
-  // Rule 15. It's one edit of the same pile, which changes none of its values and no other pile.
+  // Rule 11. It's one edit of the same pile, which changes none of its values and no other pile.
   claim if succeeds {
     replica.seen() == (old replica).seen().advanced(replica.machine)
   }

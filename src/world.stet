@@ -204,7 +204,7 @@ pub proof fn same_edits_same_pile(world: World, first: Size, second: Size) {
   held_is_shared(world.replicas[second], world.replicas[first], world.pile, world.written)
 }
 
-// Rule 9. With no replica restored, copied or made again, no sync has anything to warn of.
+// Rule 8. With no replica restored, copied or made again, no sync has anything to warn of.
 pub proof fn never_warns(world: World, from: Size, to: Size, suspect: Suspect) {
   require from < world.replicas.size and to < world.replicas.size and suspect.key == world.pile
 
@@ -219,8 +219,8 @@ spec fn records(version: Version, load: Load) -> Bool {
     and load.movement == loading.movement
 }
 
-// Rules 11 and 12. A load that has reached a machine counts there, on the entry that it was made
-// on, until the machine gets an entry or a deletion whose driver had that load.
+// Rule 9. A load that has reached a machine counts there, on the entry that it was made on, until
+// the machine gets an entry or a deletion whose driver had that load.
 pub proof fn load_counts_until_replaced(world: World, machine: Size, made: Version, load: Load) {
   require machine < world.replicas.size
   require world.written.has(made)
@@ -246,8 +246,8 @@ pub proof fn load_counts_until_replaced(world: World, machine: Size, made: Versi
   }
 }
 
-// Rules 11 and 12. Whatever counts in a version is a load that a driver made on its entry. It isn't
-// in that entry's volume as well, and the version knows of no entry or deletion that replaced it.
+// Rule 9. Whatever counts in a version is a load that a driver made on its entry. It isn't in that
+// entry's volume as well, and the version knows of no entry or deletion that replaced it.
 pub proof fn only_its_own_loads_count(world: World, machine: Size, latest: Version, load: Load) {
   require machine < world.replicas.size
   require world.held_by(machine).has(latest) and loads_of(latest).has(load)
@@ -269,7 +269,7 @@ pub proof fn only_its_own_loads_count(world: World, machine: Size, latest: Versi
   }
 }
 
-// Rule 11. Two loads are never taken for one, even if they have the same volume.
+// Rule 9. Two loads are never taken for one, even if they have the same volume.
 pub proof fn loads_stay_apart(world: World, first: Version, second: Version, load: Load) {
   require world.written.has(first) and world.written.has(second)
   require records(first, load) and records(second, load)
