@@ -19,60 +19,91 @@ fn failure(exit_code: Int, message: Str) -> CommandResult {
   CommandResult { exit_code, stderr: "piles: {message}\n" }
 }
 
-// Starts with replicas for the machines a, b and c, of which only a has the pile p.
-fn with_fleet(scene: fn()) {
+fn run_all(commands: [Text]) {
+  for command in commands { _ = ok(command) }
+}
+
+const three_machines = "fwd,saw,truck"
+
+// With only these, a marker goes after one sync.
+const two_machines = "fwd,truck"
+
+// Starts with an empty replica for each machine, in a directory of the machine's name.
+fn with_fleet(scene: fn(), fleet: Str = three_machines) {
   scenarios.run(main, autostart: false, () => {
-    for machine in ["a", "b", "c"] { _ = ok("{machine} init {machine} --fleet a,b,c") }
-    _ = ok("a add p --location km4 --species pine --volume 50")
+    for machine in fleet.split(',') { _ = ok("{machine} init {machine} --fleet {fleet}") }
     scene()
   })
 }
 
+// Starts with the pine on every machine.
+fn with_pine(scene: fn(), fleet: Str = three_machines) {
+  with_fleet(fleet: fleet, scene: () => {
+    add_pine()
+    for other in fleet.split(',') {
+      if other != "fwd" { _ = ok("fwd sync {other}") }
+    }
+
+    scene()
+  })
+}
+
+fn add_pine() {
+  _ = ok("fwd add R21 --location km4 --species pine --volume 100")
+}
+
 test "piles are added, edited, deleted and listed by name" with scenarios {
   with_fleet(() => {
-    expect ok("a add o --location 'Björkvägen 2' --species birch --volume 0.125") == "added o\n"
-    expect ok("a add q --location km9 --species oak --volume 0") == "added q\n"
-    expect ok("a edit p --volume 100.50 --species spruce") == "edited p\n"
-    expect ok("a delete q") == "deleted q\n"
-    expect ok("a list") == """
+    add_pine()
+    expect ok("fwd add R20 --location 'Björkvägen 2' --species birch --volume 0.125")
+      == "added R20\n"
+    expect ok("fwd add R22 --location km9 --species oak --volume 0") == "added R22\n"
+    expect ok("fwd edit R21 --volume 100.50 --species spruce") == "edited R21\n"
+    expect ok("fwd delete R22") == "deleted R22\n"
+    expect ok("fwd list") == """
       PILE  STATE  VERSION  VOLUME  SPECIES  LOCATION
-      o     ok     a:2       0.125  birch    Björkvägen 2
-      p     ok     a:4       100.5  spruce   km4
+      R20   ok     fwd:2     0.125  birch    Björkvägen 2
+      R21   ok     fwd:4     100.5  spruce   km4
 
       """
-    expect ok("b list") == ""
+    expect ok("saw list") == ""
   })
 }
 
 test "a refusal says why" with scenarios {
   with_fleet(() => {
-    expect run_command("a add p --location x --species y --volume 1")
-      == failure(1, "p: there's already a pile with that name")
-    expect run_command("a delete q") == failure(1, "q: there's no such pile")
-    expect run_command("a edit p") == failure(2, "give --location, --species or --volume")
-    expect run_command("d init d --fleet a,b") == failure(2, "--fleet has to include d")
+    add_pine()
+    expect run_command("fwd add R21 --location x --species y --volume 1")
+      == failure(1, "R21: there's already a pile with that name")
+    expect run_command("fwd delete R22") == failure(1, "R22: there's no such pile")
+    expect run_command("fwd edit R21") == failure(2, "give --location, --species or --volume")
+    expect run_command("d init d --fleet fwd,saw") == failure(2, "--fleet has to include d")
     expect run_command("d init d --fleet d,d") == failure(2, "--fleet: a machine is listed twice")
-    expect run_command("a init a --fleet a") == failure(3, "a: there's already a replica here")
+    expect run_command("fwd init fwd --fleet fwd")
+      == failure(3, "fwd: there's already a replica here")
     expect run_command("d list") == failure(3, "d: there's no replica here")
   })
 }
 
 test "a bad value is refused" with scenarios {
   with_fleet(() => {
-    before = ok("a list")
+    add_pine()
+    before = ok("fwd list")
     for option in [
       "--volume=-1", "--volume 1.2345", "--volume 1e99", "--volume x", "--species ''",
     ] {
-      expect run_command("a edit p {option}").exit_code == 2
+      expect run_command("fwd edit R21 {option}").exit_code == 2
     }
 
-    expect ok("a list") == before
+    expect ok("fwd list") == before
   })
 }
 
 test "a name that's pasted with a no-break space doesn't make a second pile" with scenarios {
   with_fleet(() => {
-    expect run_command("a add 'p\u{a0}' --location km4 --species pine --volume 50").exit_code == 2
+    add_pine()
+    expect run_command("fwd add 'R21\u{a0}' --location km4 --species pine --volume 50").exit_code
+      == 2
   })
 }
 
@@ -88,15 +119,16 @@ test "no text that a driver enters has any kind of space at an end" with scenari
   space = each(spaces())
   text = each("'{space}x'", "'x{space}'", "'{space}'")
   with_fleet(() => {
+    add_pine()
     for command in [
-      "a add {text} --location km9 --species oak --volume 7",
-      "a add q --location {text} --species oak --volume 7",
-      "a add q --location km9 --species {text} --volume 7",
-      "a rename p {text}",
-      "a edit p --location {text}",
-      "a edit p --species {text}",
-      "a resolve p --keep a:1 --location {text}",
-      "a resolve p --keep a:1 --species {text}",
+      "fwd add {text} --location km9 --species oak --volume 7",
+      "fwd add R22 --location {text} --species oak --volume 7",
+      "fwd add R22 --location km9 --species {text} --volume 7",
+      "fwd rename R21 {text}",
+      "fwd edit R21 --location {text}",
+      "fwd edit R21 --species {text}",
+      "fwd resolve R21 --keep fwd:1 --location {text}",
+      "fwd resolve R21 --keep fwd:1 --species {text}",
     ] {
       expect run_command(command).exit_code == 2
     }
@@ -106,51 +138,62 @@ test "no text that a driver enters has any kind of space at an end" with scenari
 test "no machine's name has any kind of space in it" with scenarios {
   space = each(spaces())
   with_fleet(() => {
-    expect run_command("new init a --fleet 'a,b,c{space}d'").exit_code == 2
+    add_pine()
+    expect run_command("new init fwd --fleet 'fwd,saw,truck{space}d'").exit_code == 2
 
     // Around a comma it's left out, so this is the same fleet as the others'.
-    _ = ok("new init a --fleet 'a,{space}b{space},c'")
-    _ = ok("new sync b")
+    _ = ok("new init fwd --fleet 'fwd,{space}saw{space},truck'")
+    _ = ok("new sync saw")
   })
 }
 
 test "a pile that was saved with such a name can still be synced and deleted" with scenarios {
   with_fleet(() => {
-    main_host().run_function(() => {
-      pile = Pile { location: "\u{a0}", species: "pine", volume: 50 }
-      storage.update(storage.open("a"), (edit replica) => replica.apply("p\u{a0}", :add(pile)))
-    })
-
-    _ = ok("a sync b")
-    _ = ok("b edit 'p\u{a0}' --volume 40")
-    _ = ok("b delete 'p\u{a0}'")
-    expect volumes("b") == "p=50"
+    add_pine()
+    add_as_earlier_release("R21\u{a0}", Pile { location: "\u{a0}", species: "pine", volume: 50 })
+    _ = ok("fwd sync saw")
+    _ = ok("saw edit 'R21\u{a0}' --volume 40")
+    _ = ok("saw delete 'R21\u{a0}'")
+    expect volumes("saw") == "R21=100"
   })
 }
 
 test "a damaged file is reported, and isn't written over" with scenarios {
   with_fleet(() => {
-    var file = read_file_bytes("a/replica") else panic("a has a replica")
+    add_pine()
+    var file = read_file_bytes("fwd/replica") else panic("fwd has a replica")
     file[file.size / 2] ^= 1
-    write_file("a/replica", file)
-    for command in ["a list", "a delete p", "a sync b", "b sync a"] {
-      expect run_command(command) == failure(3, "a: the replica's file is damaged")
+    write_file("fwd/replica", file)
+    for command in ["fwd list", "fwd delete R21", "fwd sync saw", "saw sync fwd"] {
+      expect run_command(command) == failure(3, "fwd: the replica's file is damaged")
     }
 
-    expect run_command("a init a --fleet a,b,c").exit_code == 3
-    expect read_file_bytes("a/replica") == file
+    expect run_command("fwd init fwd --fleet fwd,saw,truck").exit_code == 3
+    expect read_file_bytes("fwd/replica") == file
   })
 }
 
-// The first release wrote this. Machines in the forest still have such files.
+fn put_earlier_file(directory: Str, base64: Str) {
+  write_file("{directory}/replica", codec.from_base64(base64) else panic("it's base64"))
+}
+
+// Adds a pile on fwd as earlier releases did, which filed it under its name.
+fn add_as_earlier_release(name: Line, pile: Pile) {
+  main_host().run_function(() => {
+    storage.update(storage.open("fwd"), (edit replica) => replica.apply(name, :add(pile)))
+  })
+}
+
+// The first release wrote this for the machine a, of the fleet a,b,c. Machines in the forest still
+// have such files.
 const first_release_file =
   "hXoVbbeuyw/Y7PZkQXCiA3xTi2cs9cFvooNvR05zU6IZNJ5EcGluZUNrbTSBeuJDAwAAAMC7"
     + "0IF64kMCAQABQXGhA3xTi2cs9cC70IF64kMEAAAAAIGzLGPqBNTP0q9KyxMm/s+dNF3Pyyvq"
     + "AbWAnwFAgWqXY0FhQWJBY6MBeuJDBAEAQwQBAEMAAADuLWeS"
 
 test "a replica that the first release saved still reads and syncs" with scenarios {
-  with_fleet(() => {
-    write_file("a/replica", codec.from_base64(first_release_file) else panic("it's base64"))
+  with_fleet(fleet: "a,b,c", scene: () => {
+    put_earlier_file("a", first_release_file)
     _ = ok("a sync b")
     expect ok("b list") == """
       PILE  STATE     VERSION  VOLUME  SPECIES  LOCATION
@@ -164,7 +207,8 @@ test "a replica that the first release saved still reads and syncs" with scenari
 
 test "a reader that goes away ends the tool with 141" with scenarios {
   with_fleet(() => {
-    process = start_command("a list")
+    add_pine()
+    process = start_command("fwd list")
     process.close_output()
     expect process.wait_for_exit(1m) == 141
   })
@@ -172,131 +216,146 @@ test "a reader that goes away ends the tool with 141" with scenarios {
 
 test "whatever fails, a change is whole or absent, and lasts once it's confirmed" with scenarios {
   command = each(
-    "a add q --location km9 --species oak --volume 7",
-    "a edit p --volume 40",
-    "a rename p q",
-    "a delete p",
-    "a stack p --volume 18",
-    "a haul p --volume 60",
+    "fwd add R22 --location km9 --species oak --volume 7",
+    "fwd edit R21 --volume 40",
+    "fwd rename R21 R22",
+    "fwd delete R21",
+    "fwd stack R21 --volume 18",
+    "fwd haul R21 --volume 120",
   )
-  with_fleet(() => check_all_or_nothing(command, reads: ["a list"]))
+  with_fleet(() => {
+    add_pine()
+    check_all_or_nothing(command, reads: ["fwd list"])
+  })
 }
 
 test "whatever fails, a new replica is whole or absent" with scenarios {
-  with_fleet(() => check_all_or_nothing("new/d init d --fleet d", reads: ["new/d list"]))
+  with_fleet(() => {
+    add_pine()
+    check_all_or_nothing("new/d init d --fleet d", reads: ["new/d list"])
+  })
 }
 
-// Leaves p edited on a and deleted on b, and each of them with a pile that the other lacks.
+// Leaves the pine edited on fwd and deleted on the saw, and each with a pile that the other lacks.
 fn diverge() {
-  _ = ok("a sync b")
-  _ = ok("a edit p --volume 40")
-  _ = ok("a add r --location km7 --species fir --volume 3")
-  _ = ok("b delete p")
-  _ = ok("b add s --location km8 --species elm --volume 4")
+  _ = ok("fwd sync saw")
+  _ = ok("fwd edit R21 --volume 40")
+  _ = ok("fwd add R23 --location km7 --species fir --volume 3")
+  _ = ok("saw delete R21")
+  _ = ok("saw add R24 --location km8 --species elm --volume 4")
 }
 
 test "a sync goes both ways, and shows an edit against a deletion on both sides" with scenarios {
   with_fleet(() => {
+    add_pine()
     diverge()
-    expect ok("a sync b") == "synced with b: 1 conflict\n"
-    expect ok("a list") == """
+    expect ok("fwd sync saw") == "synced with saw: 1 conflict\n"
+    expect ok("fwd list") == """
       PILE  STATE     VERSION  VOLUME  SPECIES  LOCATION
-      p     conflict  a:2          40  pine     km4
-      p     conflict  b:1           -  -        (deleted)
-      r     ok        a:3           3  fir      km7
-      s     ok        b:2           4  elm      km8
+      R21   conflict  fwd:2        40  pine     km4
+      R21   conflict  saw:1         -  -        (deleted)
+      R23   ok        fwd:3         3  fir      km7
+      R24   ok        saw:2         4  elm      km8
 
       """
-    expect ok("b list") == ok("a list")
-    expect ok("b conflicts").lines() == ok("a list").lines()[..3]
-    expect run_command("b edit p --volume 1")
-      == failure(1, "p: it has a conflict, which has to be resolved first")
+    expect ok("saw list") == ok("fwd list")
+    expect ok("saw conflicts").lines() == ok("fwd list").lines()[..3]
+    expect run_command("saw edit R21 --volume 1")
+      == failure(1, "R21: it has a conflict, which has to be resolved first")
   })
 }
 
 test "a conflict is resolved for either side, or with new values" with scenarios {
   (choice, row) = each(
-    ("--keep a:2 --drop b:1", "p ok b:3 40 pine km4"),
-    ("--keep a:2 --drop b:1 --volume 9 --location km5", "p ok b:3 9 pine km5"),
-    ("--keep b:1 --drop a:2", "r ok a:3 3 fir km7"),
+    ("--keep fwd:2 --drop saw:1", "R21 ok saw:3 40 pine km4"),
+    ("--keep fwd:2 --drop saw:1 --volume 9 --location km5", "R21 ok saw:3 9 pine km5"),
+    ("--keep saw:1 --drop fwd:2", "R23 ok fwd:3 3 fir km7"),
   )
   with_fleet(() => {
+    add_pine()
     diverge()
-    _ = ok("a sync b")
-    expect ok("b resolve p {choice}") == "resolved p\n"
-    expect ok("a sync b") == "synced with b: 0 conflicts\n"
-    expect ok("a list").lines()[1].words().list().join(" ") == row
-    expect ok("a conflicts") == ""
+    _ = ok("fwd sync saw")
+    expect ok("saw resolve R21 {choice}") == "resolved R21\n"
+    expect ok("fwd sync saw") == "synced with saw: 0 conflicts\n"
+    expect ok("fwd list").lines()[1].words().list().join(" ") == row
+    expect ok("fwd conflicts") == ""
   })
 }
 
 test "a resolution can't discard a version that it doesn't name" with scenarios {
   with_fleet(() => {
-    _ = ok("a sync c")
+    add_pine()
+    _ = ok("fwd sync truck")
     diverge()
-    _ = ok("a sync b")
+    _ = ok("fwd sync saw")
 
-    // The driver of a has seen two versions, and then a third arrives.
-    _ = ok("c edit p --species larch")
-    _ = ok("c sync a")
-    for choice in ["--keep a:2 --drop b:1", "--keep a:2 --drop a:2 --drop b:1 --drop c:1"] {
-      expect run_command("a resolve p {choice}")
-        == failure(1, "p: each of its versions has to be either kept or dropped")
+    // fwd's driver has seen two versions, and then a third arrives.
+    _ = ok("truck edit R21 --species larch")
+    _ = ok("truck sync fwd")
+    for choice in [
+      "--keep fwd:2 --drop saw:1",
+      "--keep fwd:2 --drop fwd:2 --drop saw:1 --drop truck:1",
+    ] {
+      expect run_command("fwd resolve R21 {choice}")
+        == failure(1, "R21: each of its versions has to be either kept or dropped")
     }
 
-    expect run_command("a resolve p --keep a:1 --drop b:1 --drop c:1")
-      == failure(1, "p: --keep and --drop have to name versions that it has now")
-    expect run_command("a resolve p --keep b:1 --drop a:2 --drop c:1 --volume 1")
-      == failure(1, "p: a deletion can't be given new values")
-    expect run_command("a resolve r --keep a:3") == failure(1, "r: it has no conflict")
-    expect ok("a resolve p --keep c:1 --drop a:2 --drop b:1") == "resolved p\n"
+    expect run_command("fwd resolve R21 --keep fwd:1 --drop saw:1 --drop truck:1")
+      == failure(1, "R21: --keep and --drop have to name versions that it has now")
+    expect run_command("fwd resolve R21 --keep saw:1 --drop fwd:2 --drop truck:1 --volume 1")
+      == failure(1, "R21: a deletion can't be given new values")
+    expect run_command("fwd resolve R23 --keep fwd:3") == failure(1, "R23: it has no conflict")
+    expect ok("fwd resolve R21 --keep truck:1 --drop fwd:2 --drop saw:1") == "resolved R21\n"
   })
 }
 
 test "whatever fails, a conflict is resolved or still whole" with scenarios {
   with_fleet(() => {
+    add_pine()
     diverge()
-    _ = ok("a sync b")
-    check_all_or_nothing("a resolve p --keep a:2 --drop b:1", reads: ["a list"])
+    _ = ok("fwd sync saw")
+    check_all_or_nothing("fwd resolve R21 --keep fwd:2 --drop saw:1", reads: ["fwd list"])
   })
 }
 
 test "show gives the vector of each version" with scenarios {
   with_fleet(() => {
+    add_pine()
     diverge()
-    _ = ok("a sync b")
-    expect ok("b show p") == """
+    _ = ok("fwd sync saw")
+    expect ok("saw show R21") == """
       PILE  STATE     VERSION  VOLUME  SPECIES  LOCATION
-      p     conflict  a:2          40  pine     km4
-      p     conflict  b:1           -  -        (deleted)
+      R21   conflict  fwd:2        40  pine     km4
+      R21   conflict  saw:1         -  -        (deleted)
 
-      a:2 has the vector a=2 b=0 c=0
-      b:1 has the vector a=1 b=1 c=0
+      fwd:2 has the vector fwd=2 saw=0 truck=0
+      saw:1 has the vector fwd=1 saw=1 truck=0
 
       """
-    expect run_command("b show x") == failure(1, "x: there's no such pile")
+    expect run_command("saw show x") == failure(1, "x: there's no such pile")
   })
 }
 
 test "status shows a marker until the absent machine has been back" with scenarios {
   with_fleet(() => {
-    _ = ok("a sync c")
-    _ = ok("a delete p")
-    _ = ok("a sync b")
-    expect ok("a status") == """
-      replica of a: 0 piles, 0 conflicts
-      a is known to have seen a=2 b=0 c=0
-      b is known to have seen a=2 b=0 c=0
-      c is known to have seen a=1 b=0 c=0
-      the marker for p is waiting for c
+    add_pine()
+    _ = ok("fwd sync truck")
+    _ = ok("fwd delete R21")
+    _ = ok("fwd sync saw")
+    expect ok("fwd status") == """
+      replica of fwd: 0 piles, 0 conflicts
+      fwd is known to have seen fwd=2 saw=0 truck=0
+      saw is known to have seen fwd=2 saw=0 truck=0
+      truck is known to have seen fwd=1 saw=0 truck=0
+      the marker for R21 is waiting for truck
 
       """
-    expect ok("b show p").contains("p     deleted  a:2")
-    expect ok("c list").contains("pine")
+    expect ok("saw show R21").contains("R21   deleted  fwd:2")
+    expect ok("truck list").contains("pine")
 
-    _ = ok("c sync b")
-    _ = ok("b sync a")
-    for machine in ["a", "b", "c"] {
+    _ = ok("truck sync saw")
+    _ = ok("saw sync fwd")
+    for machine in ["fwd", "saw", "truck"] {
       expect ok("{machine} list") == "" and not ok("{machine} status").contains("marker")
     }
   })
@@ -304,94 +363,103 @@ test "status shows a marker until the absent machine has been back" with scenari
 
 test "a replica that was lost is made again, and catches up by a sync" with scenarios {
   with_fleet(() => {
-    _ = ok("a sync b")
-    _ = ok("new init a --fleet a,b,c")
-    _ = ok("new sync b")
-    _ = ok("new edit p --volume 40")
-    _ = ok("b sync new")
-    expect ok("b list").contains("p     ok     a:2          40")
+    add_pine()
+    _ = ok("fwd sync saw")
+    _ = ok("new init fwd --fleet fwd,saw,truck")
+    _ = ok("new sync saw")
+    _ = ok("new edit R21 --volume 40")
+    _ = ok("saw sync new")
+    expect ok("saw list").contains("R21   ok     fwd:2        40")
   })
 }
 
 test "a conflict outlasts a replica that's made again" with scenarios {
   with_fleet(() => {
-    _ = ok("a sync b")
-    _ = ok("a delete p")
-    _ = ok("a sync c")
-    _ = ok("b edit p --volume 40")
-    expect ok("b sync c") == "synced with c: 1 conflict\n"
-    conflict = ok("c conflicts")
+    add_pine()
+    _ = ok("fwd sync saw")
+    _ = ok("fwd delete R21")
+    _ = ok("fwd sync truck")
+    _ = ok("saw edit R21 --volume 40")
+    expect ok("saw sync truck") == "synced with truck: 1 conflict\n"
+    conflict = ok("truck conflicts")
 
-    // The new b has seen the marker and has no edit against it, so a drops it.
-    _ = ok("new init b --fleet a,b,c")
-    _ = ok("new sync a")
-    expect not ok("a status").contains("marker")
+    // The new saw has seen the marker and has no edit against it, so fwd drops it.
+    _ = ok("new init saw --fleet fwd,saw,truck")
+    _ = ok("new sync fwd")
+    expect not ok("fwd status").contains("marker")
 
-    // Neither a nor the new b has a record of p, so each is warned as well.
-    for command in [each("a sync c", "c sync a"), "new sync c"] {
+    // Neither fwd nor the new saw has a record of the pine, so each is warned as well.
+    for command in [each("fwd sync truck", "truck sync fwd"), "new sync truck"] {
       outcome = run_command(command)
-      expect (outcome.exit_code, outcome.stderr) == (0, warning("p", "b"))
+      expect (outcome.exit_code, outcome.stderr) == (0, warning("R21", "saw"))
     }
 
-    for machine in ["a", "new", "c"] { expect ok("{machine} conflicts") == conflict }
+    for machine in ["fwd", "new", "truck"] { expect ok("{machine} conflicts") == conflict }
   })
 }
 
 test "a replica that's made again and edited before it catches up is refused" with scenarios {
   with_fleet(() => {
-    _ = ok("a sync b")
-    _ = ok("new init a --fleet a,b,c")
-    _ = ok("new add q --location km9 --species oak --volume 7")
-    before = (ok("new list"), ok("b list"))
-    reason = "they disagree about the edits of a, whose replica was restored, copied or made again"
-    expect run_command("new sync b") == failure(1, "can't sync: {reason}")
-    expect (ok("new list"), ok("b list")) == before
+    add_pine()
+    _ = ok("fwd sync saw")
+    _ = ok("new init fwd --fleet fwd,saw,truck")
+    _ = ok("new add R22 --location km9 --species oak --volume 7")
+    before = (ok("new list"), ok("saw list"))
+    reason =
+      "they disagree about the edits of fwd, whose replica was restored, copied or made again"
+    expect run_command("new sync saw") == failure(1, "can't sync: {reason}")
+    expect (ok("new list"), ok("saw list")) == before
   })
 }
 
 test "a sync with the wrong directory is refused" with scenarios {
   with_fleet(() => {
-    _ = ok("twin init a --fleet a,b,c")
-    _ = ok("stranger init b --fleet a,b")
-    for other in ["a", "./a/", "twin"] {
-      expect run_command("a sync {other}")
+    add_pine()
+    _ = ok("twin init fwd --fleet fwd,saw,truck")
+    _ = ok("stranger init saw --fleet fwd,saw")
+    for other in ["fwd", "./fwd/", "twin"] {
+      expect run_command("fwd sync {other}")
         == failure(1, "can't sync: both replicas belong to the same machine")
     }
 
-    expect run_command("a sync stranger")
+    expect run_command("fwd sync stranger")
       == failure(1, "can't sync: the replicas belong to different fleets")
-    expect run_command("a sync nowhere") == failure(3, "nowhere: there's no replica here")
+    expect run_command("fwd sync nowhere") == failure(3, "nowhere: there's no replica here")
     expect ok("twin list") == "" and ok("stranger list") == ""
   })
 }
 
 test "whatever fails, each side of a sync is old or new, and a rerun finishes" with scenarios {
-  side = each("a", "b")
+  side = each("fwd", "saw")
   with_fleet(() => {
+    add_pine()
     diverge()
-    check_all_or_nothing("a sync b", reads: ["{side} list"])
+    check_all_or_nothing("fwd sync saw", reads: ["{side} list"])
   })
 }
 
 table Concurrent | arguments: Str {
-  add            | "a add q --location km9 --species oak --volume 7"
-  update         | "a edit p --volume 40"
-  rename         | "a rename p q"
-  delete         | "a delete p"
-  load           | "a haul p --volume 30"
-  list           | "a list"
-  sync           | "a sync b"
-  sync_back      | "b sync a"
-  sync_third     | "c sync a"
+  add            | "fwd add R22 --location km9 --species oak --volume 7"
+  update         | "fwd edit R21 --volume 40"
+  rename         | "fwd rename R21 R22"
+  delete         | "fwd delete R21"
+  load           | "fwd haul R21 --volume 30"
+  list           | "fwd list"
+  sync           | "fwd sync saw"
+  sync_back      | "saw sync fwd"
+  sync_third     | "truck sync fwd"
 }
 
 test "two commands at once act as if one ran after the other" with scenarios {
   set_time_limit(120s)
   first = each(Concurrent.all)
   second = each(Concurrent.all)
-  with_fleet(() => check_concurrent(first.arguments, second.arguments, reads: [
-    "a list", "b list", "c list",
-  ]))
+  with_fleet(() => {
+    add_pine()
+    check_concurrent(first.arguments, second.arguments, reads: [
+      "fwd list", "saw list", "truck list",
+    ])
+  })
 }
 
 // No command makes this many file operations.
@@ -418,18 +486,19 @@ fn swap_directories(first: Path, second: Path) {
 
 test "a sync doesn't write over a replica that takes the other one's place" with scenarios {
   with_fleet(() => {
-    _ = ok("c add q --location km9 --species oak --volume 7")
-    _ = run_paused("a sync b", each(1..=max_operations), () => swap_directories("b", "c"))
-    expect ok("b status").starts_with("replica of c:") and ok("b list").contains("oak")
+    add_pine()
+    _ = ok("truck add R22 --location km9 --species oak --volume 7")
+    _ = run_paused("fwd sync saw", each(1..=max_operations), () => swap_directories("saw", "truck"))
+    expect ok("saw status").starts_with("replica of truck:") and ok("saw list").contains("oak")
   })
 }
 
 // `leaves` is the fleet's piles and their volumes, apart from those that other commands add.
-table Writer | arguments: Str                                    | leaves: Str {
-  add        | "a add q --location km9 --species oak --volume 7" | "p=50 q=7"
-  update     | "a edit p --volume 40"                            | "p=40"
-  delete     | "a delete p"                                      | ""
-  sync       | "a sync b"                                        | "p=50"
+table Writer | arguments: Str                                        | leaves: Str {
+  add        | "fwd add R22 --location km9 --species oak --volume 7" | "R21=100 R22=7"
+  update     | "fwd edit R21 --volume 40"                            | "R21=40"
+  delete     | "fwd delete R21"                                      | ""
+  sync       | "fwd sync saw"                                        | "R21=100"
 }
 
 // What someone who takes no lock may do to the directories while a command runs.
@@ -437,12 +506,12 @@ type Disturbance = swap_ours | swap_theirs | swap_both | remove_locks | replace_
 
 fn Disturbance.make(self) {
   match self {
-    :swap_ours => swap_directories("a", "c")
-    :swap_theirs => swap_directories("b", "c")
-    :swap_both => swap_directories("a", "b")
-    :remove_locks => for directory in ["a", "b"] { remove_file("{directory}/lock") }
+    :swap_ours => swap_directories("fwd", "truck")
+    :swap_theirs => swap_directories("saw", "truck")
+    :swap_both => swap_directories("fwd", "saw")
+    :remove_locks => for directory in ["fwd", "saw"] { remove_file("{directory}/lock") }
     :replace_locks => main_host().run_function(() => {
-      for directory in ["a", "b"] { io.save("./{directory}/lock", "") }
+      for directory in ["fwd", "saw"] { io.save("./{directory}/lock", "") }
     })
   }
 }
@@ -460,11 +529,10 @@ test "whatever is done to the directories meanwhile, no confirmed edit is lost" 
   set_time_limit(120s)
   writer = each(Writer.all)
   disturbance = each(Disturbance.all)
-  rival = each("a", "b")
+  rival = each("fwd", "saw")
   operation = each(1..=max_operations)
-  with_fleet(() => {
-    for other in ["b", "c"] { _ = ok("a sync {other}") }
-    for machine in ["a", "b", "c"] { add_named(machine, machine) }
+  with_pine(() => {
+    for machine in ["fwd", "saw", "truck"] { add_named(machine, machine) }
     outcome = run_paused(writer.arguments, operation, () => {
       disturbance.make()
       add_named(rival, "new")
@@ -477,28 +545,31 @@ test "whatever is done to the directories meanwhile, no confirmed edit is lost" 
     expect outcome.exit_code == 0 or is_one_replica
 
     // A sync is refused if a machine's replica is there twice, or has reused a number.
-    for command in ["a sync b", "b sync c", "c sync a"] { _ = ok(command) }
-    for directory in ["a", "b", "c"] {
-      expect volumes(directory) == "a=1 b=1 c=1 new=1 {writer.leaves}".trim()
+    for command in ["fwd sync saw", "saw sync truck", "truck sync fwd"] { _ = ok(command) }
+    for directory in ["fwd", "saw", "truck"] {
+      expect volumes(directory) == "{writer.leaves} fwd=1 new=1 saw=1 truck=1".trim()
     }
   })
 }
 
 test "an edit isn't lost if a driver takes the lock file for a stale one" with scenarios {
   with_fleet(() => {
-    outcome = run_paused("a edit p --volume 40", each(1..=max_operations), () => {
-      remove_file("a/lock")
-      add_named("a", "new")
+    add_pine()
+    outcome = run_paused("fwd edit R21 --volume 40", each(1..=max_operations), () => {
+      remove_file("fwd/lock")
+      add_named("fwd", "new")
     })
 
-    expect outcome.exit_code == 0 and volumes("a") == "new=1 p=40"
+    expect outcome.exit_code == 0 and volumes("fwd") == "R21=40 new=1"
   })
 }
 
 // That's the only lock that reaches across a network mount, and all that the first release takes.
 test "a writer waits for someone who holds only the lock file" with scenarios {
-  (command, locked) = each(("a delete p", "a"), ("a sync b", "a"), ("a sync b", "b"))
+  (command, locked) =
+    each(("fwd delete R21", "fwd"), ("fwd sync saw", "fwd"), ("fwd sync saw", "saw"))
   with_fleet(() => {
+    add_pine()
     held = main_host().run_function(() => io.lock("./{locked}/lock"))
     process = start_command(command)
     scenarios.wait(5s)
@@ -519,20 +590,22 @@ fn link(kept: Path, replaced: Path) {
 
 test "two replicas that share a lock file still sync" with scenarios {
   with_fleet(() => {
-    link("a/lock", "b/lock")
-    expect start_command("a sync b").wait_for_exit(2s) == 0
-    expect volumes("b") == "p=50"
+    add_pine()
+    link("fwd/lock", "saw/lock")
+    expect start_command("fwd sync saw").wait_for_exit(2s) == 0
+    expect volumes("saw") == "R21=100"
   })
 }
 
 test "a sync never waits for itself, whichever two of its files are one" with scenarios {
   kept = each("lock", "replica")
   replaced = each("lock", "replica")
-  command = each("a sync b", "b sync a")
+  command = each("fwd sync saw", "saw sync fwd")
   with_fleet(() => {
-    link("a/{kept}", "b/{replaced}")
+    add_pine()
+    link("fwd/{kept}", "saw/{replaced}")
 
-    // Otherwise b's file is now a's replica, which is refused, or empty, which is damaged.
+    // Otherwise the saw's file is now fwd's replica, which is refused, or empty, which is damaged.
     expected = if replaced == "lock" { 0 } else if kept == "replica" { 1 } else { 3 }
     expect start_command(command).wait_for_exit(2s) == expected
   })
@@ -542,23 +615,13 @@ fn copy_replica(from: Str, to: Str) {
   write_file("{to}/replica", read_file_bytes("{from}/replica") else panic("it has a replica"))
 }
 
-// Starts with R12 on the crane and the truck, and a copy of the truck's directory in `backup`.
-fn with_backup(fleet: Str, scene: fn()) {
-  scenarios.run(main, autostart: false, () => {
-    for machine in fleet.split(',') { _ = ok("{machine} init {machine} --fleet {fleet}") }
-    _ = ok("crane add R12 --location km4 --species pine --volume 50")
-    _ = ok("crane sync truck")
-    copy_replica("truck", "backup")
-    scene()
-  })
-}
-
-// Deletes R12, and has the truck edit it after a restore has made it forget that.
+// Deletes the pine, and has the truck edit it after a restore has made it forget that.
 fn edit_deleted_pile(told: [Text] = ["truck"]) {
-  _ = ok("crane delete R12")
-  for machine in told { _ = ok("crane sync {machine}") }
+  copy_replica("truck", "backup")
+  _ = ok("fwd delete R21")
+  for machine in told { _ = ok("fwd sync {machine}") }
   copy_replica("backup", "truck")
-  _ = ok("truck edit R12 --volume 40")
+  _ = ok("truck edit R21 --volume 40")
 }
 
 fn warning(pile: Str, machine: Str) -> Text {
@@ -571,12 +634,12 @@ fn synced(other: Str, stderr: Str) -> CommandResult {
 }
 
 test "a sync from either side warns once of a deleted pile that's back" with scenarios {
-  (here, there) = each(("truck", "crane"), ("crane", "truck"))
-  with_backup("crane,truck", () => {
+  (here, there) = each(("truck", "fwd"), ("fwd", "truck"))
+  with_pine(fleet: two_machines, scene: () => {
     edit_deleted_pile()
-    expect run_command("{here} sync {there}") == synced(there, warning("R12", "truck"))
+    expect run_command("{here} sync {there}") == synced(there, warning("R21", "truck"))
     for machine in [here, there] {
-      expect ok("{machine} list").lines()[1..] == ["R12   ok     truck:1      40  pine     km4"]
+      expect ok("{machine} list").lines()[1..] == ["R21   ok     truck:1      40  pine     km4"]
     }
 
     expect run_command("{here} sync {there}") == synced(there, "")
@@ -584,118 +647,127 @@ test "a sync from either side warns once of a deleted pile that's back" with sce
 }
 
 test "a deletion that was synced to a copy of the directory draws the warning" with scenarios {
-  with_backup("crane,truck", () => {
-    _ = ok("crane delete R12")
-    _ = ok("crane sync backup")
-    _ = ok("truck edit R12 --volume 40")
-    expect run_command("truck sync crane") == synced("crane", warning("R12", "truck"))
+  with_pine(fleet: two_machines, scene: () => {
+    copy_replica("truck", "backup")
+    _ = ok("fwd delete R21")
+    _ = ok("fwd sync backup")
+    _ = ok("truck edit R21 --volume 40")
+    expect run_command("truck sync fwd") == synced("fwd", warning("R21", "truck"))
   })
 }
 
 test "a restored replica that catches up first draws no warning" with scenarios {
-  with_backup("crane,truck", () => {
-    _ = ok("crane delete R12")
-    _ = ok("crane sync truck")
+  with_pine(fleet: two_machines, scene: () => {
+    copy_replica("truck", "backup")
+    _ = ok("fwd delete R21")
+    _ = ok("fwd sync truck")
     copy_replica("backup", "truck")
-    _ = ok("truck sync crane")
-    add_named("truck", "R12")
-    _ = ok("truck sync crane")
-    for machine in ["crane", "truck"] {
-      expect ok("{machine} list").contains("R12   ok     truck:1")
-    }
+    _ = ok("truck sync fwd")
+    add_named("truck", "R21")
+    _ = ok("truck sync fwd")
+    for machine in ["fwd", "truck"] { expect ok("{machine} list").contains("R21   ok     truck:1") }
   })
 }
 
 test "a pile that really is new draws the warning too, with its whole name" with scenarios {
   name = each("A7", "A\"å\"".repeat(1000))
-  with_backup("crane,truck", () => {
+  with_pine(fleet: two_machines, scene: () => {
     edit_deleted_pile()
     add_named("truck", "'{name}'")
-    expect run_command("truck sync crane")
-      == synced("crane", warning(name, "truck") + warning("R12", "truck"))
+    expect run_command("truck sync fwd")
+      == synced("fwd", warning(name, "truck") + warning("R21", "truck"))
   })
 }
 
 test "a restored replica's edit of a pile that's still there is just a conflict" with scenarios {
-  with_backup("crane,truck", () => {
-    _ = ok("crane edit R12 --volume 60")
-    _ = ok("crane sync truck")
+  with_pine(fleet: two_machines, scene: () => {
+    copy_replica("truck", "backup")
+    _ = ok("fwd edit R21 --volume 60")
+    _ = ok("fwd sync truck")
     copy_replica("backup", "truck")
-    _ = ok("truck edit R12 --volume 40")
-    expect ok("truck sync crane") == "synced with crane: 1 conflict\n"
+    _ = ok("truck edit R21 --volume 40")
+    expect ok("truck sync fwd") == "synced with fwd: 1 conflict\n"
   })
 }
 
 test "a restored replica's edit against a marker is just a conflict" with scenarios {
-  with_backup("crane,saw,truck", () => {
+  with_fleet(() => {
+    add_pine()
+    _ = ok("fwd sync truck")
     edit_deleted_pile()
-    expect ok("truck sync crane") == "synced with crane: 1 conflict\n"
+    expect ok("truck sync fwd") == "synced with fwd: 1 conflict\n"
   })
 }
 
 test "a warning names the machine that made the edit, and not one that passed it on"
     with scenarios {
-  with_backup("crane,saw,truck", () => {
+  with_fleet(() => {
+    add_pine()
+    _ = ok("fwd sync truck")
     edit_deleted_pile(told: ["truck", "saw"])
-    expect run_command("saw sync truck") == synced("truck", warning("R12", "truck"))
-    expect run_command("crane sync saw") == synced("saw", warning("R12", "truck"))
+    expect run_command("saw sync truck") == synced("truck", warning("R21", "truck"))
+    expect run_command("fwd sync saw") == synced("saw", warning("R21", "truck"))
   })
 }
 
 test "warnings are in order of pile and then of machine" with scenarios {
-  command = each("a sync c", "c sync a")
+  command = each("fwd sync truck", "truck sync fwd")
   with_fleet(() => {
-    for machine in ["b", "c"] { copy_replica(machine, "{machine}-copy") }
-    for other in ["b-copy", "c-copy"] { _ = ok("a sync {other}") }
+    add_pine()
+    for machine in ["saw", "truck"] { copy_replica(machine, "{machine}-copy") }
+    for other in ["saw-copy", "truck-copy"] { _ = ok("fwd sync {other}") }
 
-    // Now a believes that b and c have seen p. Each adds q without it, and c holds its own version
-    // first.
-    for name in ["q", "Z"] { add_named("c", name) }
-    add_named("b", "q")
-    _ = ok("c sync b")
-    expect run_command(command).stderr == warning("Z", "c") + warning("q", "b") + warning("q", "c")
+    // Now fwd believes that the others have seen the pine. Each adds q without it, and the truck
+    // holds its own first.
+    for name in ["q", "Z"] { add_named("truck", name) }
+    add_named("saw", "q")
+    _ = ok("truck sync saw")
+    expect run_command(command).stderr
+      == warning("Z", "truck") + warning("q", "saw") + warning("q", "truck")
   })
 }
 
 // Knowing of one of two deletions is enough.
 test "an edit that replaces the only marker left draws no warning" with scenarios {
-  with_backup("crane,saw,truck", () => {
-    _ = ok("crane sync saw")
+  with_pine(() => {
     copy_replica("saw", "saw-backup")
     edit_deleted_pile(told: ["truck", "saw"])
-    _ = ok("truck delete R12")
+    _ = ok("truck delete R21")
     copy_replica("truck", "copy")
-    _ = ok("crane sync copy")
+    _ = ok("fwd sync copy")
 
     // Only a resolution replaces a marker.
     copy_replica("saw-backup", "saw")
-    run_all(["saw edit R12 --volume 1", "truck sync saw"])
-    _ = ok("truck resolve R12 --keep saw:1 --drop truck:2")
-    expect run_command("truck sync crane") == synced("crane", "")
-    expect volumes("crane") == "R12=1"
+    run_all(["saw edit R21 --volume 1", "truck sync saw"])
+    _ = ok("truck resolve R21 --keep saw:1 --drop truck:2")
+    expect run_command("truck sync fwd") == synced("fwd", "")
+    expect volumes("fwd") == "R21=1"
   })
 }
 
 test "a refused sync warns of nothing" with scenarios {
-  with_backup("crane,truck", () => {
-    add_named("truck", "A7")
-    edit_deleted_pile()
+  with_pine(fleet: two_machines, scene: () => {
+    copy_replica("truck", "backup")
+    run_all(["truck add A7 --location km1 --species fir --volume 1", "fwd delete R21"])
+    _ = ok("fwd sync truck")
+    copy_replica("backup", "truck")
+    _ = ok("truck edit R21 --volume 40")
     reason =
       "they disagree about the edits of truck, whose replica was restored, copied or made again"
-    expect run_command(each("truck sync crane", "crane sync truck"))
+    expect run_command(each("truck sync fwd", "fwd sync truck"))
       == failure(1, "can't sync: {reason}")
   })
 }
 
 test "wherever a sync is killed, it has warned before it changed either replica" with scenarios {
-  command = each("truck sync crane", "crane sync truck")
-  with_backup("crane,truck", () => {
+  command = each("truck sync fwd", "fwd sync truck")
+  with_pine(fleet: two_machines, scene: () => {
     edit_deleted_pile()
-    before = (read_file_bytes("crane/replica"), read_file_bytes("truck/replica"))
+    before = (read_file_bytes("fwd/replica"), read_file_bytes("truck/replica"))
     outcome = run_paused(command, each(1..=max_operations), () => scenarios.kill())
-    if outcome.stderr != warning("R12", "truck") {
-      expect (read_file_bytes("crane/replica"), read_file_bytes("truck/replica")) == before
-      expect run_command(command).stderr == warning("R12", "truck")
+    if outcome.stderr != warning("R21", "truck") {
+      expect (read_file_bytes("fwd/replica"), read_file_bytes("truck/replica")) == before
+      expect run_command(command).stderr == warning("R21", "truck")
     }
   })
 }
@@ -740,38 +812,18 @@ test "whatever was restored, no deleted pile is back without a conflict or a war
   })
 }
 
-fn with_empty_fleet(scene: fn()) {
-  scenarios.run(main, autostart: false, () => {
-    for own in ["fwd", "saw", "truck"] { _ = ok("{own} init {own} --fleet fwd,saw,truck") }
-    scene()
-  })
-}
-
-// Starts with 100 m³ in R12, unless another volume or name is given, on each of three machines.
-fn with_pile(scene: fn(), volume: Str = "100", name: Str = "R12") {
-  with_empty_fleet(() => {
-    run_all(["fwd add {name} --location km4 --species pine --volume {volume}"])
-    run_all(["fwd sync saw", "fwd sync truck"])
-    scene()
-  })
-}
-
-fn run_all(commands: [Text]) {
-  for command in commands { _ = ok(command) }
-}
-
 // Returns the rows that `list` prints, without the pile's name and the padding.
 fn rows(directory: Str) -> List<Text> {
   ok("{directory} list").lines()[1..].map(line => line.words().list()[1..].join(" "))
 }
 
 const volume_needed =
-  failure(1, "R12: its volume is below zero or too large to carry over, so give --volume")
+  failure(1, "R21: its volume is below zero or too large to carry over, so give --volume")
 
 test "a load is its machine's next edit, and says what the pile has now" with scenarios {
-  with_pile(() => {
-    expect ok("fwd stack R12 --volume 18") == "stacked 18 on R12, now 118\n"
-    expect ok("fwd haul R12 --volume 40.50") == "hauled 40.5 from R12, now 77.5\n"
+  with_pine(() => {
+    expect ok("fwd stack R21 --volume 18") == "stacked 18 on R21, now 118\n"
+    expect ok("fwd haul R21 --volume 40.50") == "hauled 40.5 from R21, now 77.5\n"
     expect ok("fwd sync saw") == "synced with saw: 0 conflicts\n"
     expect rows("saw") == ["ok fwd:3 77.5 pine km4"]
   })
@@ -780,37 +832,37 @@ test "a load is its machine's next edit, and says what the pile has now" with sc
 test "a load needs a volume above zero, and a pile that's there and has no conflict"
     with scenarios {
   verb = each("stack", "haul")
-  with_pile(() => {
+  with_pine(() => {
     for option in ["", "--volume 0", "--volume=-1", "--volume 0.0001", "--volume 1e16"] {
-      expect run_command("fwd {verb} R12 {option}").exit_code == 2
+      expect run_command("fwd {verb} R21 {option}").exit_code == 2
     }
 
-    run_all(["saw edit R12 --volume 90", "fwd delete R12", "saw sync truck", "truck delete R12"])
-    for pile in ["R12", "R13"] {
+    run_all(["saw edit R21 --volume 90", "fwd delete R21", "saw sync truck", "truck delete R21"])
+    for pile in ["R21", "R13"] {
       expect run_command("truck {verb} {pile} --volume 1")
         == failure(1, "{pile}: there's no such pile")
     }
 
     _ = ok("saw sync fwd")
-    expect run_command("fwd {verb} R12 --volume 1")
-      == failure(1, "R12: it has a conflict, which has to be resolved first")
+    expect run_command("fwd {verb} R21 --volume 1")
+      == failure(1, "R21: it has a conflict, which has to be resolved first")
   })
 }
 
 test "a pile stays when it's empty or overdrawn" with scenarios {
   (command, after) = each(
-    ("fwd edit R12 --volume 7", "ok fwd:4 7 pine km4"),
-    ("fwd haul R12 --volume 1", "overdrawn fwd:4 -1.5 pine km4"),
-    ("fwd delete R12", ""),
+    ("fwd edit R21 --volume 7", "ok fwd:4 7 pine km4"),
+    ("fwd haul R21 --volume 1", "overdrawn fwd:4 -1.5 pine km4"),
+    ("fwd delete R21", ""),
   )
-  with_pile(() => {
-    expect ok("fwd haul R12 --volume 100") == "hauled 100 from R12, now 0\n"
+  with_pine(() => {
+    expect ok("fwd haul R21 --volume 100") == "hauled 100 from R21, now 0\n"
     expect rows("fwd") == ["ok fwd:2 0 pine km4"]
-    expect ok("fwd haul R12 --volume 0.5") == "hauled 0.5 from R12, now -0.5\n"
+    expect ok("fwd haul R21 --volume 0.5") == "hauled 0.5 from R21, now -0.5\n"
     expect rows("fwd") == ["overdrawn fwd:3 -0.5 pine km4"]
     expect ok("fwd status").starts_with("replica of fwd: 1 pile, 0 conflicts\n")
-    expect run_command("fwd add R12 --location x --species y --volume 1").exit_code == 1
-    expect run_command("fwd edit R12 --species spruce") == volume_needed
+    expect run_command("fwd add R21 --location x --species y --volume 1").exit_code == 1
+    expect run_command("fwd edit R21 --species spruce") == volume_needed
 
     _ = ok(command)
     if after.is_empty() { expect ok("fwd list") == "" } else { expect rows("fwd") == [after] }
@@ -819,14 +871,14 @@ test "a pile stays when it's empty or overdrawn" with scenarios {
 
 test "a load conflicts with a deletion, and with a load on a new pile of that name" with scenarios {
   is_added_again = each(false, true)
-  with_pile(() => {
-    _ = ok("fwd delete R12")
-    expect run_command("fwd stack R12 --volume 5") == failure(1, "R12: there's no such pile")
+  with_pine(() => {
+    _ = ok("fwd delete R21")
+    expect run_command("fwd stack R21 --volume 5") == failure(1, "R21: there's no such pile")
     if is_added_again {
-      run_all(["fwd add R12 --location km4 --species pine --volume 30", "fwd stack R12 --volume 5"])
+      run_all(["fwd add R21 --location km4 --species pine --volume 30", "fwd stack R21 --volume 5"])
     }
 
-    _ = ok("truck haul R12 --volume 40")
+    _ = ok("truck haul R21 --volume 40")
     expect ok("truck sync fwd") == "synced with fwd: 1 conflict\n"
     var expected: List<Text> = ["conflict fwd:2 - - (deleted)", "conflict truck:1 60 pine km4"]
     if is_added_again { expected.insert(1, "conflict fwd:4 35 pine km4") }
@@ -835,33 +887,33 @@ test "a load conflicts with a deletion, and with a load on a new pile of that na
 }
 
 test "a load that missed a deletion whose marker has gone draws the warning" with scenarios {
-  with_pile(() => {
+  with_pine(() => {
     copy_replica("truck", "backup")
-    run_all(["fwd delete R12", "fwd sync truck", "fwd sync saw"])
+    run_all(["fwd delete R21", "fwd sync truck", "fwd sync saw"])
     copy_replica("backup", "truck")
-    _ = ok("truck haul R12 --volume 40")
-    expect run_command("truck sync fwd") == synced("fwd", warning("R12", "truck"))
+    _ = ok("truck haul R21 --volume 40")
+    expect run_command("truck sync fwd") == synced("fwd", warning("R21", "truck"))
     for machine in ["fwd", "truck"] { expect rows(machine) == ["ok truck:1 60 pine km4"] }
   })
 }
 
 fn stack_and_haul() {
-  expect ok("fwd stack R12 --volume 18") == "stacked 18 on R12, now 118\n"
-  expect ok("truck haul R12 --volume 40") == "hauled 40 from R12, now 60\n"
+  expect ok("fwd stack R21 --volume 18") == "stacked 18 on R21, now 118\n"
+  expect ok("truck haul R21 --volume 40") == "hauled 40 from R21, now 60\n"
 }
 
 test "a load that reaches a machine by two routes counts once" with scenarios {
-  with_pile(() => {
+  with_pine(() => {
     stack_and_haul()
     expect ok("truck sync fwd") == "synced with fwd: 0 conflicts\n"
     run_all(["saw sync fwd", "saw sync truck"])
-    expect ok("truck haul R12 --volume 40") == "hauled 40 from R12, now 38\n"
-    expect ok("saw haul R12 --volume 0.5") == "hauled 0.5 from R12, now 77.5\n"
+    expect ok("truck haul R21 --volume 40") == "hauled 40 from R21, now 38\n"
+    expect ok("saw haul R21 --volume 0.5") == "hauled 0.5 from R21, now 77.5\n"
     for _ in 0..2 {
       run_all(["truck sync fwd", "saw sync fwd", "fwd sync truck"])
       for machine in ["fwd", "saw", "truck"] {
         expect rows(machine) == ["ok saw:1,truck:2 37.5 pine km4"]
-        expect ok("{machine} show R12").lines().last_items(4)
+        expect ok("{machine} show R21").lines().last_items(4)
           == ["fwd:2 stacked 18", "saw:1 hauled 0.5", "truck:1 hauled 40", "truck:2 hauled 40"]
       }
     }
@@ -869,22 +921,22 @@ test "a load that reaches a machine by two routes counts once" with scenarios {
 }
 
 test "two hauls can overdraw a pile, which isn't a conflict" with scenarios {
-  with_pile(() => {
-    run_all(["saw haul R12 --volume 60", "truck haul R12 --volume 60"])
+  with_pine(() => {
+    run_all(["saw haul R21 --volume 60", "truck haul R21 --volume 60"])
     expect ok("saw sync truck") == "synced with truck: 0 conflicts\n"
     for machine in ["saw", "truck"] {
       expect rows(machine) == ["overdrawn saw:1,truck:1 -20 pine km4"]
       expect ok("{machine} conflicts") == ""
     }
 
-    expect run_command("truck resolve R12 --keep saw:1,truck:1 --volume 1")
-      == failure(1, "R12: it has no conflict")
-    expect run_command("truck edit R12 --species spruce") == volume_needed
-    expect run_command("truck haul R12 --volume 0").exit_code == 2
-    expect ok("truck stack R12 --volume 25") == "stacked 25 on R12, now 5\n"
-    _ = ok("truck edit R12 --species spruce")
+    expect run_command("truck resolve R21 --keep saw:1,truck:1 --volume 1")
+      == failure(1, "R21: it has no conflict")
+    expect run_command("truck edit R21 --species spruce") == volume_needed
+    expect run_command("truck haul R21 --volume 0").exit_code == 2
+    expect ok("truck stack R21 --volume 25") == "stacked 25 on R21, now 5\n"
+    _ = ok("truck edit R21 --species spruce")
     expect rows("truck") == ["ok truck:3 5 spruce km4"]
-    expect ok("truck show R12").lines()[2..] == ["", "truck:3 has the vector fwd=1 saw=1 truck=3"]
+    expect ok("truck show R21").lines()[2..] == ["", "truck:3 has the vector fwd=1 saw=1 truck=3"]
   })
 }
 
@@ -893,61 +945,63 @@ test "loads conflict with an edit as one version, which goes by its whole name" 
     ("--keep fwd:2,truck:1 --drop saw:1", "ok saw:2 78 pine km4"),
     ("--keep saw:1 --drop fwd:2,truck:1", "ok saw:2 90 pine km4"),
   )
-  with_pile(() => {
+  with_pine(() => {
     stack_and_haul()
-    run_all(["saw edit R12 --volume 90", "saw sync fwd"])
+    run_all(["saw edit R21 --volume 90", "saw sync fwd"])
     expect rows("saw") == ["conflict fwd:2 118 pine km4", "conflict saw:1 90 pine km4"]
     _ = ok("saw sync truck")
     expect rows("saw") == ["conflict fwd:2,truck:1 78 pine km4", "conflict saw:1 90 pine km4"]
 
-    expect run_command("saw haul R12 --volume 1").exit_code == 1
+    expect run_command("saw haul R21 --volume 1").exit_code == 1
     for partial in [
       "--keep saw:1 --drop fwd:2",
       "--keep saw:1 --drop fwd:2 --drop truck:1",
       "--keep fwd:2 --drop saw:1 --drop truck:1",
       "--keep truck:1,fwd:2 --drop saw:1",
     ] {
-      expect run_command("saw resolve R12 {partial}")
-        == failure(1, "R12: --keep and --drop have to name versions that it has now")
+      expect run_command("saw resolve R21 {partial}")
+        == failure(1, "R21: --keep and --drop have to name versions that it has now")
     }
 
-    _ = ok("saw resolve R12 {choice}")
+    _ = ok("saw resolve R21 {choice}")
     expect rows("saw") == [row]
   })
 }
 
 test "loads on two entries conflict, even if the entries' values are equal" with scenarios {
-  with_pile(() => {
-    run_all(["fwd edit R12 --volume 100", "fwd stack R12 --volume 18", "saw haul R12 --volume 101"])
+  with_pine(() => {
+    run_all(["fwd edit R21 --volume 100", "fwd stack R21 --volume 18", "saw haul R21 --volume 101"])
     _ = ok("saw sync fwd")
     expect rows("saw") == ["conflict fwd:3 118 pine km4", "conflict saw:1 -1 pine km4"]
-    expect run_command("saw resolve R12 --keep saw:1 --drop fwd:3") == volume_needed
-    _ = ok("saw resolve R12 --keep saw:1 --drop fwd:3 --volume 0")
+    expect run_command("saw resolve R21 --keep saw:1 --drop fwd:3") == volume_needed
+    _ = ok("saw resolve R21 --keep saw:1 --drop fwd:3 --volume 0")
     expect rows("saw") == ["ok saw:2 0 pine km4"]
   })
 }
 
 test "a sum above the largest volume syncs, but isn't carried over" with scenarios {
-  with_pile(volume: "9223372036854775.807", scene: () => {
-    run_all(["fwd stack R12 --volume 1", "truck stack R12 --volume 1", "truck sync fwd"])
+  with_fleet(() => {
+    _ = ok("fwd add R21 --location km4 --species pine --volume 9223372036854775.807")
+    _ = ok("fwd sync truck")
+    run_all(["fwd stack R21 --volume 1", "truck stack R21 --volume 1", "truck sync fwd"])
     for machine in ["fwd", "truck"] {
       expect rows(machine) == ["ok fwd:2,truck:1 9223372036854777.807 pine km4"]
     }
 
-    expect run_command("fwd edit R12 --species spruce") == volume_needed
-    _ = ok("fwd edit R12 --species spruce --volume 100")
+    expect run_command("fwd edit R21 --species spruce") == volume_needed
+    _ = ok("fwd edit R21 --species spruce --volume 100")
     expect rows("fwd") == ["ok fwd:3 100 spruce km4"]
   })
 }
 
 test "show gives a vector for each latest load, and then the entry and the loads" with scenarios {
-  with_pile(() => {
+  with_pine(() => {
     stack_and_haul()
     expect ok("truck sync fwd") == "synced with fwd: 0 conflicts\n"
     for machine in ["fwd", "truck"] {
-      expect ok("{machine} show R12") == """
+      expect ok("{machine} show R21") == """
         PILE  STATE  VERSION        VOLUME  SPECIES  LOCATION
-        R12   ok     fwd:2,truck:1      78  pine     km4
+        R21   ok     fwd:2,truck:1      78  pine     km4
 
         fwd:2 has the vector fwd=2 saw=0 truck=0
         truck:1 has the vector fwd=1 saw=0 truck=1
@@ -962,16 +1016,16 @@ test "show gives a vector for each latest load, and then the entry and the loads
 
 test "a late load conflicts with an edit, without the loads that only the edit knew of"
     with scenarios {
-  with_pile(() => {
+  with_pine(() => {
     stack_and_haul()
-    run_all(["saw sync fwd", "saw edit R12 --location km5"])
+    run_all(["saw sync fwd", "saw edit R21 --location km5"])
     expect rows("saw") == ["ok saw:1 118 pine km5"]
     run_all(["truck sync fwd", "saw sync fwd"])
     for machine in ["saw", "fwd"] {
-      expect ok("{machine} show R12") == """
+      expect ok("{machine} show R21") == """
         PILE  STATE     VERSION  VOLUME  SPECIES  LOCATION
-        R12   conflict  saw:1       118  pine     km5
-        R12   conflict  truck:1      60  pine     km4
+        R21   conflict  saw:1       118  pine     km5
+        R21   conflict  truck:1      60  pine     km4
 
         saw:1 has the vector fwd=2 saw=1 truck=0
         truck:1 has the vector fwd=1 saw=0 truck=1
@@ -984,10 +1038,10 @@ test "a late load conflicts with an edit, without the loads that only the edit k
 }
 
 test "show takes each version in turn, and orders a machine's loads by number" with scenarios {
-  with_pile(() => {
-    for _ in 0..9 { _ = ok("fwd stack R12 --volume 1") }
-    run_all(["saw delete R12", "truck haul R12 --volume 40", "truck sync saw", "truck sync fwd"])
-    expect ok("truck show R12").lines().last_items(4) == [
+  with_pine(() => {
+    for _ in 0..9 { _ = ok("fwd stack R21 --volume 1") }
+    run_all(["saw delete R21", "truck haul R21 --volume 40", "truck sync saw", "truck sync fwd"])
+    expect ok("truck show R21").lines().last_items(4) == [
       "fwd:9 stacked 1",
       "fwd:10 stacked 1",
       "truck:1 hauled 40",
@@ -997,23 +1051,23 @@ test "show takes each version in turn, and orders a machine's loads by number" w
 }
 
 test "a load that puts a deleted pile back doesn't bring the loads that it missed" with scenarios {
-  with_pile(() => {
+  with_pine(() => {
     copy_replica("truck", "backup")
-    run_all(["fwd stack R12 --volume 18", "fwd delete R12", "fwd sync truck", "fwd sync saw"])
+    run_all(["fwd stack R21 --volume 18", "fwd delete R21", "fwd sync truck", "fwd sync saw"])
     copy_replica("backup", "truck")
-    _ = ok("truck haul R12 --volume 40")
-    expect run_command("truck sync fwd") == synced("fwd", warning("R12", "truck"))
-    expect ok("fwd stack R12 --volume 5") == "stacked 5 on R12, now 65\n"
+    _ = ok("truck haul R21 --volume 40")
+    expect run_command("truck sync fwd") == synced("fwd", warning("R21", "truck"))
+    expect ok("fwd stack R21 --volume 5") == "stacked 5 on R21, now 65\n"
   })
 }
 
 // The exact repeat is the limit of rule 9 in NOTES.md.
 test "a load that reuses a number is refused, unless it's an exact repeat" with scenarios {
   (load, exit_code) =
-    each(("haul R12 --volume 40", 0), ("haul R12 --volume 41", 1), ("stack R12 --volume 40", 1))
-  with_pile(() => {
+    each(("haul R21 --volume 40", 0), ("haul R21 --volume 41", 1), ("stack R21 --volume 40", 1))
+  with_pine(() => {
     copy_replica("truck", "backup")
-    run_all(["truck haul R12 --volume 40", "truck sync fwd"])
+    run_all(["truck haul R21 --volume 40", "truck sync fwd"])
     copy_replica("backup", "truck")
     _ = ok("truck {load}")
     expect run_command("truck sync fwd").exit_code == exit_code
@@ -1023,15 +1077,15 @@ test "a load that reuses a number is refused, unless it's an exact repeat" with 
 
 test "whatever fails in a sync, each load counts once when it's run again" with scenarios {
   side = each("fwd", "truck")
-  with_pile(() => {
+  with_pine(() => {
     stack_and_haul()
-    check_all_or_nothing("truck sync fwd", reads: ["{side} show R12"])
+    check_all_or_nothing("truck sync fwd", reads: ["{side} show R21"])
   })
 }
 
 test "a pile that the first release saved takes loads" with scenarios {
-  with_fleet(() => {
-    write_file("a/replica", codec.from_base64(first_release_file) else panic("it's base64"))
+  with_fleet(fleet: "a,b,c", scene: () => {
+    put_earlier_file("a", first_release_file)
     run_all(["a resolve p --keep a:3 --drop b:1", "a sync c"])
     run_all(["a stack p --volume 18", "c haul p --volume 40", "a sync c"])
     expect rows("c") == ["ok a:6,c:1 18.5 pine km4"]
@@ -1044,33 +1098,23 @@ const file_with_load =
     + "cGluZUNrbTQAwRE/GUCcYIF64kMBAAECAIGzLGPqAaXKvcpA6gGxnJ+EgWqXY0Nmd2RDc2F3RXRydWNr"
     + "owF64kMBAAFDAQAAQwEAAQOGNSQ="
 
-// Starts with `file_with_load` on fwd. The others have its pile, but not its load.
-fn with_earlier_load(scene: fn()) {
-  with_empty_fleet(() => {
-    // That release filed a pile under its name.
-    main_host().run_function(() => {
-      pile = Pile { location: "km4", species: "pine", volume: 100 }
-      storage.update(storage.open("fwd"), (edit replica) => replica.apply("R12", :add(pile)))
-    })
-
-    run_all(["fwd sync saw", "fwd sync truck"])
-    write_file("fwd/replica", codec.from_base64(file_with_load) else panic("it's base64"))
-    scene()
-  })
+// Leaves `file_with_load` on fwd. The others have its pile, but not its load.
+fn put_earlier_load() {
+  add_as_earlier_release("R12", Pile { location: "km4", species: "pine", volume: 100 })
+  run_all(["fwd sync saw", "fwd sync truck"])
+  put_earlier_file("fwd", file_with_load)
 }
 
 test "a load that an earlier release saved syncs, and an exact repeat of it is still one load"
     with scenarios {
   is_repeated = each(false, true)
-  with_earlier_load(() => {
+  with_fleet(() => {
+    put_earlier_load()
     if is_repeated { _ = ok("truck haul R12 --volume 40") }
     expect ok("truck sync fwd") == "synced with fwd: 0 conflicts\n"
     expect rows("truck") == ["ok truck:1 60 pine km4"]
   })
 }
-
-// Starts with 100 m³ in R21 on each of three machines.
-fn with_typo(scene: fn()) { with_pile(scene, name: "R21") }
 
 // Returns the rows that `list` prints, without the versions and the padding.
 fn listed(directory: Str) -> List<Text> {
@@ -1086,7 +1130,7 @@ fn expect_sync(here: Str, there: Str, conflicts: Str) {
 }
 
 test "a renamed pile has its new name on every machine that syncs" with scenarios {
-  with_typo(() => {
+  with_pine(() => {
     expect ok("fwd rename R21 R12") == "renamed R21 to R12\n"
     expect listed("fwd") == ["R12 ok 100 pine km4"]
     expect run_command("fwd haul R21 --volume 5") == failure(1, "R21: there's no such pile")
@@ -1098,7 +1142,7 @@ test "a renamed pile has its new name on every machine that syncs" with scenario
 }
 
 test "a rename starts a new entry, and carries the sum over" with scenarios {
-  with_typo(() => {
+  with_pine(() => {
     run_all(["fwd stack R21 --volume 18", "truck haul R21 --volume 40", "fwd sync truck"])
     _ = ok("truck rename R21 R12")
     expect listed("truck") == ["R12 ok 78 pine km4"]
@@ -1110,7 +1154,7 @@ test "a rename starts a new entry, and carries the sum over" with scenarios {
 }
 
 test "a refused rename gives the name that's at fault, and changes nothing" with scenarios {
-  with_typo(() => {
+  with_pine(() => {
     _ = ok("fwd add R12 --location km5 --species spruce --volume 30")
     before = read_file_bytes("fwd/replica")
     for name in ["R12", "R21"] {
@@ -1138,7 +1182,7 @@ test "a pile whose sum can't be carried over needs an edit before a rename" with
     ("haul R21 --volume 120", "R21 overdrawn -20 pine km4"),
     ("stack R21 --volume 9223372036854775.807", "R21 ok 9223372036854875.807 pine km4"),
   )
-  with_typo(() => {
+  with_pine(() => {
     _ = ok("truck {load}")
     reason = "its volume is below zero or too large to carry over, so edit the volume first"
     expect run_command("truck rename R21 R12") == failure(1, "R21: {reason}")
@@ -1154,7 +1198,7 @@ fn swap_names() {
 }
 
 test "two piles trade names" with scenarios {
-  with_typo(() => {
+  with_pine(() => {
     swap_names()
     expect_sync("fwd", "saw", "0 conflicts")
     expect listed("saw") == ["R12 ok 100 pine km4", "R21 ok 30 spruce km5"]
@@ -1166,7 +1210,7 @@ fn rename_and_add() {
 }
 
 test "a renamed pile's old name can be used again at once" with scenarios {
-  with_typo(() => {
+  with_pine(() => {
     rename_and_add()
     _ = ok("truck add R30 --location km1 --species pine --volume 5")
     expect_sync("fwd", "truck", "0 conflicts")
@@ -1175,7 +1219,7 @@ test "a renamed pile's old name can be used again at once" with scenarios {
 }
 
 test "a conflict has to be resolved before a rename" with scenarios {
-  with_typo(() => {
+  with_pine(() => {
     run_all(["saw edit R21 --volume 90", "truck edit R21 --volume 80", "saw sync truck"])
     for machine in ["saw", "truck"] {
       expect run_command("{machine} rename R21 R12")
@@ -1188,7 +1232,7 @@ test "a conflict has to be resolved before a rename" with scenarios {
 }
 
 test "a renamed pile's marker has its new name, and goes like any other" with scenarios {
-  with_typo(() => {
+  with_pine(() => {
     run_all(["fwd rename R21 R12", "fwd delete R12", "fwd sync saw"])
     expect ok("saw status").lines()[4..] == ["the marker for R12 is waiting for truck"]
     expect ok("saw show R12").contains("R12   deleted  fwd:3")
@@ -1206,7 +1250,7 @@ test "a rename conflicts with any independent change to the pile" with scenarios
     ("delete R21", "- - (deleted)", ""),
   )
   keeps_rename = each(true, false)
-  with_typo(() => {
+  with_pine(() => {
     run_all(["fwd rename R21 R12", "truck {change}"])
     expect_sync("truck", "fwd", "1 conflict")
     expect listed("fwd") == ["R12 conflict 100 pine km4", "R12 conflict {row}"]
@@ -1228,7 +1272,7 @@ test "a rename conflicts with any independent change to the pile" with scenarios
 
 test "a late load goes to its own pile, and not to the one that has its name now" with scenarios {
   is_swapped = each(false, true)
-  with_typo(() => {
+  with_pine(() => {
     if is_swapped { swap_names() } else { rename_and_add() }
     other = if is_swapped { "R21 ok 30 spruce km5" } else { "R21 ok 7 birch km9" }
     _ = ok("truck haul R21 --volume 40")
@@ -1244,7 +1288,7 @@ test "a late load goes to its own pile, and not to the one that has its name now
 }
 
 test "a deletion still meets a rename after the old name was used and freed again" with scenarios {
-  with_typo(() => {
+  with_pine(() => {
     rename_and_add()
     run_all(["fwd delete R21", "truck delete R21"])
     expect_sync("truck", "fwd", "1 conflict")
@@ -1253,7 +1297,7 @@ test "a deletion still meets a rename after the old name was used and freed agai
 }
 
 test "two deletions of one pile agree, whatever it was called" with scenarios {
-  with_typo(() => {
+  with_pine(() => {
     run_all(["fwd rename R21 R12", "fwd delete R12", "truck delete R21"])
     expect_sync("truck", "fwd", "0 conflicts")
     expect ok("fwd list") == ""
@@ -1262,9 +1306,10 @@ test "two deletions of one pile agree, whatever it was called" with scenarios {
 
 test "two independent adds of one name don't conflict once one is renamed" with scenarios {
   with_fleet(() => {
-    run_all(["a rename p q", "b add p --location km9 --species oak --volume 7"])
-    expect_sync("a", "b", "0 conflicts")
-    expect listed("a") == ["p ok 7 oak km9", "q ok 50 pine km4"]
+    add_pine()
+    run_all(["fwd rename R21 R22", "saw add R21 --location km9 --species oak --volume 7"])
+    expect_sync("fwd", "saw", "0 conflicts")
+    expect listed("fwd") == ["R21 ok 7 oak km9", "R22 ok 100 pine km4"]
   })
 }
 
@@ -1279,7 +1324,7 @@ test "two piles that got one name independently are one conflict" with scenarios
     ("--keep fwd:2 --drop truck:1", "R12 ok 100 pine km4"),
     ("--keep truck:1 --drop fwd:2 --volume 9", "R12 ok 9 spruce km5"),
   )
-  with_typo(() => {
+  with_pine(() => {
     share_a_name()
     expect listed("fwd") == ["R12 conflict 100 pine km4", "R12 conflict 30 spruce km5"]
     expect ok("fwd conflicts") == ok("fwd list") and ok("fwd show R12").starts_with(ok("fwd list"))
@@ -1301,7 +1346,7 @@ test "two piles that got one name independently are one conflict" with scenarios
 }
 
 test "two drivers who each keep a different pile of one name lose neither" with scenarios {
-  with_typo(() => {
+  with_pine(() => {
     share_a_name()
     _ = ok("fwd resolve R12 --keep fwd:2 --drop truck:1")
     _ = ok("truck resolve R12 --keep truck:1 --drop fwd:2")
@@ -1319,7 +1364,7 @@ test "two drivers who each keep a different pile of one name lose neither" with 
 }
 
 test "an edit of a deleted pile isn't hidden by the pile that took its name" with scenarios {
-  with_typo(() => {
+  with_pine(() => {
     run_all(["fwd add R12 --location km5 --species spruce --volume 30", "fwd sync saw"])
     run_all(["fwd delete R12", "fwd rename R21 R12", "saw haul R12 --volume 5"])
     expect_sync("saw", "fwd", "1 conflict")
@@ -1334,7 +1379,7 @@ test "an edit of a deleted pile isn't hidden by the pile that took its name" wit
 }
 
 test "two independent adds of a renamed pile's old name conflict" with scenarios {
-  with_typo(() => {
+  with_pine(() => {
     rename_and_add()
     _ = ok("fwd delete R21")
     _ = ok("fwd sync truck")
@@ -1347,18 +1392,18 @@ test "two independent adds of a renamed pile's old name conflict" with scenarios
 
 test "a rename that missed a deletion whose marker has gone draws the warning, by the new name"
     with scenarios {
-  with_backup("crane,truck", () => {
+  with_pine(fleet: two_machines, scene: () => {
     edit_deleted_pile()
     add_named("truck", "S1")
-    _ = ok("truck rename R12 Z9")
-    expect run_command("truck sync crane")
-      == synced("crane", warning("S1", "truck") + warning("Z9", "truck"))
-    expect volumes("crane") == "S1=1 Z9=40"
+    _ = ok("truck rename R21 Z9")
+    expect run_command("truck sync fwd")
+      == synced("fwd", warning("S1", "truck") + warning("Z9", "truck"))
+    expect volumes("fwd") == "S1=1 Z9=40"
   })
 }
 
 test "a warning doesn't give a name that the deletion had replaced" with scenarios {
-  with_typo(() => {
+  with_pine(() => {
     copy_replica("truck", "truck-backup")
     run_all(["fwd rename R21 R12", "fwd sync saw"])
     copy_replica("saw", "saw-backup")
@@ -1374,21 +1419,22 @@ test "a warning doesn't give a name that the deletion had replaced" with scenari
 test "whatever fails in a sync, no side has half of a rename" with scenarios {
   set_time_limit(120s)
   (command, side) = (each("fwd sync saw", "saw sync fwd"), each("fwd", "saw"))
-  with_typo(() => {
+  with_pine(() => {
     swap_names()
     check_all_or_nothing(command, reads: ["{side} list"])
   })
 }
 
 test "whatever fails, two piles with one name are resolved or both still there" with scenarios {
-  with_typo(() => {
+  with_pine(() => {
     share_a_name()
     check_all_or_nothing("fwd resolve R12 --keep fwd:2 --drop truck:1", reads: ["fwd list"])
   })
 }
 
 test "a pile that an earlier release saved can be renamed" with scenarios {
-  with_earlier_load(() => {
+  with_fleet(() => {
+    put_earlier_load()
     run_all(["fwd rename R12 R21", "fwd sync saw"])
     expect listed("saw") == ["R21 ok 60 pine km4"]
   })
@@ -1404,7 +1450,7 @@ fn whole_rows(directory: Str) -> List<Text> {
 }
 
 test "keeping a deletion leaves the pile the name that it was listed under" with scenarios {
-  with_typo(() => {
+  with_pine(() => {
     run_all(["fwd rename R21 R12", "fwd sync saw", "truck delete R21", "truck sync fwd"])
     _ = ok("fwd resolve R12 --keep truck:1 --drop fwd:2")
     expect ok("fwd status").lines()[4..] == ["the marker for R12 is waiting for saw, truck"]
@@ -1421,7 +1467,7 @@ test "keeping a deletion leaves the pile the name that it was listed under" with
 }
 
 test "a new pile isn't taken for the deleted one whose name it got" with scenarios {
-  with_typo(() => {
+  with_pine(() => {
     run_all(["fwd delete R21", "truck delete R21"])
     add_birch("fwd", 7)
     expect_sync("truck", "fwd", "0 conflicts")
@@ -1435,7 +1481,7 @@ test "a new pile isn't taken for the deleted one whose name it got" with scenari
 test "a rename conflicts with its pile's deletion, and not with the pile that took its old name"
     with scenarios {
   is_agreed = each(false, true)
-  with_typo(() => {
+  with_pine(() => {
     run_all(["fwd rename R21 R12", "truck delete R21"])
     add_birch("truck", 7)
     if is_agreed { _ = ok("fwd delete R12") }
@@ -1456,7 +1502,7 @@ fn replace_and_haul() {
 }
 
 test "a late load on a deleted pile doesn't follow the new pile's rename" with scenarios {
-  with_typo(() => {
+  with_pine(() => {
     replace_and_haul()
     _ = ok("fwd rename R21 R12")
     expect_sync("truck", "fwd", "1 conflict")
@@ -1470,7 +1516,7 @@ test "a late load on a deleted pile doesn't follow the new pile's rename" with s
 
 test "a late load, its pile's deletion and a new pile of that name are one conflict"
     with scenarios {
-  with_typo(() => {
+  with_pine(() => {
     replace_and_haul()
     expect_sync("truck", "fwd", "1 conflict")
     expect whole_rows("truck") == [
@@ -1486,7 +1532,7 @@ test "a late load, its pile's deletion and a new pile of that name are one confl
 test "two adds of a name conflict with each other, and not with a pile that has left it"
     with scenarios {
   is_added_twice = each(true, false)
-  with_empty_fleet(() => {
+  with_fleet(() => {
     run_all(["fwd add R21 --location km4 --species pine --volume 100", "fwd rename R21 R12"])
     if is_added_twice { add_birch("fwd", 7) }
     add_birch("truck", 8)
@@ -1512,7 +1558,7 @@ fn add_twice_and_delete() {
 }
 
 test "a deletion conflicts with an independent add of a renamed pile's old name" with scenarios {
-  with_typo(() => {
+  with_pine(() => {
     run_all(["fwd rename R21 R12", "fwd sync saw", "fwd sync truck"])
     add_twice_and_delete()
     expect_sync("truck", "fwd", "1 conflict")
@@ -1532,7 +1578,7 @@ fn sync_every_pair_twice() {
 
 test "a marker stays for as long as it conflicts with another pile" with scenarios {
   keeps_birch = each(true, false)
-  with_empty_fleet(() => {
+  with_fleet(() => {
     add_twice_and_delete()
     sync_every_pair_twice()
     for machine in ["fwd", "saw", "truck"] {
@@ -1578,17 +1624,15 @@ const file_with_reused_names =
     + "yGVsp5b0qtP/VL1qLzu6Fi1A6gNpPoKJ+ayBnmpDKeCBapdjQ2Z3ZENzYXdFdHJ1Y2ujAXriQwUAA0MBAABDBQAD"
     + "Mm1sHA=="
 
-// Starts with an earlier release's file on fwd, which has passed it on to the others.
-fn with_earlier_file(file: Str, scene: fn()) {
-  with_empty_fleet(() => {
-    write_file("fwd/replica", codec.from_base64(file) else panic("it's base64"))
-    run_all(["fwd sync truck", "fwd sync saw"])
-    scene()
-  })
+// Gives fwd an earlier release's file, which it passes on to the others.
+fn share_earlier_file(base64: Str) {
+  put_earlier_file("fwd", base64)
+  run_all(["fwd sync truck", "fwd sync saw"])
 }
 
 test "names that an earlier release reused list the same rows as they did there" with scenarios {
-  with_earlier_file(file_with_reused_names, () => {
+  with_fleet(() => {
+    share_earlier_file(file_with_reused_names)
     for machine in ["fwd", "saw", "truck"] {
       expect whole_rows(machine) == [
         "R12 ok fwd:2 100 pine km4",
@@ -1601,7 +1645,8 @@ test "names that an earlier release reused list the same rows as they did there"
 }
 
 test "a new pile isn't taken for a deleted one that an earlier release added" with scenarios {
-  with_earlier_file(file_with_typo, () => {
+  with_fleet(() => {
+    share_earlier_file(file_with_typo)
     run_all(["fwd delete R21", "truck delete R21"])
     add_birch("fwd", 7)
     expect_sync("truck", "fwd", "0 conflicts")
@@ -1612,7 +1657,8 @@ test "a new pile isn't taken for a deleted one that an earlier release added" wi
 test "a pile that an earlier release added stays known, however it's changed" with scenarios {
   change = each("edit", "haul")
   (deleter, row) = each(("fwd", "R12 ok 1 fir km1"), ("truck", "R12 ok 50 pine km4"))
-  with_earlier_file(file_with_typo, () => {
+  with_fleet(() => {
+    share_earlier_file(file_with_typo)
     run_all(["fwd {change} R21 --volume 50", "fwd rename R21 R12"])
     add_named("truck", "R12")
     _ = ok("{deleter} delete R12")
@@ -1623,8 +1669,8 @@ test "a pile that an earlier release added stays known, however it's changed" wi
 
 test "a deletion conflicts with an independent add by an earlier release" with scenarios {
   deleter = each("fwd", "truck")
-  with_empty_fleet(() => {
-    write_file("fwd/replica", codec.from_base64(file_with_typo) else panic("it's base64"))
+  with_fleet(() => {
+    put_earlier_file("fwd", file_with_typo)
     add_birch("truck", 8)
     _ = ok("{deleter} delete R21")
     expect_sync("truck", "fwd", "1 conflict")
@@ -1646,7 +1692,7 @@ const not_a_volume =
   failure(2, "--volume has to be a number with at most 3 decimal places (see --help)")
 
 test "a volume that's too large is refused as that" with scenarios {
-  with_empty_fleet(() => {
+  with_fleet(() => {
     for command in volume_commands {
       for volume in ["9223372036854775.808", "999999999999999999999", "+1E16", "1e9999"] {
         expect run_command("{command} --volume {volume}") == too_large
@@ -1686,7 +1732,7 @@ test "a volume is only refused for what's wrong with it" (
     CommandResult { stdout: "added R21\n" }
   }
 
-  with_empty_fleet(() => {
+  with_fleet(() => {
     expect run_command("{volume_commands[0]} --volume {volume}") == expected
   })
 }
