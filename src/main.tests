@@ -52,6 +52,11 @@ fn add_pine() {
   _ = ok("fwd add R21 --location km4 --species pine --volume 100")
 }
 
+// Returns the rows that `list` prints, without its heading and its padding.
+fn rows(directory: Str) -> List<Text> {
+  ok("{directory} list").lines()[1..].map(line => line.words().list().join(" "))
+}
+
 test "piles are added, edited, deleted and listed by name" with scenarios {
   with_fleet(() => {
     add_pine()
@@ -154,7 +159,7 @@ test "a pile that was saved with such a name can still be synced and deleted" wi
     _ = ok("fwd sync saw")
     _ = ok("saw edit 'R21\u{a0}' --volume 40")
     _ = ok("saw delete 'R21\u{a0}'")
-    expect volumes("saw") == "R21=100"
+    expect rows("saw") == ["R21 ok fwd:1 100 pine km4"]
   })
 }
 
@@ -277,7 +282,7 @@ test "a conflict is resolved for either side, or with new values" with scenarios
     _ = ok("fwd sync saw")
     expect ok("saw resolve R21 {choice}") == "resolved R21\n"
     expect ok("fwd sync saw") == "synced with saw: 0 conflicts\n"
-    expect ok("fwd list").lines()[1].words().list().join(" ") == row
+    expect rows("fwd")[0] == row
     expect ok("fwd conflicts") == ""
   })
 }
@@ -520,9 +525,9 @@ fn add_named(directory: Str, name: Str) {
   _ = ok("{directory} add {name} --location km1 --species fir --volume 1")
 }
 
-fn volumes(directory: Str) -> Text {
-  rows = ok("{directory} list").lines()[1..].map(line => line.words().list())
-  rows.map(cells => "{cells[0]}={cells[3]}").join(" ")
+// Leaves out the versions, for tests in which the order of the edits varies.
+fn names_and_volumes(directory: Str) -> Text {
+  rows(directory).map(row => row.words().list()).map(cells => "{cells[0]}={cells[3]}").join(" ")
 }
 
 test "whatever is done to the directories meanwhile, no confirmed edit is lost" with scenarios {
@@ -547,7 +552,7 @@ test "whatever is done to the directories meanwhile, no confirmed edit is lost" 
     // A sync is refused if a machine's replica is there twice, or has reused a number.
     for command in ["fwd sync saw", "saw sync truck", "truck sync fwd"] { _ = ok(command) }
     for directory in ["fwd", "saw", "truck"] {
-      expect volumes(directory) == "{writer.leaves} fwd=1 new=1 saw=1 truck=1".trim()
+      expect names_and_volumes(directory) == "{writer.leaves} fwd=1 new=1 saw=1 truck=1".trim()
     }
   })
 }
@@ -560,7 +565,7 @@ test "an edit isn't lost if a driver takes the lock file for a stale one" with s
       add_named("fwd", "new")
     })
 
-    expect outcome.exit_code == 0 and volumes("fwd") == "R21=40 new=1"
+    expect outcome.exit_code == 0 and names_and_volumes("fwd") == "R21=40 new=1"
   })
 }
 
@@ -593,7 +598,7 @@ test "two replicas that share a lock file still sync" with scenarios {
     add_pine()
     link("fwd/lock", "saw/lock")
     expect start_command("fwd sync saw").wait_for_exit(2s) == 0
-    expect volumes("saw") == "R21=100"
+    expect rows("saw") == ["R21 ok fwd:1 100 pine km4"]
   })
 }
 
@@ -741,7 +746,7 @@ test "an edit that replaces the only marker left draws no warning" with scenario
     run_all(["saw edit R21 --volume 1", "truck sync saw"])
     _ = ok("truck resolve R21 --keep saw:1 --drop truck:2")
     expect run_command("truck sync fwd") == synced("fwd", "")
-    expect volumes("fwd") == "R21=1"
+    expect rows("fwd") == ["R21 ok truck:3 1 pine km4"]
   })
 }
 
@@ -812,11 +817,6 @@ test "whatever was restored, no deleted pile is back without a conflict or a war
   })
 }
 
-// Returns the rows that `list` prints, without the pile's name and the padding.
-fn rows(directory: Str) -> List<Text> {
-  ok("{directory} list").lines()[1..].map(line => line.words().list()[1..].join(" "))
-}
-
 const volume_needed =
   failure(1, "R21: its volume is below zero or too large to carry over, so give --volume")
 
@@ -825,7 +825,7 @@ test "a load is its machine's next edit, and says what the pile has now" with sc
     expect ok("fwd stack R21 --volume 18") == "stacked 18 on R21, now 118\n"
     expect ok("fwd haul R21 --volume 40.50") == "hauled 40.5 from R21, now 77.5\n"
     expect ok("fwd sync saw") == "synced with saw: 0 conflicts\n"
-    expect rows("saw") == ["ok fwd:3 77.5 pine km4"]
+    expect rows("saw") == ["R21 ok fwd:3 77.5 pine km4"]
   })
 }
 
@@ -851,15 +851,15 @@ test "a load needs a volume above zero, and a pile that's there and has no confl
 
 test "a pile stays when it's empty or overdrawn" with scenarios {
   (command, after) = each(
-    ("fwd edit R21 --volume 7", "ok fwd:4 7 pine km4"),
-    ("fwd haul R21 --volume 1", "overdrawn fwd:4 -1.5 pine km4"),
+    ("fwd edit R21 --volume 7", "R21 ok fwd:4 7 pine km4"),
+    ("fwd haul R21 --volume 1", "R21 overdrawn fwd:4 -1.5 pine km4"),
     ("fwd delete R21", ""),
   )
   with_pine(() => {
     expect ok("fwd haul R21 --volume 100") == "hauled 100 from R21, now 0\n"
-    expect rows("fwd") == ["ok fwd:2 0 pine km4"]
+    expect rows("fwd") == ["R21 ok fwd:2 0 pine km4"]
     expect ok("fwd haul R21 --volume 0.5") == "hauled 0.5 from R21, now -0.5\n"
-    expect rows("fwd") == ["overdrawn fwd:3 -0.5 pine km4"]
+    expect rows("fwd") == ["R21 overdrawn fwd:3 -0.5 pine km4"]
     expect ok("fwd status").starts_with("replica of fwd: 1 pile, 0 conflicts\n")
     expect run_command("fwd add R21 --location x --species y --volume 1").exit_code == 1
     expect run_command("fwd edit R21 --species spruce") == volume_needed
@@ -880,8 +880,11 @@ test "a load conflicts with a deletion, and with a load on a new pile of that na
 
     _ = ok("truck haul R21 --volume 40")
     expect ok("truck sync fwd") == "synced with fwd: 1 conflict\n"
-    var expected: List<Text> = ["conflict fwd:2 - - (deleted)", "conflict truck:1 60 pine km4"]
-    if is_added_again { expected.insert(1, "conflict fwd:4 35 pine km4") }
+    var expected: List<Text> = [
+      "R21 conflict fwd:2 - - (deleted)",
+      "R21 conflict truck:1 60 pine km4",
+    ]
+    if is_added_again { expected.insert(1, "R21 conflict fwd:4 35 pine km4") }
     for machine in ["fwd", "truck"] { expect rows(machine) == expected }
   })
 }
@@ -893,7 +896,7 @@ test "a load that missed a deletion whose marker has gone draws the warning" wit
     copy_replica("backup", "truck")
     _ = ok("truck haul R21 --volume 40")
     expect run_command("truck sync fwd") == synced("fwd", warning("R21", "truck"))
-    for machine in ["fwd", "truck"] { expect rows(machine) == ["ok truck:1 60 pine km4"] }
+    for machine in ["fwd", "truck"] { expect rows(machine) == ["R21 ok truck:1 60 pine km4"] }
   })
 }
 
@@ -912,7 +915,7 @@ test "a load that reaches a machine by two routes counts once" with scenarios {
     for _ in 0..2 {
       run_all(["truck sync fwd", "saw sync fwd", "fwd sync truck"])
       for machine in ["fwd", "saw", "truck"] {
-        expect rows(machine) == ["ok saw:1,truck:2 37.5 pine km4"]
+        expect rows(machine) == ["R21 ok saw:1,truck:2 37.5 pine km4"]
         expect ok("{machine} show R21").lines().last_items(4)
           == ["fwd:2 stacked 18", "saw:1 hauled 0.5", "truck:1 hauled 40", "truck:2 hauled 40"]
       }
@@ -925,7 +928,7 @@ test "two hauls can overdraw a pile, which isn't a conflict" with scenarios {
     run_all(["saw haul R21 --volume 60", "truck haul R21 --volume 60"])
     expect ok("saw sync truck") == "synced with truck: 0 conflicts\n"
     for machine in ["saw", "truck"] {
-      expect rows(machine) == ["overdrawn saw:1,truck:1 -20 pine km4"]
+      expect rows(machine) == ["R21 overdrawn saw:1,truck:1 -20 pine km4"]
       expect ok("{machine} conflicts") == ""
     }
 
@@ -935,22 +938,23 @@ test "two hauls can overdraw a pile, which isn't a conflict" with scenarios {
     expect run_command("truck haul R21 --volume 0").exit_code == 2
     expect ok("truck stack R21 --volume 25") == "stacked 25 on R21, now 5\n"
     _ = ok("truck edit R21 --species spruce")
-    expect rows("truck") == ["ok truck:3 5 spruce km4"]
+    expect rows("truck") == ["R21 ok truck:3 5 spruce km4"]
     expect ok("truck show R21").lines()[2..] == ["", "truck:3 has the vector fwd=1 saw=1 truck=3"]
   })
 }
 
 test "loads conflict with an edit as one version, which goes by its whole name" with scenarios {
   (choice, row) = each(
-    ("--keep fwd:2,truck:1 --drop saw:1", "ok saw:2 78 pine km4"),
-    ("--keep saw:1 --drop fwd:2,truck:1", "ok saw:2 90 pine km4"),
+    ("--keep fwd:2,truck:1 --drop saw:1", "R21 ok saw:2 78 pine km4"),
+    ("--keep saw:1 --drop fwd:2,truck:1", "R21 ok saw:2 90 pine km4"),
   )
   with_pine(() => {
     stack_and_haul()
     run_all(["saw edit R21 --volume 90", "saw sync fwd"])
-    expect rows("saw") == ["conflict fwd:2 118 pine km4", "conflict saw:1 90 pine km4"]
+    expect rows("saw") == ["R21 conflict fwd:2 118 pine km4", "R21 conflict saw:1 90 pine km4"]
     _ = ok("saw sync truck")
-    expect rows("saw") == ["conflict fwd:2,truck:1 78 pine km4", "conflict saw:1 90 pine km4"]
+    expect rows("saw")
+      == ["R21 conflict fwd:2,truck:1 78 pine km4", "R21 conflict saw:1 90 pine km4"]
 
     expect run_command("saw haul R21 --volume 1").exit_code == 1
     for partial in [
@@ -972,10 +976,10 @@ test "loads on two entries conflict, even if the entries' values are equal" with
   with_pine(() => {
     run_all(["fwd edit R21 --volume 100", "fwd stack R21 --volume 18", "saw haul R21 --volume 101"])
     _ = ok("saw sync fwd")
-    expect rows("saw") == ["conflict fwd:3 118 pine km4", "conflict saw:1 -1 pine km4"]
+    expect rows("saw") == ["R21 conflict fwd:3 118 pine km4", "R21 conflict saw:1 -1 pine km4"]
     expect run_command("saw resolve R21 --keep saw:1 --drop fwd:3") == volume_needed
     _ = ok("saw resolve R21 --keep saw:1 --drop fwd:3 --volume 0")
-    expect rows("saw") == ["ok saw:2 0 pine km4"]
+    expect rows("saw") == ["R21 ok saw:2 0 pine km4"]
   })
 }
 
@@ -985,12 +989,12 @@ test "a sum above the largest volume syncs, but isn't carried over" with scenari
     _ = ok("fwd sync truck")
     run_all(["fwd stack R21 --volume 1", "truck stack R21 --volume 1", "truck sync fwd"])
     for machine in ["fwd", "truck"] {
-      expect rows(machine) == ["ok fwd:2,truck:1 9223372036854777.807 pine km4"]
+      expect rows(machine) == ["R21 ok fwd:2,truck:1 9223372036854777.807 pine km4"]
     }
 
     expect run_command("fwd edit R21 --species spruce") == volume_needed
     _ = ok("fwd edit R21 --species spruce --volume 100")
-    expect rows("fwd") == ["ok fwd:3 100 spruce km4"]
+    expect rows("fwd") == ["R21 ok fwd:3 100 spruce km4"]
   })
 }
 
@@ -1019,7 +1023,7 @@ test "a late load conflicts with an edit, without the loads that only the edit k
   with_pine(() => {
     stack_and_haul()
     run_all(["saw sync fwd", "saw edit R21 --location km5"])
-    expect rows("saw") == ["ok saw:1 118 pine km5"]
+    expect rows("saw") == ["R21 ok saw:1 118 pine km5"]
     run_all(["truck sync fwd", "saw sync fwd"])
     for machine in ["saw", "fwd"] {
       expect ok("{machine} show R21") == """
@@ -1071,7 +1075,7 @@ test "a load that reuses a number is refused, unless it's an exact repeat" with 
     copy_replica("backup", "truck")
     _ = ok("truck {load}")
     expect run_command("truck sync fwd").exit_code == exit_code
-    expect rows("fwd") == ["ok truck:1 60 pine km4"]
+    expect rows("fwd") == ["R21 ok truck:1 60 pine km4"]
   })
 }
 
@@ -1088,7 +1092,7 @@ test "a pile that the first release saved takes loads" with scenarios {
     put_earlier_file("a", first_release_file)
     run_all(["a resolve p --keep a:3 --drop b:1", "a sync c"])
     run_all(["a stack p --volume 18", "c haul p --volume 40", "a sync c"])
-    expect rows("c") == ["ok a:6,c:1 18.5 pine km4"]
+    expect rows("c") == ["p ok a:6,c:1 18.5 pine km4"]
   })
 }
 
@@ -1112,15 +1116,7 @@ test "a load that an earlier release saved syncs, and an exact repeat of it is s
     put_earlier_load()
     if is_repeated { _ = ok("truck haul R12 --volume 40") }
     expect ok("truck sync fwd") == "synced with fwd: 0 conflicts\n"
-    expect rows("truck") == ["ok truck:1 60 pine km4"]
-  })
-}
-
-// Returns the rows that `list` prints, without the versions and the padding.
-fn listed(directory: Str) -> List<Text> {
-  ok("{directory} list").lines()[1..].map(line => {
-    cells = line.words().list()
-    (cells[..2] + cells[3..]).join(" ")
+    expect rows("truck") == ["R12 ok truck:1 60 pine km4"]
   })
 }
 
@@ -1132,12 +1128,12 @@ fn expect_sync(here: Str, there: Str, conflicts: Str) {
 test "a renamed pile has its new name on every machine that syncs" with scenarios {
   with_pine(() => {
     expect ok("fwd rename R21 R12") == "renamed R21 to R12\n"
-    expect listed("fwd") == ["R12 ok 100 pine km4"]
+    expect rows("fwd") == ["R12 ok fwd:2 100 pine km4"]
     expect run_command("fwd haul R21 --volume 5") == failure(1, "R21: there's no such pile")
     expect run_command("fwd show R21") == failure(1, "R21: there's no such pile")
     expect_sync("fwd", "saw", "0 conflicts")
     expect_sync("saw", "truck", "0 conflicts")
-    for machine in ["fwd", "saw", "truck"] { expect listed(machine) == ["R12 ok 100 pine km4"] }
+    for machine in ["fwd", "saw", "truck"] { expect rows(machine) == ["R12 ok fwd:2 100 pine km4"] }
   })
 }
 
@@ -1145,11 +1141,11 @@ test "a rename starts a new entry, and carries the sum over" with scenarios {
   with_pine(() => {
     run_all(["fwd stack R21 --volume 18", "truck haul R21 --volume 40", "fwd sync truck"])
     _ = ok("truck rename R21 R12")
-    expect listed("truck") == ["R12 ok 78 pine km4"]
+    expect rows("truck") == ["R12 ok truck:2 78 pine km4"]
     expect ok("truck show R12").lines()[2..] == ["", "truck:2 has the vector fwd=2 saw=0 truck=2"]
     expect ok("truck haul R12 --volume 8") == "hauled 8 from R12, now 70\n"
     expect_sync("truck", "fwd", "0 conflicts")
-    expect listed("fwd") == ["R12 ok 70 pine km4"]
+    expect rows("fwd") == ["R12 ok truck:3 70 pine km4"]
   })
 }
 
@@ -1172,23 +1168,23 @@ test "a refused rename gives the name that's at fault, and changes nothing" with
     _ = ok("fwd delete R12")
     expect run_command("fwd rename R12 R13") == failure(1, "R12: there's no such pile")
     _ = ok("fwd rename R21 R12")
-    expect listed("fwd") == ["R12 ok 100 pine km4"]
+    expect rows("fwd") == ["R12 ok fwd:4 100 pine km4"]
     expect ok("fwd show R12").lines()[2..] == ["", "fwd:4 has the vector fwd=4 saw=0 truck=0"]
   })
 }
 
 test "a pile whose sum can't be carried over needs an edit before a rename" with scenarios {
   (load, row) = each(
-    ("haul R21 --volume 120", "R21 overdrawn -20 pine km4"),
-    ("stack R21 --volume 9223372036854775.807", "R21 ok 9223372036854875.807 pine km4"),
+    ("haul R21 --volume 120", "R21 overdrawn truck:1 -20 pine km4"),
+    ("stack R21 --volume 9223372036854775.807", "R21 ok truck:1 9223372036854875.807 pine km4"),
   )
   with_pine(() => {
     _ = ok("truck {load}")
     reason = "its volume is below zero or too large to carry over, so edit the volume first"
     expect run_command("truck rename R21 R12") == failure(1, "R21: {reason}")
-    expect listed("truck") == [row]
+    expect rows("truck") == [row]
     run_all(["truck edit R21 --volume 0", "truck rename R21 R12"])
-    expect listed("truck") == ["R12 ok 0 pine km4"]
+    expect rows("truck") == ["R12 ok truck:3 0 pine km4"]
   })
 }
 
@@ -1201,7 +1197,7 @@ test "two piles trade names" with scenarios {
   with_pine(() => {
     swap_names()
     expect_sync("fwd", "saw", "0 conflicts")
-    expect listed("saw") == ["R12 ok 100 pine km4", "R21 ok 30 spruce km5"]
+    expect rows("saw") == ["R12 ok fwd:4 100 pine km4", "R21 ok fwd:5 30 spruce km5"]
   })
 }
 
@@ -1214,7 +1210,8 @@ test "a renamed pile's old name can be used again at once" with scenarios {
     rename_and_add()
     _ = ok("truck add R30 --location km1 --species pine --volume 5")
     expect_sync("fwd", "truck", "0 conflicts")
-    expect listed("truck") == ["R12 ok 100 pine km4", "R21 ok 7 birch km9", "R30 ok 5 pine km1"]
+    expect rows("truck")
+      == ["R12 ok fwd:2 100 pine km4", "R21 ok fwd:3 7 birch km9", "R30 ok truck:1 5 pine km1"]
   })
 }
 
@@ -1227,7 +1224,7 @@ test "a conflict has to be resolved before a rename" with scenarios {
     }
 
     run_all(["truck resolve R21 --keep saw:1 --drop truck:1", "truck rename R21 R12"])
-    expect listed("truck") == ["R12 ok 90 pine km4"]
+    expect rows("truck") == ["R12 ok truck:3 90 pine km4"]
   })
 }
 
@@ -1243,17 +1240,17 @@ test "a renamed pile's marker has its new name, and goes like any other" with sc
 
 test "a rename conflicts with any independent change to the pile" with scenarios {
   (change, row, kept) = each(
-    ("haul R21 --volume 40", "60 pine km4 (named R21)", "R21 ok 60 pine km4"),
-    ("edit R21 --location km5", "100 pine km5 (named R21)", "R21 ok 100 pine km5"),
-    ("rename R21 R13", "100 pine km4 (named R13)", "R13 ok 100 pine km4"),
-    ("rename R21 R12", "100 pine km4", "R12 ok 100 pine km4"),
+    ("haul R21 --volume 40", "60 pine km4 (named R21)", "R21 ok fwd:3 60 pine km4"),
+    ("edit R21 --location km5", "100 pine km5 (named R21)", "R21 ok fwd:3 100 pine km5"),
+    ("rename R21 R13", "100 pine km4 (named R13)", "R13 ok fwd:3 100 pine km4"),
+    ("rename R21 R12", "100 pine km4", "R12 ok fwd:3 100 pine km4"),
     ("delete R21", "- - (deleted)", ""),
   )
   keeps_rename = each(true, false)
   with_pine(() => {
     run_all(["fwd rename R21 R12", "truck {change}"])
     expect_sync("truck", "fwd", "1 conflict")
-    expect listed("fwd") == ["R12 conflict 100 pine km4", "R12 conflict {row}"]
+    expect rows("fwd") == ["R12 conflict fwd:2 100 pine km4", "R12 conflict truck:1 {row}"]
     expect ok("fwd conflicts") == ok("fwd list") and ok("fwd show R12").starts_with(ok("fwd list"))
     for command in ["haul R12 --volume 1", "rename R12 R14", "delete R12"] {
       expect run_command("fwd {command}")
@@ -1261,12 +1258,12 @@ test "a rename conflicts with any independent change to the pile" with scenarios
     }
 
     choice = if keeps_rename { "fwd:2 --drop truck:1" } else { "truck:1 --drop fwd:2" }
-    left = if keeps_rename { "R12 ok 100 pine km4" } else { kept }
+    left = if keeps_rename { "R12 ok fwd:3 100 pine km4" } else { kept }
     name = left.words().first() else "R12"
     expect ok("fwd resolve R12 --keep {choice}")
       == if name == "R12" { "resolved R12\n" } else { "resolved R12, now named {name}\n" }
     expect_sync("fwd", "saw", "0 conflicts")
-    if left.is_empty() { expect ok("saw list") == "" } else { expect listed("saw") == [left] }
+    if left.is_empty() { expect ok("saw list") == "" } else { expect rows("saw") == [left] }
   })
 }
 
@@ -1274,16 +1271,23 @@ test "a late load goes to its own pile, and not to the one that has its name now
   is_swapped = each(false, true)
   with_pine(() => {
     if is_swapped { swap_names() } else { rename_and_add() }
-    other = if is_swapped { "R21 ok 30 spruce km5" } else { "R21 ok 7 birch km9" }
+    (rename, resolution, other) = if is_swapped {
+      ("fwd:4", "fwd:6", "R21 ok fwd:5 30 spruce km5")
+    } else {
+      ("fwd:2", "fwd:4", "R21 ok fwd:3 7 birch km9")
+    }
+
     _ = ok("truck haul R21 --volume 40")
     expect_sync("truck", "fwd", "1 conflict")
-    expect listed("fwd")
-      == ["R12 conflict 100 pine km4", "R12 conflict 60 pine km4 (named R21)", other]
+    expect rows("fwd") == [
+      "R12 conflict {rename} 100 pine km4",
+      "R12 conflict truck:1 60 pine km4 (named R21)",
+      other,
+    ]
 
     // The kept version's name is in use, so the pile stays R12.
-    rename = if is_swapped { "fwd:4" } else { "fwd:2" }
     expect ok("fwd resolve R12 --keep truck:1 --drop {rename}") == "resolved R12\n"
-    expect listed("fwd") == ["R12 ok 60 pine km4", other]
+    expect rows("fwd") == ["R12 ok {resolution} 60 pine km4", other]
   })
 }
 
@@ -1292,7 +1296,7 @@ test "a deletion still meets a rename after the old name was used and freed agai
     rename_and_add()
     run_all(["fwd delete R21", "truck delete R21"])
     expect_sync("truck", "fwd", "1 conflict")
-    expect listed("fwd") == ["R12 conflict 100 pine km4", "R12 conflict - - (deleted)"]
+    expect rows("fwd") == ["R12 conflict fwd:2 100 pine km4", "R12 conflict truck:1 - - (deleted)"]
   })
 }
 
@@ -1309,7 +1313,7 @@ test "two independent adds of one name don't conflict once one is renamed" with 
     add_pine()
     run_all(["fwd rename R21 R22", "saw add R21 --location km9 --species oak --volume 7"])
     expect_sync("fwd", "saw", "0 conflicts")
-    expect listed("fwd") == ["R21 ok 7 oak km9", "R22 ok 100 pine km4"]
+    expect rows("fwd") == ["R21 ok saw:1 7 oak km9", "R22 ok fwd:2 100 pine km4"]
   })
 }
 
@@ -1321,12 +1325,12 @@ fn share_a_name() {
 
 test "two piles that got one name independently are one conflict" with scenarios {
   (choice, row) = each(
-    ("--keep fwd:2 --drop truck:1", "R12 ok 100 pine km4"),
-    ("--keep truck:1 --drop fwd:2 --volume 9", "R12 ok 9 spruce km5"),
+    ("--keep fwd:2 --drop truck:1", "R12 ok fwd:3 100 pine km4"),
+    ("--keep truck:1 --drop fwd:2 --volume 9", "R12 ok fwd:3 9 spruce km5"),
   )
   with_pine(() => {
     share_a_name()
-    expect listed("fwd") == ["R12 conflict 100 pine km4", "R12 conflict 30 spruce km5"]
+    expect rows("fwd") == ["R12 conflict fwd:2 100 pine km4", "R12 conflict truck:1 30 spruce km5"]
     expect ok("fwd conflicts") == ok("fwd list") and ok("fwd show R12").starts_with(ok("fwd list"))
     expect ok("fwd status").starts_with("replica of fwd: 1 pile, 1 conflict\n")
     for command in ["haul R12 --volume 1", "edit R12 --volume 1", "rename R12 R14", "delete R12"] {
@@ -1341,7 +1345,7 @@ test "two piles that got one name independently are one conflict" with scenarios
 
     expect ok("fwd resolve R12 {choice}") == "resolved R12\n"
     for other in ["saw", "truck"] { expect_sync("fwd", other, "0 conflicts") }
-    expect listed("fwd") == [row] and not ok("fwd status").contains("marker")
+    expect rows("fwd") == [row] and not ok("fwd status").contains("marker")
   })
 }
 
@@ -1352,14 +1356,14 @@ test "two drivers who each keep a different pile of one name lose neither" with 
     _ = ok("truck resolve R12 --keep truck:1 --drop fwd:2")
     expect_sync("truck", "fwd", "1 conflict")
     expect rows("fwd") == [
-      "conflict fwd:3 100 pine km4",
-      "conflict fwd:4 - - (deleted)",
-      "conflict truck:2 30 spruce km5",
-      "conflict truck:3 - - (deleted)",
+      "R12 conflict fwd:3 100 pine km4",
+      "R12 conflict fwd:4 - - (deleted)",
+      "R12 conflict truck:2 30 spruce km5",
+      "R12 conflict truck:3 - - (deleted)",
     ]
 
     _ = ok("fwd resolve R12 --keep truck:2 --drop fwd:3 --drop fwd:4 --drop truck:3")
-    expect listed("fwd") == ["R12 ok 30 spruce km5"]
+    expect rows("fwd") == ["R12 ok fwd:5 30 spruce km5"]
   })
 }
 
@@ -1369,12 +1373,12 @@ test "an edit of a deleted pile isn't hidden by the pile that took its name" wit
     run_all(["fwd delete R12", "fwd rename R21 R12", "saw haul R12 --volume 5"])
     expect_sync("saw", "fwd", "1 conflict")
     expect rows("saw") == [
-      "conflict fwd:3 - - (deleted)",
-      "conflict fwd:4 100 pine km4",
-      "conflict saw:1 25 spruce km5",
+      "R12 conflict fwd:3 - - (deleted)",
+      "R12 conflict fwd:4 100 pine km4",
+      "R12 conflict saw:1 25 spruce km5",
     ]
     _ = ok("saw resolve R12 --keep fwd:4 --drop fwd:3 --drop saw:1")
-    expect listed("saw") == ["R12 ok 100 pine km4"]
+    expect rows("saw") == ["R12 ok saw:2 100 pine km4"]
   })
 }
 
@@ -1385,8 +1389,11 @@ test "two independent adds of a renamed pile's old name conflict" with scenarios
     _ = ok("fwd sync truck")
     for machine in ["fwd", "truck"] { add_named(machine, "R21") }
     expect_sync("truck", "fwd", "1 conflict")
-    expect listed("fwd")
-      == ["R12 ok 100 pine km4", "R21 conflict 1 fir km1", "R21 conflict 1 fir km1"]
+    expect rows("fwd") == [
+      "R12 ok fwd:2 100 pine km4",
+      "R21 conflict fwd:5 1 fir km1",
+      "R21 conflict truck:1 1 fir km1",
+    ]
   })
 }
 
@@ -1398,7 +1405,7 @@ test "a rename that missed a deletion whose marker has gone draws the warning, b
     _ = ok("truck rename R21 Z9")
     expect run_command("truck sync fwd")
       == synced("fwd", warning("S1", "truck") + warning("Z9", "truck"))
-    expect volumes("fwd") == "S1=1 Z9=40"
+    expect rows("fwd") == ["S1 ok truck:2 1 fir km1", "Z9 ok truck:3 40 pine km4"]
   })
 }
 
@@ -1412,7 +1419,7 @@ test "a warning doesn't give a name that the deletion had replaced" with scenari
     _ = ok("truck haul R21 --volume 40")
     expect_sync("truck", "saw", "1 conflict")
     expect run_command("truck sync fwd") == synced("fwd", warning("R21", "truck"))
-    expect listed("fwd") == ["R21 ok 60 pine km4"]
+    expect rows("fwd") == ["R21 ok truck:1 60 pine km4"]
   })
 }
 
@@ -1436,17 +1443,12 @@ test "a pile that an earlier release saved can be renamed" with scenarios {
   with_fleet(() => {
     put_earlier_load()
     run_all(["fwd rename R12 R21", "fwd sync saw"])
-    expect listed("saw") == ["R21 ok 60 pine km4"]
+    expect rows("saw") == ["R21 ok fwd:2 60 pine km4"]
   })
 }
 
 fn add_birch(machine: Str, volume: Int) {
   _ = ok("{machine} add R21 --location km9 --species birch --volume {volume}")
-}
-
-// Returns the rows that `list` prints, without the padding.
-fn whole_rows(directory: Str) -> List<Text> {
-  ok("{directory} list").lines()[1..].map(line => line.words().list().join(" "))
 }
 
 test "keeping a deletion leaves the pile the name that it was listed under" with scenarios {
@@ -1458,7 +1460,7 @@ test "keeping a deletion leaves the pile the name that it was listed under" with
     _ = ok("saw haul R12 --volume 40")
     add_birch("saw", 7)
     expect_sync("saw", "fwd", "1 conflict")
-    expect whole_rows("saw") == [
+    expect rows("saw") == [
       "R12 conflict fwd:3 - - (deleted)",
       "R12 conflict saw:1 60 pine km4",
       "R21 ok saw:2 7 birch km9",
@@ -1471,7 +1473,7 @@ test "a new pile isn't taken for the deleted one whose name it got" with scenari
     run_all(["fwd delete R21", "truck delete R21"])
     add_birch("fwd", 7)
     expect_sync("truck", "fwd", "0 conflicts")
-    expect whole_rows("truck") == ["R21 ok fwd:3 7 birch km9"]
+    expect rows("truck") == ["R21 ok fwd:3 7 birch km9"]
     expect ok("truck show R21").lines()[2..] == ["", "fwd:3 has the vector fwd=3 saw=0 truck=0"]
     expect ok("truck status").lines()[4..] == ["the marker for R21 is waiting for saw"]
     expect ok("truck haul R21 --volume 1") == "hauled 1 from R21, now 6\n"
@@ -1491,7 +1493,7 @@ test "a rename conflicts with its pile's deletion, and not with the pile that to
       "R12 conflict truck:1 - - (deleted)",
       "R21 ok truck:2 7 birch km9",
     ]
-    expect whole_rows("truck") == all_rows.last_items(if is_agreed { 1 } else { 3 })
+    expect rows("truck") == all_rows.last_items(if is_agreed { 1 } else { 3 })
   })
 }
 
@@ -1506,7 +1508,7 @@ test "a late load on a deleted pile doesn't follow the new pile's rename" with s
     replace_and_haul()
     _ = ok("fwd rename R21 R12")
     expect_sync("truck", "fwd", "1 conflict")
-    expect whole_rows("truck") == [
+    expect rows("truck") == [
       "R12 ok fwd:4 7 birch km9",
       "R21 conflict fwd:2 - - (deleted)",
       "R21 conflict truck:1 60 pine km4",
@@ -1519,13 +1521,13 @@ test "a late load, its pile's deletion and a new pile of that name are one confl
   with_pine(() => {
     replace_and_haul()
     expect_sync("truck", "fwd", "1 conflict")
-    expect whole_rows("truck") == [
+    expect rows("truck") == [
       "R21 conflict fwd:2 - - (deleted)",
       "R21 conflict fwd:3 7 birch km9",
       "R21 conflict truck:1 60 pine km4",
     ]
     _ = ok("truck resolve R21 --keep fwd:3 --drop fwd:2 --drop truck:1")
-    expect listed("truck") == ["R21 ok 7 birch km9"]
+    expect rows("truck") == ["R21 ok truck:2 7 birch km9"]
   })
 }
 
@@ -1538,7 +1540,7 @@ test "two adds of a name conflict with each other, and not with a pile that has 
     add_birch("truck", 8)
     expect_sync("truck", "fwd", if is_added_twice { "1 conflict" } else { "0 conflicts" })
     if is_added_twice {
-      expect whole_rows("truck") == [
+      expect rows("truck") == [
         "R12 ok fwd:2 100 pine km4",
         "R21 conflict fwd:3 7 birch km9",
         "R21 conflict truck:1 8 birch km9",
@@ -1546,7 +1548,8 @@ test "two adds of a name conflict with each other, and not with a pile that has 
       _ = ok("truck resolve R21 --keep truck:1 --drop fwd:3")
     }
 
-    expect listed("truck") == ["R12 ok 100 pine km4", "R21 ok 8 birch km9"]
+    birch = if is_added_twice { "truck:2" } else { "truck:1" }
+    expect rows("truck") == ["R12 ok fwd:2 100 pine km4", "R21 ok {birch} 8 birch km9"]
   })
 }
 
@@ -1562,7 +1565,7 @@ test "a deletion conflicts with an independent add of a renamed pile's old name"
     run_all(["fwd rename R21 R12", "fwd sync saw", "fwd sync truck"])
     add_twice_and_delete()
     expect_sync("truck", "fwd", "1 conflict")
-    expect whole_rows("truck") == [
+    expect rows("truck") == [
       "R12 ok fwd:2 100 pine km4",
       "R21 conflict fwd:3 7 birch km9",
       "R21 conflict truck:2 - - (deleted)",
@@ -1582,7 +1585,7 @@ test "a marker stays for as long as it conflicts with another pile" with scenari
     add_twice_and_delete()
     sync_every_pair_twice()
     for machine in ["fwd", "saw", "truck"] {
-      expect whole_rows(machine)
+      expect rows(machine)
         == ["R21 conflict fwd:1 7 birch km9", "R21 conflict truck:2 - - (deleted)"]
     }
 
@@ -1600,7 +1603,7 @@ test "a marker stays for as long as it conflicts with another pile" with scenari
     for machine in ["fwd", "saw", "truck"] {
       expect not ok("{machine} status").contains("marker")
       if keeps_birch {
-        expect listed(machine) == ["R21 ok 7 birch km9"]
+        expect rows(machine) == ["R21 ok saw:1 7 birch km9"]
       } else {
         expect ok("{machine} list") == ""
       }
@@ -1634,7 +1637,7 @@ test "names that an earlier release reused list the same rows as they did there"
   with_fleet(() => {
     share_earlier_file(file_with_reused_names)
     for machine in ["fwd", "saw", "truck"] {
-      expect whole_rows(machine) == [
+      expect rows(machine) == [
         "R12 ok fwd:2 100 pine km4",
         "R21 ok fwd:3 7 birch km9",
         "R31 conflict fwd:5 1 birch km9",
@@ -1650,20 +1653,20 @@ test "a new pile isn't taken for a deleted one that an earlier release added" wi
     run_all(["fwd delete R21", "truck delete R21"])
     add_birch("fwd", 7)
     expect_sync("truck", "fwd", "0 conflicts")
-    expect whole_rows("truck") == ["R21 ok fwd:3 7 birch km9"]
+    expect rows("truck") == ["R21 ok fwd:3 7 birch km9"]
   })
 }
 
 test "a pile that an earlier release added stays known, however it's changed" with scenarios {
   change = each("edit", "haul")
-  (deleter, row) = each(("fwd", "R12 ok 1 fir km1"), ("truck", "R12 ok 50 pine km4"))
+  (deleter, row) = each(("fwd", "R12 ok truck:1 1 fir km1"), ("truck", "R12 ok fwd:3 50 pine km4"))
   with_fleet(() => {
     share_earlier_file(file_with_typo)
     run_all(["fwd {change} R21 --volume 50", "fwd rename R21 R12"])
     add_named("truck", "R12")
     _ = ok("{deleter} delete R12")
     expect_sync("truck", "fwd", "0 conflicts")
-    expect listed("truck") == [row]
+    expect rows("truck") == [row]
   })
 }
 
