@@ -1,21 +1,17 @@
 // These tests run the real main on a simulated machine, where each replica is a directory.
 import codec
-import file_details
-import server/scenarios {
-  CommandResult, check_all_or_nothing, check_concurrent, main_host, read_file_bytes, remove_file,
-  run_command, start_command, write_file,
-}
 import sim
+import server/scenarios { CommandResult, main_host, read_file_bytes, run_command, write_file }
 import ./restore { each_drawn_sync }
 
 // Runs a command that has to succeed, and returns what it prints.
-fn ok(arguments: Str) -> Text {
+pub fn ok(arguments: Str) -> Text {
   outcome = run_command(arguments)
   expect (outcome.exit_code, outcome.stderr) == (0, "")
   outcome.stdout
 }
 
-fn failure(exit_code: Int, message: Str) -> CommandResult {
+pub fn failure(exit_code: Int, message: Str) -> CommandResult {
   CommandResult { exit_code, stderr: "piles: {message}\n" }
 }
 
@@ -29,7 +25,7 @@ const three_machines = "fwd,saw,truck"
 const two_machines = "fwd,truck"
 
 // Starts with an empty replica for each machine, in a directory of the machine's name.
-fn with_fleet(scene: fn(), fleet: Str = three_machines) {
+pub fn with_fleet(scene: fn(), fleet: Str = three_machines) {
   scenarios.run(main, autostart: false, () => {
     for machine in fleet.split(',') { _ = ok("{machine} init {machine} --fleet {fleet}") }
     scene()
@@ -37,7 +33,7 @@ fn with_fleet(scene: fn(), fleet: Str = three_machines) {
 }
 
 // Starts with the pine on every machine.
-fn with_pine(scene: fn(), fleet: Str = three_machines) {
+pub fn with_pine(scene: fn(), fleet: Str = three_machines) {
   with_fleet(fleet: fleet, scene: () => {
     add_pine()
     for other in fleet.split(',') {
@@ -48,12 +44,12 @@ fn with_pine(scene: fn(), fleet: Str = three_machines) {
   })
 }
 
-fn add_pine() {
+pub fn add_pine() {
   _ = ok("fwd add R21 --location km4 --species pine --volume 100")
 }
 
 // Returns the rows that `list` prints, without its heading and its padding.
-fn rows(directory: Str) -> List<Text> {
+pub fn rows(directory: Str) -> List<Text> {
   ok("{directory} list").lines()[1..].map(line => line.words().list().join(" "))
 }
 
@@ -90,68 +86,6 @@ test "a refusal says why" with scenarios {
   })
 }
 
-test "a bad value is refused" with scenarios {
-  with_fleet(() => {
-    add_pine()
-    before = ok("fwd list")
-    for option in [
-      "--volume=-1", "--volume 1.2345", "--volume 1e99", "--volume x", "--species ''",
-    ] {
-      expect run_command("fwd edit R21 {option}").exit_code == 2
-    }
-
-    expect ok("fwd list") == before
-  })
-}
-
-test "a name that's pasted with a no-break space doesn't make a second pile" with scenarios {
-  with_fleet(() => {
-    add_pine()
-    expect run_command("fwd add 'R21\u{a0}' --location km4 --species pine --volume 50").exit_code
-      == 2
-  })
-}
-
-// Unicode has no whitespace above U+3000.
-fn spaces() -> List<Char> {
-  List
-    .filled_by(0x3001, code => Char.of(u32(code)))
-    .filter_map(char => char)
-    .filter(char => char.is_space())
-}
-
-test "no text that a driver enters has any kind of space at an end" with scenarios {
-  space = each(spaces())
-  text = each("'{space}x'", "'x{space}'", "'{space}'")
-  with_fleet(() => {
-    add_pine()
-    for command in [
-      "fwd add {text} --location km9 --species oak --volume 7",
-      "fwd add R22 --location {text} --species oak --volume 7",
-      "fwd add R22 --location km9 --species {text} --volume 7",
-      "fwd rename R21 {text}",
-      "fwd edit R21 --location {text}",
-      "fwd edit R21 --species {text}",
-      "fwd resolve R21 --keep fwd:1 --location {text}",
-      "fwd resolve R21 --keep fwd:1 --species {text}",
-    ] {
-      expect run_command(command).exit_code == 2
-    }
-  })
-}
-
-test "no machine's name has any kind of space in it" with scenarios {
-  space = each(spaces())
-  with_fleet(() => {
-    add_pine()
-    expect run_command("new init fwd --fleet 'fwd,saw,truck{space}d'").exit_code == 2
-
-    // Around a comma it's left out, so this is the same fleet as the others'.
-    _ = ok("new init fwd --fleet 'fwd,{space}saw{space},truck'")
-    _ = ok("new sync saw")
-  })
-}
-
 test "a pile that was saved with such a name can still be synced and deleted" with scenarios {
   with_fleet(() => {
     add_pine()
@@ -160,21 +94,6 @@ test "a pile that was saved with such a name can still be synced and deleted" wi
     _ = ok("saw edit 'R21\u{a0}' --volume 40")
     _ = ok("saw delete 'R21\u{a0}'")
     expect rows("saw") == ["R21 ok fwd:1 100 pine km4"]
-  })
-}
-
-test "a damaged file is reported, and isn't written over" with scenarios {
-  with_fleet(() => {
-    add_pine()
-    var file = read_file_bytes("fwd/replica") else panic("fwd has a replica")
-    file[file.size / 2] ^= 1
-    write_file("fwd/replica", file)
-    for command in ["fwd list", "fwd delete R21", "fwd sync saw", "saw sync fwd"] {
-      expect run_command(command) == failure(3, "fwd: the replica's file is damaged")
-    }
-
-    expect run_command("fwd init fwd --fleet fwd,saw,truck").exit_code == 3
-    expect read_file_bytes("fwd/replica") == file
   })
 }
 
@@ -189,8 +108,7 @@ fn add_as_earlier_release(name: Line, pile: Pile) {
   })
 }
 
-// The first release wrote this for the machine a, of the fleet a,b,c. Machines in the forest still
-// have such files.
+// The first release wrote this for the machine a, of the fleet a,b,c.
 const first_release_file =
   "hXoVbbeuyw/Y7PZkQXCiA3xTi2cs9cFvooNvR05zU6IZNJ5EcGluZUNrbTSBeuJDAwAAAMC7"
     + "0IF64kMCAQABQXGhA3xTi2cs9cC70IF64kMEAAAAAIGzLGPqBNTP0q9KyxMm/s+dNF3Pyyvq"
@@ -210,39 +128,8 @@ test "a replica that the first release saved still reads and syncs" with scenari
   })
 }
 
-test "a reader that goes away ends the tool with 141" with scenarios {
-  with_fleet(() => {
-    add_pine()
-    process = start_command("fwd list")
-    process.close_output()
-    expect process.wait_for_exit(1m) == 141
-  })
-}
-
-test "whatever fails, a change is whole or absent, and lasts once it's confirmed" with scenarios {
-  command = each(
-    "fwd add R22 --location km9 --species oak --volume 7",
-    "fwd edit R21 --volume 40",
-    "fwd rename R21 R22",
-    "fwd delete R21",
-    "fwd stack R21 --volume 18",
-    "fwd haul R21 --volume 120",
-  )
-  with_fleet(() => {
-    add_pine()
-    check_all_or_nothing(command, reads: ["fwd list"])
-  })
-}
-
-test "whatever fails, a new replica is whole or absent" with scenarios {
-  with_fleet(() => {
-    add_pine()
-    check_all_or_nothing("new/d init d --fleet d", reads: ["new/d list"])
-  })
-}
-
 // Leaves the pine edited on fwd and deleted on the saw, and each with a pile that the other lacks.
-fn diverge() {
+pub fn diverge() {
   _ = ok("fwd sync saw")
   _ = ok("fwd edit R21 --volume 40")
   _ = ok("fwd add R23 --location km7 --species fir --volume 3")
@@ -311,15 +198,6 @@ test "a resolution can't discard a version that it doesn't name" with scenarios 
       == failure(1, "R21: a deletion can't be given new values")
     expect run_command("fwd resolve R23 --keep fwd:3") == failure(1, "R23: it has no conflict")
     expect ok("fwd resolve R21 --keep truck:1 --drop fwd:2 --drop saw:1") == "resolved R21\n"
-  })
-}
-
-test "whatever fails, a conflict is resolved or still whole" with scenarios {
-  with_fleet(() => {
-    add_pine()
-    diverge()
-    _ = ok("fwd sync saw")
-    check_all_or_nothing("fwd resolve R21 --keep fwd:2 --drop saw:1", reads: ["fwd list"])
   })
 }
 
@@ -434,45 +312,12 @@ test "a sync with the wrong directory is refused" with scenarios {
   })
 }
 
-test "whatever fails, each side of a sync is old or new, and a rerun finishes" with scenarios {
-  side = each("fwd", "saw")
-  with_fleet(() => {
-    add_pine()
-    diverge()
-    check_all_or_nothing("fwd sync saw", reads: ["{side} list"])
-  })
-}
-
-table Concurrent | arguments: Str {
-  add            | "fwd add R22 --location km9 --species oak --volume 7"
-  update         | "fwd edit R21 --volume 40"
-  rename         | "fwd rename R21 R22"
-  delete         | "fwd delete R21"
-  load           | "fwd haul R21 --volume 30"
-  list           | "fwd list"
-  sync           | "fwd sync saw"
-  sync_back      | "saw sync fwd"
-  sync_third     | "truck sync fwd"
-}
-
-test "two commands at once act as if one ran after the other" with scenarios {
-  set_time_limit(120s)
-  first = each(Concurrent.all)
-  second = each(Concurrent.all)
-  with_fleet(() => {
-    add_pine()
-    check_concurrent(first.arguments, second.arguments, reads: [
-      "fwd list", "saw list", "truck list",
-    ])
-  })
-}
-
 // No command makes this many file operations.
-const max_operations = 50
+pub const max_operations = 50
 
 // Runs a command, and calls `meanwhile` just before its file operation number `operation`, or else
 // when it has ended.
-fn run_paused(arguments: Str, operation: Int, meanwhile: concurrent fn()) -> CommandResult {
+pub fn run_paused(arguments: Str, operation: Int, meanwhile: concurrent fn()) -> CommandResult {
   (outcome, pause) =
     sim.pause_at_file_operation(operation, 5s, () => run_command(arguments), _ => meanwhile())
   if operation == max_operations { expect pause is none }
@@ -480,140 +325,8 @@ fn run_paused(arguments: Str, operation: Int, meanwhile: concurrent fn()) -> Com
   outcome
 }
 
-// Makes two directories trade names, as when one memory stick is mounted in place of another.
-fn swap_directories(first: Path, second: Path) {
-  main_host().run_function(() => {
-    io.rename(first, "aside")
-    io.rename(second, first)
-    io.rename("aside", second)
-  })
-}
-
-test "a sync doesn't write over a replica that takes the other one's place" with scenarios {
-  with_fleet(() => {
-    add_pine()
-    _ = ok("truck add R22 --location km9 --species oak --volume 7")
-    _ = run_paused("fwd sync saw", each(1..=max_operations), () => swap_directories("saw", "truck"))
-    expect ok("saw status").starts_with("replica of truck:") and ok("saw list").contains("oak")
-  })
-}
-
-// `leaves` is the fleet's piles and their volumes, apart from those that other commands add.
-table Writer | arguments: Str                                        | leaves: Str {
-  add        | "fwd add R22 --location km9 --species oak --volume 7" | "R21=100 R22=7"
-  update     | "fwd edit R21 --volume 40"                            | "R21=40"
-  delete     | "fwd delete R21"                                      | ""
-  sync       | "fwd sync saw"                                        | "R21=100"
-}
-
-// What someone who takes no lock may do to the directories while a command runs.
-type Disturbance = swap_ours | swap_theirs | swap_both | remove_locks | replace_locks
-
-fn Disturbance.make(self) {
-  match self {
-    :swap_ours => swap_directories("fwd", "truck")
-    :swap_theirs => swap_directories("saw", "truck")
-    :swap_both => swap_directories("fwd", "saw")
-    :remove_locks => for directory in ["fwd", "saw"] { remove_file("{directory}/lock") }
-    :replace_locks => main_host().run_function(() => {
-      for directory in ["fwd", "saw"] { io.save("./{directory}/lock", "") }
-    })
-  }
-}
-
-fn add_named(directory: Str, name: Str) {
+pub fn add_named(directory: Str, name: Str) {
   _ = ok("{directory} add {name} --location km1 --species fir --volume 1")
-}
-
-// Leaves out the versions, for tests in which the order of the edits varies.
-fn names_and_volumes(directory: Str) -> Text {
-  rows(directory).map(row => row.words().list()).map(cells => "{cells[0]}={cells[3]}").join(" ")
-}
-
-test "whatever is done to the directories meanwhile, no confirmed edit is lost" with scenarios {
-  set_time_limit(120s)
-  writer = each(Writer.all)
-  disturbance = each(Disturbance.all)
-  rival = each("fwd", "saw")
-  operation = each(1..=max_operations)
-  with_pine(() => {
-    for machine in ["fwd", "saw", "truck"] { add_named(machine, machine) }
-    outcome = run_paused(writer.arguments, operation, () => {
-      disturbance.make()
-      add_named(rival, "new")
-    })
-
-    // If the two trade names just as a sync opens them, it finds one replica under both.
-    is_one_replica = writer is :sync
-      and disturbance is :swap_both
-      and outcome == failure(1, "can't sync: both replicas belong to the same machine")
-    expect outcome.exit_code == 0 or is_one_replica
-
-    // A sync is refused if a machine's replica is there twice, or has reused a number.
-    for command in ["fwd sync saw", "saw sync truck", "truck sync fwd"] { _ = ok(command) }
-    for directory in ["fwd", "saw", "truck"] {
-      expect names_and_volumes(directory) == "{writer.leaves} fwd=1 new=1 saw=1 truck=1".trim()
-    }
-  })
-}
-
-test "an edit isn't lost if a driver takes the lock file for a stale one" with scenarios {
-  with_fleet(() => {
-    add_pine()
-    outcome = run_paused("fwd edit R21 --volume 40", each(1..=max_operations), () => {
-      remove_file("fwd/lock")
-      add_named("fwd", "new")
-    })
-
-    expect outcome.exit_code == 0 and names_and_volumes("fwd") == "R21=40 new=1"
-  })
-}
-
-// That's the only lock that reaches across a network mount, and all that the first release takes.
-test "a writer waits for someone who holds only the lock file" with scenarios {
-  (command, locked) =
-    each(("fwd delete R21", "fwd"), ("fwd sync saw", "fwd"), ("fwd sync saw", "saw"))
-  with_fleet(() => {
-    add_pine()
-    held = main_host().run_function(() => io.lock("./{locked}/lock"))
-    process = start_command(command)
-    scenarios.wait(5s)
-    expect process.exit_code() is none
-
-    _ = take held
-    expect process.wait_for_exit(1m) == 0
-  })
-}
-
-// Makes two names for one file, as `cp -l` does, or a tool that merges files with equal contents.
-fn link(kept: Path, replaced: Path) {
-  main_host().run_function(() => {
-    io.remove(replaced)
-    file_details.make_hard_link(kept, replaced)
-  })
-}
-
-test "two replicas that share a lock file still sync" with scenarios {
-  with_fleet(() => {
-    add_pine()
-    link("fwd/lock", "saw/lock")
-    expect start_command("fwd sync saw").wait_for_exit(2s) == 0
-    expect rows("saw") == ["R21 ok fwd:1 100 pine km4"]
-  })
-}
-
-test "a sync never waits for itself, whichever two of its files are one" with scenarios {
-  kept = each("lock", "replica")
-  replaced = each("lock", "replica")
-  command = each("fwd sync saw", "saw sync fwd")
-  with_fleet(() => {
-    add_pine()
-    link("fwd/{kept}", "saw/{replaced}")
-
-    // Otherwise the saw's file is now fwd's replica, which is refused, or empty, which is damaged.
-    expected = if replaced == "lock" { 0 } else if kept == "replica" { 1 } else { 3 }
-    expect start_command(command).wait_for_exit(2s) == expected
-  })
 }
 
 fn copy_replica(from: Str, to: Str) {
@@ -900,7 +613,7 @@ test "a load that missed a deletion whose marker has gone draws the warning" wit
   })
 }
 
-fn stack_and_haul() {
+pub fn stack_and_haul() {
   expect ok("fwd stack R21 --volume 18") == "stacked 18 on R21, now 118\n"
   expect ok("truck haul R21 --volume 40") == "hauled 40 from R21, now 60\n"
 }
@@ -1079,14 +792,6 @@ test "a load that reuses a number is refused, unless it's an exact repeat" with 
   })
 }
 
-test "whatever fails in a sync, each load counts once when it's run again" with scenarios {
-  side = each("fwd", "truck")
-  with_pine(() => {
-    stack_and_haul()
-    check_all_or_nothing("truck sync fwd", reads: ["{side} show R21"])
-  })
-}
-
 test "a pile that the first release saved takes loads" with scenarios {
   with_fleet(fleet: "a,b,c", scene: () => {
     put_earlier_file("a", first_release_file)
@@ -1188,7 +893,7 @@ test "a pile whose sum can't be carried over needs an edit before a rename" with
   })
 }
 
-fn swap_names() {
+pub fn swap_names() {
   run_all(["fwd add R12 --location km5 --species spruce --volume 30", "fwd sync saw"])
   run_all(["fwd rename R12 X", "fwd rename R21 R12", "fwd rename X R21"])
 }
@@ -1318,7 +1023,7 @@ test "two independent adds of one name don't conflict once one is renamed" with 
 }
 
 // Leaves two different piles called R12 on fwd and the truck.
-fn share_a_name() {
+pub fn share_a_name() {
   run_all(["fwd rename R21 R12", "truck add R12 --location km5 --species spruce --volume 30"])
   expect_sync("truck", "fwd", "1 conflict")
 }
@@ -1384,7 +1089,8 @@ test "an edit of a deleted pile isn't hidden by the pile that took its name" wit
 
 test "two independent adds of a renamed pile's old name conflict" with scenarios {
   with_pine(() => {
-    rename_and_add()
+    _ = ok("fwd rename R21 R12")
+    add_birch("fwd", 7)
     _ = ok("fwd delete R21")
     _ = ok("fwd sync truck")
     for machine in ["fwd", "truck"] { add_named(machine, "R21") }
@@ -1423,22 +1129,6 @@ test "a warning doesn't give a name that the deletion had replaced" with scenari
   })
 }
 
-test "whatever fails in a sync, no side has half of a rename" with scenarios {
-  set_time_limit(120s)
-  (command, side) = (each("fwd sync saw", "saw sync fwd"), each("fwd", "saw"))
-  with_pine(() => {
-    swap_names()
-    check_all_or_nothing(command, reads: ["{side} list"])
-  })
-}
-
-test "whatever fails, two piles with one name are resolved or both still there" with scenarios {
-  with_pine(() => {
-    share_a_name()
-    check_all_or_nothing("fwd resolve R12 --keep fwd:2 --drop truck:1", reads: ["fwd list"])
-  })
-}
-
 test "a pile that an earlier release saved can be renamed" with scenarios {
   with_fleet(() => {
     put_earlier_load()
@@ -1447,6 +1137,7 @@ test "a pile that an earlier release saved can be renamed" with scenarios {
   })
 }
 
+// Adds a pile with the pine's name.
 fn add_birch(machine: Str, volume: Int) {
   _ = ok("{machine} add R21 --location km9 --species birch --volume {volume}")
 }
@@ -1677,65 +1368,5 @@ test "a deletion conflicts with an independent add by an earlier release" with s
     add_birch("truck", 8)
     _ = ok("{deleter} delete R21")
     expect_sync("truck", "fwd", "1 conflict")
-  })
-}
-
-const volume_commands: List<Text> = [
-  "fwd add R21 --location km9 --species birch",
-  "fwd edit R21",
-  "fwd stack R21",
-  "fwd haul R21",
-  "fwd resolve R21 --keep fwd:1",
-]
-
-const too_large =
-  failure(2, "--volume: is too large, and can be at most 9223372036854775.807 (see --help)")
-
-const not_a_volume =
-  failure(2, "--volume has to be a number with at most 3 decimal places (see --help)")
-
-test "a volume that's too large is refused as that" with scenarios {
-  with_fleet(() => {
-    for command in volume_commands {
-      for volume in ["9223372036854775.808", "999999999999999999999", "+1E16", "1e9999"] {
-        expect run_command("{command} --volume {volume}") == too_large
-      }
-
-      for volume in ["1.2345", "9223372036854775.8061", "99999999999999999999x", "inf", ".", "''"] {
-        expect run_command("{command} --volume {volume}") == not_a_volume
-      }
-
-      expect run_command("{command} --volume=-1e20") == run_command("{command} --volume=-1")
-    }
-
-    expect ok("{volume_commands[0]} --volume 9223372036854775.807") == "added R21\n"
-  })
-}
-
-type Power = Int where 0 <= it <= 6
-
-// The volume is near the largest, times a power of ten, and is written with any exponent.
-test "a volume is only refused for what's wrong with it" (
-  offset: i8,
-  zeros: Power,
-  places: Power,
-  exponent: Power,
-) with scenarios {
-  largest = i128(Int.max_value())
-  digits = "{largest + offset}" + "0".repeat(zeros)
-  point = digits.size - places - exponent
-  volume = "0{digits[..point]}.{digits[point..]}e{exponent}"
-
-  millionths = (largest + offset) * Int(10).pow(zeros + 6 - places)
-  expected = if millionths > largest * 1000 {
-    too_large
-  } else if millionths % 1000 != 0 {
-    not_a_volume
-  } else {
-    CommandResult { stdout: "added R21\n" }
-  }
-
-  with_fleet(() => {
-    expect run_command("{volume_commands[0]} --volume {volume}") == expected
   })
 }
