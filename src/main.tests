@@ -1,8 +1,6 @@
 // These tests run the real main on a simulated machine, where each replica is a directory.
-import codec
 import sim
-import server/scenarios { CommandResult, main_host, read_file_bytes, run_command, write_file }
-import ./restore { each_drawn_sync }
+import server/scenarios { CommandResult, read_file_bytes, run_command, write_file }
 
 // Runs a command that has to succeed, and returns what it prints.
 pub fn ok(arguments: Str) -> Text {
@@ -15,14 +13,14 @@ pub fn failure(exit_code: Int, message: Str) -> CommandResult {
   CommandResult { exit_code, stderr: "piles: {message}\n" }
 }
 
-fn run_all(commands: [Text]) {
+pub fn run_all(commands: [Text]) {
   for command in commands { _ = ok(command) }
 }
 
 const three_machines = "fwd,saw,truck"
 
 // With only these, a marker goes after one sync.
-const two_machines = "fwd,truck"
+pub const two_machines = "fwd,truck"
 
 // Starts with an empty replica for each machine, in a directory of the machine's name.
 pub fn with_fleet(scene: fn(), fleet: Str = three_machines) {
@@ -83,48 +81,6 @@ test "a refusal says why" with scenarios {
     expect run_command("fwd init fwd --fleet fwd")
       == failure(3, "fwd: there's already a replica here")
     expect run_command("d list") == failure(3, "d: there's no replica here")
-  })
-}
-
-test "a pile that was saved with such a name can still be synced and deleted" with scenarios {
-  with_fleet(() => {
-    add_pine()
-    add_as_earlier_release("R21\u{a0}", Pile { location: "\u{a0}", species: "pine", volume: 50 })
-    _ = ok("fwd sync saw")
-    _ = ok("saw edit 'R21\u{a0}' --volume 40")
-    _ = ok("saw delete 'R21\u{a0}'")
-    expect rows("saw") == ["R21 ok fwd:1 100 pine km4"]
-  })
-}
-
-fn put_earlier_file(directory: Str, base64: Str) {
-  write_file("{directory}/replica", codec.from_base64(base64) else panic("it's base64"))
-}
-
-// Adds a pile on fwd as earlier releases did, which filed it under its name.
-fn add_as_earlier_release(name: Line, pile: Pile) {
-  main_host().run_function(() => {
-    storage.update(storage.open("fwd"), (edit replica) => replica.apply(name, :add(pile)))
-  })
-}
-
-// The first release wrote this for the machine a, of the fleet a,b,c.
-const first_release_file =
-  "hXoVbbeuyw/Y7PZkQXCiA3xTi2cs9cFvooNvR05zU6IZNJ5EcGluZUNrbTSBeuJDAwAAAMC7"
-    + "0IF64kMCAQABQXGhA3xTi2cs9cC70IF64kMEAAAAAIGzLGPqBNTP0q9KyxMm/s+dNF3Pyyvq"
-    + "AbWAnwFAgWqXY0FhQWJBY6MBeuJDBAEAQwQBAEMAAADuLWeS"
-
-test "a replica that the first release saved still reads and syncs" with scenarios {
-  with_fleet(fleet: "a,b,c", scene: () => {
-    put_earlier_file("a", first_release_file)
-    _ = ok("a sync b")
-    expect ok("b list") == """
-      PILE  STATE     VERSION  VOLUME  SPECIES  LOCATION
-      p     conflict  a:3        40.5  pine     km4
-      p     conflict  b:1           -  -        (deleted)
-
-      """
-    expect ok("a status").ends_with("the marker for q is waiting for c\n")
   })
 }
 
@@ -244,57 +200,6 @@ test "status shows a marker until the absent machine has been back" with scenari
   })
 }
 
-test "a replica that was lost is made again, and catches up by a sync" with scenarios {
-  with_fleet(() => {
-    add_pine()
-    _ = ok("fwd sync saw")
-    _ = ok("new init fwd --fleet fwd,saw,truck")
-    _ = ok("new sync saw")
-    _ = ok("new edit R21 --volume 40")
-    _ = ok("saw sync new")
-    expect ok("saw list").contains("R21   ok     fwd:2        40")
-  })
-}
-
-test "a conflict outlasts a replica that's made again" with scenarios {
-  with_fleet(() => {
-    add_pine()
-    _ = ok("fwd sync saw")
-    _ = ok("fwd delete R21")
-    _ = ok("fwd sync truck")
-    _ = ok("saw edit R21 --volume 40")
-    expect ok("saw sync truck") == "synced with truck: 1 conflict\n"
-    conflict = ok("truck conflicts")
-
-    // The new saw has seen the marker and has no edit against it, so fwd drops it.
-    _ = ok("new init saw --fleet fwd,saw,truck")
-    _ = ok("new sync fwd")
-    expect not ok("fwd status").contains("marker")
-
-    // Neither fwd nor the new saw has a record of the pine, so each is warned as well.
-    for command in [each("fwd sync truck", "truck sync fwd"), "new sync truck"] {
-      outcome = run_command(command)
-      expect (outcome.exit_code, outcome.stderr) == (0, warning("R21", "saw"))
-    }
-
-    for machine in ["fwd", "new", "truck"] { expect ok("{machine} conflicts") == conflict }
-  })
-}
-
-test "a replica that's made again and edited before it catches up is refused" with scenarios {
-  with_fleet(() => {
-    add_pine()
-    _ = ok("fwd sync saw")
-    _ = ok("new init fwd --fleet fwd,saw,truck")
-    _ = ok("new add R22 --location km9 --species oak --volume 7")
-    before = (ok("new list"), ok("saw list"))
-    reason =
-      "they disagree about the edits of fwd, whose replica was restored, copied or made again"
-    expect run_command("new sync saw") == failure(1, "can't sync: {reason}")
-    expect (ok("new list"), ok("saw list")) == before
-  })
-}
-
 test "a sync with the wrong directory is refused" with scenarios {
   with_fleet(() => {
     add_pine()
@@ -329,205 +234,13 @@ pub fn add_named(directory: Str, name: Str) {
   _ = ok("{directory} add {name} --location km1 --species fir --volume 1")
 }
 
-fn copy_replica(from: Str, to: Str) {
+pub fn copy_replica(from: Str, to: Str) {
   write_file("{to}/replica", read_file_bytes("{from}/replica") else panic("it has a replica"))
 }
 
-// Deletes the pine, and has the truck edit it after a restore has made it forget that.
-fn edit_deleted_pile(told: [Text] = ["truck"]) {
-  copy_replica("truck", "backup")
-  _ = ok("fwd delete R21")
-  for machine in told { _ = ok("fwd sync {machine}") }
-  copy_replica("backup", "truck")
-  _ = ok("truck edit R21 --volume 40")
-}
-
-fn warning(pile: Str, machine: Str) -> Text {
+pub fn warning(pile: Str, machine: Str) -> Text {
   "piles: warning: {pile} may have been deleted: it was changed on {machine}, "
     + "whose replica was restored, copied or made again\n"
-}
-
-fn synced(other: Str, stderr: Str) -> CommandResult {
-  CommandResult { stdout: "synced with {other}: 0 conflicts\n", stderr }
-}
-
-test "a sync from either side warns once of a deleted pile that's back" with scenarios {
-  (here, there) = each(("truck", "fwd"), ("fwd", "truck"))
-  with_pine(fleet: two_machines, scene: () => {
-    edit_deleted_pile()
-    expect run_command("{here} sync {there}") == synced(there, warning("R21", "truck"))
-    for machine in [here, there] {
-      expect ok("{machine} list").lines()[1..] == ["R21   ok     truck:1      40  pine     km4"]
-    }
-
-    expect run_command("{here} sync {there}") == synced(there, "")
-  })
-}
-
-test "a deletion that was synced to a copy of the directory draws the warning" with scenarios {
-  with_pine(fleet: two_machines, scene: () => {
-    copy_replica("truck", "backup")
-    _ = ok("fwd delete R21")
-    _ = ok("fwd sync backup")
-    _ = ok("truck edit R21 --volume 40")
-    expect run_command("truck sync fwd") == synced("fwd", warning("R21", "truck"))
-  })
-}
-
-test "a restored replica that catches up first draws no warning" with scenarios {
-  with_pine(fleet: two_machines, scene: () => {
-    copy_replica("truck", "backup")
-    _ = ok("fwd delete R21")
-    _ = ok("fwd sync truck")
-    copy_replica("backup", "truck")
-    _ = ok("truck sync fwd")
-    add_named("truck", "R21")
-    _ = ok("truck sync fwd")
-    for machine in ["fwd", "truck"] { expect ok("{machine} list").contains("R21   ok     truck:1") }
-  })
-}
-
-test "a pile that really is new draws the warning too, with its whole name" with scenarios {
-  name = each("A7", "A\"å\"".repeat(1000))
-  with_pine(fleet: two_machines, scene: () => {
-    edit_deleted_pile()
-    add_named("truck", "'{name}'")
-    expect run_command("truck sync fwd")
-      == synced("fwd", warning(name, "truck") + warning("R21", "truck"))
-  })
-}
-
-test "a restored replica's edit of a pile that's still there is just a conflict" with scenarios {
-  with_pine(fleet: two_machines, scene: () => {
-    copy_replica("truck", "backup")
-    _ = ok("fwd edit R21 --volume 60")
-    _ = ok("fwd sync truck")
-    copy_replica("backup", "truck")
-    _ = ok("truck edit R21 --volume 40")
-    expect ok("truck sync fwd") == "synced with fwd: 1 conflict\n"
-  })
-}
-
-test "a restored replica's edit against a marker is just a conflict" with scenarios {
-  with_fleet(() => {
-    add_pine()
-    _ = ok("fwd sync truck")
-    edit_deleted_pile()
-    expect ok("truck sync fwd") == "synced with fwd: 1 conflict\n"
-  })
-}
-
-test "a warning names the machine that made the edit, and not one that passed it on"
-    with scenarios {
-  with_fleet(() => {
-    add_pine()
-    _ = ok("fwd sync truck")
-    edit_deleted_pile(told: ["truck", "saw"])
-    expect run_command("saw sync truck") == synced("truck", warning("R21", "truck"))
-    expect run_command("fwd sync saw") == synced("saw", warning("R21", "truck"))
-  })
-}
-
-test "warnings are in order of pile and then of machine" with scenarios {
-  command = each("fwd sync truck", "truck sync fwd")
-  with_fleet(() => {
-    add_pine()
-    for machine in ["saw", "truck"] { copy_replica(machine, "{machine}-copy") }
-    for other in ["saw-copy", "truck-copy"] { _ = ok("fwd sync {other}") }
-
-    // Now fwd believes that the others have seen the pine. Each adds q without it, and the truck
-    // holds its own first.
-    for name in ["q", "Z"] { add_named("truck", name) }
-    add_named("saw", "q")
-    _ = ok("truck sync saw")
-    expect run_command(command).stderr
-      == warning("Z", "truck") + warning("q", "saw") + warning("q", "truck")
-  })
-}
-
-// Knowing of one of two deletions is enough.
-test "an edit that replaces the only marker left draws no warning" with scenarios {
-  with_pine(() => {
-    copy_replica("saw", "saw-backup")
-    edit_deleted_pile(told: ["truck", "saw"])
-    _ = ok("truck delete R21")
-    copy_replica("truck", "copy")
-    _ = ok("fwd sync copy")
-
-    // Only a resolution replaces a marker.
-    copy_replica("saw-backup", "saw")
-    run_all(["saw edit R21 --volume 1", "truck sync saw"])
-    _ = ok("truck resolve R21 --keep saw:1 --drop truck:2")
-    expect run_command("truck sync fwd") == synced("fwd", "")
-    expect rows("fwd") == ["R21 ok truck:3 1 pine km4"]
-  })
-}
-
-test "a refused sync warns of nothing" with scenarios {
-  with_pine(fleet: two_machines, scene: () => {
-    copy_replica("truck", "backup")
-    run_all(["truck add A7 --location km1 --species fir --volume 1", "fwd delete R21"])
-    _ = ok("fwd sync truck")
-    copy_replica("backup", "truck")
-    _ = ok("truck edit R21 --volume 40")
-    reason =
-      "they disagree about the edits of truck, whose replica was restored, copied or made again"
-    expect run_command(each("truck sync fwd", "fwd sync truck"))
-      == failure(1, "can't sync: {reason}")
-  })
-}
-
-test "wherever a sync is killed, it has warned before it changed either replica" with scenarios {
-  command = each("truck sync fwd", "fwd sync truck")
-  with_pine(fleet: two_machines, scene: () => {
-    edit_deleted_pile()
-    before = (read_file_bytes("fwd/replica"), read_file_bytes("truck/replica"))
-    outcome = run_paused(command, each(1..=max_operations), () => scenarios.kill())
-    if outcome.stderr != warning("R21", "truck") {
-      expect (read_file_bytes("fwd/replica"), read_file_bytes("truck/replica")) == before
-      expect run_command(command).stderr == warning("R21", "truck")
-    }
-  })
-}
-
-// Puts the replicas in the directories `here` and `there`, and syncs them.
-fn run_sync(ours: Replica, theirs: Replica) -> CommandResult {
-  main_host().run_function(() => {
-    for directory in ["here", "there"] { io.remove("./{directory}/replica") }
-    storage.create("here", ours)
-    storage.create("there", theirs)
-  })
-
-  run_command("here sync there")
-}
-
-test "whatever was restored, no deleted pile is back without a conflict or a warning"
-    with scenarios {
-  set_time_limit(120s)
-
-  // It takes more runs for a load to miss a marker that has gone.
-  (runs, has_loads) = each((300, false), (1500, true))
-  scenarios.run(main, autostart: false, () => {
-    var conflicts = 0, warnings = 0, warned_loads = 0
-    each_drawn_sync(runs, has_loads, (world, from, to) => {
-      for (pile, machine) in world.revived(from, to) {
-        for (here, there) in [(from, to), (to, from)] {
-          outcome = run_sync(world.replica(here), world.replica(there))
-          expect outcome.exit_code == 0
-          if ok("here show {pile}").contains("conflict") {
-            conflicts += 1
-          } else {
-            expect outcome.stderr.contains(warning(pile, machine))
-            warnings += 1
-            if ok("here show {pile}").contains("set the volume") { warned_loads += 1 }
-          }
-        }
-      }
-    })
-
-    expect conflicts > 0 and warnings > 0
-    expect (warned_loads > 0) == has_loads
-  })
 }
 
 const volume_needed =
@@ -599,17 +312,6 @@ test "a load conflicts with a deletion, and with a load on a new pile of that na
     ]
     if is_added_again { expected.insert(1, "R21 conflict fwd:4 35 pine km4") }
     for machine in ["fwd", "truck"] { expect rows(machine) == expected }
-  })
-}
-
-test "a load that missed a deletion whose marker has gone draws the warning" with scenarios {
-  with_pine(() => {
-    copy_replica("truck", "backup")
-    run_all(["fwd delete R21", "fwd sync truck", "fwd sync saw"])
-    copy_replica("backup", "truck")
-    _ = ok("truck haul R21 --volume 40")
-    expect run_command("truck sync fwd") == synced("fwd", warning("R21", "truck"))
-    for machine in ["fwd", "truck"] { expect rows(machine) == ["R21 ok truck:1 60 pine km4"] }
   })
 }
 
@@ -767,65 +469,7 @@ test "show takes each version in turn, and orders a machine's loads by number" w
   })
 }
 
-test "a load that puts a deleted pile back doesn't bring the loads that it missed" with scenarios {
-  with_pine(() => {
-    copy_replica("truck", "backup")
-    run_all(["fwd stack R21 --volume 18", "fwd delete R21", "fwd sync truck", "fwd sync saw"])
-    copy_replica("backup", "truck")
-    _ = ok("truck haul R21 --volume 40")
-    expect run_command("truck sync fwd") == synced("fwd", warning("R21", "truck"))
-    expect ok("fwd stack R21 --volume 5") == "stacked 5 on R21, now 65\n"
-  })
-}
-
-// The exact repeat is the limit of rule 9 in NOTES.md.
-test "a load that reuses a number is refused, unless it's an exact repeat" with scenarios {
-  (load, exit_code) =
-    each(("haul R21 --volume 40", 0), ("haul R21 --volume 41", 1), ("stack R21 --volume 40", 1))
-  with_pine(() => {
-    copy_replica("truck", "backup")
-    run_all(["truck haul R21 --volume 40", "truck sync fwd"])
-    copy_replica("backup", "truck")
-    _ = ok("truck {load}")
-    expect run_command("truck sync fwd").exit_code == exit_code
-    expect rows("fwd") == ["R21 ok truck:1 60 pine km4"]
-  })
-}
-
-test "a pile that the first release saved takes loads" with scenarios {
-  with_fleet(fleet: "a,b,c", scene: () => {
-    put_earlier_file("a", first_release_file)
-    run_all(["a resolve p --keep a:3 --drop b:1", "a sync c"])
-    run_all(["a stack p --volume 18", "c haul p --volume 40", "a sync c"])
-    expect rows("c") == ["p ok a:6,c:1 18.5 pine km4"]
-  })
-}
-
-// The last release before renames wrote this for fwd, once the truck had hauled 40 from R12.
-const file_with_load =
-  "hXoVbbeuyw/Y7PZiQ1IxMqEDfFOLZyz1wcclg1AdDivqoIOLZ2+iLPWBeuJDAQAAg29HTnNTohqghgFE"
-    + "cGluZUNrbTQAwRE/GUCcYIF64kMBAAECAIGzLGPqAaXKvcpA6gGxnJ+EgWqXY0Nmd2RDc2F3RXRydWNr"
-    + "owF64kMBAAFDAQAAQwEAAQOGNSQ="
-
-// Leaves `file_with_load` on fwd. The others have its pile, but not its load.
-fn put_earlier_load() {
-  add_as_earlier_release("R12", Pile { location: "km4", species: "pine", volume: 100 })
-  run_all(["fwd sync saw", "fwd sync truck"])
-  put_earlier_file("fwd", file_with_load)
-}
-
-test "a load that an earlier release saved syncs, and an exact repeat of it is still one load"
-    with scenarios {
-  is_repeated = each(false, true)
-  with_fleet(() => {
-    put_earlier_load()
-    if is_repeated { _ = ok("truck haul R12 --volume 40") }
-    expect ok("truck sync fwd") == "synced with fwd: 0 conflicts\n"
-    expect rows("truck") == ["R12 ok truck:1 60 pine km4"]
-  })
-}
-
-fn expect_sync(here: Str, there: Str, conflicts: Str) {
+pub fn expect_sync(here: Str, there: Str, conflicts: Str) {
   expect ok("{here} sync {there}") == "synced with {there}: {conflicts}\n"
   expect ok("{here} list") == ok("{there} list")
 }
@@ -1103,42 +747,8 @@ test "two independent adds of a renamed pile's old name conflict" with scenarios
   })
 }
 
-test "a rename that missed a deletion whose marker has gone draws the warning, by the new name"
-    with scenarios {
-  with_pine(fleet: two_machines, scene: () => {
-    edit_deleted_pile()
-    add_named("truck", "S1")
-    _ = ok("truck rename R21 Z9")
-    expect run_command("truck sync fwd")
-      == synced("fwd", warning("S1", "truck") + warning("Z9", "truck"))
-    expect rows("fwd") == ["S1 ok truck:2 1 fir km1", "Z9 ok truck:3 40 pine km4"]
-  })
-}
-
-test "a warning doesn't give a name that the deletion had replaced" with scenarios {
-  with_pine(() => {
-    copy_replica("truck", "truck-backup")
-    run_all(["fwd rename R21 R12", "fwd sync saw"])
-    copy_replica("saw", "saw-backup")
-    run_all(["fwd delete R12", "fwd sync truck", "fwd sync saw"])
-    for machine in ["saw", "truck"] { copy_replica("{machine}-backup", machine) }
-    _ = ok("truck haul R21 --volume 40")
-    expect_sync("truck", "saw", "1 conflict")
-    expect run_command("truck sync fwd") == synced("fwd", warning("R21", "truck"))
-    expect rows("fwd") == ["R21 ok truck:1 60 pine km4"]
-  })
-}
-
-test "a pile that an earlier release saved can be renamed" with scenarios {
-  with_fleet(() => {
-    put_earlier_load()
-    run_all(["fwd rename R12 R21", "fwd sync saw"])
-    expect rows("saw") == ["R21 ok fwd:2 60 pine km4"]
-  })
-}
-
 // Adds a pile with the pine's name.
-fn add_birch(machine: Str, volume: Int) {
+pub fn add_birch(machine: Str, volume: Int) {
   _ = ok("{machine} add R21 --location km9 --species birch --volume {volume}")
 }
 
@@ -1299,74 +909,5 @@ test "a marker stays for as long as it conflicts with another pile" with scenari
         expect ok("{machine} list") == ""
       }
     }
-  })
-}
-
-// The last release that took two adds of one name for one pile wrote this for fwd, once it had
-// added 100 m³ as R21.
-const file_with_typo =
-  "hXoVbbeuyw/Y7PZiQ1IyMaEEfFOLZ32SLPXBb6KDb0dOc1OiGqCGAURwaW5lQ2ttNIF64kMBAADgAACBsyxj6gGr"
-    + "gBPIQECBapdjQ2Z3ZENzYXdFdHJ1Y2ujAXriQwEAAEMAAABDAAAAeguQ1Q=="
-
-// Then fwd synced with both, renamed R21 to R12 and told the truck. Each added an R21 and an R30,
-// the truck deleted its R21, fwd renamed its R30 to R31, and they synced again.
-const file_with_reused_names =
-  "hXoVbbeuyw/Y7PZoQ1IyMaEEfFOLZ32SLPXBb6KDb0dOc1OiGqCGAURwaW5lQ2ttNIF64kMCAACC9yHfMAFDUjEy"
-    + "AEdmd2Q6M8KgoQR8U4tnfZIs9cFvooNvR05zU6IZWBtFYmlyY2hDa205gXriQwMAAIL3Id8wAUNSMjEAQ1IzMKIE"
-    + "fFOLZ32SLPXBb6KDb0dOc1OiGegDRWJpcmNoQ2ttOYF64kMFAACC9yHfMAFDUjMxAMFvooNvR05zU6IZ0AdFYmly"
-    + "Y2hDa205gXriQwIAA+ACSXRydWNrOjHCoKEEfFOLZ32SLPXAu9CBeuJDAgACgvch3zABQ1IyMQIAgbMsY+oFq4AT"
-    + "yGVsp5b0qtP/VL1qLzu6Fi1A6gNpPoKJ+ayBnmpDKeCBapdjQ2Z3ZENzYXdFdHJ1Y2ujAXriQwUAA0MBAABDBQAD"
-    + "Mm1sHA=="
-
-// Gives fwd an earlier release's file, which it passes on to the others.
-fn share_earlier_file(base64: Str) {
-  put_earlier_file("fwd", base64)
-  run_all(["fwd sync truck", "fwd sync saw"])
-}
-
-test "names that an earlier release reused list the same rows as they did there" with scenarios {
-  with_fleet(() => {
-    share_earlier_file(file_with_reused_names)
-    for machine in ["fwd", "saw", "truck"] {
-      expect rows(machine) == [
-        "R12 ok fwd:2 100 pine km4",
-        "R21 ok fwd:3 7 birch km9",
-        "R31 conflict fwd:5 1 birch km9",
-        "R31 conflict truck:3 2 birch km9 (named R30)",
-      ]
-    }
-  })
-}
-
-test "a new pile isn't taken for a deleted one that an earlier release added" with scenarios {
-  with_fleet(() => {
-    share_earlier_file(file_with_typo)
-    run_all(["fwd delete R21", "truck delete R21"])
-    add_birch("fwd", 7)
-    expect_sync("truck", "fwd", "0 conflicts")
-    expect rows("truck") == ["R21 ok fwd:3 7 birch km9"]
-  })
-}
-
-test "a pile that an earlier release added stays known, however it's changed" with scenarios {
-  change = each("edit", "haul")
-  (deleter, row) = each(("fwd", "R12 ok truck:1 1 fir km1"), ("truck", "R12 ok fwd:3 50 pine km4"))
-  with_fleet(() => {
-    share_earlier_file(file_with_typo)
-    run_all(["fwd {change} R21 --volume 50", "fwd rename R21 R12"])
-    add_named("truck", "R12")
-    _ = ok("{deleter} delete R12")
-    expect_sync("truck", "fwd", "0 conflicts")
-    expect rows("truck") == [row]
-  })
-}
-
-test "a deletion conflicts with an independent add by an earlier release" with scenarios {
-  deleter = each("fwd", "truck")
-  with_fleet(() => {
-    put_earlier_file("fwd", file_with_typo)
-    add_birch("truck", 8)
-    _ = ok("{deleter} delete R21")
-    expect_sync("truck", "fwd", "1 conflict")
   })
 }
