@@ -43,3 +43,15 @@ grep -q 'warning: R12' err
 "$PROGRAM" closed sync backup 2>&-
 "$PROGRAM" full sync backup 2> /dev/full
 for copy in closed full; do "$PROGRAM" $copy list | grep -q '^R12  *ok  *truck:3  *40 '; done
+
+# A change is saved even if its confirmation can't be written, and the message says so.
+mkdir lost
+cd lost
+for machine in fwd saw truck; do "$PROGRAM" $machine init $machine --fleet fwd,saw,truck; done
+"$PROGRAM" fwd add R21 --location km4 --species pine --volume 100
+for other in saw truck; do "$PROGRAM" fwd sync $other; done
+code=0
+"$PROGRAM" truck haul R21 --volume 40 > /dev/full 2> err || code=$?
+[ "$code" = 3 ]
+grep -q '^piles: the command finished, but its output was lost' err
+"$PROGRAM" truck list | grep -q '^R21  *ok  *truck:1  *60 '

@@ -1,6 +1,6 @@
 // The names and volumes that a driver can enter.
 import server/scenarios { CommandResult, run_command }
-import ../main { add_pine, failure, ok, with_fleet }
+import ../main { add_pine, failure, ok, with_fleet, with_pine }
 
 test "a bad value is refused" with scenarios {
   with_fleet(() => {
@@ -93,6 +93,20 @@ test "a volume that's too large is refused as that" with scenarios {
     }
 
     expect ok("{volume_commands[0]} --volume 9223372036854775.807") == "added R21\n"
+  })
+}
+
+test "a volume that's too small is refused by its own command's limit" with scenarios {
+  with_pine(() => {
+    expect run_command("fwd edit R21 --volume=-1")
+      == failure(2, "--volume: can't be negative (see --help)")
+    for option in ["--volume=-1", "--volume 0", "--volume=-1e20"] {
+      expect run_command("fwd haul R21 {option}")
+        == failure(2, "--volume: has to be above zero (see --help)")
+    }
+
+    expect run_command("fwd edit R21 --volume 99999999999999999.1234") == too_large
+    expect ok("fwd haul R21 --volume 1.5e1") == "hauled 15 from R21, now 85\n"
   })
 }
 

@@ -1,6 +1,8 @@
 // How long a deletion's marker stays (rules 3 and 4).
 import server/scenarios { run_command }
-import ../main { add_pine, add_twice_and_delete, failure, ok, rows, run_all, with_fleet, with_pine }
+import ../main {
+  add_birch, add_pine, add_twice_and_delete, failure, ok, rows, run_all, with_fleet, with_pine,
+}
 
 test "status shows a marker until the absent machine has been back" with scenarios {
   with_fleet(() => {
@@ -34,6 +36,26 @@ test "a renamed pile's marker has its new name, and goes like any other" with sc
     expect ok("saw show R12").contains("R12   deleted  fwd:3")
     _ = ok("truck sync saw")
     expect ok("truck list") == "" and not ok("truck status").contains("marker")
+  })
+}
+
+test "two deleted piles of one name each have their marker" with scenarios {
+  with_fleet(() => {
+    add_pine()
+    _ = ok("fwd delete R21")
+    add_birch("fwd", 7)
+    _ = ok("fwd delete R21")
+    expect ok("fwd list") == ""
+    expect ok("fwd status").ends_with("the marker for R21 is waiting for saw, truck\n".repeat(2))
+    expect ok("fwd show R21") == """
+      PILE  STATE    VERSION  VOLUME  SPECIES  LOCATION
+      R21   deleted  fwd:2         -  -        (deleted)
+      R21   deleted  fwd:4         -  -        (deleted)
+
+      fwd:2 has the vector fwd=2 saw=0 truck=0
+      fwd:4 has the vector fwd=4 saw=0 truck=0
+
+      """
   })
 }
 

@@ -1,7 +1,7 @@
 // Replicas that were restored from a backup or made again. Their warnings are in warnings.tests.
 import server/scenarios { run_command }
 import ../main {
-  add_pine, copy_replica, failure, ok, rows, run_all, warning, with_fleet, with_pine,
+  add_pine, copy_replica, expect_sync, failure, ok, rows, run_all, warning, with_fleet, with_pine,
 }
 
 test "a replica that was lost is made again, and catches up by a sync" with scenarios {
@@ -66,5 +66,17 @@ test "a load that reuses a number is refused, unless it's an exact repeat" with 
     _ = ok("truck {load}")
     expect run_command("truck sync fwd").exit_code == exit_code
     expect rows("fwd") == ["R21 ok truck:1 60 pine km4"]
+  })
+}
+
+test "a restore swallows a whole run of loads that are repeated exactly" with scenarios {
+  with_pine(() => {
+    copy_replica("truck", "backup")
+    for is_restored in [false, true] {
+      if is_restored { copy_replica("backup", "truck") }
+      for _ in 0..3 { _ = ok("truck haul R21 --volume 10") }
+      expect_sync("truck", "fwd", "0 conflicts")
+      expect rows("truck") == ["R21 ok truck:3 70 pine km4"]
+    }
   })
 }

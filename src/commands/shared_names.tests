@@ -49,6 +49,52 @@ test "two drivers who each keep a different pile of one name lose neither" with 
   })
 }
 
+test "a resolution makes an edit even for a pile that was already deleted" with scenarios {
+  with_fleet(() => {
+    add_twice_and_delete()
+    run_all(["truck sync fwd", "fwd resolve R21 --keep fwd:1 --drop truck:2"])
+    expect rows("fwd") == ["R21 ok fwd:2 7 birch km9"]
+    expect ok("fwd status").contains("fwd is known to have seen fwd=3 saw=0 truck=2\n")
+    expect ok("fwd status").lines()[4..] == ["the marker for R21 is waiting for saw, truck"]
+  })
+}
+
+test "a resolution of three piles makes an edit for each, and the kept one's first" with scenarios {
+  with_fleet(() => {
+    for (machine, volume) in [("fwd", 7), ("saw", 8), ("truck", 9)] { add_birch(machine, volume) }
+    for other in ["saw", "truck"] { expect_sync("fwd", other, "1 conflict") }
+    expect rows("fwd") == [
+      "R21 conflict fwd:1 7 birch km9",
+      "R21 conflict saw:1 8 birch km9",
+      "R21 conflict truck:1 9 birch km9",
+    ]
+
+    _ = ok("fwd resolve R21 --keep saw:1 --drop fwd:1 --drop truck:1 --location km5")
+    expect rows("fwd") == ["R21 ok fwd:2 8 birch km5"]
+    expect ok("fwd status").contains("fwd is known to have seen fwd=4 saw=1 truck=1\n")
+    expect ok("fwd status").count("the marker for R21 ") == 2
+  })
+}
+
+test "a kept pile takes back its old name, and the other's marker keeps the shared one"
+    with scenarios {
+  with_pine(() => {
+    run_all(["fwd rename R21 R12", "fwd delete R12", "truck haul R21 --volume 40"])
+    _ = ok("fwd add R12 --location km9 --species birch --volume 7")
+    expect_sync("truck", "fwd", "1 conflict")
+    expect rows("truck") == [
+      "R12 conflict fwd:3 - - (deleted)",
+      "R12 conflict fwd:4 7 birch km9",
+      "R12 conflict truck:1 60 pine km4 (named R21)",
+    ]
+
+    expect ok("truck resolve R12 --keep truck:1 --drop fwd:3 --drop fwd:4")
+      == "resolved R12, now named R21\n"
+    expect rows("truck") == ["R21 ok truck:2 60 pine km4"]
+    expect ok("truck status").ends_with("the marker for R12 is waiting for fwd, saw\n")
+  })
+}
+
 test "an edit of a deleted pile isn't hidden by the pile that took its name" with scenarios {
   with_pine(() => {
     run_all(["fwd add R12 --location km5 --species spruce --volume 30", "fwd sync saw"])

@@ -114,6 +114,17 @@ test "a warning names the machine that made the edit, and not one that passed it
   })
 }
 
+test "a replica that's made again can be warned of its own old pile as it catches up"
+    with scenarios {
+  with_fleet(() => {
+    add_pine()
+    run_all(["fwd sync saw", "truck add R30 --location km9 --species birch --volume 7"])
+    run_all(["new init fwd --fleet fwd,saw,truck", "new sync truck"])
+    expect run_command("new sync saw") == synced("saw", warning("R21", "fwd"))
+    expect rows("new") == ["R21 ok fwd:1 100 pine km4", "R30 ok truck:1 7 birch km9"]
+  })
+}
+
 test "warnings are in order of pile and then of machine" with scenarios {
   command = each("fwd sync truck", "truck sync fwd")
   with_fleet(() => {
