@@ -1,16 +1,25 @@
 // Wood that's stacked on a pile or hauled from it, and what that adds up to.
+import ./edit_ids { EditId }
 import ./piles { CubicMeters, Pile, Volume }
 import ./version_vector { Vector }
 
 pub type LoadVolume = CubicMeters where it > 0, "has to be above zero"
 pub type Movement = stacked(LoadVolume) | hauled(LoadVolume)
 
-// `number` is the load's place among its machine's edits.
+// It's saved with the two parts of its EditId as its own fields.
 pub data Load { machine: Size, number: Size, movement: Movement }
+
+pub fn Load.new(id: EditId, movement: Movement) -> Load {
+  Load { machine: id.machine, number: id.number, movement }
+}
+
+pub fn Load.id(self) -> EditId { EditId { machine: @machine, number: @number } }
 
 // An `add`, `edit`, `rename` or `resolve` that gave a pile values. Its vector tells it from every
 // other one.
 pub data Entry { author: Size, vector: Vector, pile: Pile }
+
+pub fn Entry.id(self) -> EditId { EditId(@author, @vector) }
 
 // An entry, and the loads that count on it.
 pub data Tally { entry: Entry, loads: List<Load> }

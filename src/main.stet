@@ -12,7 +12,7 @@ import ./piles { Line, Patch, Pile, TrimmedLine }
 import ./replica { Mismatch, Replica, Warning, sync_warnings }
 import ./report
 import ./storage { Unusable }
-import ./versions { Branch, branches }
+import ./versions { Branch, branch_label, branches }
 
 // Keeps one machine's replica of the fleet's log piles, in the directory DIR.
 data Options { directory: cli.File, command: Command }
@@ -121,8 +121,8 @@ spec fn Command.means(self, name: Str, change: Change, replica: Replica) -> Bool
 
 spec fn Choice.means(self, chosen: Resolution, replica: Replica) -> Bool {
   chosen.patch == Patch { location: @location, species: @species, volume: @volume.map(volume_of) }
-    and replica.branch_name(chosen.kept) == @keep
-    and every branch in chosen.dropped { @drop.has(replica.branch_name(branch)) }
+    and branch_label(chosen.kept, replica.fleet) == @keep
+    and every branch in chosen.dropped { @drop.has(branch_label(branch, replica.fleet)) }
 }
 
 spec fn was_opened(path: Path, directory: io.Folder) -> Bool {
@@ -279,7 +279,7 @@ fn resolution(replica: Replica, name: Str, choice: Choice) -> Resolution {
 
 fn labeled_branch(replica: Replica, name: Str, label: Str) -> Branch {
   branches(names.versions_of(replica, names.shown_keys(replica, name)))
-      .first_where(branch => replica.branch_name(branch) == label)
+      .first_where(branch => branch_label(branch, replica.fleet) == label)
     else fail Refusal.unknown_version
 }
 

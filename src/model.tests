@@ -8,7 +8,7 @@ import ./names
 import ./piles { CubicMeters, Line, Patch, Pile }
 import ./replica { Replica }
 import ./report
-import ./versions { branches, is_conflict, tally_of }
+import ./versions { branch_label, branches, is_conflict, tally_of }
 
 const max_machines = 5
 type FleetSize = Int where 1 <= it <= max_machines
@@ -335,7 +335,7 @@ fn World.resolve(edit self, machine: Int, name: PileName, choice: Int) {
   if dropped.is_empty() { return }
 
   kept = dropped.remove(choice % dropped.size)
-  label = @replicas[machine].branch_name(kept)
+  label = branch_label(kept, @replicas[machine].fleet)
   versions = @model.listed_versions(machine, name)
   ids = versions.first_where(version => @model.row(version).name == label) else []
   carried = @model.carried(ids)
@@ -365,13 +365,12 @@ fn World.is_settled(self, machine: Int, name: PileName) -> Bool {
 
 fn rows(replica: Replica, key: Str) -> List<Row> {
   branches(replica.versions_of(key)).map(branch => {
-    tally = tally_of(branch) else return Row { name: replica.branch_name(branch) }
-    entry = tally.entry
+    tally = tally_of(branch) else return Row { name: branch_label(branch, replica.fleet) }
     Row {
-      name: replica.branch_name(branch),
-      entry: replica.edit_label(entry.author, entry.vector.counts[entry.author]),
+      name: branch_label(branch, replica.fleet),
+      entry: tally.entry.id().label(replica.fleet),
       liters: tally.liters(),
-      loads: tally.loads.map(load => replica.edit_label(load.machine, load.number)),
+      loads: tally.loads.map(load => load.id().label(replica.fleet)),
     }
   })
 }

@@ -3,6 +3,7 @@
 // A replica files a pile under a key that outlasts any rename. No driver can give a pile a name
 // that's in use, but a sync can bring together two piles that got one name independently.
 import ./changes { Change, Refusal }
+import ./edit_ids { EditId }
 import ./piles { Line, Patch }
 import ./replica { Replica }
 import ./versions { Version, is_conflict, is_deleted, net_liters, pile_name }
@@ -278,8 +279,8 @@ fn name_after(replica: Replica, key: Line, name: Line, change: Change) -> Line {
 // Returns a key that no other pile has ever had, whatever its name.
 fn new_key(replica: Replica) -> Line {
   // No other machine will choose this edit's label, and no driver can enter the space at its end.
-  number = replica.seen().counts[replica.machine] + 1
-  var key: Line = "{replica.edit_label(replica.machine, number)}\u{a0}"
+  id = EditId(replica.machine, replica.seen().advanced(replica.machine))
+  var key: Line = "{id.label(replica.fleet)}\u{a0}"
   while replica.piles.has(key) { key = "{key}\u{a0}" }
   key
 }

@@ -1,23 +1,15 @@
 // Where a pile began, which tells whether a change to another pile was made knowing of it.
-import ./version_vector { Vector }
+import ./edit_ids { EditId }
 import ./versions { Version }
-
-// `number` is the edit's place among its machine's edits.
-pub data EditId { machine: Size, number: Size }
 
 // Whoever has seen one of these edits knows of the pile. That's just its add, unless an earlier
 // release made it without recording that. Its first versions that are still known then stand in.
 pub type Origin = List<EditId>
 
-fn EditId.new(machine: Size, vector: Vector) -> EditId {
-  EditId { machine, number: vector.counts[machine] }
-}
-
 // Returns the earliest edits of the pile that its versions tell of.
 pub fn earliest_edits(held: [Version]) -> Origin {
-  held.map(version => match version.content {
-    :loaded(loading) => EditId(loading.entry.author, loading.entry.vector)
-    else => EditId(version.author, version.vector)
+  held.map(version => {
+    if version.content is :loaded(loading) { loading.entry.id() } else { version.id() }
   })
 }
 
@@ -25,7 +17,7 @@ pub fn earliest_edits(held: [Version]) -> Origin {
 // A version knows all that the ones that it replaced did.
 pub fn knew_of(held: [Version], other: [Version], other_origin: [EditId]) -> Bool {
   held.any(version => {
-    other_origin.any(id => version.vector.counts[id.machine] >= id.number)
+    other_origin.any(id => id.is_counted_by(version.vector))
       or other.any(known => has_seen(version, known))
   })
 }

@@ -1,9 +1,10 @@
 // One machine's copy of the piles, as a plain value.
 import bytes { Bytes }
 import ./changes { Change }
+import ./edit_ids { EditId }
 import ./fleet { Fleet }
 import ./history { History, checksum }
-import ./origins { EditId, Origin, earliest_edits, knew_of }
+import ./origins { Origin, earliest_edits, knew_of }
 import ./piles { Line }
 import ./version_vector { Vector }
 import ./versions {
@@ -141,20 +142,6 @@ fn Replica.deleted_keys_by_name(self) -> Map<Line, List<Line>> {
   }
 
   found
-}
-
-// Names a version by its machine and that machine's count of edits, as in "crane:7".
-pub fn Replica.label(self, version: Version) -> Text {
-  @edit_label(version.author, version.vector.counts[version.author])
-}
-
-pub fn Replica.edit_label(self, machine: Size, number: Size) -> Text {
-  "{@fleet.names[machine]}:{number}"
-}
-
-// Names a branch by its parts, as in "fwd:2,truck:1".
-pub fn Replica.branch_name(self, parts: [Version]) -> Text {
-  parts.map(part => @label(part)).join(",")
 }
 
 // Makes the change as this machine's next edit. The pile keeps its name unless `name` is given.

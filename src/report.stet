@@ -6,7 +6,9 @@ import ./names
 import ./piles { Line }
 import ./replica { Mismatch, Replica, Warning }
 import ./version_vector { Vector }
-import ./versions { Branch, Version, branches, is_conflict, is_deleted, pile_name, tally_of }
+import ./versions {
+  Branch, Version, branch_label, branches, is_conflict, is_deleted, pile_name, tally_of,
+}
 
 // Confirms a change to the pile `name`, which now has the versions `held` under `key`.
 pub fn confirmation(name: Str, change: Change, key: Line, held: [Version]) -> Text {
@@ -50,7 +52,8 @@ pub fn pile_details(replica: Replica, keys: [Line]) -> Text {
   var text = pile_table(replica, piles) + "\n"
   for (_, branch) in branches_of(piles) {
     for part in branch {
-      text.add("{replica.label(part)} has the vector {vector_text(replica, part.vector)}\n")
+      label = part.id().label(replica.fleet)
+      text.add("{label} has the vector {vector_text(replica, part.vector)}\n")
     }
 
     if tally_of(branch) is some(tally) and not tally.loads.is_empty() {
@@ -63,10 +66,10 @@ pub fn pile_details(replica: Replica, keys: [Line]) -> Text {
 
 fn tally_lines(replica: Replica, tally: Tally) -> Text {
   entry = tally.entry
-  label = replica.edit_label(entry.author, entry.vector.counts[entry.author])
+  label = entry.id().label(replica.fleet)
   var text = "{label} set the volume to {volume_text(entry.pile.volume.units)}\n"
   for load in tally.loads {
-    text.add("{replica.edit_label(load.machine, load.number)} {movement_text(load.movement)}\n")
+    text.add("{load.id().label(replica.fleet)} {movement_text(load.movement)}\n")
   }
 
   text
@@ -158,7 +161,7 @@ fn branches_of(namesakes: [Listed]) -> List<(Listed, Branch)> {
     for branch in take branches(pile.held) { found.push((pile, branch)) }
   }
 
-  found.sort_by(((_, branch)) => (branch[0].author, branch[0].vector.counts[branch[0].author]))
+  found.sort_by(((_, branch)) => branch[0].id())
   found
 }
 
@@ -169,7 +172,7 @@ fn pile_table(replica: Replica, piles: [Listed]) -> Text {
   for namesakes in by_name(piles) {
     for (pile, branch) in branches_of(namesakes) {
       tally = tally_of(branch)
-      cells: List<Text> = [pile.name, state(namesakes, tally), replica.branch_name(branch)]
+      cells: List<Text> = [pile.name, state(namesakes, tally), branch_label(branch, replica.fleet)]
       rows.push(cells + content_cells(tally, name_note(pile, branch)))
     }
   }

@@ -261,10 +261,7 @@ fn World.check_loads(self, directory: Directory, name: PileName) {
     expect tally.loads.size == expected.size
     for id in expected {
       expect @edits[@edits[id].on else panic("it's a load")].version.entry() == tally.entry
-      expect tally.loads.any(load => {
-        directory.replica.edit_label(load.machine, load.number)
-          == directory.replica.label(@edits[id].version)
-      })
+      expect tally.loads.any(load => load.id() == @edits[id].version.id())
     }
 
     counted.add_all(expected)

@@ -1,5 +1,7 @@
 // The versions of one pile, and which of them survive when two replicas meet.
 import bytes { Bytes }
+import ./edit_ids { EditId }
+import ./fleet { Fleet }
 import ./loads { Entry, Load, Movement, Tally }
 import ./piles { Line, Pile }
 import ./version_vector { Vector }
@@ -26,6 +28,8 @@ pub data Version {
 }
 
 pub Version is Bytes
+
+pub fn Version.id(self) -> EditId { EditId(@author, @vector) }
 
 // What a version calls its pile, and how many times that had changed.
 pub data Naming { name: Line, renames: Size }
@@ -129,6 +133,11 @@ fn Version.adds_up_with(self, other: Version) -> Bool {
 // What a driver sees as one version: an entry, a marker, or all of the latest loads on one entry.
 pub type Branch = List<Version>
 
+// Returns what a driver calls a branch with these parts, as in "fwd:2,truck:1".
+pub fn branch_label(parts: [Version], fleet: Fleet) -> Text {
+  parts.map(part => part.id().label(fleet)).join(",")
+}
+
 pub spec fn are_in_one_branch(first: Version, second: Version) -> Bool {
   first == second or are_loads_on_one_entry(first, second)
 }
@@ -191,8 +200,7 @@ fn Version.loads(self) -> List<Load> {
   claim result == loads_of(self)
 
   :loaded(loading) = @content else return []
-  loading.earlier
-    + [Load { machine: @author, number: @vector.counts[@author], movement: loading.movement }]
+  loading.earlier + [Load(@id(), loading.movement)]
 }
 
 // Returns the entry of these versions, and each of their loads once, by machine and then by number.
@@ -206,7 +214,7 @@ pub fn tally_of(parts: [Version]) -> Tally? {
 
   entry = try (try parts.first()).entry()
   var loads = Set.of(parts.flat_map(part => part.loads())).keys()
-  loads.sort_by(load => (load.machine, load.number))
+  loads.sort_by(load => load.id())
   proof adds_up_to_net(loads, parts)
   Tally { entry, loads }
 }
