@@ -9,10 +9,11 @@ import ./entered { EnteredLoad, EnteredVolume, load_volume_of, volume_of }
 import ./fleet { Fleet, InvalidFleet, MachineName }
 import ./names
 import ./piles { Line, Patch, Pile, TrimmedLine }
-import ./replica { Mismatch, Replica, Warning, sync_warnings }
+import ./replica { Mismatch, Replica }
 import ./report
 import ./storage { Unusable }
 import ./versions { Branch, branch_label, branches }
+import ./warnings { Warning, sync_warnings }
 
 // Keeps one machine's replica of the fleet's log piles, in the directory DIR.
 data Options { directory: cli.File, command: Command }

@@ -4,11 +4,12 @@ import ./changes { Change }
 import ./loads { Movement, Tally, volume_text }
 import ./names
 import ./piles { Line }
-import ./replica { Mismatch, Replica, Warning }
+import ./replica { Mismatch, Replica }
 import ./version_vector { Vector }
 import ./versions {
   Branch, Version, branch_label, branches, is_conflict, is_deleted, pile_name, tally_of,
 }
+import ./warnings { Warning }
 
 // Confirms a change to the pile `name`, which now has the versions `held` under `key`.
 pub fn confirmation(name: Str, change: Change, key: Line, held: [Version]) -> Text {

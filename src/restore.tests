@@ -6,8 +6,9 @@ import ./changes { Change, Resolution }
 import ./fleet { Fleet }
 import ./loads { Movement }
 import ./piles { CubicMeters, Line, Patch, Pile }
-import ./replica { Mismatch, Replica, sync_warnings }
+import ./replica { Mismatch, Replica }
 import ./versions { Version, branches, is_conflict, is_deleted, tally_of }
+import ./warnings { sync_warnings }
 
 const max_machines = 4
 type FleetSize = Int where 2 <= it <= max_machines

@@ -9,7 +9,8 @@
 import bytes
 import crc
 import io { Folder }
-import ./replica { Replica, Warning, sync_warnings }
+import ./replica { Replica }
+import ./warnings { Warning, sync_warnings }
 
 pub table Problem | message: Str {
   no_replica      | "there's no replica here"

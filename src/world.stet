@@ -9,8 +9,9 @@ import ./changes { Change }
 import ./fleet { Fleet }
 import ./loads { Load }
 import ./piles { Line }
-import ./replica { Replica, Suspect, is_current, is_merged, is_spent }
+import ./replica { Replica, is_current, is_merged, is_spent }
 import ./versions { Version, are_loads_on_one_entry, is_conflict, is_counted, is_deleted, loads_of }
+import ./warnings { Suspect }
 
 pub type World {
   pub readonly replicas: List<Replica>,
