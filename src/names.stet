@@ -3,7 +3,6 @@
 // A replica files a pile under a key that outlasts any rename. No driver can give a pile a name
 // that's in use, but a sync can bring together two piles that got one name independently.
 import ./changes { Change, Refusal }
-import ./edit_ids { EditId }
 import ./piles { Line, Patch }
 import ./replica { Replica }
 import ./versions { Version, is_conflict, is_deleted, net_liters, pile_name }
@@ -172,7 +171,7 @@ pub fn apply(edit replica: Replica, name: Line, change: Change) -> Line {
   keys = listed_keys(replica, name)
   if keys.size > 1 { return keep_one(edit replica, name, keys, change) }
 
-  key = keys.first() else new_key(replica)
+  key = keys.first() else replica.new_key()
   replica.apply(key, change, name_after(replica, key, name, change))
   key
 }
@@ -274,15 +273,6 @@ fn name_after(replica: Replica, key: Line, name: Line, change: Change) -> Line {
   kept = resolution.kept.first() else return name
   if kept.content is :deleted { return name }
   if listed_keys(replica, kept.name(key)).is_empty() { kept.name(key) } else { name }
-}
-
-// Returns a key that no other pile has ever had, whatever its name.
-fn new_key(replica: Replica) -> Line {
-  // No other machine will choose this edit's label, and no driver can enter the space at its end.
-  id = EditId(replica.machine, replica.seen().advanced(replica.machine))
-  var key: Line = "{id.label(replica.fleet)}\u{a0}"
-  while replica.piles.has(key) { key = "{key}\u{a0}" }
-  key
 }
 
 // `now` is a new entry, with the location, the species and the whole sum that `was` had.

@@ -1,60 +1,89 @@
 import ./changes { Refusal, Resolution }
+import ./names
 import ./piles { Patch, Pile }
 import ./versions { Content }
 
 const pine = Pile { location: "km 4", species: "pine", volume: 50 }
 
+// Today an add gives its pile a key of its own. Earlier releases used the name as the key, so two
+// adds of one name made one pile. Replicas still hold and receive what they wrote.
+pub type Release = current | earlier
+
+// Adds a pile as the release would, and returns its key.
+pub fn add_by(release: Release, edit replica: Replica, name: Line, pile: Pile) -> Line {
+  if release is :current { return names.apply(edit replica, name, :add(pile)) }
+
+  replica.apply(name, :add(pile))
+  name
+}
+
 fn new_replica(machine: Size) -> Replica { Replica.new(Fleet.parse("a,b,c"), machine) }
 
-fn Replica.contents(self, name: Str) -> List<Content> {
-  @versions_of(name).map(version => version.content)
+fn Replica.change(edit self, name: Line, change: Change) {
+  _ = names.apply(edit self, name, change)
+}
+
+fn Replica.contents(self, key: Line) -> List<Content> {
+  @versions_of(key).map(version => version.content)
+}
+
+// Returns the replicas a, b and c, which all have a pile named p, and that pile's key. Unless a
+// test gives the release that added it, the test runs for each.
+fn fleet_with_pile(release: Release? = none) -> (Replica, Replica, Replica, Line) {
+  var a = new_replica(0), b = new_replica(1), c = new_replica(2)
+  key = add_by(release else each(Release.all), edit a, "p", pine)
+  b.receive(a)
+  c.receive(a)
+  (a, b, c, key)
 }
 
 test "an edit changes only the fields that it gives" {
   var b = new_replica(1)
-  b.apply("p", :add(pine))
-  b.apply("p", :update(Patch { volume: 40 }))
-  expect b.contents("p") == [:pile(Pile { location: "km 4", species: "pine", volume: 40 })]
-  expect b.versions_of("p")[0].vector.counts == [0, 2, 0]
+  key = add_by(each(Release.all), edit b, "p", pine)
+  b.change("p", :update(Patch { volume: 40 }))
+  expect b.contents(key) == [:pile(Pile { location: "km 4", species: "pine", volume: 40 })]
+  expect b.versions_of(key)[0].vector.counts == [0, 2, 0]
 }
 
-test "a deletion leaves a marker, and frees the name" {
-  var a = new_replica(0)
-  a.apply("p", :add(pine))
-  expect a.apply("p", :add(pine)) fails Refusal.exists
+test "a deletion leaves a marker, which a new pile of that name leaves alone" {
+  var (a, _, _, key) = fleet_with_pile()
+  expect a.change("p", :add(pine)) fails Refusal.exists
 
-  a.apply("p", :delete)
-  expect a.contents("p") == [:deleted]
+  a.change("p", :delete)
+  expect a.contents(key) == [:deleted]
 
-  a.apply("p", :add(pine))
-  expect a.contents("p") == [:pile(pine)]
+  new_key = add_by(:current, edit a, "p", pine)
+  expect a.contents(key) == [:deleted] and a.contents(new_key) == [:pile(pine)]
+}
+
+test "an earlier release's add replaces the marker of its name, even one that it had dropped" {
+  var (a, b, c, key) = fleet_with_pile(:earlier)
+  a.change("p", :delete)
+  is_dropped = each(false, true)
+  if is_dropped { b.receive(a) }
+  c.receive(if is_dropped { b } else { a })
+  expect c.piles.is_empty() == is_dropped
+
+  _ = add_by(:earlier, edit c, "p", pine)
+  a.receive(c)
+  expect a.contents(key) == [:pile(pine)] and c.contents(key) == [:pile(pine)]
 }
 
 test "a pile that's unknown or deleted can't be edited or deleted" {
-  var a = new_replica(0)
-  a.apply("gone", :add(pine))
-  a.apply("gone", :delete)
+  var (a, _, _, _) = fleet_with_pile()
+  a.change("p", :delete)
   change = each(Change.delete, Change.update(Patch { volume: 1 }))
-  expect a.apply(each("gone", "unknown"), change) fails Refusal.missing
-}
-
-// Returns the replicas a, b and c, which all have the pile p.
-fn fleet_with_pile() -> (Replica, Replica, Replica) {
-  var a = new_replica(0), b = new_replica(1), c = new_replica(2)
-  a.apply("p", :add(pine))
-  b.receive(a)
-  c.receive(a)
-  (a, b, c)
+  expect a.change(each("p", "unknown"), change) fails Refusal.missing
 }
 
 test "a conflict blocks every ordinary change" {
-  var (a, b, _) = fleet_with_pile()
-  a.apply("p", :update(Patch { volume: 40 }))
-  b.apply("p", :delete)
+  var (a, b, _, key) = fleet_with_pile()
+  a.change("p", :update(Patch { volume: 40 }))
+  b.change("p", :delete)
   a.receive(b)
-  expect a.contents("p") == [:pile(Pile { ..pine, volume: 40 }), :deleted]
-  expect a.apply("p", each(Change.delete, Change.update(Patch {}))) fails Refusal.in_conflict
-  expect a.apply("p", :add(pine)) fails Refusal.exists
+  expect a.contents(key) == [:pile(Pile { ..pine, volume: 40 }), :deleted]
+  expect a.change("p", each(Change.delete, Change.update(Patch {}))) fails Refusal.in_conflict
+  expect a.change("p", :add(pine)) fails Refusal.exists
 }
 
 test "only another machine of the same fleet is received" {
@@ -64,50 +93,40 @@ test "only another machine of the same fleet is received" {
 }
 
 test "a marker waits for an absent machine, and goes once that one is known to have seen it" {
-  var (a, b, c) = fleet_with_pile()
-  a.apply("p", :delete)
+  var (a, b, c, key) = fleet_with_pile()
+  a.change("p", :delete)
   b.receive(a)
   a.receive(b)
-  expect a.contents("p") == [:deleted] and b.contents("p") == [:deleted]
+  expect a.contents(key) == [:deleted] and b.contents(key) == [:deleted]
 
   // c returns with its old copy, which doesn't bring the pile back.
   b.receive(c)
-  expect b.contents("p") == [:deleted]
+  expect b.contents(key) == [:deleted]
 
   // c is the last to see the marker, and the news reaches a by way of b.
   c.receive(b)
   b.receive(c)
   expect c.piles.is_empty() and b.piles.is_empty()
   b.receive(a)
-  expect b.piles.is_empty() and a.contents("p") == [:deleted]
+  expect b.piles.is_empty() and a.contents(key) == [:deleted]
   a.receive(b)
   expect a.piles.is_empty()
 }
 
 test "a marker that's part of a conflict stays, though everyone has seen it" {
-  var (a, b, c) = fleet_with_pile()
-  a.apply("p", :delete)
-  c.apply("p", :update(Patch { volume: 40 }))
+  var (a, b, c, key) = fleet_with_pile()
+  a.change("p", :delete)
+  c.change("p", :update(Patch { volume: 40 }))
   b.receive(a)
   c.receive(b)
   a.receive(c)
-  expect a.contents("p") == [:deleted, :pile(Pile { ..pine, volume: 40 })]
-}
-
-test "a new pile with a forgotten name replaces the marker that others still hold" {
-  var (a, b, c) = fleet_with_pile()
-  a.apply("p", :delete)
-  b.receive(a)
-  c.receive(b)
-  c.apply("p", :add(pine))
-  a.receive(c)
-  expect a.contents("p") == [:pile(pine)]
+  expect a.contents(key) == [:deleted, :pile(Pile { ..pine, volume: 40 })]
 }
 
 test "an old backup doesn't bring a pile back, even after its marker has gone" {
-  var (a, b, c) = fleet_with_pile()
+  var (a, b, c, _) = fleet_with_pile()
   var backup = copy b
-  a.apply("p", :delete)
+  a.change("p", :delete)
   b.receive(a)
   c.receive(b)
   c.receive(backup)
@@ -116,9 +135,10 @@ test "an old backup doesn't bring a pile back, even after its marker has gone" {
 }
 
 test "an old backup doesn't bring a pile back beside a new one of the same name" {
-  var (a, b, c) = fleet_with_pile()
+  release = each(Release.all)
+  var (a, b, c, _) = fleet_with_pile(release)
   var backup = copy b
-  a.apply("p", :delete)
+  a.change("p", :delete)
   b.receive(a)
   c.receive(b)
   a.receive(c)
@@ -126,80 +146,87 @@ test "an old backup doesn't bring a pile back beside a new one of the same name"
   // This pile doesn't descend from the deleted one, since its machine has lost all record of that.
   var made_again = new_replica(2)
   oak = Pile { ..pine, species: "oak" }
-  made_again.apply("p", :add(oak))
+  new_key = add_by(release, edit made_again, "p", oak)
   a.receive(made_again)
 
   a.receive(backup)
   backup.receive(a)
-  expect a.contents("p") == [:pile(oak)] and backup.contents("p") == [:pile(oak)]
+  for replica in [a, backup] {
+    expect replica.piles.size == 1 and replica.contents(new_key) == [:pile(oak)]
+  }
 }
 
 test "a machine that's alone keeps no markers" {
   var only = Replica.new(Fleet.parse("only"), 0)
-  only.apply("p", :add(pine))
-  only.apply("p", :delete)
+  _ = add_by(each(Release.all), edit only, "p", pine)
+  only.change("p", :delete)
   expect only.piles.is_empty()
 }
 
 test "an edit that reuses a number is refused, even by way of another machine" {
-  var (a, b, c) = fleet_with_pile()
+  var (a, b, c, _) = fleet_with_pile()
   var restored = copy a
-  a.apply("p", :update(Patch { volume: 40 }))
+  a.change("p", :update(Patch { volume: 40 }))
   b.receive(a)
 
-  restored.apply("p", :update(Patch { volume: 30 }))
-  for extra in 0..each(0, 2) { restored.apply("q{extra}", :add(pine)) }
+  restored.change("p", :update(Patch { volume: 30 }))
+  for extra in 0..each(0, 2) { restored.change("q{extra}", :add(pine)) }
   c.receive(restored)
   expect b.receive(each(restored, c)) fails Mismatch.forked("a")
   expect c.receive(b) fails Mismatch.forked("a")
 }
 
 test "a resolution can't keep only some of the loads that add up" {
-  var (a, b, c) = fleet_with_pile()
-  a.apply("p", :load(:stacked(18)))
-  b.apply("p", :load(:hauled(40)))
-  c.apply("p", :delete)
+  var (a, b, c, key) = fleet_with_pile()
+  a.change("p", :load(:stacked(18)))
+  b.change("p", :load(:hauled(40)))
+  c.change("p", :delete)
   a.receive(b)
   a.receive(c)
 
-  held = copy a.versions_of("p")
+  held = copy a.versions_of(key)
   choice = Resolution { kept: held[..1], dropped: [held[1..]] }
-  expect a.apply("p", :resolve(choice)) fails Refusal.unknown_version
+  expect a.change("p", :resolve(choice)) fails Refusal.unknown_version
 }
 
 test "a pile keeps a new name through loads, edits and its deletion" {
-  var (a, b, _) = fleet_with_pile()
-  a.apply("p", :update(Patch {}), name: "q")
+  var (a, b, _, key) = fleet_with_pile()
+  names.rename(edit a, "p", "q")
   b.receive(a)
   for change in [Change.load(:hauled(5)), :update(Patch { volume: 40 }), :delete] {
-    b.apply("p", change)
-    expect b.name_of("p") == "q"
+    b.change("q", change)
+    expect b.name_of(key) == "q"
   }
 }
 
 test "a conflict goes by the most renamed version's name, and then by the first in order" {
-  var (a, b, c) = fleet_with_pile()
-  a.apply("p", :update(Patch {}), name: "y")
-  b.apply("p", :update(Patch {}), name: "x")
-  c.apply("p", :load(:hauled(5)))
+  var (a, b, c, key) = fleet_with_pile()
+  names.rename(edit a, "p", "y")
+  names.rename(edit b, "p", "x")
+  c.change("p", :load(:hauled(5)))
   c.receive(a)
-  expect c.name_of("p") == "y"
+  expect c.name_of(key) == "y"
 
   c.receive(b)
-  expect c.name_of("p") == "x"
+  expect c.name_of(key) == "x"
 
-  a.apply("p", :update(Patch {}), name: "z")
+  names.rename(edit a, "y", "z")
   c.receive(a)
-  expect c.name_of("p") == "z"
+  expect c.name_of(key) == "z"
 }
 
 test "a rename that reuses a number is refused, unless it gives the same name" {
-  var (a, b, _) = fleet_with_pile()
+  var (a, b, _, _) = fleet_with_pile()
   var restored = copy a
-  a.apply("p", :update(Patch {}), name: "q")
+  names.rename(edit a, "p", "q")
   b.receive(a)
 
   name: Line = each("p", "q", "r")
-  restored.apply("p", :update(Patch {}), name)
+  if name == "p" {
+    restored.change("p", :update(Patch {}))
+  } else {
+    names.rename(edit restored, "p", name)
+  }
+
   expect (b.mismatch(restored) is none) == (name == "q")
 }

@@ -1,6 +1,9 @@
 // Drawn runs in which replicas are restored from backups or made again at any moment, and drivers
 // go on editing without waiting to catch up. What the fleet knows of a machine is then wrong, so
 // these check for the harm that must still never happen. They use no vectors and no checksums.
+//
+// Piles are filed under their first names here, as earlier releases filed them, whose edits a
+// replica may still receive. So every add of a name is to one pile. model.tests has today's adds.
 import random
 import ./changes { Change, Resolution }
 import ./fleet { Fleet }
@@ -67,8 +70,7 @@ fn World.step(edit self, step: Step) {
   for name in PileName.all { @check(@directories[machine], name) }
 }
 
-// Makes one of the changes that the pile's state allows. An add reuses the key, as it did in
-// earlier releases, whose edits a replica may still receive.
+// Makes one of the changes that the pile's state allows.
 fn World.change(edit self, machine: Int, name: PileName, choice: Int) {
   held = @replica(machine).versions_of(name.name)
 

@@ -1,17 +1,23 @@
 import system { FakeDisk }
 import ./changes { Refusal }
 import ./fleet { Fleet }
+import ./names
 import ./piles { Pile }
+import ./replica { Release, add_by }
 
 with Fs, Disk, FileInfo, FileControl = FakeDisk.new()
 
 const pine = Pile { location: "km 4", species: "pine", volume: 50.125 }
 
+// It has a live pile and a deleted one from each release.
 fn sample() -> Replica {
   var replica = Replica.new(Fleet.parse("a,b"), 1)
-  replica.apply("kept", :add(pine))
-  replica.apply("gone", :add(pine))
-  replica.apply("gone", :delete)
+  for release in Release.all {
+    _ = add_by(release, edit replica, "kept {release.name}", pine)
+    _ = add_by(release, edit replica, "gone", pine)
+    _ = names.apply(edit replica, "gone", :delete)
+  }
+
   replica
 }
 
@@ -23,7 +29,10 @@ test "a replica reads back as it was saved" {
 
 test "a refused change leaves the replica as it was" {
   create("d", sample())
-  expect update(open("d"), (edit replica) => replica.apply("gone", :delete)) fails Refusal.missing
+  expect update(open("d"), (edit replica) => {
+    _ = names.apply(edit replica, "gone", :delete)
+  }) fails Refusal.missing
+
   expect load(open("d")) == sample()
 }
 
@@ -68,11 +77,11 @@ fn try_sync(is_from_a: Bool) {
 test "a sync never passes on an edit that a power cut could take from its author" {
   create("a", Replica.new(Fleet.parse("a,b"), 0))
   create("b", Replica.new(Fleet.parse("a,b"), 1))
-  update(open("b"), (edit replica) => replica.apply("first", :add(pine)))
+  update(open("b"), (edit replica) => { _ = names.apply(edit replica, "first", :add(pine)) })
 
   // This is what an edit leaves if it's killed just after its rename.
   var edited = load(open("b"))
-  edited.apply("second", :add(pine))
+  _ = names.apply(edit edited, "second", :add(pine))
   io.save("b/new", encode(edited))
   io.rename("b/new", "b/replica", durable: false)
 
@@ -90,8 +99,11 @@ test "a sync that's cut off never records that the other side has what it lacks"
   try_sync(each(true, false))
   Disk.restart(each(0..10))
   expect load(open("a")).seen().covers(load(open("b")).seen_by[0])
-  expect load(open("b")).piles.has("gone") or load(open("a")).seen() == sample().seen()
+  expect load(open("b")).piles == sample().piles or load(open("a")).seen() == sample().seen()
 
   sync_paths("a", "b")
-  expect load(open("a")).piles.keys() == ["kept"] and load(open("b")).piles.keys() == ["kept"]
+  for replica in [load(open("a")), load(open("b"))] {
+    expect replica.piles.keys().map(key => "{replica.name_of(key)}")
+      == ["kept current", "kept earlier"]
+  }
 }

@@ -18,13 +18,13 @@ pub data Loading { entry: Entry, earlier: List<Load>, movement: Movement }
 // calls a version is a Branch, which may have several of these.
 //
 // `vector` counts all the edits that the author's machine had seen, of any pile, with this one.
-// Counts for each pile would start again once its marker had gone, and a new pile of the same name
-// would then look older than a marker that another machine still holds.
+// So it also tells which other piles the author knew of, and can be compared with what a replica
+// has seen even when that has no record of the pile left.
 pub data Version {
   author: Size,
   vector: Vector,
   content: Content,
-  naming: Frozen<Naming>? = none,  // Without one, the pile's name is its key.
+  naming: Frozen<Naming>? = none,  // Earlier releases added piles with none, and the name as key.
 }
 
 pub Version is Bytes

@@ -11,27 +11,47 @@ const pile_count = 100_000
 const load_count = 20_000
 const reuse_count = 20_000
 
-// One machine edits a tenth of the piles, and another deletes those and another tenth.
-fn make_replicas() {
-  fleet = Fleet.parse(List.filled_by(machines, machine => "m{machine.zero_pad(2)}").join(","))
-  var first = Replica.new(fleet, 0), second = Replica.new(fleet, 1)
-  for pile in 0..pile_count {
-    first.apply("p{pile}", :add(Pile {
-      location: "Mill road km {pile}",
-      species: "pine",
-      volume: 50,
-    }))
+const pine = Pile { location: "Mill road km 4", species: "pine", volume: 50 }
+
+fn new_replica(machine: Size) -> Replica {
+  names = List.filled_by(machines, each => "m{each.zero_pad(2)}")
+  Replica.new(Fleet.parse(names.join(",")), machine)
+}
+
+// Adds a pile, and returns its key. Piles are changed by key here, since finding each one by its
+// name would take too long.
+fn add(edit replica: Replica, name: Line) -> Line {
+  key = replica.new_key()
+  replica.apply(key, :add(pine), name)
+  key
+}
+
+// Adds the piles p0, p1 and so on, and returns their keys. The odd ones are filed under their
+// names, as earlier releases did it.
+fn add_piles(edit replica: Replica) -> List<Line> {
+  var keys = List<Line>()
+  for number in 0..pile_count {
+    key: Line = if number % 2 == 0 { replica.new_key() } else { "p{number}" }
+    replica.apply(key, :add(Pile { ..pine, location: "Mill road km {number}" }), "p{number}")
+    keys.push(key)
   }
 
+  keys
+}
+
+// One machine edits a tenth of the piles, and another deletes those and another tenth.
+fn make_replicas() {
+  var first = new_replica(0), second = new_replica(1)
+  keys = add_piles(edit first)
   second.receive(first)
-  for pile in 0..pile_count / 10 { first.apply("p{pile}", :update(Patch { volume: 40 })) }
-  for pile in 0..pile_count / 5 { second.apply("p{pile}", :delete) }
+  for key in keys[..pile_count / 10] { first.apply(key, :update(Patch { volume: 40 })) }
+  for key in keys[..pile_count / 5] { second.apply(key, :delete) }
   storage.create("first", first)
   storage.create("second", second)
 
   // A third has synced with an empty copy of the first, so all of the first's piles draw a warning.
-  var third = Replica.new(fleet, 2), copied = Replica.new(fleet, 0)
-  third.apply("q", :add(Pile { location: "km 4", species: "oak", volume: 7 }))
+  var third = new_replica(2), copied = new_replica(0)
+  _ = add(edit third, "q")
   copied.receive(third)
   third.receive(copied)
   storage.create("third", third)
@@ -41,28 +61,22 @@ fn make_replicas() {
 // Every machine makes its share of the loads on one pile, and then one more that knows of them all.
 // The first has also stacked on each of many other piles.
 fn make_loaded_replicas() {
-  fleet = Fleet.parse(List.filled_by(machines, machine => "m{machine.zero_pad(2)}").join(","))
-  pile = Pile { location: "km 4", species: "pine", volume: 50 }
   largest = CubicMeters.units(Int.max_value())
-  var first = Replica.new(fleet, 0)
-  first.apply("busy", :add(pile))
+  var first = new_replica(0)
+  busy = add(edit first, "busy")
 
-  var others = List.filled_by(machines - 1, other => Replica.new(fleet, other + 1))
+  var others = List.filled_by(machines - 1, other => new_replica(other + 1))
   for loads in [load_count / machines, 1] {
     for edit other in others {
       other.receive(first)
-      for _ in 0..loads { other.apply("busy", :load(:stacked(largest))) }
+      for _ in 0..loads { other.apply(busy, :load(:stacked(largest))) }
     }
 
-    for _ in 0..loads { first.apply("busy", :load(:stacked(largest))) }
+    for _ in 0..loads { first.apply(busy, :load(:stacked(largest))) }
     for other in others { first.receive(other) }
   }
 
-  for number in 0..pile_count {
-    first.apply("p{number}", :add(pile))
-    first.apply("p{number}", :load(:stacked(18)))
-  }
-
+  for key in add_piles(edit first) { first.apply(key, :load(:stacked(18))) }
   storage.create("loaded", first)
   storage.create("behind", others[0])
 }
@@ -70,19 +84,13 @@ fn make_loaded_replicas() {
 // One machine renames every pile, while another adds piles under a tenth of the new names and hauls
 // from another tenth.
 fn make_renamed_replicas() {
-  fleet = Fleet.parse(List.filled_by(machines, machine => "m{machine.zero_pad(2)}").join(","))
-  pile = Pile { location: "km 4", species: "pine", volume: 50 }
-  var first = Replica.new(fleet, 0), second = Replica.new(fleet, 1)
-  for number in 0..pile_count { first.apply("p{number}", :add(pile)) }
-
+  var first = new_replica(0), second = new_replica(1)
+  keys = add_piles(edit first)
   second.receive(first)
-  for number in 0..pile_count {
-    first.apply("p{number}", :update(Patch {}), name: "r{number}")
-  }
-
+  for number, key in keys { first.apply(key, :update(Patch {}), name: "r{number}") }
   for number in 0..pile_count / 10 {
-    second.apply("r{number}", :add(pile))
-    second.apply("p{pile_count / 10 + number}", :load(:hauled(5)))
+    _ = add(edit second, "r{number}")
+    second.apply(keys[pile_count / 10 + number], :load(:hauled(5)))
   }
 
   storage.create("renamed", first)
@@ -92,14 +100,11 @@ fn make_renamed_replicas() {
 // One machine adds every pile, while another adds and deletes piles of those names, and then one
 // name over and over.
 fn make_reused_replicas() {
-  fleet = Fleet.parse(List.filled_by(machines, machine => "m{machine.zero_pad(2)}").join(","))
-  pile = Pile { location: "km 4", species: "pine", volume: 50 }
-  var first = Replica.new(fleet, 0), second = Replica.new(fleet, 1)
-  for number in 0..pile_count { first.apply("first {number}", :add(pile), name: "p{number}") }
+  var first = new_replica(0), second = new_replica(1)
+  _ = add_piles(edit first)
   for number in 0..pile_count {
-    name: Line = if number < pile_count - reuse_count { "p{number}" } else { "p0" }
-    second.apply("second {number}", :add(pile), name)
-    second.apply("second {number}", :delete)
+    key = add(edit second, if number < pile_count - reuse_count { "p{number}" } else { "p0" })
+    second.apply(key, :delete)
   }
 
   storage.create("adder", first)

@@ -3,6 +3,7 @@ import codec
 import server/scenarios { main_host, write_file }
 import ../main { add_birch, add_named, add_pine, expect_sync, ok, rows, run_all, with_fleet }
 import ../piles { Line, Pile }
+import ../replica { add_by }
 import ../storage
 
 fn put_earlier_file(directory: Str, base64: Str) {
@@ -12,7 +13,9 @@ fn put_earlier_file(directory: Str, base64: Str) {
 // Adds a pile on fwd as earlier releases did, which filed it under its name.
 fn add_as_earlier_release(name: Line, pile: Pile) {
   main_host().run_function(() => {
-    storage.update(storage.open("fwd"), (edit replica) => replica.apply(name, :add(pile)))
+    storage.update(storage.open("fwd"), (edit replica) => {
+      _ = add_by(:earlier, edit replica, name, pile)
+    })
   })
 }
 

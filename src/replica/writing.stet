@@ -1,6 +1,15 @@
 // Records this machine's own edits.
 part of replica
 
+// Returns a key that no other pile has ever had, whatever its name.
+pub fn Replica.new_key(self) -> Line {
+  // No other machine will choose this edit's label, and no driver can enter the space at its end.
+  id = EditId(@machine, @seen().advanced(@machine))
+  var key: Line = "{id.label(@fleet)}\u{a0}"
+  while @piles.has(key) { key = "{key}\u{a0}" }
+  key
+}
+
 // Makes the change as this machine's next edit. The pile keeps its name unless `name` is given.
 pub fn Replica.apply(edit self, key: Line, change: Change, name: Line? = none) {
   claim succeeds == change.is_allowed((old self).versions_of(key))
