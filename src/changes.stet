@@ -6,13 +6,7 @@ import ./versions {
   is_split, net_liters, tally_of,
 }
 
-pub type Change =
-  | add(Pile)
-  | update(Patch)
-  | delete
-  | resolve(Resolution)
-  | load(Movement)
-  | discard  // Leaves only a new marker, when a conflict between piles of one name is resolved.
+pub type Change = add(Pile) | update(Patch) | delete | resolve(Resolution) | load(Movement)
 
 // It names every version, since a sync may have brought another one since the driver looked.
 pub data Resolution { kept: Branch, dropped: List<Branch>, patch: Patch = Patch {} }
@@ -41,7 +35,6 @@ pub spec fn Change.is_allowed(self, current: [Version]) -> Bool {
     :update(patch) => is_there and not is_split(current) and can_patch(current, patch)
     :delete | :load(_) => is_there and not is_split(current)
     :resolve(resolution) => is_there and is_split(current) and resolution.settles(current)
-    :discard => current.size > 0
   }
 }
 
@@ -68,7 +61,7 @@ pub spec fn Change.asks_for(self, content: Content, current: [Version]) -> Bool 
   match self {
     :add(pile) => content is :pile(added) and added == pile
     :update(patch) => is_patched(content, current, patch)
-    :delete | :discard => content is :deleted
+    :delete => content is :deleted
     :resolve(resolution) => is_patched(content, resolution.kept, resolution.patch)
     :load(movement) => content is :loaded(loading)
       and loading.movement == movement
@@ -96,14 +89,14 @@ pub fn Change.applied_to(self, current: [Version]) -> Content {
   claim if succeeds { @asks_for(result, current) }
 
   // A conflict ends only by a resolution that names each of its versions.
-  claim if succeeds and is_conflict(current) and self is not :discard {
+  claim if succeeds and is_conflict(current) {
     self is :resolve(resolution)
       and every version in current { resolution.kept.has(version) or resolution.drops(version) }
   }
 
   // Nothing is deleted unless the driver asks for that.
   claim if succeeds and result is :deleted {
-    self is :delete | :discard or (self is :resolve(resolution) and is_deleted(resolution.kept))
+    self is :delete or (self is :resolve(resolution) and is_deleted(resolution.kept))
   }
 
   match self {
@@ -120,10 +113,6 @@ pub fn Change.applied_to(self, current: [Version]) -> Content {
     :load(movement) => {
       tally = only_tally(current)
       :loaded(Frozen.of(Loading { entry: tally.entry, earlier: tally.loads, movement }))
-    }
-    :discard => {
-      if current.is_empty() { fail Refusal.missing }
-      :deleted
     }
   }
 }

@@ -126,8 +126,6 @@ pub fn in_conflict(replica: Replica) -> Set<Str> {
 
 // Makes the change to the pile that has this name, and returns its key.
 pub fn apply(edit replica: Replica, name: Line, change: Change) -> Line {
-  proved require change is not :discard
-
   claim if fails { identical(replica, old replica) }
 
   // A free name only takes an add, which makes a pile of its own.
@@ -168,11 +166,26 @@ pub fn apply(edit replica: Replica, name: Line, change: Change) -> Line {
 
   claim if succeeds { is_well_named(replica, old replica, result, name, change) }
 
+  // A conflict ends only by a resolution that names each of its versions.
+  claim every key, held in (old replica).piles {
+    every version in held {
+      not is_conflict(held)
+        or replica.versions_of(key).has(version)
+        or (change is :resolve(choice) and (choice.kept.has(version) or choice.drops(version)))
+    }
+  }
+
+  // The pile isn't deleted unless the driver asks for that.
+  claim if succeeds and is_deleted(replica.versions_of(result)) {
+    change is :delete or (change is :resolve(choice) and is_deleted(choice.kept))
+  }
+
   keys = listed_keys(replica, name)
   if keys.size > 1 { return keep_one(edit replica, name, keys, change) }
 
   key = keys.first() else replica.new_key()
-  replica.apply(key, change, name_after(replica, key, name, change))
+  content = change.applied_to(replica.versions_of(key))
+  replica.write(key, content, name_after(replica, key, name, change))
   key
 }
 
@@ -240,15 +253,7 @@ fn keep_one(edit replica: Replica, name: Line, keys: [Line], change: Change) -> 
     else panic("a resolution keeps one of the versions")
 
   // The kept pile needs an edit too, or two drivers who kept different ones would lose both.
-  share: Change = match content {
-    :deleted => :discard
-    :pile(pile) if not is_conflict(replica.versions_of(kept)) => {
-      :update(Patch { location: pile.location, species: pile.species, volume: pile.volume })
-    }
-    else => change
-  }
-
-  replica.apply(kept, share, name_after(replica, kept, name, change))
+  replica.write(kept, content, name_after(replica, kept, name, change))
   spec settled = replica
   for at, key in keys {
     invariant every other: Line {
@@ -259,7 +264,7 @@ fn keep_one(edit replica: Replica, name: Line, keys: [Line], change: Change) -> 
       }
     }
 
-    if key != kept { replica.apply(key, :discard) }
+    if key != kept { replica.write(key, :deleted) }
   }
 
   kept
@@ -317,5 +322,9 @@ pub fn rename(edit replica: Replica, name: Line, new_name: Line) {
 
   if not listed_keys(replica, new_name).is_empty() { fail Refusal.exists }
 
-  replica.apply(key, :update(Patch {}), new_name) catch :volume_needed { fail Refusal.edit_needed }
+  content = Change.update(Patch {}).applied_to(replica.versions_of(key)) catch :volume_needed {
+    fail Refusal.edit_needed
+  }
+
+  replica.write(key, content, new_name)
 }

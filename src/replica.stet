@@ -3,14 +3,13 @@
 part replica/writing, replica/merging, replica/markers, replica/disputes
 
 import bytes { Bytes }
-import ./changes { Change }
 import ./edit_ids { EditId }
 import ./fleet { Fleet }
 import ./history { History, checksum }
 import ./origins { Origin, earliest_edits, knew_of }
 import ./piles { Line }
 import ./version_vector { Vector }
-import ./versions { Version, is_conflict, is_deleted, merge, next_naming, pile_name }
+import ./versions { Content, Version, can_replace, is_deleted, merge, next_naming, pile_name }
 
 pub type Replica {
   pub readonly fleet: Fleet,

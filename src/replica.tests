@@ -1,7 +1,6 @@
-import ./changes { Refusal, Resolution }
+import ./changes { Change, Refusal, Resolution }
 import ./names
 import ./piles { Patch, Pile }
-import ./versions { Content }
 
 const pine = Pile { location: "km 4", species: "pine", volume: 50 }
 
@@ -13,7 +12,7 @@ pub type Release = current | earlier
 pub fn add_by(release: Release, edit replica: Replica, name: Line, pile: Pile) -> Line {
   if release is :current { return names.apply(edit replica, name, :add(pile)) }
 
-  replica.apply(name, :add(pile))
+  replica.write(name, :pile(pile))
   name
 }
 

@@ -129,7 +129,8 @@ fn World.write(
   new_name: Line? = none,
 ) {
   edit directory = @directories[machine]
-  directory.replica.apply(name.name, change, new_name)
+  content = change.applied_to(directory.replica.versions_of(name.name))
+  directory.replica.write(name.name, content, new_name)
   version = directory.replica.versions_of(name.name)[0]
   made = Edit { name, version, earlier: directory.received, on, counted }
   @edits.push_unique(made)

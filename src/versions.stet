@@ -224,6 +224,15 @@ pub spec fn is_counted(load: Load, parts: [Version]) -> Bool {
   any part in parts { loads_of(part).has(load) }
 }
 
+// Anything may take the place of the versions `held`, except that a load has to be made on their
+// entry, and carry all of their loads.
+pub spec fn can_replace(content: Content, held: [Version]) -> Bool {
+  :loaded(loading) = content else return true
+  held.size > 0
+    and (every version in held { version.entry() == loading.entry })
+    and every load: Load { loading.earlier.has(load) == is_counted(load, held) }
+}
+
 pub spec fn loads_of(version: Version) -> [Load] {
   :loaded(loading) = version.content else return []
   number = version.vector.counts.get(version.author) else return []

@@ -1,16 +1,18 @@
 // Proves the rules that are about a whole fleet. The command doesn't use this module.
 //
 // A World has one real Replica for each machine, in a fleet of any size. It starts empty, and only
-// changes by the real `apply` and `receive`, so its claims hold after any series of those. A sync
+// changes by the real `write` and `receive`, so its claims hold after any series of those. A sync
 // is three receives, and one that's cut off is fewer. No replica is ever restored or made again.
 part proofs/counts, proofs/held, proofs/counted
 
-import ./changes { Change }
 import ./fleet { Fleet }
 import ./loads { Load }
 import ./piles { Line }
 import ./replica { Replica, is_current, is_merged, is_spent }
-import ./versions { Version, are_loads_on_one_entry, is_conflict, is_counted, is_deleted, loads_of }
+import ./versions {
+  Content, Version, are_loads_on_one_entry, can_replace, is_conflict, is_counted, is_deleted,
+  loads_of,
+}
 import ./warnings { Suspect }
 
 pub type World {
@@ -44,21 +46,22 @@ pub fn World.new(fleet: Fleet, take pile: Line) -> World {
   World { replicas, pile, written: [], disputed_on: Set() }
 }
 
-// A driver changes any pile, and may give it a new name. A change by name is a series of these.
-pub fn World.change(edit self, machine: Size, key: Line, change: Change, name: Line? = none) {
+// A machine edits any pile, and may give it a new name. A driver's change is one or more of these.
+pub fn World.write(edit self, machine: Size, key: Line, content: Content, name: Line? = none) {
   require machine < @replicas.size
+  proved require can_replace(content, @replicas[machine].versions_of(key))
 
-  claim if succeeds and key == @pile {
+  claim if key == @pile {
     @written.last() is some(made)
       and @written == old @written + [made]
-      and change.asks_for(made.content, (old self).held_by(machine))
+      and made.content == content
       and made.vector == @replicas[machine].seen()
   } else {
     @written == old @written
   }
 
   var replica = copy @replicas[machine]
-  replica.apply(key, change, name)
+  replica.write(key, content, name)
   version = written_by(replica, key)
   proof change_keeps_counts(@replicas, @written, machine, replica, version)
   proof if key == @pile {

@@ -1,15 +1,20 @@
+import ./changes { Change }
 import ./piles { Patch, Pile }
 import ./versions { tally_of }
+
+fn World.change(edit self, machine: Size, change: Change) {
+  @write(machine, copy @pile, change.applied_to(@held_by(machine)))
+}
 
 // The rules would hold of a World in which nothing ever happened.
 test "a World reaches a conflict, and a marker's end" {
   var world = World(Fleet.parse("a,b"), "p")
-  world.change(0, "p", :add(Pile { location: "km 4", species: "pine", volume: 50 }))
+  world.change(0, :add(Pile { location: "km 4", species: "pine", volume: 50 }))
   world.send(0, 1)
-  world.change(0, "p", :delete)
+  world.change(0, :delete)
 
   is_edited = each(true, false)
-  if is_edited { world.change(1, "p", :update(Patch { volume: 40 })) }
+  if is_edited { world.change(1, :update(Patch { volume: 40 })) }
   world.send(0, 1)
   world.send(1, 0)
   for machine in 0..2 {
@@ -19,10 +24,10 @@ test "a World reaches a conflict, and a marker's end" {
 
 test "a World reaches loads that add up" {
   var world = World(Fleet.parse("a,b"), "p")
-  world.change(0, "p", :add(Pile { location: "km 4", species: "pine", volume: 100 }))
+  world.change(0, :add(Pile { location: "km 4", species: "pine", volume: 100 }))
   world.send(0, 1)
-  world.change(0, "p", :load(:stacked(18)))
-  world.change(1, "p", :load(:hauled(40)))
+  world.change(0, :load(:stacked(18)))
+  world.change(1, :load(:hauled(40)))
   world.send(0, 1)
   expect not is_conflict(world.held_by(1)) and tally_of(world.held_by(1))?.volume() == 78
 }

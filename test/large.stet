@@ -1,6 +1,7 @@
 // Runs each command of the built program on replicas far larger than a fleet would have.
 import error
 import exec
+import /src/changes { Change }
 import /src/fleet { Fleet }
 import /src/piles { CubicMeters, Line, Patch, Pile }
 import /src/replica { Replica }
@@ -18,11 +19,15 @@ fn new_replica(machine: Size) -> Replica {
   Replica.new(Fleet.parse(names.join(",")), machine)
 }
 
-// Adds a pile, and returns its key. Piles are changed by key here, since finding each one by its
-// name would take too long.
+// Changes a pile by its key, since finding each one by its name would take too long.
+fn apply(edit replica: Replica, key: Line, change: Change, name: Line? = none) {
+  replica.write(key, change.applied_to(replica.versions_of(key)), name)
+}
+
+// Returns the new pile's key.
 fn add(edit replica: Replica, name: Line) -> Line {
   key = replica.new_key()
-  replica.apply(key, :add(pine), name)
+  apply(edit replica, key, :add(pine), name)
   key
 }
 
@@ -32,7 +37,7 @@ fn add_piles(edit replica: Replica) -> List<Line> {
   var keys = List<Line>()
   for number in 0..pile_count {
     key: Line = if number % 2 == 0 { replica.new_key() } else { "p{number}" }
-    replica.apply(key, :add(Pile { ..pine, location: "Mill road km {number}" }), "p{number}")
+    apply(edit replica, key, :add(Pile { ..pine, location: "Mill road km {number}" }), "p{number}")
     keys.push(key)
   }
 
@@ -44,8 +49,8 @@ fn make_replicas() {
   var first = new_replica(0), second = new_replica(1)
   keys = add_piles(edit first)
   second.receive(first)
-  for key in keys[..pile_count / 10] { first.apply(key, :update(Patch { volume: 40 })) }
-  for key in keys[..pile_count / 5] { second.apply(key, :delete) }
+  for key in keys[..pile_count / 10] { apply(edit first, key, :update(Patch { volume: 40 })) }
+  for key in keys[..pile_count / 5] { apply(edit second, key, :delete) }
   storage.create("first", first)
   storage.create("second", second)
 
@@ -69,14 +74,14 @@ fn make_loaded_replicas() {
   for loads in [load_count / machines, 1] {
     for edit other in others {
       other.receive(first)
-      for _ in 0..loads { other.apply(busy, :load(:stacked(largest))) }
+      for _ in 0..loads { apply(edit other, busy, :load(:stacked(largest))) }
     }
 
-    for _ in 0..loads { first.apply(busy, :load(:stacked(largest))) }
+    for _ in 0..loads { apply(edit first, busy, :load(:stacked(largest))) }
     for other in others { first.receive(other) }
   }
 
-  for key in add_piles(edit first) { first.apply(key, :load(:stacked(18))) }
+  for key in add_piles(edit first) { apply(edit first, key, :load(:stacked(18))) }
   storage.create("loaded", first)
   storage.create("behind", others[0])
 }
@@ -87,10 +92,10 @@ fn make_renamed_replicas() {
   var first = new_replica(0), second = new_replica(1)
   keys = add_piles(edit first)
   second.receive(first)
-  for number, key in keys { first.apply(key, :update(Patch {}), name: "r{number}") }
+  for number, key in keys { apply(edit first, key, :update(Patch {}), name: "r{number}") }
   for number in 0..pile_count / 10 {
     _ = add(edit second, "r{number}")
-    second.apply(keys[pile_count / 10 + number], :load(:hauled(5)))
+    apply(edit second, keys[pile_count / 10 + number], :load(:hauled(5)))
   }
 
   storage.create("renamed", first)
@@ -104,7 +109,7 @@ fn make_reused_replicas() {
   _ = add_piles(edit first)
   for number in 0..pile_count {
     key = add(edit second, if number < pile_count - reuse_count { "p{number}" } else { "p0" })
-    second.apply(key, :delete)
+    apply(edit second, key, :delete)
   }
 
   storage.create("adder", first)

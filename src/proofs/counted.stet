@@ -64,12 +64,7 @@ proof fn change_carries_loads(was: Replica, pile: Str, written: [Version], made:
   require is_sound(was, pile, written) and is_next_edit(made, was)
   require every version in written { not version.vector.covers(made.vector) }
   require every version in written { carries_its_loads(version, written) }
-  require if made.content is :loaded(loading) {
-    held = was.versions_of(pile)
-    held.size > 0
-      and (every version in held { version.entry() == loading.entry })
-      and every load: Load { loading.earlier.has(load) == is_counted(load, held) }
-  }
+  require can_replace(made.content, was.versions_of(pile))
 
   claim every version in written + [made] { carries_its_loads(version, written + [made]) }
 
