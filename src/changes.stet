@@ -1,12 +1,18 @@
 // What a driver can do to a pile, and when it's refused.
 import ./loads { Load, Movement, Tally }
-import ./piles { Patch, Pile }
+import ./piles { Line, Patch, Pile }
 import ./versions {
   Branch, Content, Loading, Version, are_in_one_branch, is_conflict, is_counted, is_deleted,
   is_split, net_liters, tally_of,
 }
 
-pub type Change = add(Pile) | update(Patch) | delete | resolve(Resolution) | load(Movement)
+pub type Change =
+  | add(Pile)
+  | update(Patch)
+  | rename(new_name: Line)
+  | delete
+  | resolve(Resolution)
+  | load(Movement)
 
 // It names every version, since a sync may have brought another one since the driver looked.
 pub data Resolution { kept: Branch, dropped: List<Branch>, patch: Patch = Patch {} }
@@ -33,6 +39,7 @@ pub spec fn Change.is_allowed(self, current: [Version]) -> Bool {
   match self {
     :add(_) => not is_there
     :update(patch) => is_there and not is_split(current) and can_patch(current, patch)
+    :rename(_) => is_there and not is_split(current) and can_patch(current, Patch {})
     :delete | :load(_) => is_there and not is_split(current)
     :resolve(resolution) => is_there and is_split(current) and resolution.settles(current)
   }
@@ -61,6 +68,7 @@ pub spec fn Change.asks_for(self, content: Content, current: [Version]) -> Bool 
   match self {
     :add(pile) => content is :pile(added) and added == pile
     :update(patch) => is_patched(content, current, patch)
+    :rename(_) => is_patched(content, current, Patch {})
     :delete => content is :deleted
     :resolve(resolution) => is_patched(content, resolution.kept, resolution.patch)
     :load(movement) => content is :loaded(loading)
@@ -105,6 +113,11 @@ pub fn Change.applied_to(self, current: [Version]) -> Content {
       :pile(pile)
     }
     :update(patch) => :pile(patched(only_tally(current), patch))
+    :rename(_) => {
+      :pile(patched(only_tally(current), Patch {}) catch :volume_needed {
+        fail Refusal.edit_needed
+      })
+    }
     :delete => {
       _ = only_tally(current)
       :deleted
@@ -117,7 +130,8 @@ pub fn Change.applied_to(self, current: [Version]) -> Content {
   }
 }
 
-fn only_tally(current: [Version]) -> Tally {
+// Returns the values of a pile that's there and has no conflict.
+pub fn only_tally(current: [Version]) -> Tally {
   if is_conflict(current) { fail Refusal.in_conflict }
   tally_of(current) else fail Refusal.missing
 }

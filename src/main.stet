@@ -99,7 +99,13 @@ claim before storage.save(directory, replica) {
 }
 
 spec fn Command.changes_pile(self) -> Bool {
-  self is :add(_, _) | :update(_, _) | :stack(_, _) | :haul(_, _) | :delete(_) | :resolve(_, _)
+  self is :add(_, _)
+    | :update(_, _)
+    | :rename(_, _)
+    | :stack(_, _)
+    | :haul(_, _)
+    | :delete(_)
+    | :resolve(_, _)
 }
 
 // The command asks for this change to the pile `name`.
@@ -111,6 +117,7 @@ spec fn Command.means(self, name: Str, change: Change, replica: Replica) -> Bool
     :update(pile, NewValues { location, species, volume }) => pile == name
       and change is :update(patch)
       and patch == Patch { location, species, volume: volume.map(volume_of) }
+    :rename(pile, new_name) => pile == name and change is :rename(wanted) and wanted == new_name
     :stack(pile, load) => pile == name and change == :load(:stacked(load_volume_of(load.volume)))
     :haul(pile, load) => pile == name and change == :load(:hauled(load_volume_of(load.volume)))
     :delete(pile) => pile == name and change is :delete
@@ -145,25 +152,14 @@ spec fn was_just_saved(path: Path, replica: Replica) -> Bool {
 // Carries out the command, and returns what to print.
 fn run(directory: Path, command: Command) -> Text {
   // A change is made once, as the command gave it, to the replica that was read from the directory.
-  claim names.apply.calls.size + names.rename.calls.size <= 1
+  claim names.apply.calls.size <= 1
   claim before names.apply(replica, name, change) {
     command.means(name, change, replica) and was_just_loaded(directory, replica)
-  }
-
-  claim before names.rename(replica, name, new_name) {
-    command is :rename(pile, wanted)
-      and pile == name
-      and wanted == new_name
-      and was_just_loaded(directory, replica)
   }
 
   // It's confirmed only once the changed replica has been saved there.
   claim if succeeds and command.changes_pile() {
     any names.apply(changed, _, _) returned _ { was_just_saved(directory, changed) }
-  }
-
-  claim if succeeds and command is :rename(_, _) {
-    any names.rename(changed, _, _) returned _ { was_just_saved(directory, changed) }
   }
 
   claim if succeeds and command is :sync(other) {
@@ -202,7 +198,7 @@ fn run(directory: Path, command: Command) -> Text {
 
       change_pile(directory, name, _ => :update(patch))
     }
-    :rename(name, new_name) => rename_pile(directory, name, new_name)
+    :rename(name, new_name) => change_pile(directory, name, _ => :rename(new_name))
     :stack(name, load) =>
       change_pile(directory, name, _ => :load(:stacked(load_volume_of(load.volume))))
     :haul(name, load) =>
@@ -238,27 +234,19 @@ fn init(directory: Path, name: MachineName, options: Init) -> Text {
 fn read_replica(directory: Path) -> Replica { storage.load(storage.open(directory)) }
 
 // Returns what to print, once the change is saved.
-fn change_pile(directory: Path, name: Line, choose: fn(Replica) -> Change fails Refusal) -> Text {
+fn change_pile(directory: Path, name: Line, choose: fn(Replica) -> Change fails Refused) -> Text {
   var confirmation = ""
   storage.update(storage.open(directory), (edit replica) => {
     change = choose(replica)
-    key = names.apply(edit replica, name, change)
+    key = names.apply(edit replica, name, change) catch refusal {
+      pile = if change is :rename(new_name) and refusal is :exists { new_name } else { name }
+      fail Refused { pile, refusal }
+    }
+
     confirmation = report.confirmation(name, change, key, replica.versions_of(key))
-  }) catch Refusal(refusal) {
-    fail Refused { pile: name, refusal }
-  }
+  })
 
   confirmation
-}
-
-fn rename_pile(directory: Path, name: Line, new_name: Line) -> Text {
-  storage.update(storage.open(directory), (edit replica) => {
-    names.rename(edit replica, name, new_name)
-  }) catch Refusal(refusal) {
-    fail Refused { pile: if refusal is :exists { new_name } else { name }, refusal }
-  }
-
-  "renamed {name} to {new_name}\n"
 }
 
 fn resolution(replica: Replica, name: Str, choice: Choice) -> Resolution {
@@ -281,7 +269,7 @@ fn resolution(replica: Replica, name: Str, choice: Choice) -> Resolution {
 fn labeled_branch(replica: Replica, name: Str, label: Str) -> Branch {
   branches(names.versions_of(replica, names.shown_keys(replica, name)))
       .first_where(branch => branch_label(branch, replica.fleet) == label)
-    else fail Refusal.unknown_version
+    else fail Refused { pile: name, refusal: :unknown_version }
 }
 
 // This doesn't use the log, as `report_error` does, since that would cut a long name short.

@@ -238,13 +238,9 @@ fn World.rename(edit self, machine: Int, name: PileName, to: PileName) {
   is_allowed =
     @is_settled(machine, name) and carried is not none and @model.listed(machine, to).is_empty()
 
-  before = copy @replicas[machine]
-  names.rename(edit @replicas[machine], name.name, to.name) catch _ {
-    expect not is_allowed and @replicas[machine] == before
-    return
-  }
+  expect (@attempt(machine, name, :rename(to.name)) is not none) == is_allowed
+  if not is_allowed { return }
 
-  expect is_allowed
   @model.write(machine, @model.meant(machine, name), to, carried else :deletion)
 }
 

@@ -2,8 +2,8 @@
 //
 // A replica files a pile under a key that outlasts any rename. No driver can give a pile a name
 // that's in use, but a sync can bring together two piles that got one name independently.
-import ./changes { Change, Refusal }
-import ./piles { Line, Patch }
+import ./changes { Change, Refusal, only_tally }
+import ./piles { Line }
 import ./replica { Replica }
 import ./versions { Version, is_conflict, is_deleted, net_liters, pile_name }
 
@@ -136,10 +136,12 @@ pub fn apply(edit replica: Replica, name: Line, change: Change) -> Line {
       }
   }
 
-  // A pile with a name of its own takes what its state allows.
+  // A pile with a name of its own takes what its state allows, but no other pile's name.
   claim every key: Line {
     if is_only_one(old replica, key, name) {
-      succeeds == change.is_allowed((old replica).versions_of(key))
+      succeeds
+          == (change.is_allowed((old replica).versions_of(key))
+            and not wants_used_name(old replica, change))
         and if succeeds {
           result == key and is_changed(replica, old replica, key, change)
         }
@@ -164,7 +166,19 @@ pub fn apply(edit replica: Replica, name: Line, change: Change) -> Line {
     }
   }
 
-  claim if succeeds { is_well_named(replica, old replica, result, name, change) }
+  claim if succeeds {
+    every version in replica.versions_of(result) {
+      can_name(old replica, name, change, version.name(result))
+    }
+  }
+
+  // Rule 11. A rename changes none of the pile's values, and frees the old name. Only that pile has
+  // the new one.
+  claim if succeeds and change is :rename(new_name) {
+    has_same_values(replica.versions_of(result), (old replica).versions_of(result))
+      and is_only_one(replica, result, new_name)
+      and is_free(replica, name)
+  }
 
   // A conflict ends only by a resolution that names each of its versions.
   claim every key, held in (old replica).piles {
@@ -184,9 +198,18 @@ pub fn apply(edit replica: Replica, name: Line, change: Change) -> Line {
   if keys.size > 1 { return keep_one(edit replica, name, keys, change) }
 
   key = keys.first() else replica.new_key()
+  if change is :rename(new_name) and not listed_keys(replica, new_name).is_empty() {
+    _ = only_tally(replica.versions_of(key))  // If both names are at fault, the old one is given.
+    fail Refusal.exists
+  }
+
   content = change.applied_to(replica.versions_of(key))
   replica.write(key, content, name_after(replica, key, name, change))
   key
+}
+
+spec fn wants_used_name(replica: Replica, change: Change) -> Bool {
+  change is :rename(new_name) and not is_free(replica, new_name)
 }
 
 // The pile has just what the change asked for, as one edit by this machine.
@@ -215,15 +238,25 @@ spec fn is_settled(now: Replica, was: Replica, key: Line, kept: Line, change: Ch
     }
 }
 
+// `now` is a new entry, with the location, the species and the whole sum that `was` had.
+spec fn has_same_values(now: [Version], was: [Version]) -> Bool {
+  now is [written] and written.content is :pile(values) and every version in was {
+    version.entry() is some(entry)
+      and values.location == entry.pile.location
+      and values.species == entry.pile.species
+      and values.volume.units == entry.pile.volume.units + net_liters(was)
+  }
+}
+
 spec fn keeps_values(change: Change) -> Bool {
   change is :resolve(choice) and not is_deleted(choice.kept)
 }
 
-// The pile keeps its name, unless a resolution keeps values and gives it a name that was free.
-spec fn is_well_named(now: Replica, was: Replica, key: Line, name: Str, change: Change) -> Bool {
-  every version in now.versions_of(key) {
-    version.name(key) == name or (keeps_values(change) and is_free(was, version.name(key)))
-  }
+// A rename gives the pile the name that was asked for, and a resolution that keeps values may give
+// it one that was free. Otherwise it keeps its name.
+spec fn can_name(replica: Replica, name: Str, change: Change, given: Str) -> Bool {
+  if change is :rename(new_name) { return given == new_name }
+  given == name or (keeps_values(change) and is_free(replica, given))
 }
 
 // Piles that share a name are one conflict. Its resolution keeps one of them, and deletes the rest.
@@ -233,7 +266,9 @@ fn keep_one(edit replica: Replica, name: Line, keys: [Line], change: Change) -> 
 
   claim if fails { identical(replica, old replica) }
   claim if succeeds {
-    keys.has(result) and is_well_named(replica, old replica, result, name, change)
+    keys.has(result) and every version in replica.versions_of(result) {
+      can_name(old replica, name, change, version.name(result))
+    }
   }
 
   claim every key in keys {
@@ -272,59 +307,12 @@ fn keep_one(edit replica: Replica, name: Line, keys: [Line], change: Change) -> 
 
 // A resolution that keeps values gives the pile their name, unless that's another pile's by now.
 fn name_after(replica: Replica, key: Line, name: Line, change: Change) -> Line {
-  claim result == name or (keeps_values(change) and is_free(replica, result))
+  claim can_name(replica, name, change, result)
+
+  if change is :rename(new_name) { return new_name }
 
   :resolve(resolution) = change else return name
   kept = resolution.kept.first() else return name
   if kept.content is :deleted { return name }
   if listed_keys(replica, kept.name(key)).is_empty() { kept.name(key) } else { name }
-}
-
-// `now` is a new entry, with the location, the species and the whole sum that `was` had.
-spec fn has_same_values(now: [Version], was: [Version]) -> Bool {
-  now is [written] and written.content is :pile(values) and every version in was {
-    version.entry() is some(entry)
-      and values.location == entry.pile.location
-      and values.species == entry.pile.species
-      and values.volume.units == entry.pile.volume.units + net_liters(was)
-  }
-}
-
-pub fn rename(edit replica: Replica, name: Line, new_name: Line) {
-  claim if fails { identical(replica, old replica) }
-  claim succeeds
-    == (is_free(old replica, new_name) and any key: Line {
-      is_only_one(old replica, key, name)
-        and Change.update(Patch {}).is_allowed((old replica).versions_of(key))
-    })
-
-  // Rule 11. It's one edit of the same pile, which changes none of its values and no other pile.
-  claim if succeeds {
-    replica.seen() == (old replica).seen().advanced(replica.machine)
-  }
-
-  claim every key: Line {
-    if succeeds and is_listed(old replica, key, name) {
-      has_same_values(replica.versions_of(key), (old replica).versions_of(key))
-        and is_only_one(replica, key, new_name)
-    } else {
-      replica.piles.get(key) == (old replica).piles.get(key)
-    }
-  }
-
-  claim if succeeds { is_free(replica, name) }
-
-  key = match listed_keys(replica, name) {
-    [] => fail Refusal.missing
-    [only] if not is_conflict(replica.versions_of(only)) => only
-    else => fail Refusal.in_conflict
-  }
-
-  if not listed_keys(replica, new_name).is_empty() { fail Refusal.exists }
-
-  content = Change.update(Patch {}).applied_to(replica.versions_of(key)) catch :volume_needed {
-    fail Refusal.edit_needed
-  }
-
-  replica.write(key, content, new_name)
 }

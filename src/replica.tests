@@ -190,7 +190,7 @@ test "a resolution can't keep only some of the loads that add up" {
 
 test "a pile keeps a new name through loads, edits and its deletion" {
   var (a, b, _, key) = fleet_with_pile()
-  names.rename(edit a, "p", "q")
+  a.change("p", :rename("q"))
   b.receive(a)
   for change in [Change.load(:hauled(5)), :update(Patch { volume: 40 }), :delete] {
     b.change("q", change)
@@ -200,8 +200,8 @@ test "a pile keeps a new name through loads, edits and its deletion" {
 
 test "a conflict goes by the most renamed version's name, and then by the first in order" {
   var (a, b, c, key) = fleet_with_pile()
-  names.rename(edit a, "p", "y")
-  names.rename(edit b, "p", "x")
+  a.change("p", :rename("y"))
+  b.change("p", :rename("x"))
   c.change("p", :load(:hauled(5)))
   c.receive(a)
   expect c.name_of(key) == "y"
@@ -209,7 +209,7 @@ test "a conflict goes by the most renamed version's name, and then by the first 
   c.receive(b)
   expect c.name_of(key) == "x"
 
-  names.rename(edit a, "y", "z")
+  a.change("y", :rename("z"))
   c.receive(a)
   expect c.name_of(key) == "z"
 }
@@ -217,14 +217,14 @@ test "a conflict goes by the most renamed version's name, and then by the first 
 test "a rename that reuses a number is refused, unless it gives the same name" {
   var (a, b, _, _) = fleet_with_pile()
   var restored = copy a
-  names.rename(edit a, "p", "q")
+  a.change("p", :rename("q"))
   b.receive(a)
 
   name: Line = each("p", "q", "r")
   if name == "p" {
     restored.change("p", :update(Patch {}))
   } else {
-    names.rename(edit restored, "p", name)
+    restored.change("p", :rename(name))
   }
 
   expect (b.mismatch(restored) is none) == (name == "q")

@@ -16,6 +16,7 @@ pub fn confirmation(name: Str, change: Change, key: Line, held: [Version]) -> Te
   match change {
     :add(_) => "added {name}\n"
     :update(_) => "edited {name}\n"
+    :rename(new_name) => "renamed {name} to {new_name}\n"
     :delete => "deleted {name}\n"
     :resolve(_) if is_deleted(held) or pile_name(key, held) == name => "resolved {name}\n"
     :resolve(_) => "resolved {name}, now named {pile_name(key, held)}\n"

@@ -109,7 +109,7 @@ fn World.rename(edit self, machine: Int, name: PileName, new_name: Line) {
   held = @replica(machine).versions_of(name.name)
   if is_conflict(held) or tally_of(held)?.volume() is none { return }
 
-  @write(machine, name, :update(Patch {}), none, Set(), new_name)
+  @write(machine, name, :rename(new_name), none, Set(), new_name)
 }
 
 // Returns the loads among these edits, and those that their drivers saw in the pile's volume.

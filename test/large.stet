@@ -92,7 +92,7 @@ fn make_renamed_replicas() {
   var first = new_replica(0), second = new_replica(1)
   keys = add_piles(edit first)
   second.receive(first)
-  for number, key in keys { apply(edit first, key, :update(Patch {}), name: "r{number}") }
+  for number, key in keys { apply(edit first, key, :rename("r{number}"), "r{number}") }
   for number in 0..pile_count / 10 {
     _ = add(edit second, "r{number}")
     apply(edit second, keys[pile_count / 10 + number], :load(:hauled(5)))
