@@ -7,6 +7,7 @@ import system
 import ./changes { Change, Refusal, Resolution }
 import ./entered { EnteredLoad, EnteredVolume, load_volume_of, volume_of }
 import ./fleet { Fleet, InvalidFleet, MachineName }
+import ./listing { Listing }
 import ./names
 import ./piles { Line, Patch, Pile, TrimmedLine }
 import ./replica { Mismatch, Replica }
@@ -207,9 +208,9 @@ fn run(directory: Path, command: Command) -> Text {
     :list => report.pile_list(read_replica(directory))
     :show(name) => {
       replica = read_replica(directory)
-      keys = names.shown_keys(replica, name)
-      if keys.is_empty() { fail Refused { pile: name, refusal: :missing } }
-      report.pile_details(replica, keys)
+      piles = Listing(replica).shown(name)
+      if piles.is_empty() { fail Refused { pile: name, refusal: :missing } }
+      report.pile_details(replica, piles)
     }
     :sync(other) => {
       (ours, theirs) =
@@ -252,11 +253,14 @@ fn change_pile(directory: Path, name: Line, choose: fn(Replica) -> Change fails 
 fn resolution(replica: Replica, name: Str, choice: Choice) -> Resolution {
   claim if succeeds { choice.means(result, replica) }
 
+  shown = Listing(replica).shown(name).flat_map(pile => branches(pile.held))
   var dropped = List<Branch>()
-  for label in choice.drop { dropped.push(labeled_branch(replica, name, label)) }
+  for label in choice.drop {
+    dropped.push(labeled_branch(shown, replica.fleet, name, label))
+  }
 
   Resolution {
-    kept: labeled_branch(replica, name, choice.keep),
+    kept: labeled_branch(shown, replica.fleet, name, choice.keep),
     dropped,
     patch: Patch {
       location: choice.location,
@@ -266,9 +270,8 @@ fn resolution(replica: Replica, name: Str, choice: Choice) -> Resolution {
   }
 }
 
-fn labeled_branch(replica: Replica, name: Str, label: Str) -> Branch {
-  branches(names.versions_of(replica, names.shown_keys(replica, name)))
-      .first_where(branch => branch_label(branch, replica.fleet) == label)
+fn labeled_branch(shown: [Branch], fleet: Fleet, name: Str, label: Str) -> Branch {
+  shown.first_where(branch => branch_label(branch, fleet) == label)
     else fail Refused { pile: name, refusal: :unknown_version }
 }
 

@@ -3,6 +3,7 @@
 import random
 import ./changes { Change, Resolution }
 import ./fleet { Fleet }
+import ./listing { Listing }
 import ./loads { Movement }
 import ./names
 import ./piles { CubicMeters, Line, Patch, Pile }
@@ -326,8 +327,9 @@ fn World.load(edit self, machine: Int, name: PileName, is_haul: Bool) {
 }
 
 fn World.resolve(edit self, machine: Int, name: PileName, choice: Int) {
-  keys = names.shown_keys(@replicas[machine], name.name)
-  var dropped = branches(names.versions_of(@replicas[machine], keys))
+  listing = Listing(@replicas[machine])
+  keys = listing.listed_keys(name.name)
+  var dropped = listing.shown(name.name).flat_map(pile => branches(pile.held))
   if dropped.is_empty() { return }
 
   kept = dropped.remove(choice % dropped.size)
@@ -396,8 +398,9 @@ fn World.compare(self, machine: Int) {
     }
   }
 
-  expect names.in_use(@replicas[machine]) == in_use
-  expect names.in_conflict(@replicas[machine]) == in_conflict
+  listing = Listing(@replicas[machine])
+  expect Set.of(listing.listed().map(pile => pile.name)) == in_use
+  expect listing.conflicts() == in_conflict
   expect listed_labels(@replicas[machine]) == labels
 }
 

@@ -1,128 +1,9 @@
-// Finds piles by the names that drivers know them by, and changes them.
-//
-// A replica files a pile under a key that outlasts any rename. No driver can give a pile a name
-// that's in use, but a sync can bring together two piles that got one name independently.
+// Makes a driver's change to the pile that has the name that the driver gave.
 import ./changes { Change, Refusal, only_tally }
+import ./listing { Listing, is_free, is_listed, is_only_one }
 import ./piles { Line }
 import ./replica { Replica }
-import ./versions { Version, is_conflict, is_deleted, net_liters, pile_name }
-
-// The pile with this key goes by this name. It's live, or else conflicts with one that is.
-pub spec fn is_listed(replica: Replica, key: Line, name: Str) -> Bool {
-  (not is_deleted(replica.versions_of(key)) or replica.is_disputed(key))
-    and replica.name_of(key) == name
-}
-
-spec fn is_free(replica: Replica, name: Str) -> Bool {
-  every key: Line { not is_listed(replica, key, name) }
-}
-
-spec fn is_only_one(replica: Replica, key: Line, name: Str) -> Bool {
-  is_listed(replica, key, name)
-    and every other: Line { other == key or not is_listed(replica, other, name) }
-}
-
-fn keys_named(replica: Replica, name: Str) -> List<Line> {
-  claim every key: Line {
-    result.has(key) == (replica.piles.has(key) and replica.name_of(key) == name)
-  }
-
-  claim result.all_distinct(key => key)
-
-  var keys = List<Line>()
-  for key, held in replica.piles {
-    invariant keys.all_distinct(each => each) and every done: Line {
-      keys.has(done)
-        == (replica.piles.has(done) and not _rest.has(done) and replica.name_of(done) == name)
-    }
-
-    if pile_name(key, held) == name { keys.push(key) }
-  }
-
-  keys
-}
-
-fn listed_keys(replica: Replica, name: Str) -> List<Line> {
-  claim every key: Line { result.has(key) == is_listed(replica, key, name) }
-  claim result.all_distinct(key => key)
-  claim result.is_empty() == is_free(replica, name)
-  claim every key: Line {
-    is_only_one(replica, key, name) == (result.size == 1 and result[0] == key)
-  }
-
-  disputed = replica.disputed_keys()
-  keys = keys_named(replica, name)
-    .filter(key => not is_deleted(replica.versions_of(key)) or disputed.has(key))
-  prove if keys.size > 0 { is_listed(replica, keys[0], name) }
-  prove if keys.size > 1 { is_listed(replica, keys[1], name) and keys[0] != keys[1] }
-  keys
-}
-
-// Returns the keys of the piles that a driver means by this name. A marker that's in no conflict
-// is only meant if there's nothing else.
-pub fn shown_keys(replica: Replica, name: Str) -> List<Line> {
-  live = listed_keys(replica, name)
-  if live.is_empty() { keys_named(replica, name) } else { live }
-}
-
-pub fn versions_of(replica: Replica, keys: [Line]) -> List<Version> {
-  claim every version: Version {
-    result.has(version) == any key in keys { replica.versions_of(key).has(version) }
-  }
-
-  keys.flat_map(key => copy replica.versions_of(key))
-}
-
-pub fn in_use(replica: Replica) -> Set<Str> {
-  var found = Set<Str>()
-  for key, held in replica.piles {
-    if not is_deleted(held) { found.add(pile_name(key, held)) }
-  }
-
-  found
-}
-
-spec fn are_namesakes(replica: Replica, first: Line, second: Line) -> Bool {
-  name = replica.name_of(first)
-  first != second and is_listed(replica, first, name) and is_listed(replica, second, name)
-}
-
-// Returns the names of the piles that have a conflict, or that share their name.
-pub fn in_conflict(replica: Replica) -> Set<Str> {
-  // Two piles that are listed under one name are always a conflict.
-  claim every first, _ in replica.piles {
-    every second, _ in replica.piles {
-      if are_namesakes(replica, first, second) { result.has(replica.name_of(first)) }
-    }
-  }
-
-  var met = Set<Str>(), found = Set<Str>()
-  disputed = replica.disputed_keys()
-  for key, held in replica.piles {
-    invariant every done, _ in replica.piles {
-      if not _rest.has(done) and is_listed(replica, done, replica.name_of(done)) {
-        met.has(replica.name_of(done))
-      }
-    }
-
-    invariant every first, _ in replica.piles {
-      every second, _ in replica.piles {
-        if not _rest.has(first)
-            and not _rest.has(second)
-            and are_namesakes(replica, first, second) {
-          found.has(replica.name_of(first))
-        }
-      }
-    }
-
-    if is_deleted(held) and not disputed.has(key) { continue }
-
-    name = pile_name(key, held)
-    if not met.add(name) or is_conflict(held) { found.add(name) }
-  }
-
-  found
-}
+import ./versions { Content, Version, is_conflict, is_deleted, net_liters }
 
 // Makes the change to the pile that has this name, and returns its key.
 pub fn apply(edit replica: Replica, name: Line, change: Change) -> Line {
@@ -194,17 +75,22 @@ pub fn apply(edit replica: Replica, name: Line, change: Change) -> Line {
     change is :delete or (change is :resolve(choice) and is_deleted(choice.kept))
   }
 
-  keys = listed_keys(replica, name)
-  if keys.size > 1 { return keep_one(edit replica, name, keys, change) }
+  listing = Listing(replica)
+  keys = listing.listed_keys(name)
+  if keys.size > 1 {
+    (kept, content) = keep_one(replica, keys, change)
+    settle(edit replica, keys, kept, content, name_after(listing, kept, name, change))
+    return kept
+  }
 
   key = keys.first() else replica.new_key()
-  if change is :rename(new_name) and not listed_keys(replica, new_name).is_empty() {
+  if change is :rename(new_name) and not listing.listed_keys(new_name).is_empty() {
     _ = only_tally(replica.versions_of(key))  // If both names are at fault, the old one is given.
     fail Refusal.exists
   }
 
   content = change.applied_to(replica.versions_of(key))
-  replica.write(key, content, name_after(replica, key, name, change))
+  replica.write(key, content, name_after(listing, key, name, change))
   key
 }
 
@@ -259,26 +145,9 @@ spec fn can_name(replica: Replica, name: Str, change: Change, given: Str) -> Boo
   given == name or (keeps_values(change) and is_free(replica, given))
 }
 
-// Piles that share a name are one conflict. Its resolution keeps one of them, and deletes the rest.
-fn keep_one(edit replica: Replica, name: Line, keys: [Line], change: Change) -> Line {
-  proved require keys.all_distinct(key => key)
-  proved require every key in keys { is_listed(replica, key, name) }
-
-  claim if fails { identical(replica, old replica) }
-  claim if succeeds {
-    keys.has(result) and every version in replica.versions_of(result) {
-      can_name(old replica, name, change, version.name(result))
-    }
-  }
-
-  claim every key in keys {
-    if succeeds { is_settled(replica, old replica, key, result, change) }
-  }
-
-  claim every key: Line {
-    keys.has(key) or replica.piles.get(key) == (old replica).piles.get(key)
-  }
-
+// Piles that share a name are one conflict, whose resolution keeps a version of one of them.
+// Returns that pile's key and its new content.
+fn keep_one(replica: Replica, keys: [Line], change: Change) -> (Line, Content) {
   if change is :add(_) { fail Refusal.exists }
   :resolve(resolution) = change else fail Refusal.in_conflict
 
@@ -287,8 +156,23 @@ fn keep_one(edit replica: Replica, name: Line, keys: [Line], change: Change) -> 
   kept = keys.first_where(key => replica.versions_of(key).has(resolution.kept[0]))
     else panic("a resolution keeps one of the versions")
 
-  // The kept pile needs an edit too, or two drivers who kept different ones would lose both.
-  replica.write(kept, content, name_after(replica, kept, name, change))
+  (kept, content)
+}
+
+fn versions_of(replica: Replica, keys: [Line]) -> List<Version> {
+  claim every version: Version {
+    result.has(version) == any key in keys { replica.versions_of(key).has(version) }
+  }
+
+  keys.flat_map(key => copy replica.versions_of(key))
+}
+
+// Deletes all of the piles but the kept one. That needs an edit too, even if it stays the same, or
+// two drivers who kept different piles would lose both.
+fn settle(edit replica: Replica, keys: [Line], kept: Line, content: Content, name: Line) {
+  proved require content is not :loaded(_)
+
+  replica.write(kept, content, name)
   spec settled = replica
   for at, key in keys {
     invariant every other: Line {
@@ -301,18 +185,16 @@ fn keep_one(edit replica: Replica, name: Line, keys: [Line], change: Change) -> 
 
     if key != kept { replica.write(key, :deleted) }
   }
-
-  kept
 }
 
 // A resolution that keeps values gives the pile their name, unless that's another pile's by now.
-fn name_after(replica: Replica, key: Line, name: Line, change: Change) -> Line {
-  claim can_name(replica, name, change, result)
+fn name_after(listing: Listing, key: Line, name: Line, change: Change) -> Line {
+  claim can_name(listing.replica, name, change, result)
 
   if change is :rename(new_name) { return new_name }
 
   :resolve(resolution) = change else return name
   kept = resolution.kept.first() else return name
   if kept.content is :deleted { return name }
-  if listed_keys(replica, kept.name(key)).is_empty() { kept.name(key) } else { name }
+  if listing.listed_keys(kept.name(key)).is_empty() { kept.name(key) } else { name }
 }

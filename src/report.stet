@@ -1,14 +1,12 @@
 // The text that the commands print.
 import unicode
 import ./changes { Change }
+import ./listing { Listing, Record, conflicts_among }
 import ./loads { Movement, Tally, volume_text }
-import ./names
 import ./piles { Line }
 import ./replica { Mismatch, Replica }
 import ./version_vector { Vector }
-import ./versions {
-  Branch, Version, branch_label, branches, is_conflict, is_deleted, pile_name, tally_of,
-}
+import ./versions { Branch, Version, branch_label, branches, is_deleted, pile_name, tally_of }
 import ./warnings { Warning }
 
 // Confirms a change to the pile `name`, which now has the versions `held` under `key`.
@@ -37,21 +35,19 @@ fn movement_text(movement: Movement) -> Text {
 
 // Lists each pile that's live or in a conflict, with a row for each of its branches.
 pub fn pile_list(replica: Replica) -> Text {
-  pile_table(replica, piles_where(replica, pile => not pile.is_gone))
+  piles = Listing(replica).listed()
+  pile_table(replica, piles, conflicts_among(piles))
 }
 
 pub fn conflict_list(replica: Replica) -> Text {
-  wanted = names.in_conflict(replica)
-  pile_table(replica, piles_where(replica, pile => wanted.has(pile.name) and not pile.is_gone))
+  piles = Listing(replica).listed()
+  conflicts = conflicts_among(piles)
+  pile_table(replica, piles.filter(pile => conflicts.has(pile.name)), conflicts)
 }
 
 // Prints every version of the piles, markers too, with its version vector and its loads.
-pub fn pile_details(replica: Replica, keys: [Line]) -> Text {
-  var piles = List<Listed>()
-  disputed = replica.disputed_keys()
-  for key in keys { piles.push(Listed(key, replica.versions_of(key), disputed)) }
-
-  var text = pile_table(replica, piles) + "\n"
+pub fn pile_details(replica: Replica, piles: [Record]) -> Text {
+  var text = pile_table(replica, piles, conflicts_among(piles)) + "\n"
   for (_, branch) in branches_of(piles) {
     for part in branch {
       label = part.id().label(replica.fleet)
@@ -79,13 +75,16 @@ fn tally_lines(replica: Replica, tally: Tally) -> Text {
 
 // Says what each machine is known to have seen, and whom each deletion's marker is waiting for.
 pub fn status(replica: Replica) -> Text {
-  live = names.in_use(replica).size.with_noun("pile", "piles")
-  var text = "replica of {replica.machine_name()}: {live}, {conflict_count(replica)}\n"
+  listing = Listing(replica)
+  listed = listing.listed()
+  live = Set.of(listed.map(pile => pile.name)).size.with_noun("pile", "piles")
+  conflicts = conflict_count(conflicts_among(listed))
+  var text = "replica of {replica.machine_name()}: {live}, {conflicts}\n"
   for machine, seen in replica.seen_by {
     text.add("{replica.fleet.names[machine]} is known to have seen {vector_text(replica, seen)}\n")
   }
 
-  for pile in piles_where(replica, pile => pile.is_gone) {
+  for pile in listing.unlisted().sorted_by(each => (each.name, each.key[..])) {
     awaited = machines_unaware_of(replica, pile.held).join(", ")
     text.add("the marker for {pile.name} is waiting for {awaited}\n")
   }
@@ -109,12 +108,10 @@ fn vector_text(replica: Replica, vector: Vector) -> Text {
   List.filled_by(fleet.size, machine => "{fleet[machine]}={vector.counts[machine]}").join(" ")
 }
 
-fn conflict_count(replica: Replica) -> Text {
-  names.in_conflict(replica).size.with_noun("conflict", "conflicts")
-}
+fn conflict_count(conflicts: Set<Str>) -> Text { conflicts.size.with_noun("conflict", "conflicts") }
 
 pub fn sync_summary(ours: Replica, theirs: Replica) -> Text {
-  "synced with {theirs.machine_name()}: {conflict_count(ours)}\n"
+  "synced with {theirs.machine_name()}: {conflict_count(Listing(ours).conflicts())}\n"
 }
 
 pub fn warning_text(warning: Warning) -> Text {
@@ -131,34 +128,9 @@ pub fn reason(mismatch: Mismatch) -> Text {
   }
 }
 
-// A pile is gone if it's deleted, and conflicts with no other.
-data Listed { name: Str, key: read Line, held: [Version], is_gone: Bool }
-
-fn Listed.new(key: Line, held: [Version], disputed: Set<Line>) -> Listed {
-  from key, held
-
-  is_gone = is_deleted(held) and not disputed.has(key)
-  Listed { name: pile_name(key, held), key, held, is_gone }
-}
-
-// Returns the wanted piles, by name and then by key.
-fn piles_where(replica: Replica, is_wanted: fn(Listed) -> Bool) -> List<Listed> {
-  var piles = List<Listed>()
-  disputed = replica.disputed_keys()
-  for key, held in replica.piles {
-    pile = Listed(key, held, disputed)
-    if is_wanted(pile) { piles.push(pile) }
-  }
-
-  piles.sort_by(pile => (pile.name, pile.key[..]))
-  piles
-}
-
-fn by_name(piles: [Listed]) -> List<[Listed]> { piles.chunks_by(pile => pile.name) }
-
-// Returns the branches of the piles that have one name, in order of their first edit's label.
-fn branches_of(namesakes: [Listed]) -> List<(Listed, Branch)> {
-  var found = List<(Listed, Branch)>()
+// Returns the branches of the piles that have one name, in order of their first edit.
+fn branches_of(namesakes: [Record]) -> List<(Record, Branch)> {
+  var found = List<(Record, Branch)>()
   for pile in namesakes {
     for branch in take branches(pile.held) { found.push((pile, branch)) }
   }
@@ -167,37 +139,37 @@ fn branches_of(namesakes: [Listed]) -> List<(Listed, Branch)> {
   found
 }
 
-fn pile_table(replica: Replica, piles: [Listed]) -> Text {
+fn pile_table(replica: Replica, piles: [Record], conflicts: Set<Str>) -> Text {
   if piles.is_empty() { return "" }
 
   var rows: List<List<Text>> = [["PILE", "STATE", "VERSION", "VOLUME", "SPECIES", "LOCATION"]]
-  for namesakes in by_name(piles) {
+  sorted = piles.sorted_by(pile => pile.name)
+  for namesakes in sorted.chunks_by(pile => pile.name) {
+    has_conflict = conflicts.has(namesakes[0].name)
     for (pile, branch) in branches_of(namesakes) {
-      tally = tally_of(branch)
-      cells: List<Text> = [pile.name, state(namesakes, tally), branch_label(branch, replica.fleet)]
-      rows.push(cells + content_cells(tally, name_note(pile, branch)))
+      rows.push(row(replica, pile, branch, has_conflict))
     }
   }
 
   unicode.format_table(rows, [:left, :left, :left, :right])
 }
 
-fn state(namesakes: [Listed], values: Tally?) -> Text {
-  if namesakes.count(pile => not pile.is_gone) > 1 or is_conflict(namesakes[0].held) {
-    return "conflict"
-  }
+fn row(replica: Replica, pile: Record, branch: Branch, has_conflict: Bool) -> List<Text> {
+  values = tally_of(branch)
+  state = if has_conflict { "conflict" } else { settled_state(values) }
+  label = branch_label(branch, replica.fleet)
+  tally = values else return [pile.name, state, label, "-", "-", "(deleted)"]
+  location = "{tally.entry.pile.location}{name_note(pile, branch)}"
+  [pile.name, state, label, volume_text(tally.liters()), tally.entry.pile.species, location]
+}
 
+fn settled_state(values: Tally?) -> Str {
   tally = values else return "deleted"
   if tally.liters() < 0 { "overdrawn" } else { "ok" }
 }
 
 // In a conflict, a version may have another name than the one that its pile goes by.
-fn name_note(pile: Listed, branch: Branch) -> Text {
+fn name_note(pile: Record, branch: Branch) -> Text {
   own_name = branch[0].name(pile.key)
   if own_name == pile.name { "" } else { " (named {own_name})" }
-}
-
-fn content_cells(values: Tally?, note: Str) -> List<Text> {
-  tally = values else return ["-", "-", "(deleted)"]
-  [volume_text(tally.liters()), tally.entry.pile.species, "{tally.entry.pile.location}{note}"]
 }
