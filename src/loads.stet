@@ -3,7 +3,7 @@ import ./edit_ids { EditId }
 import ./piles { CubicMeters, Pile, Volume }
 import ./version_vector { Vector }
 
-pub type LoadVolume = CubicMeters where it > 0, "has to be above zero"
+pub type LoadVolume = CubicMeters where it > 0
 pub type Movement = stacked(LoadVolume) | hauled(LoadVolume)
 
 // It's saved with the two parts of its EditId as its own fields.

@@ -5,11 +5,11 @@ import cli
 import io
 import system
 import ./changes { Change, Refusal, Resolution }
-import ./entered { EnteredLoad, EnteredVolume, load_volume_of, volume_of }
+import ./entered { EnteredVolume, NewLoad, NewPile, NewValues }
 import ./fleet { Fleet, InvalidFleet, MachineName }
 import ./listing { Listing }
 import ./names
-import ./piles { Line, Patch, Pile, TrimmedLine }
+import ./piles { Line, TrimmedLine }
 import ./replica { Mismatch, Replica }
 import ./report
 import ./storage { Unusable }
@@ -38,22 +38,6 @@ data Init {
   fleet: Text,  // every machine's name, with commas between them
 }
 
-data NewPile {
-  location: TrimmedLine,
-  species: TrimmedLine,
-  volume: EnteredVolume,  // in cubic meters
-}
-
-data NewValues {
-  location: TrimmedLine?,
-  species: TrimmedLine?,
-  volume: EnteredVolume?,  // in cubic meters
-}
-
-data NewLoad {
-  volume: EnteredLoad,  // in cubic meters
-}
-
 data Choice {
   keep: Text,              // the version to keep, such as crane:7 or fwd:2,truck:1
   drop: List<Text>,        // a version to discard. Give one for each of the others
@@ -65,12 +49,13 @@ data Choice {
 Options is cli.Cli { directory as "DIR", command as "COMMAND" }
 Command is cli.Cli { update as "edit" }
 Init is cli.Cli { fleet as "--fleet NAMES" }
-NewPile is cli.Cli { volume as "--volume N" }
-NewValues is cli.Cli { volume as "--volume N" }
-NewLoad is cli.Cli { volume as "--volume N" }
 
 Choice is cli.Cli {
   keep as "--keep VERSION", drop as "--drop VERSION", volume as "--volume N"
+}
+
+fn Choice.values(self) -> NewValues {
+  NewValues { location: @location, species: @species, volume: @volume }
 }
 
 // A command line that's well formed, but makes no sense.
@@ -112,15 +97,11 @@ spec fn Command.changes_pile(self) -> Bool {
 // The command asks for this change to the pile `name`.
 spec fn Command.means(self, name: Str, change: Change, replica: Replica) -> Bool {
   match self {
-    :add(pile, NewPile { location, species, volume }) => pile == name
-      and change is :add(added)
-      and added == Pile { location, species, volume: volume_of(volume) }
-    :update(pile, NewValues { location, species, volume }) => pile == name
-      and change is :update(patch)
-      and patch == Patch { location, species, volume: volume.map(volume_of) }
+    :add(pile, values) => pile == name and change is :add(added) and values.means(added)
+    :update(pile, values) => pile == name and change is :update(patch) and values.means(patch)
     :rename(pile, new_name) => pile == name and change is :rename(wanted) and wanted == new_name
-    :stack(pile, load) => pile == name and change == :load(:stacked(load_volume_of(load.volume)))
-    :haul(pile, load) => pile == name and change == :load(:hauled(load_volume_of(load.volume)))
+    :stack(pile, load) => pile == name and change is :load(:stacked(size)) and load.means(size)
+    :haul(pile, load) => pile == name and change is :load(:hauled(size)) and load.means(size)
     :delete(pile) => pile == name and change is :delete
     :resolve(pile, choice) =>
       pile == name and change is :resolve(chosen) and choice.means(chosen, replica)
@@ -129,7 +110,7 @@ spec fn Command.means(self, name: Str, change: Change, replica: Replica) -> Bool
 }
 
 spec fn Choice.means(self, chosen: Resolution, replica: Replica) -> Bool {
-  chosen.patch == Patch { location: @location, species: @species, volume: @volume.map(volume_of) }
+  NewValues { location: @location, species: @species, volume: @volume }.means(chosen.patch)
     and branch_label(chosen.kept, replica.fleet) == @keep
     and every branch in chosen.dropped { @drop.has(branch_label(branch, replica.fleet)) }
 }
@@ -188,11 +169,9 @@ fn run(directory: Path, command: Command) -> Text {
 
   match command {
     :init(machine, options) => init(directory, machine, options)
-    :add(name, NewPile { location, species, volume }) => {
-      change_pile(directory, name, _ => :add(Pile { location, species, volume: volume_of(volume) }))
-    }
-    :update(name, NewValues { location, species, volume }) => {
-      patch = Patch { location, species, volume: volume.map(volume_of) }
+    :add(name, values) => change_pile(directory, name, _ => :add(values.pile()))
+    :update(name, values) => {
+      patch = values.patch()
       if patch.is_empty() {
         fail Misuse { message: "give --location, --species or --volume" }
       }
@@ -200,10 +179,8 @@ fn run(directory: Path, command: Command) -> Text {
       change_pile(directory, name, _ => :update(patch))
     }
     :rename(name, new_name) => change_pile(directory, name, _ => :rename(new_name))
-    :stack(name, load) =>
-      change_pile(directory, name, _ => :load(:stacked(load_volume_of(load.volume))))
-    :haul(name, load) =>
-      change_pile(directory, name, _ => :load(:hauled(load_volume_of(load.volume))))
+    :stack(name, load) => change_pile(directory, name, _ => :load(:stacked(load.size())))
+    :haul(name, load) => change_pile(directory, name, _ => :load(:hauled(load.size())))
     :delete(name) => change_pile(directory, name, _ => :delete)
     :list => report.pile_list(read_replica(directory))
     :show(name) => {
@@ -262,11 +239,7 @@ fn resolution(replica: Replica, name: Str, choice: Choice) -> Resolution {
   Resolution {
     kept: labeled_branch(shown, replica.fleet, name, choice.keep),
     dropped,
-    patch: Patch {
-      location: choice.location,
-      species: choice.species,
-      volume: choice.volume.map(volume_of),
-    },
+    patch: choice.values().patch(),
   }
 }
 

@@ -9,7 +9,8 @@ pub type Line = Text where is_line(it), "has to be one line of text, with no spa
 pub type TrimmedLine = Line where unicode.trim(it) == it, "can't have a space at either end"
 
 pub type CubicMeters = Decimal(3)
-pub type Volume = CubicMeters where it >= 0, "can't be negative"
+pub type Volume = CubicMeters where it >= 0
+pub const largest_volume = CubicMeters.units(Int.max_value())
 
 pub data Pile { location: Line, species: Line, volume: Volume }
 

@@ -3,7 +3,7 @@ import error
 import exec
 import /src/changes { Change }
 import /src/fleet { Fleet }
-import /src/piles { CubicMeters, Line, Patch, Pile }
+import /src/piles { Line, Patch, Pile, largest_volume }
 import /src/replica { Replica }
 import /src/storage
 
@@ -66,7 +66,6 @@ fn make_replicas() {
 // Every machine makes its share of the loads on one pile, and then one more that knows of them all.
 // The first has also stacked on each of many other piles.
 fn make_loaded_replicas() {
-  largest = CubicMeters.units(Int.max_value())
   var first = new_replica(0)
   busy = add(edit first, "busy")
 
@@ -74,10 +73,10 @@ fn make_loaded_replicas() {
   for loads in [load_count / machines, 1] {
     for edit other in others {
       other.receive(first)
-      for _ in 0..loads { apply(edit other, busy, :load(:stacked(largest))) }
+      for _ in 0..loads { apply(edit other, busy, :load(:stacked(largest_volume))) }
     }
 
-    for _ in 0..loads { apply(edit first, busy, :load(:stacked(largest))) }
+    for _ in 0..loads { apply(edit first, busy, :load(:stacked(largest_volume))) }
     for other in others { first.receive(other) }
   }
 
