@@ -4,6 +4,7 @@
 // Version vectors would take the new edit for the one that they already count, and drop it.
 import bytes { Bytes }
 import crc
+import ./piles { PileKey }
 import ./version_vector { Vector }
 import ./versions { Content, Version }
 
@@ -20,7 +21,7 @@ data Unnamed { author: Size, vector: Vector, content: Content }
 Unnamed is Bytes
 
 // Stands for an edit: its pile, its author, all that the author had seen, and what it wrote.
-pub fn checksum(key: Str, version: Version) -> u32 {
+pub fn checksum(key: PileKey, version: Version) -> u32 {
   encoded = if version.naming is none {
     bytes.encode(Unnamed {
       author: version.author,
@@ -31,7 +32,7 @@ pub fn checksum(key: Str, version: Version) -> u32 {
     bytes.encode(version)
   }
 
-  crc.crc32c(crc.crc32c(0, key), encoded)
+  crc.crc32c(crc.crc32c(0, Str(key)), encoded)
 }
 
 // This history has all of `earlier`'s checksums, each under the same machine and number.
@@ -48,7 +49,7 @@ pub spec fn History.agrees_with(self, other: History, machine: Int) -> Bool {
   every at in 0..min(ours.size, theirs.size) { ours[at] == theirs[at] }
 }
 
-pub fn History.record(edit self, key: Str, version: Version) {
+pub fn History.record(edit self, key: PileKey, version: Version) {
   claim @by_machine.size == old @by_machine.size
   claim every machine, was in old @by_machine {
     @by_machine[machine]

@@ -14,6 +14,6 @@ test "edits that differ in any one thing have different checksums" {
     Version { ..original, content: :pile(Pile { ..pine, species: "fir" }) },
     Version { ..original, content: :pile(Pile { ..pine, volume: 50.001 }) },
   )
-  expect checksum("p", other) != checksum("p", original)
-  expect checksum("q", original) != checksum("p", original)
+  expect checksum(PileKey("p"), other) != checksum(PileKey("p"), original)
+  expect checksum(PileKey("q"), original) != checksum(PileKey("p"), original)
 }

@@ -2,48 +2,48 @@
 //
 // No driver can give a pile a name that's in use. But a deleted pile's marker keeps its name, and a
 // sync can bring together piles that got one name independently.
-import ./piles { Line }
+import ./piles { Line, PileKey }
 import ./replica { Replica }
 import ./versions { Version, is_conflict, is_deleted, pile_name }
 
 // The pile with this key goes by this name. It's live, or else conflicts with one that is.
-pub spec fn is_listed(replica: Replica, key: Line, name: Str) -> Bool {
+pub spec fn is_listed(replica: Replica, key: PileKey, name: Str) -> Bool {
   (not is_deleted(replica.versions_of(key)) or replica.is_disputed(key))
     and replica.name_of(key) == name
 }
 
 pub spec fn is_free(replica: Replica, name: Str) -> Bool {
-  every key: Line { not is_listed(replica, key, name) }
+  every key: PileKey { not is_listed(replica, key, name) }
 }
 
-pub spec fn is_only_one(replica: Replica, key: Line, name: Str) -> Bool {
+pub spec fn is_only_one(replica: Replica, key: PileKey, name: Str) -> Bool {
   is_listed(replica, key, name)
-    and every other: Line { other == key or not is_listed(replica, other, name) }
+    and every other: PileKey { other == key or not is_listed(replica, other, name) }
 }
 
 // Finding the disputes takes a look at every pile, so a Listing does it once for all its lookups.
-pub type Listing { pub readonly replica: read Replica, disputed: Set<Line> }
-  claim every key: Line { @disputed.has(key) == @replica.is_disputed(key) }
+pub type Listing { pub readonly replica: read Replica, disputed: Set<PileKey> }
+  claim every key: PileKey { @disputed.has(key) == @replica.is_disputed(key) }
 
 pub fn Listing.new(replica: Replica) -> Listing {
   Listing { replica, disputed: replica.disputed_keys() }
 }
 
-fn Listing.lists(self, key: Line, held: [Version]) -> Bool {
+fn Listing.lists(self, key: PileKey, held: [Version]) -> Bool {
   not is_deleted(held) or @disputed.has(key)
 }
 
-pub fn Listing.listed_keys(self, name: Str) -> List<Line> {
-  claim every key: Line { result.has(key) == is_listed(@replica, key, name) }
+pub fn Listing.listed_keys(self, name: Str) -> List<PileKey> {
+  claim every key: PileKey { result.has(key) == is_listed(@replica, key, name) }
   claim result.all_distinct(key => key)
   claim result.is_empty() == is_free(@replica, name)
-  claim every key: Line {
+  claim every key: PileKey {
     is_only_one(@replica, key, name) == (result.size == 1 and result[0] == key)
   }
 
-  var keys = List<Line>()
+  var keys = List<PileKey>()
   for key, held in @replica.piles {
-    invariant keys.all_distinct(each => each) and every done: Line {
+    invariant keys.all_distinct(each => each) and every done: PileKey {
       keys.has(done) == (not _rest.has(done) and is_listed(@replica, done, name))
     }
 
@@ -56,7 +56,7 @@ pub fn Listing.listed_keys(self, name: Str) -> List<Line> {
 }
 
 // What a replica has of one pile. One that isn't listed has only markers, which are in no conflict.
-pub data Record { name: Str, key: read Line, held: [Version], is_listed: Bool }
+pub data Record { name: Str, key: read PileKey, held: [Version], is_listed: Bool }
 
 fn Listing.records_where(self, is_wanted: fn(Record) -> Bool) -> List<Record> {
   var found = List<Record>()
@@ -103,7 +103,7 @@ pub fn conflicts_among(piles: [Record]) -> Set<Str> {
   found
 }
 
-spec fn are_namesakes(replica: Replica, first: Line, second: Line) -> Bool {
+spec fn are_namesakes(replica: Replica, first: PileKey, second: PileKey) -> Bool {
   name = replica.name_of(first)
   first != second and is_listed(replica, first, name) and is_listed(replica, second, name)
 }

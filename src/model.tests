@@ -6,7 +6,7 @@ import ./fleet { Fleet }
 import ./listing { Listing }
 import ./loads { Movement }
 import ./names
-import ./piles { CubicMeters, Line, Patch, Pile }
+import ./piles { CubicMeters, Line, Patch, Pile, PileKey }
 import ./replica { Replica }
 import ./report
 import ./versions { branch_label, branches, is_conflict, tally_of }
@@ -187,7 +187,7 @@ data Backup { replica: Replica, received: Set<Int> = Set(), witnesses: Map<Int, 
 data World {
   replicas: List<Replica>,
   model: Model,
-  keys: Map<PileId, Line> = Map(),  // Where the replicas file each of the model's piles.
+  keys: Map<PileId, PileKey> = Map(),  // Where the replicas file each of the model's piles.
   backups: List<Backup>,
   // For each machine, the one that it last finished a sync with, and those it has met since.
   partners: List<Set<Int>>,
@@ -226,7 +226,7 @@ fn World.change(
 }
 
 // Returns the changed pile's key, or none if the change is refused.
-fn World.attempt(edit self, machine: Int, name: PileName, change: Change) -> Line? {
+fn World.attempt(edit self, machine: Int, name: PileName, change: Change) -> PileKey? {
   before = copy @replicas[machine]
   names.apply(edit @replicas[machine], name.name, change) catch _ {
     expect @replicas[machine] == before
@@ -361,7 +361,7 @@ fn World.is_settled(self, machine: Int, name: PileName) -> Bool {
   @model.listed_versions(machine, name).size == 1
 }
 
-fn rows(replica: Replica, key: Str) -> List<Row> {
+fn rows(replica: Replica, key: PileKey) -> List<Row> {
   branches(replica.versions_of(key)).map(branch => {
     tally = tally_of(branch) else return Row { name: branch_label(branch, replica.fleet) }
     Row {
@@ -413,7 +413,7 @@ fn listed_labels(replica: Replica) -> List<Text> {
     .map(cells => "{cells[0]} {cells[1] == "conflict"} {cells[2]}")
 }
 
-fn World.compare_pile(self, machine: Int, pile: PileId, key: Line) {
+fn World.compare_pile(self, machine: Int, pile: PileId, key: PileKey) {
   expect @model.called(machine, pile) is some(called)
     and @replicas[machine].name_of(key) == called.name.name
 

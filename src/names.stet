@@ -1,12 +1,12 @@
 // Makes a driver's change to the pile that has the name that the driver gave.
 import ./changes { Change, Refusal, only_tally }
 import ./listing { Listing, is_free, is_listed, is_only_one }
-import ./piles { Line }
+import ./piles { Line, PileKey }
 import ./replica { Replica }
 import ./versions { Content, Version, is_conflict, is_deleted, net_liters }
 
 // Makes the change to the pile that has this name, and returns its key.
-pub fn apply(edit replica: Replica, name: Line, change: Change) -> Line {
+pub fn apply(edit replica: Replica, name: Line, change: Change) -> PileKey {
   claim if fails { identical(replica, old replica) }
 
   // A free name only takes an add, which makes a pile of its own.
@@ -18,7 +18,7 @@ pub fn apply(edit replica: Replica, name: Line, change: Change) -> Line {
   }
 
   // A pile with a name of its own takes what its state allows, but no other pile's name.
-  claim every key: Line {
+  claim every key: PileKey {
     if is_only_one(old replica, key, name) {
       succeeds
           == (change.is_allowed((old replica).versions_of(key))
@@ -30,7 +30,7 @@ pub fn apply(edit replica: Replica, name: Line, change: Change) -> Line {
   }
 
   // Piles that share a name only take a resolution that names every version of them all.
-  claim every key: Line {
+  claim every key: PileKey {
     if succeeds and is_listed(old replica, key, name) and not is_only_one(old replica, key, name) {
       is_settled(replica, old replica, key, result, change)
     }
@@ -41,7 +41,7 @@ pub fn apply(edit replica: Replica, name: Line, change: Change) -> Line {
     is_free(old replica, name) or is_listed(old replica, result, name)
   }
 
-  claim every key: Line {
+  claim every key: PileKey {
     if succeeds and key != result and not is_listed(old replica, key, name) {
       replica.piles.get(key) == (old replica).piles.get(key)
     }
@@ -99,11 +99,11 @@ spec fn wants_used_name(replica: Replica, change: Change) -> Bool {
 }
 
 // The pile has just what the change asked for, as one edit by this machine.
-spec fn is_changed(now: Replica, was: Replica, key: Line, change: Change) -> Bool {
+spec fn is_changed(now: Replica, was: Replica, key: PileKey, change: Change) -> Bool {
   now.seen() == was.seen().advanced(was.machine) and holds_result(now, was, key, change)
 }
 
-spec fn holds_result(now: Replica, was: Replica, key: Line, change: Change) -> Bool {
+spec fn holds_result(now: Replica, was: Replica, key: PileKey, change: Change) -> Bool {
   match now.versions_of(key) {
     [written] => change.asks_for(written.content, was.versions_of(key))
     [] => change.asks_for(:deleted, was.versions_of(key))
@@ -113,7 +113,13 @@ spec fn holds_result(now: Replica, was: Replica, key: Line, change: Change) -> B
 
 // The resolution names each version of the pile `key`. That now has what was kept, if it's the pile
 // `kept`, and is otherwise deleted.
-spec fn is_settled(now: Replica, was: Replica, key: Line, kept: Line, change: Change) -> Bool {
+spec fn is_settled(
+  now: Replica,
+  was: Replica,
+  key: PileKey,
+  kept: PileKey,
+  change: Change,
+) -> Bool {
   :resolve(choice) = change else return false
   (every version in was.versions_of(key) { choice.kept.has(version) != choice.drops(version) })
     and if key == kept {
@@ -147,7 +153,7 @@ spec fn can_name(replica: Replica, name: Str, change: Change, given: Str) -> Boo
 
 // Piles that share a name are one conflict, whose resolution keeps a version of one of them.
 // Returns that pile's key and its new content.
-fn keep_one(replica: Replica, keys: [Line], change: Change) -> (Line, Content) {
+fn keep_one(replica: Replica, keys: [PileKey], change: Change) -> (PileKey, Content) {
   if change is :add(_) { fail Refusal.exists }
   :resolve(resolution) = change else fail Refusal.in_conflict
 
@@ -159,7 +165,7 @@ fn keep_one(replica: Replica, keys: [Line], change: Change) -> (Line, Content) {
   (kept, content)
 }
 
-fn versions_of(replica: Replica, keys: [Line]) -> List<Version> {
+fn versions_of(replica: Replica, keys: [PileKey]) -> List<Version> {
   claim every version: Version {
     result.has(version) == any key in keys { replica.versions_of(key).has(version) }
   }
@@ -169,13 +175,13 @@ fn versions_of(replica: Replica, keys: [Line]) -> List<Version> {
 
 // Deletes all of the piles but the kept one. That needs an edit too, even if it stays the same, or
 // two drivers who kept different piles would lose both.
-fn settle(edit replica: Replica, keys: [Line], kept: Line, content: Content, name: Line) {
+fn settle(edit replica: Replica, keys: [PileKey], kept: PileKey, content: Content, name: Line) {
   proved require content is not :loaded(_)
 
   replica.write(kept, content, name)
   spec settled = replica
   for at, key in keys {
-    invariant every other: Line {
+    invariant every other: PileKey {
       if other != kept and keys[..at].has(other) {
         is_deleted(replica.versions_of(other))
       } else {
@@ -188,7 +194,7 @@ fn settle(edit replica: Replica, keys: [Line], kept: Line, content: Content, nam
 }
 
 // A resolution that keeps values gives the pile their name, unless that's another pile's by now.
-fn name_after(listing: Listing, key: Line, name: Line, change: Change) -> Line {
+fn name_after(listing: Listing, key: PileKey, name: Line, change: Change) -> Line {
   claim can_name(listing.replica, name, change, result)
 
   if change is :rename(new_name) { return new_name }

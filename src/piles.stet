@@ -8,6 +8,10 @@ pub type Line = Text where is_line(it), "has to be one line of text, with no spa
 // with a no-break space at the end of one have to stay readable.
 pub type TrimmedLine = Line where unicode.trim(it) == it, "can't have a space at either end"
 
+// What a replica files a pile under, and drivers never see. A pile keeps its key for life, while
+// its name can change or be shared. Earlier releases used the name that it was added under.
+pub type PileKey = distinct Text where is_line(Str(it))
+
 pub type CubicMeters = Decimal(3)
 pub type Volume = CubicMeters where it >= 0
 pub const largest_volume = CubicMeters.units(Int.max_value())

@@ -7,7 +7,7 @@ import ./edit_ids { EditId }
 import ./fleet { Fleet }
 import ./history { History, checksum }
 import ./origins { Origin, earliest_edits, knew_of }
-import ./piles { Line }
+import ./piles { Line, PileKey }
 import ./version_vector { Vector }
 import ./versions { Content, Version, can_replace, is_deleted, merge, next_naming, pile_name }
 
@@ -17,13 +17,12 @@ pub type Replica {
   // For each machine, the edits that it's known to have made or received, even if they were since
   // replaced. This machine's own entry is exact, and the others may be out of date.
   pub readonly seen_by: List<Vector>,
-  // Each pile's versions, by a key that it keeps for life. That's made from its add's label,
-  // though earlier releases used the name that it was added under.
-  pub readonly piles: Map<Line, List<Version>>,
+  // Each pile's latest versions.
+  pub readonly piles: Map<PileKey, List<Version>>,
   pub readonly history: History,
   // Where each pile began, by its key. A pile has none while only earlier releases have changed it.
   // This isn't kept in the versions, so that a change has the same checksum in every release.
-  pub readonly origins: Map<Line, Origin> = Map(),
+  pub readonly origins: Map<PileKey, Origin> = Map(),
 }
   claim @machine < @fleet.names.size and @seen_by.size == @fleet.names.size
   claim @history.by_machine.size == @fleet.names.size
@@ -65,8 +64,8 @@ pub fn Replica.seen(self) -> read Vector { @seen_by[@machine] }
 pub fn Replica.machine_name(self) -> Str { @fleet.names[@machine] }
 
 // Returns no versions if the replica has no record of the pile.
-pub fn Replica.versions_of(self, key: Str) -> [Version] {
+pub fn Replica.versions_of(self, key: PileKey) -> [Version] {
   if @piles.get(key) is some(held) { held } else { [] }
 }
 
-pub fn Replica.name_of(self, key: Line) -> Line { pile_name(key, @versions_of(key)) }
+pub fn Replica.name_of(self, key: PileKey) -> Str { pile_name(key, @versions_of(key)) }

@@ -9,11 +9,11 @@ const pine = Pile { location: "km 4", species: "pine", volume: 50 }
 pub type Release = current | earlier
 
 // Adds a pile as the release would, and returns its key.
-pub fn add_by(release: Release, edit replica: Replica, name: Line, pile: Pile) -> Line {
+pub fn add_by(release: Release, edit replica: Replica, name: Line, pile: Pile) -> PileKey {
   if release is :current { return names.apply(edit replica, name, :add(pile)) }
 
-  replica.write(name, :pile(pile))
-  name
+  replica.write(PileKey(name), :pile(pile))
+  PileKey(name)
 }
 
 fn new_replica(machine: Size) -> Replica { Replica.new(Fleet.parse("a,b,c"), machine) }
@@ -22,13 +22,13 @@ fn Replica.change(edit self, name: Line, change: Change) {
   _ = names.apply(edit self, name, change)
 }
 
-fn Replica.contents(self, key: Line) -> List<Content> {
+fn Replica.contents(self, key: PileKey) -> List<Content> {
   @versions_of(key).map(version => version.content)
 }
 
 // Returns the replicas a, b and c, which all have a pile named p, and that pile's key. Unless a
 // test gives the release that added it, the test runs for each.
-fn fleet_with_pile(release: Release? = none) -> (Replica, Replica, Replica, Line) {
+fn fleet_with_pile(release: Release? = none) -> (Replica, Replica, Replica, PileKey) {
   var a = new_replica(0), b = new_replica(1), c = new_replica(2)
   key = add_by(release else each(Release.all), edit a, "p", pine)
   b.receive(a)

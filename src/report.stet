@@ -3,14 +3,14 @@ import unicode
 import ./changes { Change }
 import ./listing { Listing, Record, conflicts_among }
 import ./loads { Movement, Tally, volume_text }
-import ./piles { Line }
+import ./piles { Line, PileKey }
 import ./replica { Mismatch, Replica }
 import ./version_vector { Vector }
 import ./versions { Branch, Version, branch_label, branches, is_deleted, pile_name, tally_of }
 import ./warnings { Warning }
 
 // Confirms a change to the pile `name`, which now has the versions `held` under `key`.
-pub fn confirmation(name: Str, change: Change, key: Line, held: [Version]) -> Text {
+pub fn confirmation(name: Str, change: Change, key: PileKey, held: [Version]) -> Text {
   match change {
     :add(_) => "added {name}\n"
     :update(_) => "edited {name}\n"
@@ -84,7 +84,7 @@ pub fn status(replica: Replica) -> Text {
     text.add("{replica.fleet.names[machine]} is known to have seen {vector_text(replica, seen)}\n")
   }
 
-  for pile in listing.unlisted().sorted_by(each => (each.name, each.key[..])) {
+  for pile in listing.unlisted().sorted_by(each => (each.name, Str(each.key))) {
     awaited = machines_unaware_of(replica, pile.held).join(", ")
     text.add("the marker for {pile.name} is waiting for {awaited}\n")
   }

@@ -8,7 +8,7 @@ import random
 import ./changes { Change, Resolution }
 import ./fleet { Fleet }
 import ./loads { Movement }
-import ./piles { CubicMeters, Line, Patch, Pile }
+import ./piles { CubicMeters, Line, Patch, Pile, PileKey }
 import ./replica { Mismatch, Replica }
 import ./versions { Version, branches, is_conflict, is_deleted, tally_of }
 import ./warnings { sync_warnings }
@@ -17,6 +17,8 @@ const max_machines = 4
 type FleetSize = Int where 2 <= it <= max_machines
 type Machine = Int where 0 <= it < max_machines  // In a smaller fleet, it wraps around.
 type PileName = p | q
+
+fn PileName.key(self) -> PileKey { PileKey(@name) }
 
 data Step { machine: Machine, action: Action }
 
@@ -72,7 +74,7 @@ fn World.step(edit self, step: Step) {
 
 // Makes one of the changes that the pile's state allows.
 fn World.change(edit self, machine: Int, name: PileName, choice: Int) {
-  held = @replica(machine).versions_of(name.name)
+  held = @replica(machine).versions_of(name.key())
 
   // With only two volumes, a restored machine sometimes repeats an edit exactly.
   volume = CubicMeters.units(choice % 2)
@@ -97,7 +99,7 @@ fn World.change(edit self, machine: Int, name: PileName, choice: Int) {
 }
 
 fn World.load(edit self, machine: Int, name: PileName, movement: Movement) {
-  held = @replica(machine).versions_of(name.name)
+  held = @replica(machine).versions_of(name.key())
   if is_conflict(held) or is_deleted(held) { return }
 
   latest =
@@ -106,7 +108,7 @@ fn World.load(edit self, machine: Int, name: PileName, movement: Movement) {
 }
 
 fn World.rename(edit self, machine: Int, name: PileName, new_name: Line) {
-  held = @replica(machine).versions_of(name.name)
+  held = @replica(machine).versions_of(name.key())
   if is_conflict(held) or tally_of(held)?.volume() is none { return }
 
   @write(machine, name, :rename(new_name), none, Set(), new_name)
@@ -129,9 +131,9 @@ fn World.write(
   new_name: Line? = none,
 ) {
   edit directory = @directories[machine]
-  content = change.applied_to(directory.replica.versions_of(name.name))
-  directory.replica.write(name.name, content, new_name)
-  version = directory.replica.versions_of(name.name)[0]
+  content = change.applied_to(directory.replica.versions_of(name.key()))
+  directory.replica.write(name.key(), content, new_name)
+  version = directory.replica.versions_of(name.key())[0]
   made = Edit { name, version, earlier: directory.received, on, counted }
   @edits.push_unique(made)
   directory.received.add(@edits.find(made) else panic("it was just added"))
@@ -163,8 +165,8 @@ fn World.send(edit self, from: Int, to: Int) {
 
   // A sync never settles a conflict: unless the pile is deleted, each side's latest versions stay.
   for name in PileName.all {
-    held = @directories[to].replica.versions_of(name.name)
-    shown = before.replica.versions_of(name.name) + sender.replica.versions_of(name.name)
+    held = @directories[to].replica.versions_of(name.key())
+    shown = before.replica.versions_of(name.key()) + sender.replica.versions_of(name.key())
     lost = @latest(received, name).filter(version => shown.has(version) and not held.has(version))
     expect is_deleted(held) or lost.is_empty()
   }
@@ -210,7 +212,7 @@ pub fn World.revived(self, from: Int, to: Int) -> List<(Text, Text)> {
     // A machine that still has markers has the pile as deleted by those, and the edit may know of
     // just one. Once they've gone, the edit has to know of every deletion.
     deletions = Set.of(@latest_ids(@directories[to].received, name))
-    has_marker = @replica(to).piles.has(name.name)
+    has_marker = @replica(to).piles.has(name.key())
     for made in @values_after_sync(from, to, name) {
       knew = if has_marker {
         made.earlier.has_any(deletions)
@@ -231,7 +233,7 @@ pub fn World.warnings(self, here: Int, there: Int) -> List<(Text, Text)> {
   for name in PileName.all {
     for made in @values_after_sync(here, there, name) {
       is_suspect = [here, there].any(side => {
-        not @replica(side).piles.has(name.name)
+        not @replica(side).piles.has(name.key())
           and not made.earlier.has_all(@directories[side].known_to(made.version.author))
       })
 
@@ -248,7 +250,7 @@ fn without_markers(versions: [Version]) -> Set<Version> {
 
 // No edit that has reached a replica is lost, and none that was replaced or deleted comes back.
 fn World.check(self, directory: Directory, name: PileName) {
-  expect without_markers(directory.replica.versions_of(name.name))
+  expect without_markers(directory.replica.versions_of(name.key()))
     == without_markers(@latest(directory.received, name))
 
   @check_loads(directory, name)
@@ -259,7 +261,7 @@ fn World.check(self, directory: Directory, name: PileName) {
 fn World.check_loads(self, directory: Directory, name: PileName) {
   ids = directory.received.keys().filter(id => @edits[id].name == name)
   var counted = Set<Int>()
-  for branch in branches(directory.replica.versions_of(name.name)) {
+  for branch in branches(directory.replica.versions_of(name.key())) {
     tally = tally_of(branch) else continue
     expected = @counted(ids.filter(id => branch.has(@edits[id].version)))
     expect tally.loads.size == expected.size
@@ -291,8 +293,8 @@ fn World.expect_to_converge(edit self) {
   for ours in @directories {
     for theirs in @directories.filter(other => other.received == ours.received) {
       for name in PileName.all {
-        expect Set.of(ours.replica.versions_of(name.name))
-          == Set.of(theirs.replica.versions_of(name.name))
+        expect Set.of(ours.replica.versions_of(name.key()))
+          == Set.of(theirs.replica.versions_of(name.key()))
       }
     }
 
@@ -380,7 +382,7 @@ fn World.start_with_pile(edit self) {
 // Loads on top of the other steps would fork most restored machines before a marker could go.
 fn World.load_in_place_of_edit(self, step: Step) -> Step {
   :change(name, choice) = step.action else return step
-  held = @replica(step.machine).versions_of(name.name)
+  held = @replica(step.machine).versions_of(name.key())
   if is_conflict(held) or is_deleted(held) or choice % 4 < 2 { return step }
   Step { ..step, action: :load(name, choice % 2 == 0) }
 }

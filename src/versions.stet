@@ -3,7 +3,7 @@ import bytes { Bytes }
 import ./edit_ids { EditId }
 import ./fleet { Fleet }
 import ./loads { Entry, Load, Movement, Tally }
-import ./piles { Line, Pile }
+import ./piles { Line, Pile, PileKey }
 import ./version_vector { Vector }
 
 // A Loading is behind a pointer, so that it doesn't make every version larger and every sync
@@ -34,31 +34,31 @@ pub fn Version.id(self) -> EditId { EditId(@author, @vector) }
 // What a version calls its pile, and how many times that had changed.
 pub data Naming { name: Line, renames: Size }
 
-pub fn Version.name(self, key: Line) -> read Line {
-  if @naming is some(naming) { naming.name } else { key }
+pub fn Version.name(self, key: PileKey) -> Str {
+  if @naming is some(naming) { naming.name } else { Str(key) }
 }
 
 fn Version.renames(self) -> Size { @naming?.renames else 0 }
 
 // In a conflict, a pile goes by the name of its most renamed version, since a name that it has left
 // may be another pile's by now.
-fn leading(key: Line, held: [Version]) -> read Version? {
-  held.min_by(version => (-version.renames(), version.name(key)[..]))
+fn leading(key: PileKey, held: [Version]) -> read Version? {
+  held.min_by(version => (-version.renames(), version.name(key)))
 }
 
 // Returns the name that the pile goes by.
-pub fn pile_name(key: Line, held: [Version]) -> read Line {
+pub fn pile_name(key: PileKey, held: [Version]) -> Str {
   claim if held.is_empty() {
-    result == key
+    result == Str(key)
   } else {
     any version in held { version.name(key) == result }
   }
 
-  if leading(key, held) is some(version) { version.name(key) } else { key }
+  if leading(key, held) is some(version) { version.name(key) } else { Str(key) }
 }
 
 // A pile's name doesn't depend on the order in which its versions arrived.
-pub proof fn same_versions_same_name(key: Line, first: List<Version>, second: List<Version>) {
+pub proof fn same_versions_same_name(key: PileKey, first: List<Version>, second: List<Version>) {
   require every version: Version { first.has(version) == second.has(version) }
 
   claim pile_name(key, first) == pile_name(key, second)
@@ -69,7 +69,7 @@ pub proof fn same_versions_same_name(key: Line, first: List<Version>, second: Li
 }
 
 // Returns the naming of a version that replaces `held`, and calls the pile `name` if that's given.
-pub fn next_naming(key: Line, held: [Version], name: Line?) -> Frozen<Naming>? {
+pub fn next_naming(key: PileKey, held: [Version], name: Line?) -> Frozen<Naming>? {
   naming = if leading(key, held) is some(version) { version.naming } else { none }
   if name is some(given) and given != pile_name(key, held) {
     return Frozen.of(Naming { name: given, renames: (naming?.renames else 0) + 1 })

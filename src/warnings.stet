@@ -1,14 +1,14 @@
 // Finds the piles that a sync may be bringing back after they were deleted (rule 8).
-import ./piles { Line }
+import ./piles { PileKey }
 import ./replica { Replica, is_current, is_merged, is_spent }
 import ./versions { Version, is_deleted, pile_name, same_versions_same_name }
 
 // A deleted pile that a sync may be putting back, and the machine that changed it.
-pub data Suspect { machine_name: Text, key: Line }
+pub data Suspect { machine_name: Text, key: PileKey }
 pub Suspect is Ordered
 
 // `name` is what the pile goes by after the sync.
-pub data Warning { name: Line, suspect: Suspect }
+pub data Warning { name: Text, suspect: Suspect }
 pub Warning is Ordered
 
 // `sender` brings `replica` a pile of which it has no record, with values that the machine wrote
@@ -86,7 +86,7 @@ fn suspects_sent_to(replica: Replica, sender: Replica) -> List<Suspect> {
 pub proof fn missed_deletion_is_warned_of(
   replica: Replica,
   sender: Replica,
-  key: Line,
+  key: PileKey,
   marker: Version,
   values: Version,
 ) {

@@ -7,7 +7,7 @@ part proofs/counts, proofs/held, proofs/counted
 
 import ./fleet { Fleet }
 import ./loads { Load }
-import ./piles { Line }
+import ./piles { Line, PileKey }
 import ./replica { Replica, is_current, is_merged, is_spent }
 import ./versions {
   Content, Version, are_loads_on_one_entry, can_replace, is_conflict, is_counted, is_deleted,
@@ -18,7 +18,7 @@ import ./warnings { Suspect }
 pub type World {
   pub readonly replicas: List<Replica>,
   // The pile that the claims follow. It can have any key, so they hold of every pile.
-  pub readonly pile: Line,
+  pub readonly pile: PileKey,
   // Every version of that pile that a driver has ever written, markers too.
   pub readonly written: List<Version>,
   // The machines whose last sync left the pile deleted, and in conflict with another pile.
@@ -41,13 +41,13 @@ pub type World {
   claim has_distinct_numbers(@written)
   claim every version in @written { carries_its_loads(version, @written) }
 
-pub fn World.new(fleet: Fleet, take pile: Line) -> World {
+pub fn World.new(fleet: Fleet, take pile: PileKey) -> World {
   replicas = List.filled_by(fleet.names.size, machine => Replica.new(fleet, machine))
   World { replicas, pile, written: [], disputed_on: Set() }
 }
 
 // A machine edits any pile, and may give it a new name. A driver's change is one or more of these.
-pub fn World.write(edit self, machine: Size, key: Line, content: Content, name: Line? = none) {
+pub fn World.write(edit self, machine: Size, key: PileKey, content: Content, name: Line? = none) {
   require machine < @replicas.size
   proved require can_replace(content, @replicas[machine].versions_of(key))
 
@@ -82,7 +82,7 @@ pub fn World.write(edit self, machine: Size, key: Line, content: Content, name: 
 }
 
 // Returns the version that was just written. A machine that's alone drops a marker at once.
-fn written_by(replica: Replica, key: Str) -> Version {
+fn written_by(replica: Replica, key: PileKey) -> Version {
   replica.versions_of(key).first()
     else Version { author: replica.machine, vector: replica.seen(), content: :deleted }
 }
@@ -120,7 +120,7 @@ spec fn has_seen(replica: Replica, version: Version) -> Bool {
 }
 
 // The replica still has a record of the pile, though every machine is known to have it as deleted.
-spec fn has_spent_record(replica: Replica, pile: Str) -> Bool {
+spec fn has_spent_record(replica: Replica, pile: PileKey) -> Bool {
   replica.piles.get(pile) is some(held)
     and every marker in held { is_spent(marker, replica.seen_by) }
 }

@@ -8,7 +8,7 @@ fn World.change(edit self, machine: Size, change: Change) {
 
 // The rules would hold of a World in which nothing ever happened.
 test "a World reaches a conflict, and a marker's end" {
-  var world = World(Fleet.parse("a,b"), "p")
+  var world = World(Fleet.parse("a,b"), PileKey("p"))
   world.change(0, :add(Pile { location: "km 4", species: "pine", volume: 50 }))
   world.send(0, 1)
   world.change(0, :delete)
@@ -23,7 +23,7 @@ test "a World reaches a conflict, and a marker's end" {
 }
 
 test "a World reaches loads that add up" {
-  var world = World(Fleet.parse("a,b"), "p")
+  var world = World(Fleet.parse("a,b"), PileKey("p"))
   world.change(0, :add(Pile { location: "km 4", species: "pine", volume: 100 }))
   world.send(0, 1)
   world.change(0, :load(:stacked(18)))

@@ -3,7 +3,7 @@ import error
 import exec
 import /src/changes { Change }
 import /src/fleet { Fleet }
-import /src/piles { Line, Patch, Pile, largest_volume }
+import /src/piles { Line, Patch, Pile, PileKey, largest_volume }
 import /src/replica { Replica }
 import /src/storage
 
@@ -20,12 +20,12 @@ fn new_replica(machine: Size) -> Replica {
 }
 
 // Changes a pile by its key, since finding each one by its name would take too long.
-fn apply(edit replica: Replica, key: Line, change: Change, name: Line? = none) {
+fn apply(edit replica: Replica, key: PileKey, change: Change, name: Line? = none) {
   replica.write(key, change.applied_to(replica.versions_of(key)), name)
 }
 
 // Returns the new pile's key.
-fn add(edit replica: Replica, name: Line) -> Line {
+fn add(edit replica: Replica, name: Line) -> PileKey {
   key = replica.new_key()
   apply(edit replica, key, :add(pine), name)
   key
@@ -33,10 +33,10 @@ fn add(edit replica: Replica, name: Line) -> Line {
 
 // Adds the piles p0, p1 and so on, and returns their keys. The odd ones are filed under their
 // names, as earlier releases did it.
-fn add_piles(edit replica: Replica) -> List<Line> {
-  var keys = List<Line>()
+fn add_piles(edit replica: Replica) -> List<PileKey> {
+  var keys = List<PileKey>()
   for number in 0..pile_count {
-    key: Line = if number % 2 == 0 { replica.new_key() } else { "p{number}" }
+    key = if number % 2 == 0 { replica.new_key() } else { PileKey("p{number}") }
     apply(edit replica, key, :add(Pile { ..pine, location: "Mill road km {number}" }), "p{number}")
     keys.push(key)
   }

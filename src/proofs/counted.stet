@@ -60,7 +60,7 @@ proof fn has_source(version: Version, load: Load, written: [Version]) {
   claim any made in written { is_source_of(made, load, version) }
 }
 
-proof fn change_carries_loads(was: Replica, pile: Str, written: [Version], made: Version) {
+proof fn change_carries_loads(was: Replica, pile: PileKey, written: [Version], made: Version) {
   require is_sound(was, pile, written) and is_next_edit(made, was)
   require every version in written { not version.vector.covers(made.vector) }
   require every version in written { carries_its_loads(version, written) }

@@ -1,7 +1,7 @@
 // Why each replica holds just the latest versions that it has seen.
 part of world
 
-spec fn holds_latest(replica: Replica, pile: Str, written: [Version]) -> Bool {
+spec fn holds_latest(replica: Replica, pile: PileKey, written: [Version]) -> Bool {
   held = replica.versions_of(pile)
   (every version in held { is_latest(version, replica, written) })
     and (not replica.piles.has(pile) or held.size > 0)
@@ -14,7 +14,7 @@ spec fn holds_latest(replica: Replica, pile: Str, written: [Version]) -> Bool {
 spec fn is_accounted_for(
   version: Version,
   replica: Replica,
-  pile: Str,
+  pile: PileKey,
   written: [Version],
 ) -> Bool {
   if replica.piles.has(pile) {
@@ -32,13 +32,13 @@ spec fn is_buried(version: Version, replica: Replica, written: [Version]) -> Boo
 }
 
 // All that a World claims of one replica's pile.
-spec fn is_sound(replica: Replica, pile: Str, written: [Version]) -> Bool {
+spec fn is_sound(replica: Replica, pile: PileKey, written: [Version]) -> Bool {
   orders(replica, written)
     and has_distinct_vectors(written)
     and holds_latest(replica, pile, written)
 }
 
-proof fn latest_is_held(replica: Replica, pile: Str, written: [Version], version: Version) {
+proof fn latest_is_held(replica: Replica, pile: PileKey, written: [Version], version: Version) {
   require is_sound(replica, pile, written) and is_latest(version, replica, written)
 
   claim if replica.piles.has(pile) {
@@ -48,7 +48,7 @@ proof fn latest_is_held(replica: Replica, pile: Str, written: [Version], version
   }
 }
 
-proof fn held_is_shared(first: Replica, second: Replica, pile: Str, written: [Version]) {
+proof fn held_is_shared(first: Replica, second: Replica, pile: PileKey, written: [Version]) {
   require is_sound(first, pile, written) and is_sound(second, pile, written)
   require every version in written { has_seen(first, version) == has_seen(second, version) }
 
@@ -63,7 +63,7 @@ proof fn held_is_shared(first: Replica, second: Replica, pile: Str, written: [Ve
   }
 }
 
-proof fn change_holds_latest(now: Replica, pile: Str, written: [Version], made: Version) {
+proof fn change_holds_latest(now: Replica, pile: PileKey, written: [Version], made: Version) {
   require made.vector == now.seen_by[now.machine]
   require if now.piles.get(pile) is some(held) {
     held == [made] and not is_spent(made, now.seen_by)
@@ -74,13 +74,18 @@ proof fn change_holds_latest(now: Replica, pile: Str, written: [Version], made: 
   claim holds_latest(now, pile, written + [made])
 }
 
-proof fn unseen_changes_nothing(replica: Replica, pile: Str, written: [Version], made: Version) {
+proof fn unseen_changes_nothing(
+  replica: Replica,
+  pile: PileKey,
+  written: [Version],
+  made: Version,
+) {
   require holds_latest(replica, pile, written) and not has_seen(replica, made)
 
   claim holds_latest(replica, pile, written + [made])
 }
 
-proof fn other_pile_changes_nothing(now: Replica, was: Replica, pile: Str, written: [Version]) {
+proof fn other_pile_changes_nothing(now: Replica, was: Replica, pile: PileKey, written: [Version]) {
   require is_sound(was, pile, written) and counts_one_more(now, was)
   require now.piles.get(pile) == was.piles.get(pile)
 
@@ -92,7 +97,7 @@ spec fn is_union(
   now: Replica,
   first: Replica,
   second: Replica,
-  pile: Str,
+  pile: PileKey,
   written: [Version],
 ) -> Bool {
   is_sound(first, pile, written)
@@ -111,7 +116,7 @@ proof fn held_is_accounted_for(
   now: Replica,
   first: Replica,
   second: Replica,
-  pile: Str,
+  pile: PileKey,
   written: [Version],
   version: Version,
 ) {
@@ -138,7 +143,7 @@ proof fn dropped_is_accounted_for(
   now: Replica,
   first: Replica,
   second: Replica,
-  pile: Str,
+  pile: PileKey,
   written: [Version],
   version: Version,
 ) {
@@ -166,7 +171,7 @@ proof fn seen_is_accounted_for(
   now: Replica,
   first: Replica,
   second: Replica,
-  pile: Str,
+  pile: PileKey,
   written: [Version],
   version: Version,
 ) {
@@ -187,7 +192,7 @@ proof fn merge_holds_latest(
   now: Replica,
   was: Replica,
   sender: Replica,
-  pile: Str,
+  pile: PileKey,
   written: [Version],
 ) {
   require is_sound(was, pile, written) and is_sound(sender, pile, written)

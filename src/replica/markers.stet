@@ -11,18 +11,18 @@ fn can_forget(held: [Version], seen_by: [Vector]) -> Bool {
   is_deleted(held) and held.all(marker => seen_by.all(seen => seen.covers(marker.vector)))
 }
 
-pub spec fn Replica.needs_record(self, key: Line) -> Bool {
+pub spec fn Replica.needs_record(self, key: PileKey) -> Bool {
   @is_disputed(key) or any version in @versions_of(key) { not is_spent(version, @seen_by) }
 }
 
 fn Replica.drop_spent_markers(edit self) {
   claim @seen_by == old @seen_by and @history == old @history
-  claim every key: Line {
+  claim every key: PileKey {
     @piles.get(key) == if (old self).needs_record(key) { (old @piles).get(key) } else { none }
   }
 
   // That ends no conflict, and starts none.
-  claim every key: Line { @is_disputed(key) == (old self).is_disputed(key) }
+  claim every key: PileKey { @is_disputed(key) == (old self).is_disputed(key) }
 
   disputed = @disputed_keys()
   @piles.retain((key, held) => not can_forget(held, @seen_by) or disputed.has(key))
@@ -34,8 +34,8 @@ fn Replica.drop_spent_markers(edit self) {
     }
   }
 
-  prove every live: Line {
-    every deleted: Line {
+  prove every live: PileKey {
+    every deleted: PileKey {
       @disputes(live, deleted) == (old self).disputes(live, deleted)
     }
   }

@@ -24,13 +24,13 @@ pub fn Replica.receive(edit self, other: Replica) {
 
   // Exactly the current versions are kept, so none is lost and no old one comes back.
   claim if succeeds {
-    every key: Line { is_merged(@piles, key, old self, other, @seen_by) }
+    every key: PileKey { is_merged(@piles, key, old self, other, @seen_by) }
   }
 
   // A pile's record goes exactly when it's only spent markers, which conflict with no other pile.
   claim if succeeds {
     whole = (old self).merged(other)
-    every key: Line { @piles.has(key) == whole.needs_record(key) }
+    every key: PileKey { @piles.has(key) == whole.needs_record(key) }
   }
 
   claim if succeeds {
@@ -78,8 +78,8 @@ fn Replica.merged(self, other: Replica) -> Replica {
 
   claim result.fleet == @fleet and result.machine == @machine
   claim result.history.extends(@history) and result.history.extends(other.history)
-  claim every key: Line { has_current(result.piles, key, self, other) }
-  claim every key: Line {
+  claim every key: PileKey { has_current(result.piles, key, self, other) }
+  claim every key: PileKey {
     every version: Version {
       result.versions_of(key).has(version) == is_current(version, key, self, other)
     }
@@ -105,14 +105,14 @@ fn Replica.merged(self, other: Replica) -> Replica {
 }
 
 // One of the two replicas holds this version of the pile, and neither has moved past it.
-pub spec fn is_current(version: Version, key: Str, first: Replica, second: Replica) -> Bool {
+pub spec fn is_current(version: Version, key: PileKey, first: Replica, second: Replica) -> Bool {
   (first.versions_of(key).has(version) or second.versions_of(key).has(version))
     and not has_moved_past(first, key, version)
     and not has_moved_past(second, key, version)
 }
 
 // The replica holds a later version, or has seen these values and no longer holds them.
-spec fn has_moved_past(replica: Replica, key: Str, version: Version) -> Bool {
+spec fn has_moved_past(replica: Replica, key: PileKey, version: Version) -> Bool {
   held = replica.versions_of(key)
   (any later in held { later.vector.is_after(version.vector) })
     or (version.content is not :deleted
@@ -122,8 +122,8 @@ spec fn has_moved_past(replica: Replica, key: Str, version: Version) -> Bool {
 
 // `piles` has just the pile's current versions, and no record of it if there are none.
 spec fn has_current(
-  piles: Map<Line, List<Version>>,
-  key: Str,
+  piles: Map<PileKey, List<Version>>,
+  key: PileKey,
   first: Replica,
   second: Replica,
 ) -> Bool {
@@ -137,8 +137,8 @@ spec fn has_current(
 
 // Once markers have been dropped, a pile may also have no record because they were all spent.
 pub spec fn is_merged(
-  piles: Map<Line, List<Version>>,
-  key: Str,
+  piles: Map<PileKey, List<Version>>,
+  key: PileKey,
   first: Replica,
   second: Replica,
   seen_by: [Vector],
@@ -149,13 +149,13 @@ pub spec fn is_merged(
     })
 }
 
-fn Replica.merged_piles(self, other: Replica) -> Map<Line, List<Version>> {
-  claim every key: Line { has_current(result, key, self, other) }
+fn Replica.merged_piles(self, other: Replica) -> Map<PileKey, List<Version>> {
+  claim every key: PileKey { has_current(result, key, self, other) }
 
-  var piles = Map<Line, List<Version>>()
+  var piles = Map<PileKey, List<Version>>()
   keys = @piles.keys() + other.piles.keys().filter(key => not @piles.has(key))
   for at, key in keys {
-    invariant every done: Line {
+    invariant every done: PileKey {
       if piles.has(done) or keys[..at].has(done) { has_current(piles, done, self, other) }
     }
 
@@ -166,7 +166,7 @@ fn Replica.merged_piles(self, other: Replica) -> Map<Line, List<Version>> {
   piles
 }
 
-fn Replica.merged_origins(self, other: Replica) -> Map<Line, Origin> {
+fn Replica.merged_origins(self, other: Replica) -> Map<PileKey, Origin> {
   var origins = copy @origins
   for key, origin in other.origins {
     edit known = origins.get_or_insert(key, [])
@@ -185,7 +185,7 @@ fn Replica.merged_seen_by(self, other: Replica) -> List<Vector> {
 }
 
 // Returns the versions that the pile has once the two have synced, before any marker is dropped.
-pub fn Replica.merged_versions(self, other: Replica, key: Str) -> List<Version> {
+pub fn Replica.merged_versions(self, other: Replica, key: PileKey) -> List<Version> {
   claim every version: Version { result.has(version) == is_current(version, key, self, other) }
 
   merge(@versions_of(key), other.versions_of(key))
@@ -196,7 +196,7 @@ pub fn Replica.merged_versions(self, other: Replica, key: Str) -> List<Version> 
 //
 // That isn't so of a marker, which may have gone by `can_forget`. If it turns up again, it goes for
 // the same reason, unless it's part of a conflict that a restored replica had lost sight of.
-fn Replica.has_discarded(self, key: Str, version: Version) -> Bool {
+fn Replica.has_discarded(self, key: PileKey, version: Version) -> Bool {
   version.content is not :deleted
     and @seen().covers(version.vector)
     and not @versions_of(key).has(version)

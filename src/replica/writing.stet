@@ -2,21 +2,21 @@
 part of replica
 
 // Returns a key that no other pile has ever had, whatever its name.
-pub fn Replica.new_key(self) -> Line {
+pub fn Replica.new_key(self) -> PileKey {
   // No other machine will choose this edit's label, and no driver can enter the space at its end.
   id = EditId(@machine, @seen().advanced(@machine))
-  var key: Line = "{id.label(@fleet)}\u{a0}"
-  while @piles.has(key) { key = "{key}\u{a0}" }
+  var key = PileKey("{id.label(@fleet)}\u{a0}")
+  while @piles.has(key) { key = PileKey("{key}\u{a0}") }
   key
 }
 
 // Gives the pile this content in place of all of its versions, as this machine's next edit. It
 // keeps its name unless `name` is given. Whether a driver may do that is for `names.apply` to say.
-pub fn Replica.write(edit self, key: Line, take content: Content, name: Line? = none) {
+pub fn Replica.write(edit self, key: PileKey, take content: Content, name: Line? = none) {
   proved require can_replace(content, @versions_of(key))
 
-  claim every other: Line { other == key or @piles.get(other) == (old @piles).get(other) }
-  claim every other: Line {
+  claim every other: PileKey { other == key or @piles.get(other) == (old @piles).get(other) }
+  claim every other: PileKey {
     other == key or @origins.get(other) == (old @origins).get(other)
   }
 
@@ -37,7 +37,7 @@ pub fn Replica.write(edit self, key: Line, take content: Content, name: Line? = 
   }
 
   // It's made knowing of every pile here, so it leaves no deletion in conflict with this one.
-  claim every other: Line { not @disputes(key, other) and not @disputes(other, key) }
+  claim every other: PileKey { not @disputes(key, other) and not @disputes(other, key) }
 
   naming = next_naming(key, @versions_of(key), name)
   version = Version { author: @machine, vector: @seen().advanced(@machine), content, naming }
