@@ -58,10 +58,26 @@ pub fn Listing.listed_keys(self, name: Str) -> List<PileKey> {
 // What a replica has of one pile. One that isn't listed has only markers, which are in no conflict.
 pub data Record { name: Str, key: read PileKey, held: [Version], is_listed: Bool }
 
-fn Listing.records_where(self, is_wanted: fn(Record) -> Bool) -> List<Record> {
+fn Listing.record(self, key: PileKey, held: [Version]) -> Record {
+  from key, held
+
+  Record { name: pile_name(key, held), key, held, is_listed: @lists(key, held) }
+}
+
+fn Listing.records_where(self, is_wanted: pure fn(Record) -> Bool) -> List<Record> {
+  claim every key, held in @replica.piles {
+    if is_wanted(@record(key, held)) { result.has(@record(key, held)) }
+  }
+
   var found = List<Record>()
   for key, held in @replica.piles {
-    pile = Record { name: pile_name(key, held), key, held, is_listed: @lists(key, held) }
+    invariant every done, versions in @replica.piles {
+      if not _rest.has(done) and is_wanted(@record(done, versions)) {
+        found.has(@record(done, versions))
+      }
+    }
+
+    pile = @record(key, held)
     if is_wanted(pile) { found.push(pile) }
   }
 
@@ -93,14 +109,33 @@ pub fn Listing.conflicts(self) -> Set<Str> {
 
 // Returns the names under which a pile has a conflict, or several of these piles are listed.
 pub fn conflicts_among(piles: [Record]) -> Set<Str> {
+  claim has_shared_names(result, piles)
+
   var met = Set<Str>(), found = Set<Str>()
-  for pile in piles {
+  for at, pile in piles {
+    invariant every done in piles[..at] { not done.is_listed or met.has(done.name) }
+    invariant has_shared_names(found, piles[..at])
+
     if pile.is_listed and (not met.add(pile.name) or is_conflict(pile.held)) {
       found.add(pile.name)
     }
   }
 
   found
+}
+
+// `names` has each name under which two of the piles are listed.
+spec fn has_shared_names(names: Set<Str>, piles: [Record]) -> Bool {
+  every first in piles {
+    every second in piles {
+      if first.is_listed
+          and second.is_listed
+          and first.key != second.key
+          and first.name == second.name {
+        names.has(first.name)
+      }
+    }
+  }
 }
 
 spec fn are_namesakes(replica: Replica, first: PileKey, second: PileKey) -> Bool {

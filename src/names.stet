@@ -154,6 +154,19 @@ spec fn can_name(replica: Replica, name: Str, change: Change, given: Str) -> Boo
 // Piles that share a name are one conflict, whose resolution keeps a version of one of them.
 // Returns that pile's key and its new content.
 fn keep_one(replica: Replica, keys: [PileKey], change: Change) -> (PileKey, Content) {
+  claim if succeeds {
+    (kept, content) = result
+    change is :resolve(choice)
+      and keys.has(kept)
+      and (any version in choice.kept { replica.versions_of(kept).has(version) })
+      and change.asks_for(content, replica.versions_of(kept))
+      and every key in keys {
+        every version in replica.versions_of(key) {
+          choice.kept.has(version) != choice.drops(version)
+        }
+      }
+  }
+
   if change is :add(_) { fail Refusal.exists }
   :resolve(resolution) = change else fail Refusal.in_conflict
 
@@ -177,6 +190,17 @@ fn versions_of(replica: Replica, keys: [PileKey]) -> List<Version> {
 // two drivers who kept different piles would lose both.
 fn settle(edit replica: Replica, keys: [PileKey], kept: PileKey, content: Content, name: Line) {
   proved require content is not :loaded(_)
+
+  claim match replica.versions_of(kept) {
+    [written] => written.content == content and written.name(kept) == name
+    [] => content is :deleted
+    else => false
+  }
+
+  claim every key in keys { key == kept or is_deleted(replica.versions_of(key)) }
+  claim every key: PileKey {
+    key == kept or keys.has(key) or replica.piles.get(key) == (old replica).piles.get(key)
+  }
 
   replica.write(kept, content, name)
   spec settled = replica

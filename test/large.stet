@@ -36,8 +36,9 @@ fn add(edit replica: Replica, name: Line) -> PileKey {
 fn add_piles(edit replica: Replica) -> List<PileKey> {
   var keys = List<PileKey>()
   for number in 0..pile_count {
-    key = if number % 2 == 0 { replica.new_key() } else { PileKey("p{number}") }
-    apply(edit replica, key, :add(Pile { ..pine, location: "Mill road km {number}" }), "p{number}")
+    name: Line = "p{number}"
+    key = if number % 2 == 0 { replica.new_key() } else { PileKey(name) }
+    apply(edit replica, key, :add(Pile { ..pine, location: "Mill road km {number}" }), name)
     keys.push(key)
   }
 
