@@ -1,74 +1,133 @@
 # piles
 
-Keeps a forestry machine's copy, or replica, of the fleet's roadside log piles in a directory, and
-syncs it with other machines' directories. Loads that are stacked and hauled add up across machines.
-Other independent changes to one pile stay visible as a conflict, and deleted piles stay deleted.
+`piles` keeps the records of roadside log piles for a fleet of forestry machines that work for days
+without a signal. Each driver records piles and loads on their own machine, and two machines sync
+whenever they meet. Loads that were stacked and hauled add up across machines. If two drivers
+changed one pile in other ways, both changes stay visible until someone chooses, and a pile that was
+deleted stays deleted.
 
-Build it with `stet build -o tmp/piles`, and put that on your PATH.
+## The words it uses
+- A **replica** is one machine's copy of all the piles. It's kept in a directory.
+- An **edit** is any change that a driver makes. It's named for its machine and its number there, so
+  `fwd:2` is the second edit on the machine `fwd`.
+- A **version** is a pile as an edit left it. Its **vector** counts the edits, of any pile, that its
+  driver had from each machine. That shows whether it was made knowing of another version.
+- A **conflict** is when drivers who didn't know of each other's edits leave versions that disagree.
+  They're all listed, and the pile can't be changed until a driver chooses one.
+- A **marker** is the version that a deletion leaves. It stays until every machine is known to have
+  seen it, so that one which was away can't bring the pile back.
+- A **load** is wood that's stacked on a pile or hauled from it. It's counted on the pile's
+  **entry**, which is the `add`, `edit`, `rename` or `resolve` that last gave the pile its values.
 
-## Using it
-Give each machine a replica, with the same list of the fleet. Volumes are in cubic meters, with
-up to three decimal places. The largest that can be entered is 9223372036854775.807.
+## Getting started
+Build the program with `stet build -o tmp/piles`, and put that on your PATH. Then run the examples
+on this page in order, starting in an empty folder. Each is followed by what it prints.
 
-    piles crane init crane --fleet crane,truck
-    piles truck init truck --fleet crane,truck
-    piles crane add R12 --location "Mill road km 4" --species pine --volume 50
-    piles crane sync truck
+The first argument is always the replica's directory. These commands give a forwarder, a saw and a
+truck a replica each, with the same list of the fleet. The forwarder then adds a pile, and passes it
+on to the others.
 
-The first argument is the replica's directory. A sync goes both ways, and passes on what each side
-has had from other machines. If it's cut off, run it again. Here the drivers disagree:
+```sh
+piles fwd init fwd --fleet fwd,saw,truck
+piles saw init saw --fleet fwd,saw,truck
+piles truck init truck --fleet fwd,saw,truck
+piles fwd add R7 --location "Mill road km 2" --species spruce --volume 50
+piles fwd sync saw
+piles fwd sync truck
+piles truck list
+```
+```text
+made a replica for fwd
+made a replica for saw
+made a replica for truck
+added R7
+synced with saw: 0 conflicts
+synced with truck: 0 conflicts
+PILE  STATE  VERSION  VOLUME  SPECIES  LOCATION
+R7    ok     fwd:1        50  spruce   Mill road km 2
+```
 
-    piles crane edit R12 --volume 62.5
-    piles truck delete R12
-    piles truck sync crane
-    piles truck conflicts
-
-That prints both versions:
-
-    PILE  STATE     VERSION  VOLUME  SPECIES  LOCATION
-    R12   conflict  crane:2    62.5  pine     Mill road km 4
-    R12   conflict  truck:1       -  -        (deleted)
-
-To settle it, keep one version, with new values if you like, and drop each of the others.
-
-    piles truck resolve R12 --keep crane:2 --drop truck:1 --volume 12.5
-    piles truck sync crane
-    piles crane list
-    piles crane show R12
-    piles crane status
-
-`show` gives a pile's version vectors. `status` gives what each machine is known to have seen, and
-whom each deletion's marker is waiting for.
-
-Names that only look alike are different piles, and never conflict. That goes for `R12` and `r12`,
-and for names that differ in an invisible character, or in how an `å` is encoded.
-
-A fleet is known only by its machines' names. If two crews both have `crane,truck`, a sync between
-them can merge their piles for good. So choose names that no other crew has, such as registration
-numbers.
+A sync goes both ways, and passes on what each side has had from other machines. If it's cut off,
+run it again. Volumes are in cubic meters, with up to three decimal places. The largest that can be
+entered is 9223372036854775.807.
 
 A change is confirmed when its command exits with 0. It exits with 1 if it's refused, 2 for a wrong
 command line, and 3 for trouble with a file. After a 3 or a kill, the change is whole or absent.
+`piles --help` lists every command.
+
+## Settling a conflict
+Out of signal, the forwarder's driver corrects the pile, and the truck's driver deletes it. Then
+they meet.
+
+```sh
+piles fwd edit R7 --volume 62.5
+piles truck delete R7
+piles truck sync fwd
+piles truck conflicts
+```
+```text
+edited R7
+deleted R7
+synced with fwd: 1 conflict
+PILE  STATE     VERSION  VOLUME  SPECIES  LOCATION
+R7    conflict  fwd:2      62.5  spruce   Mill road km 2
+R7    conflict  truck:1       -  -        (deleted)
+```
+
+To settle it, keep one version and drop each of the others. If the one that you keep has values, you
+can give it new ones, as in `--volume 12.5`. Here the drivers agree that the pile is gone.
+
+```sh
+piles truck resolve R7 --keep truck:1 --drop fwd:2
+piles truck sync fwd
+piles fwd status
+```
+```text
+resolved R7
+synced with fwd: 0 conflicts
+replica of fwd: 0 piles, 0 conflicts
+fwd is known to have seen fwd=2 saw=0 truck=2
+saw is known to have seen fwd=1 saw=0 truck=0
+truck is known to have seen fwd=2 saw=0 truck=2
+the marker for R7 is waiting for saw
+```
+
+`status` says what each machine is known to have seen, and whom each marker is waiting for.
 
 ## A day with loads
-In the fleet `fwd,saw,truck`, every machine has R12 with 100 m³. Out of signal, the forwarder stacks
-on it and the truck hauls from it. Then they meet:
+Every machine gets a new pile of 100 m³. The forwarder then stacks on it, and tells the saw, while
+the truck hauls from it. When the truck meets the forwarder, the loads add up.
 
-    piles fwd stack R12 --volume 18      prints  stacked 18 on R12, now 118
-    piles truck haul R12 --volume 40     prints  hauled 40 from R12, now 60
-    piles truck sync fwd                 prints  synced with fwd: 0 conflicts
-    piles truck show R12
+```sh
+piles fwd add R21 --location km4 --species pine --volume 100
+piles fwd sync saw
+piles fwd sync truck
+piles fwd stack R21 --volume 18
+piles fwd sync saw
+piles truck haul R21 --volume 40
+piles truck sync fwd
+piles truck show R21
+```
+```text
+added R21
+synced with saw: 0 conflicts
+synced with truck: 0 conflicts
+stacked 18 on R21, now 118
+synced with saw: 0 conflicts
+hauled 40 from R21, now 60
+synced with fwd: 0 conflicts
+PILE  STATE  VERSION        VOLUME  SPECIES  LOCATION
+R21   ok     fwd:4,truck:3      78  pine     km4
 
-Both now have this. The version is named for its latest loads.
+fwd:4 has the vector fwd=4 saw=0 truck=2
+truck:3 has the vector fwd=3 saw=0 truck=3
+fwd:3 set the volume to 100
+fwd:4 stacked 18
+truck:3 hauled 40
+```
 
-    PILE  STATE  VERSION        VOLUME  SPECIES  LOCATION
-    R12   ok     fwd:2,truck:1      78  pine     km4
-
-    fwd:2 has the vector fwd=2 saw=0 truck=0
-    truck:1 has the vector fwd=1 saw=0 truck=1
-    fwd:1 set the volume to 100
-    fwd:2 stacked 18
-    truck:1 hauled 40
+Loads on one entry form one version, which is named for the latest of them. `show` gives their
+vectors, and then the entry and each load that counts.
 
 - **If a load wasn't confirmed, check `show` before you repeat it.** It may have been saved, and
   would then count twice. Do that before you sync, since another driver's edit may take it in.
@@ -77,64 +136,110 @@ Both now have this. The version is named for its latest loads.
   `--volume`. You have to give it if the sum is below zero, or above the largest volume.
 
 ### Settling a conflict with a late load
-A load conflicts with an edit or a deletion that didn't know of it. Say the saw had synced with the
-forwarder, and changed the location, before the truck's haul reached it. `show` then prints:
+A load conflicts with an edit or a deletion that didn't know of it. The saw hasn't heard of the haul
+yet, and its driver changes the location.
 
-    PILE  STATE     VERSION  VOLUME  SPECIES  LOCATION
-    R12   conflict  saw:1       118  pine     km5
-    R12   conflict  truck:1      60  pine     km4
+```sh
+piles saw edit R21 --location km5
+piles saw sync truck
+piles saw show R21
+```
+```text
+edited R21
+synced with truck: 1 conflict
+PILE  STATE     VERSION  VOLUME  SPECIES  LOCATION
+R21   conflict  saw:1       118  pine     km5
+R21   conflict  truck:3      60  pine     km4
 
-    saw:1 has the vector fwd=2 saw=1 truck=0
-    truck:1 has the vector fwd=1 saw=0 truck=1
-    fwd:1 set the volume to 100
-    truck:1 hauled 40
+saw:1 has the vector fwd=4 saw=1 truck=2
+truck:3 has the vector fwd=3 saw=0 truck=3
+fwd:3 set the volume to 100
+truck:3 hauled 40
+```
 
 Neither volume is right, and the version that you drop takes its loads with it. So keep the edit,
-and give the volume with the late loads in it, which here is 118 less 40:
+and give the volume with the late loads in it, which here is 118 less 40.
 
-    piles saw resolve R12 --keep saw:1 --drop truck:1 --volume 78
+```sh
+piles saw resolve R21 --keep saw:1 --drop truck:3 --volume 78
+piles saw sync fwd
+piles saw sync truck
+```
+```text
+resolved R21
+synced with fwd: 0 conflicts
+synced with truck: 0 conflicts
+```
 
-A load is late if its number is above its machine's count in the edit's vector, as `truck:1` is
-above `truck=0`. The edit already knew of any others that are listed. If the edit's volume was
+A load is late if its number is above its machine's count in the edit's vector, as `truck:3` is
+above `truck=2`. The edit already knew of any others that are listed. If the edit's volume was
 measured after the late loads were made, leave them out too. `--keep` and `--drop` need a version's
-whole name, such as `fwd:2,truck:1`.
+whole name, such as `fwd:4,truck:3`.
 
 ## Renaming a pile
-    piles fwd rename R21 R12             prints  renamed R21 to R12
+A renamed pile is the same pile, with the same location, species and volume, and other machines get
+the name when they sync. The new name can't be in use, and the old one is free at once. Like an
+`edit`, a rename starts afresh and carries the sum over, so if that's below zero or too large,
+`edit` the volume first.
 
-It's the same pile, with the same location, species and volume, and other machines get the name when
-they sync. The old name is free at once. Like an `edit`, a rename starts afresh and carries the sum
-over, so if that's below zero or too large, `edit` the volume first. The new name can't be in use.
+A rename conflicts with a load, or any other change to the pile, that didn't know of it. Both
+versions are then listed under the new name.
 
-A rename conflicts with a load, or any other change to the pile, that didn't know of it. If the
-truck had hauled 40 from R21 meanwhile, both versions are listed under the new name:
+```sh
+piles fwd rename R21 R12
+piles truck haul R21 --volume 8
+piles truck sync fwd
+piles fwd list
+```
+```text
+renamed R21 to R12
+hauled 8 from R21, now 70
+synced with fwd: 1 conflict
+PILE  STATE     VERSION  VOLUME  SPECIES  LOCATION
+R12   conflict  fwd:5        78  pine     km5
+R12   conflict  truck:4      70  pine     km5 (named R21)
+```
 
-    PILE  STATE     VERSION  VOLUME  SPECIES  LOCATION
-    R12   conflict  fwd:2       100  pine     km4
-    R12   conflict  truck:1      60  pine     km4 (named R21)
+Settle it like any late load. The pile takes the name of the version that you keep, unless that's a
+deletion, or another pile has that name by now.
 
-Settle it like any late load:
-
-    piles fwd resolve R12 --keep fwd:2 --drop truck:1 --volume 60
-
-The pile takes the name of the version that you keep, unless that's a deletion, or another pile has
-that name by now.
+```sh
+piles fwd resolve R12 --keep fwd:5 --drop truck:4 --volume 70
+```
+```text
+resolved R12
+```
 
 ## Using a name again
 Each `add` makes a pile of its own, and a change belongs only to the pile that it was made on.
 Different piles conflict only while they go by one name. Two live ones always do. A deleted pile
 conflicts with a live one if no change to either, even its `add`, was made knowing of the other.
-Here the forwarder and the truck each added R21, and the truck deleted its own:
+Here the forwarder and the truck each add R21, and the truck deletes its own.
 
-    PILE  STATE     VERSION  VOLUME  SPECIES  LOCATION
-    R21   conflict  fwd:1         7  birch    km9
-    R21   conflict  truck:2       -  -        (deleted)
+```sh
+piles fwd add R21 --location km9 --species birch --volume 7
+piles truck add R21 --location km9 --species birch --volume 8
+piles truck delete R21
+piles truck sync fwd
+piles truck conflicts
+```
+```text
+added R21
+added R21
+deleted R21
+synced with fwd: 1 conflict
+PILE  STATE     VERSION  VOLUME  SPECIES  LOCATION
+R21   conflict  fwd:7         7  birch    km9
+R21   conflict  truck:6       -  -        (deleted)
+```
 
 - **A conflict's rows may be different piles.** A resolution leaves only one, or none if it keeps a
   deletion. If you want both, note the other's values before you drop it, and `add` it again under a
   free name.
 - **If two drivers add the same wood, and one renames it before they sync, it's listed twice with no
   conflict.** Nothing that's recorded can tell that they meant the same wood, so delete one.
+- Names that only look alike are different piles, and never conflict. That goes for `R12` and `r12`,
+  and for names that differ in an invisible character, or in how an `å` is encoded.
 
 ## If a sync warns
 A replica that was restored, copied or made again can edit a pile whose deletion it has missed. If
@@ -145,11 +250,17 @@ first prints this on standard error:
 
 **Check the pile, and delete it again if it's gone.** If it has a conflict, resolve that first.
 - A pile that really is new can draw the warning, since without the marker the two look the same.
+- A replica that's made again can draw it for its own old piles while it catches up, even if you do
+  that just as the next section says. So the warning alone is no reason to delete a pile.
 - Later syncs needn't repeat it, and it isn't saved. So act on it even if the sync was then cut off,
   and don't let a script throw standard error away.
 
 ## Looking after a replica
-- Keep it on a disk with a journal. On FAT or exFAT, a power cut during a save can lose the file.
+- A fleet is known only by its machines' names. If two crews both have `fwd,saw,truck`, a sync
+  between them can merge their piles for good. So choose names that no other crew has, such as
+  registration numbers.
+- Keep a replica on a disk with a journal. On FAT or exFAT, a power cut during a save can lose the
+  file.
 - To carry changes on a memory stick, list the stick in the fleet and give it its own replica. Most
   sticks come with FAT or exFAT, so format it first.
   Don't sync with a copy of a machine's directory, which the fleet would take for that machine.
@@ -164,8 +275,10 @@ first prints this on standard error:
   2. `init` an empty directory. Once they all have one, sync it with every other machine.
   3. Compare `list` of the old directory and the new. Enter the lost changes again, deletions too.
      Compare `show` to find the lost loads, and enter each of them on one machine only.
-- If a restored replica's first load exactly repeats the one that it made next before the restore,
-  the two count as one. That's another reason to sync before anything else.
+- **A restore can swallow a whole run of loads.** For as long as the restored replica exactly
+  repeats the loads that it lost, each counts as the lost one, with no warning. If the truck hauls
+  10 three times, syncs, is restored and hauls 10 three more times, only 30 comes off the pile.
+  That's another reason to sync before anything else.
 - An earlier release refuses any replica that this one has changed or synced with. So update every
   machine first. Adds of one name that an earlier release took for one pile stay one.
 - Each change rewrites one checksummed file. With 20 machines and 100,000 piles that's about 19 MB,
@@ -174,13 +287,25 @@ first prints this on standard error:
   load.
 
 ## What's proved
+Stet's prover has checked these promises for every possible input, and not just for examples. As
+long as no replica is restored, copied or made again:
+- Your change stays until someone who has seen it changes the pile again. If another driver changed
+  the pile meanwhile, both changes are kept.
+- Each load counts once, in whatever order the machines sync, until a driver who has seen it gives
+  the pile new values or deletes it.
+- Once your machine has heard that a pile was deleted, no old copy brings it back.
+- A command only confirms your change after it has saved it.
+
+What happens after a restore is mostly only tested. So are surviving a kill or a power cut, and the
+text that's printed. The rest of this section gives exactly what's proved, and the next one lists
+what's only tested.
+
 **For a whole fleet** of any size, after any series of edits and of whole or cut-off syncs
 (src/world.stet). This is of replicas in memory, none of which is ever restored or made again.
 It follows one pile through any renames.
 - A machine keeps each edit that has reached it, until it gets a later change whose driver had that
   edit. Independent changes are all kept. They're a conflict, unless they're all deletions, or all
-  loads on one entry, which is the `add`, `edit`, `rename` or `resolve` that last gave the pile its
-  values.
+  loads on one entry.
 - A load that has reached a machine counts there, on the entry that it was made on, until that
   machine gets an entry or a deletion whose driver had the load. A version counts nothing but loads
   that were made on its entry, and two loads are never taken for one.
@@ -266,7 +391,7 @@ of other commands that run meanwhile.
 - The order of versions and loads, the state `overdrawn`, and writing a sum in decimal.
 - That a version is never held twice, which would look like a conflict.
 - Reading the command line and acting on it, the list of the fleet, the file's name, the names of
-  versions such as `crane:2`, the reason that's given for a refusal, and all that's printed.
+  versions such as `fwd:2`, the reason that's given for a refusal, and all that's printed.
 - Kills, power cuts and failing disks, which are simulated at each file operation, and the locks
   that let commands run at the same time. Two scripts also kill the real program as it adds, edits,
   renames, stacks, deletes and resolves, and in syncs that make a conflict, drop a marker or pass on
@@ -278,3 +403,22 @@ of other commands that run meanwhile.
 Damaged files and reused edit numbers are noticed by CRC-32C, which catches accidents and not
 forgery. The comparisons are proved. That damage, or a different edit, changes the checksum is only
 tested.
+
+## Where things are
+SPEC.md is the owner's brief, and NOTES.md has the rules that this page doesn't give.
+
+| In src/ | What it has |
+|-|-|
+| main.stet, entered.stet, report.stet | The command line, and the text that's printed |
+| names.stet, changes.stet | What a driver can do to a pile, and when that's refused |
+| listing.stet | Which piles are listed under each name, and which names have a conflict |
+| replica.stet, replica/ | The saved state, and all that can change it |
+| versions.stet, loads.stet | One pile's versions, and what its loads add up to |
+| warnings.stet, history.stet | Noticing a replica that was restored |
+| storage.stet | Files, locks and the steps of a sync |
+| world.stet, proofs/ | The proofs about a whole fleet |
+| commands/ | Tests of the whole command, with a file for each subject |
+| model.tests, restore.tests | Drawn runs, which are compared with slow models |
+
+The scripts in test/ run the built program, and one of them runs this page's examples. To check
+everything, run `stet prove --thorough` and then `stet test --thorough --scripts`.
