@@ -40,9 +40,9 @@ pub fn pile_list(replica: Replica) -> Text {
 }
 
 pub fn conflict_list(replica: Replica) -> Text {
-  piles = Listing(replica).listed()
-  conflicts = conflicts_among(piles)
-  pile_table(replica, piles.filter(pile => conflicts.has(pile.name)), conflicts)
+  listing = Listing(replica)
+  conflicts = listing.conflicts()
+  pile_table(replica, listing.listed().filter(pile => conflicts.has(pile.name)), conflicts)
 }
 
 // Prints every version of the piles, markers too, with its version vector and its loads.
@@ -76,10 +76,8 @@ fn tally_lines(replica: Replica, tally: Tally) -> Text {
 // Says what each machine is known to have seen, and whom each deletion's marker is waiting for.
 pub fn status(replica: Replica) -> Text {
   listing = Listing(replica)
-  listed = listing.listed()
-  live = Set.of(listed.map(pile => pile.name)).size.with_noun("pile", "piles")
-  conflicts = conflict_count(conflicts_among(listed))
-  var text = "replica of {replica.machine_name()}: {live}, {conflicts}\n"
+  live = Set.of(listing.listed().map(pile => pile.name)).size.with_noun("pile", "piles")
+  var text = "replica of {replica.machine_name()}: {live}, {conflict_count(listing)}\n"
   for machine, seen in replica.seen_by {
     text.add("{replica.fleet.names[machine]} is known to have seen {vector_text(replica, seen)}\n")
   }
@@ -108,10 +106,12 @@ fn vector_text(replica: Replica, vector: Vector) -> Text {
   List.filled_by(fleet.size, machine => "{fleet[machine]}={vector.counts[machine]}").join(" ")
 }
 
-fn conflict_count(conflicts: Set<Str>) -> Text { conflicts.size.with_noun("conflict", "conflicts") }
+fn conflict_count(listing: Listing) -> Text {
+  listing.conflicts().size.with_noun("conflict", "conflicts")
+}
 
 pub fn sync_summary(ours: Replica, theirs: Replica) -> Text {
-  "synced with {theirs.machine_name()}: {conflict_count(Listing(ours).conflicts())}\n"
+  "synced with {theirs.machine_name()}: {conflict_count(Listing(ours))}\n"
 }
 
 pub fn warning_text(warning: Warning) -> Text {
