@@ -64,13 +64,24 @@ fn Listing.record(self, key: PileKey, held: [Version]) -> Record {
   Record { name: pile_name(key, held), key, held, is_listed: @lists(key, held) }
 }
 
+spec fn Listing.has_record(self, pile: Record) -> Bool {
+  @replica.piles.get(pile.key) is some(held) and pile == @record(pile.key, held)
+}
+
 fn Listing.records_where(self, is_wanted: pure fn(Record) -> Bool) -> List<Record> {
   claim every key, held in @replica.piles {
     if is_wanted(@record(key, held)) { result.has(@record(key, held)) }
   }
 
+  claim every pile in result { is_wanted(pile) and @has_record(pile) }
+  claim result.all_distinct(pile => pile.key)
+
   var found = List<Record>()
   for key, held in @replica.piles {
+    invariant found.all_distinct(each => each.key) and every each in found {
+      is_wanted(each) and @has_record(each) and not _rest.has(each.key)
+    }
+
     invariant every done, versions in @replica.piles {
       if not _rest.has(done) and is_wanted(@record(done, versions)) {
         found.has(@record(done, versions))
