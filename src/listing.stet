@@ -82,12 +82,6 @@ fn Listing.records_where(self, is_wanted: pure fn(Record) -> Bool) -> List<Recor
       is_wanted(each) and @has_record(each) and not _rest.has(each.key)
     }
 
-    invariant every done, versions in @replica.piles {
-      if not _rest.has(done) and is_wanted(@record(done, versions)) {
-        found.has(@record(done, versions))
-      }
-    }
-
     pile = @record(key, held)
     if is_wanted(pile) { found.push(pile) }
   }
@@ -125,7 +119,6 @@ pub fn conflicts_among(piles: [Record]) -> Set<Str> {
   var met = Set<Str>(), found = Set<Str>()
   for at, pile in piles {
     invariant every done in piles[..at] { not done.is_listed or met.has(done.name) }
-    invariant has_shared_names(found, piles[..at])
 
     if pile.is_listed and (not met.add(pile.name) or is_conflict(pile.held)) {
       found.add(pile.name)

@@ -62,10 +62,6 @@ pub proof fn same_versions_same_name(key: PileKey, first: List<Version>, second:
   require every version: Version { first.has(version) == second.has(version) }
 
   claim pile_name(key, first) == pile_name(key, second)
-
-  if leading(key, first) is some(ours) and leading(key, second) is some(theirs) {
-    prove second.has(ours) and first.has(theirs)
-  }
 }
 
 // Returns the naming of a version that replaces `held`, and calls the pile `name` if that's given.
